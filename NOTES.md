@@ -1,0 +1,19 @@
+# Notes
+
+## Open questions
+- **Does "a single character misses nothing" outrank dropping?** We took it that it doesn't: 油 (oil)
+  is dropped inside a listed 醤油 (soy sauce), like any other hit. So listing 鶏肉 as an ingredient
+  also hides it from a search for 鶏. A site that doesn't want that lists it as a word.
+- **Should whole words be rewritten in the indexed text?** We decided not to. Rewriting 玉子 as 卵
+  would make a search for 玉 miss it. So only characters are folded in the text, and a query is
+  looked up in each listed spelling of its words.
+
+## Rules that must always hold
+1. If a recipe has what I typed, in any spelling that the site lists, I find it, and I find nothing
+   else.
+2. A hit is dropped when, and only when, a listed different ingredient covers that very occurrence.
+   A recipe that uses both is still found.
+3. Highlights refer to the text as it was written, and never split a character.
+4. A search for a single character misses nothing, even at the very end of a recipe or inside a word
+   that has other spellings.
+5. A hit never runs from one recipe into the next.
