@@ -5,6 +5,7 @@
 // Every gap in a block takes as many bits as the widest. Each lane packs its gaps into 32-bit words
 // of its own, lowest bit first, and the lanes' words are interleaved. So a whole row is unpacked
 // and added up by a few vector instructions.
+import ./gallop { gallop }
 
 const lanes = 8
 const rows = 16
@@ -105,7 +106,8 @@ pub simd fn Postings.intersect(self, edit starts: List<u32>, offset: Size) {
   var positions = [u32(0); block_size]
   var next = 0, kept = 0, block = 0
   while next < starts.size {
-    block = skip_to(@skips, block, starts[next] + offset)
+    wanted = starts[next] + offset
+    block = gallop(@skips, block, skip => skip.last < wanted)
     if block == @skips.size { break }
     @unpack(block, edit positions)
     last = @skips[block].last
@@ -138,15 +140,4 @@ inline fn has(positions: Block, wanted: u32) -> Bool {
   }
 
   matches != 0
-}
-
-// Returns the first block from `from` on that ends at or after `wanted`, or the number of blocks.
-inline fn skip_to(skips: [Skip], from: Int, wanted: Int) -> Int {
-  var low = from, step = 1
-  while low + step <= skips.size and skips[low + step - 1].last < wanted {
-    low += step
-    step *= 2
-  }
-
-  low + skips[low..min(low + step - 1, skips.size)].partition_point(skip => skip.last < wanted)
 }

@@ -1,0 +1,34 @@
+// Chooses which of a word's pairs to look up.
+
+// Returns the offsets of the pairs to look up, rarest first. `counts[i]` says how often the pair of
+// characters i and i + 1 occurs. A pair is left out if rarer ones already cover both its
+// characters.
+pub fn rarest_cover(counts: [Int]) -> List<Size> {
+  require counts.size > 0
+
+  // No character goes unchecked.
+  claim every at in 0..=counts.size { covers(result, at) }
+  claim every pair in result { pair < counts.size }
+
+  var rarest_first = List.filled_by(counts.size, pair => pair)
+  spec pairs = rarest_first
+  rarest_first.sort_by(pair => counts[pair])
+  prove every pair in 0..counts.size { pairs[pair] == pair and rarest_first.has(pair) }
+
+  var is_covered = List.filled(counts.size + 1, false), chosen = List<Size>()
+  for rank, pair in rarest_first {
+    invariant every done in rarest_first[..rank] { is_covered[done] and is_covered[done + 1] }
+    invariant every at in 0..=counts.size { not is_covered[at] or covers(chosen, at) }
+
+    if is_covered[pair] and is_covered[pair + 1] { continue }
+    is_covered[pair] = true
+    is_covered[pair + 1] = true
+    chosen.push(pair)
+  }
+
+  chosen
+}
+
+spec fn covers(pairs: [Size], at: Int) -> Bool {
+  any pair in pairs { pair <= at <= pair + 1 }
+}

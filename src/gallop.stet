@@ -1,0 +1,13 @@
+// Returns the first index from `from` on whose item isn't `is_before`, or the size if there's none.
+// The items that are have to come first. Its steps double, so a nearby answer is found quickly.
+pub inline fn gallop<T>(items: [T], from: Size, is_before: fn(T) -> Bool) -> Size {
+  require from <= items.size
+
+  var low = from, step = 1
+  while low + step <= items.size and is_before(items[low + step - 1]) {
+    low += step
+    step *= 2
+  }
+
+  low + items[low..min(low + step - 1, items.size)].partition_point(is_before)
+}

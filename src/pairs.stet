@@ -1,0 +1,95 @@
+// The positions of every pair of adjacent characters in a series of texts.
+//
+// The texts share one run of positions. Each is followed by an end mark, which takes a position of
+// its own. So every character begins a pair, even the last, and no word runs into the next text.
+import sorted/numbers { sort_u32s }
+import ./cover { rarest_cover }
+import ./gallop { gallop }
+import ./postings { Postings }
+
+pub const max_positions = (1 << 32) - 1
+
+// This is past the last code point, so no text can contain it.
+const end_mark: u32 = 0x11_0000
+
+pub type PairIndex {
+  lists: Map<u64, Postings>,
+  lists_by_first: Map<Char, List<Int>>,  // Where in `lists` each character's pairs are.
+  text_starts: List<u32>,
+  pub readonly position_count: u32,
+}
+
+pub fn PairIndex.new() -> PairIndex {
+  PairIndex { lists: Map(), lists_by_first: Map(), text_starts: [], position_count: 0 }
+}
+
+fn key_of(first: Char, second: u32) -> u64 { (u64(Int(first)) << 32) | second }
+
+pub fn PairIndex.text_count(self) -> Size { @text_starts.size }
+
+pub fn PairIndex.start_of(self, text: Size) -> u32 { @text_starts[text] }
+
+// Adds a text, whose number is that of the texts before it.
+pub fn PairIndex.add(edit self, text: [Char]) {
+  require text.size < max_positions - @position_count
+
+  start = @position_count
+  for at, first in text {
+    second = if at + 1 < text.size { u32(Int(text[at + 1])) } else { end_mark }
+    key = key_of(first, second)
+    list = @lists.position(key) else { @add_list(first, key) }
+    @lists.value_at(list).push(start + u32(at))
+  }
+
+  @text_starts.push(start)
+  @position_count += u32(text.size + 1)
+}
+
+fn PairIndex.add_list(edit self, first: Char, key: u64) -> Int {
+  list = @lists.position_or_insert(key, Postings.new())
+  @lists_by_first.get_or_insert(first, []).push(list)
+  list
+}
+
+// Returns every position at which the word starts, in order. Occurrences may overlap.
+pub fn PairIndex.find(self, word: [Char]) -> List<u32> {
+  require word.size > 0
+
+  if word.size == 1 { return @find_char(word[0]) }
+
+  var lists = List<Int>()
+  for at in 1..word.size {
+    list = @lists.position(key_of(word[at - 1], u32(Int(word[at])))) else return []
+    lists.push(list)
+  }
+
+  cover = rarest_cover(lists.map(list => @lists.value_at(list).count()))
+  var starts = starts_before(@lists.value_at(lists[cover[0]]), cover[0])
+  for offset in cover[1..] {
+    @lists.value_at(lists[offset]).intersect(edit starts, offset)
+  }
+
+  starts
+}
+
+// Returns where a word would start if it had this list's pair at `offset`.
+fn starts_before(list: Postings, offset: Size) -> List<u32> {
+  var starts = List<u32>()
+  list.append_to(edit starts)
+  starts.remove_range(0, starts.partition_point(position => position < offset))
+  for edit start in starts { start = u32(start - offset) }
+  starts
+}
+
+fn PairIndex.find_char(self, char: Char) -> List<u32> {
+  lists = @lists_by_first.get(char) else return []
+  var positions = List<u32>()
+  for list in lists { @lists.value_at(list).append_to(edit positions) }
+  sort_u32s(edit positions)
+  positions
+}
+
+// Returns the number of the text that a position is in, which has to be `from` or a later one.
+pub inline fn PairIndex.text_at(self, position: u32, from: Size = 0) -> Size {
+  gallop(@text_starts, from + 1, start => start <= position) - 1
+}
