@@ -29,6 +29,11 @@ pub fn PairIndex.text_count(self) -> Size { @text_starts.size }
 
 pub fn PairIndex.start_of(self, text: Size) -> u32 { @text_starts[text] }
 
+// Returns the position after a text's end mark.
+pub fn PairIndex.end_of(self, text: Size) -> u32 {
+  if text + 1 == @text_count() { @position_count } else { @start_of(text + 1) }
+}
+
 // Adds a text, whose number is that of the texts before it.
 pub fn PairIndex.add(edit self, text: [Char]) {
   require text.size < max_positions - @position_count

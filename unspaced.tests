@@ -1,0 +1,68 @@
+// Searches the recipes, and returns those that match, with their highlights in brackets.
+fn found(site: Tables, recipes: [Str], query: Str) -> List<Text> {
+  var index = Index.new(site)
+  for recipe in recipes { _ = index.add(recipe) }
+
+  index.search(query).map(each_match => {
+    text = recipes[each_match.recipe]
+    var marked = "", done: Size = 0
+    for range in each_match.highlights {
+      marked.add("{text[done..range.start]}[{text[range.start..range.end]}]")
+      done = range.end
+    }
+
+    marked + text[done..]
+  })
+}
+
+const kana = Tables {
+  characters: [("ネ", "ね"), ("ギ", "ぎ"), ("ﾈ", "ネ"), ("ｷ", "き"), ("ｷﾞ", "ギ"), ("葱", "ねぎ")],
+}
+
+test "a word is found in any spelling, and highlighted as it was written" {
+  query = each("ねぎ", "ネギ", "ﾈｷﾞ", "葱")
+  expect found(kana, ["1本のねぎ", "塩", "ﾈｷﾞとネギ", "", "青葱"], query)
+    == ["1本の[ねぎ]", "[ﾈｷﾞ]と[ネギ]", "青[葱]"]
+}
+
+test "a highlight is widened to whole characters" {
+  expect found(kana, ["青葱を"], "ぎを") == ["青[葱を]"]
+  expect found(kana, ["青葱を"], "青ね") == ["[青葱]を"]
+  expect found(kana, ["本葛\u{e0100}粉"], "葛") == ["本[葛\u{e0100}]粉"]
+  expect found(kana, ["a👩\u{200d}🍳b🍳"], "🍳") == ["a[👩\u{200d}🍳]b[🍳]"]
+}
+
+test "a voiced kana that the table lists isn't its plain one" {
+  expect found(kana, ["ﾈｷﾞ", "ｶｷ"], "き") == ["ｶ[ｷ]"]
+}
+
+test "overlapping hits are joined, and touching ones aren't" {
+  expect found(kana, ["すももも"], "もも") == ["す[ももも]"]
+  expect found(kana, ["ねぎねぎ"], "ねぎ") == ["[ねぎ][ねぎ]"]
+  expect found(Tables { characters: [("桃", "もも")] }, ["白桃"], "も") == ["白[桃]"]
+}
+
+test "a single character is found wherever it stands" {
+  expect found(kana, ["塩", "塩と塩と塩", "𩸽の塩"], "塩")
+    == ["[塩]", "[塩]と[塩]と[塩]", "𩸽の[塩]"]
+}
+
+test "a hit doesn't run into the next recipe" {
+  expect found(kana, ["きつね", "ぎんなん"], each("ねぎ", "つねぎん")) == []
+}
+
+test "an empty query or index finds nothing" {
+  expect found(kana, ["", "塩"], "") == []
+  expect found(kana, [], "塩") == []
+}
+
+test "a recipe that doesn't fit is refused, and a shorter one can still be added" {
+  var index = Index.new(kana)
+  index.max_positions = 7
+  expect index.add("葱") == 0
+  expect index.add("葱葱") fails Full {}
+  expect index.add("青葱") == 1
+  expect index.add("") fails Full {}
+  expect index.recipe_count() == 2
+  expect index.search("青ねぎ") == [Match { recipe: 1, highlights: [Range { start: 0, end: 6 }] }]
+}
