@@ -6,7 +6,10 @@ import ./src/folding { Folding }
 import ./src/highlights { add_highlight }
 import ./src/offsets { Offsets }
 import ./src/pairs { PairIndex }
+import ./src/query { Query }
+import ./src/spans { Span }
 import ./src/tables
+import ./src/vocabulary { Spelling, Vocabulary }
 
 pub type Tables = tables.Tables
 pub type BadTable = tables.BadTable
@@ -24,13 +27,26 @@ Full is Shown {
 
 pub type Index {
   folding: Folding,
+  vocabulary: Vocabulary,
   recipes: PairIndex,
   offsets: Offsets,
   max_positions: Size = pairs.max_positions,  // Only tests lower this.
 }
 
 pub fn Index.new(site: Tables) -> Index fails BadTable {
-  Index { folding: Folding.new(site.characters), recipes: PairIndex.new(), offsets: Offsets.new() }
+  characters = Folding.new(site.characters)
+  words = site.words.map(row => fold_row(row, characters))
+  Index {
+    folding: characters,
+    vocabulary: Vocabulary.new(words),
+    recipes: PairIndex.new(),
+    offsets: Offsets.new(),
+  }
+}
+
+fn fold_row(row: [Text], characters: Folding) -> List<Spelling> {
+  if row.has("") { fail BadTable.empty_spelling(row.list()) }
+  row.map(spelling => characters.fold(spelling).chars)
 }
 
 pub fn Index.recipe_count(self) -> Size { @recipes.text_count() }
@@ -50,17 +66,14 @@ pub fn Index.add(edit self, text: Str) -> Size fails Full {
 }
 
 // Returns the recipes that have the query, in the order they were added. An empty query finds none.
-pub fn Index.search(self, query: Str) -> List<Match> {
-  if query.is_empty() { return [] }
-  word = @folding.fold(query).chars
-  @matches_for(@recipes.find(word).map(start => Hit { start, end: u32(start + word.size) }))
+pub fn Index.search(self, typed: Str) -> List<Match> {
+  if typed.is_empty() { return [] }
+  wanted = Query.new(@folding.fold(typed).chars, @vocabulary)
+  @matches_for(wanted.find_in(@recipes))
 }
 
-// The positions of one occurrence.
-type Hit { start: u32, end: u32 }
-
 // Groups hits by recipe, and maps them to the original text. They have to be in order of start.
-simd fn Index.matches_for(self, hits: [Hit]) -> List<Match> {
+simd fn Index.matches_for(self, hits: [Span]) -> List<Match> {
   var matches = List<Match>(), recipe: Size = 0, next = 0
   while next < hits.size {
     recipe = @recipes.text_at(hits[next].start, from: recipe)

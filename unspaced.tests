@@ -66,3 +66,34 @@ test "a recipe that doesn't fit is refused, and a shorter one can still be added
   expect index.recipe_count() == 2
   expect index.search("青ねぎ") == [Match { recipe: 1, highlights: [Range { start: 0, end: 6 }] }]
 }
+
+const eggs = Tables {
+  characters: [("タ", "た"), ("マ", "ま"), ("ゴ", "ご")],
+  words: [["卵", "玉子", "タマゴ"], ["焼き", "焼", "やき"]],
+}
+
+test "each word of a query is found in each of its spellings" {
+  query = each("卵焼き", "玉子やき", "たまご焼")
+  expect found(eggs, ["卵焼き", "甘い玉子焼", "タマゴやき器", "卵を焼く"], query)
+    == ["[卵焼き]", "甘い[玉子焼]", "[タマゴやき]器"]
+}
+
+test "a word's other spellings neither hide its characters nor add any" {
+  expect found(eggs, ["玉子", "卵"], "玉") == ["[玉]子"]
+  expect found(eggs, ["またまごま", "卵まぜ"], "ごま") == ["またま[ごま]"]
+}
+
+test "two words that share a spelling stay different" {
+  site = Tables { words: [["鮭", "さけ"], ["酒", "さけ"]] }
+  expect found(site, ["鮭と酒とさけ"], "鮭") == ["[鮭]と酒と[さけ]"]
+  expect found(site, ["鮭と酒とさけ"], "さけ") == ["[鮭]と[酒]と[さけ]"]
+}
+
+test "a query with 3^60 spellings is answered" {
+  recipe = "卵玉子タマゴ".repeat(20)
+  expect found(eggs, [recipe, "卵".repeat(59)], "卵".repeat(60)) == ["[{recipe}]"]
+}
+
+test "an empty spelling is refused" {
+  expect Index.new(Tables { words: [["卵", ""]] }) fails :empty_spelling(["卵", ""])
+}

@@ -4,10 +4,17 @@ pub data Tables {
   // Each row replaces one character, as a reader sees it, wherever it's written: ("ｶﾞ", "が"), or
   // ("㌘", "グラム"). The replacement is folded in turn. A later row overrides an earlier one.
   characters: List<(Text, Text)> = [],
+
+  // Each row has the spellings of one word, such as ["卵", "玉子", "たまご"].
+  words: List<List<Text>> = [],
 }
 
-// Each case holds the first half of the row of `characters` that's at fault.
-pub type BadTable = not_one_character(Text) | empty_replacement(Text) | endless_replacement(Text)
+// Each case holds the row that's at fault, or for `characters`, that row's first half.
+pub type BadTable =
+  | not_one_character(Text)
+  | empty_replacement(Text)
+  | endless_replacement(Text)
+  | empty_spelling(List<Text>)
 
 BadTable is Shown {
   fn text(self) -> Text {
@@ -15,6 +22,7 @@ BadTable is Shown {
       :not_one_character(written) => "\"{written}\" isn't one character"
       :empty_replacement(written) => "\"{written}\" is replaced by nothing"
       :endless_replacement(written) => "replacing \"{written}\" goes round in a circle"
+      :empty_spelling(row) => "the row {row} has an empty spelling"
     }
   }
 }

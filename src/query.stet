@@ -1,0 +1,49 @@
+// A query in all of its spellings.
+import ./pairs { PairIndex }
+import ./spans { Span }
+import ./vocabulary { Spelling, Vocabulary, append_each }
+
+// Spellings multiply with each word in a query. Where there would be more than this, the query is
+// cut into pieces that are looked up apart. It only affects speed.
+const spellings_per_piece = 16
+
+// Each piece is a list of its spellings.
+pub type Query { pieces: List<List<Spelling>> } where pieces.size > 0
+
+pub fn Query.new(text: [Char], words: Vocabulary) -> Query {
+  require text.size > 0
+
+  var pieces = List<List<Spelling>>(), piece: List<Spelling> = [[]]
+  for part in words.split(text) {
+    if piece.size > 1 and part.size > 1 and piece.size * part.size > spellings_per_piece {
+      pieces.push(replace(edit piece, [[]]))
+    }
+
+    append_each(edit piece, part)
+  }
+
+  pieces.push(piece)
+  Query { pieces }
+}
+
+// Returns every occurrence of every spelling, in order of start.
+pub fn Query.find_in(self, index: PairIndex) -> List<Span> {
+  var hits = find_all(index, @pieces[0])
+  for piece in @pieces[1..] {
+    if hits.is_empty() { break }
+    hits = spans.join(hits, find_all(index, piece))
+  }
+
+  hits
+}
+
+// Returns every occurrence of each of the words, in order of start.
+pub fn find_all(index: PairIndex, words: [Spelling]) -> List<Span> {
+  var found = List<Span>()
+  for word in words {
+    found.append(index.find(word).map(start => Span { start, end: u32(start + word.size) }))
+  }
+
+  if words.size > 1 { found.sort_by_int(span => span.start) }
+  found
+}

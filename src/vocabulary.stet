@@ -1,0 +1,57 @@
+// Words that have several spellings. All the text here has been folded already.
+
+pub type Spelling = List<Char>
+
+pub type Vocabulary {
+  // For each spelling, all those that share a row with it, including itself.
+  equivalents: Map<Spelling, List<Spelling>>,
+  longest: Size,
+}
+
+pub fn Vocabulary.new(rows: [List<Spelling>]) -> Vocabulary {
+  var equivalents = Map<Spelling, List<Spelling>>(), longest: Size = 0
+  for row in rows {
+    for spelling in row {
+      edit known = equivalents.get_or_insert(spelling, [])
+      for other in row { known.push_unique(other) }
+      longest = max(longest, spelling.size)
+    }
+  }
+
+  Vocabulary { equivalents, longest }
+}
+
+// Splits a text into the longest listed words, from the left, and single characters between them.
+// Returns the spellings of each part.
+pub fn Vocabulary.split(self, text: [Char]) -> List<List<Spelling>> {
+  var parts = List<List<Spelling>>(), rest = text
+  while not rest.is_empty() {
+    decreases rest.size
+
+    part = rest[..@first_part_size(rest)]
+    parts.push(if @equivalents.get(part) is some(spellings) { spellings } else { [part.list()] })
+    rest = rest[part.size..]
+  }
+
+  parts
+}
+
+fn Vocabulary.first_part_size(self, text: [Char]) -> Size {
+  claim result >= 1
+
+  for size in reverse 2..=min(@longest, text.size) {
+    if @equivalents.has(text[..size]) { return size }
+  }
+
+  1
+}
+
+// Replaces each spelling with one for each of the endings.
+pub fn append_each(edit spellings: List<Spelling>, endings: [Spelling]) {
+  if endings is [only] {
+    // This is done in place, or a long query would be copied for each of its characters.
+    for edit spelling in spellings { spelling.extend(only) }
+  } else {
+    spellings = spellings.flat_map(spelling => endings.map(ending => spelling + ending))
+  }
+}
