@@ -4,10 +4,11 @@ pub module
 
 import ./src/folding { Folding }
 import ./src/highlights { add_highlight }
+import ./src/ingredients { Ingredients }
 import ./src/offsets { Offsets }
 import ./src/pairs { PairIndex }
-import ./src/query { Query }
-import ./src/spans { Span }
+import ./src/query { Query, find_all }
+import ./src/spans { Span, uncovered }
 import ./src/tables
 import ./src/vocabulary { Spelling, Vocabulary }
 
@@ -28,6 +29,7 @@ Full is Shown {
 pub type Index {
   folding: Folding,
   vocabulary: Vocabulary,
+  ingredients: Ingredients,
   recipes: PairIndex,
   offsets: Offsets,
   max_positions: Size = pairs.max_positions,  // Only tests lower this.
@@ -36,9 +38,17 @@ pub type Index {
 pub fn Index.new(site: Tables) -> Index fails BadTable {
   characters = Folding.new(site.characters)
   words = site.words.map(row => fold_row(row, characters))
+
+  // Only words are respelled inside a name. If ingredients were, 酢 (す) would turn なす into な酢.
+  inside_names = Vocabulary.new(words)
+  names = site.ingredients.map(row => {
+    fold_row(row, characters).flat_map(name => inside_names.spellings(name))
+  })
+
   Index {
     folding: characters,
-    vocabulary: Vocabulary.new(words),
+    vocabulary: Vocabulary.new(words + names),
+    ingredients: Ingredients.new(names),
     recipes: PairIndex.new(),
     offsets: Offsets.new(),
   }
@@ -65,11 +75,13 @@ pub fn Index.add(edit self, text: Str) -> Size fails Full {
   recipe
 }
 
-// Returns the recipes that have the query, in the order they were added. An empty query finds none.
+// Returns the recipes that have the query, other than inside a different ingredient's name, in the
+// order they were added. An empty query finds none.
 pub fn Index.search(self, typed: Str) -> List<Match> {
   if typed.is_empty() { return [] }
   wanted = Query.new(@folding.fold(typed).chars, @vocabulary)
-  @matches_for(wanted.find_in(@recipes))
+  covers = find_all(@recipes, @ingredients.others_containing(wanted))
+  @matches_for(uncovered(wanted.find_in(@recipes), covers))
 }
 
 // Groups hits by recipe, and maps them to the original text. They have to be in order of start.

@@ -97,3 +97,53 @@ test "a query with 3^60 spellings is answered" {
 test "an empty spelling is refused" {
   expect Index.new(Tables { words: [["卵", ""]] }) fails :empty_spelling(["卵", ""])
 }
+
+const pantry = Tables {
+  characters: [("ネ", "ね"), ("ギ", "ぎ")],
+  words: [["ねぎ", "葱"]],
+  ingredients: [
+    ["玉ネギ", "たまねぎ", "オニオン"],
+    ["ねぎ", "長ねぎ"],
+    ["醤油"],
+    ["油揚げ"],
+    ["すもも"],
+    ["なす", "茄子"],
+    ["酢", "す"],
+    ["バナナ"],
+  ],
+}
+
+test "a hit inside a different ingredient is dropped, however either is spelled" {
+  expect found(pantry, ["玉ねぎ", "新玉葱", "たまネギを切る"], each("ねぎ", "葱")) == []
+}
+
+test "a recipe that uses both is still found" {
+  expect found(pantry, ["玉ねぎとねぎ", "ねぎ玉ねぎねぎ"], "ねぎ")
+    == ["玉ねぎと[ねぎ]", "[ねぎ]玉ねぎ[ねぎ]"]
+  expect found(pantry, ["醤油", "油揚げと醤油とごま油"], "油") == ["油揚げと醤油とごま[油]"]
+}
+
+test "an ingredient doesn't hide itself, under any of its names" {
+  expect found(pantry, ["長ねぎ", "長葱"], "ねぎ") == ["[長ねぎ]", "[長葱]"]
+  expect found(pantry, ["玉葱", "オニオン", "ねぎ"], "たまねぎ") == ["[玉葱]", "[オニオン]"]
+}
+
+test "a name that isn't listed, or isn't all there, hides nothing" {
+  expect found(pantry, ["青ねぎ", "ごまねぎ", "白玉", "ねぎ"], "ねぎ")
+    == ["青[ねぎ]", "ごま[ねぎ]", "[ねぎ]"]
+  expect found(pantry, ["油揚", "げ"], "油") == ["[油]揚"]
+}
+
+test "a hit that an ingredient only overlaps is kept" {
+  expect found(pantry, ["すももも"], "もも") == ["すも[もも]"]
+  expect found(pantry, ["玉ねぎ炒め"], "ねぎ炒め") == ["玉[ねぎ炒め]"]
+}
+
+test "a name hides every hit inside it" {
+  expect found(pantry, ["バナナナッツ"], "ナ") == ["バナナ[ナ]ッツ"]
+}
+
+test "one ingredient isn't respelled inside another" {
+  expect found(pantry, ["好きな酢と茄子"], "なす") == ["好きな酢と[茄子]"]
+  expect found(pantry, ["好きな酢となす"], "酢") == ["好きな[酢]となす"]
+}

@@ -5,8 +5,13 @@ pub data Tables {
   // ("㌘", "グラム"). The replacement is folded in turn. A later row overrides an earlier one.
   characters: List<(Text, Text)> = [],
 
-  // Each row has the spellings of one word, such as ["卵", "玉子", "たまご"].
+  // Each row has the spellings of one word, such as ["焼き", "焼", "やき"]. They count inside the
+  // names of ingredients too. A word never hides a hit.
   words: List<List<Text>> = [],
+
+  // Each row has the names of one ingredient, such as ["玉ねぎ", "たまねぎ", "オニオン"]. A search
+  // for one finds them all, and a search for anything else drops the hits that lie inside them.
+  ingredients: List<List<Text>> = [],
 }
 
 // Each case holds the row that's at fault, or for `characters`, that row's first half.

@@ -46,6 +46,14 @@ fn Vocabulary.first_part_size(self, text: [Char]) -> Size {
   1
 }
 
+// Returns every spelling of a text. They multiply with each listed word in it, so this is for a
+// site's own names, and not for queries.
+pub fn Vocabulary.spellings(self, text: [Char]) -> List<Spelling> {
+  var spellings: List<Spelling> = [[]]
+  for part in @split(text) { append_each(edit spellings, part) }
+  spellings
+}
+
 // Replaces each spelling with one for each of the endings.
 pub fn append_each(edit spellings: List<Spelling>, endings: [Spelling]) {
   if endings is [only] {
