@@ -2,6 +2,7 @@
 
 pub module
 
+import ./src/common
 import ./src/folding { Folding }
 import ./src/highlights { add_highlight }
 import ./src/ingredients { Ingredients }
@@ -15,6 +16,10 @@ import ./src/vocabulary { Spelling, Vocabulary }
 pub type Tables = tables.Tables
 pub type BadTable = tables.BadTable
 pub type Range = highlights.Range
+
+// Returns rows for `Tables.characters` that a site can start from. They fold katakana to hiragana,
+// half-width and full-width forms, separate voicing marks, A to Z, and units such as ㌘ and ㎖.
+pub fn common_characters() -> List<(Text, Text)> { common.characters() }
 
 // A recipe that matched. It has at least one highlight, and they're in order and don't overlap.
 pub data Match { recipe: Size, highlights: List<Range> }

@@ -147,3 +147,12 @@ test "one ingredient isn't respelled inside another" {
   expect found(pantry, ["好きな酢と茄子"], "なす") == ["好きな酢と[茄子]"]
   expect found(pantry, ["好きな酢となす"], "酢") == ["好きな[酢]となす"]
 }
+
+test "the common table folds kana, widths, voicing marks, capitals and units" {
+  site = Tables { characters: common_characters() }
+  expect found(site, ["パン", "ﾊﾟﾝ", "ハ\u{309a}ン", "は\u{309a}ん", "ハン", "ﾊﾞﾝ"], "ぱん")
+    == ["[パン]", "[ﾊﾟﾝ]", "[ハ\u{309a}ン]", "[は\u{309a}ん]"]
+  expect found(site, ["ﾊﾞﾀｰ１０㌘"], "バター10グラム") == ["[ﾊﾞﾀｰ１０㌘]"]
+  expect found(site, ["水　１～２㎖", "水 1〜2ＭＬ"], "水 1~2mL")
+    == ["[水　１～２㎖]", "[水 1〜2ＭＬ]"]
+}
