@@ -37,6 +37,7 @@ pub type Index {
   ingredients: Ingredients,
   recipes: PairIndex,
   offsets: Offsets,
+  first_bytes: List<Size> = [],  // Where each recipe starts, among the bytes of them all.
   max_positions: Size = pairs.max_positions,  // Only tests lower this.
 }
 
@@ -75,6 +76,7 @@ pub fn Index.add(edit self, text: Str) -> Size fails Full {
 
   recipe = @recipe_count()
   @recipes.add(folded.chars)
+  @first_bytes.push(@offsets.byte_count)
   @offsets.extend(folded.source_sizes)
   @offsets.extend([0])  // The mark that ends a text has a position, but no bytes.
   recipe
@@ -86,26 +88,28 @@ pub fn Index.search(self, typed: Str) -> List<Match> {
   if typed.is_empty() { return [] }
   wanted = Query.new(@folding.fold(typed).chars, @vocabulary)
   covers = find_all(@recipes, @ingredients.others_containing(wanted))
+
+  // allow(slow-guard): checking the order takes one pass, which is little beside finding the hits.
   @matches_for(uncovered(wanted.find_in(@recipes), covers))
 }
 
+// How many hits ahead their offsets are fetched from memory.
+const lookahead = 16
+
 // Groups hits by recipe, and maps them to the original text. They have to be in order of start.
 simd fn Index.matches_for(self, hits: [Span]) -> List<Match> {
-  var matches = List<Match>(), recipe: Size = 0, next = 0
-  while next < hits.size {
-    recipe = @recipes.text_at(hits[next].start, from: recipe)
-    origin = @offsets.bytes_before(@recipes.start_of(recipe))
-    recipe_end = @recipes.end_of(recipe)
-
-    var ranges = List<Range>()
-    while next < hits.size and hits[next].start < recipe_end {
-      start = @offsets.character_start(hits[next].start) - origin
-      end = @offsets.bytes_before(hits[next].end) - origin
-      add_highlight(edit ranges, Range { start, end })
-      next += 1
+  var matches = List<Match>(), recipe: Size = 0, recipe_end = u32(0)
+  for at, hit in hits {
+    if hits.get(at + lookahead) is some(later) { @offsets.prefetch(later.start) }
+    if hit.start >= recipe_end {
+      recipe = @recipes.text_at(hit.start, from: recipe)
+      recipe_end = @recipes.end_of(recipe)
+      matches.push(Match { recipe, highlights: [] })
     }
 
-    matches.push(Match { recipe, highlights: ranges })
+    start = @offsets.character_start(hit.start) - @first_bytes[recipe]
+    end = @offsets.bytes_before(hit.end) - @first_bytes[recipe]
+    add_highlight(edit matches[matches.size - 1].highlights, Range { start, end })
   }
 
   matches

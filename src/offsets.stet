@@ -14,7 +14,7 @@ pub type Offsets {
   stretches: List<Stretch>,
   excess: Map<Int, Size>,
   position_count: Size,
-  byte_count: Size,
+  pub readonly byte_count: Size,
 }
 
 pub fn Offsets.new() -> Offsets {
@@ -39,6 +39,10 @@ pub fn Offsets.extend(edit self, sizes: [Size]) {
     @position_count += 1
     @byte_count += size
   }
+}
+
+pub inline fn Offsets.prefetch(self, position: Size) {
+  @stretches.prefetch(position / stretch_size)
 }
 
 // Returns the total size of the characters that start before the position. So if that's inside a

@@ -10,6 +10,10 @@ import ./gallop { gallop }
 const lanes = 8
 const rows = 16
 const block_size = lanes * rows
+const words_per_cache_line = 16
+
+// How many blocks ahead an intersection fetches from memory.
+const lookahead = 8
 
 type Block = [u32; block_size]
 type Width = u8 where 1 <= it <= 32
@@ -104,11 +108,10 @@ pub simd fn Postings.append_to(self, edit out: List<u32>) {
 // to be in order. Only the blocks that could hold one are unpacked.
 pub simd fn Postings.intersect(self, edit starts: List<u32>, offset: Size) {
   var positions = [u32(0); block_size]
-  var next = 0, kept = 0, block = 0
-  while next < starts.size {
-    wanted = starts[next] + offset
-    block = gallop(@skips, block, skip => skip.last < wanted)
-    if block == @skips.size { break }
+  var next = 0, kept = 0
+  blocks = @blocks_for(starts, offset)
+  for turn, block in blocks {
+    if blocks.get(turn + lookahead) is some(later) { @prefetch(later) }
     @unpack(block, edit positions)
     last = @skips[block].last
     while next < starts.size and starts[next] + offset <= last {
@@ -130,6 +133,27 @@ pub simd fn Postings.intersect(self, edit starts: List<u32>, offset: Size) {
   }
 
   starts.truncate(kept)
+}
+
+// Returns, in order, the blocks in which `start + offset` would lie for any of the starts.
+fn Postings.blocks_for(self, starts: [u32], offset: Size) -> List<Size> {
+  var blocks = List<Size>(), block: Size = 0, reach = -1
+  for start in starts {
+    if start + offset <= reach { continue }
+    block = gallop(@skips, block, skip => skip.last < start + offset)
+    if block == @skips.size { break }
+    blocks.push(block)
+    reach = @skips[block].last
+  }
+
+  blocks
+}
+
+inline fn Postings.prefetch(self, block: Size) {
+  skip = @skips[block]
+  for word in 0..=word_count(skip.width) by words_per_cache_line {
+    @words.prefetch(skip.first_word + word)
+  }
 }
 
 // Comparing the whole block takes no branches, which makes it quicker than a search.
