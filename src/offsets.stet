@@ -67,12 +67,17 @@ pub inline fn Offsets.bytes_before(self, position: Size) -> Size {
 
 // Returns the offset at which the position's character starts.
 pub inline fn Offsets.character_start(self, position: Size) -> Size {
-  var first = position
-  while not @starts_character(first) { first -= 1 }
-  @bytes_before(first)
+  var number = position / stretch_size
+  var starts = @stretches[number].starts() & (u64.max_value() >> (63 - position % stretch_size))
+  if starts == 0 {
+    // It's the last character of the last earlier stretch that has any bytes, however far back.
+    end = @stretches[number].bytes_before
+    number = @stretches[..number].partition_point(stretch => stretch.bytes_before < end) - 1
+    starts = @stretches[number].starts()
+  }
+
+  @bytes_before(number * stretch_size + starts.bit_width() - 1)
 }
 
-fn Offsets.starts_character(self, position: Size) -> Bool {
-  planes = @stretches[position / stretch_size].planes
-  ((planes[0] | planes[1] | planes[2]) >> (position % stretch_size)) & 1 == 1
-}
+// Has a bit for each position at which a character starts.
+fn Stretch.starts(self) -> u64 { @planes[0] | @planes[1] | @planes[2] }

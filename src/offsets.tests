@@ -20,3 +20,11 @@ test "offsets agree with a running total" (seed: u32) {
     total += size
   }
 }
+
+test "a character may span several stretches" {
+  lead = each(0, 1, 63, 64)
+  var offsets = Offsets.new()
+  offsets.extend(List.filled(lead, Size(3)) + [500] + List.filled(200, Size(0)) + [3])
+  for position in lead..=lead + 200 { expect offsets.character_start(position) == 3 * lead }
+  expect offsets.character_start(lead + 201) == 3 * lead + 500
+}

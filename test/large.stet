@@ -1,0 +1,56 @@
+// Large and hostile inputs. Any of these would take hours if its cost were quadratic.
+import random
+import unspaced { Index, Match, Range, Tables }
+
+fn check(what: Str, holds: fn() -> Bool) {
+  start = Clock.monotonic()
+  if not holds() { panic("wrong answer") }
+  Console.print("{what}: {Clock.monotonic() - start}")
+}
+
+fn index_of(recipes: [Text], take ingredients: List<List<Text>> = []) -> Index {
+  site = Tables { characters: unspaced.common_characters(), words: [["卵", "玉子"]], ingredients }
+  var index = Index.new(site) catch _ { panic("the tables are sound") }
+  for recipe in recipes {
+    _ = index.add(recipe) catch _ { panic("the recipes fit") }
+  }
+
+  index
+}
+
+fn whole_of(recipe: Str) -> List<Match> {
+  [Match { recipe: 0, highlights: [Range { start: 0, end: recipe.size }] }]
+}
+
+fn main() {
+  check("200,000 recipes", () => {
+    recipes =
+      List.filled_by(200_000, n => if n % 1000 == 0 { "{n}玉ねぎとﾈｷﾞ" } else { "{n}玉ねぎ" })
+    matches = index_of(recipes, [["玉ねぎ"]]).search("ねぎ")
+    matches == List.filled_by(200, n => {
+      end = recipes[n * 1000].size
+      Match { recipe: n * 1000, highlights: [Range { start: end - "ﾈｷﾞ".size, end }] }
+    })
+  })
+
+  check("20,000 ingredients that have the query in them", () => {
+    names = List.filled_by(20_000, n => "第{n}肉")
+    matches = index_of(names + ["肉"], names.map(name => [name])).search("肉")
+    matches.map(found => found.recipe) == [20_000]
+  })
+
+  check("a query of 2,000 words that each have two spellings", () => {
+    var rng = random.new(1)
+    recipe = List.filled_by(2000, _ => if rng.chance(0.5) { "卵" } else { "玉子" }).join("")
+    index_of([recipe]).search("卵".repeat(2000)) == whole_of(recipe)
+  })
+
+  check("a recipe of 5 MB that takes no shortcut", () => {
+    index_of(["ｶﾞ🇯🇵𩸽".repeat(300_000)]).search("が").first()?.highlights.size == 300_000
+  })
+
+  check("one character with three million marks", () => {
+    recipe = "塩" + "\u{301}".repeat(3_000_000)
+    index_of([recipe]).search("\u{301}") == whole_of(recipe)
+  })
+}
