@@ -3,22 +3,27 @@
 pub type Spelling = List<Char>
 
 pub type Vocabulary {
-  // For each spelling, all those that share a row with it, including itself.
-  equivalents: Map<Spelling, List<Spelling>>,
+  rows: List<List<Spelling>>,
+  rows_by_spelling: Map<Spelling, List<Size>>,
   longest: Size,
 }
 
-pub fn Vocabulary.new(rows: [List<Spelling>]) -> Vocabulary {
-  var equivalents = Map<Spelling, List<Spelling>>(), longest: Size = 0
-  for row in rows {
+pub fn Vocabulary.new(take rows: List<List<Spelling>>) -> Vocabulary {
+  var rows_by_spelling = Map<Spelling, List<Size>>(), longest: Size = 0
+  for number, row in rows {
     for spelling in row {
-      edit known = equivalents.get_or_insert(spelling, [])
-      for other in row { known.push_unique(other) }
+      rows_by_spelling.get_or_insert(spelling, []).push(number)
       longest = max(longest, spelling.size)
     }
   }
 
-  Vocabulary { equivalents, longest }
+  Vocabulary { rows, rows_by_spelling, longest }
+}
+
+// Returns the word and every spelling that shares a row with it, once each.
+fn Vocabulary.equivalents(self, word: [Char]) -> List<Spelling> {
+  numbers = @rows_by_spelling.get(word) else return [word.list()]
+  Set.of(numbers.flat_map(number => @rows[number])).keys()
 }
 
 // Splits a text into the longest listed words, from the left, and single characters between them.
@@ -29,7 +34,7 @@ pub fn Vocabulary.split(self, text: [Char]) -> List<List<Spelling>> {
     decreases rest.size
 
     part = rest[..@first_part_size(rest)]
-    parts.push(if @equivalents.get(part) is some(spellings) { spellings } else { [part.list()] })
+    parts.push(@equivalents(part))
     rest = rest[part.size..]
   }
 
@@ -40,7 +45,7 @@ fn Vocabulary.first_part_size(self, text: [Char]) -> Size {
   claim result >= 1
 
   for size in reverse 2..=min(@longest, text.size) {
-    if @equivalents.has(text[..size]) { return size }
+    if @rows_by_spelling.has(text[..size]) { return size }
   }
 
   1

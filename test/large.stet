@@ -39,6 +39,11 @@ fn main() {
     matches.map(found => found.recipe) == [20_000]
   })
 
+  check("an ingredient with 8,192 spellings", () => {
+    name = "厚" + "卵".repeat(13)
+    index_of([name.replace("卵", "玉子")], [[name]]).search("卵").is_empty()
+  })
+
   check("a query of 2,000 words that each have two spellings", () => {
     var rng = random.new(1)
     recipe = List.filled_by(2000, _ => if rng.chance(0.5) { "卵" } else { "玉子" }).join("")
