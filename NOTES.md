@@ -17,3 +17,15 @@
 4. A search for a single character misses nothing, even at the very end of a recipe or inside a word
    that has other spellings.
 5. A hit never runs from one recipe into the next.
+
+## Other rules
+- A character is what a reader sees as one (a grapheme), so ｶﾞ, a kanji with a variation selector and
+  a joined emoji are each highlighted whole, even if only part of one matched.
+- A character that has no row of its own is folded a code point at a time.
+- No character can be folded to nothing, since a search for it would then miss it.
+- A query is one phrase. Its spaces are characters like any other, and an empty one finds nothing.
+- Highlights that overlap are joined. Those that only touch stay separate.
+- A query is read from the left, taking the longest listed word or name first. An ingredient's name is
+  read the same way, but for words alone. Nothing is respelled inside a word.
+- Rows that share a spelling aren't merged: さけ can find both 鮭 and 酒, and 鮭 still doesn't find 酒.
+- A name belongs to a different ingredient unless it's one of the query's own spellings.
