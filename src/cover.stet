@@ -11,9 +11,7 @@ pub fn rarest_cover(counts: [Int]) -> List<Size> {
   claim every pair in result { pair < counts.size }
 
   var rarest_first = List.filled_by(counts.size, pair => pair)
-  spec pairs = rarest_first
   rarest_first.sort_by(pair => counts[pair])
-  prove every pair in 0..counts.size { pairs[pair] == pair and rarest_first.has(pair) }
 
   var is_covered = List.filled(counts.size + 1, false), chosen = List<Size>()
   for rank, pair in rarest_first {

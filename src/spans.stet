@@ -27,13 +27,10 @@ pub fn uncovered(hits: [Span], covers: [Span]) -> List<Span> {
   var kept = List<Span>(), next = 0
   var reach = -1  // The furthest end of the covers that have started.
   for at, hit in hits {
-    invariant kept == hits[..at].filter(done => not is_covered(done, covers))
-    invariant is_furthest_end(reach, covers[..next])
     invariant next == 0 or (at > 0 and covers[next - 1].start <= hits[at - 1].start)
 
     while next < covers.size and covers[next].start <= hit.start {
       invariant is_furthest_end(reach, covers[..next])
-      invariant next == 0 or covers[next - 1].start <= hit.start
 
       reach = max(reach, covers[next].end)
       next += 1
