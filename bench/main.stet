@@ -1,78 +1,99 @@
-// Times the index on generated recipes: 100,000 of them, or as many as the argument says.
+// Times a large site's start-up and traffic: a million recipes, or as many as the argument says,
+// and then 2,000 searches. Two builds that print the same checksum gave the same answers.
+import parallel
 import random
-import unspaced { Index, Tables }
+import unix { Process }
+import unspaced { Index, Match }
+import ./site { Kind, Site }
 
-const pantry = """
-  塩 砂糖 醤油,しょうゆ 油 玉ねぎ,たまねぎ,玉葱 卵,玉子,タマゴ 酒 みりん ごま油 にんじん,人参 バター
-  ねぎ,葱,長ねぎ 豚肉 鶏もも肉 じゃがいも 牛乳 ニンニク しょうが,生姜 ごま,胡麻 トマト ミニトマト 小麦粉
-  ｷｬﾍﾞﾂ 豆腐 油揚げ なす,茄子 チーズ クリームチーズ 味噌,みそ 塩昆布 いか すいか もも,桃 すもも 𩸽
-  """
+const search_count = 2000
 
-const actions = """
-  をみじん切りにします。 を加えて中火で5分ほど炒めます。 は食べやすい大きさに切っておく。
-  を入れてよく混ぜ合わせます♪ をフライパンで焼き色がつくまで焼く。 をお好みで散らして完成です！
-  """
+// Recipes are made a page at a time, as if read from a database, so that memory is the index's.
+const page_size = 5000
 
-const queries: List<Text> = [
-  "すもも", "クリームチーズを加えて", "玉子をフライパンで焼き色がつくまで", "たまねぎ", "ねぎ",
-  "𩸽", "油", "を",
-]
+data Tally { searches: Int = 0, recipes: Int = 0, highlights: Int = 0, time: Duration = 0s }
 
-// Low numbers are much likelier, as common words are.
-fn skewed(edit rng: random.Rng, count: Int) -> Int { rng.below(1 + rng.below(count)) }
-
-fn random_recipe(edit rng: random.Rng, ingredients: [List<Text>], steps: [Str]) -> Text {
-  // A title of random kanji gives the long tail of rare pairs that real text has.
-  var text = ""
-  for _ in 0..6 {
-    text.push_char(Char.of(u32(0x4e00 + skewed(edit rng, 700))) else panic("a kanji is a Char"))
-  }
-
-  for _ in 0..6 + rng.below(10) {
-    names = ingredients[skewed(edit rng, ingredients.size)]
-    name = names[rng.below(names.size)]
-    text.add("\n{name} {rng.below(30) * 10}g\n{name}{steps[rng.below(steps.size)]}")
-  }
-
-  text
+fn timed(work: fn()) -> Duration {
+  start = Clock.monotonic()
+  work()
+  Clock.monotonic() - start
 }
 
-// Returns the count that the work gives, and its best time in five tries.
-fn timed(work: fn() -> Int) -> (Int, Duration) {
-  var count = 0, best = 1h
-  for _ in 0..5 {
-    start = Clock.monotonic()
-    count = work()
-    best = min(best, Clock.monotonic() - start)
+fn peak_memory() -> Text {
+  :ok(_, _, bytes) = Process.resource_usage() else return "unknown"
+  "{bytes / 1_000_000} MB"
+}
+
+fn start_up(site: Site, count: Size) -> Index {
+  tables = site.tables()
+  start = Clock.monotonic()
+  var index = Index.new(tables)
+  Console.print("tables: {Clock.monotonic() - start}")
+
+  var adding = 0s, bytes = 0
+  for first in 0..count by page_size {
+    page = parallel.filled_by(min(page_size, count - first), n => {
+      var rng = random.stream(2, first + n)
+      site.recipe(edit rng)
+    })
+
+    bytes += page.sum(recipe => recipe.size)
+    adding += timed(() => {
+      for recipe in page {
+        _ = index.add(recipe) catch _ { panic("the index is full") }
+      }
+    })
   }
 
-  (count, best)
+  Console.print("adding {bytes / 1_000_000} MB: {adding}, peak memory {peak_memory()}")
+  index
+}
+
+// Reads every highlight, and returns a checksum of them.
+fn Tally.count(edit self, matches: [Match]) -> Int {
+  var sum = 0, highlights = 0
+  for found in matches {
+    highlights += found.highlights.size
+    for range in found.highlights {
+      sum = sum *% 31 +% (found.recipe +% range.start *% range.end)
+    }
+  }
+
+  @searches += 1
+  @recipes += matches.size
+  @highlights += highlights
+  sum
+}
+
+fn answer(index: Index, queries: [(Kind, Text)]) {
+  var tallies = Map.of(Kind.all, kind => (kind, Tally {})), checksum = 0, total = 0s
+  for (kind, query) in queries {
+    edit tally = tallies[kind]
+    took = timed(() => {
+      checksum = checksum *% 33 +% tally.count(index.search(query))
+    })
+
+    tally.time += took
+    total += took
+  }
+
+  for kind, tally in tallies {
+    found = "{tally.recipes.with_commas()} recipes, {tally.highlights.with_commas()} highlights"
+    Console.print("  {tally.searches} {kind.name}: {tally.time} for {found}")
+  }
+
+  Console.print("searching: {total}, peak memory {peak_memory()}, checksum {checksum}")
 }
 
 fn main() -> u8 {
-  wanted = if Env.args() is [argument] { argument.to_int() } else { 100_000 }
+  wanted = if Env.args() is [argument] { argument.to_int() } else { 1_000_000 }
   count = Size.of(wanted else -1) else {
     Log.line("the argument has to be a number of recipes")
     return 2
   }
 
-  ingredients = pantry.words().map(row => row.split(',').map(name => "{name}"))
-  steps = actions.words().list()
   var rng = random.new(1)
-  recipes = List.filled_by(count, _ => random_recipe(edit rng, ingredients, steps))
-
-  start = Clock.monotonic()
-  var index = Index.new(Tables { characters: unspaced.common_characters(), ingredients })
-  for recipe in recipes { _ = index.add(recipe) }
-  took = Clock.monotonic() - start
-  Console.print("indexed {recipes.sum(recipe => recipe.size) / 1_000_000} MB in {took}")
-
-  for query in queries {
-    (found, best) = timed(() => index.search(query).size)
-    Console.print("{query}: {found} recipes in {best}")
-  }
-
-  (found, best) = timed(() => recipes.count(recipe => recipe.contains(queries[0])))
-  Console.print("{queries[0]}, by scanning unfolded text: {found} recipes in {best}")
+  site = Site.new(edit rng)
+  answer(start_up(site, count), List.filled_by(search_count, _ => site.query(edit rng)))
   0
 }
