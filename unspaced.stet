@@ -62,7 +62,7 @@ pub fn Index.new(site: Tables) -> Index fails BadTable {
 
 fn fold_row(row: [Text], characters: Folding) -> List<Spelling> {
   if row.has("") { fail BadTable.empty_spelling(row.list()) }
-  row.map(spelling => characters.fold(spelling).chars)
+  row.map(spelling => characters.fold(spelling).codes)
 }
 
 pub fn Index.recipe_count(self) -> Size { @recipes.text_count() }
@@ -72,13 +72,13 @@ pub fn Index.add(edit self, text: Str) -> Size fails Full {
   claim if fails { identical(self, old self) }
 
   folded = @folding.fold(text)
-  if folded.chars.size >= @max_positions - @recipes.position_count { fail Full {} }
+  if folded.codes.size >= @max_positions - @recipes.position_count { fail Full {} }
 
   recipe = @recipe_count()
-  @recipes.add(folded.chars)
+  @recipes.add(folded.codes)
   @first_bytes.push(@offsets.byte_count)
-  @offsets.extend(folded.source_sizes)
-  @offsets.extend([0])  // The mark that ends a text has a position, but no bytes.
+  @offsets.extend(folded.sizes, folded.long_sizes)
+  @offsets.extend([0], [])  // The mark that ends a text has a position, but no bytes.
   recipe
 }
 
@@ -86,7 +86,7 @@ pub fn Index.add(edit self, text: Str) -> Size fails Full {
 // order they were added. An empty query finds none.
 pub fn Index.search(self, typed: Str) -> List<Match> {
   if typed.is_empty() { return [] }
-  wanted = Query.new(@folding.fold(typed).chars, @vocabulary)
+  wanted = Query.new(@folding.fold(typed).codes, @vocabulary)
   covers = find_all(@recipes, @ingredients.others_containing(wanted))
 
   // allow(slow-guard): checking the order takes one pass, which is little beside finding the hits.

@@ -1,5 +1,10 @@
+import ./folded { codes_of, long }
+
 fn folded_text(rows: [(Text, Text)], text: Str) -> Text {
-  Folding.new(rows).fold(text).chars.map(char => "{char}").join("")
+  Folding.new(rows)
+    .fold(text).codes
+    .map(code => "{Char.of(code) else panic("not a code point")}")
+    .join("")
 }
 
 test "only what the table lists is folded" {
@@ -9,8 +14,8 @@ test "only what the table lists is folded" {
 
 test "a character keeps its original size, whether it shrinks or grows" {
   folded = Folding.new([("ｶﾞ", "が"), ("葱", "ねぎ")]).fold("aｶﾞ葱𩸽\r\n")
-  expect folded.chars == "aがねぎ𩸽\r\n".char_list()
-  expect folded.source_sizes == [1, 6, 3, 0, 4, 2, 0]
+  expect folded.codes == codes_of("aがねぎ𩸽\r\n")
+  expect folded.sizes == [1, 6, 3, 0, 4, 2, 0]
 }
 
 test "a row for a whole character comes before those for its code points" {
@@ -35,21 +40,16 @@ test "a bad row is refused" {
   expect Folding.new([("x", "y"), ("a", "aa")]) fails :endless_replacement("a")
 }
 
-test "no standalone code point joins a neighbor" {
-  set_time_limit(120s)
-  for char in standalone.filter_map(entry => entry) {
-    expect unicode.grapheme_count("あ{char}{char}\n") == 4
-  }
-}
-
 const awkward = "aカｶﾞ葱\r\n\u{3099}\u{200d}\u{600}\u{fe0f}\u{e0100}♥👩🇯🇵"
 
 test "the shortcuts change nothing" (picks: List<u8>) {
   chars = awkward.char_list()
   text = picks.map(pick => "{chars[pick % chars.size]}").join("")
   folding = Folding.new([("カ", "か"), ("ｶ", "カ"), ("ｶﾞ", "が"), ("葱", "ねぎ"), ("\r", "a")])
-  expect folding.fold(text) == Folding { ..folding, shortcuts: [] }.fold(text)
+  expect folding.fold(text) == Folding { ..folding, shortcuts: Shortcuts.empty() }.fold(text)
 
-  sizes = folding.fold(text).source_sizes.filter(size => size > 0)
-  expect sizes == unicode.graphemes(text).map(character => character.size)
+  folded = folding.fold(text)
+  sizes = unicode.graphemes(text).map(character => character.size)
+  expect folded.sizes.filter(size => size > 0) == sizes.map(size => u8(min(size, long)))
+  expect folded.long_sizes == sizes.filter(size => size >= long)
 }

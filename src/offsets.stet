@@ -2,11 +2,10 @@
 //
 // A position's size is that of the character that starts there, or 0 if none does. Sizes are kept
 // as three planes of bits, so the sum of up to 64 of them is three bit counts on one cache line.
+// They hold `long` for any size from there up, and `excess` has the rest.
+import ./folded { long }
 
 const stretch_size = 64
-
-// The planes hold this for any size from here up, and `excess` has the rest.
-const long = 7
 
 type Stretch { bytes_before: Size, planes: [u64; 3] }
 
@@ -22,8 +21,11 @@ pub fn Offsets.new() -> Offsets {
 }
 
 // Adds a position for each size.
-pub fn Offsets.extend(edit self, sizes: [Size]) {
-  for size in sizes {
+pub fn Offsets.extend(edit self, sizes: [u8], long_sizes: [Size]) {
+  var long_count = 0
+  for short in sizes {
+    size: Size = if short == long { long_sizes[long_count] } else { short }
+    long_count += Int(short == long)
     bit = @position_count % stretch_size
     if bit == 0 {
       @stretches.push(Stretch { bytes_before: @byte_count, planes: [0; 3] })

@@ -4,6 +4,7 @@
 // its own. So every character begins a pair, even the last, and no word runs into the next text.
 import sorted/numbers { sort_u32s }
 import ./cover { rarest_cover }
+import ./folded { Code }
 import ./gallop { gallop }
 import ./postings { Postings }
 
@@ -14,7 +15,7 @@ const end_mark: u32 = 0x11_0000
 
 pub type PairIndex {
   lists: Map<u64, Postings>,
-  lists_by_first: Map<Char, List<Int>>,  // Where in `lists` each character's pairs are.
+  lists_by_first: Map<Code, List<Int>>,  // Where in `lists` each character's pairs are.
   text_starts: List<u32>,
   pub readonly position_count: u32,
 }
@@ -23,7 +24,7 @@ pub fn PairIndex.new() -> PairIndex {
   PairIndex { lists: Map(), lists_by_first: Map(), text_starts: [], position_count: 0 }
 }
 
-fn key_of(first: Char, second: u32) -> u64 { (u64(Int(first)) << 32) | second }
+fn key_of(first: Code, second: u32) -> u64 { (u64(first) << 32) | second }
 
 pub fn PairIndex.text_count(self) -> Size { @text_starts.size }
 
@@ -35,12 +36,12 @@ pub fn PairIndex.end_of(self, text: Size) -> u32 {
 }
 
 // Adds a text, whose number is that of the texts before it.
-pub fn PairIndex.add(edit self, text: [Char]) {
+pub fn PairIndex.add(edit self, text: [Code]) {
   require text.size < max_positions - @position_count
 
   start = @position_count
   for at, first in text {
-    second = if at + 1 < text.size { u32(Int(text[at + 1])) } else { end_mark }
+    second = if at + 1 < text.size { text[at + 1] } else { end_mark }
     key = key_of(first, second)
     list = @lists.position(key) else { @add_list(first, key) }
     @lists.value_at(list).push(start + u32(at))
@@ -50,21 +51,21 @@ pub fn PairIndex.add(edit self, text: [Char]) {
   @position_count += u32(text.size + 1)
 }
 
-fn PairIndex.add_list(edit self, first: Char, key: u64) -> Int {
+fn PairIndex.add_list(edit self, first: Code, key: u64) -> Int {
   list = @lists.position_or_insert(key, Postings.new())
   @lists_by_first.get_or_insert(first, []).push(list)
   list
 }
 
 // Returns every position at which the word starts, in order. Occurrences may overlap.
-pub fn PairIndex.find(self, word: [Char]) -> List<u32> {
+pub fn PairIndex.find(self, word: [Code]) -> List<u32> {
   require word.size > 0
 
   if word.size == 1 { return @find_char(word[0]) }
 
   var lists = List<Int>()
   for at in 1..word.size {
-    list = @lists.position(key_of(word[at - 1], u32(Int(word[at])))) else return []
+    list = @lists.position(key_of(word[at - 1], word[at])) else return []
     lists.push(list)
   }
 
@@ -86,7 +87,7 @@ fn starts_before(list: Postings, offset: Size) -> List<u32> {
   starts
 }
 
-fn PairIndex.find_char(self, char: Char) -> List<u32> {
+fn PairIndex.find_char(self, char: Code) -> List<u32> {
   lists = @lists_by_first.get(char) else return []
   var positions = List<u32>()
   for list in lists { @lists.value_at(list).append_to(edit positions) }

@@ -1,20 +1,21 @@
 import random
+import ./folded { codes_of }
 
 fn index_of(texts: [Str]) -> PairIndex {
   var index = PairIndex.new()
-  for text in texts { index.add(text.char_list()) }
+  for text in texts { index.add(codes_of(text)) }
   index
 }
 
 // Each occurrence, as its text's number and its offset there.
-fn PairIndex.places(self, word: [Char]) -> List<(Int, Int)> {
+fn PairIndex.places(self, word: [Code]) -> List<(Int, Int)> {
   @find(word).map(position => {
     text = @text_at(position)
     (Int(text), Int(position - @start_of(text)))
   })
 }
 
-fn places(texts: [Str], word: Str) -> List<(Int, Int)> { index_of(texts).places(word.char_list()) }
+fn places(texts: [Str], word: Str) -> List<(Int, Int)> { index_of(texts).places(codes_of(word)) }
 
 test places {
   ["ねぎと玉ねぎ", "", "長ねぎ"], "ねぎ" => [(0, 0), (0, 4), (2, 1)]
@@ -37,8 +38,8 @@ test "the rarest pair may come too early for the word to fit before it" {
 }
 
 // The letters are unevenly likely, so that some lists fill many blocks and others none.
-fn random_text(edit rng: random.Rng, size: Int) -> List<Char> {
-  letters = "ああああああいいいう\u{10ffff}".char_list()
+fn random_text(edit rng: random.Rng, size: Int) -> List<Code> {
+  letters = codes_of("ああああああいいいう\u{10ffff}")
   List.filled_by(size, _ => letters[rng.below(letters.size)])
 }
 

@@ -1,4 +1,5 @@
 // A query in all of its spellings.
+import ./folded { Code }
 import ./pairs { PairIndex }
 import ./spans { Span }
 import ./vocabulary { Spelling, Vocabulary, append_each }
@@ -10,7 +11,7 @@ const spellings_per_piece = 16
 // Each piece is a list of its spellings.
 pub type Query { pieces: List<List<Spelling>> } where pieces.size > 0
 
-pub fn Query.new(text: [Char], words: Vocabulary) -> Query {
+pub fn Query.new(text: [Code], words: Vocabulary) -> Query {
   require text.size > 0
 
   var pieces = List<List<Spelling>>(), piece: List<Spelling> = [[]]

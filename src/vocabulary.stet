@@ -1,6 +1,7 @@
 // Words that have several spellings. All the text here has been folded already.
+import ./folded { Code }
 
-pub type Spelling = List<Char>
+pub type Spelling = List<Code>
 
 pub type Vocabulary {
   rows: List<List<Spelling>>,
@@ -21,14 +22,14 @@ pub fn Vocabulary.new(take rows: List<List<Spelling>>) -> Vocabulary {
 }
 
 // Returns the word and every spelling that shares a row with it, once each.
-fn Vocabulary.equivalents(self, word: [Char]) -> List<Spelling> {
+fn Vocabulary.equivalents(self, word: [Code]) -> List<Spelling> {
   numbers = @rows_by_spelling.get(word) else return [word.list()]
   Set.of(numbers.flat_map(number => @rows[number])).keys()
 }
 
 // Splits a text into the longest listed words, from the left, and single characters between them.
 // Returns the spellings of each part.
-pub fn Vocabulary.split(self, text: [Char]) -> List<List<Spelling>> {
+pub fn Vocabulary.split(self, text: [Code]) -> List<List<Spelling>> {
   var parts = List<List<Spelling>>(), rest = text
   while not rest.is_empty() {
     decreases rest.size
@@ -41,7 +42,7 @@ pub fn Vocabulary.split(self, text: [Char]) -> List<List<Spelling>> {
   parts
 }
 
-fn Vocabulary.first_part_size(self, text: [Char]) -> Size {
+fn Vocabulary.first_part_size(self, text: [Code]) -> Size {
   claim result >= 1
 
   for size in reverse 2..=min(@longest, text.size) {
@@ -53,7 +54,7 @@ fn Vocabulary.first_part_size(self, text: [Char]) -> Size {
 
 // Returns every spelling of a text. They multiply with each listed word in it, so this is for a
 // site's own names, and not for queries.
-pub fn Vocabulary.spellings(self, text: [Char]) -> List<Spelling> {
+pub fn Vocabulary.spellings(self, text: [Code]) -> List<Spelling> {
   var spellings: List<Spelling> = [[]]
   for part in @split(text) { append_each(edit spellings, part) }
   spellings

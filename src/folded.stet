@@ -1,0 +1,28 @@
+// Text that has been folded.
+
+// A code point. It's a plain number, so that vector instructions can work on it.
+pub type Code = u32
+
+// `Folded.sizes` holds this for any size from here up.
+pub const long = 7
+
+pub data Folded {
+  codes: List<Code> = [],
+
+  // Beside the first code point that a character folded to is its size in the original, in bytes.
+  // Beside the others is 0.
+  sizes: List<u8> = [],
+
+  long_sizes: List<Size> = [],  // The real size of each `long` one, in order.
+}
+
+// Says that the code points that have no size yet came from one character of this many bytes.
+pub fn Folded.end_character(edit self, size: Size) {
+  @sizes.push(u8(min(size, long)))
+  @sizes.grow_to(@codes.size, 0)
+  if size >= long { @long_sizes.push(size) }
+}
+
+pub fn code_of(char: Char) -> Code { u32(Int(char)) }
+
+pub fn codes_of(text: Str) -> List<Code> { text.char_list().map(char => code_of(char)) }
