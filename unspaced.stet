@@ -6,10 +6,10 @@ import ./src/common
 import ./src/folding { Folding }
 import ./src/highlights { add_highlight }
 import ./src/ingredients { Ingredients }
-import ./src/offsets { Offsets }
+import ./src/layout { Layout, Place }
 import ./src/pairs { PairIndex }
 import ./src/query { Query, find_all }
-import ./src/spans { Span, uncovered }
+import ./src/spans { uncovered }
 import ./src/tables
 import ./src/vocabulary { Spelling, Vocabulary }
 
@@ -36,8 +36,7 @@ pub type Index {
   vocabulary: Vocabulary,
   ingredients: Ingredients,
   recipes: PairIndex,
-  offsets: Offsets,
-  first_bytes: List<Size> = [],  // Where each recipe starts, among the bytes of them all.
+  layout: Layout,
   max_positions: Size = pairs.max_positions,  // Only tests lower this.
 }
 
@@ -56,7 +55,7 @@ pub fn Index.new(site: Tables) -> Index fails BadTable {
     vocabulary: Vocabulary.new(words + names),
     ingredients: Ingredients.new(names),
     recipes: PairIndex.new(),
-    offsets: Offsets.new(),
+    layout: Layout.new(),
   }
 }
 
@@ -76,9 +75,7 @@ pub fn Index.add(edit self, text: Str) -> Size fails Full {
 
   recipe = @recipe_count()
   @recipes.add(folded.codes)
-  @first_bytes.push(@offsets.byte_count)
-  @offsets.extend(folded.sizes, folded.long_sizes)
-  @offsets.extend([0], [])  // The mark that ends a text has a position, but no bytes.
+  @layout.add(folded.sizes, folded.long_sizes)
   recipe
 }
 
@@ -90,26 +87,22 @@ pub fn Index.search(self, typed: Str) -> List<Match> {
   covers = find_all(@recipes, @ingredients.others_containing(wanted))
 
   // allow(slow-guard): checking the order takes one pass, which is little beside finding the hits.
-  @matches_for(uncovered(wanted.find_in(@recipes), covers))
+  matches_for(@layout.places(uncovered(wanted.find_in(@recipes), covers)))
 }
 
-// How many hits ahead their offsets are fetched from memory.
-const lookahead = 16
-
-// Groups hits by recipe, and maps them to the original text. They have to be in order of start.
-simd fn Index.matches_for(self, hits: [Span]) -> List<Match> {
-  var matches = List<Match>(), recipe: Size = 0, recipe_end = u32(0)
-  for at, hit in hits {
-    if hits.get(at + lookahead) is some(later) { @offsets.prefetch(later.start) }
-    if hit.start >= recipe_end {
-      recipe = @recipes.text_at(hit.start, from: recipe)
-      recipe_end = @recipes.end_of(recipe)
-      matches.push(Match { recipe, highlights: [] })
+// Groups places by recipe. They have to be in order of start.
+fn matches_for(places: [Place]) -> List<Match> {
+  var matches = List<Match>(), rest = places
+  while rest.first() is some(first) {
+    count = rest.find_where(place => place.recipe != first.recipe) else rest.size
+    var ranges = List<Range>()
+    ranges.reserve_exact(count)
+    for place in rest[..count] {
+      add_highlight(edit ranges, Range { start: place.start, end: place.end })
     }
 
-    start = @offsets.character_start(hit.start) - @first_bytes[recipe]
-    end = @offsets.bytes_before(hit.end) - @first_bytes[recipe]
-    add_highlight(edit matches[matches.size - 1].highlights, Range { start, end })
+    matches.push(Match { recipe: first.recipe, highlights: ranges })
+    rest = rest[count..]
   }
 
   matches

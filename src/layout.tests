@@ -1,0 +1,66 @@
+import random
+import ./folded { long }
+
+fn layout_of(recipes: [List<Size>]) -> Layout {
+  var layout = Layout.new()
+  for sizes in recipes {
+    layout.add(sizes.map(size => u8(min(size, long))), sizes.filter(size => size >= long))
+  }
+
+  layout
+}
+
+fn Layout.place_of(self, start: Int, size: Int = 1) -> Place {
+  @places([Span { start: u32(start), end: u32(start + size) }])[0]
+}
+
+test "a position inside a character maps to that character's edges" {
+  layout = layout_of([[1, 3, 0, 0, 25, 6]])
+  expect List.filled_by(6, at => Int(layout.place_of(at).start)) == [0, 1, 1, 1, 4, 29]
+  expect List.filled_by(6, at => Int(layout.place_of(at).end)) == [1, 4, 4, 4, 29, 35]
+}
+
+fn random_sizes(edit rng: random.Rng) -> List<Size> {
+  odd_share = [0.0, 0.02, 1.0][rng.below(3)]
+  List.filled_by(rng.below(1 << rng.below(9)), at => {
+    Size(if at > 0 and rng.chance(odd_share) { rng.below(10) } else { [1, 3, 4, 6][rng.below(4)] })
+  })
+}
+
+test "places agree with a running total" (seed: u32) {
+  var rng = random.new(seed)
+  recipes = List.filled_by(12, _ => random_sizes(edit rng))
+  layout = layout_of(recipes)
+
+  var position = 0
+  for recipe, sizes in recipes {
+    var total: Size = 0, start: Size = 0
+    for at, size in sizes {
+      if size > 0 { start = total }
+      hit = sizes[at..].first_items(1 + rng.below(1 << rng.below(8)))
+      expect layout.place_of(position + at, hit.size)
+        == Place { recipe, start, end: total + hit.sum() }
+      total += size
+    }
+
+    position += sizes.size + 1
+  }
+}
+
+test "a character may span several stretches" {
+  lead = each(0, 1, stretch_size - 1, stretch_size)
+  layout = layout_of([List.filled(lead, Size(3)) + [500] + List.filled(200, Size(0)) + [3]])
+  for position in lead..=lead + 200 { expect layout.place_of(position).start == 3 * lead }
+  expect layout.place_of(lead + 201).start == 3 * lead + 500
+}
+
+test "a recipe may have more bytes than a usual stretch can count" {
+  layout = layout_of([List.filled(12_000, Size(6)), [3]])
+  for position in 10_800..11_100 { expect layout.place_of(position).start == 6 * position }
+  expect layout.place_of(12_001) == Place { recipe: 1, start: 0, end: 3 }
+}
+
+test "usual text needs no details" {
+  sizes: List<Size> = [1, 3, 4, 6]
+  expect layout_of(List.filled(5, sizes.repeat(40))).details.size == 1
+}
