@@ -3,13 +3,13 @@
 pub module
 
 import ./src/common
+import ./src/folded { end_mark }
 import ./src/folding { Folding }
 import ./src/highlights { add_highlight }
 import ./src/ingredients { Ingredients }
 import ./src/layout { Layout, Place }
 import ./src/pairs { PairIndex }
-import ./src/query { Query, find_all }
-import ./src/spans { uncovered }
+import ./src/query { Query }
 import ./src/tables
 import ./src/vocabulary { Spelling, Vocabulary }
 
@@ -74,8 +74,10 @@ pub fn Index.add(edit self, text: Str) -> Size fails Full {
   if folded.codes.size >= @max_positions - @recipes.position_count { fail Full {} }
 
   recipe = @recipe_count()
+  names = @ingredients.find_in(folded.codes + [end_mark], @recipes.position_count)
   @recipes.add(folded.codes)
   @layout.add(folded.sizes, folded.long_sizes)
+  @layout.mark_names(names)
   recipe
 }
 
@@ -84,10 +86,7 @@ pub fn Index.add(edit self, text: Str) -> Size fails Full {
 pub fn Index.search(self, typed: Str) -> List<Match> {
   if typed.is_empty() { return [] }
   wanted = Query.new(@folding.fold(typed).codes, @vocabulary)
-  covers = find_all(@recipes, @ingredients.others_containing(wanted))
-
-  // allow(slow-guard): checking the order takes one pass, which is little beside finding the hits.
-  matches_for(@layout.places(uncovered(wanted.find_in(@recipes), covers)))
+  matches_for(@layout.places(wanted.find_in(@recipes)))
 }
 
 // Groups places by recipe. They have to be in order of start.

@@ -3,6 +3,9 @@
 // A code point. It's a plain number, so that vector instructions can work on it.
 pub type Code = u32
 
+// This follows each recipe. It's past the last code point, so no text can contain it.
+pub const end_mark: Code = 0x11_0000
+
 // `Folded.sizes` holds this for any size from here up.
 pub const long = 7
 

@@ -1,5 +1,6 @@
 import random
 import ./folded { long }
+import ./spans { uncovered }
 
 fn layout_of(recipes: [List<Size>]) -> Layout {
   var layout = Layout.new()
@@ -63,4 +64,37 @@ test "a recipe may have more bytes than a usual stretch can count" {
 test "usual text needs no details" {
   sizes: List<Size> = [1, 3, 4, 6]
   expect layout_of(List.filled(5, sizes.repeat(40))).details.size == 1
+}
+
+// Names whose starts and ends both rise. With a wide `longest`, hundreds of them overlap.
+fn random_names(edit rng: random.Rng, size: Int, longest: Int) -> List<Span> {
+  widest_gap = 1 + rng.below(2) * rng.below(longest)
+  var names = List<Span>(), start = rng.below(9), end = 0
+  loop {
+    end = max(end + 1, start + 2 + rng.below(longest))
+    if end > size { return names }
+    names.push(Span { start: u32(start), end: u32(end) })
+    start += 1 + rng.below(widest_gap)
+  }
+}
+
+test "a hit is left out exactly when a longer name covers it" (seed: u32) {
+  var rng = random.new(seed)
+  size = 900
+  sizes = List.filled_by(size, _ => Size(if rng.chance(0.01) { 2 } else { 3 }))
+  longest = [3, 60, 500][rng.below(3)]
+  names = random_names(edit rng, size, longest)
+  unmarked = layout_of([sizes])
+  var marked = copy unmarked
+  for part in names.chunks(1 + rng.below(300)) { marked.mark_names(part) }
+
+  for _ in 0..40 {
+    // Most hits are a name, or nearly.
+    near = rng.choice(names) else Span { start: 0, end: 1 }
+    start = (Int(near.start) + rng.between(-1, 1)).clamp(0, size - 1)
+    end = if rng.chance(0.3) { start + 1 } else { Int(near.end) + rng.between(-1, 1) }
+    hit = Span { start: u32(start), end: u32(end.clamp(start + 1, size)) }
+    expect marked.places([hit])
+      == unmarked.places(uncovered([hit], names.filter(name => name != hit)))
+  }
 }

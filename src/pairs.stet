@@ -4,14 +4,11 @@
 // its own. So every character begins a pair, even the last, and no word runs into the next text.
 import sorted/numbers { sort_u32s }
 import ./cover { rarest_cover }
-import ./folded { Code }
+import ./folded { Code, end_mark }
 import ./gallop { gallop }
 import ./postings { Postings }
 
 pub const max_positions = (1 << 32) - 1
-
-// This is past the last code point, so no text can contain it.
-const end_mark: u32 = 0x11_0000
 
 pub type PairIndex {
   lists: Map<u64, Postings>,

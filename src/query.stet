@@ -39,7 +39,7 @@ pub fn Query.find_in(self, index: PairIndex) -> List<Span> {
 }
 
 // Returns every occurrence of each of the words, in order of start.
-pub fn find_all(index: PairIndex, words: [Spelling]) -> List<Span> {
+fn find_all(index: PairIndex, words: [Spelling]) -> List<Span> {
   var found = List<Span>()
   for word in words {
     found.append(index.find(word).map(start => Span { start, end: u32(start + word.size) }))
