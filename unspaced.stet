@@ -2,8 +2,9 @@
 
 pub module
 
+import parallel
+import ./src/batch { Batch }
 import ./src/common
-import ./src/folded { end_mark }
 import ./src/folding { Folding }
 import ./src/highlights { add_highlight }
 import ./src/ingredients { Ingredients }
@@ -35,8 +36,10 @@ pub type Index {
   folding: Folding,
   vocabulary: Vocabulary,
   ingredients: Ingredients,
-  recipes: PairIndex,
+  pairs: PairIndex,
   layout: Layout,
+  waiting: Batch,  // These recipes are in `layout`, but their pairs and names aren't indexed yet.
+  count: Size = 0,
   max_positions: Size = pairs.max_positions,  // Only tests lower this.
 }
 
@@ -54,8 +57,9 @@ pub fn Index.new(site: Tables) -> Index fails BadTable {
     folding: characters,
     vocabulary: Vocabulary.new(words + names),
     ingredients: Ingredients.new(names),
-    recipes: PairIndex.new(),
+    pairs: PairIndex.new(),
     layout: Layout.new(),
+    waiting: Batch.new(),
   }
 }
 
@@ -64,21 +68,32 @@ fn fold_row(row: [Text], characters: Folding) -> List<Spelling> {
   row.map(spelling => characters.fold(spelling).codes)
 }
 
-pub fn Index.recipe_count(self) -> Size { @recipes.text_count() }
+pub fn Index.recipe_count(self) -> Size { @count }
 
 // Adds a recipe, and returns its number. Numbers count up from 0. The index doesn't keep the text.
 pub fn Index.add(edit self, text: Str) -> Size fails Full {
   claim if fails { identical(self, old self) }
 
   folded = @folding.fold(text)
-  if folded.codes.size >= @max_positions - @recipes.position_count { fail Full {} }
+  if folded.codes.size >= @max_positions - @waiting.end() { fail Full {} }
 
-  recipe = @recipe_count()
-  names = @ingredients.find_in(folded.codes + [end_mark], @recipes.position_count)
-  @recipes.add(folded.codes)
   @layout.add(folded.sizes, folded.long_sizes)
-  @layout.mark_names(names)
-  recipe
+  @waiting.add(folded.codes)
+  if @waiting.codes.size >= batch_size(@waiting.start) { @index_waiting() }
+  @count += 1
+  @count - 1
+}
+
+// Large batches are quicker to index, but every search scans the one that's waiting. So a batch is
+// kept to a small share of the positions that are indexed already.
+fn batch_size(indexed: Size) -> Size { min(indexed / 64, 1 << 19) }
+
+fn Index.index_waiting(edit self) {
+  @pairs.add(@waiting.codes, @waiting.start)
+  found =
+    parallel.map(@waiting.runs(), run => @ingredients.find_in(@waiting.codes_of(run), run.start))
+  for names in found { @layout.mark_names(names) }
+  @waiting.advance()
 }
 
 // Returns the recipes that have the query, other than inside a different ingredient's name, in the
@@ -86,7 +101,9 @@ pub fn Index.add(edit self, text: Str) -> Size fails Full {
 pub fn Index.search(self, typed: Str) -> List<Match> {
   if typed.is_empty() { return [] }
   wanted = Query.new(@folding.fold(typed).codes, @vocabulary)
-  matches_for(@layout.places(wanted.find_in(@recipes)))
+  indexed = wanted.find(word => @pairs.find(word))
+  newest = @waiting.outside_names(wanted.find(word => @waiting.find(word)), @ingredients)
+  matches_for(@layout.places(indexed + newest))
 }
 
 // Groups places by recipe. They have to be in order of start.

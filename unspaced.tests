@@ -3,7 +3,14 @@ fn found(site: Tables, recipes: [Str], query: Str) -> List<Text> {
   var index = Index.new(site)
   for recipe in recipes { _ = index.add(recipe) }
 
-  index.search(query).map(each_match => {
+  // After a long recipe, short ones wait in a batch, where they have to be found just the same.
+  var later = Index.new(site)
+  _ = later.add("#".repeat(64 * min(100, recipes.sum(recipe => recipe.size + 1))))
+  for recipe in recipes { _ = later.add(recipe) }
+  matches = index.search(query)
+  expect later.search(query) == matches.map(first => Match { ..first, recipe: first.recipe + 1 })
+
+  matches.map(each_match => {
     text = recipes[each_match.recipe]
     var marked = "", done: Size = 0
     for range in each_match.highlights {

@@ -19,7 +19,7 @@ const root_base = 0
 const childless = u32.max_value()
 
 // The last node is vacant, and stands for all of those beyond it.
-pub type Ingredients { nodes: List<Node> } where nodes.size > 0
+pub type Ingredients { nodes: List<Node>, pub readonly longest: Size } where nodes.size > 0
 
 // Names that share their first `depth` codes, which lead to `node`.
 type Branch { names: [Spelling], depth: Size, node: Size? }
@@ -49,13 +49,26 @@ pub fn Ingredients.new(rows: [List<Spelling>]) -> Ingredients {
   }
 
   nodes.push(Node {})
-  Ingredients { nodes }
+  Ingredients { nodes, longest: names.map(name => name.size).max() else 0 }
 }
 
 fn is_taken(nodes: [Node], at: Int) -> Bool { nodes.get(at) is some(node) and node != Node {} }
 
 inline fn child(nodes: [Node], base: u32, code: Code) -> Node {
   nodes[min(Int(base) + Int(code), nodes.size - 1)]
+}
+
+// Returns the size of the longest name that the text starts with.
+pub fn Ingredients.longest_starting(self, text: [Code]) -> Size? {
+  var longest: Size? = none, base = u32(root_base)
+  for at, code in text {
+    node = child(@nodes, base, code)
+    if node.label / 2 != code { break }
+    if node.label % 2 == 1 { longest = at + 1 }
+    base = node.base
+  }
+
+  longest
 }
 
 // Walks down the trie start from this many positions at a time, and all take each step together.

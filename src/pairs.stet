@@ -5,7 +5,6 @@
 import sorted/numbers { sort_u32s }
 import ./cover { rarest_cover }
 import ./folded { Code, end_mark }
-import ./gallop { gallop }
 import ./postings { Postings }
 
 pub const max_positions = (1 << 32) - 1
@@ -13,39 +12,20 @@ pub const max_positions = (1 << 32) - 1
 pub type PairIndex {
   lists: Map<u64, Postings>,
   lists_by_first: Map<Code, List<Int>>,  // Where in `lists` each character's pairs are.
-  text_starts: List<u32>,
-  pub readonly position_count: u32,
 }
 
-pub fn PairIndex.new() -> PairIndex {
-  PairIndex { lists: Map(), lists_by_first: Map(), text_starts: [], position_count: 0 }
-}
+pub fn PairIndex.new() -> PairIndex { PairIndex { lists: Map(), lists_by_first: Map() } }
 
 fn key_of(first: Code, second: u32) -> u64 { (u64(first) << 32) | second }
 
-pub fn PairIndex.text_count(self) -> Size { @text_starts.size }
-
-pub fn PairIndex.start_of(self, text: Size) -> u32 { @text_starts[text] }
-
-// Returns the position after a text's end mark.
-pub fn PairIndex.end_of(self, text: Size) -> u32 {
-  if text + 1 == @text_count() { @position_count } else { @start_of(text + 1) }
-}
-
-// Adds a text, whose number is that of the texts before it.
-pub fn PairIndex.add(edit self, text: [Code]) {
-  require text.size < max_positions - @position_count
-
-  start = @position_count
-  for at, first in text {
-    second = if at + 1 < text.size { text[at + 1] } else { end_mark }
-    key = key_of(first, second)
+// Adds texts, each with its end mark. The first is at `start`, which is past all earlier ones.
+pub fn PairIndex.add(edit self, texts: [Code], start: u32) {
+  for at, first in texts {
+    if first == end_mark { continue }
+    key = key_of(first, texts[at + 1])
     list = @lists.position(key) else { @add_list(first, key) }
     @lists.value_at(list).push(start + u32(at))
   }
-
-  @text_starts.push(start)
-  @position_count += u32(text.size + 1)
 }
 
 fn PairIndex.add_list(edit self, first: Code, key: u64) -> Int {
@@ -90,9 +70,4 @@ fn PairIndex.find_char(self, char: Code) -> List<u32> {
   for list in lists { @lists.value_at(list).append_to(edit positions) }
   sort_u32s(edit positions)
   positions
-}
-
-// Returns the number of the text that a position is in, which has to be `from` or a later one.
-pub inline fn PairIndex.text_at(self, position: u32, from: Size = 0) -> Size {
-  gallop(@text_starts, from + 1, start => start <= position) - 1
 }

@@ -1,21 +1,27 @@
 import random
 import ./folded { codes_of }
 
-fn index_of(texts: [Str]) -> PairIndex {
-  var index = PairIndex.new()
-  for text in texts { index.add(codes_of(text)) }
-  index
+type Indexed { pairs: PairIndex = PairIndex.new(), starts: List<u32> = [0] }
+
+fn Indexed.add(edit self, text: [Code]) {
+  start = @starts[@starts.size - 1]
+  @pairs.add(text.list() + [end_mark], start)
+  @starts.push(start + u32(text.size + 1))
 }
 
 // Each occurrence, as its text's number and its offset there.
-fn PairIndex.places(self, word: [Code]) -> List<(Int, Int)> {
-  @find(word).map(position => {
-    text = @text_at(position)
-    (Int(text), Int(position - @start_of(text)))
+fn Indexed.places(self, word: [Code]) -> List<(Int, Int)> {
+  @pairs.find(word).map(position => {
+    text = @starts.partition_point(start => start <= position) - 1
+    (text, Int(position - @starts[text]))
   })
 }
 
-fn places(texts: [Str], word: Str) -> List<(Int, Int)> { index_of(texts).places(codes_of(word)) }
+fn places(texts: [Str], word: Str) -> List<(Int, Int)> {
+  var index = Indexed {}
+  for text in texts { index.add(codes_of(text)) }
+  index.places(codes_of(word))
+}
 
 test places {
   ["ねぎと玉ねぎ", "", "長ねぎ"], "ねぎ" => [(0, 0), (0, 4), (2, 1)]
@@ -44,7 +50,7 @@ fn random_text(edit rng: random.Rng, size: Int) -> List<Code> {
 }
 
 test "finding agrees with a scan" (seed: u32) {
-  var rng = random.new(seed), index = PairIndex.new()
+  var rng = random.new(seed), index = Indexed {}
   texts = List.filled_by(rng.below(60), _ => random_text(edit rng, rng.below(80)))
   for text in texts { index.add(text) }
 

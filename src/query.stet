@@ -1,6 +1,5 @@
 // A query in all of its spellings.
 import ./folded { Code }
-import ./pairs { PairIndex }
 import ./spans { Span }
 import ./vocabulary { Spelling, Vocabulary, append_each }
 
@@ -27,22 +26,22 @@ pub fn Query.new(text: [Code], words: Vocabulary) -> Query {
   Query { pieces }
 }
 
-// Returns every occurrence of every spelling, in order of start.
-pub fn Query.find_in(self, index: PairIndex) -> List<Span> {
-  var hits = find_all(index, @pieces[0])
+// Returns every occurrence of every spelling, in order of start, given where each one starts.
+pub fn Query.find(self, starts_of: fn([Code]) -> List<u32>) -> List<Span> {
+  var hits = find_all(@pieces[0], starts_of)
   for piece in @pieces[1..] {
     if hits.is_empty() { break }
-    hits = spans.join(hits, find_all(index, piece))
+    hits = spans.join(hits, find_all(piece, starts_of))
   }
 
   hits
 }
 
 // Returns every occurrence of each of the words, in order of start.
-fn find_all(index: PairIndex, words: [Spelling]) -> List<Span> {
+fn find_all(words: [Spelling], starts_of: fn([Code]) -> List<u32>) -> List<Span> {
   var found = List<Span>()
   for word in words {
-    found.append(index.find(word).map(start => Span { start, end: u32(start + word.size) }))
+    found.append(starts_of(word).map(start => Span { start, end: u32(start + word.size) }))
   }
 
   if words.size > 1 { found.sort_by_int(span => span.start) }
