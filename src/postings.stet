@@ -9,7 +9,7 @@ import ./gallop { gallop }
 
 const lanes = 8
 const rows = 16
-const block_size = lanes * rows
+pub const block_size = lanes * rows
 const words_per_cache_line = 16
 
 // How many blocks ahead an intersection fetches from memory.
@@ -18,67 +18,75 @@ const lookahead = 8
 type Block = [u32; block_size]
 type Width = u8 where 1 <= it <= 32
 
-// Says where a block ends and how to unpack it, so that a search can pass it by unread.
-type Skip { last: u32, first_word: u32, width: Width }
+// Says where a block ends and how to unpack it, so that a search can pass it by unread. Its gaps
+// start `rows * start` bits into each lane.
+pub type Skip { last: u32, start: u32, width: Width }
 
-pub type Postings {
-  skips: List<Skip>,
-  words: List<u32>,
-  tail: List<u32>,  // The newest positions wait here, as they are, until they fill a block.
-}
+// The blocks of any number of lists, in the order that they filled up, with no room between them.
+pub type Words { words: List<u32>, total_width: u32 }
 
-pub fn Postings.new() -> Postings { Postings { skips: [], words: [], tail: [] } }
+pub fn Words.new() -> Words { Words { words: [], total_width: 0 } }
 
-pub fn Postings.count(self) -> Int { @skips.size * block_size + @tail.size }
+// Adds a block to the list that has these skips. The positions have to rise from its last.
+pub simd fn Words.pack(edit self, positions: [u32], edit skips: List<Skip>) {
+  require positions.size == block_size
 
-// Adds a position, which has to be greater than all that came before it.
-pub inline fn Postings.push(edit self, position: u32) {
-  @tail.push(position)
-  if @tail.size == block_size { @pack_tail() }
-}
-
-simd fn Postings.pack_tail(edit self) {
-  require @tail.size == block_size
-
-  base = @base_of(@skips.size)
+  base = base_of(skips, skips.size)
   var gaps = [u32(0); block_size], all_bits = u32(1)
-  for i in 0..lanes { gaps[i] = @tail[i] - base }
-  for i in lanes..block_size { gaps[i] = @tail[i] - @tail[i - lanes] }
+  for i in 0..lanes { gaps[i] = positions[i] - base }
+  for i in lanes..block_size { gaps[i] = positions[i] - positions[i - lanes] }
   for gap in gaps { all_bits |= gap }
 
   width = all_bits.bit_width()
-  @skips.push(Skip { last: @tail[block_size - 1], first_word: u32(@words.size), width: u8(width) })
-  @tail.clear()
+  skip = Skip { last: positions[block_size - 1], start: @total_width, width: u8(width) }
+  skips.push(skip)
+  @total_width += skip.width
 
-  var packed = [u32(0); block_size + lanes]
+  // The block before may have left half of each lane's last word free.
+  var packed = [u32(0); block_size + 2 * lanes]
+  if skip.first_bit() > 0 { packed[..lanes].copy_from(@words[skip.first_word()..]) }
+  @words.truncate(skip.first_word())
+
   for row in 0..rows {
-    at = row * width / 32 * lanes
-    shift = row * width % 32
+    bit = skip.first_bit() + row * width
+    at = bit / 32 * lanes
+    shift = bit % 32
     for k in 0..lanes { packed[at + k] |= gaps[row * lanes + k] <<% shift }
     for k in 0..lanes {
       packed[at + lanes + k] = (gaps[row * lanes + k] >> 1) >> (31 - shift)
     }
   }
 
-  @words.extend(packed[..word_count(width)])
+  @words.extend(packed[..skip.word_count()])
 }
 
-fn word_count(width: Int) -> Int { (rows * width + 31) / 32 * lanes }
+fn Skip.first_word(self) -> Int { Int(@start) * rows / 32 * lanes }
+fn Skip.first_bit(self) -> Int { Int(@start) * rows % 32 }
+fn Skip.word_count(self) -> Int { (@first_bit() + rows * Int(@width) + 31) / 32 * lanes }
 
 // The position that the gaps in a block's first row are measured from.
-fn Postings.base_of(self, block: Int) -> u32 {
-  if block == 0 { 0 } else { @skips[block - 1].last }
+fn base_of(skips: [Skip], block: Int) -> u32 {
+  if block == 0 { 0 } else { skips[block - 1].last }
 }
+
+// One list: its blocks, and then the positions that haven't filled a block yet.
+pub type Postings { words: [u32], skips: [Skip], tail: [u32] }
+
+pub fn Words.postings(self, skips: [Skip], tail: [u32]) -> Postings {
+  Postings { words: @words, skips, tail }
+}
+
+pub fn Postings.count(self) -> Int { @skips.size * block_size + @tail.size }
 
 inline fn Postings.unpack(self, block: Int, edit positions: Block) {
   skip = @skips[block]
   width = Int(skip.width)
-  words = @words[skip.first_word..][..word_count(width)]
+  words = @words[skip.first_word()..][..skip.word_count()]
   mask = u32.max_value() >> (32 - width)
-  var sums = [@base_of(block); lanes]
+  var sums = [base_of(@skips, block); lanes]
   for row in 0..rows {
     // A gap lies in one word or two. If it's one, that's read twice, and the mask drops the repeat.
-    first_bit = row * width
+    first_bit = skip.first_bit() + row * width
     low = words[first_bit / 32 * lanes..][..lanes]
     high = words[(first_bit + width - 1) / 32 * lanes..][..lanes]
     shift = first_bit % 32
@@ -151,8 +159,8 @@ fn Postings.blocks_for(self, starts: [u32], offset: Size) -> List<Size> {
 
 inline fn Postings.prefetch(self, block: Size) {
   skip = @skips[block]
-  for word in 0..=word_count(skip.width) by words_per_cache_line {
-    @words.prefetch(skip.first_word + word)
+  for word in 0..=skip.word_count() by words_per_cache_line {
+    @words.prefetch(skip.first_word() + word)
   }
 }
 

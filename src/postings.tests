@@ -1,10 +1,21 @@
 import random
 
-fn postings_of(positions: [u32]) -> Postings {
-  var postings = Postings.new()
-  for position in positions { postings.push(position) }
-  postings
+type Packed { words: Words = Words.new(), skips: List<Skip> = [], tail: List<u32> = [] }
+
+fn packed_of(positions: [u32]) -> Packed {
+  var packed = Packed {}
+  for part in positions.chunks(block_size) {
+    if part.size == block_size {
+      packed.words.pack(part, edit packed.skips)
+    } else {
+      packed.tail = part
+    }
+  }
+
+  packed
 }
+
+fn Packed.postings(self) -> Postings { @words.postings(@skips, @tail) }
 
 fn Postings.list(self) -> List<u32> {
   var positions = List<u32>()
@@ -23,7 +34,8 @@ fn rising(edit rng: random.Rng, widest: Int) -> List<u32> {
 
 test "positions read back, at the edges of a block" {
   positions = List.filled_by(each(0, 1, 127, 128, 129, 256, 300), i => u32(i * i))
-  postings = postings_of(positions)
+  packed = packed_of(positions)
+  postings = packed.postings()
   expect postings.count() == positions.size
   expect postings.list() == positions
 }
@@ -33,7 +45,8 @@ test "a gap of each width reads back, in each row" {
     for row in 0..rows {
       jump = 1 << (width - 1)
       positions = List.filled_by(256, i => u32(if i > row * lanes + 2 { i + jump } else { i }))
-      postings = postings_of(positions)
+      packed = packed_of(positions)
+      postings = packed.postings()
       expect postings.skips[0].width == width
       expect postings.list() == positions
     }
@@ -41,14 +54,16 @@ test "a gap of each width reads back, in each row" {
 }
 
 test "close positions take less than a byte each" {
-  postings = postings_of(List.filled_by(1280, i => u32(i * 5)))
+  packed = packed_of(List.filled_by(1280, i => u32(i * 5)))
+  postings = packed.postings()
   expect postings.words.size * 4 == 960
 }
 
 test "the greatest position is found, and nothing past it wraps around" {
   top = u32.max_value()
   count = each(127, 130)
-  postings = postings_of([u32(0)].list() + List.filled_by(count, i => top - u32(count - 1 - i)))
+  packed = packed_of([u32(0)].list() + List.filled_by(count, i => top - u32(count - 1 - i)))
+  postings = packed.postings()
   var starts: List<u32> = [5, top - 1, top]
   postings.intersect(edit starts, 1)
   expect starts == [top - 1]
@@ -57,7 +72,8 @@ test "the greatest position is found, and nothing past it wraps around" {
 test "intersecting agrees with a filter" (seed: u32, offset: u8) {
   var rng = random.new(seed)
   positions = rising(edit rng, 1 << rng.below(10))
-  postings = postings_of(positions)
+  packed = packed_of(positions)
+  postings = packed.postings()
   expect postings.list() == positions
 
   var starts = rising(edit rng, 1 << rng.below(10))
@@ -67,7 +83,8 @@ test "intersecting agrees with a filter" (seed: u32, offset: u8) {
 }
 
 test "a skip lands on the right block from any distance" {
-  postings = postings_of(List.filled_by(40 * block_size + 9, i => u32(2 * i)))
+  packed = packed_of(List.filled_by(40 * block_size + 9, i => u32(2 * i)))
+  postings = packed.postings()
   for block in 1..=40 {
     edge = u32(2 * block * block_size)
     var starts: List<u32> = [0, edge - 2, edge - 1, edge]
