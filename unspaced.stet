@@ -9,8 +9,10 @@ import ./src/folding { Folding }
 import ./src/highlights { add_highlight }
 import ./src/ingredients { Ingredients }
 import ./src/layout { Layout, Place }
+import ./src/lookup { Lookup }
 import ./src/pairs { PairIndex }
 import ./src/query { Query }
+import ./src/spans { Span }
 import ./src/tables
 import ./src/vocabulary { Spelling, Vocabulary }
 
@@ -39,6 +41,7 @@ pub type Index {
   pairs: PairIndex,
   layout: Layout,
   waiting: Batch,  // These recipes are in `layout`, but their pairs and names aren't indexed yet.
+  batch_starts: List<u32> = [0],  // The last is that of `waiting`.
   count: Size = 0,
   max_positions: Size = pairs.max_positions,  // Only tests lower this.
 }
@@ -94,6 +97,7 @@ fn Index.index_waiting(edit self) {
     parallel.map(@waiting.runs(), run => @ingredients.find_in(@waiting.codes_of(run), run.start))
   for names in found { @layout.mark_names(names) }
   @waiting.advance()
+  @batch_starts.push(@waiting.start)
 }
 
 // Returns the recipes that have the query, other than inside a different ingredient's name, in the
@@ -101,9 +105,41 @@ fn Index.index_waiting(edit self) {
 pub fn Index.search(self, typed: Str) -> List<Match> {
   if typed.is_empty() { return [] }
   wanted = Query.new(@folding.fold(typed).codes, @vocabulary)
-  indexed = wanted.find(word => @pairs.find(word))
-  newest = @waiting.outside_names(wanted.find(word => @waiting.find(word)), @ingredients)
-  matches_for(@layout.places(indexed + newest))
+  lookups = wanted.spellings.map(spelling => @pairs.look_up(spelling))
+  parts = @parts_for(lookups)
+
+  found = parallel.map(parts, part => {
+    var hits = wanted.find(spelling => lookups[spelling].starts_in(part))
+    if part.end == @waiting.start { hits.extend(@waiting_hits(wanted)) }
+    matches_for(@layout.places(hits))
+  })
+
+  var matches = List<Match>()
+  matches.reserve_exact(found.sum(some_matches => some_matches.size))
+  for some_matches in take found { matches.append(some_matches) }
+  matches
+}
+
+fn Index.waiting_hits(self, wanted: Query) -> List<Span> {
+  hits = wanted.find(spelling => @waiting.find(wanted.spellings[spelling]))
+  @waiting.outside_names(hits, @ingredients)
+}
+
+// A part of a search is small enough to stay in a core's cache, but large enough to be worth
+// finding its place in each list.
+const candidates_per_part = 4096
+const candidates_per_list = 64
+
+// Cuts the indexed positions into runs of whole batches, which can be searched apart.
+fn Index.parts_for(self, lookups: [Lookup]) -> List<Span> {
+  candidates = lookups.sum(lookup => lookup.candidate_count())
+  lists = lookups.sum(lookup => lookup.list_count())
+  batches = @batch_starts.size - 1
+  count = max(1, min(candidates / (candidates_per_part + candidates_per_list * lists), batches))
+  List.filled_by(count, part => Span {
+    start: @batch_starts[part * batches / count],
+    end: @batch_starts[(part + 1) * batches / count],
+  })
 }
 
 // Groups places by recipe. They have to be in order of start.

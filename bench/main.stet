@@ -67,12 +67,15 @@ fn Tally.count(edit self, matches: [Match]) -> Int {
 
 fn answer(index: Index, queries: [(Kind, Text)]) {
   var tallies = Map.of(Kind.all, kind => (kind, Tally {})), checksum = 0, total = 0s
+  var total_freeing = 0s
   for (kind, query) in queries {
     edit tally = tallies[kind]
-    took = timed(() => {
-      checksum = checksum *% 33 +% tally.count(index.search(query))
-    })
-
+    var matches = List<Match>()
+    finding = timed(() => { matches = index.search(query) })
+    checksum = checksum *% 33 +% tally.count(matches)
+    freeing = timed(() => { matches = [] })
+    total_freeing += freeing
+    took = finding + freeing
     tally.time += took
     total += took
   }
@@ -82,7 +85,8 @@ fn answer(index: Index, queries: [(Kind, Text)]) {
     Console.print("  {tally.searches} {kind.name}: {tally.time} for {found}")
   }
 
-  Console.print("searching: {total}, peak memory {peak_memory()}, checksum {checksum}")
+  Console.print("searching: {total}, of which {total_freeing} is freeing the results")
+  Console.print("peak memory {peak_memory()}, checksum {checksum}")
 }
 
 fn main() -> u8 {

@@ -3,9 +3,9 @@
 // The texts share one run of positions. Each is followed by an end mark, which takes a position of
 // its own. So every character begins a pair, even the last, and no word runs into the next text.
 import parallel
-import sorted/numbers { sort_u32s }
 import ./cover { rarest_cover }
 import ./folded { Code, end_mark }
+import ./lookup { Lookup, Probe }
 import ./postings { Postings }
 import ./shard { Entry, Shard, entry_of, pair_of, shard_count, shard_of }
 
@@ -42,39 +42,19 @@ simd fn deal(codes: [Code]) -> List<List<Entry>> {
   hands
 }
 
-// Returns every position at which the word starts, in order. Occurrences may overlap.
-pub fn PairIndex.find(self, word: [Code]) -> List<u32> {
+pub fn PairIndex.look_up(self, word: [Code]) -> Lookup {
   require word.size > 0
 
-  if word.size == 1 { return @find_char(word[0]) }
+  if word is [only] {
+    return :character(@shards.flat_map(shard => shard.postings_from(only)))
+  }
 
   var lists = List<Postings>()
   for at in 1..word.size {
     pair = pair_of(word[at - 1], word[at])
-    lists.push(@shards[shard_of(pair)].postings(pair) else return [])
+    lists.push(@shards[shard_of(pair)].postings(pair) else return :absent)
   }
 
   cover = rarest_cover(lists.map(list => list.count()))
-  var starts = starts_before(lists[cover[0]], cover[0])
-  for offset in cover[1..] { lists[offset].intersect(edit starts, offset) }
-  starts
-}
-
-// Returns where a word would start if it had this list's pair at `offset`.
-fn starts_before(list: Postings, offset: Size) -> List<u32> {
-  var starts = List<u32>()
-  list.append_to(edit starts)
-  starts.remove_range(0, starts.partition_point(position => position < offset))
-  for edit start in starts { start = u32(start - offset) }
-  starts
-}
-
-fn PairIndex.find_char(self, char: Code) -> List<u32> {
-  var positions = List<u32>()
-  for shard in @shards {
-    for list in shard.postings_from(char) { list.append_to(edit positions) }
-  }
-
-  sort_u32s(edit positions)
-  positions
+  :word(cover.map(offset => Probe { list: lists[offset], offset }))
 }

@@ -1,5 +1,6 @@
 import random
 import ./folded { codes_of }
+import ./spans { Span }
 
 type Indexed { pairs: PairIndex = PairIndex.new(), starts: List<u32> = [0] }
 
@@ -11,7 +12,8 @@ fn Indexed.add(edit self, text: [Code]) {
 
 // Each occurrence, as its text's number and its offset there.
 fn Indexed.places(self, word: [Code]) -> List<(Int, Int)> {
-  @pairs.find(word).map(position => {
+  whole = Span { start: 0, end: @starts[@starts.size - 1] }
+  @pairs.look_up(word).starts_in(whole).map(position => {
     text = @starts.partition_point(start => start <= position) - 1
     (text, Int(position - @starts[text]))
   })

@@ -100,16 +100,31 @@ inline fn Postings.unpack(self, block: Int, edit positions: Block) {
   }
 }
 
-// Appends all of the positions, in order.
-pub simd fn Postings.append_to(self, edit out: List<u32>) {
-  out.reserve(@count())
+// Appends the positions from `from` up to `to`, in order.
+pub simd fn Postings.append_to(self, edit out: List<u32>, from: Int, to: Int) {
+  first = @skips.partition_point(skip => skip.last < from)
+  last = gallop(@skips, first, skip => skip.last < to)
+  end = min(last + 1, @skips.size)
+  out.reserve((last + 1 - first) * block_size)
+
   var positions = [u32(0); block_size]
-  for block in 0..@skips.size {
+  for block in first..min(first + lookahead, end) { @prefetch(block) }
+  for block in first..end {
+    if block + lookahead < end { @prefetch(block + lookahead) }
     @unpack(block, edit positions)
-    out.extend(positions)
+    if first < block < last {
+      out.extend(positions)
+    } else {
+      out.extend(between(positions, from, to))
+    }
   }
 
-  out.extend(@tail)
+  if last == @skips.size { out.extend(between(@tail, from, to)) }
+}
+
+fn between(positions: [u32], from: Int, to: Int) -> [u32] {
+  rest = positions[positions.partition_point(position => position < from)..]
+  rest[..rest.partition_point(position => position < to)]
 }
 
 // Intersects in place: keeps each start for which this list has `start + offset`. The starts have

@@ -19,7 +19,7 @@ fn Packed.postings(self) -> Postings { @words.postings(@skips, @tail) }
 
 fn Postings.list(self) -> List<u32> {
   var positions = List<u32>()
-  @append_to(edit positions)
+  @append_to(edit positions, 0, 1 << 32)
   positions
 }
 
@@ -91,4 +91,13 @@ test "a skip lands on the right block from any distance" {
     postings.intersect(edit starts, 0)
     expect starts == [0, edge - 2, edge]
   }
+}
+
+test "part of a list agrees with a filter" (seed: u32) {
+  var rng = random.new(seed)
+  positions = rising(edit rng, 3)
+  (from, to) = (rng.below(700), rng.below(1300))
+  var part: List<u32> = [9999]
+  packed_of(positions).postings().append_to(edit part, from, to)
+  expect part == [u32(9999)].list() + positions.filter(position => from <= position < to)
 }

@@ -7,43 +7,49 @@ import ./vocabulary { Spelling, Vocabulary, append_each }
 // cut into pieces that are looked up apart. It only affects speed.
 const spellings_per_piece = 16
 
-// Each piece is a list of its spellings.
-pub type Query { pieces: List<List<Spelling>> } where pieces.size > 0
+// `spellings` has those of each piece in turn, and `piece_ends` says where each piece's end.
+pub type Query { pub readonly spellings: List<Spelling>, piece_ends: List<Size> }
+  where piece_ends.size > 0
 
 pub fn Query.new(text: [Code], words: Vocabulary) -> Query {
   require text.size > 0
 
-  var pieces = List<List<Spelling>>(), piece: List<Spelling> = [[]]
+  var spellings = List<Spelling>(), piece_ends = List<Size>(), piece: List<Spelling> = [[]]
   for part in words.split(text) {
     if piece.size > 1 and part.size > 1 and piece.size * part.size > spellings_per_piece {
-      pieces.push(replace(edit piece, [[]]))
+      spellings.append(replace(edit piece, [[]]))
+      piece_ends.push(spellings.size)
     }
 
     append_each(edit piece, part)
   }
 
-  pieces.push(piece)
-  Query { pieces }
+  spellings.append(piece)
+  piece_ends.push(spellings.size)
+  Query { spellings, piece_ends }
 }
 
-// Returns every occurrence of every spelling, in order of start, given where each one starts.
-pub fn Query.find(self, starts_of: fn([Code]) -> List<u32>) -> List<Span> {
-  var hits = find_all(@pieces[0], starts_of)
-  for piece in @pieces[1..] {
+// Returns every occurrence of the query, in order of start. `starts_of` says where the spelling
+// with a given number occurs.
+pub fn Query.find(self, starts_of: fn(Size) -> List<u32>) -> List<Span> {
+  var hits = @find_any(0, @piece_ends[0], starts_of)
+  for piece in 1..@piece_ends.size {
     if hits.is_empty() { break }
-    hits = spans.join(hits, find_all(piece, starts_of))
+    hits = spans.join(hits, @find_any(@piece_ends[piece - 1], @piece_ends[piece], starts_of))
   }
 
   hits
 }
 
-// Returns every occurrence of each of the words, in order of start.
-fn find_all(words: [Spelling], starts_of: fn([Code]) -> List<u32>) -> List<Span> {
-  var found = List<Span>()
-  for word in words {
-    found.append(starts_of(word).map(start => Span { start, end: u32(start + word.size) }))
+// Returns every occurrence of some of the spellings, in order of start.
+fn Query.find_any(self, first: Size, end: Size, starts_of: fn(Size) -> List<u32>) -> List<Span> {
+  var found = List<List<Span>>()
+  for number in first..end {
+    starts = starts_of(number)
+    if not starts.is_empty() {
+      found.push(spans.starting_at(starts, u32(@spellings[number].size)))
+    }
   }
 
-  if words.size > 1 { found.sort_by_int(span => span.start) }
-  found
+  spans.merge_all(found)
 }

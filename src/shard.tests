@@ -2,7 +2,7 @@ import random
 
 fn Shard.positions(self, pair: Pair) -> List<u32> {
   var positions = List<u32>()
-  if @postings(pair) is some(list) { list.append_to(edit positions) }
+  if @postings(pair) is some(list) { list.append_to(edit positions, 0, 1 << 32) }
   positions
 }
 

@@ -2,6 +2,57 @@
 
 pub data Span { start: u32, end: u32 }
 
+pub simd fn starting_at(starts: [u32], size: u32) -> List<Span> {
+  starts.map(start => Span { start, end: start + size })
+}
+
+// Merges lists that are each in order of start. The shortest go first, so that the longest are
+// copied least.
+pub fn merge_all(take lists: List<List<Span>>) -> List<Span> {
+  var queue = Heap<List<Span>>()
+  for list in take lists { queue.push(list, is_shorter) }
+
+  loop {
+    shortest = queue.pop(is_shorter) else return []
+    next = queue.pop(is_shorter) else return shortest
+    queue.push(merge(shortest, next), is_shorter)
+  }
+}
+
+fn is_shorter(a: List<Span>, b: List<Span>) -> Bool { a.size < b.size }
+
+fn merge(a: [Span], b: [Span]) -> List<Span> {
+  var merged = List.filled(a.size + b.size, Span { start: 0, end: 0 })
+  var a_start = 0, b_start = 0, a_end = a.size, b_end = b.size
+
+  // Each step waits for the one before, so working from both ends is twice as fast.
+  while a_start + 1 < a_end and b_start + 1 < b_end {
+    (a_first, b_first) = (a[a_start], b[b_start])
+    is_a_first = a_first.start <= b_first.start
+    merged[a_start + b_start] = if is_a_first { a_first } else { b_first }
+    a_start += Int(is_a_first)
+    b_start += Int(not is_a_first)
+
+    (a_last, b_last) = (a[a_end - 1], b[b_end - 1])
+    is_a_last = a_last.start > b_last.start
+    merged[a_end + b_end - 1] = if is_a_last { a_last } else { b_last }
+    a_end -= Int(is_a_last)
+    b_end -= Int(not is_a_last)
+  }
+
+  for edit span in merged[a_start + b_start..a_end + b_end] {
+    if b_start == b_end or (a_start < a_end and a[a_start].start <= b[b_start].start) {
+      span = a[a_start]
+      a_start += 1
+    } else {
+      span = b[b_start]
+      b_start += 1
+    }
+  }
+
+  merged
+}
+
 // Returns, in order, each span that's one of `firsts` directly followed by one of `seconds`. The
 // seconds have to be in order of start.
 pub fn join(firsts: [Span], seconds: [Span]) -> List<Span> {
