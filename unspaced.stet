@@ -6,10 +6,11 @@ import parallel
 import ./src/batch { Batch }
 import ./src/common
 import ./src/folding { Folding }
-import ./src/highlights { add_highlight }
+import ./src/highlights
 import ./src/ingredients { Ingredients }
-import ./src/layout { Layout, Place }
+import ./src/layout { Layout }
 import ./src/lookup { Lookup }
+import ./src/matches { gather, matches_for }
 import ./src/pairs { PairIndex }
 import ./src/query { Query }
 import ./src/spans { Span }
@@ -18,14 +19,12 @@ import ./src/vocabulary { Spelling, Vocabulary }
 
 pub type Tables = tables.Tables
 pub type BadTable = tables.BadTable
+pub type Match = matches.Match
 pub type Range = highlights.Range
 
 // Returns rows for `Tables.characters` that a site can start from. They fold katakana to hiragana,
 // half-width and full-width forms, separate voicing marks, A to Z, and units such as ㌘ and ㎖.
 pub fn common_characters() -> List<(Text, Text)> { common.characters() }
-
-// A recipe that matched. It has at least one highlight, and they're in order and don't overlap.
-pub data Match { recipe: Size, highlights: List<Range> }
 
 // An index has 2^32 - 1 positions. A recipe takes one for each code point it folds to, plus one.
 pub data Full {}
@@ -106,18 +105,11 @@ pub fn Index.search(self, typed: Str) -> List<Match> {
   if typed.is_empty() { return [] }
   wanted = Query.new(@folding.fold(typed).codes, @vocabulary)
   lookups = wanted.spellings.map(spelling => @pairs.look_up(spelling))
-  parts = @parts_for(lookups)
-
-  found = parallel.map(parts, part => {
+  gather(@parts_for(lookups), part => {
     var hits = wanted.find(spelling => lookups[spelling].starts_in(part))
     if part.end == @waiting.start { hits.extend(@waiting_hits(wanted)) }
-    matches_for(@layout.places(hits))
+    matches_for(hits, @layout)
   })
-
-  var matches = List<Match>()
-  matches.reserve_exact(found.sum(some_matches => some_matches.size))
-  for some_matches in take found { matches.append(some_matches) }
-  matches
 }
 
 fn Index.waiting_hits(self, wanted: Query) -> List<Span> {
@@ -140,22 +132,4 @@ fn Index.parts_for(self, lookups: [Lookup]) -> List<Span> {
     start: @batch_starts[part * batches / count],
     end: @batch_starts[(part + 1) * batches / count],
   })
-}
-
-// Groups places by recipe. They have to be in order of start.
-fn matches_for(places: [Place]) -> List<Match> {
-  var matches = List<Match>(), rest = places
-  while rest.first() is some(first) {
-    count = rest.find_where(place => place.recipe != first.recipe) else rest.size
-    var ranges = List<Range>()
-    ranges.reserve_exact(count)
-    for place in rest[..count] {
-      add_highlight(edit ranges, Range { start: place.start, end: place.end })
-    }
-
-    matches.push(Match { recipe: first.recipe, highlights: ranges })
-    rest = rest[count..]
-  }
-
-  matches
 }

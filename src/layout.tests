@@ -11,6 +11,12 @@ fn layout_of(recipes: [List<Size>]) -> Layout {
   layout
 }
 
+fn Layout.places(self, hits: [Span]) -> List<Place> {
+  var places = List<Place>()
+  @each_place(hits, place => places.push(place))
+  places
+}
+
 fn Layout.place_of(self, start: Int, size: Int = 1) -> Place {
   @places([Span { start: u32(start), end: u32(start + size) }])[0]
 }

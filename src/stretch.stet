@@ -1,0 +1,97 @@
+// All that a hit needs to know about 48 positions, in half a cache line.
+import ./detail { Bit, Detail, bits_below, stretch_size }
+
+// Each word has a bit for every position, and 16 bits of something else above them. Nearly
+// everything here is branchless arithmetic in 64 bits, so that it can run in vector lanes.
+//
+// In a usual stretch, at most one recipe ends, and each character has one position and 1, 3, 4 or
+// 6 bytes. Any other stretch has only its names, and the number of a `Detail` that says the rest.
+pub data Stretch {
+  plus_two: u64 = 0,  // Characters of 3 or 6 bytes, and the low half of `number`.
+  plus_three: u64 = 0,  // Characters of 4 or 6 bytes, and the high half of `number`.
+  name_starts: u64 = 0,  // The first position of each ingredient's name, and `offset`.
+  name_ends: u64 = unusual << stretch_size,  // The last, and `next_recipe` and `open_names`.
+}
+
+const unusual = 255
+
+// `open_names` counts no further than this.
+pub const many = 255
+
+// That of the first position's recipe, or of an unusual stretch's detail.
+pub inline fn Stretch.number(self) -> u64 {
+  (@plus_two >> stretch_size) | ((@plus_three >> stretch_size) << 16)
+}
+
+// How many of the first position's recipe's bytes belong to earlier stretches.
+inline fn Stretch.offset(self) -> u64 { @name_starts >> stretch_size }
+
+// Where the next recipe starts, which is past the stretch if none ends here.
+inline fn Stretch.next_recipe(self) -> Int { Int((@name_ends >> stretch_size) & 0xff) }
+
+// How many names started in earlier stretches, and didn't end there.
+pub inline fn Stretch.open_names(self) -> u64 { @name_ends >> 56 }
+
+pub inline fn Stretch.is_usual(self) -> Bool { @next_recipe() != unusual }
+
+// Takes the sizes and recipes from a finished stretch's detail, and returns false if it's unusual.
+pub inline fn Stretch.try_to_hold(edit self, detail: Detail) -> Bool {
+  [ones, twos, fours] = detail.planes
+
+  // The usual sizes are those that have either the bit for 1 or the bit for 4.
+  if ((ones ^ fours) | detail.end_marks) != bits_below(stretch_size) { return false }
+  if detail.end_marks.count_ones() > 1 or detail.offset > u16.max_value() { return false }
+
+  next_recipe = u64(min(detail.end_marks.trailing_zeros(), stretch_size) + 1)
+  @plus_two = twos
+  @plus_three = fours
+  @set_number(detail.recipe)
+  @name_starts |= u64(detail.offset) << stretch_size
+  @name_ends ^= (unusual ^ next_recipe) << stretch_size
+  true
+}
+
+pub inline fn Stretch.set_number(edit self, number: u32) {
+  @plus_two |= u64(number & 0xffff) << stretch_size
+  @plus_three |= u64(number >> 16) << stretch_size
+}
+
+// Returns false if it already has `many`.
+pub inline fn Stretch.add_open_name(edit self) -> Bool {
+  if @open_names() == many { return false }
+  @name_ends += 1 << 56
+  true
+}
+
+pub inline fn Stretch.recipe_at(self, bit: Bit) -> u64 {
+  @number() + if bit >= @next_recipe() { 1 } else { 0 }
+}
+
+// Returns the total size of the recipe's characters before the position.
+pub inline fn Stretch.bytes_before(self, bit: Bit) -> Size {
+  is_next = bit >= @next_recipe()
+  own = bits_below(bit) & ~bits_below(if is_next { @next_recipe() } else { 0 })
+  Int(if is_next { 0 } else { @offset() }) + @bytes_in(own)
+}
+
+pub inline fn Stretch.bytes_in(self, bits: u64) -> Size {
+  threes = (@plus_three & bits).count_ones()
+
+  // This avoids multiplying by 3, which is slow in lanes of 64 bits.
+  bits.count_ones() + threes + 2 * (threes + (@plus_two & bits).count_ones())
+}
+
+pub inline fn Stretch.names_started(self, before: Bit) -> Int {
+  Int(@open_names()) + (@name_starts & bits_below(before)).count_ones()
+}
+
+pub inline fn Stretch.names_ended(self, before: Bit) -> Int {
+  (@name_ends & bits_below(before)).count_ones()
+}
+
+// Names end in the order that they start. So if `around` more have started before a hit's first
+// position than have ended before its last, that many cover it, and start earlier. If that's 0, the
+// next name covers it if it starts with the hit, and doesn't end with it.
+pub inline fn is_covered(around: Int, head: Stretch, first: Bit, tail: Stretch, last: Bit) -> Bool {
+  around + Int((head.name_starts >> first) & ~(tail.name_ends >> last) & 1) > 0
+}
