@@ -119,7 +119,7 @@ fn Index.waiting_hits(self, wanted: Query) -> List<Span> {
 
 // A part of a search is small enough to stay in a core's cache, but large enough to be worth
 // finding its place in each list.
-const candidates_per_part = 4096
+const candidates_per_part = 8192
 const candidates_per_list = 64
 
 // Cuts the indexed positions into runs of whole batches, which can be searched apart.

@@ -31,7 +31,7 @@ pub fn Lookup.list_count(self) -> Int {
 
 // Returns every position at which the word starts, in order, within a run of whole texts.
 // Occurrences may overlap.
-pub fn Lookup.starts_in(self, part: Span) -> List<u32> {
+pub simd fn Lookup.starts_in(self, part: Span) -> List<u32> {
   var starts = List<u32>()
   match self {
     :character(lists) => {

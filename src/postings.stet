@@ -5,6 +5,7 @@
 // Every gap in a block takes as many bits as the widest. Each lane packs its gaps into 32-bit words
 // of its own, lowest bit first, and the lanes' words are interleaved. So a whole row is unpacked
 // and added up by a few vector instructions.
+import masks { bitmask_x16, bitmask_x32 }
 import ./gallop { gallop }
 
 const lanes = 8
@@ -130,19 +131,25 @@ fn between(positions: [u32], from: Int, to: Int) -> [u32] {
 // Intersects in place: keeps each start for which this list has `start + offset`. The starts have
 // to be in order. Only the blocks that could hold one are unpacked.
 pub simd fn Postings.intersect(self, edit starts: List<u32>, offset: Size) {
-  var positions = [u32(0); block_size]
-  var next = 0, kept = 0
-  blocks = @blocks_for(starts, offset)
-  for turn, block in blocks {
-    if blocks.get(turn + lookahead) is some(later) { @prefetch(later) }
-    @unpack(block, edit positions)
-    last = @skips[block].last
-    while next < starts.size and starts[next] + offset <= last {
-      start = starts[next]
-      starts[kept] = start
-      kept += Int(has(positions, u32(start + offset)))
-      next += 1
+  var positions = [u32(0); block_size], lasts = [u32(0); group_count]
+  var next: Size = 0, kept: Size = 0
+  visits = @visits_for(starts, offset)
+  for visit in visits.first_items(lookahead) { @prefetch(visit.block) }
+
+  for turn, visit in visits {
+    if visits.get(turn + lookahead) is some(later) { @prefetch(later.block) }
+    @unpack(visit.block, edit positions)
+    for group in 0..group_count {
+      lasts[group] = positions[group * group_size + group_size - 1]
     }
+
+    for at in next..visit.end {
+      start = starts[at]
+      starts[kept] = start
+      kept += Int(has(positions, lasts, u32(start + offset)))
+    }
+
+    next = visit.end
   }
 
   var at = 0
@@ -158,18 +165,34 @@ pub simd fn Postings.intersect(self, edit starts: List<u32>, offset: Size) {
   starts.truncate(kept)
 }
 
-// Returns, in order, the blocks in which `start + offset` would lie for any of the starts.
-fn Postings.blocks_for(self, starts: [u32], offset: Size) -> List<Size> {
-  var blocks = List<Size>(), block: Size = 0, reach = -1
-  for start in starts {
-    if start + offset <= reach { continue }
-    block = gallop(@skips, block, skip => skip.last < start + offset)
+// A block in which `start + offset` would lie for some of the starts, and where those starts end.
+type Visit { block: Size, end: Size }
+
+inline fn Postings.visits_for(self, starts: [u32], offset: Size) -> List<Visit> {
+  var visits = List<Visit>(), block: Size = 0, next: Size = 0
+  while next < starts.size {
+    wanted = starts[next] + offset
+    block = gallop(@skips, block, skip => skip.last < wanted)
     if block == @skips.size { break }
-    blocks.push(block)
-    reach = @skips[block].last
+    next += count_up_to(starts[next..], u32(@skips[block].last - offset))
+    visits.push(Visit { block, end: next })
+    block += 1
   }
 
-  blocks
+  visits
+}
+
+// Returns how many of the rising numbers are no greater than the limit.
+inline fn count_up_to(numbers: [u32], limit: u32) -> Size {
+  var count: Size = 0
+  while count + 32 <= numbers.size {
+    row = numbers[count..][..32]
+    within = bitmask_x32(k => row[k] <= limit).count_ones()
+    if within < 32 { return count + within }
+    count += 32
+  }
+
+  count + numbers[count..].partition_point(number => number <= limit)
 }
 
 inline fn Postings.prefetch(self, block: Size) {
@@ -179,12 +202,16 @@ inline fn Postings.prefetch(self, block: Size) {
   }
 }
 
-// Comparing the whole block takes no branches, which makes it quicker than a search.
-inline fn has(positions: Block, wanted: u32) -> Bool {
-  var matches = u32(0)
-  for position in positions {
-    matches |= if position == wanted { 1 } else { 0 }
+const group_size = 16
+const group_count = block_size / group_size
+
+// One vector comparison chooses a group by its last position, and another looks in it.
+inline fn has(positions: Block, lasts: [u32; group_count], wanted: u32) -> Bool {
+  var passed = u32(0)
+  for k in 0..group_count {
+    passed |= if lasts[k] < wanted { u32(1) << k } else { 0 }
   }
 
-  matches != 0
+  group = positions[passed.count_ones() * group_size..][..group_size]
+  bitmask_x16(k => group[k] == wanted) != 0
 }
