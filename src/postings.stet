@@ -1,15 +1,14 @@
 // A rising list of positions, gap-coded in blocks, with a skip entry for each block.
 //
-// A block holds 128 positions, as 16 rows of 8 lanes. Each is stored as its gap from the position
-// above it in its lane, and those of the first row as their gaps from the previous block's last.
-// Every gap in a block takes as many bits as the widest. Each lane packs its gaps into 32-bit words
-// of its own, lowest bit first, and the lanes' words are interleaved. So a whole row is unpacked
-// and added up by a few vector instructions.
+// A block holds 128 positions, as 8 rows of 16 lanes. Each is stored as its gap from the one
+// before, and every gap in a block takes as many bits as the widest. Each lane packs its gaps into
+// 32-bit words of its own, lowest bit first, and the lanes' words are interleaved. So a whole row
+// is unpacked and added up by a few vector instructions.
 import masks { bitmask_x16, bitmask_x32 }
 import ./gallop { gallop }
 
-const lanes = 8
-const rows = 16
+const lanes = 16
+const rows = 8
 pub const block_size = lanes * rows
 const words_per_cache_line = 16
 
@@ -34,8 +33,8 @@ pub simd fn Words.pack(edit self, positions: [u32], edit skips: List<Skip>) {
 
   base = base_of(skips, skips.size)
   var gaps = [u32(0); block_size], all_bits = u32(1)
-  for i in 0..lanes { gaps[i] = positions[i] - base }
-  for i in lanes..block_size { gaps[i] = positions[i] - positions[i - lanes] }
+  gaps[0] = positions[0] - base
+  for i in 1..block_size { gaps[i] = positions[i] - positions[i - 1] }
   for gap in gaps { all_bits |= gap }
 
   width = all_bits.bit_width()
@@ -43,7 +42,7 @@ pub simd fn Words.pack(edit self, positions: [u32], edit skips: List<Skip>) {
   skips.push(skip)
   @total_width += skip.width
 
-  // The block before may have left half of each lane's last word free.
+  // The block before may have left part of each lane's last word free.
   var packed = [u32(0); block_size + 2 * lanes]
   if skip.first_bit() > 0 { packed[..lanes].copy_from(@words[skip.first_word()..]) }
   @words.truncate(skip.first_word())
@@ -65,7 +64,7 @@ fn Skip.first_word(self) -> Int { Int(@start) * rows / 32 * lanes }
 fn Skip.first_bit(self) -> Int { Int(@start) * rows % 32 }
 fn Skip.word_count(self) -> Int { (@first_bit() + rows * Int(@width) + 31) / 32 * lanes }
 
-// The position that the gaps in a block's first row are measured from.
+// The position that a block's first gap is measured from.
 fn base_of(skips: [Skip], block: Int) -> u32 {
   if block == 0 { 0 } else { skips[block - 1].last }
 }
@@ -84,7 +83,7 @@ inline fn Postings.unpack(self, block: Int, edit positions: Block) {
   width = Int(skip.width)
   words = @words[skip.first_word()..][..skip.word_count()]
   mask = u32.max_value() >> (32 - width)
-  var sums = [base_of(@skips, block); lanes]
+  var carried = [base_of(@skips, block); lanes], sums = [u32(0); lanes]
   for row in 0..rows {
     // A gap lies in one word or two. If it's one, that's read twice, and the mask drops the repeat.
     first_bit = skip.first_bit() + row * width
@@ -92,13 +91,27 @@ inline fn Postings.unpack(self, block: Int, edit positions: Block) {
     high = words[(first_bit + width - 1) / 32 * lanes..][..lanes]
     shift = first_bit % 32
 
-    // Each sum is a position that was pushed, so it never wraps.
     for k in 0..lanes {
-      sums[k] = sums[k] +% (((low[k] >> shift) | ((high[k] <<% 1) <<% (31 - shift))) & mask)
+      sums[k] = ((low[k] >> shift) | ((high[k] <<% 1) <<% (31 - shift))) & mask
     }
 
-    for k in 0..lanes { positions[row * lanes + k] = sums[k] }
+    // No sum is greater than a position that was packed, so none wraps.
+    add_earlier(edit sums, 1)
+    add_earlier(edit sums, 2)
+    add_earlier(edit sums, 4)
+    add_earlier(edit sums, 8)
+    for k in 0..lanes { positions[row * lanes + k] = carried[k] +% sums[k] }
+    for k in 0..lanes { carried[k] = carried[k] +% sums[lanes - 1] }
   }
+}
+
+inline fn add_earlier(edit sums: [u32; lanes], distance: Int) {
+  var earlier = [u32(0); lanes]
+  for k in 0..lanes {
+    earlier[k] = if k >= distance { sums[(k + lanes - distance) % lanes] } else { 0 }
+  }
+
+  for k in 0..lanes { sums[k] = sums[k] +% earlier[k] }
 }
 
 // Appends the positions from `from` up to `to`, in order.
@@ -131,7 +144,7 @@ fn between(positions: [u32], from: Int, to: Int) -> [u32] {
 // Intersects in place: keeps each start for which this list has `start + offset`. The starts have
 // to be in order. Only the blocks that could hold one are unpacked.
 pub simd fn Postings.intersect(self, edit starts: List<u32>, offset: Size) {
-  var positions = [u32(0); block_size], lasts = [u32(0); group_count]
+  var positions = [u32(0); block_size], lasts = [u32(0); rows]
   var next: Size = 0, kept: Size = 0
   visits = @visits_for(starts, offset)
   for visit in visits.first_items(lookahead) { @prefetch(visit.block) }
@@ -139,9 +152,7 @@ pub simd fn Postings.intersect(self, edit starts: List<u32>, offset: Size) {
   for turn, visit in visits {
     if visits.get(turn + lookahead) is some(later) { @prefetch(later.block) }
     @unpack(visit.block, edit positions)
-    for group in 0..group_count {
-      lasts[group] = positions[group * group_size + group_size - 1]
-    }
+    for row in 0..rows { lasts[row] = positions[row * lanes + lanes - 1] }
 
     for at in next..visit.end {
       start = starts[at]
@@ -197,21 +208,18 @@ inline fn count_up_to(numbers: [u32], limit: u32) -> Size {
 
 inline fn Postings.prefetch(self, block: Size) {
   skip = @skips[block]
-  for word in 0..=skip.word_count() by words_per_cache_line {
+  for word in 0..skip.word_count() by words_per_cache_line {
     @words.prefetch(skip.first_word() + word)
   }
 }
 
-const group_size = 16
-const group_count = block_size / group_size
-
-// One vector comparison chooses a group by its last position, and another looks in it.
-inline fn has(positions: Block, lasts: [u32; group_count], wanted: u32) -> Bool {
+// One vector comparison chooses a row by its last position, and another looks in it.
+inline fn has(positions: Block, lasts: [u32; rows], wanted: u32) -> Bool {
   var passed = u32(0)
-  for k in 0..group_count {
+  for k in 0..rows {
     passed |= if lasts[k] < wanted { u32(1) << k } else { 0 }
   }
 
-  group = positions[passed.count_ones() * group_size..][..group_size]
-  bitmask_x16(k => group[k] == wanted) != 0
+  row = positions[passed.count_ones() * lanes..][..lanes]
+  bitmask_x16(k => row[k] == wanted) != 0
 }

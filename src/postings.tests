@@ -41,7 +41,7 @@ test "positions read back, at the edges of a block" {
 }
 
 test "a gap of each width reads back, in each row" {
-  for width in 5..=32 {
+  for width in 2..=32 {
     for row in 0..rows {
       jump = 1 << (width - 1)
       positions = List.filled_by(256, i => u32(if i > row * lanes + 2 { i + jump } else { i }))
@@ -56,7 +56,7 @@ test "a gap of each width reads back, in each row" {
 test "close positions take less than a byte each" {
   packed = packed_of(List.filled_by(1280, i => u32(i * 5)))
   postings = packed.postings()
-  expect postings.words.size * 4 == 960
+  expect postings.words.size * 4 == 512
 }
 
 test "the greatest position is found, and nothing past it wraps around" {
