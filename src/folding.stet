@@ -44,33 +44,37 @@ fn Folding.waits_for(self, text: Str, pending: Map<Text, Text>) -> Bool {
 }
 
 pub fn Folding.fold(self, text: Str) -> Folded {
-  var folded = Folded {}
-  @fold_onto(text, edit folded)
+  var folded = Folded {}, rest = text
+
+  // Japanese has about a code point for every three bytes.
+  folded.codes.reserve_exact(text.size / 2 + shortcuts.step_size)
+  folded.sizes.reserve_exact(text.size / 2 + shortcuts.step_size)
+
+  while not rest.is_empty() {
+    if @shortcuts.can_start(rest) { rest = rest[@fold_standalone(rest, edit folded)..] }
+    character = unicode.first_graphemes(rest, 1)
+    if not character.is_empty() { @fold_character(character, edit folded) }
+    rest = rest[character.size..]
+  }
+
   folded
 }
 
-// Appends the text to what has been folded already.
-pub fn Folding.fold_onto(self, text: Str, edit folded: Folded) {
-  var rest = text
-  loop {
-    var done = @shortcuts.fold_run(rest, edit folded)
-    if done == rest.size { return }
+// Folds code points for as long as each is plainly a whole character, and returns their size.
+fn Folding.fold_standalone(self, text: Str, edit folded: Folded) -> Size {
+  done = @shortcuts.fold_run(text, edit folded)
+  if done == text.size or text[done] == '\r' { return done }
 
-    // What ended the run may be a mark on the code point before it, so that one is taken back.
-    if done > 0 {
-      folded.codes.pop()
-      done -= folded.sizes.pop() else panic("the run has a code point")
-    }
-
-    character = unicode.first_graphemes(rest[done..], 1)
-    @fold_character(character, edit folded)
-    rest = rest[done + character.size..]
-  }
+  // Anything else that ends a run may be a mark on the code point before it, so that's taken back.
+  folded.codes.pop()
+  done - (folded.sizes.pop() else panic("the run has a code point"))
 }
 
 fn Folding.fold_character(self, character: Str, edit folded: Folded) {
   if @replacements.get(character) is some(replacement) {
     folded.codes.extend(replacement)
+  } else if character.bytes.decode_char(0) is some((char, size)) and size == character.size {
+    folded.codes.push(code_of(char))
   } else {
     for (at, char) in unicode.char_indices(character) {
       match @replacements.get(character[at..at + char.utf8_size()]) {

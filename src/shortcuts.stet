@@ -58,17 +58,29 @@ pub fn Shortcuts.new(replacements: Map<Text, List<Code>>) -> Shortcuts {
 
 pub fn is_standalone(char: Char) -> Bool { unchanged.get(Int(char)) is some(entry) and entry != 0 }
 
+// Whether the text's first code point has a shortcut.
+pub fn Shortcuts.can_start(self, text: Str) -> Bool {
+  (char, _) = text.bytes.decode_char(0) else return false
+  @entries.get(Int(char)) is some(entry) and entry != 0
+}
+
 // One step folds up to 32 of the code points that start in a window of 64 bytes.
 const window_size = 64
-const step_size = 32
+pub const step_size = 32
 const read_size = window_size + 2
+
+// How many bytes ahead the text is fetched from memory.
+const lookahead = 8 * window_size
 
 // Folds code points until one has no shortcut, and returns their size in bytes.
 pub simd fn Shortcuts.fold_run(self, text: Str, edit folded: Folded) -> Size {
   var window = [u16(0); 2 * window_size], entries = [u32(0); step_size]
+  for at in 0..lookahead by window_size { text.bytes.prefetch(at) }
+
   var done: Size = 0
   while done < text.size {
     rest = text.bytes[done..]
+    rest.prefetch(lookahead)
     starts = if rest.size >= read_size {
       decode(rest, edit window)
     } else {
