@@ -105,16 +105,26 @@ pub fn Index.search(self, typed: Str) -> List<Match> {
   if typed.is_empty() { return [] }
   wanted = Query.new(@folding.fold(typed).codes, @vocabulary)
   lookups = wanted.spellings.map(spelling => @pairs.look_up(spelling))
-  gather(@parts_for(lookups), part => {
-    var hits = wanted.find(spelling => lookups[spelling].starts_in(part))
-    if part.end == @waiting.start { hits.extend(@waiting_hits(wanted)) }
-    matches_for(hits, @layout)
-  })
+  parts = @parts_for(lookups)
+  if parts is [only] {
+    return @matches_in(only, wanted, lookups) + @waiting_matches(wanted)
+  }
+
+  (indexed, newest) = parallel.both_complete(
+    () => gather(parts, part => @matches_in(part, wanted, lookups)),
+    () => @waiting_matches(wanted),
+  )
+
+  indexed + newest
 }
 
-fn Index.waiting_hits(self, wanted: Query) -> List<Span> {
+fn Index.matches_in(self, part: Span, wanted: Query, lookups: [Lookup]) -> List<Match> {
+  matches_for(wanted.find(spelling => lookups[spelling].starts_in(part)), @layout)
+}
+
+fn Index.waiting_matches(self, wanted: Query) -> List<Match> {
   hits = wanted.find(spelling => @waiting.find(wanted.spellings[spelling]))
-  @waiting.outside_names(hits, @ingredients)
+  matches_for(@waiting.outside_names(hits, @ingredients), @layout)
 }
 
 // A part of a search is small enough to stay in a core's cache, but large enough to be worth
@@ -126,10 +136,12 @@ const candidates_per_list = 64
 fn Index.parts_for(self, lookups: [Lookup]) -> List<Span> {
   candidates = lookups.sum(lookup => lookup.candidate_count())
   lists = lookups.sum(lookup => lookup.list_count())
-  batches = @batch_starts.size - 1
-  count = max(1, min(candidates / (candidates_per_part + candidates_per_list * lists), batches))
-  List.filled_by(count, part => Span {
-    start: @batch_starts[part * batches / count],
-    end: @batch_starts[(part + 1) * batches / count],
+  worthwhile = candidates / (candidates_per_part + candidates_per_list * lists)
+  count = worthwhile.clamp(1, @batch_starts.size)
+  cuts = List.filled_by(count + 1, number => {
+    ideal = Int(@waiting.start) * number / count
+    @batch_starts[@batch_starts.partition_point(start => start < ideal)]
   })
+
+  List.filled_by(count, number => Span { start: cuts[number], end: cuts[number + 1] })
 }

@@ -100,6 +100,10 @@ pub inline fn Layout.each_place(self, hits: [Span], visit: fn(Place)) {
 
     verdicts = row.place_all(own.size)
 
+    if verdicts.hard.count_ones() > row_size / 4 {
+      for hit in own { @prefetch_detail(hit) }
+    }
+
     var kept = verdicts.kept, hard = verdicts.hard
     while hard != 0 {
       k = hard.trailing_zeros()
@@ -116,6 +120,11 @@ pub inline fn Layout.each_place(self, hits: [Span], visit: fn(Place)) {
 }
 
 inline fn Layout.prefetch(self, hit: Span) { @stretches.prefetch(hit.start / stretch_size) }
+
+inline fn Layout.prefetch_detail(self, hit: Span) {
+  stretch = @stretches[hit.start / stretch_size]
+  @details.prefetch(if stretch.is_usual() { open } else { Int(stretch.number()) })
+}
 
 inline fn Layout.is_inside_name(self, hit: Span) -> Bool {
   number = Int(hit.start / stretch_size)

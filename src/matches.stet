@@ -43,8 +43,6 @@ const smallest_round = 16
 // So each round searches three quarters of the parts that are left, while the last round's matches
 // are added.
 pub fn gather(parts: [Span], matches_in: pure fn(Span) -> List<Match>) -> List<Match> {
-  if parts is [only] { return matches_in(only) }
-
   var all = List<Match>(), found = List<List<Match>>(), done: Size = 0
   while done < parts.size {
     left = parts.size - done
@@ -57,9 +55,10 @@ pub fn gather(parts: [Span], matches_in: pure fn(Span) -> List<Match>) -> List<M
     found = later
     done += round.size
 
-    // The parts that are left probably match about as often. This leaves them a quarter more room.
+    // The other parts probably match about as often. An eighth more leaves room for the newest
+    // recipes.
     if all.is_empty() {
-      all.reserve_exact(found.sum(part => part.size) * (5 * parts.size - done) / (4 * done))
+      all.reserve_exact(found.sum(part => part.size) * parts.size / done * 9 / 8)
     }
   }
 

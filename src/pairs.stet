@@ -18,8 +18,16 @@ pub fn PairIndex.new() -> PairIndex { PairIndex { shards: List.filled(shard_coun
 // A core deals this many positions out to the shards at a time.
 const deal_size = 1 << 15
 
+// Fewer positions than this aren't worth waking other cores for.
+const fewest_to_share = 2048
+
 // Adds texts, each with its end mark. The first is at `start`, which is past all earlier ones.
 pub fn PairIndex.add(edit self, texts: [Code], start: u32) {
+  if texts.size < fewest_to_share {
+    for own, hand in deal(texts) { @shards[own].add(hand, start) }
+    return
+  }
+
   deals = parallel.filled_by(texts.size.ceil_div(deal_size), number => {
     deal(texts[number * deal_size..].first_items(deal_size + 1))
   })
