@@ -68,3 +68,10 @@ test "finding agrees with a scan" (seed: u32) {
     expect index.places(word) == expected
   }
 }
+
+test "no pair is lost where one core's share of a text ends" {
+  var index = Indexed {}
+  size = deal_size + each(-1, 0, 1, 2)
+  index.add(codes_of("あ".repeat(size)))
+  expect index.places(codes_of("あ")) == List.filled_by(size, at => (0, at))
+}

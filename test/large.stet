@@ -33,6 +33,15 @@ fn main() {
     })
   })
 
+  check("200,000 longer recipes that all match", () => {
+    lead = "たまねぎを薄く切って炒める。".repeat(4)
+    recipes = List.filled_by(200_000, n => "{lead}{n}ネギ")
+    index_of(recipes, [["たまねぎ"]]).search("ねぎ") == List.filled_by(recipes.size, n => {
+      end = recipes[n].size
+      Match { recipe: n, highlights: [Range { start: end - "ネギ".size, end }] }
+    })
+  })
+
   check("20,000 ingredients that have the query in them", () => {
     names = List.filled_by(20_000, n => "第{n}肉")
     matches = index_of(names + ["肉"], names.map(name => [name])).search("肉")
@@ -42,6 +51,11 @@ fn main() {
   check("an ingredient with 8,192 spellings", () => {
     name = "厚" + "卵".repeat(13)
     index_of([name.replace("卵", "玉子")], [[name]]).search("卵").is_empty()
+  })
+
+  check("a name of 300 characters that starts at each of 100,000 positions", () => {
+    index = index_of(["も".repeat(100_000)], [["も".repeat(300)]])
+    index.search("も".repeat(299)).is_empty() and index.search("も".repeat(300)).size == 1
   })
 
   check("a query of 2,000 words that each have two spellings", () => {

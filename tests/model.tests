@@ -115,6 +115,66 @@ test "a search agrees with a plain scan" (seed: u32) {
   }
 }
 
+test "a search agrees with a plain scan when it's large enough to be cut into parts" {
+  set_time_limit(120s)
+  var rng = random.new(1)
+  site = Tables { characters, words: [["肉", "もか"]], ingredients: [["かかも"], ["も肉", "aか"]] }
+  recipes = List.filled_by(20, _ => random_text(edit rng, rng.below(200)))
+  repeats = 100
+
+  var index = Index.new(site)
+  for recipe in recipes.repeat(repeats) { _ = index.add(recipe) }
+
+  texts = recipes.map(recipe => plain_of(recipe))
+  for query in ["か", "鴨", "肉", "かかも"] {
+    once = scan(site, texts, query)
+    expect index.search(query)
+      == List
+        .filled_by(repeats, turn => {
+          once.map(found => Match { ..found, recipe: turn * recipes.size + found.recipe })
+        })
+        .flatten()
+  }
+}
+
+const real_recipes: List<Text> = [
+  "親子丼\n鶏もも肉 200g\n玉ねぎ 1/2個\n卵 3個\n醤油 大さじ2\n玉葱と鶏ももを煮て、溶いた玉子でとじ、葱を散らす。",
+  "鴨南蛮🦆\r\n鴨もも肉 １５０ｇ\r\n長ねぎ ½本\r\nごま油で鴨肉と長葱を焼き、しょうゆを加えてｶﾞｽ火で煮る♪",
+  "油揚げのねぎ味噌焼き\n油揚げ 2枚\nねぎ 適量\nごま油揚げ玉をのせ、醤油を少したらして、ｶﾘｯとするまで焼きます。",
+]
+
+test "a search for any few characters of a real recipe agrees with a plain scan" {
+  set_time_limit(120s)
+  site = Tables {
+    characters,
+    words: [["ねぎ", "葱"], ["卵", "玉子"]],
+    ingredients: [
+      ["玉ねぎ"],
+      ["ねぎ", "長ねぎ"],
+      ["鶏もも"],
+      ["もも肉"],
+      ["鴨肉"],
+      ["醤油", "しょうゆ"],
+      ["ごま油"],
+      ["油揚げ"],
+      ["揚げ玉"],
+    ],
+  }
+
+  var index = Index.new(site)
+  for recipe in real_recipes { _ = index.add(recipe) }
+
+  texts = real_recipes.map(recipe => plain_of(recipe))
+  for recipe in real_recipes {
+    for (at, _) in unicode.char_indices(recipe) {
+      for size in [1, 2, 3, 15] {
+        query = recipe[at..].first_chars(size)
+        expect index.search(query) == scan(site, texts, query)
+      }
+    }
+  }
+}
+
 // This doesn't use the scan, so it would catch a mistake that the scan shares with the package.
 test "each character of any text is found by a search for it, and none is split" (
   seed: u32,
