@@ -81,14 +81,10 @@ pub fn Index.add(edit self, text: Str) -> Size fails Full {
 
   @layout.add(folded.sizes, folded.long_sizes)
   @waiting.add(folded.codes)
-  if @waiting.codes.size >= batch_size(@waiting.start) { @index_waiting() }
+  if @waiting.is_ready() { @index_waiting() }
   @count += 1
   @count - 1
 }
-
-// Large batches are quicker to index, but every search scans the one that's waiting. So a batch is
-// kept to a small share of the positions that are indexed already.
-fn batch_size(indexed: Size) -> Size { min(indexed / 64, 1 << 19) }
 
 fn Index.index_waiting(edit self) {
   @pairs.add(@waiting.codes, @waiting.start)

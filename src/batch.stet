@@ -22,11 +22,19 @@ pub fn Batch.add(edit self, recipe: [Code]) {
   @recipes.push(Span { start, end: @end() })
 }
 
+const largest_size = 1 << 19
+
+// Large batches are quicker to index, but every search scans the one that's waiting. So a batch is
+// kept to a small share of the positions that are indexed already.
+pub fn Batch.is_ready(self) -> Bool { @codes.size >= min(@start / 64, largest_size) }
+
 // Forgets the recipes, and starts the next batch where they ended.
 pub fn Batch.advance(edit self) {
   @start = @end()
-  @codes.clear()
   @recipes.clear()
+
+  // The room is kept for the next batch, unless a huge recipe stretched it.
+  if @codes.size > 2 * largest_size { @codes = [] } else { @codes.clear() }
 }
 
 // Returns every position at which the word starts, in order. Occurrences may overlap.

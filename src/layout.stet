@@ -12,8 +12,8 @@ pub type Layout {
   stretches: List<Stretch> = [Stretch {}],
   details: List<Detail> = [Detail {}],
   long_sizes: List<Size> = [],
-  more_open_names: Map<Int, Int> = Map(),
-  filled: Bit = 0,  // How many positions the last stretch has.
+  more_open_names: Map<Int, Int> = Map(),  // By stretch, how many more than `many` it has.
+  filled: Bit = 0,                         // How many positions the last stretch has.
 }
 
 pub fn Layout.new() -> Layout { Layout {} }
