@@ -9,12 +9,14 @@ pub const end_mark: Code = 0x11_0000
 // `Folded.sizes` holds this for any size from here up.
 pub const long = 7
 
+pub type ShortSize = u8 where it <= long
+
 pub data Folded {
   codes: List<Code> = [],
 
   // Beside the first code point that a character folded to is its size in the original, in bytes.
   // Beside the others is 0.
-  sizes: List<u8> = [],
+  sizes: List<ShortSize> = [],
 
   long_sizes: List<Size> = [],  // The real size of each `long` one, in order.
 }

@@ -1,4 +1,4 @@
-import ./folded { codes_of, long }
+import ./folded { ShortSize, codes_of, long }
 
 fn folded_text(rows: [(Text, Text)], text: Str) -> Text {
   Folding.new(rows)
@@ -50,6 +50,6 @@ test "the shortcuts change nothing" (picks: List<u8>) {
 
   folded = folding.fold(text)
   sizes = unicode.graphemes(text).map(character => character.size)
-  expect folded.sizes.filter(size => size > 0) == sizes.map(size => u8(min(size, long)))
+  expect folded.sizes.filter(size => size > 0) == sizes.map(size => ShortSize(min(size, long)))
   expect folded.long_sizes == sizes.filter(size => size >= long)
 }

@@ -1,6 +1,7 @@
 // Says which recipe each position is in, at which byte of the original, and inside which names.
 import masks { bitmask_x64, clear_first_set_bit }
 import ./detail { Bit, Detail, bits_below, stretch_size }
+import ./folded { ShortSize, long }
 import ./row { Place, Row, row_size }
 import ./spans { Span }
 import ./stretch { Stretch, is_covered, many }
@@ -19,7 +20,9 @@ pub type Layout {
 pub fn Layout.new() -> Layout { Layout {} }
 
 // Adds a recipe, whose sizes are as in `Folded`. It takes a position for each, and an end mark.
-pub simd fn Layout.add(edit self, sizes: [u8], long_sizes: [Size]) {
+pub simd fn Layout.add(edit self, sizes: [ShortSize], long_sizes: [Size]) {
+  require sizes.count(size => size == long) == long_sizes.size
+
   @long_sizes.extend(long_sizes)
   var detail = @details[open], filled = @filled, rest = sizes
   loop {
@@ -52,8 +55,8 @@ pub simd fn Layout.add(edit self, sizes: [u8], long_sizes: [Size]) {
 }
 
 // Returns the three bits of each of the first 64 sizes.
-inline fn planes_of(sizes: [u8]) -> [u64; 3] {
-  var row = [u8(0); 64], planes = [u64(0); 3]
+inline fn planes_of(sizes: [ShortSize]) -> [u64; 3] {
+  var row = [ShortSize(0); 64], planes = [u64(0); 3]
   if sizes.size >= 64 { row.copy_from(sizes[..64]) } else { row[..sizes.size].copy_from(sizes) }
   for plane in 0..3 {
     planes[plane] = bitmask_x64(k => (row[k] & (u8(1) << plane)) != 0)

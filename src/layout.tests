@@ -5,7 +5,7 @@ import ./spans { uncovered }
 fn layout_of(recipes: [List<Size>]) -> Layout {
   var layout = Layout.new()
   for sizes in recipes {
-    layout.add(sizes.map(size => u8(min(size, long))), sizes.filter(size => size >= long))
+    layout.add(sizes.map(size => ShortSize(min(size, long))), sizes.filter(size => size >= long))
   }
 
   layout

@@ -1,6 +1,6 @@
 // Folds runs of ordinary text quickly, without asking where its characters end.
 import masks { bitmask_x32, bitmask_x64, clear_first_set_bit }
-import ./folded { Code, Folded }
+import ./folded { Code, Folded, ShortSize }
 
 // Between two code points from these ranges, a character always ends. They hold nearly all that a
 // recipe is written in.
@@ -17,9 +17,9 @@ const standalone_ranges = [
   (0xff01, 0xff9d),  // Full-width and half-width forms
 ]
 
-// An entry has what a code point folds to in its low bits, and its size in UTF-8 in its top byte.
+// An entry has what a code point folds to in its low bits, and its size in UTF-8 in its top three.
 // It's 0 unless the code point is standalone and folds to just one.
-const size_shift = 24
+const size_shift = 29
 const entry_count = 1 << 16
 
 pub type Shortcuts { entries: List<u32> } where entries.size == entry_count
@@ -140,7 +140,7 @@ inline fn decode(bytes: [u8], edit window: [u16; 2 * window_size]) -> u64 {
 
 // Appending them all and dropping the rest takes no branches.
 inline fn append(edit folded: Folded, entries: [u32; step_size], count: Size) {
-  var codes = [u32(0); step_size], sizes = [u8(0); step_size]
+  var codes = [u32(0); step_size], sizes = [ShortSize(0); step_size]
   for k in 0..step_size { codes[k] = entries[k] & ((1 << size_shift) - 1) }
   for k in 0..step_size { sizes[k] = u8(entries[k] >> size_shift) }
 

@@ -18,7 +18,8 @@ test "every standalone code point is decoded, with its size" {
   text = chars.map(char => "{char}").join("")
   var folded = Folded {}
   expect Shortcuts.new(Map()).fold_run(text, edit folded) == text.size
-  expect folded == Folded { codes: codes_of(text), sizes: chars.map(char => u8(char.utf8_size())) }
+  expect folded
+    == Folded { codes: codes_of(text), sizes: chars.map(char => ShortSize(char.utf8_size())) }
 }
 
 test "a run ends at the first code point that has no shortcut, wherever that is in a window" {
