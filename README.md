@@ -61,15 +61,28 @@ rarest pairs (src/cover.stet). The rarest gives the candidates, and the others n
 unpacking only the blocks that they land in. A single character is found by merging the lists of the
 pairs that it begins, and a recipe's last character is paired with an end mark.
 
-bench/main.stet times generated recipes. A million of them (704 MB) took 7 s to index on one core.
-These times include every highlight:
+Ingredients' names are found once, when a recipe is indexed (src/ingredients.stet). One record for
+every 48 positions then tells a hit its recipe, its bytes in the original, and whether a longer name
+covers it (src/layout.stet).
 
-| Query | Recipes found | Time |
+Recipes are indexed in batches, and a search scans the newest few that are still waiting
+(src/batch.stet). Those are never more than a 64th of the text. Batches and large searches run on
+all cores, and give the same answers on any number. Inside a server's request, Stet keeps them on one.
+
+## Speed
+bench/main.stet makes up a large site with 5,000 ingredients. It adds a million recipes (994 MB), and
+answers 2,000 searches, which return 357 million matches with 961 million highlights. Build it with
+`stet build bench/main.stet`. These times are from a shared machine, whose speed varies:
+
+| | On four cores | On one |
 |-|-:|-:|
-| すもも | 17,163 | 4 ms |
-| 玉子をフライパンで焼き色がつくまで | 88,746 | 44 ms |
-| ねぎ | 286,638 | 126 ms |
-| を | 999,995 | 263 ms |
+| Adding the recipes | 3.4 to 6.4 s | 9 s |
+| All the searches | 13 to 22 s | 58 s |
+| Memory after adding | 1.05 GB | 1.04 GB |
+| Peak memory, with the largest answer | 1.28 GB | 1.27 GB |
+
+On four cores, about 30% of the searches' time goes to freeing their results. bench/unusual.stet
+times small sites and odd text. Recipes whose lines end in CR LF take about twice as long as with LF.
 
 A search's time grows with its length as well as its hits, so a public site should limit how long a
 query can be.
@@ -77,18 +90,19 @@ query can be.
 ## What's proved
 Three steps of a search are proved, each for the values that it's given:
 - The pairs that are chosen for a word cover every one of its characters.
-- Given the hits and the places where different ingredients occur, a hit is dropped exactly when one
-  of those places covers all of it.
+- Given some hits and the spans that hide hits, a hit is dropped exactly when one of those spans
+  covers all of it. Only the recipes that are still waiting go through this step. Dropping hits in
+  indexed recipes is only tested, against it.
 - Joining highlights keeps them in order and apart, and neither loses a byte nor adds one.
 
 It's also proved that a recipe that's refused leaves the index as it was.
 
 ## What's only tested
-Folding, the packed lists, finding hits and ingredients, deciding which ingredients are different, and
-mapping hits back to whole characters of the original aren't proved. Whole searches are compared with
-a plain scan, on generated tables and recipes (tests/model.tests). A second test there searches for
-each character of generated texts, and checks that none is missed or split. test/large.stet tries
-large and hostile inputs.
+Folding, the packed lists, finding hits and ingredients, dropping hits in indexed recipes, and mapping
+hits back to whole characters of the original aren't proved. Whole searches are compared with a plain
+scan, on generated tables and recipes and on a few handwritten ones (tests/model.tests). Another test
+there searches for each character of generated texts, and checks that none is missed or split.
+test/large.stet tries large and hostile inputs.
 
-The package isn't proved never to panic. The order of hits, and the indexes and sums that aren't
+The package isn't proved never to panic. The order of a recipe's hits, and the indexes and sums that aren't
 proved safe, are checked as it runs.
