@@ -163,3 +163,43 @@ test "the common table folds kana, widths, voicing marks, capitals and units" {
   expect found(site, ["水　１～２㎖", "水 1〜2ＭＬ"], "水 1~2mL")
     == ["[水　１～２㎖]", "[水 1〜2ＭＬ]"]
 }
+
+const olive_oil = "エクストラバージンオリーブオイル"
+
+test "a long name hides a hit at either end, or in its middle" {
+  site = Tables { ingredients: [[olive_oil], ["ごま油"]] }
+  query = each("エ", "エクストラ", "ジン", "オイル", "ル")
+  expect found(site, [olive_oil, "{olive_oil}と{query}"], query) == ["{olive_oil}と[{query}]"]
+}
+
+test "a name of any size hides its last character in a recipe that's waiting" {
+  size = each(2, 9, 33, 49, 65, 257, 513)
+  name = "辛".repeat(size - 1) + "油"
+  var index = Index.new(Tables { ingredients: [[name]] })
+  _ = index.add("#".repeat(64 * (size + 4)))
+  _ = index.add("{name}油")
+  expect index.waiting.codes.size == size + 2
+  expect index.search("油")
+    == [Match { recipe: 1, highlights: [Range { start: name.size, end: name.size + 3 }] }]
+}
+
+test "a word is found at the very start and end of each part of a search" {
+  query = each("ね", "ねぎ", "ねぎを", "をねぎ", "ねぎを切る")
+  var index = Index.new(Tables {})
+  for _ in 0..100 { _ = index.add("{query}、ねぎ、{query}") }
+
+  // These are the smallest parts that a search could be cut into.
+  cuts = index.batch_starts
+  parts = List.filled_by(cuts.size - 1, n => Span { start: cuts[n], end: cuts[n + 1] })
+  wanted = Query.new(index.folding.fold(query).codes, index.vocabulary)
+  lookups = wanted.spellings.map(spelling => index.pairs.look_up(spelling))
+  matches =
+    parts.flat_map(part => index.matches_in(part, wanted, lookups)) + index.waiting_matches(wanted)
+
+  last = "{query}、ねぎ、".size
+  expect matches.map(one => Int(one.recipe)) == List.filled_by(100, n => Int(n))
+  for one in matches {
+    expect one.highlights.first() == Range { start: 0, end: query.size }
+    expect one.highlights.last() == Range { start: last, end: last + query.size }
+  }
+}

@@ -42,6 +42,17 @@ fn main() {
     })
   })
 
+  check("100,000 recipes that start or end with the query, wherever a search is cut", () => {
+    recipe = "ねぎを切る"
+    index = index_of(List.filled(100_000, "{recipe}"))
+    ["ね", "ねぎ", "ねぎを", recipe, "切る", "る"].all(query => {
+      start = recipe.find_bytes(query) else panic("the recipe has each query")
+      highlight = Range { start, end: start + query.size }
+      index.search(query)
+        == List.filled_by(100_000, n => Match { recipe: n, highlights: [highlight] })
+    })
+  })
+
   check("20,000 ingredients that have the query in them", () => {
     names = List.filled_by(20_000, n => "第{n}肉")
     matches = index_of(names + ["肉"], names.map(name => [name])).search("肉")
