@@ -3,8 +3,9 @@ import random
 import unicode
 import unspaced { Index, Match, Range, Tables }
 
-// The replacements need no further folding.
 const characters: List<(Text, Text)> = [("カ", "か"), ("ｶ", "か"), ("ｶﾞ", "が"), ("鴨", "かも")]
+
+const common: List<(Text, Text)> = unspaced.common_characters()
 
 // There are few, and they're unevenly likely, so that words often meet and overlap.
 const letters: List<Char> = "かかかかもももも肉肉カｶﾞが鴨a𩸽\u{e0100}".char_list()
@@ -12,16 +13,19 @@ const letters: List<Char> = "かかかかもももも肉肉カｶﾞが鴨a𩸽\
 // Folded text, and for each of its bytes, the character of the original that it came from.
 data Plain { text: Text = "", sources: List<Range> = [] }
 
-fn replacement_of(written: Str) -> Text? { characters.first_where(row => row.0 == written)?.1 }
+// A table of characters, in which a later row has overridden an earlier one.
+type Replacements = Map<Text, Text>
 
-fn plain_of(original: Str) -> Plain {
+fn replacement_of(character: Str, rows: Replacements) -> Text {
+  if rows.get(character) is some(other) and other != character { return folded(other, rows) }
+  if character.char_count() == 1 { return character }
+  character.char_list().map(char => replacement_of("{char}", rows)).join("")
+}
+
+fn plain_of(original: Str, rows: Replacements = Map.of_pairs(characters)) -> Plain {
   var plain = Plain {}, start: Size = 0
   for character in unicode.graphemes(original) {
-    replacement = replacement_of(character) else {
-      character.char_list().map(char => replacement_of("{char}") else "{char}").join("")
-    }
-
-    plain.text.add(replacement)
+    plain.text.add(replacement_of(character, rows))
     plain.sources.grow_to(plain.text.size, Range { start, end: start + character.size })
     start += character.size
   }
@@ -29,15 +33,16 @@ fn plain_of(original: Str) -> Plain {
   plain
 }
 
-fn folded(text: Str) -> Text { plain_of(text).text }
+fn folded(text: Str, rows: Replacements) -> Text { plain_of(text, rows).text }
 
-// Every way to write the text, taking the longest listed word first.
-fn spellings_of(text: Str, rows: [List<Text>]) -> List<Text> {
+// Every way to write the text, taking the longest listed word first. There can be billions, so
+// those with an ending that isn't `worth_trying` are left out.
+fn spellings_of(text: Str, rows: [List<Text>], worth_trying: fn(Str) -> Bool) -> List<Text> {
   if text.is_empty() { return [""] }
   listed = rows.flatten().filter(word => text.starts_with(word))
   head: Text = listed.max_by(word => word.size) else text.first_chars(1)
   heads = Set.of(rows.filter(row => row.has(head)).flatten() + [head])
-  tails = spellings_of(text[head.size..], rows)
+  tails = spellings_of(text[head.size..], rows, worth_trying).filter(tail => worth_trying(tail))
   heads.keys().flat_map(first => tails.map(tail => first + tail))
 }
 
@@ -56,9 +61,15 @@ fn occurrences(text: [u8], words: [Text]) -> List<(Int, Int)> {
 }
 
 fn scan(site: Tables, recipes: [Plain], query: Str) -> List<Match> {
-  words = site.words.map(row => row.map(word => folded(word)))
-  ingredients = site.ingredients.map(row => row.flat_map(name => spellings_of(folded(name), words)))
-  wanted = spellings_of(folded(query), words + ingredients)
+  rows = Map.of_pairs(site.characters)
+  words = site.words.map(row => row.map(word => folded(word, rows)))
+  ingredients = site.ingredients.map(
+    row => row.flat_map(name => spellings_of(folded(name, rows), words, _ => true))
+  )
+  wanted = spellings_of(folded(query, rows), words + ingredients, ending => {
+    recipes.any(plain => plain.text.contains(ending))
+  })
+
   different = ingredients.flatten().filter(name => not wanted.has(name))
 
   var matches = List<Match>()
@@ -113,6 +124,67 @@ test "a search agrees with a plain scan" (seed: u32) {
     query = random_text(edit rng, size)
     expect index.search(query) == scan(site, texts, query)
   }
+}
+
+// These are outside `letters`, so they make a name long without multiplying its spellings.
+const fillers: List<Char> = "オオおｵイいルるンーｰバﾊﾟは\u{3099}㌘Ａ1½ \r\n🍳\u{200d}".char_list()
+
+fn random_name(edit rng: random.Rng) -> Text {
+  var name = random_text(edit rng, rng.below(2))
+  for _ in 0..=rng.below(1 << rng.below(8)) { name.push_char(fillers[rng.below(fillers.size)]) }
+  name + random_text(edit rng, rng.below(2))
+}
+
+// Returns all of a text or some of it, which often reaches one of its ends.
+fn random_piece(edit rng: random.Rng, text: Str) -> Text {
+  chars = text.char_list()
+  start = if rng.chance(0.5) { 0 } else { rng.below(chars.size) }
+  end = if rng.chance(0.5) { chars.size } else { rng.between(start + 1, chars.size) }
+  chars[start..end].map(char => "{char}").join("")
+}
+
+test "a search between adds agrees with a plain scan, with long names and the common table" (
+  seed: u32,
+) {
+  set_time_limit(120s)
+  var rng = random.new(seed), names = List.filled_by(3, _ => random_name(edit rng))
+  for _ in 0..3 {
+    names.push(random_piece(edit rng, names[rng.below(names.size)]))
+  }
+
+  rng.shuffle(edit names)
+  site = Tables {
+    characters: common + characters,
+    words: random_rows(edit rng, rng.below(2), 2),
+    ingredients: names.chunks(1 + rng.below(2)).map(row => row.list()),
+  }
+
+  // The longer the first recipe is, the more of the later ones wait in each batch.
+  rows = Map.of_pairs(site.characters)
+  var index = Index.new(site), texts: List<Plain> = [Plain {}]
+  _ = index.add("#".repeat(rng.below(3) * rng.below(8000)))
+
+  for _ in 0..8 {
+    var recipe = ""
+    for _ in 0..rng.below(1 << rng.below(5)) {
+      recipe.add(random_piece(edit rng, names[rng.below(names.size)]))
+      recipe.add(random_text(edit rng, rng.below(3)))
+    }
+
+    expect index.add(recipe) == texts.size
+    texts.push(plain_of(recipe, rows))
+
+    source = if recipe.is_empty() or rng.chance(0.5) {
+      names[rng.below(names.size)]
+    } else {
+      recipe
+    }
+
+    query: Text = random_piece(edit rng, source).last_bytes(4 << rng.below(4))
+    expect index.search(query) == scan(site, texts, query)
+  }
+
+  for name in names[..2] { expect index.search(name) == scan(site, texts, name) }
 }
 
 test "a search agrees with a plain scan when it's large enough to be cut into parts" {
@@ -182,7 +254,7 @@ test "each character of any text is found by a search for it, and none is split"
 ) {
   var rng = random.new(seed)
   words = random_rows(edit rng, 3, 3)
-  var index = Index.new(Tables { characters: unspaced.common_characters() + characters, words })
+  var index = Index.new(Tables { characters: common + characters, words })
   text = random_text(edit rng, 10) + other + random_text(edit rng, rng.below(10))
   _ = index.add(text)
 
