@@ -3,6 +3,8 @@ import ./folded { long }
 
 pub const stretch_size = 48
 
+pub type Within = Int where 0 <= it < stretch_size
+
 // A position within a stretch, or its end.
 pub type Bit = Int where 0 <= it <= stretch_size
 

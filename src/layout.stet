@@ -1,10 +1,13 @@
 // Says which recipe each position is in, at which byte of the original, and inside which names.
+part proofs/layout_names
+
 import masks { bitmask_x64, clear_first_set_bit }
 import ./detail { Bit, Detail, bits_below, stretch_size }
 import ./folded { ShortSize, long }
+import ./proofs/counting { all_are_counted, ended, names_are_few, one_more_name, started }
 import ./row { Place, Row, row_size }
-import ./spans { Span }
-import ./stretch { Stretch, is_covered, many }
+import ./spans { Span, are_staggered, is_inside_longer }
+import ./stretch { Stretch, counts_names, is_covered, many, same_marks, settles_hit }
 
 // The last stretch is still being filled, and it has this detail.
 const open = 0
@@ -14,10 +17,20 @@ pub type Layout {
   details: List<Detail> = [Detail {}],
   long_sizes: List<Size> = [],
   more_open_names: Map<Int, Int> = Map(),  // By stretch, how many more than `many` it has.
-  filled: Bit = 0,                         // How many positions the last stretch has.
+  filled: Bit = 0,  // How many positions the last stretch has.
+  pub readonly names: ProofOnly<List<Span>> = proof_only([]),  // All that have been marked.
 }
+  claim @stretches.size > 0 and are_staggered(@names)
+  claim every name in @names { name.end <= stretch_size * @stretches.size }
+  claim hold_names(@stretches, @more_open_names, @names)
+  claim every n: Int { n < @stretches.size or more_in(@more_open_names, n) == 0 }
 
-pub fn Layout.new() -> Layout { Layout {} }
+pub fn Layout.new() -> Layout {
+  claim result.names == []
+
+  proof new_stretch_has_no_names(0, [])
+  Layout {}
+}
 
 // Adds a recipe, whose sizes are as in `Folded`. It takes a position for each, and an end mark.
 pub simd fn Layout.add(edit self, sizes: [ShortSize], long_sizes: [Size]) {
@@ -26,6 +39,9 @@ pub simd fn Layout.add(edit self, sizes: [ShortSize], long_sizes: [Size]) {
   @long_sizes.extend(long_sizes)
   var detail = @details[open], filled = @filled, rest = sizes
   loop {
+    invariant @stretches.size >= old @stretches.size
+    invariant hold_names(@stretches, @more_open_names, @names)
+
     count = min(stretch_size - filled, rest.size)
     planes = planes_of(rest)
     for plane in 0..3 {
@@ -42,7 +58,9 @@ pub simd fn Layout.add(edit self, sizes: [ShortSize], long_sizes: [Size]) {
     }
 
     if filled == stretch_size {
-      @close_stretch(detail)
+      spec unclosed = @stretches
+      close_stretch(edit @stretches, edit @details, detail)
+      proof closing_keeps_names(unclosed, @stretches, @more_open_names, @names)
       detail = detail.next(@long_sizes)
       filled = 0
     }
@@ -65,27 +83,100 @@ inline fn planes_of(sizes: [ShortSize]) -> [u64; 3] {
   planes
 }
 
-inline fn Layout.close_stretch(edit self, detail: Detail) {
-  edit stretch = @stretches[@stretches.size - 1]
+inline fn close_stretch(edit stretches: List<Stretch>, edit details: List<Detail>, detail: Detail) {
+  proved require stretches.size > 0
+  claim is_closing(old stretches, stretches)
+
+  edit stretch = stretches[stretches.size - 1]
   if not stretch.try_to_hold(detail) {
-    stretch.set_number(u32(@details.size))
-    @details.push(detail)
+    stretch.set_number(u32(details.size))
+    details.push(detail)
   }
 
-  @stretches.push(Stretch {})
+  stretches.push(Stretch {})
 }
 
 // Records where ingredients' names are. None may lie inside another.
 pub fn Layout.mark_names(edit self, names: [Span]) {
-  for name in names {
-    first = Int(name.start)
-    last = Int(name.end - 1)
-    @stretches[first / stretch_size].name_starts |= u64(1) << (first % stretch_size)
-    @stretches[last / stretch_size].name_ends |= u64(1) << (last % stretch_size)
+  proved require are_staggered(@names + names)
+  proved require every name in names { name.end <= stretch_size * @stretches.size }
+  claim @names == old @names + names
 
-    for number in first / stretch_size + 1..=last / stretch_size {
-      if not @stretches[number].add_open_name() { @more_open_names.increment(number) }
+  for at, name in names {
+    invariant @names == old @names + names[..at] and @stretches.size == old @stretches.size
+
+    prove @names + [name] == (old @names + names)[..@names.size + 1]
+    @mark_name(name)
+  }
+}
+
+inline fn Layout.mark_name(edit self, name: Span) {
+  proved require are_staggered(@names + [name]) and name.end <= stretch_size * @stretches.size
+  claim @names == old @names + [name] and @stretches.size == old @stretches.size
+
+  proof last_name_is_latest(@names, name)
+  mark_ends(edit @stretches, name)
+  spec marked = @stretches
+  count_as_open(edit @stretches, edit @more_open_names, name)
+
+  prove every n, stretch in @stretches {
+    stretch.has_names(stretch_size * n, @names + [name], more_in(@more_open_names, n))
+  } by {
+    prove (old @stretches)[n].has_names(stretch_size * n, @names, more_in(old @more_open_names, n))
+    marks_one_more((old @stretches)[n], marked[n], stretch_size * n, @names, name)
+    same_marks(marked[n], stretch, stretch_size * n, @names + [name])
+    one_more_name(@names, name, stretch_size * n)
+    names_are_few(@names)
+  }
+
+  @names = proof_only(@names + [name])
+}
+
+inline fn mark_ends(edit stretches: [Stretch], name: Span) {
+  proved require name.start < name.end <= stretch_size * stretches.size
+  claim every n, stretch in stretches {
+    adds_ends((old stretches)[n], stretch, stretch_size * n, name)
+  }
+
+  first = Int(name.start)
+  last = Int(name.end - 1)
+  stretches[first / stretch_size].start_name(first % stretch_size)
+  stretches[last / stretch_size].end_name(last % stretch_size)
+}
+
+// Counts the name in each stretch that it runs into.
+inline fn count_as_open(edit stretches: [Stretch], edit more: Map<Int, Int>, name: Span) {
+  proved require name.start < name.end <= stretch_size * stretches.size
+  claim every n, stretch in stretches {
+    adds_open(
+      (old stretches)[n],
+      more_in(old more, n),
+      stretch,
+      more_in(more, n),
+      name.start < stretch_size * n < name.end,
+    )
+  }
+
+  claim every n: Int {
+    n < stretches.size or more_in(more, n) == more_in(old more, n)
+  }
+
+  for number in Int(name.start) / stretch_size + 1..Int(name.end - 1) / stretch_size + 1 {
+    invariant every n: Int {
+      n < stretches.size or more_in(more, n) == more_in(old more, n)
     }
+
+    invariant every n, stretch in stretches {
+      adds_open(
+        (old stretches)[n],
+        more_in(old more, n),
+        stretch,
+        more_in(more, n),
+        name.start < stretch_size * n and n < number,
+      )
+    }
+
+    if not stretches[number].add_open_name() { more.increment(number) }
   }
 }
 
@@ -130,6 +221,9 @@ inline fn Layout.prefetch_detail(self, hit: Span) {
 }
 
 inline fn Layout.is_inside_name(self, hit: Span) -> Bool {
+  proved require hit.start < hit.end <= stretch_size * @stretches.size
+  claim result == is_inside_longer(hit, @names)
+
   number = Int(hit.start / stretch_size)
   crossed = @stretches[number..=(hit.end - 1) / stretch_size]
   head = crossed[0]
@@ -137,9 +231,23 @@ inline fn Layout.is_inside_name(self, hit: Span) -> Bool {
   first = hit.start % stretch_size
   last = (hit.end - 1) % stretch_size
 
+  proof {
+    names_are_few(@names)
+    stretch_counts(self, number, first)
+    stretch_counts(self, number + crossed.size - 1, last)
+  }
+
   var around = head.names_started(first) - tail.names_ended(last)
-  for stretch in crossed[..crossed.size - 1] { around -= stretch.names_ended(stretch_size) }
+  spec total = around + ended(@names, stretch_size * number)
+  for passed, stretch in crossed[..crossed.size - 1] {
+    invariant around == total - ended(@names, stretch_size * (number + passed))
+
+    proof stretch_counts(self, number + passed, stretch_size)
+    around -= stretch.names_ended(stretch_size)
+  }
+
   if head.open_names() == many and @more_open_names.get(number) is some(more) { around += more }
+  proof settles_hit(head, tail, hit, @names, around)
   is_covered(around, head, first, tail, last)
 }
 

@@ -1,6 +1,6 @@
 // Places a row of hits side by side, in vector lanes.
 import masks { bitmask_x32 }
-import ./detail { bits_below, stretch_size }
+import ./detail { Within, bits_below, stretch_size }
 import ./spans { Span }
 import ./stretch { Stretch, is_covered }
 
@@ -8,8 +8,6 @@ import ./stretch { Stretch, is_covered }
 pub data Place { recipe: Size, start: Size, end: Size }
 
 pub const row_size = 32
-
-type Within = Int where 0 <= it < stretch_size
 
 pub type Row {
   firsts: [Within; row_size] = [0; row_size],  // Where each hit starts in its stretch.

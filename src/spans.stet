@@ -2,6 +2,21 @@
 
 pub data Span { start: u32, end: u32 }
 
+pub spec fn Span.covers(self, other: Span) -> Bool { @start <= other.start and other.end <= @end }
+
+pub spec fn is_inside_longer(hit: Span, names: [Span]) -> Bool {
+  any name in names { name.covers(hit) and name != hit }
+}
+
+// Whether both the starts and the ends rise, so that no span lies inside another.
+pub spec fn are_staggered(spans: [Span]) -> Bool {
+  (every span in spans { span.start < span.end }) and every j in 0..spans.size {
+    every i in 0..j {
+      spans[i].start < spans[j].start and spans[i].end < spans[j].end
+    }
+  }
+}
+
 pub simd fn starting_at(starts: [u32], size: u32) -> List<Span> {
   starts.map(start => Span { start, end: start + size })
 }

@@ -1,5 +1,9 @@
 // All that a hit needs to know about 48 positions, in half a cache line.
-import ./detail { Bit, Detail, bits_below, stretch_size }
+part proofs/stretch
+
+import ./detail { Bit, Detail, Within, bits_below, stretch_size }
+import ./proofs/counting { counting_finds_covers, ended, started }
+import ./spans { Span, are_staggered, is_inside_longer }
 
 // Each word has a bit for every position, and 16 bits of something else above them. Nearly
 // everything here is branchless arithmetic in 64 bits, so that it can run in vector lanes.
@@ -36,6 +40,8 @@ pub inline fn Stretch.is_usual(self) -> Bool { @next_recipe() != unusual }
 
 // Takes the sizes and recipes from a finished stretch's detail, and returns false if it's unusual.
 pub inline fn Stretch.try_to_hold(edit self, detail: Detail) -> Bool {
+  claim @has_same_marks(old self) and @open_names() == (old self).open_names()
+
   [ones, twos, fours] = detail.planes
 
   // The usual sizes are those that have either the bit for 1 or the bit for 4.
@@ -56,8 +62,31 @@ pub inline fn Stretch.set_number(edit self, number: u32) {
   @plus_three |= u64(number >> 16) << stretch_size
 }
 
+pub inline fn Stretch.start_name(edit self, at: Within) {
+  claim every bit in 0..stretch_size {
+    has_bit(@name_starts, bit) == (bit == at or has_bit(old @name_starts, bit))
+  }
+
+  claim @name_ends == old @name_ends
+
+  @name_starts |= u64(1) << at
+}
+
+pub inline fn Stretch.end_name(edit self, at: Within) {
+  claim every bit in 0..stretch_size {
+    has_bit(@name_ends, bit) == (bit == at or has_bit(old @name_ends, bit))
+  }
+
+  claim @name_starts == old @name_starts and @open_names() == (old self).open_names()
+
+  @name_ends |= u64(1) << at
+}
+
 // Returns false if it already has `many`.
 pub inline fn Stretch.add_open_name(edit self) -> Bool {
+  claim result == ((old self).open_names() != many)
+  claim @has_same_marks(old self) and @open_names() == (old self).open_names() + Int(result)
+
   if @open_names() == many { return false }
   @name_ends += 1 << 56
   true
@@ -94,4 +123,29 @@ pub inline fn Stretch.names_ended(self, before: Bit) -> Int {
 // next name covers it if it starts with the hit, and doesn't end with it.
 pub inline fn is_covered(around: Int, head: Stretch, first: Bit, tail: Stretch, last: Bit) -> Bool {
   around + Int((head.name_starts >> first) & ~(tail.name_ends >> last) & 1) > 0
+}
+
+// Whether the stretch that starts at `origin` has these names, with `more` open than it can count.
+pub spec fn Stretch.has_names(self, origin: Int, names: [Span], more: Int) -> Bool {
+  @marks_all(origin, names)
+    and @open_names() + more == started(names, origin) - ended(names, origin)
+    and (more == 0 or (more > 0 and @open_names() == many))
+}
+
+pub spec fn Stretch.marks_all(self, origin: Int, names: [Span]) -> Bool {
+  opaque
+
+  every bit in 0..stretch_size { @marks(bit, origin + bit, names) }
+}
+
+pub spec fn Stretch.has_same_marks(self, other: Stretch) -> Bool {
+  ((@name_starts ^ other.name_starts) | (@name_ends ^ other.name_ends)) & bits_below(stretch_size)
+    == 0
+}
+
+pub spec fn Stretch.marks(self, bit: Int, position: Int, names: [Span]) -> Bool {
+  opaque
+
+  started(names, position + 1) == started(names, position) + Int(has_bit(@name_starts, bit))
+    and ended(names, position + 1) == ended(names, position) + Int(has_bit(@name_ends, bit))
 }
