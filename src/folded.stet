@@ -31,3 +31,17 @@ pub fn Folded.end_character(edit self, size: Size) {
 pub fn code_of(char: Char) -> Code { u32(Int(char)) }
 
 pub fn codes_of(text: Str) -> List<Code> { text.char_list().map(char => code_of(char)) }
+
+pub spec fn real_size(sizes: [ShortSize], long_sizes: [Size], at: Int) -> Size {
+  size = sizes.get(at) else return 0
+  if size < long { Int(size) } else { long_sizes.get(long_count(sizes[..at])) else long }
+}
+
+pub spec fn long_count(sizes: [ShortSize]) -> Int { sizes.count(size => size == long) }
+
+// Whether these could be the two lists of sizes in a `Folded`.
+pub spec fn sizes_agree(sizes: [ShortSize], long_sizes: [Size]) -> Bool {
+  long_count(sizes) == long_sizes.size
+    and (every size in long_sizes { size >= long })
+    and (sizes.size == 0 or sizes[0] > 0)
+}

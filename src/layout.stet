@@ -1,13 +1,21 @@
 // Says which recipe each position is in, at which byte of the original, and inside which names.
-part proofs/layout_names
+part proofs/layout_cells, proofs/layout_names
 
 import masks { bitmask_x64, clear_first_set_bit }
-import ./detail { Bit, Detail, bits_below, stretch_size }
-import ./folded { ShortSize, long }
+import ./cells { Cell, cell_at, cells_of, is_in_one_recipe, offset_of, recipe_of, start_of }
+import ./detail {
+  Bit, Detail, Within, bits_below, detail_is_right, detail_stays_right, end_mark_extends, has_size,
+  next_describes, size_in, sizes_extend, stretch_size,
+}
+import ./folded { ShortSize, long, sizes_agree }
 import ./proofs/counting { all_are_counted, ended, names_are_few, one_more_name, started }
+import ./proofs/offsets { is_short_for, lists_longs, recipe_lists_longs }
 import ./row { Place, Row, row_size }
 import ./spans { Span, are_staggered, is_inside_longer }
-import ./stretch { Stretch, counts_names, is_covered, many, same_marks, settles_hit }
+import ./stretch {
+  Stretch, counts_names, holding_describes, is_covered, many, same_marks, same_places, settles_hit,
+  stretch_is_right, stretch_stays_right,
+}
 
 // The last stretch is still being filled, and it has this detail.
 const open = 0
@@ -18,15 +26,19 @@ pub type Layout {
   long_sizes: List<Size> = [],
   more_open_names: Map<Int, Int> = Map(),  // By stretch, how many more than `many` it has.
   filled: Bit = 0,  // How many positions the last stretch has.
+  pub readonly cells: ProofOnly<List<Cell>> = proof_only([]),  // One for each position.
   pub readonly names: ProofOnly<List<Span>> = proof_only([]),  // All that have been marked.
 }
-  claim @stretches.size > 0 and are_staggered(@names)
+  claim hold_cells(@stretches, @details, @cells) and lists_longs(@long_sizes, @cells)
+  claim @filled < stretch_size and @cells.size == stretch_size * (@stretches.size - 1) + @filled
+  claim @details[open].describes(@cells.size - @filled, @filled, @cells)
+  claim are_staggered(@names)
   claim every name in @names { name.end <= stretch_size * @stretches.size }
   claim hold_names(@stretches, @more_open_names, @names)
   claim every n: Int { n < @stretches.size or more_in(@more_open_names, n) == 0 }
 
 pub fn Layout.new() -> Layout {
-  claim result.names == []
+  claim result.cells == [] and result.names == []
 
   proof new_stretch_has_no_names(0, [])
   Layout {}
@@ -34,58 +46,104 @@ pub fn Layout.new() -> Layout {
 
 // Adds a recipe, whose sizes are as in `Folded`. It takes a position for each, and an end mark.
 pub simd fn Layout.add(edit self, sizes: [ShortSize], long_sizes: [Size]) {
-  require sizes.count(size => size == long) == long_sizes.size
+  proved require sizes_agree(sizes, long_sizes)
+  spec all = old @cells + cells_of(sizes, long_sizes)
+  claim @cells == all and @names == old @names
+
+  proof {
+    recipe_lists_longs(@cells, @long_sizes, sizes, long_sizes)
+    still_hold_cells(@stretches, @details, @cells, cells_of(sizes, long_sizes))
+    detail_stays_right(
+      @details[open],
+      @cells.size - @filled,
+      @filled,
+      @cells,
+      cells_of(sizes, long_sizes),
+    )
+  }
 
   @long_sizes.extend(long_sizes)
-  var detail = @details[open], filled = @filled, rest = sizes
+  var detail = @details[open], filled = @filled, done: Size = 0
   loop {
     invariant @stretches.size >= old @stretches.size
+      and done <= sizes.size
+      and filled < stretch_size
+    invariant @cells.size + done == stretch_size * (@stretches.size - 1) + filled
     invariant hold_names(@stretches, @more_open_names, @names)
+    invariant hold_cells(@stretches, @details, all)
+    invariant detail.describes(stretch_size * (@stretches.size - 1), filled, all)
+    decreases sizes.size - done
 
-    count = min(stretch_size - filled, rest.size)
-    planes = planes_of(rest)
-    for plane in 0..3 {
-      detail.planes[plane] |= (planes[plane] & bits_below(count)) << filled
+    spec origin = stretch_size * (@stretches.size - 1)
+    spec shorter = detail
+    count = min(stretch_size - filled, sizes.size - done)
+    planes = planes_of(sizes[done..])
+    detail.add_sizes(filled, planes, count)
+    prove every k in 0..count { has_size(planes, k, cell_at(all, origin + filled + k)) } by {
+      prove is_short_for(sizes[done + k], cell_at(all, @cells.size + done + k))
+      prove size_in(planes, k) == sizes[done..][k]
     }
 
-    rest = rest[count..]
+    proof sizes_extend(shorter, detail, origin, filled, planes, count, all)
+    done += count
     filled += count
 
     is_done = filled < stretch_size
     if is_done {
+      proof end_mark_extends(detail, origin, filled, all)
       detail.end_marks |= u64(1) << filled
       filled += 1
     }
 
+    prove detail.describes(origin, filled, all)
     if filled == stretch_size {
-      spec unclosed = @stretches
+      spec (stretches, details, full) = (@stretches, @details, detail)
+      prove detail.is_blank_from(stretch_size)
       close_stretch(edit @stretches, edit @details, detail)
-      proof closing_keeps_names(unclosed, @stretches, @more_open_names, @names)
       detail = detail.next(@long_sizes)
       filled = 0
+
+      proof {
+        closing_keeps_names(stretches, @stretches, @more_open_names, @names)
+        closing_keeps_cells(stretches, details, @stretches, @details, full, all)
+        next_describes(full, detail, origin, all, @long_sizes)
+      }
     }
 
     if is_done { break }
   }
 
+  proof open_detail_is_apart(@stretches, @details, detail, all)
   @details[open] = detail
   @filled = filled
+  @cells = proof_only(all)
 }
 
 // Returns the three bits of each of the first 64 sizes.
 inline fn planes_of(sizes: [ShortSize]) -> [u64; 3] {
+  claim every k in 0..min(sizes.size, 64) { size_in(result, k) == sizes[k] }
+
   var row = [ShortSize(0); 64], planes = [u64(0); 3]
   if sizes.size >= 64 { row.copy_from(sizes[..64]) } else { row[..sizes.size].copy_from(sizes) }
   for plane in 0..3 {
     planes[plane] = bitmask_x64(k => (row[k] & (u8(1) << plane)) != 0)
   }
 
+  prove every k in 0..64 { size_in(planes, k) == row[k] } by {
+    prove has_bit(planes[0], k) == (row[k] & 1 != 0)
+    prove has_bit(planes[1], k) == (row[k] & 2 != 0)
+    prove has_bit(planes[2], k) == (row[k] & 4 != 0)
+    three_bits(row[k])
+  }
+
   planes
 }
 
 inline fn close_stretch(edit stretches: List<Stretch>, edit details: List<Detail>, detail: Detail) {
-  proved require stretches.size > 0
+  proved require stretches.size > 0 and stretches[stretches.size - 1].is_unfinished()
+  proved require detail.is_blank_from(stretch_size)
   claim is_closing(old stretches, stretches)
+  claim keeps_detail(stretches[stretches.size - 2], detail, old details, details)
 
   edit stretch = stretches[stretches.size - 1]
   if not stretch.try_to_hold(detail) {
@@ -99,11 +157,11 @@ inline fn close_stretch(edit stretches: List<Stretch>, edit details: List<Detail
 // Records where ingredients' names are. None may lie inside another.
 pub fn Layout.mark_names(edit self, names: [Span]) {
   proved require are_staggered(@names + names)
-  proved require every name in names { name.end <= stretch_size * @stretches.size }
-  claim @names == old @names + names
+  proved require every name in names { name.end <= @cells.size }
+  claim @names == old @names + names and @cells == old @cells
 
   for at, name in names {
-    invariant @names == old @names + names[..at] and @stretches.size == old @stretches.size
+    invariant @names == old @names + names[..at] and @cells == old @cells
 
     prove @names + [name] == (old @names + names)[..@names.size + 1]
     @mark_name(name)
@@ -111,8 +169,8 @@ pub fn Layout.mark_names(edit self, names: [Span]) {
 }
 
 inline fn Layout.mark_name(edit self, name: Span) {
-  proved require are_staggered(@names + [name]) and name.end <= stretch_size * @stretches.size
-  claim @names == old @names + [name] and @stretches.size == old @stretches.size
+  proved require are_staggered(@names + [name]) and name.end <= @cells.size
+  claim @names == old @names + [name] and @cells == old @cells
 
   proof last_name_is_latest(@names, name)
   mark_ends(edit @stretches, name)
@@ -129,6 +187,11 @@ inline fn Layout.mark_name(edit self, name: Span) {
     names_are_few(@names)
   }
 
+  prove every n, stretch in @stretches { stretch.has_same_places((old @stretches)[n]) } by {
+    prove marked[n].has_same_places((old @stretches)[n])
+  }
+
+  proof names_move_no_cells(old @stretches, @stretches, @details, @cells)
   @names = proof_only(@names + [name])
 }
 
@@ -221,7 +284,7 @@ inline fn Layout.prefetch_detail(self, hit: Span) {
 }
 
 inline fn Layout.is_inside_name(self, hit: Span) -> Bool {
-  proved require hit.start < hit.end <= stretch_size * @stretches.size
+  proved require hit.start < hit.end <= @cells.size
   claim result == is_inside_longer(hit, @names)
 
   number = Int(hit.start / stretch_size)
@@ -252,6 +315,10 @@ inline fn Layout.is_inside_name(self, hit: Span) -> Bool {
 }
 
 pub inline fn Layout.place(self, hit: Span) -> Place {
+  proved require is_in_one_recipe(@cells, hit)
+  claim result.is_of(hit, @cells)
+
+  proof position_is_right(self, hit.start)
   end = @character_end(hit.end - 1)
   stretch = @stretches[hit.start / stretch_size]
   bit = hit.start % stretch_size
@@ -264,6 +331,10 @@ pub inline fn Layout.place(self, hit: Span) -> Place {
 }
 
 inline fn Layout.character_end(self, position: u32) -> Size {
+  proved require position < @cells.size
+  claim result == offset_of(@cells, position + 1)
+
+  proof position_is_right(self, position)
   stretch = @stretches[position / stretch_size]
   next = position % stretch_size + 1
   if stretch.is_usual() { return stretch.bytes_before(next) }

@@ -1,11 +1,18 @@
 // Places a row of hits side by side, in vector lanes.
 import masks { bitmask_x32 }
+import ./cells { Cell, offset_of, recipe_of, start_of }
 import ./detail { Within, bits_below, stretch_size }
 import ./spans { Span }
 import ./stretch { Stretch, is_covered }
 
 // The bytes of a recipe that a hit came from, widened to whole characters.
 pub data Place { recipe: Size, start: Size, end: Size }
+
+pub spec fn Place.is_of(self, hit: Span, cells: [Cell]) -> Bool {
+  @recipe == recipe_of(cells, hit.start)
+    and @start == start_of(cells, hit.start)
+    and @end == offset_of(cells, hit.end)
+}
 
 pub const row_size = 32
 

@@ -1,8 +1,13 @@
 // All that a hit needs to know about 48 positions, in half a cache line.
 part proofs/stretch
 
-import ./detail { Bit, Detail, Within, bits_below, stretch_size }
+import ./cells { Cell, cell_at, offset_of, recipe_of, start_of }
+import ./detail {
+  Bit, Detail, Within, bits_below, one_more_between, one_more_bit, ones_between, size_in,
+  stretch_size,
+}
 import ./proofs/counting { counting_finds_covers, ended, started }
+import ./proofs/offsets { later_cells_change_nothing }
 import ./spans { Span, are_staggered, is_inside_longer }
 
 // Each word has a bit for every position, and 16 bits of something else above them. Nearly
@@ -40,6 +45,8 @@ pub inline fn Stretch.is_usual(self) -> Bool { @next_recipe() != unusual }
 
 // Takes the sizes and recipes from a finished stretch's detail, and returns false if it's unusual.
 pub inline fn Stretch.try_to_hold(edit self, detail: Detail) -> Bool {
+  proved require @is_unfinished() and detail.is_blank_from(stretch_size)
+  claim if result { @holds(detail) } else { self == old self }
   claim @has_same_marks(old self) and @open_names() == (old self).open_names()
 
   [ones, twos, fours] = detail.planes
@@ -54,10 +61,22 @@ pub inline fn Stretch.try_to_hold(edit self, detail: Detail) -> Bool {
   @set_number(detail.recipe)
   @name_starts |= u64(detail.offset) << stretch_size
   @name_ends ^= (unusual ^ next_recipe) << stretch_size
+
+  proof {
+    prove @next_recipe() == next_recipe by bits
+    prove @number() == detail.recipe by bits
+    prove @offset() == detail.offset by bits
+    prove (@plus_two ^ twos) & bits_below(stretch_size) == 0 by bits
+    prove (@plus_three ^ fours) & bits_below(stretch_size) == 0 by bits
+    usual_sizes_fit(self, detail)
+  }
+
   true
 }
 
 pub inline fn Stretch.set_number(edit self, number: u32) {
+  claim if old @plus_two == 0 and old @plus_three == 0 { @number() == number }
+
   @plus_two |= u64(number & 0xffff) << stretch_size
   @plus_three |= u64(number >> 16) << stretch_size
 }
@@ -67,7 +86,7 @@ pub inline fn Stretch.start_name(edit self, at: Within) {
     has_bit(@name_starts, bit) == (bit == at or has_bit(old @name_starts, bit))
   }
 
-  claim @name_ends == old @name_ends
+  claim @name_ends == old @name_ends and @has_same_places(old self)
 
   @name_starts |= u64(1) << at
 }
@@ -78,13 +97,14 @@ pub inline fn Stretch.end_name(edit self, at: Within) {
   }
 
   claim @name_starts == old @name_starts and @open_names() == (old self).open_names()
+  claim @has_same_places(old self)
 
   @name_ends |= u64(1) << at
 }
 
 // Returns false if it already has `many`.
 pub inline fn Stretch.add_open_name(edit self) -> Bool {
-  claim result == ((old self).open_names() != many)
+  claim result == ((old self).open_names() != many) and @has_same_places(old self)
   claim @has_same_marks(old self) and @open_names() == (old self).open_names() + Int(result)
 
   if @open_names() == many { return false }
@@ -148,4 +168,38 @@ pub spec fn Stretch.marks(self, bit: Int, position: Int, names: [Span]) -> Bool 
 
   started(names, position + 1) == started(names, position) + Int(has_bit(@name_starts, bit))
     and ended(names, position + 1) == ended(names, position) + Int(has_bit(@name_ends, bit))
+}
+
+// Whether this is the usual stretch for the positions from `origin` on.
+pub spec fn Stretch.describes(self, origin: Int, cells: [Cell]) -> Bool {
+  opaque
+
+  0 <= origin <= cells.size - stretch_size
+    and 1 <= @next_recipe() <= stretch_size + 1
+    and @number() == recipe_of(cells, origin)
+    and @offset() == offset_of(cells, origin)
+    and every bit in 0..stretch_size { @has_cell(bit, cell_at(cells, origin + bit)) }
+}
+
+spec fn Stretch.has_cell(self, bit: Int, cell: Cell) -> Bool {
+  opaque
+
+  cell.ends_recipe == (bit + 1 == @next_recipe())
+    and (cell.ends_recipe or cell.size == @size_at(bit))
+}
+
+spec fn Stretch.size_at(self, bit: Int) -> Int {
+  1 + 2 * Int(has_bit(@plus_two, bit)) + 3 * Int(has_bit(@plus_three, bit))
+}
+
+// Whether it has nothing but names yet.
+pub spec fn Stretch.is_unfinished(self) -> Bool {
+  not @is_usual() and @plus_two == 0 and @plus_three == 0 and @offset() == 0
+}
+
+pub spec fn Stretch.has_same_places(self, other: Stretch) -> Bool {
+  @plus_two == other.plus_two
+    and @plus_three == other.plus_three
+    and @offset() == other.offset()
+    and @next_recipe() == other.next_recipe()
 }

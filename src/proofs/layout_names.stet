@@ -56,16 +56,19 @@ proof fn closing_keeps_names(was: [Stretch], now: [Stretch], more: Map<Int, Int>
 }
 
 spec fn adds_ends(was: Stretch, now: Stretch, origin: Int, name: Span) -> Bool {
-  now.open_names() == was.open_names() and every bit in 0..stretch_size {
-    has_bit(now.name_starts, bit) == (origin + bit == name.start or has_bit(was.name_starts, bit))
-      and has_bit(now.name_ends, bit)
-        == (origin + bit + 1 == name.end or has_bit(was.name_ends, bit))
-  }
+  now.has_same_places(was)
+    and now.open_names() == was.open_names()
+    and every bit in 0..stretch_size {
+      has_bit(now.name_starts, bit) == (origin + bit == name.start or has_bit(was.name_starts, bit))
+        and has_bit(now.name_ends, bit)
+          == (origin + bit + 1 == name.end or has_bit(was.name_ends, bit))
+    }
 }
 
 spec fn adds_open(was: Stretch, more_was: Int, now: Stretch, more_now: Int, is_open: Bool) -> Bool {
   if not is_open { return now == was and more_now == more_was }
-  now.has_same_marks(was)
+  now.has_same_places(was)
+    and now.has_same_marks(was)
     and if was.open_names() == many {
       now.open_names() == many and more_now == min(more_was + 1, Int.max_value())
     } else {
