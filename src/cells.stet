@@ -49,3 +49,30 @@ pub spec fn cells_of(sizes: [ShortSize], long_sizes: [Size]) -> [Cell] {
   range_list(0, sizes.size).map(at => Cell { size: real_size(sizes, long_sizes, at) })
     + [Cell { ends_recipe: true }]
 }
+
+// A byte of a recipe, as it was written.
+pub data Byte { recipe: Int, offset: Int }
+
+// Whether the byte is in a character that the hit has all or part of.
+pub spec fn touches(cells: [Cell], hit: Span, byte: Byte) -> Bool {
+  byte.recipe == recipe_of(cells, hit.start)
+    and start_of(cells, hit.start) <= byte.offset < offset_of(cells, hit.end)
+}
+
+// Whether one of the recipe's characters starts or ends at this offset.
+pub spec fn is_edge(cells: [Cell], recipe: Int, offset: Int) -> Bool {
+  opaque
+
+  any position in 0..=cells.size {
+    recipe_of(cells, position) == recipe and offset_of(cells, position) == offset
+  }
+}
+
+// Whether each recipe starts with a character, unless it's empty, and the last one has ended.
+pub spec fn are_whole_recipes(cells: [Cell]) -> Bool {
+  opaque
+
+  (cells.size == 0 or cells[cells.size - 1].ends_recipe) and every position, cell in cells {
+    cell.size > 0 or cell.ends_recipe or (position > 0 and not cells[position - 1].ends_recipe)
+  }
+}

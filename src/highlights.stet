@@ -13,6 +13,17 @@ pub fn add_highlight(edit highlights: List<Range>, range: Range) {
     is_lit(highlights, byte) == (is_lit(old highlights, byte) or range.start <= byte < range.end)
   }
 
+  // Ranges that only touch stay separate.
+  claim highlights
+    == if (old highlights).last() is some(last) and range.start < last.end {
+      (old highlights).with_item_at(old highlights.size - 1, Range {
+        start: last.start,
+        end: max(last.end, range.end),
+      })
+    } else {
+      old highlights + [range]
+    }
+
   if edit highlights.last() is some(last) and range.start < last.end {
     last.end = max(last.end, range.end)
   } else {
@@ -21,10 +32,10 @@ pub fn add_highlight(edit highlights: List<Range>, range: Range) {
 }
 
 // Whether the ranges are in order, and none overlaps the next.
-spec fn are_apart(ranges: [Range]) -> Bool {
+pub spec fn are_apart(ranges: [Range]) -> Bool {
   every i in 1..ranges.size { ranges[i - 1].end <= ranges[i].start }
 }
 
-spec fn is_lit(ranges: [Range], byte: Int) -> Bool {
+pub spec fn is_lit(ranges: [Range], byte: Int) -> Bool {
   any range in ranges { range.start <= byte < range.end }
 }

@@ -1,16 +1,18 @@
 // Says which recipe each position is in, at which byte of the original, and inside which names.
 part proofs/layout_cells, proofs/layout_names
 
-import masks { bitmask_x64, clear_first_set_bit }
-import ./cells { Cell, cell_at, cells_of, is_in_one_recipe, offset_of, recipe_of, start_of }
+import masks { Lane32, bitmask_x64, clear_first_set_bit, first_set_bit }
+import ./cells {
+  Cell, are_whole_recipes, cell_at, cells_of, is_in_one_recipe, offset_of, recipe_of, start_of,
+}
 import ./detail {
   Bit, Detail, Within, bits_below, detail_is_right, detail_stays_right, end_mark_extends, has_size,
   next_describes, size_in, sizes_extend, stretch_size,
 }
 import ./folded { ShortSize, long, sizes_agree }
 import ./proofs/counting { all_are_counted, ended, names_are_few, one_more_name, started }
-import ./proofs/offsets { is_short_for, lists_longs, recipe_lists_longs }
-import ./row { Place, Row, row_size }
+import ./proofs/offsets { is_short_for, lists_longs, recipe_lists_longs, recipes_stay_whole }
+import ./row { Lane, Place, Row, lane_for, lane_places_hit, lane_settles_hit, row_size }
 import ./spans { Span, are_staggered, is_inside_longer }
 import ./stretch {
   Stretch, counts_names, holding_describes, is_covered, many, same_marks, same_places, settles_hit,
@@ -32,7 +34,7 @@ pub type Layout {
   claim hold_cells(@stretches, @details, @cells) and lists_longs(@long_sizes, @cells)
   claim @filled < stretch_size and @cells.size == stretch_size * (@stretches.size - 1) + @filled
   claim @details[open].describes(@cells.size - @filled, @filled, @cells)
-  claim are_staggered(@names)
+  claim are_whole_recipes(@cells) and are_staggered(@names)
   claim every name in @names { name.end <= stretch_size * @stretches.size }
   claim hold_names(@stretches, @more_open_names, @names)
   claim every n: Int { n < @stretches.size or more_in(@more_open_names, n) == 0 }
@@ -51,6 +53,7 @@ pub simd fn Layout.add(edit self, sizes: [ShortSize], long_sizes: [Size]) {
   claim @cells == all and @names == old @names
 
   proof {
+    recipes_stay_whole(@cells, sizes, long_sizes)
     recipe_lists_longs(@cells, @long_sizes, sizes, long_sizes)
     still_hold_cells(@stretches, @details, @cells, cells_of(sizes, long_sizes))
     detail_stays_right(
@@ -243,40 +246,68 @@ inline fn count_as_open(edit stretches: [Stretch], edit more: Map<Int, Int>, nam
   }
 }
 
-// Visits the place of each hit that isn't inside a longer name, in turn.
-pub inline fn Layout.each_place(self, hits: [Span], visit: fn(Place)) {
-  var row = Row.new()
-  for hit in hits.first_items(row_size) { @prefetch(hit) }
-
-  for at in 0..hits.size by row_size {
-    own = hits[at..].first_items(row_size)
-    for k, hit in own {
-      if hits.get(at + k + row_size) is some(later) { @prefetch(later) }
-      row.load(k, hit, @stretches[hit.start / stretch_size])
-    }
-
-    verdicts = row.place_all(own.size)
-
-    if verdicts.hard.count_ones() > row_size / 4 {
-      for hit in own { @prefetch_detail(hit) }
-    }
-
-    var kept = verdicts.kept, hard = verdicts.hard
-    while hard != 0 {
-      k = hard.trailing_zeros()
-      hard = clear_first_set_bit(hard)
-      row.set_place(k, @place(own[k]))
-      kept |= u64(Int(not @is_inside_name(own[k]))) << k
-    }
-
-    while kept != 0 {
-      visit(row.place(kept.trailing_zeros()))
-      kept = clear_first_set_bit(kept)
-    }
+// Puts the places of the first hits in the row, and returns a bit for each of them that isn't
+// inside a longer name. It fetches the next row's stretches from memory meanwhile.
+pub inline fn Layout.place_row(self, hits: [Span], edit row: Row) -> u64 {
+  proved require every hit in hits { is_in_one_recipe(@cells, hit) }
+  spec count = min(hits.size, row_size)
+  claim every k in 0..64 {
+    has_bit(result, k) == (k < count and not is_inside_longer(hits[k], @names))
   }
+
+  claim every k in 0..count { row.place(k).is_of(hits[k], @cells) }
+
+  own = hits.first_items(row_size)
+  for k, hit in own {
+    invariant every done in 0..k { row.lane(done) == @lane_of(hits[done]) }
+
+    if hits.get(k + row_size) is some(later) { @prefetch(later) }
+    row.load(k, hit, @stretches[hit.start / stretch_size])
+  }
+
+  spec loaded = row
+  verdicts = row.place_all(own.size)
+  prove every k in 0..count {
+    has_bit(verdicts.hard, k) or @settles(hits[k], row.place(k), has_bit(verdicts.kept, k))
+  } by {
+    prove loaded.lane(k) == @lane_of(hits[k])
+    lane_is_right(self, hits[k], row.place(k))
+  }
+
+  if verdicts.hard.count_ones() > row_size / 4 {
+    for hit in own { @prefetch_detail(hit) }
+  }
+
+  var kept = verdicts.kept, hard = verdicts.hard
+  while hard != 0 {
+    invariant every k in count..64 { not has_bit(hard, k) and not has_bit(kept, k) }
+    invariant every k in 0..count {
+      if has_bit(hard, k) {
+        not has_bit(kept, k)
+      } else {
+        @settles(hits[k], row.place(k), has_bit(kept, k))
+      }
+    }
+
+    k = first_set_bit(hard)
+    hard = clear_first_set_bit(hard)
+    row.set_place(k, @place(own[k]))
+    kept = with_bit(kept, k, not @is_inside_name(own[k]))
+  }
+
+  proof zero_has_no_bits()
+  kept
 }
 
-inline fn Layout.prefetch(self, hit: Span) { @stretches.prefetch(hit.start / stretch_size) }
+inline fn with_bit(mask: u64, bit: Lane32, is_set: Bool) -> u64 {
+  claim every k in 0..64 {
+    has_bit(result, k) == (has_bit(mask, k) or (is_set and k == bit))
+  }
+
+  mask | (u64(Int(is_set)) << bit)
+}
+
+pub inline fn Layout.prefetch(self, hit: Span) { @stretches.prefetch(hit.start / stretch_size) }
 
 inline fn Layout.prefetch_detail(self, hit: Span) {
   stretch = @stretches[hit.start / stretch_size]

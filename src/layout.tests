@@ -12,9 +12,9 @@ fn layout_of(recipes: [List<Size>]) -> Layout {
 }
 
 fn Layout.places(self, hits: [Span]) -> List<Place> {
-  var places = List<Place>()
-  @each_place(hits, place => places.push(place))
-  places
+  var row = Row.new()
+  kept = @place_row(hits, edit row)
+  List.filled_by(hits.size, k => k).filter(k => (kept >> k) & 1 == 1).map(k => row.place(k))
 }
 
 fn Layout.place_of(self, start: Int, size: Int = 1) -> Place {

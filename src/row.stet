@@ -1,9 +1,14 @@
 // Places a row of hits side by side, in vector lanes.
-import masks { bitmask_x32 }
-import ./cells { Cell, offset_of, recipe_of, start_of }
+part proofs/row
+
+import masks { Lane32, bitmask_x32 }
+import ./cells { Cell, cell_at, is_in_one_recipe, offset_of, recipe_of, start_of }
 import ./detail { Within, bits_below, stretch_size }
-import ./spans { Span }
-import ./stretch { Stretch, is_covered }
+import ./proofs/counting { names_are_few }
+import ./spans { Span, are_staggered, is_inside_longer }
+import ./stretch {
+  Stretch, bytes_are_right, bytes_in_range, counts_names, is_covered, settles_hit, stretch_is_right,
+}
 
 // The bytes of a recipe that a hit came from, widened to whole characters.
 pub data Place { recipe: Size, start: Size, end: Size }
@@ -29,7 +34,10 @@ pub data Verdicts { kept: u64, hard: u64 }
 
 pub inline fn Row.new() -> Row { Row {} }
 
-pub inline fn Row.load(edit self, k: Int, hit: Span, stretch: Stretch) {
+pub inline fn Row.load(edit self, k: Lane32, hit: Span, stretch: Stretch) {
+  claim @lane(k) == lane_for(hit, stretch)
+  claim every other in 0..row_size { other == k or @lane(other) == (old self).lane(other) }
+
   @firsts[k] = hit.start % stretch_size
   @lasts[k] = @firsts[k] + (hit.end - 1 - hit.start)
   @stretches[0][k] = stretch.plus_two
@@ -40,8 +48,24 @@ pub inline fn Row.load(edit self, k: Int, hit: Span, stretch: Stretch) {
 
 // Places the first `count` hits, which have been loaded.
 pub inline fn Row.place_all(edit self, count: Size) -> Verdicts {
+  require count <= row_size
+  claim every k in 0..64 {
+    has_bit(result.hard, k) == (k < count and (old self).lane(k).is_hard())
+  }
+
+  claim every k in 0..64 {
+    has_bit(result.kept, k)
+      == (k < count and not (old self).lane(k).is_hard() and (old self).lane(k).is_kept())
+  }
+
+  claim every k in 0..row_size { (old self).lane(k).has_place(@place(k)) }
+
   var is_kept = [u64(0); row_size], is_hard = [u64(0); row_size]
   for k in 0..row_size {
+    invariant every done in 0..k { (is_hard[done] != 0) == (old self).lane(done).is_hard() }
+    invariant every done in 0..k { (is_kept[done] != 0) == (old self).lane(done).is_kept() }
+    invariant every done in 0..k { (old self).lane(done).has_place(@place(done)) }
+
     stretch = Stretch {
       plus_two: @stretches[0][k],
       plus_three: @stretches[1][k],
@@ -63,15 +87,21 @@ pub inline fn Row.place_all(edit self, count: Size) -> Verdicts {
   }
 
   loaded = (u64(1) << count) - 1
-  hard = bitmask_x32(k => is_hard[k] != 0) & loaded
-  Verdicts { kept: bitmask_x32(k => is_kept[k] != 0) & loaded & ~hard, hard }
+  hard: u64 = bitmask_x32(k => is_hard[k] != 0)
+  kept: u64 = bitmask_x32(k => is_kept[k] != 0)
+  proof masks_combine(hard, kept, count)
+  Verdicts { kept: kept & loaded & ~hard, hard: hard & loaded }
 }
 
-pub inline fn Row.place(self, k: Int) -> Place {
+pub inline fn Row.place(self, k: Lane32) -> Place {
   Place { recipe: @places[0][k], start: @places[1][k], end: @places[2][k] }
 }
 
-pub inline fn Row.set_place(edit self, k: Int, place: Place) {
+pub inline fn Row.set_place(edit self, k: Lane32, place: Place) {
+  claim every other in 0..row_size {
+    @place(other) == if other == k { place } else { (old self).place(other) }
+  }
+
   @places[0][k] = place.recipe
   @places[1][k] = place.start
   @places[2][k] = place.end

@@ -5,6 +5,8 @@ pub data Span { start: u32, end: u32 }
 pub spec fn Span.covers(self, other: Span) -> Bool { @start <= other.start and other.end <= @end }
 
 pub spec fn is_inside_longer(hit: Span, names: [Span]) -> Bool {
+  opaque
+
   any name in names { name.covers(hit) and name != hit }
 }
 
@@ -116,4 +118,10 @@ spec fn is_covered(hit: Span, covers: [Span]) -> Bool {
 spec fn is_furthest_end(reach: Int, spans: [Span]) -> Bool {
   (every span in spans { span.end <= reach })
     and (reach == -1 or any span in spans { span.end == reach })
+}
+
+pub spec fn are_in_order(spans: [Span]) -> Bool {
+  every j in 0..spans.size {
+    every i in 0..j { spans[i].start <= spans[j].start }
+  }
 }

@@ -139,3 +139,27 @@ proof fn position_is_right(layout: Layout, position: Int) {
     detail_is_right(detail, origin, count, cells, layout.long_sizes, bit + 1)
   }
 }
+
+spec fn Layout.lane_of(self, hit: Span) -> Lane {
+  lane_for(hit, @stretches.get(hit.start / stretch_size) else Stretch {})
+}
+
+spec fn Layout.settles(self, hit: Span, place: Place, is_kept: Bool) -> Bool {
+  place.is_of(hit, @cells) and is_kept == not is_inside_longer(hit, @names)
+}
+
+proof fn lane_is_right(layout: Layout, hit: Span, place: Place) {
+  spec lane = layout.lane_of(hit)
+
+  require is_in_one_recipe(layout.cells, hit), lane.has_place(place)
+
+  claim lane.is_hard() or layout.settles(hit, place, lane.is_kept())
+
+  number = Int(hit.start) / stretch_size
+  if not lane.is_hard() {
+    stretch_counts(layout, number, 0)
+    position_is_right(layout, hit.start)
+    lane_settles_hit(hit, lane.stretch, layout.names, more_in(layout.more_open_names, number))
+    lane_places_hit(hit, lane.stretch, layout.cells, place)
+  }
+}

@@ -1,6 +1,10 @@
 // Facts about cells that a layout's proofs need.
-import ../cells { Cell, cell_at, cells_of, is_in_one_recipe, offset_of, recipe_of, start_of }
+import ../cells {
+  Cell, are_whole_recipes, cell_at, cells_of, is_edge, is_in_one_recipe, offset_of, recipe_of,
+  start_of,
+}
 import ../folded { ShortSize, long, long_count, sizes_agree }
+import ../spans { Span }
 
 // How many of the sizes before the position are `long`.
 pub spec fn longs_of(cells: [Cell], position: Int) -> Int {
@@ -86,4 +90,61 @@ proof fn counts_longs(cells: [Cell], origin: Int, sizes: [ShortSize], count: Int
     counts_longs(cells, origin, sizes, count - 1)
     prove is_short_for(sizes[count - 1], cell_at(cells, origin + count - 1))
   }
+}
+
+pub proof fn recipes_stay_whole(cells: [Cell], sizes: [ShortSize], long_sizes: [Size]) {
+  require are_whole_recipes(cells), sizes_agree(sizes, long_sizes)
+  claim are_whole_recipes(cells + cells_of(sizes, long_sizes))
+
+  unfold are_whole_recipes(cells)
+  added = cells_of(sizes, long_sizes)
+  all = cells + added
+  prove added[0].ends_recipe or added[0].size > 0
+  prove every position, cell in all {
+    cell.size > 0 or cell.ends_recipe or (position > 0 and not all[position - 1].ends_recipe)
+  } by {
+    if position > cells.size { prove not added[position - 1 - cells.size].ends_recipe }
+  }
+}
+
+proof fn position_is_in_character(cells: [Cell], position: Int) {
+  require are_whole_recipes(cells), 0 <= position < cells.size, not cells[position].ends_recipe
+  decreases position
+  claim start_of(cells, position) <= offset_of(cells, position)
+  claim start_of(cells, position) < offset_of(cells, position + 1)
+  claim is_edge(cells, recipe_of(cells, position), start_of(cells, position))
+
+  if cells[position].size == 0 {
+    prove position > 0 and not cells[position - 1].ends_recipe
+    position_is_in_character(cells, position - 1)
+  }
+}
+
+pub proof fn offsets_rise(cells: [Cell], earlier: Int, later: Int) {
+  require are_whole_recipes(cells), 0 <= earlier <= later <= cells.size
+  decreases later
+  claim recipe_of(cells, earlier) <= recipe_of(cells, later)
+  claim if recipe_of(cells, earlier) == recipe_of(cells, later) {
+    offset_of(cells, earlier) <= offset_of(cells, later)
+      and start_of(cells, earlier) <= start_of(cells, later)
+  }
+
+  if earlier < later {
+    offsets_rise(cells, earlier, later - 1)
+    if not cells[later - 1].ends_recipe { position_is_in_character(cells, later - 1) }
+  }
+}
+
+pub proof fn hit_has_whole_characters(cells: [Cell], hit: Span) {
+  require are_whole_recipes(cells), is_in_one_recipe(cells, hit)
+
+  spec recipe = recipe_of(cells, hit.start)
+  claim start_of(cells, hit.start) < offset_of(cells, hit.end)
+  claim is_edge(cells, recipe, start_of(cells, hit.start))
+  claim is_edge(cells, recipe, offset_of(cells, hit.end))
+
+  prove every position in Int(hit.start)..Int(hit.end) + 1 { recipe_of(cells, position) == recipe }
+  prove recipe_of(cells, hit.start + 1) == recipe and recipe_of(cells, hit.end) == recipe
+  position_is_in_character(cells, hit.start)
+  offsets_rise(cells, hit.start + 1, hit.end)
 }
