@@ -2,7 +2,7 @@ import random
 import ./folded { codes_of }
 
 fn random_text(edit rng: random.Rng, size: Int) -> List<Code> {
-  List.filled_by(size, _ => u32(rng.below(1 + rng.below(3))))
+  List.filled_by(size, _ => Code(rng.below(1 + rng.below(3))))
 }
 
 test "a word is found wherever it starts" (seed: u32) {

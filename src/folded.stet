@@ -1,10 +1,18 @@
 // Text that has been folded.
 
+pub const code_bits = 21
+
 // A code point. It's a plain number, so that vector instructions can work on it.
-pub type Code = u32
+pub type Code = u32 where it < 1 << code_bits
 
 // This follows each recipe. It's past the last code point, so no text can contain it.
 pub const end_mark: Code = 0x11_0000
+
+pub spec fn has_no_end_mark(codes: [Code]) -> Bool {
+  every code in codes { code != end_mark }
+}
+
+pub spec fn is_word(codes: [Code]) -> Bool { codes.size > 0 and has_no_end_mark(codes) }
 
 // `Folded.sizes` holds this for any size from here up.
 pub const long = 7

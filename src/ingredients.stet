@@ -4,65 +4,26 @@
 // it's one of the query's own spellings, then it's a hit too. So either its highlight takes in the
 // shorter hit's, or it lies inside a still longer name, which covers them both.
 import masks { bitmask_x64, clear_first_set_bit }
-import ./folded { Code, end_mark }
+import ./folded { Code, end_mark, is_word }
 import ./spans { Span }
+import ./trie { Node, Trie, child, childless, root_base }
 import ./vocabulary { Spelling }
 
-// The names are a trie, laid out so that a node's child for a code is at its `base` plus the code.
-// No two nodes share a base, so a node there that has that code is the right one.
-type Node {
-  label: u32 = u32.max_value(),  // Twice its code, plus 1 if a name ends here.
-  base: u32 = childless,
-}
-
-const root_base = 0
-const childless = u32.max_value()
-
-// The last node is vacant, and stands for all of those beyond it.
-pub type Ingredients { nodes: List<Node>, pub readonly longest: Size } where nodes.size > 0
-
-// Names that share their first `depth` codes, which lead to `node`.
-type Branch { names: [Spelling], depth: Size, node: Size? }
+pub type Ingredients { trie: Trie, pub readonly longest: Size }
 
 pub fn Ingredients.new(rows: [List<Spelling>]) -> Ingredients {
+  proved require every name in rows.flatten() { is_word(name) }
+
   // Nothing is shorter than a name of one character.
-  names = rows.flatten().filter(name => name.size > 1).sorted()
-  var nodes = List<Node>(), base = root_base
-  var branches: List<Branch> = [Branch { names, depth: 0, node: none }]
-  while branches.pop() is some(branch) {
-    depth = branch.depth
-    children = branch.names.chunks_by(name => name[depth])
-    while children.any(child => is_taken(nodes, base + child[0][depth])) { base += 1 }
-    if branch.node is some(parent) { nodes[parent].base = u32(base) }
-
-    for child in children {
-      code = child[0][depth]
-      ending = child.partition_point(name => name.size == depth + 1)
-      nodes.grow_to(base + code + 1, Node {})
-      nodes[base + code].label = 2 * code + u32(Int(ending > 0))
-      if ending < child.size {
-        branches.push(Branch { names: child[ending..], depth: depth + 1, node: base + code })
-      }
-    }
-
-    base += 1
-  }
-
-  nodes.push(Node {})
-  Ingredients { nodes, longest: names.map(name => name.size).max() else 0 }
-}
-
-fn is_taken(nodes: [Node], at: Int) -> Bool { nodes.get(at) is some(node) and node != Node {} }
-
-inline fn child(nodes: [Node], base: u32, code: Code) -> Node {
-  nodes[min(Int(base) + Int(code), nodes.size - 1)]
+  names = rows.flatten().filter(name => name.size > 1)
+  Ingredients { trie: Trie.new(names), longest: names.map(name => name.size).max() else 0 }
 }
 
 // Returns the size of the longest name that the text starts with.
 pub fn Ingredients.longest_starting(self, text: [Code]) -> Size? {
   var longest: Size? = none, base = u32(root_base)
   for at, code in text {
-    node = child(@nodes, base, code)
+    node = child(@trie.nodes, base, code)
     if node.label / 2 != code { break }
     if node.label % 2 == 1 { longest = at + 1 }
     base = node.base
@@ -85,7 +46,7 @@ pub simd fn Ingredients.find_in(self, text: [Code], position: u32) -> List<Span>
   var walks = [Walk {}; round_size], found = List<Span>(), reach = u32(0)
   for first in 0..text.size by round_size {
     var longest = [u32(0); round_size]
-    measure_names(@nodes, text[first..], edit walks, edit longest)
+    measure_names(@trie.nodes, text[first..], edit walks, edit longest)
 
     for row in 0..round_size by 64 {
       var starts = bitmask_x64(k => longest[row + k] != 0)

@@ -1,10 +1,9 @@
 // The lists of some of the pairs. Shards share nothing, so each can be filled by a different core.
-import ./folded { Code }
+import ./folded { Code, code_bits }
 import ./postings { Postings, Skip, Words, block_size }
 
 // Two adjacent codes.
 pub type Pair = u64
-const code_bits = 21
 
 pub inline fn pair_of(first: Code, second: Code) -> Pair { (u64(first) << code_bits) | second }
 

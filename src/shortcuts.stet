@@ -1,6 +1,6 @@
 // Folds runs of ordinary text quickly, without asking where its characters end.
 import masks { bitmask_x32, bitmask_x64, clear_first_set_bit }
-import ./folded { Code, Folded, ShortSize }
+import ./folded { Code, Folded, ShortSize, code_bits }
 
 // Between two code points from these ranges, a character always ends. They hold nearly all that a
 // recipe is written in.
@@ -140,8 +140,8 @@ inline fn decode(bytes: [u8], edit window: [u16; 2 * window_size]) -> u64 {
 
 // Appending them all and dropping the rest takes no branches.
 inline fn append(edit folded: Folded, entries: [u32; step_size], count: Size) {
-  var codes = [u32(0); step_size], sizes = [ShortSize(0); step_size]
-  for k in 0..step_size { codes[k] = entries[k] & ((1 << size_shift) - 1) }
+  var codes = [Code(0); step_size], sizes = [ShortSize(0); step_size]
+  for k in 0..step_size { codes[k] = entries[k] & ((1 << code_bits) - 1) }
   for k in 0..step_size { sizes[k] = u8(entries[k] >> size_shift) }
 
   kept = folded.codes.size + count
