@@ -73,7 +73,8 @@ pub fn Batch.outside_names(self, hits: [Span], ingredients: Ingredients) -> List
   var covers = List<Span>(), done = Int(@start)
   for hit in hits {
     for start in max(done, hit.start - ingredients.longest)..=Int(hit.start) {
-      size = ingredients.longest_starting(@codes[start - @start..]) else continue
+      size = ingredients.longest_at(@codes, start - @start)
+      if size == 0 { continue }
 
       // A name is longer than a hit in it if the hit leaves out its last character or its first.
       covers.push(Span { start: u32(start), end: u32(start + size - 1) })

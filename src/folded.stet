@@ -14,6 +14,10 @@ pub spec fn has_no_end_mark(codes: [Code]) -> Bool {
 
 pub spec fn is_word(codes: [Code]) -> Bool { codes.size > 0 and has_no_end_mark(codes) }
 
+pub spec fn is_between_recipes(text: [Code], position: Int) -> Bool {
+  position == 0 or text.get(position - 1) == end_mark
+}
+
 // `Folded.sizes` holds this for any size from here up.
 pub const long = 7
 

@@ -3,29 +3,88 @@
 // A search drops each hit that lies inside a longer name, and needn't ask whose name that is. If
 // it's one of the query's own spellings, then it's a hit too. So either its highlight takes in the
 // shorter hit's, or it lies inside a still longer name, which covers them both.
-import masks { bitmask_x64, clear_first_set_bit }
-import ./folded { Code, end_mark, is_word }
-import ./spans { Span }
-import ./trie { Node, Trie, child, childless, root_base }
+part proofs/ingredients
+
+import masks { bitmask_x64, clear_first_set_bit, first_set_bit }
+import ./folded { Code, end_mark, is_between_recipes, is_word }
+import ./spans { Span, are_staggered, is_covered }
+import ./trie {
+  Trie, child, childless, extends, goes_on, root_base, step_is_right, walk_starts_at_root,
+}
 import ./vocabulary { Spelling }
 
 pub type Ingredients { trie: Trie, pub readonly longest: Size }
+  claim every name in @trie.names { is_word(name) and 1 < name.size <= @longest }
 
 pub fn Ingredients.new(rows: [List<Spelling>]) -> Ingredients {
   proved require every name in rows.flatten() { is_word(name) }
+  claim result.names() == rows.flatten().filter(name => name.size > 1)
 
   // Nothing is shorter than a name of one character.
   names = rows.flatten().filter(name => name.size > 1)
-  Ingredients { trie: Trie.new(names), longest: names.map(name => name.size).max() else 0 }
+  var longest: Size = 0
+  for name in names { longest = max(longest, name.size) }
+  Ingredients { trie: Trie.new(names), longest }
 }
 
-// Returns the size of the longest name that the text starts with.
-pub fn Ingredients.longest_starting(self, text: [Code]) -> Size? {
-  var longest: Size? = none, base = u32(root_base)
-  for at, code in text {
+pub spec fn Ingredients.names(self) -> [Spelling] { @trie.names }
+
+pub spec fn Ingredients.is_name(self, text: [Code], start: Int, end: Int) -> Bool {
+  opaque
+
+  claim if result {
+    0 <= start and start + 1 < end <= min(text.size, start + @longest)
+  }
+
+  0 <= start < end <= text.size and @names().has(text[start..end])
+}
+
+// Whether a longer name covers the hit. The text's first code is at `position`.
+pub spec fn Ingredients.hides(self, text: [Code], position: Int, hit: Span) -> Bool {
+  opaque
+
+  any name: Span {
+    @is_name(text, name.start - position, name.end - position) and name.covers(hit) and name != hit
+  }
+}
+
+// Whether these are names, and cover all the names that start among the text's first `count` codes.
+pub spec fn Ingredients.are_outermost(
+  self,
+  found: [Span],
+  text: [Code],
+  position: Int,
+  count: Int,
+) -> Bool {
+  opaque
+
+  are_staggered(found)
+    and (every name in found {
+      name.start - position < count and @is_name(text, name.start - position, name.end - position)
+    })
+    and every name: Span {
+      if name.start - position < count
+          and @is_name(text, name.start - position, name.end - position) {
+        is_covered(name, found)
+      }
+    }
+}
+
+// Returns the size of the longest name that starts here, or 0 if none does.
+pub fn Ingredients.longest_at(self, text: [Code], start: Size) -> Size {
+  proved require start <= text.size
+  claim @is_longest(text, start, result, text.size)
+
+  var longest: Size = 0, base = u32(root_base)
+  proof walk_begins(self, text, start)
+  for at in start..text.size {
+    invariant @has_walked(text, start, at, base) and @is_longest(text, start, longest, at)
+
+    proof walk_goes_on(self, text, start, at, base, longest)
+    code = text[at]
     node = child(@trie.nodes, base, code)
     if node.label / 2 != code { break }
-    if node.label % 2 == 1 { longest = at + 1 }
+    if node.label % 2 == 1 { longest = at + 1 - start }
     base = node.base
   }
 
@@ -37,63 +96,211 @@ pub fn Ingredients.longest_starting(self, text: [Code]) -> Size? {
 const round_size = 512
 
 type Walk { start: u32 = 0, base: u32 = 0 } where start < round_size
+type WalkCount = Int where 0 <= it <= round_size
 
 // Returns the occurrences of names of two or more characters, apart from those inside another. Both
 // their starts and their ends rise. The text's first code is at `position`.
 pub simd fn Ingredients.find_in(self, text: [Code], position: u32) -> List<Span> {
-  require text.is_empty() or text[text.size - 1] == end_mark
+  proved require is_between_recipes(text, text.size) and position + text.size <= u32.max_value()
+  claim @are_outermost(result, text, position, text.size)
 
-  var walks = [Walk {}; round_size], found = List<Span>(), reach = u32(0)
-  for first in 0..text.size by round_size {
+  var walks = [Walk {}; round_size], found = List<Span>(), reach = u32(0), first: Size = 0
+  while first < text.size {
+    invariant @are_outermost(found, text, position, first) and reach == reach_of(found)
+
     var longest = [u32(0); round_size]
-    measure_names(@trie.nodes, text[first..], edit walks, edit longest)
+    @measure_names(text[first..], edit walks, edit longest)
 
-    for row in 0..round_size by 64 {
-      var starts = bitmask_x64(k => longest[row + k] != 0)
-      while starts != 0 {
-        at = row + starts.trailing_zeros()
-        starts = clear_first_set_bit(starts)
-        start = position + u32(first + at)
-        if start + longest[at] > reach {
-          reach = start + longest[at]
-          found.push(Span { start, end: reach })
-        }
+    for row in 0..round_size / 64 {
+      invariant @are_outermost(found, text, position, first + 64 * row) and reach == reach_of(found)
+
+      sizes = longest[64 * row..][..64]
+      prove every k in 0..64 { @is_longest(text, first + 64 * row + k, sizes[k], text.size) } by {
+        longest_in_whole(self, text, first, 64 * row + k, longest[64 * row + k])
       }
+
+      @add_outermost(edit found, edit reach, sizes, position, first + 64 * row, proof_only(text))
     }
+
+    first += round_size
   }
 
+  proof none_start_past_the_end(self, found, text, position, first)
   found
 }
 
+// Adds the names of these sizes, which start from `first` on, if they end past all earlier ones.
+inline fn Ingredients.add_outermost(
+  self,
+  edit found: List<Span>,
+  edit reach: u32,
+  sizes: [u32],
+  position: u32,
+  first: Size,
+  text: ProofOnly<List<Code>>,
+) {
+  require sizes.size == 64
+  proved require position + text.size <= u32.max_value()
+  proved require every k in 0..64 { @is_longest(text, first + k, sizes[k], text.size) }
+  proved require @are_outermost(found, text, position, first) and reach == reach_of(found)
+  claim @are_outermost(found, text, position, first + 64) and reach == reach_of(found)
+
+  var starts = bitmask_x64(k => sizes[k] != 0)
+  spec var done = 0
+  while starts != 0 {
+    invariant 0 <= done <= 64 and reach == reach_of(found)
+    invariant @are_outermost(found, text, position, first + done)
+    invariant every k in 0..64 { has_bit(starts, k) == (k >= done and sizes[k] != 0) }
+
+    at = first_set_bit(starts)
+    prove done <= at < 64 and sizes[at] != 0
+    starts = clear_first_set_bit(starts)
+    proof none_start_between(self, found, text, position, first, sizes, done, at)
+    proof one_more_starts(self, found, text, position, first + at, sizes[at])
+
+    start = position + u32(first + at)
+    if start + sizes[at] > reach {
+      reach = start + sizes[at]
+      found.push(Span { start, end: reach })
+    }
+
+    spec done = at + 1
+  }
+
+  proof zero_has_no_bits()
+  proof none_start_between(self, found, text, position, first, sizes, done, 64)
+}
+
 // Stores the size of the longest name that starts at each of the text's first positions.
-inline fn measure_names(
-  nodes: [Node],
+inline fn Ingredients.measure_names(
+  self,
   text: [Code],
   edit walks: [Walk; round_size],
   edit longest: [u32; round_size],
 ) {
+  proved require 0 < text.size <= u32.max_value() and text[text.size - 1] == end_mark
+  proved require every size in longest { size == 0 }
+  claim every start in 0..round_size { @is_longest(text, start, longest[start], text.size) }
+
+  var count = @start_walks(text, edit walks), size = u32(1)
+  while count > 0 {
+    invariant every turn in 0..count {
+      @is_walking(text, walks[turn], size, longest[walks[turn].start])
+    }
+
+    invariant every start in 0..round_size {
+      @is_longest(text, start, longest[start], text.size) or has_walk(walks, 0, count, start)
+    }
+
+    invariant starts_rise(walks, count) and size <= text.size
+    decreases text.size - size
+
+    prove @is_walking(text, walks[0], size, longest[walks[0].start])
+    count = @advance_walks(text, edit walks, count, size, edit longest)
+    size += 1
+  }
+}
+
+// Takes the first step from each position, and keeps the walks that can take a second.
+inline fn Ingredients.start_walks(self, text: [Code], edit walks: [Walk; round_size]) -> WalkCount {
+  proved require text.size > 0
+  claim every turn in 0..result { @is_walking(text, walks[turn], 1, 0) }
+  claim every start in 0..round_size {
+    @is_longest(text, start, 0, text.size) or has_walk(walks, 0, result, start)
+  }
+
+  claim starts_rise(walks, result)
+
+  nodes = @trie.nodes[..]
   var count = 0
   for start in 0..min(round_size, text.size - 1) {
+    invariant 0 <= count <= start and starts_rise(walks, count)
+    invariant every turn in 0..count {
+      walks[turn].start < start and @is_walking(text, walks[turn], 1, 0)
+    }
+
+    invariant every done in 0..start {
+      @is_longest(text, done, 0, text.size) or has_walk(walks, 0, count, done)
+    }
+
+    proof first_two_steps(self, text, start)
     first = child(nodes, root_base, text[start])
     second = child(nodes, first.base, text[start + 1])
     walks[count] = Walk { start: u32(start), base: first.base }
     count += Int((first.label / 2 == text[start]) & (second.label / 2 == text[start + 1]))
   }
 
-  var size = u32(1)
-  while count > 0 {
-    ahead = text[size..]
-    size += 1
-    var kept = 0
-    for turn in 0..count {
-      walk = walks[turn]
-      code = ahead[walk.start]
-      node = child(nodes, walk.base, code)
-      longest[walk.start] = max(longest[walk.start], size * u32(Int(node.label == 2 * code + 1)))
-      walks[kept] = Walk { start: walk.start, base: node.base }
-      kept += Int((node.label / 2 == code) & (node.base != childless))
+  prove every start in text.size - 1..round_size { @is_longest(text, start, 0, text.size) }
+  count
+}
+
+// Takes another step in each walk that has read `size` codes, and keeps those that can go on.
+inline fn Ingredients.advance_walks(
+  self,
+  text: [Code],
+  edit walks: [Walk; round_size],
+  count: WalkCount,
+  size: u32,
+  edit longest: [u32; round_size],
+) -> WalkCount {
+  proved require size < text.size <= u32.max_value() and text[text.size - 1] == end_mark
+  proved require every turn in 0..count {
+    @is_walking(text, walks[turn], size, longest[walks[turn].start])
+  }
+
+  proved require every start in 0..round_size {
+    @is_longest(text, start, longest[start], text.size) or has_walk(walks, 0, count, start)
+  }
+
+  proved require starts_rise(walks, count)
+  claim every turn in 0..result {
+    @is_walking(text, walks[turn], size + 1, longest[walks[turn].start])
+  }
+
+  claim every start in 0..round_size {
+    @is_longest(text, start, longest[start], text.size) or has_walk(walks, 0, result, start)
+  }
+
+  claim starts_rise(walks, result)
+
+  nodes = @trie.nodes[..]
+  ahead = text[size..]
+  longer = size + 1
+  var kept = 0
+  for turn in 0..count {
+    invariant 0 <= kept <= turn and starts_rise(walks, kept)
+    invariant every later in turn..count {
+      walks[later] == (old walks)[later]
+        and longest[walks[later].start] == (old longest)[walks[later].start]
     }
 
-    count = kept
+    invariant every done in 0..kept {
+      (turn == count or walks[done].start < (old walks)[turn].start)
+        and @is_walking(text, walks[done], size + 1, longest[walks[done].start])
+    }
+
+    invariant every start in 0..round_size {
+      @is_longest(text, start, longest[start], text.size)
+        or has_walk(walks, 0, kept, start)
+        or has_walk(old walks, turn, count, start)
+    }
+
+    walk = walks[turn]
+    prove @is_walking(text, walk, size, longest[walk.start])
+    proof walk_goes_on(self, text, walk.start, walk.start + size, walk.base, longest[walk.start])
+    code = ahead[walk.start]
+    node = child(nodes, walk.base, code)
+    longest[walk.start] =
+      max(longest[walk.start], longer * u32(Int(node.label == 2 * u32(code) + 1)))
+    walks[kept] = Walk { start: walk.start, base: node.base }
+    prove if node.label / 2 == code and node.base != childless {
+      @is_walking(text, walks[kept], size + 1, longest[walk.start])
+    } else {
+      @is_longest(text, walk.start, longest[walk.start], text.size)
+    }
+
+    kept += Int((node.label / 2 == code) & (node.base != childless))
   }
+
+  kept
 }

@@ -111,8 +111,8 @@ pub fn uncovered(hits: [Span], covers: [Span]) -> List<Span> {
   kept
 }
 
-spec fn is_covered(hit: Span, covers: [Span]) -> Bool {
-  any cover in covers { cover.start <= hit.start and hit.end <= cover.end }
+pub spec fn is_covered(hit: Span, covers: [Span]) -> Bool {
+  any cover in covers { cover.covers(hit) }
 }
 
 spec fn is_furthest_end(reach: Int, spans: [Span]) -> Bool {

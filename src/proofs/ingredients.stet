@@ -1,0 +1,221 @@
+// Why walks down the trie find the longest name at each position, and so the outermost ones.
+part of ingredients
+
+// Whether this is the size of the longest name that starts here and ends by `limit`, or 0 for none.
+pub spec fn Ingredients.is_longest(self, text: [Code], start: Int, size: Int, limit: Int) -> Bool {
+  opaque
+
+  (size == 0 or (start + size <= limit and @is_name(text, start, start + size)))
+    and every end in start + size + 1..limit + 1 { not @is_name(text, start, end) }
+}
+
+spec fn Ingredients.has_walked(self, text: [Code], start: Int, end: Int, base: u32) -> Bool {
+  opaque
+
+  0 <= start <= end <= text.size and @trie.leads_to(text[start..end], base)
+}
+
+spec fn Ingredients.is_walking(self, text: [Code], walk: Walk, size: Int, longest: Int) -> Bool {
+  end = walk.start + size
+  end < text.size
+    and @has_walked(text, walk.start, end, walk.base)
+    and @is_longest(text, walk.start, longest, end)
+}
+
+spec fn has_walk(walks: [Walk; round_size], from: Int, to: Int, start: Int) -> Bool {
+  any turn in max(from, 0)..min(to, round_size) { walks[turn].start == start }
+}
+
+spec fn starts_rise(walks: [Walk; round_size], count: Int) -> Bool {
+  every j in 0..min(count, round_size) {
+    every i in 0..j { walks[i].start < walks[j].start }
+  }
+}
+
+spec fn reach_of(found: [Span]) -> Int {
+  if found.size == 0 { 0 } else { found[found.size - 1].end }
+}
+
+proof fn walk_begins(names: Ingredients, text: [Code], start: Int) {
+  require 0 <= start <= text.size
+  claim names.has_walked(text, start, start, root_base) and names.is_longest(text, start, 0, start)
+
+  walk_starts_at_root(names.trie)
+  prove text[start..start] == []
+}
+
+proof fn walk_ends(names: Ingredients, text: [Code], start: Int, end: Int, longest: Int) {
+  require 0 <= start <= end <= text.size, names.is_longest(text, start, longest, end)
+  require not goes_on(text[start..end], names.names())
+  claim names.is_longest(text, start, longest, text.size)
+
+  prove every later in end + 1..text.size + 1 { not names.is_name(text, start, later) } by {
+    prove extends(text[start..later], text[start..end], end - start + 1)
+  }
+}
+
+proof fn walk_goes_on(
+  names: Ingredients,
+  text: [Code],
+  start: Int,
+  at: Int,
+  base: u32,
+  longest: Int,
+) {
+  require 0 <= start <= at < text.size
+  require names.has_walked(text, start, at, base), names.is_longest(text, start, longest, at)
+
+  spec code = text[at]
+  spec node = child(names.trie.nodes, base, code)
+  spec best = if node.label == 2 * code + 1 { at + 1 - start } else { longest }
+  claim longest <= at - start and names.is_longest(text, start, best, at + 1)
+  claim if node.label / 2 == code {
+    code != end_mark and names.has_walked(text, start, at + 1, node.base)
+  }
+
+  claim if node.label / 2 != code or node.base == childless {
+    names.is_longest(text, start, best, text.size)
+  }
+
+  unfold names.has_walked(text, start, at, base)
+  unfold names.is_longest(text, start, longest, at)
+  step_is_right(names.trie, text[start..at], base, code)
+  prove text[start..at + 1] == text[start..at] + [code]
+  prove names.is_name(text, start, at + 1) == (node.label == 2 * code + 1)
+  prove names.is_longest(text, start, best, at + 1)
+  if node.label / 2 != code or node.base == childless {
+    walk_ends(names, text, start, at + 1, best)
+  }
+}
+
+proof fn first_two_steps(names: Ingredients, text: [Code], start: Int) {
+  require 0 <= start < text.size - 1
+
+  spec first = child(names.trie.nodes, root_base, text[start])
+  spec second = child(names.trie.nodes, first.base, text[start + 1])
+  claim if first.label / 2 == text[start] and second.label / 2 == text[start + 1] {
+    names.has_walked(text, start, start + 1, first.base)
+      and names.is_longest(text, start, 0, start + 1)
+  } else {
+    names.is_longest(text, start, 0, text.size)
+  }
+
+  walk_begins(names, text, start)
+  walk_goes_on(names, text, start, start, root_base, 0)
+  prove not names.is_longest(text, start, 1, start + 1)
+  if first.label / 2 == text[start] { walk_goes_on(names, text, start, start + 1, first.base, 0) }
+}
+
+// A part of a text has the same names as the whole does there.
+pub proof fn name_in_part(
+  names: Ingredients,
+  text: [Code],
+  from: Int,
+  to: Int,
+  start: Int,
+  end: Int,
+) {
+  require 0 <= from <= to <= text.size
+  claim names.is_name(text[from..to], start - from, end - from)
+    == (from <= start and end <= to and names.is_name(text, start, end))
+
+  prove if from <= start < end <= to {
+    text[from..to][start - from..end - from] == text[start..end]
+  }
+}
+
+proof fn longest_in_whole(names: Ingredients, text: [Code], first: Int, at: Int, size: Int) {
+  require 0 <= first <= text.size,
+    at >= 0,
+    names.is_longest(text[first..], at, size, text.size - first)
+  claim names.is_longest(text, first + at, size, text.size)
+
+  unfold names.is_longest(text[first..], at, size, text.size - first)
+  name_in_part(names, text, first, text.size, first + at, first + at + size)
+  prove every end in first + at + size + 1..text.size + 1 {
+    not names.is_name(text, first + at, end)
+  } by {
+    name_in_part(names, text, first, text.size, first + at, end)
+  }
+}
+
+proof fn none_start_past_the_end(
+  names: Ingredients,
+  found: [Span],
+  text: [Code],
+  position: Int,
+  count: Int,
+) {
+  require names.are_outermost(found, text, position, count), count >= text.size
+  claim names.are_outermost(found, text, position, text.size)
+}
+
+proof fn none_start_between(
+  names: Ingredients,
+  found: [Span],
+  text: [Code],
+  position: Int,
+  first: Int,
+  sizes: [u32],
+  from: Int,
+  to: Int,
+) {
+  require names.are_outermost(found, text, position, first + from), 0 <= from <= to <= sizes.size
+  require every k in from..to {
+    sizes[k] == 0 and names.is_longest(text, first + k, sizes[k], text.size)
+  }
+
+  claim names.are_outermost(found, text, position, first + to)
+
+  prove every name: Span {
+    if first + from <= name.start - position < first + to {
+      not names.is_name(text, name.start - position, name.end - position)
+    }
+  } by {
+    k = name.start - position - first
+    prove sizes[k] == 0 and names.is_longest(text, first + k, sizes[k], text.size)
+  }
+}
+
+proof fn one_more_starts(
+  names: Ingredients,
+  found: [Span],
+  text: [Code],
+  position: u32,
+  at: Size,
+  size: u32,
+) {
+  require names.are_outermost(found, text, position, at), position + text.size <= u32.max_value()
+  require names.is_longest(text, at, size, text.size), size > 0
+
+  spec start = position + at
+  claim at + size <= text.size
+    and if start + size > reach_of(found) {
+      names.are_outermost(
+        found + [Span { start: u32(start), end: u32(start + size) }],
+        text,
+        position,
+        at + 1,
+      )
+    } else {
+      names.are_outermost(found, text, position, at + 1)
+    }
+
+  unfold names.is_longest(text, at, size, text.size)
+  unfold names.are_outermost(found, text, position, at)
+  longest = Span { start: u32(start), end: u32(start + size) }
+  all = if start + size > reach_of(found) { found + [longest] } else { found }
+  prove are_staggered(all)
+  prove every name: Span {
+    if name.start - position <= at
+        and names.is_name(text, name.start - position, name.end - position) {
+      is_covered(name, all)
+    }
+  } by {
+    if name.start == start {
+      prove all[all.size - 1].covers(name)
+    } else {
+      prove is_covered(name, found)
+    }
+  }
+}
