@@ -14,6 +14,29 @@ pub spec fn has_no_end_mark(codes: [Code]) -> Bool {
 
 pub spec fn is_word(codes: [Code]) -> Bool { codes.size > 0 and has_no_end_mark(codes) }
 
+pub spec fn occurs_at(text: [Code], word: [Code], start: Int) -> Bool {
+  opaque
+
+  claim if result { 0 <= start <= text.size - word.size }
+
+  0 <= start <= text.size - word.size and every k, code in word { text[start + k] == code }
+}
+
+pub spec fn rise(positions: [u32]) -> Bool {
+  every j in 0..positions.size {
+    every i in 0..j { positions[i] < positions[j] }
+  }
+}
+
+// Whether these are, in order, all the places from `from` up to `to` at which the word starts.
+pub spec fn are_starts(starts: [u32], text: [Code], word: [Code], from: Int, to: Int) -> Bool {
+  opaque
+
+  rise(starts) and every start: u32 {
+    starts.has(start) == (from <= start < to and occurs_at(text, word, start))
+  }
+}
+
 pub spec fn is_between_recipes(text: [Code], position: Int) -> Bool {
   position == 0 or text.get(position - 1) == end_mark
 }

@@ -88,8 +88,7 @@ pub fn join(firsts: [Span], seconds: [Span]) -> List<Span> {
 
 // Returns the hits that don't lie wholly inside any one of the covers.
 pub fn uncovered(hits: [Span], covers: [Span]) -> List<Span> {
-  require hits.is_sorted_by(span => span.start), covers.is_sorted_by(span => span.start)
-
+  proved require are_in_order(hits) and are_in_order(covers)
   claim result == hits.filter(hit => not is_covered(hit, covers))
 
   var kept = List<Span>(), next = 0
@@ -124,4 +123,15 @@ pub spec fn are_in_order(spans: [Span]) -> Bool {
   every j in 0..spans.size {
     every i in 0..j { spans[i].start <= spans[j].start }
   }
+}
+
+// Whether the spans follow each other from `from` to `to`, with no gaps.
+pub spec fn tile(spans: [Span], from: Int, to: Int) -> Bool {
+  to == end_before(spans, spans.size, from) and every at, span in spans {
+    span.start == end_before(spans, at, from) and from <= span.start <= span.end <= to
+  }
+}
+
+pub spec fn end_before(spans: [Span], at: Int, from: Int) -> Int {
+  if 0 < at <= spans.size { spans[at - 1].end } else { from }
 }
