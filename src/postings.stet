@@ -4,7 +4,10 @@
 // before, and every gap in a block takes as many bits as the widest. Each lane packs its gaps into
 // 32-bit words of its own, lowest bit first, and the lanes' words are interleaved. So a whole row
 // is unpacked and added up by a few vector instructions.
-import masks { bitmask_x16, bitmask_x32 }
+part proofs/packing
+
+import masks { Lane32, bitmask_x16, bitmask_x32 }
+import ./folded { rise }
 import ./gallop { gallop }
 
 const lanes = 16
@@ -24,40 +27,121 @@ pub type Skip { last: u32, start: u32, width: Width }
 
 // The blocks of any number of lists, in the order that they filled up, with no room between them.
 pub type Words { words: List<u32>, total_width: u32 }
+  claim @words.size == (rows * @total_width + 31) / 32 * lanes
+  claim is_clear_from(@words, rows * @total_width)
 
 pub fn Words.new() -> Words { Words { words: [], total_width: 0 } }
 
-// Adds a block to the list that has these skips. The positions have to rise from its last.
-pub simd fn Words.pack(edit self, positions: [u32], edit skips: List<Skip>) {
-  require positions.size == block_size
+// Whether these skips, and then the tail, stand for the list.
+pub spec fn Words.has_list(self, skips: [Skip], tail: [u32], list: [u32]) -> Bool {
+  opaque
 
-  base = base_of(skips, skips.size)
-  var gaps = [u32(0); block_size], all_bits = u32(1)
+  claim if result {
+    list.size == block_size * skips.size + tail.size and rise(list)
+  }
+
+  is_packed(@words, skips, tail, list)
+    and every skip in skips { skip.start + skip.width <= @total_width }
+}
+
+pub spec fn Words.extends(self, earlier: Words) -> Bool {
+  opaque
+
+  earlier.total_width <= @total_width
+    and agree_below(@words, earlier.words, rows * earlier.total_width)
+}
+
+// Adds a block to the list that has these skips. With the block, that list is `all`.
+pub simd fn Words.pack(
+  edit self,
+  positions: [u32],
+  edit skips: List<Skip>,
+  all: ProofOnly<List<u32>>,
+) {
+  require positions.size == block_size
+  proved require @has_list(skips, positions, all)
+  claim @has_list(skips, [], all) and @extends(old self)
+
+  spec first = block_size * skips.size
+  proof tail_follows_blocks(self, skips, positions, all)
+  gaps = gaps_of(positions, base_of(skips, skips.size))
+  prove every i in 0..block_size { gaps[i] == gap_at(all, first + i) }
+
+  skip = Skip { last: positions[block_size - 1], start: @total_width, width: width_of(gaps) }
+  skips.push(skip)
+  append_block(edit @words, gaps, skip)
+  @total_width += skip.width
+  proof block_is_added(old self, self, old skips, skip, positions, gaps, all)
+}
+
+inline fn gaps_of(positions: [u32], base: u32) -> Block {
+  require positions.size == block_size
+  proved require base <= positions[0] and rise(positions)
+  claim every i in 0..block_size {
+    result[i] == positions[i] - if i == 0 { base } else { positions[i - 1] }
+  }
+
+  var gaps = [u32(0); block_size]
   gaps[0] = positions[0] - base
   for i in 1..block_size { gaps[i] = positions[i] - positions[i - 1] }
-  for gap in gaps { all_bits |= gap }
+  gaps
+}
 
-  width = all_bits.bit_width()
-  skip = Skip { last: positions[block_size - 1], start: @total_width, width: u8(width) }
-  skips.push(skip)
-  @total_width += skip.width
+inline fn width_of(gaps: Block) -> Width {
+  claim every gap in gaps { fits(gap, result) }
+
+  var all_bits = u32(1)
+  for at, gap in gaps {
+    invariant all_bits != 0 and every i in 0..at { gaps[i] <= all_bits }
+
+    all_bits |= gap
+  }
+
+  prove every gap in gaps { fits(gap, u8(all_bits.bit_width())) } by { smaller_fits(gap, all_bits) }
+  u8(all_bits.bit_width())
+}
+
+inline fn append_block(edit words: List<u32>, gaps: Block, skip: Skip) {
+  spec start = rows * skip.start
+  spec end = start + rows * skip.width
+  proved require words.size == (start + 31) / 32 * lanes and is_clear_from(words, start)
+  proved require every gap in gaps { fits(gap, skip.width) }
+  claim words.size == (end + 31) / 32 * lanes and is_clear_from(words, end)
+  claim agree_below(words, old words, start) and has_rows(words, start, skip.width, gaps, rows)
 
   // The block before may have left part of each lane's last word free.
   var packed = [u32(0); block_size + 2 * lanes]
-  if skip.first_bit() > 0 { packed[..lanes].copy_from(@words[skip.first_word()..]) }
-  @words.truncate(skip.first_word())
+  if skip.first_bit() > 0 { packed[..lanes].copy_from(words[skip.first_word()..]) }
+  words.truncate(skip.first_word())
 
+  spec resumed = packed
+  proof resuming_is_clear(old words, packed, skip)
+  var bit = skip.first_bit()
   for row in 0..rows {
-    bit = skip.first_bit() + row * width
-    at = bit / 32 * lanes
-    shift = bit % 32
-    for k in 0..lanes { packed[at + k] |= gaps[row * lanes + k] <<% shift }
-    for k in 0..lanes {
-      packed[at + lanes + k] = (gaps[row * lanes + k] >> 1) >> (31 - shift)
-    }
+    invariant bit == skip.first_bit() + row * skip.width and is_clear_from(packed, bit)
+    invariant agree_below(packed, resumed, skip.first_bit())
+    invariant has_rows(packed, skip.first_bit(), skip.width, gaps, row)
+
+    spec earlier = packed
+    put_row(edit packed, bit, gaps, row)
+    proof one_more_row(earlier, packed, resumed, skip.first_bit(), skip.width, gaps, row, bit)
+    bit += skip.width
   }
 
-  @words.extend(packed[..skip.word_count()])
+  words.extend(packed[..skip.word_count()])
+  proof packed_is_appended(old words, words, resumed, packed, skip, gaps)
+}
+
+inline fn put_row(edit packed: [u32; block_size + 2 * lanes], bit: Int, gaps: Block, row: Int) {
+  proved require 0 <= row < rows and 0 <= bit < 32 * rows
+  claim puts_row(old packed, packed, bit, gaps, row)
+
+  at = bit / 32 * lanes
+  shift = bit % 32
+  for k in 0..lanes { packed[at + k] |= gaps[row * lanes + k] <<% shift }
+  for k in 0..lanes {
+    packed[at + lanes + k] = (gaps[row * lanes + k] >> 1) >> (31 - shift)
+  }
 }
 
 fn Skip.first_word(self) -> Int { Int(@start) * rows / 32 * lanes }
@@ -70,42 +154,92 @@ fn base_of(skips: [Skip], block: Int) -> u32 {
 }
 
 // One list: its blocks, and then the positions that haven't filled a block yet.
-pub type Postings { words: [u32], skips: [Skip], tail: [u32] }
+pub type Postings {
+  words: [u32],
+  skips: [Skip],
+  tail: [u32],
+  pub readonly positions: ProofOnly<List<u32>>,
+}
+  claim is_packed(@words, @skips, @tail, @positions)
 
-pub fn Words.postings(self, skips: [Skip], tail: [u32]) -> Postings {
-  Postings { words: @words, skips, tail }
+pub fn Words.postings(
+  self,
+  skips: [Skip],
+  tail: [u32],
+  positions: ProofOnly<List<u32>>,
+) -> Postings {
+  proved require @has_list(skips, tail, positions)
+  claim result.positions == positions
+
+  Postings { words: @words, skips, tail, positions }
 }
 
 pub fn Postings.count(self) -> Int { @skips.size * block_size + @tail.size }
 
 inline fn Postings.unpack(self, block: Int, edit positions: Block) {
+  proved require 0 <= block < @skips.size
+  spec first = block_size * block
+  claim first + block_size <= @positions.size and positions == @positions[first..first + block_size]
+
+  proof block_is_there(self, block)
   skip = @skips[block]
-  width = Int(skip.width)
   words = @words[skip.first_word()..][..skip.word_count()]
-  mask = u32.max_value() >> (32 - width)
   var carried = [base_of(@skips, block); lanes], sums = [u32(0); lanes]
   for row in 0..rows {
-    // A gap lies in one word or two. If it's one, that's read twice, and the mask drops the repeat.
-    first_bit = skip.first_bit() + row * width
-    low = words[first_bit / 32 * lanes..][..lanes]
-    high = words[(first_bit + width - 1) / 32 * lanes..][..lanes]
-    shift = first_bit % 32
+    invariant every k in 0..lanes { carried[k] == previous(@positions, first + row * lanes) }
+    invariant every i in 0..row * lanes { positions[i] == @positions[first + i] }
 
-    for k in 0..lanes {
-      sums[k] = ((low[k] >> shift) | ((high[k] <<% 1) <<% (31 - shift))) & mask
-    }
+    read_row(words, skip.first_bit() + row * Int(skip.width), skip.width, edit sums)
+    proof row_reads_back(self, block, row, sums)
+    add_up(edit sums, proof_only(@positions), proof_only(first + row * lanes))
 
     // No sum is greater than a position that was packed, so none wraps.
-    add_earlier(edit sums, 1)
-    add_earlier(edit sums, 2)
-    add_earlier(edit sums, 4)
-    add_earlier(edit sums, 8)
+    prove every k in 0..lanes { carried[k] + sums[k] == @positions[first + row * lanes + k] }
     for k in 0..lanes { positions[row * lanes + k] = carried[k] +% sums[k] }
     for k in 0..lanes { carried[k] = carried[k] +% sums[lanes - 1] }
   }
 }
 
+inline fn read_row(words: [u32], bit: Int, width: Width, edit gaps: [u32; lanes]) {
+  proved require bit >= 0 and (bit + width + 31) / 32 * lanes <= words.size
+  claim every k in 0..lanes { gaps[k] == field_at(words, k, bit, width) }
+
+  low = words[bit / 32 * lanes..][..lanes]
+  high = words[(bit + width - 1) / 32 * lanes..][..lanes]
+  for k in 0..lanes { gaps[k] = field(low[k], high[k], bit % 32, width) }
+}
+
+// A gap lies in one word or two. If it's one, that's read twice, and the mask drops the repeat.
+inline fn field(low: u32, high: u32, shift: Lane32, width: Width) -> u32 {
+  ((low >> shift) | ((high <<% 1) <<% (31 - shift))) & (u32.max_value() >> (32 - width))
+}
+
+// Turns the gaps of a list, from `first` on, into their running totals.
+inline fn add_up(edit sums: [u32; lanes], list: ProofOnly<List<u32>>, first: ProofOnly<Int>) {
+  proved require rise(list) and 0 <= first <= list.size - lanes and are_sums(sums, list, first, 1)
+  claim every k in 0..lanes { sums[k] == list[first + k] - previous(list, first) }
+
+  spec ones = sums
+  add_earlier(edit sums, 1)
+  spec twos = sums
+  add_earlier(edit sums, 2)
+  spec fours = sums
+  add_earlier(edit sums, 4)
+  spec eights = sums
+  add_earlier(edit sums, 8)
+
+  proof {
+    sums_double(ones, twos, list, first, 1)
+    sums_double(twos, fours, list, first, 2)
+    sums_double(fours, eights, list, first, 4)
+    sums_double(eights, sums, list, first, 8)
+  }
+}
+
 inline fn add_earlier(edit sums: [u32; lanes], distance: Int) {
+  proved require 0 < distance < lanes
+  claim adds_earlier(old sums, sums, distance)
+
   var earlier = [u32(0); lanes]
   for k in 0..lanes {
     earlier[k] = if k >= distance { sums[(k + lanes - distance) % lanes] } else { 0 }

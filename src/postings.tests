@@ -1,12 +1,18 @@
 import random
 
-type Packed { words: Words = Words.new(), skips: List<Skip> = [], tail: List<u32> = [] }
+type Packed {
+  words: Words = Words.new(),
+  skips: List<Skip> = [],
+  tail: List<u32> = [],
+  all: ProofOnly<List<u32>> = proof_only([]),
+}
 
 fn packed_of(positions: [u32]) -> Packed {
   var packed = Packed {}
   for part in positions.chunks(block_size) {
+    packed.all = proof_only(packed.all + part)
     if part.size == block_size {
-      packed.words.pack(part, edit packed.skips)
+      packed.words.pack(part, edit packed.skips, packed.all)
     } else {
       packed.tail = part
     }
@@ -15,7 +21,7 @@ fn packed_of(positions: [u32]) -> Packed {
   packed
 }
 
-fn Packed.postings(self) -> Postings { @words.postings(@skips, @tail) }
+fn Packed.postings(self) -> Postings { @words.postings(@skips, @tail, @all) }
 
 fn Postings.list(self) -> List<u32> {
   var positions = List<u32>()

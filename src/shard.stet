@@ -76,7 +76,7 @@ inline fn Shard.home_for(self, entry: Entry) -> Int { home_of(entry >> offset_bi
 
 fn Shard.pack(edit self, slot: Size) {
   edit full = @slots[slot]
-  @words.pack(full.tail, edit @skips.get_or_insert(full.pair, []))
+  @words.pack(full.tail, edit @skips.get_or_insert(full.pair, []), proof_only([]))
   full.tail.clear()
 }
 
@@ -121,8 +121,8 @@ fn Shard.settle(edit self, take slot: Slot) -> Size {
 
 pub fn Shard.postings(self, pair: Pair) -> Postings? {
   tail = @slots[try @slot_of(pair)].tail
-  skips = @skips.get(pair) else return @words.postings([], tail)
-  @words.postings(skips, tail)
+  skips = @skips.get(pair) else return @words.postings([], tail, proof_only([]))
+  @words.postings(skips, tail, proof_only([]))
 }
 
 // Returns the list of each pair that begins with the code.
