@@ -4,7 +4,7 @@
 // before, and every gap in a block takes as many bits as the widest. Each lane packs its gaps into
 // 32-bit words of its own, lowest bit first, and the lanes' words are interleaved. So a whole row
 // is unpacked and added up by a few vector instructions.
-part proofs/packing
+part proofs/packing, proofs/reading
 
 import masks { Lane32, bitmask_x16, bitmask_x32 }
 import ./folded { rise }
@@ -250,6 +250,8 @@ inline fn add_earlier(edit sums: [u32; lanes], distance: Int) {
 
 // Appends the positions from `from` up to `to`, in order.
 pub simd fn Postings.append_to(self, edit out: List<u32>, from: Int, to: Int) {
+  claim out == old out + those_in(@positions, from, to)
+
   first = @skips.partition_point(skip => skip.last < from)
   last = gallop(@skips, first, skip => skip.last < to)
   end = min(last + 1, @skips.size)
@@ -257,39 +259,69 @@ pub simd fn Postings.append_to(self, edit out: List<u32>, from: Int, to: Int) {
 
   var positions = [u32(0); block_size]
   for block in first..min(first + lookahead, end) { @prefetch(block) }
+  proof earlier_blocks_have_none(self, first, from, to)
   for block in first..end {
+    invariant out == old out + those_in(@positions[..block_size * block], from, to)
+
     if block + lookahead < end { @prefetch(block + lookahead) }
     @unpack(block, edit positions)
+    proof more_are_read(@positions, block_size * block, block_size * (block + 1), from, to)
     if first < block < last {
+      proof inner_block_has_all(self, first, block, last, from, to)
       out.extend(positions)
     } else {
       out.extend(between(positions, from, to))
     }
   }
 
+  proof more_are_read(@positions, block_size * end, @positions.size, from, to)
+  proof if last < @skips.size { later_blocks_have_none(self, last, from, to) }
   if last == @skips.size { out.extend(between(@tail, from, to)) }
 }
 
-fn between(positions: [u32], from: Int, to: Int) -> [u32] {
-  rest = positions[positions.partition_point(position => position < from)..]
-  rest[..rest.partition_point(position => position < to)]
+pub spec fn those_in(positions: [u32], from: Int, to: Int) -> [u32] {
+  opaque
+
+  positions.filter(position => from <= position < to)
 }
 
-// Intersects in place: keeps each start for which this list has `start + offset`. The starts have
-// to be in order. Only the blocks that could hold one are unpacked.
+fn between(positions: [u32], from: Int, to: Int) -> [u32] {
+  proved require rise(positions)
+  claim result == those_in(positions, from, to)
+
+  start = positions.partition_point(position => position < from)
+  end = start + positions[start..].partition_point(position => position < to)
+  proof those_in_are_a_run(positions, start, end, from, to)
+  positions[start..end]
+}
+
+// Intersects in place: keeps each start for which this list has `start + offset`. Only the blocks
+// that could hold one are unpacked.
 pub simd fn Postings.intersect(self, edit starts: List<u32>, offset: Size) {
+  proved require rise(starts)
+  claim starts == (old starts).filter(start => @has_position(start + offset))
+
   var positions = [u32(0); block_size], lasts = [u32(0); rows]
   var next: Size = 0, kept: Size = 0
   visits = @visits_for(starts, offset)
   for visit in visits.first_items(lookahead) { @prefetch(visit.block) }
 
+  proof none_are_sifted(self, starts, offset)
   for turn, visit in visits {
+    invariant next == end_of(visits, turn) and @has_sifted(old starts, starts, offset, next, kept)
+
     if visits.get(turn + lookahead) is some(later) { @prefetch(later.block) }
+    prove @is_visit(visit, old starts, offset, next)
     @unpack(visit.block, edit positions)
+    proof more_are_read(@positions, block_size * visit.block, block_size * (visit.block + 1), 0, 0)
     for row in 0..rows { lasts[row] = positions[row * lanes + lanes - 1] }
 
     for at in next..visit.end {
+      invariant @has_sifted(old starts, starts, offset, at, kept)
+
+      proof one_more_is_sifted(self, old starts, starts, offset, at, kept)
       start = starts[at]
+      proof only_its_block_has_it(self, visit.block, start + offset)
       starts[kept] = start
       kept += Int(has(positions, lasts, u32(start + offset)))
     }
@@ -297,47 +329,110 @@ pub simd fn Postings.intersect(self, edit starts: List<u32>, offset: Size) {
     next = visit.end
   }
 
-  var at = 0
+  kept = @sift_by_tail(edit starts, offset, next, kept, proof_only(old starts))
+  starts.truncate(kept)
+}
+
+pub spec fn Postings.has_position(self, wanted: Int) -> Bool {
+  opaque
+
+  any position in @positions { position == wanted }
+}
+
+// Finishes an intersection whose other starts are past the last block, and returns how many it
+// kept.
+inline fn Postings.sift_by_tail(
+  self,
+  edit starts: [u32],
+  offset: Size,
+  first: Size,
+  kept_before: Size,
+  all: ProofOnly<List<u32>>,
+) -> Size {
+  proved require rise(all) and @has_sifted(all, starts, offset, first, kept_before)
+  proved require every at in first..all.size { @is_past(@skips.size, all[at] + offset) }
+  claim result <= starts.size
+    and starts[..result] == all.filter(start => @has_position(start + offset))
+
+  spec packed = block_size * @skips.size
+  var next = first, kept = kept_before, at: Size = 0
   while next < starts.size and at < @tail.size {
+    invariant at <= @tail.size and @has_sifted(all, starts, offset, next, kept)
+    invariant next == all.size
+      or packed + at == 0
+      or @positions[packed + at - 1] < all[next] + offset
+    decreases starts.size - next + @tail.size - at
+
+    proof one_more_is_sifted(self, all, starts, offset, next, kept)
     start = starts[next]
     position = @tail[at]
+    prove position == @positions[packed + at]
+    proof if start + offset <= position { only_the_next_is_it(self, packed + at, start + offset) }
     starts[kept] = start
     kept += Int(start + offset == position)
     next += Int(start + offset <= position)
     at += Int(start + offset >= position)
   }
 
-  starts.truncate(kept)
+  proof rest_are_absent(self, all, starts, offset, next, kept)
+  kept
 }
 
 // A block in which `start + offset` would lie for some of the starts, and where those starts end.
 type Visit { block: Size, end: Size }
 
 inline fn Postings.visits_for(self, starts: [u32], offset: Size) -> List<Visit> {
+  proved require rise(starts)
+  claim every turn, visit in result { @is_visit(visit, starts, offset, end_of(result, turn)) }
+  claim every at in end_of(result, result.size)..starts.size {
+    @is_past(@skips.size, starts[at] + offset)
+  }
+
   var visits = List<Visit>(), block: Size = 0, next: Size = 0
+  proof skips_end_blocks(self)
   while next < starts.size {
+    invariant block <= @skips.size and next == end_of(visits, visits.size)
+    invariant every turn, visit in visits { @is_visit(visit, starts, offset, end_of(visits, turn)) }
+    invariant next >= starts.size or @is_past(block, starts[next] + offset)
+    decreases @skips.size - block
+
     wanted = starts[next] + offset
     block = gallop(@skips, block, skip => skip.last < wanted)
+    prove every at in next..starts.size { @is_past(block, starts[at] + offset) }
     if block == @skips.size { break }
-    next += count_up_to(starts[next..], u32(@skips[block].last - offset))
-    visits.push(Visit { block, end: next })
+
+    visit = Visit { block, end: end_up_to(starts, next, u32(@skips[block].last - offset)) }
+    prove @is_visit(visit, starts, offset, next)
+    visits.push(visit)
+    next = visit.end
     block += 1
   }
 
   visits
 }
 
-// Returns how many of the rising numbers are no greater than the limit.
-inline fn count_up_to(numbers: [u32], limit: u32) -> Size {
-  var count: Size = 0
-  while count + 32 <= numbers.size {
-    row = numbers[count..][..32]
-    within = bitmask_x32(k => row[k] <= limit).count_ones()
-    if within < 32 { return count + within }
-    count += 32
+// Returns where the numbers from `from` on first pass the limit.
+inline fn end_up_to(numbers: [u32], from: Size, limit: u32) -> Size {
+  proved require rise(numbers) and from <= numbers.size
+  claim from <= result <= numbers.size
+  claim result == from or numbers[result - 1] <= limit
+  claim result == numbers.size or numbers[result] > limit
+
+  var end = from
+  while end + 32 <= numbers.size {
+    invariant from <= end <= numbers.size and (end == from or numbers[end - 1] <= limit)
+
+    row = numbers[end..][..32]
+    within = bitmask_x32(k => row[k] <= limit)
+    prove every k in 0..32 { has_bit(within, k) == (numbers[end + k] <= limit) }
+    proof ones_come_first(within)
+    prove within.count_ones() == 0 or has_bit(within, within.count_ones() - 1)
+    prove within.count_ones() == 32 or not has_bit(within, within.count_ones())
+    if within.count_ones() < 32 { return end + within.count_ones() }
+    end += 32
   }
 
-  count + numbers[count..].partition_point(number => number <= limit)
+  end + numbers[end..].partition_point(number => number <= limit)
 }
 
 inline fn Postings.prefetch(self, block: Size) {
@@ -349,11 +444,22 @@ inline fn Postings.prefetch(self, block: Size) {
 
 // One vector comparison chooses a row by its last position, and another looks in it.
 inline fn has(positions: Block, lasts: [u32; rows], wanted: u32) -> Bool {
+  proved require rise(positions) and wanted <= positions[block_size - 1]
+  proved require every row in 0..rows { lasts[row] == positions[row * lanes + lanes - 1] }
+  claim result == any position in positions { position == wanted }
+
   var passed = u32(0)
+  proof zero_has_no_bits()
   for k in 0..rows {
+    invariant every row in 0..32 { has_bit(passed, row) == (row < k and lasts[row] < wanted) }
+
+    proof one_bit_is_set(passed, k)
     passed |= if lasts[k] < wanted { u32(1) << k } else { 0 }
   }
 
+  proof passed_rows_come_first(positions, lasts, wanted, passed)
   row = positions[passed.count_ones() * lanes..][..lanes]
-  bitmask_x16(k => row[k] == wanted) != 0
+  equal = bitmask_x16(k => row[k] == wanted)
+  proof only_its_row_has_it(positions, passed.count_ones() * lanes, wanted, equal)
+  equal != 0
 }
