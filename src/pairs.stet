@@ -7,7 +7,8 @@ import ./cover { rarest_cover }
 import ./folded { Code, end_mark }
 import ./lookup { Lookup, Probe }
 import ./postings { Postings }
-import ./shard { Entry, Shard, entry_of, pair_of, shard_count, shard_of }
+import ./shard { Entry, Shard, entry_of }
+import ./tails { pair_of, shard_count, shard_of }
 
 pub const max_positions = (1 << 32) - 1
 
@@ -54,7 +55,11 @@ pub fn PairIndex.look_up(self, word: [Code]) -> Lookup {
   require word.size > 0
 
   if word is [only] {
-    return :character(@shards.flat_map(shard => shard.postings_from(only)))
+    return :character(
+      @shards.flat_map(
+        shard => shard.seconds_of(only).filter_map(second => shard.postings(pair_of(only, second)))
+      )
+    )
   }
 
   var lists = List<Postings>()

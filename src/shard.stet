@@ -1,136 +1,172 @@
 // The lists of some of the pairs. Shards share nothing, so each can be filled by a different core.
+part proofs/shard
+
 import ./folded { Code, code_bits }
-import ./postings { Postings, Skip, Words, block_size }
-
-// Two adjacent codes.
-pub type Pair = u64
-
-pub inline fn pair_of(first: Code, second: Code) -> Pair { (u64(first) << code_bits) | second }
+import ./postings {
+  Postings, Skip, Words, block_size, empty_list_is_packed, lists_stay_packed, tail_grows,
+}
+import ./tails { Pair, Tails, first_of, pair_of, second_of }
 
 // A pair in the high bits, and in the low ones, its offset from some position.
 pub type Entry = u64
 pub const offset_bits = 64 - 2 * code_bits
+pub type Offset = Int where 0 <= it < 1 << offset_bits
 
-pub inline fn entry_of(pair: Pair, offset: Size) -> Entry { (pair << offset_bits) | u64(offset) }
+pub inline fn entry_of(pair: Pair, offset: Offset) -> Entry { (pair << offset_bits) | u64(offset) }
+pub inline fn pair_in(entry: Entry) -> Pair { entry >> offset_bits }
+pub inline fn offset_in(entry: Entry) -> u32 { u32(entry & ((1 << offset_bits) - 1)) }
 
-// The top bits of a pair's hash choose its shard, and the next ones its slot.
-const shard_bits = 5
-pub const shard_count = 1 << shard_bits
-
-inline fn hash_of(pair: Pair) -> u64 { pair *% 0x9e37_79b9_7f4a_7c15 }
-
-pub inline fn shard_of(pair: Pair) -> Int { Int(hash_of(pair) >> (64 - shard_bits)) }
-
-inline fn home_of(pair: Pair, home_count: Size) -> Int {
-  Int((hash_of(pair) <<% shard_bits).mul_high(u64(home_count)))
-}
-
-// A pair's newest positions wait in `tail`, as they are, until they fill a block.
-type Slot { pair: Pair = vacant, tail: List<u32> = [] }
-
-const vacant = u64.max_value()
-
-// A pair's slot is one of this many from its home on. If all are taken, it goes after the others.
-// So a recipe that's written to make pairs collide can't make the table slow.
-const reach = 32
-
-// `slots` is a hash table that, unlike a Map, can be fetched from memory ahead of its use.
 pub type Shard {
-  slots: List<Slot> = List.filled(reach, Slot {}),
-  home_count: Size = 0,
-  displaced: Map<Pair, Size> = Map(),  // The slots that are out of reach of their homes.
-  pair_count: Size = 0,
+  tails: Tails = Tails.new(),
   skips: Map<Pair, List<Skip>> = Map(),
   words: Words = Words.new(),
   seconds: Map<Code, List<Code>> = Map(),  // The codes that follow each code.
+  lists: ProofOnly<Lists> = proof_only(Lists()),
+  pub readonly end: ProofOnly<Size> = proof_only(0),  // This is past every position.
+}
+  claim are_packed(@lists, @end, @words, @skips, @tails) and are_seconds(@seconds, @tails)
+
+pub fn Shard.new() -> Shard {
+  claim result.end == 0 and every pair: Pair { result.list_of(pair) == [] }
+
+  words = Words.new()
+  proof empty_list_is_packed(words)
+  Shard { words }
 }
 
-pub fn Shard.new() -> Shard { Shard {} }
+pub spec fn Shard.list_of(self, pair: Pair) -> [u32] { @lists.get(pair) else [] }
+
+pub spec fn offsets_rise(entries: [Entry]) -> Bool {
+  every j in 0..entries.size {
+    every i in 0..j { offset_in(entries[i]) < offset_in(entries[j]) }
+  }
+}
 
 // How many entries ahead their tails are fetched from memory. Slots are fetched twice as far ahead.
 const lookahead = 16
 
-// Adds entries whose offsets are from `start`. Their positions have to rise, from call to call too.
+// Adds entries whose offsets are from `start`.
 pub simd fn Shard.add(edit self, entries: [Entry], start: u32) {
-  for entry in entries.first_items(2 * lookahead) { @slots.prefetch(@home_for(entry)) }
+  proved require offsets_rise(entries)
+  proved require every entry in entries { @end <= start + offset_in(entry) < u32.max_value() }
+  claim @adds(old self, entries, entries.size, start)
+
+  for entry in entries.first_items(2 * lookahead) { @tails.prefetch_slot(pair_in(entry)) }
 
   for at, entry in entries {
-    if entries.get(at + 2 * lookahead) is some(later) { @slots.prefetch(@home_for(later)) }
-    if entries.get(at + lookahead) is some(sooner) {
-      likely = @slots[@home_for(sooner)].tail
-      likely.prefetch(likely.size)
+    invariant @adds(old self, entries, at, start)
+
+    if entries.get(at + 2 * lookahead) is some(later) { @tails.prefetch_slot(pair_in(later)) }
+    if entries.get(at + lookahead) is some(sooner) { @tails.prefetch_tail(pair_in(sooner)) }
+    @push(pair_in(entry), start + offset_in(entry))
+  }
+}
+
+// Whether this has the earlier positions, and those of the first `count` entries.
+pub spec fn Shard.adds(self, earlier: Shard, entries: [Entry], count: Int, start: Int) -> Bool {
+  0 <= count <= entries.size
+    and @end == (if count == 0 { earlier.end } else { start + offset_in(entries[count - 1]) + 1 })
+    and every pair: Pair {
+      every position: u32 {
+        @list_of(pair).has(position)
+          == (earlier.list_of(pair).has(position) or any at in 0..count {
+            pair_in(entries[at]) == pair and start + offset_in(entries[at]) == position
+          })
+      }
     }
+}
 
-    pair = entry >> offset_bits
-    var slot = @home_for(entry)
-    if @slots[slot].pair != pair {
-      slot = @slot_of(pair) else { @add_pair(pair) }
-    }
+inline fn Shard.push(edit self, pair: Pair, position: u32) {
+  proved require @end <= position
+  claim @end == position + 1 and @list_of(pair) == (old self).list_of(pair) + [position]
+  claim every other: Pair {
+    other == pair or @list_of(other) == (old self).list_of(other)
+  }
 
-    @slots[slot].tail.push(start + u32(entry & ((1 << offset_bits) - 1)))
-    if @slots[slot].tail.size == block_size { @pack(slot) }
+  spec list = @list_of(pair) + [position]
+  prove is_packed(pair, @lists, @end, @words, @skips, @tails)
+  slot = @tails.slot_of(pair) else { add_pair(edit @tails, edit @seconds, pair) }
+  spec added = @tails
+  @tails.push(slot, position, proof_only(pair))
+  proof position_is_pushed(@lists, @end, @words, @skips, old @tails, @tails, pair, position)
+  @lists = proof_only(@lists.with_entry(pair, list))
+  @end = proof_only(position + 1)
+
+  if @tails.at(slot, proof_only(pair)).size == block_size {
+    pack(edit @words, edit @skips, edit @tails, pair, slot, @lists, @end)
+  }
+
+  proof same_pairs_have_same_seconds(@seconds, added, @tails)
+}
+
+fn pack(
+  edit words: Words,
+  edit skips: Map<Pair, List<Skip>>,
+  edit tails: Tails,
+  pair: Pair,
+  slot: Size,
+  lists: ProofOnly<Lists>,
+  end: ProofOnly<Size>,
+) {
+  proved require tails.place_of(pair) == slot and (tails.tail_of(pair) else []).size == block_size
+  proved require are_packed(lists, end, words, skips, tails)
+  claim are_packed(lists, end, words, skips, tails) and tails.replaces(old tails, pair, [])
+
+  prove is_packed(pair, lists, end, words, skips, tails)
+  words.pack(
+    tails.at(slot, proof_only(pair)),
+    edit skips.get_or_insert(pair, []),
+    proof_only(lists.get(pair) else []),
+  )
+  tails.clear(slot, proof_only(pair))
+
+  prove every other: Pair { is_packed(other, lists, end, words, skips, tails) } by {
+    prove is_packed(other, lists, end, old words, old skips, old tails)
+    lists_stay_packed(
+      old words,
+      words,
+      (old skips).get(other) else [],
+      (old tails).tail_of(other) else [],
+      lists.get(other) else [],
+    )
   }
 }
 
-inline fn Shard.home_for(self, entry: Entry) -> Int { home_of(entry >> offset_bits, @home_count) }
+fn add_pair(edit tails: Tails, edit seconds: Map<Code, List<Code>>, pair: Pair) -> Size {
+  proved require tails.place_of(pair) is none and are_seconds(seconds, tails)
+  claim tails.replaces(old tails, pair, []) and tails.place_of(pair) == result
+  claim are_seconds(seconds, tails)
 
-fn Shard.pack(edit self, slot: Size) {
-  edit full = @slots[slot]
-  @words.pack(full.tail, edit @skips.get_or_insert(full.pair, []), proof_only([]))
-  full.tail.clear()
-}
-
-inline fn Shard.slot_of(self, pair: Pair) -> Size? {
-  home = home_of(pair, @home_count)
-  for slot in home..home + reach {
-    if @slots[slot].pair == pair { return slot }
-    if @slots[slot].pair == vacant { return none }
-  }
-
-  try @displaced.get(pair)
-}
-
-fn Shard.add_pair(edit self, pair: Pair) -> Size {
-  @seconds.get_or_insert(u32(pair >> code_bits), []).push(u32(pair & ((1 << code_bits) - 1)))
-  @pair_count += 1
-  if 3 * @pair_count > 2 * @home_count { @grow() }
-  @settle(Slot { pair })
-}
-
-fn Shard.grow(edit self) {
-  @home_count = 5 * @pair_count / 2
-  @displaced.clear()
-  earlier = replace(edit @slots, List.filled(@home_count + reach, Slot {}))
-  for slot in take earlier {
-    if slot.pair != vacant { _ = @settle(slot) }
-  }
-}
-
-// Puts a slot in the table, and returns where.
-fn Shard.settle(edit self, take slot: Slot) -> Size {
-  home = home_of(slot.pair, @home_count)
-  if @slots[home..home + reach].find_where(other => other.pair == vacant) is some(distance) {
-    @slots[home + distance] = slot
-    return home + distance
-  }
-
-  @displaced[slot.pair] = @slots.size
-  @slots.push(slot)
-  @slots.size - 1
+  seconds.get_or_insert(first_of(pair), []).push(second_of(pair))
+  slot = tails.add(pair)
+  proof second_is_added(old seconds, seconds, old tails, tails, pair)
+  slot
 }
 
 pub fn Shard.postings(self, pair: Pair) -> Postings? {
-  tail = @slots[try @slot_of(pair)].tail
-  skips = @skips.get(pair) else return @words.postings([], tail, proof_only([]))
-  @words.postings(skips, tail, proof_only([]))
+  claim @list_of(pair) == if result is some(list) { list.positions } else { [] }
+
+  prove is_packed(pair, @lists, @end, @words, @skips, @tails)
+  tail = @tails.at(try @tails.slot_of(pair), proof_only(pair))
+  skips = @skips.get(pair) else return @words.postings([], tail, proof_only(@list_of(pair)))
+  @words.postings(skips, tail, proof_only(@list_of(pair)))
 }
 
-// Returns the list of each pair that begins with the code.
-pub fn Shard.postings_from(self, first: Code) -> List<Postings> {
-  seconds = @seconds.get(first) else return []
-  for second in seconds {
-    @slots.prefetch(home_of(pair_of(first, second), @home_count))
+// Returns the codes that follow this one in some pair, once each.
+pub fn Shard.seconds_of(self, first: Code) -> [Code] {
+  claim are_different(result)
+  claim every second: Code { result.has(second) or @list_of(pair_of(first, second)) == [] } by {
+    prove is_packed(pair_of(first, second), @lists, @end, @words, @skips, @tails)
   }
 
-  seconds.map(second => @postings(pair_of(first, second)) else panic("the pair was added"))
+  proof unfold are_seconds(@seconds, @tails)
+  seconds = @seconds.get(first) else return []
+  for second in seconds { @tails.prefetch_slot(pair_of(first, second)) }
+  seconds
+}
+
+pub spec fn are_different(codes: [Code]) -> Bool {
+  every j in 0..codes.size {
+    every i in 0..j { codes[i] != codes[j] }
+  }
 }

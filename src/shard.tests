@@ -1,4 +1,5 @@
 import random
+import ./tails { home_of, reach }
 
 fn Shard.positions(self, pair: Pair) -> List<u32> {
   var positions = List<u32>()
@@ -14,7 +15,7 @@ test "each pair keeps its own positions, as the table grows and blocks fill" (se
   entries = List.filled_by(pairs.size, at => entry_of(pairs[at], at))
   for part in entries.chunks(1 + rng.below(200)) { shard.add(part, 5) }
   for pair, positions in expected { expect shard.positions(pair) == positions }
-  expect shard.postings_from(7).size == expected.size
+  expect shard.seconds_of(7).size == expected.size
   expect shard.postings(pair_of(8, 0)) is none
 }
 
@@ -28,7 +29,7 @@ test "pairs that all have the same home are kept apart" {
   entries = List.filled_by(pairs.size - 1, at => entry_of(pairs[at + 1], at))
   shard.add(entries, 0)
   shard.add(entries, 1000)
-  expect shard.displaced.size == entries.size - reach
+  expect shard.tails.displaced.size == entries.size - reach
   for at, pair in pairs[1..] { expect shard.positions(pair) == [u32(at), u32(1000 + at)] }
   expect shard.postings(pairs[0]) is none
 }

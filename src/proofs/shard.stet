@@ -1,0 +1,95 @@
+// How a shard's blocks and tails stand for a plain list for each pair.
+part of shard
+
+type Lists = SpecMap<Pair, List<u32>>
+
+spec fn is_packed(
+  pair: Pair,
+  lists: Lists,
+  end: Int,
+  words: Words,
+  skips: Map<Pair, List<Skip>>,
+  tails: Tails,
+) -> Bool {
+  list = lists.get(pair) else []
+  words.has_list(skips.get(pair) else [], tails.tail_of(pair) else [], list)
+    and (list.size == 0 or tails.tail_of(pair) is not none)
+    and list.size <= end
+    and every position in list { position < end }
+}
+
+spec fn are_packed(
+  lists: Lists,
+  end: Int,
+  words: Words,
+  skips: Map<Pair, List<Skip>>,
+  tails: Tails,
+) -> Bool {
+  opaque
+
+  every pair: Pair { is_packed(pair, lists, end, words, skips, tails) }
+}
+
+spec fn are_seconds(seconds: Map<Code, List<Code>>, tails: Tails) -> Bool {
+  opaque
+
+  (every first: Code { are_different(seconds.get(first) else []) }) and every pair: Pair {
+    (seconds.get(first_of(pair)) else []).has(second_of(pair)) == (tails.tail_of(pair) is not none)
+  }
+}
+
+proof fn position_is_pushed(
+  lists: Lists,
+  end: Int,
+  words: Words,
+  skips: Map<Pair, List<Skip>>,
+  was: Tails,
+  now: Tails,
+  pair: Pair,
+  position: u32,
+) {
+  spec list = lists.get(pair) else []
+
+  require are_packed(lists, end, words, skips, was), list.size <= end <= position
+  require now.replaces(was, pair, (was.tail_of(pair) else []) + [position])
+
+  spec longer = lists.with_entry(pair, list + [position])
+  claim are_packed(longer, position + 1, words, skips, now)
+
+  prove is_packed(pair, lists, end, words, skips, was)
+  tail_grows(words, skips.get(pair) else [], was.tail_of(pair) else [], list, position)
+  prove every other: Pair { is_packed(other, longer, position + 1, words, skips, now) } by {
+    prove is_packed(other, lists, end, words, skips, was)
+  }
+}
+
+proof fn same_pairs_have_same_seconds(seconds: Map<Code, List<Code>>, was: Tails, now: Tails) {
+  require are_seconds(seconds, was),
+    every pair: Pair { (now.tail_of(pair) is none) == (was.tail_of(pair) is none) }
+  claim are_seconds(seconds, now)
+}
+
+proof fn second_is_added(
+  earlier: Map<Code, List<Code>>,
+  seconds: Map<Code, List<Code>>,
+  was: Tails,
+  now: Tails,
+  pair: Pair,
+) {
+  require are_seconds(earlier, was), was.tail_of(pair) is none, now.replaces(was, pair, [])
+  require every first: Code {
+    (seconds.get(first) else [])
+      == (earlier.get(first) else []) + if first == first_of(pair) { [second_of(pair)] } else { [] }
+  }
+
+  claim are_seconds(seconds, now)
+
+  unfold are_seconds(earlier, was)
+  prove not (earlier.get(first_of(pair)) else []).has(second_of(pair))
+  prove every other: Pair {
+    (seconds.get(first_of(other)) else []).has(second_of(other)) == (now.tail_of(other) is not none)
+  } by {
+    prove (other == pair)
+      == (first_of(other) == first_of(pair) and second_of(other) == second_of(pair)) by bits
+  }
+}
