@@ -27,6 +27,6 @@ pub fn rarest_cover(counts: [Int]) -> List<Size> {
   chosen
 }
 
-spec fn covers(pairs: [Size], at: Int) -> Bool {
+pub spec fn covers(pairs: [Size], at: Int) -> Bool {
   any pair in pairs { pair <= at <= pair + 1 }
 }

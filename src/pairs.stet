@@ -2,19 +2,28 @@
 //
 // The texts share one run of positions. Each is followed by an end mark, which takes a position of
 // its own. So every character begins a pair, even the last, and no word runs into the next text.
+part proofs/pairs
+
 import parallel
-import ./cover { rarest_cover }
-import ./folded { Code, end_mark }
-import ./lookup { Lookup, Probe }
+import ./cover { covers, rarest_cover }
+import ./folded { Code, end_mark, is_between_recipes, is_word, occurs_at }
+import ./lookup { Lists, Lookup, Probe, is_list_of, is_probed, times_listed }
 import ./postings { Postings }
-import ./shard { Entry, Shard, entry_of }
-import ./tails { pair_of, shard_count, shard_of }
+import ./shard { Entry, Offset, Shard, entry_of, offset_in, offsets_rise, pair_in }
+import ./tails { Pair, first_of, pair_of, second_of, shard_count, shard_of }
 
 pub const max_positions = (1 << 32) - 1
 
-pub type PairIndex { shards: List<Shard> }
+pub type PairIndex { shards: List<Shard>, pub readonly text: ProofOnly<List<Code>> }
+  claim @text.size <= max_positions and is_between_recipes(@text, @text.size)
+  claim @shards.size == shard_count
+    and every own, shard in @shards { has_share(shard, own, @text, @text.size) }
 
-pub fn PairIndex.new() -> PairIndex { PairIndex { shards: List.filled(shard_count, Shard.new()) } }
+pub fn PairIndex.new() -> PairIndex {
+  claim result.text == []
+
+  PairIndex { shards: List.filled(shard_count, Shard.new()), text: proof_only([]) }
+}
 
 // A core deals this many positions out to the shards at a time.
 const deal_size = 1 << 15
@@ -22,52 +31,169 @@ const deal_size = 1 << 15
 // Fewer positions than this aren't worth waking other cores for.
 const fewest_to_share = 2048
 
-// Adds texts, each with its end mark. The first is at `start`, which is past all earlier ones.
+// The entries that belong to each shard.
+type Deal = List<List<Entry>>
+
+// Adds texts, each with its end mark. The first is at `start`, where the earlier ones ended.
 pub fn PairIndex.add(edit self, texts: [Code], start: u32) {
-  if texts.size < fewest_to_share {
-    for own, hand in deal(texts) { @shards[own].add(hand, start) }
-    return
+  proved require start == @text.size and start + texts.size <= max_positions
+  proved require is_between_recipes(texts, texts.size)
+  claim @text == old @text + texts
+
+  all: ProofOnly<List<Code>> = proof_only(@text + texts)
+  prove all[start..] == texts
+  prove every own, shard in @shards { has_share(shard, own, all, start) } by {
+    share_stays(shard, own, @text, texts)
   }
 
-  deals = parallel.filled_by(texts.size.ceil_div(deal_size), number => {
-    deal(texts[number * deal_size..].first_items(deal_size + 1))
-  })
+  count = texts.size.ceil_div(deal_size)
+  if texts.size < fewest_to_share {
+    deals = List.filled_by(count, number => deal(texts, number))
+    for own in 0..shard_count {
+      invariant @shards.size == shard_count and every n, shard in @shards {
+        has_share(shard, n, all, if n < own { all.size } else { start })
+      }
 
-  @shards.parallel_each((own, edit shard) => {
-    for number, hands in deals { shard.add(hands[own], start + u32(number * deal_size)) }
-  })
+      add_hands(edit @shards[own], own, deals, start, all)
+    }
+  } else {
+    deals = parallel.filled_by(count, number => deal(texts, number))
+    @shards.parallel_each((own, edit shard) => add_hands(edit shard, own, deals, start, all))
+  }
+
+  @text = all
 }
 
-// Returns the pairs that belong to each shard.
-simd fn deal(codes: [Code]) -> List<List<Entry>> {
+fn add_hands(edit shard: Shard, own: Size, deals: [Deal], start: u32, text: ProofOnly<List<Code>>) {
+  proved require own < shard_count and start <= text.size <= max_positions
+  proved require has_share(shard, own, text, start)
+    and deals.size == (text.size - start).ceil_div(deal_size)
+  proved require every number, hands in deals {
+    is_deal(hands, text[start..], number * deal_size, deal_size)
+  }
+
+  claim has_share(shard, own, text, text.size)
+
+  for number, hands in deals {
+    invariant has_share(shard, own, text, min(start + number * deal_size, text.size))
+
+    spec earlier = shard
+    first = start + u32(number * deal_size)
+    proof hand_is_in_text(hands[own], own, text, start, number * deal_size)
+    shard.add(hands[own], first)
+    proof hand_is_added(earlier, shard, own, hands[own], text, first)
+  }
+}
+
+// Deals out one core's share of the positions.
+simd fn deal(texts: [Code], number: Size) -> Deal {
+  proved require number * deal_size < texts.size
+  claim is_deal(result, texts, number * deal_size, deal_size)
+
+  spec first = number * deal_size
+  codes = texts[number * deal_size..].first_items(deal_size + 1)
   var hands = List.filled(shard_count, List<Entry>())
   for edit hand in hands { hand.reserve_exact(2 * codes.size / shard_count) }
+
+  prove every hand in hands { hand == [] }
   for at in 0..codes.size - 1 {
-    if codes[at] == end_mark { continue }
-    pair = pair_of(codes[at], codes[at + 1])
-    hands[shard_of(pair)].push(entry_of(pair, at))
+    invariant is_deal(hands, texts, first, at)
+
+    prove codes[at] == texts[first + at] and codes[at + 1] == texts[first + at + 1]
+    spec earlier = hands
+    if codes[at] != end_mark {
+      pair = pair_of(codes[at], codes[at + 1])
+      hands[shard_of(pair)].push(entry_of(pair, at))
+    }
+
+    prove every own, hand in hands { is_hand(hand, own, texts, first, at + 1) } by {
+      one_more_is_dealt(earlier[own], hand, own, texts, first, at)
+    }
+  }
+
+  prove every own, hand in hands { is_hand(hand, own, texts, first, deal_size) } by {
+    no_pair_is_left(hand, own, texts, first, codes.size - 1)
   }
 
   hands
 }
 
 pub fn PairIndex.look_up(self, word: [Code]) -> Lookup {
-  require word.size > 0
+  proved require is_word(word)
+  claim result.word == word and result.text == @text
 
-  if word is [only] {
-    return :character(
-      @shards.flat_map(
-        shard => shard.seconds_of(only).filter_map(second => shard.postings(pair_of(only, second)))
-      )
-    )
+  Lookup.new(
+    if word is [only] { :character(@lists_from(only)) } else { @lists_for(word) },
+    @text,
+    proof_only(word),
+  )
+}
+
+// Returns the list of each pair that begins with the code.
+fn PairIndex.lists_from(self, first: Code) -> List<Postings> {
+  proved require first != end_mark
+  claim every position: u32 {
+    times_listed(result, position) == Int(@text.get(position) == first)
   }
 
   var lists = List<Postings>()
-  for at in 1..word.size {
-    pair = pair_of(word[at - 1], word[at])
-    lists.push(@shards[shard_of(pair)].postings(pair) else return :absent)
+  for own, shard in @shards {
+    invariant lists_some(lists, @text, first, own, [])
+
+    seconds = shard.seconds_of(first)
+    for at, second in seconds {
+      invariant lists_some(lists, @text, first, own, seconds[..at])
+
+      spec earlier = lists
+      if shard.postings(pair_of(first, second)) is some(list) { lists.push(list) }
+      prove seconds[..at + 1] == seconds[..at] + [second] and not seconds[..at].has(second)
+      proof one_more_is_listed(earlier, lists, @text, first, shard, own, seconds[..at], second)
+    }
+
+    proof shard_is_listed(lists, @text, first, shard, own, seconds)
+  }
+
+  proof every_code_begins_a_pair(lists, @text, first)
+  lists
+}
+
+fn PairIndex.lists_for(self, word: [Code]) -> Lists {
+  proved require is_word(word) and word.size > 1
+  claim result.find(word, @text)
+
+  var lists = List<Postings>()
+  for at in 0..word.size - 1 {
+    invariant lists.size == at
+      and every i, list in lists { is_list_of(list, word[i], word[i + 1], @text) }
+
+    list = @list_of(word[at], word[at + 1]) else {
+      prove every start: u32 { not occurs_at(@text, word, start) } by {
+        prove @text.get(start + at) != word[at] or @text.get(start + at + 1) != word[at + 1]
+      }
+
+      return :absent
+    }
+
+    lists.push(list)
   }
 
   cover = rarest_cover(lists.map(list => list.count()))
-  :word(cover.map(offset => Probe { list: lists[offset], offset }))
+  probes = cover.map(offset => Probe { list: lists[offset], offset })
+  prove covers(cover, 0) and every at in 0..word.size { is_probed(probes, at) == covers(cover, at) }
+  :word(probes)
+}
+
+fn PairIndex.list_of(self, first: Code, second: Code) -> Postings? {
+  proved require first != end_mark
+  claim if result is some(list) {
+    is_list_of(list, first, second, @text)
+  } else {
+    every position: Int {
+      @text.get(position) != first or @text.get(position + 1) != second
+    }
+  }
+
+  pair = pair_of(first, second)
+  proof list_has_pair(@shards[shard_of(pair)], @text, first, second)
+  @shards[shard_of(pair)].postings(pair)
 }

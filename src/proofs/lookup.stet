@@ -1,0 +1,108 @@
+// Why a word starts just where its pairs' lists say that it does.
+part of lookup
+
+// Whether the start is a candidate in this part, and has the pairs of the first `count` probes.
+spec fn passes(probes: [Probe], count: Int, part: Span, start: u32) -> Bool {
+  0 < count <= probes.size
+    and part.start <= start < part.end - probes[0].offset
+    and every turn in 0..count { probes[turn].list.has_position(start + probes[turn].offset) }
+}
+
+proof fn some_still_rise(list: [u32], keeps: fn(u32) -> Bool) {
+  require rise(list)
+  claim rise(list.filter(keeps))
+  claim every position: u32 {
+    list.filter(keeps).has(position) == (list.has(position) and keeps(position))
+  }
+}
+
+proof fn rising_ones_differ(list: [u32], position: u32) {
+  require rise(list)
+  claim list.count_of(position) == Int(list.has(position))
+}
+
+proof fn each_is_there_once(list: [u32], from: Int, to: Int) {
+  require rise(list)
+
+  spec part = those_in(list, from, to)
+  claim rise(part)
+  claim every position: u32 {
+    part.has(position) == (list.has(position) and from <= position < to)
+  }
+
+  claim every position: u32 {
+    part.count_of(position) == Int(list.has(position) and from <= position < to)
+  }
+
+  unfold those_in(list, from, to)
+  some_still_rise(list, position => from <= position < to)
+  prove every position: u32 { part.count_of(position) == Int(part.has(position)) } by {
+    rising_ones_differ(part, position)
+  }
+}
+
+proof fn sorted_ones_rise(unsorted: [u32], sorted: [u32]) {
+  require is_permutation(sorted, unsorted), every i in 1..sorted.size { sorted[i - 1] <= sorted[i] }
+  require every position: u32 { unsorted.count_of(position) <= 1 }
+  claim rise(sorted)
+    and every position: u32 { sorted.has(position) == (unsorted.count_of(position) > 0) }
+
+  prove every i in 1..sorted.size { sorted[i - 1] < sorted[i] } by {
+    permutation_count_of(sorted, unsorted, sorted[i])
+    prove sorted == sorted[..i] + sorted[i..]
+    count_of_concat(sorted[..i], sorted[i..], sorted[i])
+    prove sorted[..i][i - 1] == sorted[i] and sorted[i..][0] == sorted[i]
+    prove sorted[..i].count_of(sorted[i]) > 0 and sorted[i..].count_of(sorted[i]) > 0
+  }
+}
+
+proof fn candidates_pass_rarest(probes: [Probe], part: Span, pairs: [u32], starts: [u32]) {
+  require probes.size > 0, rise(pairs), starts.size == pairs.size
+
+  spec rarest = probes[0]
+
+  require every i, start in starts { start == pairs[i] - rarest.offset }
+  require every position: u32 {
+    pairs.has(position)
+      == (rarest.list.positions.has(position) and part.start + rarest.offset <= position < part.end)
+  }
+
+  claim rise(starts) and every start: u32 { starts.has(start) == passes(probes, 1, part, start) }
+
+  prove every i, start in starts { passes(probes, 1, part, start) } by { prove pairs.has(pairs[i]) }
+  prove every start: u32 {
+    if passes(probes, 1, part, start) { starts.has(start) }
+  } by {
+    prove rarest.list.has_position(start + rarest.offset)
+    prove pairs.has(u32(start + rarest.offset))
+  }
+}
+
+proof fn probes_find_word(probes: [Probe], word: [Code], text: [Code], part: Span) {
+  require is_word(word), is_between_recipes(text, part.end), probes.size > 0
+  require every probe in probes { probe.is_for(word, text) }
+  require every at in 0..word.size { is_probed(probes, at) }
+  claim every start: u32 {
+    passes(probes, probes.size, part, start)
+      == (part.start <= start < part.end and occurs_at(text, word, start))
+  } by {
+    prove every probe in probes {
+      probe.list.has_position(start + probe.offset)
+        == (text.get(start + probe.offset) == word[probe.offset]
+          and text.get(start + probe.offset + 1) == word[probe.offset + 1])
+    }
+
+    if passes(probes, probes.size, part, start) {
+      prove every at, code in word { text.get(start + at) == code } by {
+        prove is_probed(probes, at)
+      }
+
+      prove text.get(start + word.size - 1) == word[word.size - 1]
+    } else {
+      // A word has no end mark, so it can't reach the one that ends the part.
+      unfold occurs_at(text, word, start)
+      prove word.get(part.end - 1 - start) != end_mark
+      prove start + word.size < part.end
+    }
+  }
+}

@@ -1,0 +1,264 @@
+// Why each pair's list has just the positions at which the text has that pair.
+part of pairs
+
+// Whether the pair is at this position, and belongs to this shard.
+spec fn has_own_pair(text: [Code], position: Int, pair: Pair, own: Int) -> Bool {
+  text.get(position) == first_of(pair)
+    and text.get(position + 1) == second_of(pair)
+    and first_of(pair) != end_mark
+    and owner_of(pair) == own
+}
+
+spec fn owner_of(pair: Pair) -> Int {
+  opaque
+
+  claim 0 <= result < shard_count
+
+  shard_of(pair)
+}
+
+// Whether the shard has just its own pairs, of those that start before `end`.
+spec fn has_share(shard: Shard, own: Int, text: [Code], end: Int) -> Bool {
+  opaque
+
+  claim if result { shard.end <= end }
+
+  shard.end <= end and every pair: Pair {
+    every position: u32 {
+      shard.list_of(pair).has(position)
+        == (position < end and has_own_pair(text, position, pair, own))
+    }
+  }
+}
+
+// Whether the hand has just a shard's own pairs, of the `count` from `first` on.
+spec fn is_hand(hand: [Entry], own: Int, text: [Code], first: Int, count: Int) -> Bool {
+  opaque
+
+  offsets_rise(hand) and every entry: Entry {
+    hand.has(entry)
+      == (offset_in(entry) < count
+        and has_own_pair(text, first + offset_in(entry), pair_in(entry), own))
+  }
+}
+
+spec fn is_deal(hands: [List<Entry>], text: [Code], first: Int, count: Int) -> Bool {
+  hands.size == shard_count and every own, hand in hands { is_hand(hand, own, text, first, count) }
+}
+
+proof fn entry_is_its_parts(entry: Entry, pair: Pair, offset: Offset) {
+  claim (entry == entry_of(pair, offset)) == (pair_in(entry) == pair and offset_in(entry) == offset)
+}
+
+proof fn pair_is_its_codes(pair: Pair, first: Code, second: Code) {
+  claim (pair == pair_of(first, second)) == (first_of(pair) == first and second_of(pair) == second)
+}
+
+proof fn share_stays(shard: Shard, own: Int, text: [Code], later: [Code]) {
+  require has_share(shard, own, text, text.size), is_between_recipes(text, text.size)
+  claim has_share(shard, own, text + later, text.size)
+
+  prove every pair: Pair {
+    every position in 0..text.size {
+      has_own_pair(text + later, position, pair, own) == has_own_pair(text, position, pair, own)
+    }
+  }
+}
+
+proof fn one_more_is_dealt(
+  earlier: [Entry],
+  hand: [Entry],
+  own: Int,
+  text: [Code],
+  first: Size,
+  at: Offset,
+) {
+  require is_hand(earlier, own, text, first, at), first + at + 1 < text.size
+
+  spec pair = pair_of(text[first + at], text[first + at + 1])
+
+  require hand
+    == if text[first + at] != end_mark and owner_of(pair) == own {
+      earlier + [entry_of(pair, at)]
+    } else {
+      earlier
+    }
+
+  claim is_hand(hand, own, text, first, at + 1)
+
+  unfold is_hand(earlier, own, text, first, at)
+  entry_is_its_parts(entry_of(pair, at), pair, at)
+  prove every entry in earlier { offset_in(entry) < at } by { prove earlier.has(entry) }
+  prove offsets_rise(hand)
+  prove every entry: Entry {
+    hand.has(entry)
+      == (offset_in(entry) <= at
+        and has_own_pair(text, first + offset_in(entry), pair_in(entry), own))
+  } by {
+    entry_is_its_parts(entry, pair, at)
+    pair_is_its_codes(pair_in(entry), text[first + at], text[first + at + 1])
+  }
+}
+
+proof fn no_pair_is_left(hand: [Entry], own: Int, text: [Code], first: Int, count: Int) {
+  require is_hand(hand, own, text, first, count), count == min(deal_size, text.size - first - 1)
+  claim is_hand(hand, own, text, first, deal_size)
+}
+
+proof fn hand_is_in_text(hand: [Entry], own: Int, text: [Code], start: Size, first: Size) {
+  require start <= text.size, is_hand(hand, own, text[start..], first, deal_size)
+  claim is_hand(hand, own, text, start + first, deal_size)
+  claim offsets_rise(hand) and every entry in hand { start + first + offset_in(entry) < text.size }
+
+  unfold is_hand(hand, own, text[start..], first, deal_size)
+  prove every entry in hand { hand.has(entry) }
+  prove every entry: Entry {
+    has_own_pair(text[start..], first + offset_in(entry), pair_in(entry), own)
+      == has_own_pair(text, start + first + offset_in(entry), pair_in(entry), own)
+  }
+}
+
+proof fn hand_is_added(
+  earlier: Shard,
+  shard: Shard,
+  own: Int,
+  hand: [Entry],
+  text: [Code],
+  first: u32,
+) {
+  require has_share(earlier, own, text, first), is_hand(hand, own, text, first, deal_size)
+  require shard.adds(earlier, hand, hand.size, first), first <= text.size
+
+  spec end = min(first + deal_size, text.size)
+  claim has_share(shard, own, text, end)
+
+  unfold is_hand(hand, own, text, first, deal_size)
+  prove every entry in hand {
+    offset_in(entry) < deal_size
+      and has_own_pair(text, first + offset_in(entry), pair_in(entry), own)
+  } by {
+    prove hand.has(entry)
+  }
+
+  prove shard.end <= end
+  prove every pair: Pair {
+    every position: u32 {
+      shard.list_of(pair).has(position)
+        == (position < end and has_own_pair(text, position, pair, own))
+    }
+  } by {
+    prove earlier.list_of(pair).has(position)
+      == (position < first and has_own_pair(text, position, pair, own))
+    if first <= position < end and has_own_pair(text, position, pair, own) {
+      entry = entry_of(pair, position - first)
+      entry_is_its_parts(entry, pair, position - first)
+      prove hand.has(entry)
+    }
+  }
+}
+
+proof fn list_has_pair(shard: Shard, text: [Code], first: Code, second: Code) {
+  spec pair = pair_of(first, second)
+
+  require has_share(shard, owner_of(pair), text, text.size),
+    first != end_mark,
+    text.size <= max_positions
+
+  claim every position: Int {
+    (any other in shard.list_of(pair) { other == position })
+      == (text.get(position) == first and text.get(position + 1) == second)
+  } by {
+    if 0 <= position <= max_positions {
+      prove shard.list_of(pair).has(u32(position))
+        == has_own_pair(text, position, pair, owner_of(pair))
+    }
+  }
+}
+
+spec fn next_code(text: [Code], position: Int) -> Code { text.get(position + 1) else 0 }
+
+// Whether these are the lists of the pairs from `first` that are in earlier shards, or are in this
+// one and have one of the seconds.
+spec fn lists_some(
+  lists: [Postings],
+  text: [Code],
+  first: Code,
+  own: Int,
+  seconds: [Code],
+) -> Bool {
+  opaque
+
+  every position: u32 {
+    times_listed(lists, position) == Int(is_listed(text, position, first, own, seconds))
+  }
+}
+
+spec fn is_listed(text: [Code], position: Int, first: Code, own: Int, seconds: [Code]) -> Bool {
+  owner = owner_of(pair_of(first, next_code(text, position)))
+  text.get(position) == first
+    and position + 1 < text.size
+    and (owner < own or (owner == own and seconds.has(next_code(text, position))))
+}
+
+proof fn one_more_is_listed(
+  earlier: [Postings],
+  lists: [Postings],
+  text: [Code],
+  first: Code,
+  shard: Shard,
+  own: Int,
+  seconds: [Code],
+  second: Code,
+) {
+  spec list = shard.list_of(pair_of(first, second))
+
+  require lists_some(earlier, text, first, own, seconds), not seconds.has(second)
+  require has_share(shard, own, text, text.size), first != end_mark
+  require every position: u32 {
+    times_listed(lists, position) == times_listed(earlier, position) + Int(list.has(position))
+  }
+
+  claim lists_some(lists, text, first, own, seconds + [second])
+
+  prove every position: u32 {
+    times_listed(lists, position) == Int(is_listed(text, position, first, own, seconds + [second]))
+  } by {
+    prove times_listed(earlier, position) == Int(is_listed(text, position, first, own, seconds))
+    prove list.has(position) == has_own_pair(text, position, pair_of(first, second), own)
+  }
+}
+
+proof fn shard_is_listed(
+  lists: [Postings],
+  text: [Code],
+  first: Code,
+  shard: Shard,
+  own: Int,
+  seconds: [Code],
+) {
+  require lists_some(lists, text, first, own, seconds),
+    has_share(shard, own, text, text.size),
+    first != end_mark
+  require every second: Code {
+    seconds.has(second) or shard.list_of(pair_of(first, second)) == []
+  }
+
+  claim lists_some(lists, text, first, own + 1, [])
+
+  prove every position: u32 {
+    is_listed(text, position, first, own + 1, []) == is_listed(text, position, first, own, seconds)
+  } by {
+    pair = pair_of(first, next_code(text, position))
+    prove shard.list_of(pair).has(position) == has_own_pair(text, position, pair, own)
+  }
+}
+
+// This is why a search for one character finds it even at the end of a recipe.
+proof fn every_code_begins_a_pair(lists: [Postings], text: [Code], first: Code) {
+  require lists_some(lists, text, first, shard_count, []),
+    is_between_recipes(text, text.size),
+    first != end_mark
+  claim every position: u32 {
+    times_listed(lists, position) == Int(text.get(position) == first)
+  }
+}
