@@ -1,4 +1,5 @@
 // Runs of positions in an index.
+part proofs/spans
 
 pub data Span { start: u32, end: u32 }
 
@@ -20,70 +21,145 @@ pub spec fn are_staggered(spans: [Span]) -> Bool {
 }
 
 pub simd fn starting_at(starts: [u32], size: u32) -> List<Span> {
+  proved require every start in starts { start + size <= u32.max_value() }
+  claim result.size == starts.size
+  claim every at, span in result { span.start == starts[at] and span.end == starts[at] + size }
+
   starts.map(start => Span { start, end: start + size })
 }
 
 // Merges lists that are each in order of start. The shortest go first, so that the longest are
 // copied least.
 pub fn merge_all(take lists: List<List<Span>>) -> List<Span> {
-  var queue = Heap<List<Span>>()
-  for list in take lists { queue.push(list, is_shorter) }
+  proved require every list in lists { are_in_order(list) }
+  claim are_in_order(result) and every span: Span { result.has(span) == is_in_any(lists, span) }
 
-  loop {
-    shortest = queue.pop(is_shorter) else return []
-    next = queue.pop(is_shorter) else return shortest
-    queue.push(merge(shortest, next), is_shorter)
+  var queue = Heap<List<Span>>()
+  for at, list in take lists {
+    invariant is_permutation(queue.items(), (old lists)[..at])
+
+    queue.push(list, is_shorter)
   }
+
+  proof order_of_lists_is_free(queue.items(), old lists)
+  loop {
+    invariant every list in queue.items() { are_in_order(list) }
+    invariant every span: Span { is_in_any(queue.items(), span) == is_in_any(old lists, span) }
+    decreases queue.items().size
+
+    spec all = queue.items()
+    shortest = queue.pop(is_shorter) else return []
+    spec others = queue.items()
+    proof one_list_is_apart(all, others, shortest)
+    next = queue.pop(is_shorter) else return shortest
+    spec rest = queue.items()
+    proof one_list_is_apart(others, rest, next)
+    merged = merge(shortest, next)
+    spec both = merged
+    queue.push(merged, is_shorter)
+    proof one_list_is_apart(queue.items(), rest, both)
+  }
+}
+
+pub spec fn is_in_any(lists: [List<Span>], span: Span) -> Bool {
+  any list in lists { list.has(span) }
 }
 
 fn is_shorter(a: List<Span>, b: List<Span>) -> Bool { a.size < b.size }
 
 fn merge(a: [Span], b: [Span]) -> List<Span> {
+  proved require are_in_order(a) and are_in_order(b)
+  claim are_in_order(result)
+    and every span: Span { result.has(span) == (a.has(span) or b.has(span)) }
+
   var merged = List.filled(a.size + b.size, Span { start: 0, end: 0 })
   var a_start = 0, b_start = 0, a_end = a.size, b_end = b.size
+  proof nothing_is_merged(merged, a, b)
 
   // Each step waits for the one before, so working from both ends is twice as fast.
   while a_start + 1 < a_end and b_start + 1 < b_end {
+    invariant is_merged_around(merged, a, a_start, a_end, b, b_start, b_end)
+
     (a_first, b_first) = (a[a_start], b[b_start])
     is_a_first = a_first.start <= b_first.start
+    proof first_is_merged(merged, a, a_start, a_end, b, b_start, b_end, is_a_first)
     merged[a_start + b_start] = if is_a_first { a_first } else { b_first }
     a_start += Int(is_a_first)
     b_start += Int(not is_a_first)
 
     (a_last, b_last) = (a[a_end - 1], b[b_end - 1])
     is_a_last = a_last.start > b_last.start
+    proof last_is_merged(merged, a, a_start, a_end, b, b_start, b_end, is_a_last)
     merged[a_end + b_end - 1] = if is_a_last { a_last } else { b_last }
     a_end -= Int(is_a_last)
     b_end -= Int(not is_a_last)
   }
 
-  for edit span in merged[a_start + b_start..a_end + b_end] {
-    if b_start == b_end or (a_start < a_end and a[a_start].start <= b[b_start].start) {
-      span = a[a_start]
+  for at in a_start + b_start..a_end + b_end {
+    invariant at == a_start + b_start
+      and is_merged_around(merged, a, a_start, a_end, b, b_start, b_end)
+
+    is_a_first = b_start == b_end or (a_start < a_end and a[a_start].start <= b[b_start].start)
+    proof first_is_merged(merged, a, a_start, a_end, b, b_start, b_end, is_a_first)
+    if is_a_first {
+      merged[at] = a[a_start]
       a_start += 1
     } else {
-      span = b[b_start]
+      merged[at] = b[b_start]
       b_start += 1
     }
   }
 
+  proof all_are_merged(merged, a, a_end, b, b_end)
   merged
 }
 
-// Returns, in order, each span that's one of `firsts` directly followed by one of `seconds`. The
-// seconds have to be in order of start.
+// Returns, in order, each span that's one of `firsts` directly followed by one of `seconds`.
 pub fn join(firsts: [Span], seconds: [Span]) -> List<Span> {
-  var joined = List<Span>()
-  for first in firsts {
-    for second in seconds[seconds.partition_point(span => span.start < first.end)..] {
-      if second.start != first.end { break }
-      joined.push(Span { start: first.start, end: second.end })
-    }
+  proved require are_in_order(seconds)
+  claim are_in_order(result)
+  claim every span: Span {
+    result.has(span) == any first in firsts { continues(first, seconds, span) }
   }
 
+  var joined = List<Span>()
+  for at, first in firsts {
+    invariant every span: Span {
+      joined.has(span) == any i in 0..at { continues(firsts[i], seconds, span) }
+    }
+
+    add_joined(edit joined, first, seconds)
+  }
+
+  spec unsorted = joined
   joined.sort_by(span => (span.start, span.end))
+  prove are_in_order(joined) and every span: Span { joined.has(span) == unsorted.has(span) }
+  proof repeats_add_nothing(joined)
   joined.dedup()
   joined
+}
+
+// Whether the span is `first` and then one of the seconds.
+pub spec fn continues(first: Span, seconds: [Span], span: Span) -> Bool {
+  span.start == first.start and seconds.has(Span { start: first.end, end: span.end })
+}
+
+inline fn add_joined(edit joined: List<Span>, first: Span, seconds: [Span]) {
+  proved require are_in_order(seconds)
+  claim every span: Span {
+    joined.has(span) == ((old joined).has(span) or continues(first, seconds, span))
+  }
+
+  var at = seconds.partition_point(span => span.start < first.end)
+  while at < seconds.size and seconds[at].start == first.end {
+    invariant 0 <= at <= seconds.size and (at == seconds.size or seconds[at].start >= first.end)
+    invariant every span: Span {
+      joined.has(span) == ((old joined).has(span) or continues(first, seconds[..at], span))
+    }
+
+    joined.push(Span { start: first.start, end: seconds[at].end })
+    at += 1
+  }
 }
 
 // Returns the hits that don't lie wholly inside any one of the covers.

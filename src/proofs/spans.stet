@@ -1,0 +1,173 @@
+// Why merging and joining keep every span, in order.
+part of spans
+
+proof fn order_of_lists_is_free(a: [List<Span>], b: [List<Span>]) {
+  require is_permutation(a, b)
+  claim (every list in a { are_in_order(list) }) == every list in b { are_in_order(list) }
+  claim every span: Span { is_in_any(a, span) == is_in_any(b, span) }
+}
+
+proof fn one_list_is_apart(all: [List<Span>], others: [List<Span>], one: List<Span>) {
+  require is_permutation(all, others + [one])
+  claim (every list in all { are_in_order(list) })
+    == (are_in_order(one) and every list in others { are_in_order(list) })
+  claim every span: Span {
+    is_in_any(all, span) == (one.has(span) or is_in_any(others, span))
+  }
+
+  order_of_lists_is_free(all, others + [one])
+  prove (others + [one])[others.size] == one
+    and every i, list in others { (others + [one])[i] == list }
+}
+
+spec fn has_outside(spans: [Span], start: Int, end: Int, span: Span) -> Bool {
+  any at, other in spans { other == span and not start <= at < end }
+}
+
+// Whether all but a run of `a` and a run of `b` are in their places, at either end of `merged`.
+spec fn is_merged_around(
+  merged: [Span],
+  a: [Span],
+  a_start: Int,
+  a_end: Int,
+  b: [Span],
+  b_start: Int,
+  b_end: Int,
+) -> Bool {
+  opaque
+
+  claim if result {
+    0 <= a_start <= a_end <= a.size
+      and 0 <= b_start <= b_end <= b.size
+      and merged.size == a.size + b.size
+  }
+
+  start = a_start + b_start
+  end = a_end + b_end
+  0 <= a_start <= a_end <= a.size
+    and 0 <= b_start <= b_end <= b.size
+    and merged.size == a.size + b.size
+    and are_in_order_outside(merged, start, end)
+    and (every at in a_start..a_end { goes_between(a[at], merged, start, end) })
+    and (every at in b_start..b_end { goes_between(b[at], merged, start, end) })
+    and every span: Span {
+      has_outside(merged, start, end, span)
+        == (has_outside(a, a_start, a_end, span) or has_outside(b, b_start, b_end, span))
+    }
+}
+
+spec fn are_in_order_outside(spans: [Span], start: Int, end: Int) -> Bool {
+  every j in 0..spans.size {
+    every i in 0..j {
+      start <= i < end or start <= j < end or spans[i].start <= spans[j].start
+    }
+  }
+}
+
+spec fn goes_between(span: Span, spans: [Span], start: Int, end: Int) -> Bool {
+  every at, other in spans {
+    (at >= start or other.start <= span.start) and (at < end or span.start <= other.start)
+  }
+}
+
+proof fn nothing_is_merged(merged: [Span], a: [Span], b: [Span]) {
+  require merged.size == a.size + b.size
+  claim is_merged_around(merged, a, 0, a.size, b, 0, b.size)
+}
+
+proof fn gap_narrows(spans: [Span], start: Int, end: Int, added: Span) {
+  require 0 <= start < end <= spans.size
+  claim every span: Span {
+    has_outside(spans.with_item_at(start, added), start + 1, end, span)
+      == (span == added or has_outside(spans, start, end, span))
+  }
+
+  claim every span: Span {
+    has_outside(spans.with_item_at(end - 1, added), start, end - 1, span)
+      == (span == added or has_outside(spans, start, end, span))
+  }
+}
+
+proof fn first_is_merged(
+  merged: [Span],
+  a: [Span],
+  a_start: Int,
+  a_end: Int,
+  b: [Span],
+  b_start: Int,
+  b_end: Int,
+  is_a: Bool,
+) {
+  require is_merged_around(merged, a, a_start, a_end, b, b_start, b_end),
+    a_start + b_start < a_end + b_end
+  require are_in_order(a), are_in_order(b)
+  require is_a == (b_start == b_end or (a_start < a_end and a[a_start].start <= b[b_start].start))
+
+  spec first = if is_a { a[a_start] } else { b[b_start] }
+  claim is_merged_around(
+    merged.with_item_at(a_start + b_start, first),
+    a,
+    a_start + Int(is_a),
+    a_end,
+    b,
+    b_start + Int(not is_a),
+    b_end,
+  )
+
+  unfold is_merged_around(merged, a, a_start, a_end, b, b_start, b_end)
+  gap_narrows(merged, a_start + b_start, a_end + b_end, first)
+  prove goes_between(first, merged, a_start + b_start, a_end + b_end)
+  cases is_a
+}
+
+proof fn last_is_merged(
+  merged: [Span],
+  a: [Span],
+  a_start: Int,
+  a_end: Int,
+  b: [Span],
+  b_start: Int,
+  b_end: Int,
+  is_a: Bool,
+) {
+  require is_merged_around(merged, a, a_start, a_end, b, b_start, b_end),
+    a_start < a_end,
+    b_start < b_end
+  require are_in_order(a), are_in_order(b)
+  require is_a == (a[a_end - 1].start > b[b_end - 1].start)
+
+  spec last = if is_a { a[a_end - 1] } else { b[b_end - 1] }
+  claim is_merged_around(
+    merged.with_item_at(a_end + b_end - 1, last),
+    a,
+    a_start,
+    a_end - Int(is_a),
+    b,
+    b_start,
+    b_end - Int(not is_a),
+  )
+
+  unfold is_merged_around(merged, a, a_start, a_end, b, b_start, b_end)
+  gap_narrows(merged, a_start + b_start, a_end + b_end, last)
+  prove goes_between(last, merged, a_start + b_start, a_end + b_end)
+  cases is_a
+}
+
+proof fn all_are_merged(merged: [Span], a: [Span], a_end: Int, b: [Span], b_end: Int) {
+  require is_merged_around(merged, a, a_end, a_end, b, b_end, b_end)
+  claim are_in_order(merged)
+    and every span: Span { merged.has(span) == (a.has(span) or b.has(span)) }
+
+  unfold is_merged_around(merged, a, a_end, a_end, b, b_end, b_end)
+  prove every span: Span { merged.has(span) == (a.has(span) or b.has(span)) } by {
+    prove merged.has(span) == has_outside(merged, a_end + b_end, a_end + b_end, span)
+    prove a.has(span) == has_outside(a, a_end, a_end, span)
+      and b.has(span) == has_outside(b, b_end, b_end, span)
+  }
+}
+
+proof fn repeats_add_nothing(spans: [Span]) {
+  require are_in_order(spans)
+  claim every span: Span { spans.deduped().has(span) == spans.has(span) }
+  claim are_in_order(spans.deduped())
+}
