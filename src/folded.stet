@@ -1,4 +1,5 @@
 // Text that has been folded.
+part proofs/folded
 
 pub const code_bits = 21
 
@@ -58,6 +59,9 @@ pub data Folded {
 
 // Says that the code points that have no size yet came from one character of this many bytes.
 pub fn Folded.end_character(edit self, size: Size) {
+  proved require @sizes.size < @codes.size
+  claim @ends_character(old self, size) and @codes == old @codes
+
   @sizes.push(u8(min(size, long)))
   @sizes.grow_to(@codes.size, 0)
   if size >= long { @long_sizes.push(size) }
@@ -79,4 +83,36 @@ pub spec fn sizes_agree(sizes: [ShortSize], long_sizes: [Size]) -> Bool {
   long_count(sizes) == long_sizes.size
     and (every size in long_sizes { size >= long })
     and (sizes.size == 0 or sizes[0] > 0)
+}
+
+// The total size, in the original, of the characters that start among the first `count` codes.
+pub spec fn Folded.size_of_first(self, count: Int) -> Int {
+  claim result >= 0
+
+  if count <= 0 {
+    0
+  } else {
+    @size_of_first(count - 1) + real_size(@sizes, @long_sizes, count - 1)
+  }
+}
+
+// Whether the sizes cut the text's first `done` bytes into pieces, and never inside a code point.
+pub spec fn Folded.is_from(self, text: Str, done: Int) -> Bool {
+  opaque
+
+  claim if result {
+    @sizes.size == @codes.size and has_no_end_mark(@codes) and sizes_agree(@sizes, @long_sizes)
+  }
+
+  claim if result { can_cut(text, done) and (done == 0 or @codes.size > 0) }
+
+  @sizes.size == @codes.size
+    and has_no_end_mark(@codes)
+    and sizes_agree(@sizes, @long_sizes)
+    and @size_of_first(@sizes.size) == done
+    and every count in 0..=@sizes.size { can_cut(text, @size_of_first(count)) }
+}
+
+pub spec fn can_cut(text: [u8], at: Int) -> Bool {
+  0 <= at <= text.size and not is_continuation_byte(text, at)
 }

@@ -3,15 +3,20 @@
 // A character here is a grapheme: what a reader sees as one, such as ｶﾞ. One that the table doesn't
 // list is folded a code point at a time.
 import unicode
-import ./folded { Code, Folded, code_of }
+import ./folded {
+  Code, Folded, can_cut, character_is_added, code_of, has_no_end_mark, is_word, last_is_taken_back,
+}
 import ./shortcuts { Shortcuts }
 import ./tables { BadTable }
 
 pub type Folding { replacements: Map<Text, List<Code>>, shortcuts: Shortcuts }
+  claim every _, replacement in @replacements { is_word(replacement) }
 
 pub fn Folding.new(rows: [(Text, Text)]) -> Folding fails BadTable {
   var pending = Map<Text, Text>()
   for (written, replacement) in rows {
+    invariant every _, other in pending { other.size > 0 }
+
     // Either of these would leave characters in a recipe that no search could find.
     if unicode.grapheme_count(written) != 1 { fail :not_one_character(written) }
     if replacement.is_empty() { fail :empty_replacement(written) }
@@ -22,6 +27,9 @@ pub fn Folding.new(rows: [(Text, Text)]) -> Folding fails BadTable {
 
   var folding = Folding { replacements: Map(), shortcuts: Shortcuts.empty() }
   while not pending.is_empty() {
+    invariant every _, replacement in pending { replacement.size > 0 }
+    decreases pending.size
+
     ready = pending.filter((_, replacement) => not folding.waits_for(replacement, pending))
     if ready.is_empty() { fail :endless_replacement(pending.key_at(0)) }
     for written, replacement in ready {
@@ -44,45 +52,70 @@ fn Folding.waits_for(self, text: Str, pending: Map<Text, Text>) -> Bool {
 }
 
 pub fn Folding.fold(self, text: Str) -> Folded {
-  var folded = Folded {}, rest = text
+  claim result.is_from(text, text.size)
+
+  var folded = Folded {}, done: Size = 0
 
   // Japanese has about a code point for every three bytes.
   folded.codes.reserve_exact(text.size / 2 + shortcuts.step_size)
   folded.sizes.reserve_exact(text.size / 2 + shortcuts.step_size)
 
-  while not rest.is_empty() {
-    if @shortcuts.can_start(rest) { rest = rest[@fold_standalone(rest, edit folded)..] }
-    character = unicode.first_graphemes(rest, 1)
-    if not character.is_empty() { @fold_character(character, edit folded) }
-    rest = rest[character.size..]
+  while done < text.size {
+    invariant folded.is_from(text, done)
+    decreases text.size - done
+
+    if @shortcuts.can_start(text[done..]) { done = @fold_standalone(text, done, edit folded) }
+    if done == text.size { break }
+
+    spec earlier = folded
+    character = unicode.first_graphemes(text[done..], 1)
+    @add_codes(character, edit folded.codes)
+    folded.end_character(character.size)
+    proof character_is_added(earlier, folded, text, done, character.size)
+    done += character.size
   }
 
   folded
 }
 
-// Folds code points for as long as each is plainly a whole character, and returns their size.
-fn Folding.fold_standalone(self, text: Str, edit folded: Folded) -> Size {
-  done = @shortcuts.fold_run(text, edit folded)
-  if done == text.size or text[done] == '\r' { return done }
+// Folds code points for as long as each is plainly a whole character, and returns where they end.
+fn Folding.fold_standalone(self, text: Str, from: Size, edit folded: Folded) -> Size {
+  proved require folded.is_from(text, from)
+  claim result >= from and folded.is_from(text, result)
+
+  end = @shortcuts.fold_run(text, edit folded, from)
+  if end == from or end == text.size or text[end] == '\r' { return end }
 
   // Anything else that ends a run may be a mark on the code point before it, so that's taken back.
+  spec run = folded
   folded.codes.pop()
-  done - (folded.sizes.pop() else panic("the run has a code point"))
+  size = folded.sizes.pop() else never
+  proof last_is_taken_back(run, folded, text, end)
+  end - size
 }
 
-fn Folding.fold_character(self, character: Str, edit folded: Folded) {
+fn Folding.add_codes(self, character: Str, edit codes: List<Code>) {
+  proved require character.size > 0 and has_no_end_mark(codes)
+  claim codes.size > old codes.size and has_no_end_mark(codes)
+
   if @replacements.get(character) is some(replacement) {
-    folded.codes.extend(replacement)
-  } else if character.bytes.decode_char(0) is some((char, size)) and size == character.size {
-    folded.codes.push(code_of(char))
-  } else {
-    for (at, char) in unicode.char_indices(character) {
-      match @replacements.get(character[at..at + char.utf8_size()]) {
-        some(replacement) => folded.codes.extend(replacement)
-        none => folded.codes.push(code_of(char))
-      }
-    }
+    codes.extend(replacement)
+    return
   }
 
-  folded.end_character(character.size)
+  var at: Size = 0
+  while at < character.size {
+    invariant can_cut(character, at)
+      and codes.size >= old codes.size + Int(at > 0)
+      and has_no_end_mark(codes)
+
+    (char, size) = character.bytes.decode_char(at) else never
+    if size < character.size and @replacements.get(character[at..at + size]) is some(replacement) {
+      codes.extend(replacement)
+    } else {
+      codes.push(code_of(char))
+    }
+
+    at += size
+  }
 }
