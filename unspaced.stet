@@ -99,8 +99,8 @@ fn Index.index_waiting(edit self) {
 // order they were added. An empty query finds none.
 pub fn Index.search(self, typed: Str) -> List<Match> {
   if typed.is_empty() { return [] }
-  wanted = Query.new(@folding.fold(typed).codes, @vocabulary)
-  lookups = wanted.spellings.map(spelling => @pairs.look_up(spelling))
+  wanted = Query.new(@vocabulary.split(@folding.fold(typed).codes))
+  lookups = wanted.pieces.map(piece => piece.map(spelling => @pairs.look_up(spelling)))
   parts = @parts_for(lookups)
   if parts is [only] {
     return @matches_in(only, wanted, lookups) + @waiting_matches(wanted)
@@ -114,12 +114,16 @@ pub fn Index.search(self, typed: Str) -> List<Match> {
   indexed + newest
 }
 
-fn Index.matches_in(self, part: Span, wanted: Query, lookups: [Lookup]) -> List<Match> {
-  matches_for(wanted.find(spelling => lookups[spelling].starts_in(part)), @layout)
+fn Index.matches_in(self, part: Span, wanted: Query, lookups: [List<Lookup>]) -> List<Match> {
+  matches_for(wanted.find(:indexed(lookups, part), @pairs.text, proof_only(part)), @layout)
 }
 
 fn Index.waiting_matches(self, wanted: Query) -> List<Match> {
-  hits = wanted.find(spelling => @waiting.find(wanted.spellings[spelling]))
+  hits = wanted.find(
+    :waiting(@waiting),
+    proof_only(@pairs.text + @waiting.codes),
+    proof_only(Span { start: @waiting.start, end: @waiting.end() }),
+  )
   matches_for(@waiting.outside_names(hits, @ingredients), @layout)
 }
 
@@ -129,9 +133,9 @@ const candidates_per_part = 8192
 const candidates_per_list = 64
 
 // Cuts the indexed positions into runs of whole batches, which can be searched apart.
-fn Index.parts_for(self, lookups: [Lookup]) -> List<Span> {
-  candidates = lookups.sum(lookup => lookup.candidate_count())
-  lists = lookups.sum(lookup => lookup.list_count())
+fn Index.parts_for(self, lookups: [List<Lookup>]) -> List<Span> {
+  candidates = lookups.sum(piece => piece.sum(lookup => lookup.candidate_count()))
+  lists = lookups.sum(piece => piece.sum(lookup => lookup.list_count()))
   worthwhile = candidates / (candidates_per_part + candidates_per_list * lists)
   count = worthwhile.clamp(1, @batch_starts.size)
   cuts = List.filled_by(count + 1, number => {

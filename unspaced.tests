@@ -191,8 +191,8 @@ test "a word is found at the very start and end of each part of a search" {
   // These are the smallest parts that a search could be cut into.
   cuts = index.batch_starts
   parts = List.filled_by(cuts.size - 1, n => Span { start: cuts[n], end: cuts[n + 1] })
-  wanted = Query.new(index.folding.fold(query).codes, index.vocabulary)
-  lookups = wanted.spellings.map(spelling => index.pairs.look_up(spelling))
+  wanted = Query.new(index.vocabulary.split(index.folding.fold(query).codes))
+  lookups = wanted.pieces.map(piece => piece.map(spelling => index.pairs.look_up(spelling)))
   matches =
     parts.flat_map(part => index.matches_in(part, wanted, lookups)) + index.waiting_matches(wanted)
 
