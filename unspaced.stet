@@ -3,19 +3,20 @@
 pub module
 
 import parallel
-import ./src/batch { Batch }
+import ./src/cells { cells_of }
 import ./src/common
+import ./src/corpus { Corpus }
+import ./src/folded { end_mark }
 import ./src/folding { Folding }
 import ./src/highlights
 import ./src/ingredients { Ingredients }
-import ./src/layout { Layout }
 import ./src/lookup { Lookup }
 import ./src/matches { gather, matches_for }
-import ./src/pairs { PairIndex }
+import ./src/pairs
 import ./src/query { Query }
 import ./src/spans { Span }
 import ./src/tables
-import ./src/vocabulary { Spelling, Vocabulary }
+import ./src/vocabulary { Spelling, Vocabulary, are_words }
 
 pub type Tables = tables.Tables
 pub type BadTable = tables.BadTable
@@ -36,63 +37,87 @@ Full is Shown {
 pub type Index {
   folding: Folding,
   vocabulary: Vocabulary,
-  ingredients: Ingredients,
-  pairs: PairIndex,
-  layout: Layout,
-  waiting: Batch,  // These recipes are in `layout`, but their pairs and names aren't indexed yet.
-  batch_starts: List<u32> = [0],  // The last is that of `waiting`.
-  count: Size = 0,
-  max_positions: Size = pairs.max_positions,  // Only tests lower this.
+  corpus: Corpus,
+  max_positions: u32 = pairs.max_positions,  // Only tests lower this.
 }
 
 pub fn Index.new(site: Tables) -> Index fails BadTable {
+  claim if succeeds { result.corpus.recipes == [] and result.corpus.text == [] }
+
   characters = Folding.new(site.characters)
-  words = site.words.map(row => fold_row(row, characters))
+  words = fold_rows(site.words, characters)
 
   // Only words are respelled inside a name. If ingredients were, 酢 (す) would turn なす into な酢.
-  inside_names = Vocabulary.new(words)
-  names = site.ingredients.map(row => {
-    fold_row(row, characters).flat_map(name => inside_names.spellings(name))
-  })
+  names = respell(fold_rows(site.ingredients, characters), Vocabulary.new(words))
 
   Index {
     folding: characters,
     vocabulary: Vocabulary.new(words + names),
-    ingredients: Ingredients.new(names),
-    pairs: PairIndex.new(),
-    layout: Layout.new(),
-    waiting: Batch.new(),
+    corpus: Corpus.new(Ingredients.new(names)),
   }
 }
 
-fn fold_row(row: [Text], characters: Folding) -> List<Spelling> {
-  if row.has("") { fail BadTable.empty_spelling(row.list()) }
-  row.map(spelling => characters.fold(spelling).codes)
+fn fold_rows(rows: [List<Text>], characters: Folding) -> List<List<Spelling>> {
+  claim if succeeds {
+    every row in result { are_words(row) }
+  }
+
+  var folded_rows = List<List<Spelling>>()
+  for row in rows {
+    var spellings = List<Spelling>()
+    for spelling in row {
+      if spelling.is_empty() { fail BadTable.empty_spelling(row) }
+      spellings.push(characters.fold(spelling).codes)
+    }
+
+    folded_rows.push(spellings)
+  }
+
+  folded_rows
 }
 
-pub fn Index.recipe_count(self) -> Size { @count }
+// Replaces each name with all of its spellings.
+fn respell(rows: [List<Spelling>], words: Vocabulary) -> List<List<Spelling>> {
+  proved require every row in rows { are_words(row) }
+  claim every row in result { are_words(row) }
+
+  var respelled = List<List<Spelling>>()
+  for row in rows {
+    var spellings = List<Spelling>()
+    for name in row { spellings.append(words.spellings(name)) }
+    respelled.push(spellings)
+  }
+
+  respelled
+}
+
+pub fn Index.recipe_count(self) -> Size {
+  claim result == @corpus.recipes.size
+
+  @corpus.count
+}
 
 // Adds a recipe, and returns its number. Numbers count up from 0. The index doesn't keep the text.
 pub fn Index.add(edit self, text: Str) -> Size fails Full {
+  spec added = (old @folding).fold(text)
+  claim fails == (old @corpus.text.size + added.codes.size + 1 > @max_positions)
   claim if fails { identical(self, old self) }
 
-  folded = @folding.fold(text)
-  if folded.codes.size >= @max_positions - @waiting.end() { fail Full {} }
+  // The recipe goes after the others, which stay as they were, and so do the tables.
+  claim if succeeds {
+    result == old @corpus.recipes.size
+      and @corpus.recipes == old @corpus.recipes + [text]
+      and @corpus.text == old @corpus.text + added.codes + [end_mark]
+      and @corpus.layout.cells == old @corpus.layout.cells + cells_of(added.sizes, added.long_sizes)
+  }
 
-  @layout.add(folded.sizes, folded.long_sizes)
-  @waiting.add(folded.codes)
-  if @waiting.is_ready() { @index_waiting() }
-  @count += 1
-  @count - 1
-}
+  claim identical(self, Index { ..old self, corpus: @corpus })
+  claim identical(@corpus.ingredients, old @corpus.ingredients)
 
-fn Index.index_waiting(edit self) {
-  @pairs.add(@waiting.codes, @waiting.start)
-  found =
-    parallel.map(@waiting.runs(), run => @ingredients.find_in(@waiting.codes_of(run), run.start))
-  for names in found { @layout.mark_names(names) }
-  @waiting.advance()
-  @batch_starts.push(@waiting.start)
+  recipe = @folding.fold(text)
+  if recipe.codes.size >= Int(@max_positions) - @corpus.waiting.end() { fail Full {} }
+  @corpus.add(recipe, proof_only(text))
+  @corpus.count - 1
 }
 
 // Returns the recipes that have the query, other than inside a different ingredient's name, in the
@@ -100,7 +125,7 @@ fn Index.index_waiting(edit self) {
 pub fn Index.search(self, typed: Str) -> List<Match> {
   if typed.is_empty() { return [] }
   wanted = Query.new(@vocabulary.split(@folding.fold(typed).codes))
-  lookups = wanted.pieces.map(piece => piece.map(spelling => @pairs.look_up(spelling)))
+  lookups = wanted.pieces.map(piece => piece.map(spelling => @corpus.pairs.look_up(spelling)))
   parts = @parts_for(lookups)
   if parts is [only] {
     return @matches_in(only, wanted, lookups) + @waiting_matches(wanted)
@@ -115,16 +140,19 @@ pub fn Index.search(self, typed: Str) -> List<Match> {
 }
 
 fn Index.matches_in(self, part: Span, wanted: Query, lookups: [List<Lookup>]) -> List<Match> {
-  matches_for(wanted.find(:indexed(lookups, part), @pairs.text, proof_only(part)), @layout)
+  matches_for(
+    wanted.find(:indexed(lookups, part), @corpus.pairs.text, proof_only(part)),
+    @corpus.layout,
+  )
 }
 
 fn Index.waiting_matches(self, wanted: Query) -> List<Match> {
   hits = wanted.find(
-    :waiting(@waiting),
-    proof_only(@pairs.text + @waiting.codes),
-    proof_only(Span { start: @waiting.start, end: @waiting.end() }),
+    :waiting(@corpus.waiting),
+    proof_only(@corpus.pairs.text + @corpus.waiting.codes),
+    proof_only(Span { start: @corpus.waiting.start, end: @corpus.waiting.end() }),
   )
-  matches_for(@waiting.outside_names(hits, @ingredients), @layout)
+  matches_for(@corpus.waiting.outside_names(hits, @corpus.ingredients), @corpus.layout)
 }
 
 // A part of a search is small enough to stay in a core's cache, but large enough to be worth
@@ -137,10 +165,10 @@ fn Index.parts_for(self, lookups: [List<Lookup>]) -> List<Span> {
   candidates = lookups.sum(piece => piece.sum(lookup => lookup.candidate_count()))
   lists = lookups.sum(piece => piece.sum(lookup => lookup.list_count()))
   worthwhile = candidates / (candidates_per_part + candidates_per_list * lists)
-  count = worthwhile.clamp(1, @batch_starts.size)
+  count = worthwhile.clamp(1, @corpus.batch_starts.size)
   cuts = List.filled_by(count + 1, number => {
-    ideal = Int(@waiting.start) * number / count
-    @batch_starts[@batch_starts.partition_point(start => start < ideal)]
+    ideal = Int(@corpus.waiting.start) * number / count
+    @corpus.batch_starts[@corpus.batch_starts.partition_point(start => start < ideal)]
   })
 
   List.filled_by(count, number => Span { start: cuts[number], end: cuts[number + 1] })

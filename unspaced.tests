@@ -178,7 +178,7 @@ test "a name of any size hides its last character in a recipe that's waiting" {
   var index = Index.new(Tables { ingredients: [[name]] })
   _ = index.add("#".repeat(64 * (size + 4)))
   _ = index.add("{name}油")
-  expect index.waiting.codes.size == size + 2
+  expect index.corpus.waiting.codes.size == size + 2
   expect index.search("油")
     == [Match { recipe: 1, highlights: [Range { start: name.size, end: name.size + 3 }] }]
 }
@@ -189,10 +189,10 @@ test "a word is found at the very start and end of each part of a search" {
   for _ in 0..100 { _ = index.add("{query}、ねぎ、{query}") }
 
   // These are the smallest parts that a search could be cut into.
-  cuts = index.batch_starts
+  cuts = index.corpus.batch_starts
   parts = List.filled_by(cuts.size - 1, n => Span { start: cuts[n], end: cuts[n + 1] })
   wanted = Query.new(index.vocabulary.split(index.folding.fold(query).codes))
-  lookups = wanted.pieces.map(piece => piece.map(spelling => index.pairs.look_up(spelling)))
+  lookups = wanted.pieces.map(piece => piece.map(spelling => index.corpus.pairs.look_up(spelling)))
   matches =
     parts.flat_map(part => index.matches_in(part, wanted, lookups)) + index.waiting_matches(wanted)
 
