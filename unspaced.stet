@@ -2,7 +2,6 @@
 
 pub module
 
-import parallel
 import ./src/cells { cells_of }
 import ./src/common
 import ./src/corpus { Corpus }
@@ -10,11 +9,10 @@ import ./src/folded { end_mark }
 import ./src/folding { Folding }
 import ./src/highlights
 import ./src/ingredients { Ingredients }
-import ./src/lookup { Lookup }
-import ./src/matches { gather, matches_for }
+import ./src/matches
 import ./src/pairs
 import ./src/query { Query }
-import ./src/spans { Span }
+import ./src/search { Search }
 import ./src/tables
 import ./src/vocabulary { Spelling, Vocabulary, are_words }
 
@@ -124,52 +122,6 @@ pub fn Index.add(edit self, text: Str) -> Size fails Full {
 // order they were added. An empty query finds none.
 pub fn Index.search(self, typed: Str) -> List<Match> {
   if typed.is_empty() { return [] }
-  wanted = Query.new(@vocabulary.split(@folding.fold(typed).codes))
-  lookups = wanted.pieces.map(piece => piece.map(spelling => @corpus.pairs.look_up(spelling)))
-  parts = @parts_for(lookups)
-  if parts is [only] {
-    return @matches_in(only, wanted, lookups) + @waiting_matches(wanted)
-  }
-
-  (indexed, newest) = parallel.both_complete(
-    () => gather(parts, part => @matches_in(part, wanted, lookups)),
-    () => @waiting_matches(wanted),
-  )
-
-  indexed + newest
-}
-
-fn Index.matches_in(self, part: Span, wanted: Query, lookups: [List<Lookup>]) -> List<Match> {
-  matches_for(
-    wanted.find(:indexed(lookups, part), @corpus.pairs.text, proof_only(part)),
-    @corpus.layout,
-  )
-}
-
-fn Index.waiting_matches(self, wanted: Query) -> List<Match> {
-  hits = wanted.find(
-    :waiting(@corpus.waiting),
-    proof_only(@corpus.pairs.text + @corpus.waiting.codes),
-    proof_only(Span { start: @corpus.waiting.start, end: @corpus.waiting.end() }),
-  )
-  matches_for(@corpus.waiting.outside_names(hits, @corpus.ingredients), @corpus.layout)
-}
-
-// A part of a search is small enough to stay in a core's cache, but large enough to be worth
-// finding its place in each list.
-const candidates_per_part = 8192
-const candidates_per_list = 64
-
-// Cuts the indexed positions into runs of whole batches, which can be searched apart.
-fn Index.parts_for(self, lookups: [List<Lookup>]) -> List<Span> {
-  candidates = lookups.sum(piece => piece.sum(lookup => lookup.candidate_count()))
-  lists = lookups.sum(piece => piece.sum(lookup => lookup.list_count()))
-  worthwhile = candidates / (candidates_per_part + candidates_per_list * lists)
-  count = worthwhile.clamp(1, @corpus.batch_starts.size)
-  cuts = List.filled_by(count + 1, number => {
-    ideal = Int(@corpus.waiting.start) * number / count
-    @corpus.batch_starts[@corpus.batch_starts.partition_point(start => start < ideal)]
-  })
-
-  List.filled_by(count, number => Span { start: cuts[number], end: cuts[number + 1] })
+  parts = @vocabulary.split(@folding.fold(typed).codes)
+  Search.new(@corpus, Query.new(parts)).matches()
 }

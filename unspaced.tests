@@ -182,24 +182,3 @@ test "a name of any size hides its last character in a recipe that's waiting" {
   expect index.search("油")
     == [Match { recipe: 1, highlights: [Range { start: name.size, end: name.size + 3 }] }]
 }
-
-test "a word is found at the very start and end of each part of a search" {
-  query = each("ね", "ねぎ", "ねぎを", "をねぎ", "ねぎを切る")
-  var index = Index.new(Tables {})
-  for _ in 0..100 { _ = index.add("{query}、ねぎ、{query}") }
-
-  // These are the smallest parts that a search could be cut into.
-  cuts = index.corpus.batch_starts
-  parts = List.filled_by(cuts.size - 1, n => Span { start: cuts[n], end: cuts[n + 1] })
-  wanted = Query.new(index.vocabulary.split(index.folding.fold(query).codes))
-  lookups = wanted.pieces.map(piece => piece.map(spelling => index.corpus.pairs.look_up(spelling)))
-  matches =
-    parts.flat_map(part => index.matches_in(part, wanted, lookups)) + index.waiting_matches(wanted)
-
-  last = "{query}、ねぎ、".size
-  expect matches.map(one => Int(one.recipe)) == List.filled_by(100, n => Int(n))
-  for one in matches {
-    expect one.highlights.first() == Range { start: 0, end: query.size }
-    expect one.highlights.last() == Range { start: last, end: last + query.size }
-  }
-}

@@ -2,7 +2,6 @@
 part proofs/matches
 
 import masks { clear_first_set_bit, first_set_bit }
-import parallel
 import ./cells {
   Byte, Cell, are_whole_recipes, is_edge, is_in_one_recipe, recipe_of, start_of, touches,
 }
@@ -152,40 +151,4 @@ inline fn Grouping.finish_recipe(edit self) {
   if @highlights.is_empty() { return }
   @matches.push(Match { recipe: @recipe, highlights: copy @highlights[..] })
   @highlights.clear()
-}
-
-// With fewer parts than this, cores would spend much of a round waiting for each other.
-const smallest_round = 16
-
-// Returns the matches in each of the parts, in order, which it finds on all cores.
-//
-// Only one core can add to a list, and that takes about a quarter as long as finding the matches.
-// So each round searches three quarters of the parts that are left, while the last round's matches
-// are added.
-pub fn gather(parts: [Span], matches_in: pure fn(Span) -> List<Match>) -> List<Match> {
-  var all = List<Match>(), found = List<List<Match>>(), done: Size = 0
-  while done < parts.size {
-    left = parts.size - done
-    round = parts[done..].first_items(max(smallest_round, left - left / 4))
-    (later, _) = parallel.both_complete(
-      () => parallel.map(round, part => matches_in(part)),
-      () => move_all(edit found, edit all),
-    )
-
-    found = later
-    done += round.size
-
-    // The other parts probably match about as often. An eighth more leaves room for the newest
-    // recipes.
-    if all.is_empty() {
-      all.reserve_exact(found.sum(part => part.size) * parts.size / done * 9 / 8)
-    }
-  }
-
-  move_all(edit found, edit all)
-  all
-}
-
-fn move_all(edit parts: List<List<Match>>, edit all: List<Match>) {
-  for part in parts.take() { all.append(part) }
 }

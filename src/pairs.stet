@@ -119,6 +119,7 @@ simd fn deal(texts: [Code], number: Size) -> Deal {
 }
 
 pub fn PairIndex.look_up(self, word: [Code]) -> Lookup {
+  from self
   proved require is_word(word)
   claim result.word == word and result.text == @text
 
@@ -158,6 +159,7 @@ fn PairIndex.lists_from(self, first: Code) -> List<Postings> {
 }
 
 fn PairIndex.lists_for(self, word: [Code]) -> Lists {
+  from self
   proved require is_word(word) and word.size > 1
   claim result.find(word, @text)
 
