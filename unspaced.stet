@@ -2,17 +2,20 @@
 
 pub module
 
-import ./src/cells { cells_of }
+import ./src/cells { cells_of, is_in_one_recipe }
 import ./src/common
 import ./src/corpus { Corpus }
 import ./src/folded { end_mark }
 import ./src/folding { Folding }
 import ./src/highlights
 import ./src/ingredients { Ingredients }
-import ./src/matches
+import ./src/matches { are_tidy }
 import ./src/pairs
+import ./src/proofs/dropping { exact_hits_are_shown, search_keeps_the_rule, tidy_matches_fit }
 import ./src/query { Query }
+import ./src/rules { fit_recipes, is_hit, show_each_exact_hit, show_just_the_hits }
 import ./src/search { Search }
+import ./src/spans { Span }
 import ./src/tables
 import ./src/vocabulary { Spelling, Vocabulary, are_words }
 
@@ -121,7 +124,38 @@ pub fn Index.add(edit self, text: Str) -> Size fails Full {
 // Returns the recipes that have the query, other than inside a different ingredient's name, in the
 // order they were added. An empty query finds none.
 pub fn Index.search(self, typed: Str) -> List<Match> {
+  spec codes = @folding.fold(typed).codes
+  spec spellings = @vocabulary.split(codes)
+  claim if typed.is_empty() { result == [] }
+
+  // Each hit is found, in any spelling, unless a different ingredient covers it. Nothing else is.
+  claim typed.is_empty() or show_just_the_hits(result, spellings, @corpus)
+
+  // Whatever the table of words says, I find just what I typed, even if it's a single character.
+  claim typed.is_empty() or show_each_exact_hit(result, codes, @corpus)
+
+  // No hit runs into the next recipe.
+  claim typed.is_empty() or every hit: Span {
+    if is_hit(hit, spellings, @corpus) { is_in_one_recipe(@corpus.layout.cells, hit) }
+  }
+
+  // Matches and highlights are in order, and none splits what folding took for one character.
+  claim are_tidy(result, @corpus.layout.cells)
+
+  // A caller who cuts a highlight out of its recipe is never out of range, or inside a code point.
+  claim fit_recipes(result, @corpus.recipes)
+
   if typed.is_empty() { return [] }
-  parts = @vocabulary.split(@folding.fold(typed).codes)
-  Search.new(@corpus, Query.new(parts)).matches()
+  wanted = @folding.fold(typed).codes
+  parts = @vocabulary.split(wanted)
+  prepared = Search.new(@corpus, Query.new(parts))
+  found = prepared.matches()
+
+  proof {
+    search_keeps_the_rule(prepared, found, parts)
+    exact_hits_are_shown(found, wanted, @vocabulary, parts, @corpus)
+    tidy_matches_fit(found, @corpus)
+  }
+
+  found
 }

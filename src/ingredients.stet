@@ -1,8 +1,7 @@
 // Finds the names of a site's ingredients in folded text, as recipes are added.
 //
-// A search drops each hit that lies inside a longer name, and needn't ask whose name that is. If
-// it's one of the query's own spellings, then it's a hit too. So either its highlight takes in the
-// shorter hit's, or it lies inside a still longer name, which covers them both.
+// A search drops each hit that lies inside a longer name, and needn't ask whose name that is.
+// proofs/dropping.stet shows why.
 part proofs/ingredients
 
 import masks { bitmask_x64, clear_first_set_bit, first_set_bit }
