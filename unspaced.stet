@@ -2,6 +2,8 @@
 
 pub module
 
+must only panic explicitly
+
 import ./src/cells { cells_of, is_in_one_recipe }
 import ./src/common
 import ./src/corpus { Corpus }
@@ -17,6 +19,7 @@ import ./src/rules { fit_recipes, is_hit, show_each_exact_hit, show_just_the_hit
 import ./src/search { Search }
 import ./src/spans { Span }
 import ./src/tables
+import ./src/trie { too_many_names }
 import ./src/vocabulary { Spelling, Vocabulary, are_words }
 
 pub type Tables = tables.Tables
@@ -44,6 +47,8 @@ pub type Index {
 
 pub fn Index.new(site: Tables) -> Index fails BadTable {
   claim if succeeds { result.corpus.recipes == [] and result.corpus.text == [] }
+  claim never panics except [too_many_names]
+  claim terminates
 
   characters = Folding.new(site.characters)
   words = fold_rows(site.words, characters)
@@ -114,6 +119,8 @@ pub fn Index.add(edit self, text: Str) -> Size fails Full {
 
   claim identical(self, Index { ..old self, corpus: @corpus })
   claim identical(@corpus.ingredients, old @corpus.ingredients)
+  claim never panics
+  claim terminates
 
   recipe = @folding.fold(text)
   if recipe.codes.size >= Int(@max_positions) - @corpus.waiting.end() { fail Full {} }
@@ -144,6 +151,9 @@ pub fn Index.search(self, typed: Str) -> List<Match> {
 
   // A caller who cuts a highlight out of its recipe is never out of range, or inside a code point.
   claim fit_recipes(result, @corpus.recipes)
+
+  claim never panics
+  claim terminates
 
   if typed.is_empty() { return [] }
   wanted = @folding.fold(typed).codes

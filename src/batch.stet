@@ -196,4 +196,8 @@ pub fn Batch.runs(self) -> List<Span> {
 
 const recipes_per_run = 32
 
-pub fn Batch.codes_of(self, span: Span) -> [Code] { @codes[span.start - @start..span.end - @start] }
+pub fn Batch.codes_of(self, span: Span) -> [Code] {
+  proved require @start <= span.start <= span.end <= @start + @codes.size
+
+  @codes[span.start - @start..span.end - @start]
+}

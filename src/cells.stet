@@ -76,3 +76,12 @@ pub spec fn are_whole_recipes(cells: [Cell]) -> Bool {
     cell.size > 0 or cell.ends_recipe or (position > 0 and not cells[position - 1].ends_recipe)
   }
 }
+
+pub spec fn fit_index(cells: [Cell]) -> Bool {
+  opaque
+
+  claim if result { cells.size <= u32.max_value() }
+
+  cells.size <= u32.max_value()
+    and every position in 0..=cells.size { offset_of(cells, position) <= Size.max_items() }
+}

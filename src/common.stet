@@ -30,9 +30,15 @@ pub fn characters() -> List<(Text, Text)> {
 }
 
 fn between(first: Char, last: Char) -> List<Char> {
+  proved require first <= last
+  claim every char in result { char >= first }
+
   List.filled_by(Int(last) - Int(first) + 1, step => char_at(Int(first) + step))
 }
 
 fn char_at(code: Int) -> Char {
+  proved require 0 <= code <= u32.max_value()
+  claim Int(result) == code
+
   Char.of(u32(code)) else panic("these ranges have no surrogates")
 }

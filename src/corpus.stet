@@ -4,7 +4,7 @@ part proofs/corpus
 
 import parallel
 import ./batch { Batch }
-import ./cells { Cell, cells_of, offset_of, recipe_of }
+import ./cells { Cell, cells_of, fit_index, offset_of, recipe_of }
 import ./folded { Code, Folded, can_cut, end_mark, has_no_end_mark, is_between_recipes }
 import ./ingredients { Ingredients, name_in_part }
 import ./layout { Layout }
@@ -30,6 +30,7 @@ pub type Corpus {
   claim @text == @pairs.text + @waiting.codes and @waiting.start == @pairs.text.size
   claim @count == @recipes.size and are_cells_of(@layout.cells, @text, @recipes)
   claim @ingredients.are_outermost(@layout.names, @pairs.text, 0, @pairs.text.size)
+  claim every recipe in @recipes { recipe.size <= Size.max_items() }
   claim are_cuts(@batch_starts, @pairs.text)
 
 // Whether the cells end the same recipes as the text does, and give offsets into their originals.
@@ -69,11 +70,17 @@ pub fn Corpus.new(take ingredients: Ingredients) -> Corpus {
 pub fn Corpus.add(edit self, folded: Folded, written: ProofOnly<Text>) {
   proved require folded.is_from(written, written.size)
     and @text.size + folded.codes.size < max_positions
+  proved require written.size <= Size.max_items()
   claim @recipes == old @recipes + [written] and @text == old @text + folded.codes + [end_mark]
   claim @layout.cells == old @layout.cells + cells_of(folded.sizes, folded.long_sizes)
   claim identical(@ingredients, old @ingredients)
 
   proof recipe_has_its_cells(@layout.cells, @text, @recipes, folded, written)
+  proof cells_fit(
+    @layout.cells + cells_of(folded.sizes, folded.long_sizes),
+    @text + folded.codes + [end_mark],
+    @recipes + [written],
+  )
   @layout.add(folded.sizes, folded.long_sizes)
   @waiting.add(folded.codes)
   @count += 1

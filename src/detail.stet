@@ -1,7 +1,7 @@
 // Maps a stretch of positions to recipes and bytes, whatever text it holds.
 part proofs/detail
 
-import ./cells { Cell, cell_at, offset_of, recipe_of, start_of }
+import ./cells { Cell, cell_at, fit_index, offset_of, recipe_of, start_of }
 import ./folded { long }
 import ./proofs/offsets { counts_rise, later_cells_change_nothing, lists_longs, longs_of }
 
@@ -32,12 +32,15 @@ pub inline fn Detail.add_sizes(edit self, bit: Bit, planes: [u64; 3], count: Bit
 }
 
 pub inline fn Detail.recipe_at(self, bit: Bit) -> u32 {
+  proved require @exact_recipe(bit) <= u32.max_value()
+
   @recipe + u32((@end_marks & bits_below(bit)).count_ones())
 }
 
 // Returns the total size of the recipe's characters that start before the position. So if that's
 // inside a character, this is where the character ends.
 pub inline fn Detail.bytes_before(self, bit: Bit, long_sizes: [Size]) -> Size {
+  proved require @can_read(bit, long_sizes)
   claim result == @exact_offset(bit, long_sizes)
 
   recipe_start = (@end_marks & bits_below(bit)).bit_width()
@@ -54,6 +57,7 @@ pub inline fn Detail.bytes_before(self, bit: Bit, long_sizes: [Size]) -> Size {
       invariant total
         == @short_offset(bit) + excess(long_sizes, first + at) - excess(long_sizes, first)
 
+      proof excess_rises(long_sizes, first + at + 1, @exact_longs(bit))
       total += size - long
     }
   }
@@ -63,6 +67,7 @@ pub inline fn Detail.bytes_before(self, bit: Bit, long_sizes: [Size]) -> Size {
 
 // Returns the offset at which the position's character starts.
 pub inline fn Detail.character_start(self, bit: Within, long_sizes: [Size]) -> Size {
+  proved require @can_read(bit, long_sizes)
   claim result == @exact_start(bit + 1, long_sizes)
 
   starts = (@planes[0] | @planes[1] | @planes[2]) & bits_below(bit + 1)
@@ -71,6 +76,7 @@ pub inline fn Detail.character_start(self, bit: Within, long_sizes: [Size]) -> S
 
 // Returns the stretch that follows this one, with no positions in it yet.
 pub inline fn Detail.next(self, long_sizes: [Size]) -> Detail {
+  proved require @can_read(stretch_size, long_sizes)
   claim result.follows(self, long_sizes)
 
   Detail {
@@ -84,6 +90,9 @@ pub inline fn Detail.next(self, long_sizes: [Size]) -> Detail {
 inline fn Detail.long_ones(self) -> u64 { @planes[0] & @planes[1] & @planes[2] }
 
 inline fn Detail.longs_before(self, bit: Bit) -> u32 {
+  proved require @exact_longs(bit) <= u32.max_value()
+  claim result == @exact_longs(bit)
+
   @first_long + u32((@long_ones() & bits_below(bit)).count_ones())
 }
 

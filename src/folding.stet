@@ -4,7 +4,8 @@
 // list is folded a code point at a time.
 import unicode
 import ./folded {
-  Code, Folded, can_cut, character_is_added, code_of, has_no_end_mark, is_word, last_is_taken_back,
+  Code, Folded, can_cut, character_is_added, code_of, code_point_starts_at_cut, has_no_end_mark,
+  is_word, last_is_taken_back,
 }
 import ./shortcuts { Shortcuts }
 import ./tables { BadTable }
@@ -36,6 +37,7 @@ pub fn Folding.new(rows: [(Text, Text)]) -> Folding fails BadTable {
       folding.replacements[written] = folding.fold(replacement).codes
     }
 
+    prove pending.has(ready.key_at(0)) and ready.has(ready.key_at(0))
     pending.retain((written, _) => not ready.has(written))
   }
 
@@ -109,6 +111,7 @@ fn Folding.add_codes(self, character: Str, edit codes: List<Code>) {
       and codes.size >= old codes.size + Int(at > 0)
       and has_no_end_mark(codes)
 
+    proof code_point_starts_at_cut(character, at)
     (char, size) = character.bytes.decode_char(at) else never
     if size < character.size and @replacements.get(character[at..at + size]) is some(replacement) {
       codes.extend(replacement)

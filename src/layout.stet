@@ -3,11 +3,12 @@ part proofs/layout_cells, proofs/layout_names
 
 import masks { Lane32, bitmask_x64, clear_first_set_bit, first_set_bit }
 import ./cells {
-  Cell, are_whole_recipes, cell_at, cells_of, is_in_one_recipe, offset_of, recipe_of, start_of,
+  Cell, are_whole_recipes, cell_at, cells_of, fit_index, is_in_one_recipe, offset_of, recipe_of,
+  start_of,
 }
 import ./detail {
-  Bit, Detail, Within, bits_below, detail_is_right, detail_stays_right, end_mark_extends, has_size,
-  next_describes, size_in, sizes_extend, stretch_size,
+  Bit, Detail, Within, bits_below, detail_can_be_read, detail_is_right, detail_stays_right,
+  end_mark_extends, has_size, next_describes, size_in, sizes_extend, stretch_size,
 }
 import ./folded { ShortSize, long, sizes_agree }
 import ./proofs/counting { all_are_counted, ended, names_are_few, one_more_name, started }
@@ -34,7 +35,10 @@ pub type Layout {
   claim hold_cells(@stretches, @details, @cells) and lists_longs(@long_sizes, @cells)
   claim @filled < stretch_size and @cells.size == stretch_size * (@stretches.size - 1) + @filled
   claim @details[open].describes(@cells.size - @filled, @filled, @cells)
-  claim are_whole_recipes(@cells) and are_staggered(@names)
+  claim are_whole_recipes(@cells)
+    and fit_index(@cells)
+    and every size in @long_sizes { size >= long }
+  claim are_staggered(@names)
   claim every name in @names { name.end <= stretch_size * @stretches.size }
   claim hold_names(@stretches, @more_open_names, @names)
   claim every n: Int { n < @stretches.size or more_in(@more_open_names, n) == 0 }
@@ -48,7 +52,7 @@ pub fn Layout.new() -> Layout {
 
 // Adds a recipe, whose sizes are as in `Folded`. It takes a position for each, and an end mark.
 pub simd fn Layout.add(edit self, sizes: [ShortSize], long_sizes: [Size]) {
-  proved require sizes_agree(sizes, long_sizes)
+  proved require sizes_agree(sizes, long_sizes) and fit_index(@cells + cells_of(sizes, long_sizes))
   spec all = old @cells + cells_of(sizes, long_sizes)
   claim @cells == all and @names == old @names
 
@@ -102,6 +106,7 @@ pub simd fn Layout.add(edit self, sizes: [ShortSize], long_sizes: [Size]) {
     if filled == stretch_size {
       spec (stretches, details, full) = (@stretches, @details, detail)
       prove detail.is_blank_from(stretch_size)
+      proof detail_can_be_read(detail, origin, stretch_size, all, @long_sizes)
       close_stretch(edit @stretches, edit @details, detail)
       detail = detail.next(@long_sizes)
       filled = 0
@@ -144,7 +149,7 @@ inline fn planes_of(sizes: [ShortSize]) -> [u64; 3] {
 
 inline fn close_stretch(edit stretches: List<Stretch>, edit details: List<Detail>, detail: Detail) {
   proved require stretches.size > 0 and stretches[stretches.size - 1].is_unfinished()
-  proved require detail.is_blank_from(stretch_size)
+  proved require detail.is_blank_from(stretch_size) and details.size <= u32.max_value()
   claim is_closing(old stretches, stretches)
   claim keeps_detail(stretches[stretches.size - 2], detail, old details, details)
 

@@ -67,10 +67,14 @@ pub spec fn is_list_of(list: Postings, first: Code, second: Code, text: [Code]) 
   }
 }
 
-// How many positions the word could start at.
+// How many positions the word could start at. This only affects speed.
 pub fn Lookup.candidate_count(self) -> Int {
   match @lists {
-    :character(lists) => lists.sum(list => list.count())
+    :character(lists) => {
+      var count = 0
+      for list in lists { count = count.saturating_add(list.count()) }
+      count
+    }
     :word(probes) => probes[0].list.count()
     :absent => 0
   }

@@ -26,7 +26,7 @@ type Width = u8 where 1 <= it <= 32
 pub type Skip { last: u32, start: u32, width: Width }
 
 // The blocks of any number of lists, in the order that they filled up, with no room between them.
-pub type Words { words: List<u32>, total_width: u32 }
+pub type Words { words: List<u32>, pub readonly total_width: u32 }
   claim @words.size == (rows * @total_width + 31) / 32 * lanes
   claim is_clear_from(@words, rows * @total_width)
 
@@ -59,7 +59,8 @@ pub simd fn Words.pack(
   all: ProofOnly<List<u32>>,
 ) {
   require positions.size == block_size
-  proved require @has_list(skips, positions, all)
+  proved require @has_list(skips, positions, all) and @total_width + 32 <= u32.max_value()
+  claim @total_width <= old @total_width + 32
   claim @has_list(skips, [], all) and @extends(old self)
 
   spec first = block_size * skips.size
@@ -150,6 +151,8 @@ fn Skip.word_count(self) -> Int { (@first_bit() + rows * Int(@width) + 31) / 32 
 
 // The position that a block's first gap is measured from.
 fn base_of(skips: [Skip], block: Int) -> u32 {
+  proved require 0 <= block <= skips.size
+
   if block == 0 { 0 } else { skips[block - 1].last }
 }
 

@@ -35,6 +35,7 @@ pub data Verdicts { kept: u64, hard: u64 }
 pub inline fn Row.new() -> Row { Row {} }
 
 pub inline fn Row.load(edit self, k: Lane32, hit: Span, stretch: Stretch) {
+  proved require hit.start < hit.end
   claim @lane(k) == lane_for(hit, stretch)
   claim every other in 0..row_size { other == k or @lane(other) == (old self).lane(other) }
 

@@ -75,6 +75,8 @@ pub fn Search.matches(self) -> List<Match> {
 }
 
 fn Search.matches_in(self, part: Span) -> List<Match> {
+  claim never panics
+  claim terminates
   proved require part.end <= @corpus.waiting.start and is_between_recipes(@corpus.text, part.end)
   claim @answers(result, part.start, part.end)
 
@@ -107,14 +109,19 @@ fn Search.waiting_matches(self) -> List<Match> {
 const candidates_per_part = 8192
 const candidates_per_list = 64
 
-// This only affects speed.
+// This only affects speed, so its sums may saturate.
 fn Search.part_count(self) -> Size {
   claim 1 <= result <= @corpus.batch_starts.size
 
-  candidates = @lookups.sum(piece => piece.sum(lookup => lookup.candidate_count()))
-  lists = @lookups.sum(piece => piece.sum(lookup => lookup.list_count()))
-  worthwhile = candidates / (candidates_per_part + candidates_per_list * lists)
-  worthwhile.clamp(1, @corpus.batch_starts.size)
+  var candidates = 0, per_part = candidates_per_part
+  for piece in @lookups {
+    for lookup in piece {
+      candidates = candidates.saturating_add(lookup.candidate_count())
+      per_part = per_part.saturating_add(candidates_per_list * lookup.list_count())
+    }
+  }
+
+  (candidates / per_part).clamp(1, @corpus.batch_starts.size)
 }
 
 spec fn Search.are_parts(self, parts: [Span]) -> Bool {
@@ -134,7 +141,7 @@ fn Search.parts(self, count: Size) -> List<Span> {
     invariant every part in parts { is_between_recipes(@corpus.text, part.end) }
     invariant number < count or cuts[last] == @corpus.waiting.start
 
-    ideal = Int(@corpus.waiting.start) * (number + 1) / count
+    ideal = i128(@corpus.waiting.start) * (number + 1) / count
     prove ideal <= @corpus.waiting.start and (number + 1 < count or ideal == @corpus.waiting.start)
     next = last + cuts[last..].partition_point(start => start < ideal)
     parts.push(Span { start: cuts[last], end: cuts[next] })
@@ -153,6 +160,8 @@ const smallest_round = 16
 // So each round searches three quarters of the parts that are left, while the last round's matches
 // are added.
 fn Search.gather(self, parts: [Span]) -> List<Match> {
+  claim never panics
+  claim terminates
   proved require @are_parts(parts)
   claim @answers(result, 0, @corpus.waiting.start)
 
@@ -160,14 +169,13 @@ fn Search.gather(self, parts: [Span]) -> List<Match> {
   proof nothing_answers_nothing(self)
   while done < parts.size {
     invariant done <= parts.size and @have_gathered(all, found, parts, done)
+    decreases parts.size - done
 
     left = parts.size - done
     round = parts[done..].first_items(max(smallest_round, left - left / 4))
     proof gathered_ones_join(self, all, found, parts, done)
-    (later, _) = parallel.both_complete(
-      () => parallel.map(round, part => @matches_in(part)),
-      () => move_all(edit found, edit all),
-    )
+    (later, _) =
+      parallel.both_complete(() => @matches_in_each(round), () => move_all(edit found, edit all))
 
     prove every at, matches in later {
       @answers(matches, parts[done + at].start, parts[done + at].end)
@@ -178,16 +186,33 @@ fn Search.gather(self, parts: [Span]) -> List<Match> {
     found = later
     done += round.size
 
-    // The other parts probably match about as often. An eighth more leaves room for the newest
-    // recipes.
     if all.is_empty() {
-      all.reserve_exact(found.sum(part => part.size) * parts.size / done * 9 / 8)
+      all.reserve_exact(likely_total(found, F64(done) / F64(parts.size)))
     }
   }
 
   proof gathered_ones_join(self, all, found, parts, done)
   move_all(edit found, edit all)
   all
+}
+
+fn Search.matches_in_each(self, parts: [Span]) -> List<List<Match>> {
+  proved require every part in parts {
+    part.end <= @corpus.waiting.start and is_between_recipes(@corpus.text, part.end)
+  }
+
+  claim result.size == parts.size
+    and every at, matches in result { @answers(matches, parts[at].start, parts[at].end) }
+  claim never panics
+  claim terminates
+
+  parallel.map(parts, part => @matches_in(part))
+}
+
+// The other parts probably match about as often as this share of them did. An eighth more leaves
+// room for the newest recipes.
+fn likely_total(found: [List<Match>], share: F64) -> Size {
+  (found.sum(part => F64(part.size)) / share * 9.0 / 8.0).to_int_clamped(0, u32.max_value())
 }
 
 fn move_all(edit parts: List<List<Match>>, edit all: List<Match>) {

@@ -25,6 +25,8 @@ pub type Shard {
   pub readonly end: ProofOnly<Size> = proof_only(0),  // This is past every position.
 }
   claim are_packed(@lists, @end, @words, @skips, @tails) and are_seconds(@seconds, @tails)
+  claim @tails.pair_count <= @end and position_count(@lists) <= @end
+  claim @words.total_width <= 32 * block_count(@lists)
 
 pub fn Shard.new() -> Shard {
   claim result.end == 0 and every pair: Pair { result.list_of(pair) == [] }
@@ -89,6 +91,7 @@ inline fn Shard.push(edit self, pair: Pair, position: u32) {
   spec added = @tails
   @tails.push(slot, position, proof_only(pair))
   proof position_is_pushed(@lists, @end, @words, @skips, old @tails, @tails, pair, position)
+  proof counts_grow(@lists, pair, position)
   @lists = proof_only(@lists.with_entry(pair, list))
   @end = proof_only(position + 1)
 
@@ -110,6 +113,8 @@ fn pack(
 ) {
   proved require tails.place_of(pair) == slot and (tails.tail_of(pair) else []).size == block_size
   proved require are_packed(lists, end, words, skips, tails)
+    and words.total_width + 32 <= u32.max_value()
+  claim words.total_width <= old words.total_width + 32 and tails.pair_count == old tails.pair_count
   claim are_packed(lists, end, words, skips, tails) and tails.replaces(old tails, pair, [])
 
   prove is_packed(pair, lists, end, words, skips, tails)
@@ -134,8 +139,9 @@ fn pack(
 
 fn add_pair(edit tails: Tails, edit seconds: Map<Code, List<Code>>, pair: Pair) -> Size {
   proved require tails.place_of(pair) is none and are_seconds(seconds, tails)
+  proved require tails.pair_count <= u32.max_value()
   claim tails.replaces(old tails, pair, []) and tails.place_of(pair) == result
-  claim are_seconds(seconds, tails)
+  claim are_seconds(seconds, tails) and tails.pair_count == old tails.pair_count + 1
 
   seconds.get_or_insert(first_of(pair), []).push(second_of(pair))
   slot = tails.add(pair)

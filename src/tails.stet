@@ -140,7 +140,7 @@ pub spec fn Tails.replaces(self, earlier: Tails, pair: u64, tail: [u32]) -> Bool
 
 // Gives a new pair an empty tail, and returns its slot.
 pub fn Tails.add(edit self, pair: Pair) -> Size {
-  proved require @place_of(pair) is none
+  proved require @place_of(pair) is none and @pair_count <= u32.max_value()
   claim @replaces(old self, pair, []) and @place_of(pair) == result
   claim @pair_count == old @pair_count + 1
 

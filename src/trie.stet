@@ -139,7 +139,7 @@ fn free_base(nodes: [Node], children: [[Spelling]], depth: Size, from: Size) -> 
   too_many_names()
 }
 
-fn too_many_names() -> never { panic("the ingredients' names need over 32 GB") }
+pub fn too_many_names() -> never { panic("the ingredients' names need over 32 GB") }
 
 fn is_taken(nodes: [Node], at: Int) -> Bool { nodes.get(at) is some(node) and node != Node {} }
 
@@ -203,6 +203,8 @@ fn add_children(
 }
 
 pub inline fn child(nodes: [Node], base: u32, code: Code) -> Node {
+  require nodes.size > 0
+
   nodes[min(Int(base) + Int(code), nodes.size - 1)]
 }
 

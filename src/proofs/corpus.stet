@@ -53,6 +53,18 @@ proof fn recipe_has_its_cells(
   }
 }
 
+proof fn cells_fit(cells: [Cell], text: [Code], recipes: [Text]) {
+  require are_cells_of(cells, text, recipes),
+    is_between_recipes(text, text.size),
+    text.size <= max_positions
+  require every recipe in recipes { recipe.size <= Size.max_items() }
+  claim fit_index(cells)
+
+  unfold are_cells_of(cells, text, recipes)
+  prove offset_of(cells, cells.size) == 0
+  prove every position, _ in cells { offset_of(cells, position) <= Size.max_items() }
+}
+
 // A name has no end mark, so it lies in one recipe.
 pub proof fn name_stops_at_cut(
   ingredients: Ingredients,

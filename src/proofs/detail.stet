@@ -269,3 +269,45 @@ pub proof fn next_describes(
 
   detail_is_right(last, origin, stretch_size, cells, long_sizes, stretch_size)
 }
+
+// Whether nothing overflows, or is out of range, in reading up to this bit.
+pub spec fn Detail.can_read(self, last: Bit, long_sizes: [Size]) -> Bool {
+  @offset <= Size.max_items()
+    and (every size in long_sizes { size >= long })
+    and every bit in 0..=last {
+      @exact_recipe(bit) <= u32.max_value()
+        and @exact_longs(bit) <= min(long_sizes.size, u32.max_value())
+        and @exact_offset(bit, long_sizes) <= Size.max_items()
+    }
+}
+
+proof fn excess_rises(long_sizes: [Size], earlier: Int, later: Int) {
+  require 0 <= earlier <= later, every size in long_sizes { size >= long }
+  decreases later
+  claim excess(long_sizes, earlier) <= excess(long_sizes, later)
+
+  if earlier < later { excess_rises(long_sizes, earlier, later - 1) }
+}
+
+pub proof fn detail_can_be_read(
+  detail: Detail,
+  origin: Int,
+  count: Bit,
+  cells: [Cell],
+  long_sizes: [Size],
+) {
+  require detail.describes(origin, count, cells), lists_longs(long_sizes, cells), fit_index(cells)
+  require every size in long_sizes { size >= long }
+  claim detail.can_read(count, long_sizes)
+
+  unfold detail.describes(origin, count, cells)
+  prove long_sizes.size == longs_of(cells, cells.size)
+  prove every bit in 0..=count {
+    detail.exact_recipe(bit) <= u32.max_value()
+      and detail.exact_longs(bit) <= min(long_sizes.size, u32.max_value())
+      and detail.exact_offset(bit, long_sizes) <= Size.max_items()
+  } by {
+    detail_is_right(detail, origin, count, cells, long_sizes, bit)
+    counts_rise(cells, origin + bit, cells.size)
+  }
+}

@@ -87,3 +87,11 @@ pub proof fn last_is_taken_back(was: Folded, now: Folded, text: Str, done: Int) 
     later_sizes_change_nothing(now, was, count)
   }
 }
+
+pub proof fn code_point_starts_at_cut(text: Str, at: Size) {
+  require can_cut(text, at), at < text.size
+  claim utf8_whole(text, at) and can_cut(text, at + utf8_width(text[at]))
+
+  utf8_chars_cut(text, at)
+  utf8_rest(text.bytes[at..])
+}

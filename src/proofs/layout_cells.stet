@@ -116,6 +116,7 @@ proof fn position_is_right(layout: Layout, position: Int) {
       and stretch.bytes_before(bit + 1) == offset_of(cells, position + 1)
   } else {
     layout.details.get(Int(stretch.number())) is some(detail)
+      and detail.can_read(bit + 1, layout.long_sizes)
       and detail.exact_recipe(bit) == recipe_of(cells, position)
       and detail.exact_start(bit + 1, layout.long_sizes) == start_of(cells, position)
       and detail.exact_offset(bit + 1, layout.long_sizes) == offset_of(cells, position + 1)
@@ -135,6 +136,7 @@ proof fn position_is_right(layout: Layout, position: Int) {
   } else {
     detail = layout.details[Int(stretch.number())]
     count = if is_open { layout.filled } else { stretch_size }
+    detail_can_be_read(detail, origin, count, cells, layout.long_sizes)
     detail_is_right(detail, origin, count, cells, layout.long_sizes, bit)
     detail_is_right(detail, origin, count, cells, layout.long_sizes, bit + 1)
   }

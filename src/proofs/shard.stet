@@ -93,3 +93,27 @@ proof fn second_is_added(
       == (first_of(other) == first_of(pair) and second_of(other) == second_of(pair)) by bits
   }
 }
+
+spec fn position_count(lists: Lists) -> Int {
+  opaque
+
+  lists.entry_list().sum(entry => entry.value.size)
+}
+
+spec fn block_count(lists: Lists) -> Int {
+  opaque
+
+  claim block_size * result <= position_count(lists)
+
+  lists.entry_list().sum(entry => entry.value.size / block_size)
+}
+
+proof fn counts_grow(lists: Lists, pair: Pair, position: u32) {
+  spec list = (lists.get(pair) else []) + [position]
+
+  require list.size <= Size.max_items()
+
+  claim position_count(lists.with_entry(pair, list)) == position_count(lists) + 1
+  claim block_count(lists.with_entry(pair, list))
+    == block_count(lists) + Int(list.size % block_size == 0)
+}

@@ -126,9 +126,7 @@ proof fn entry_has_its_size(text: Str, at: Size, entry: u32) {
 
   unfold code_point_at(text, at)
   prove at < text.size
-  utf8_chars_cut(text, at)
-  utf8_rest(text.bytes[at..])
-  prove utf8_whole(text, at)
+  code_point_starts_at_cut(text, at)
   prove size_in(entry) == utf8_width(text[at]) by {
     cases text[at] < 0x80, text[at] < 0xe0, text[at] < 0xf0
   }
