@@ -10,7 +10,7 @@ import ./ingredients { Ingredients, name_in_part }
 import ./layout { Layout }
 import ./pairs { PairIndex, max_positions }
 import ./proofs/offsets { later_cells_change_nothing }
-import ./spans { Span, are_staggered, end_before, is_covered }
+import ./spans { Span, are_staggered, end_before, is_covered, tile }
 
 pub type Corpus {
   pub readonly ingredients: Ingredients,
@@ -96,14 +96,14 @@ fn Corpus.index_waiting(edit self) {
   claim identical(@ingredients, old @ingredients)
 
   prove @text[..@waiting.start] == @pairs.text
-  mark_names(edit @layout, @waiting, @ingredients, @text)
   @pairs.add(@waiting.codes, @waiting.start)
+  mark_batch(edit @layout, @waiting, @ingredients, @text)
   @waiting.advance()
   @batch_starts.push(@waiting.start)
 }
 
 // Marks the names in a batch that ends the text.
-fn mark_names(
+fn mark_batch(
   edit layout: Layout,
   batch: Batch,
   ingredients: Ingredients,
@@ -116,19 +116,34 @@ fn mark_names(
     and layout.cells == old layout.cells
 
   runs = batch.runs()
-  found = parallel.map(runs, run => ingredients.find_in(batch.codes_of(run), run.start))
-  for at, names in found {
-    spec done = end_before(runs, at, batch.start)
-
-    invariant layout.cells == old layout.cells
-      and done <= text.size
-      and is_between_recipes(text, done)
+  found = names_in_each(runs, batch, ingredients)
+  spec var done = Int(batch.start)
+  for at, run in runs {
+    invariant done == end_before(runs, at, batch.start) and 0 <= done <= text.size
+    invariant layout.cells == old layout.cells and is_between_recipes(text, done)
     invariant ingredients.are_outermost(layout.names, text[..done], 0, done)
 
-    spec end = runs[at].end
-    prove runs[at].start == done and batch.codes_of(runs[at]) == text[done..end]
-    prove ingredients.are_outermost(names, text[done..end], done, end - done)
-    proof outermost_names_join(ingredients, layout.names, names, text, done, end)
-    layout.mark_names(names)
+    prove run.start == done and batch.start <= run.start <= run.end and run.end <= text.size
+    prove batch.codes[run.start - batch.start..run.end - batch.start] == text[done..run.end]
+    prove ingredients.are_outermost(found[at], text[done..run.end], done, run.end - done)
+    prove is_between_recipes(text, run.end)
+    proof outermost_names_join(ingredients, layout.names, found[at], text, done, run.end)
+    layout.mark_names(found[at])
+    spec done = run.end
   }
+
+  prove done == text.size and text[..done] == text
+}
+
+fn names_in_each(runs: [Span], batch: Batch, ingredients: Ingredients) -> List<List<Span>> {
+  proved require tile(runs, batch.start, batch.start + batch.codes.size)
+  proved require every run in runs { is_between_recipes(batch.codes, run.end - batch.start) }
+  claim result.size == runs.size
+  claim every at, run in runs {
+    codes = batch.codes[run.start - batch.start..run.end - batch.start]
+    ingredients.are_outermost(result[at], codes, run.start, codes.size)
+  }
+
+  // With `parallel.map`, this proves here but not in a program that imports it (test/importer.sh).
+  parallel.filled_by(runs.size, at => ingredients.find_in(batch.codes_of(runs[at]), runs[at].start))
 }

@@ -15,9 +15,7 @@ import ./tails { Pair, first_of, pair_of, second_of, shard_count, shard_of }
 pub const max_positions = (1 << 32) - 1
 
 pub type PairIndex { shards: List<Shard>, pub readonly text: ProofOnly<List<Code>> }
-  claim @text.size <= max_positions and is_between_recipes(@text, @text.size)
-  claim @shards.size == shard_count
-    and every own, shard in @shards { has_share(shard, own, @text, @text.size) }
+  claim have_shares(@shards, @text, @text.size) and is_between_recipes(@text, @text.size)
 
 pub fn PairIndex.new() -> PairIndex {
   claim result.text == []
@@ -46,34 +44,49 @@ pub fn PairIndex.add(edit self, texts: [Code], start: u32) {
     share_stays(shard, own, @text, texts)
   }
 
-  count = texts.size.ceil_div(deal_size)
+  deals = deal_all(texts)
   if texts.size < fewest_to_share {
-    deals = List.filled_by(count, number => deal(texts, number))
-    for own in 0..shard_count {
-      invariant @shards.size == shard_count and every n, shard in @shards {
-        has_share(shard, n, all, if n < own { all.size } else { start })
-      }
-
-      add_hands(edit @shards[own], own, deals, start, all)
-    }
+    fill_in_turn(edit @shards, deals, start, all)
   } else {
-    deals = parallel.filled_by(count, number => deal(texts, number))
-    @shards.parallel_each((own, edit shard) => add_hands(edit shard, own, deals, start, all))
+    fill_together(edit @shards, deals, start, all)
   }
 
   @text = all
 }
 
+fn deal_all(texts: [Code]) -> List<Deal> {
+  claim are_deals(result, texts)
+
+  if 0 < texts.size <= deal_size { return [deal(texts, 0)] }
+  parallel.filled_by(texts.size.ceil_div(deal_size), number => deal(texts, number))
+}
+
+fn fill_in_turn(edit shards: [Shard], deals: [Deal], start: u32, text: ProofOnly<List<Code>>) {
+  proved require have_shares(shards, text, start) and are_deals(deals, text[start..])
+  claim have_shares(shards, text, text.size)
+
+  for own in 0..shards.size {
+    invariant every n, shard in shards {
+      has_share(shard, n, text, if n < own { text.size } else { start })
+    }
+
+    add_hands(edit shards[own], own, deals, start, text)
+  }
+}
+
+fn fill_together(edit shards: [Shard], deals: [Deal], start: u32, text: ProofOnly<List<Code>>) {
+  proved require have_shares(shards, text, start) and are_deals(deals, text[start..])
+  claim have_shares(shards, text, text.size)
+
+  shards.parallel_each((own, edit shard) => add_hands(edit shard, own, deals, start, text))
+}
+
 fn add_hands(edit shard: Shard, own: Size, deals: [Deal], start: u32, text: ProofOnly<List<Code>>) {
   proved require own < shard_count and start <= text.size <= max_positions
-  proved require has_share(shard, own, text, start)
-    and deals.size == (text.size - start).ceil_div(deal_size)
-  proved require every number, hands in deals {
-    is_deal(hands, text[start..], number * deal_size, deal_size)
-  }
-
+  proved require has_share(shard, own, text, start) and are_deals(deals, text[start..])
   claim has_share(shard, own, text, text.size)
 
+  proof unfold are_deals(deals, text[start..])
   for number, hands in deals {
     invariant has_share(shard, own, text, min(start + number * deal_size, text.size))
 

@@ -206,7 +206,8 @@ fn Search.matches_in_each(self, parts: [Span]) -> List<List<Match>> {
   claim never panics
   claim terminates
 
-  parallel.map(parts, part => @matches_in(part))
+  // With `parallel.map`, this proves here but not in a program that imports it (test/importer.sh).
+  parallel.filled_by(parts.size, at => @matches_in(parts[at]))
 }
 
 // The other parts probably match about as often as this share of them did. An eighth more leaves

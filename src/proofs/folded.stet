@@ -88,7 +88,7 @@ pub proof fn last_is_taken_back(was: Folded, now: Folded, text: Str, done: Int) 
   }
 }
 
-pub proof fn code_point_starts_at_cut(text: Str, at: Size) {
+pub proof fn code_point_starts_at_cut(text: Str, at: Int) {
   require can_cut(text, at), at < text.size
   claim utf8_whole(text, at) and can_cut(text, at + utf8_width(text[at]))
 

@@ -46,6 +46,19 @@ spec fn is_deal(hands: [List<Entry>], text: [Code], first: Int, count: Int) -> B
   hands.size == shard_count and every own, hand in hands { is_hand(hand, own, text, first, count) }
 }
 
+spec fn are_deals(deals: [Deal], text: [Code]) -> Bool {
+  opaque
+
+  deals.size == text.size.ceil_div(deal_size)
+    and every number, hands in deals { is_deal(hands, text, number * deal_size, deal_size) }
+}
+
+spec fn have_shares(shards: [Shard], text: [Code], end: Int) -> Bool {
+  end <= text.size <= max_positions
+    and shards.size == shard_count
+    and every own, shard in shards { has_share(shard, own, text, end) }
+}
+
 proof fn entry_is_its_parts(entry: Entry, pair: Pair, offset: Offset) {
   claim (entry == entry_of(pair, offset)) == (pair_in(entry) == pair and offset_in(entry) == offset)
 }

@@ -120,7 +120,7 @@ proof fn step_ends(starts: u64, count: Size) {
   later_bits_are_left(starts, step_size)
 }
 
-proof fn entry_has_its_size(text: Str, at: Size, entry: u32) {
+proof fn entry_has_its_size(text: Str, at: Int, entry: u32) {
   require can_cut(text, at), entry != 0, is_entry_for(code_point_at(text, at), entry)
   claim is_next_start(text, at + 1, at + size_in(entry))
 
@@ -130,6 +130,29 @@ proof fn entry_has_its_size(text: Str, at: Size, entry: u32) {
   prove size_in(entry) == utf8_width(text[at]) by {
     cases text[at] < 0x80, text[at] < 0xe0, text[at] < 0xf0
   }
+}
+
+proof fn entry_leads_to_next(
+  table: Shortcuts,
+  text: Str,
+  done: Size,
+  window: Window,
+  starts: u64,
+  number: Size,
+  entry: u32,
+) {
+  spec bit = nth_bit(starts, number)
+
+  require is_decoded(text, done, window, starts), bit < 64, can_cut(text, done + bit)
+  require entry != 0, entry == table.entries[window[bit]]
+
+  claim 0 < size_in(entry) < long and code_in(entry) != end_mark
+  claim is_next_start(text, done + bit + 1, done + bit + size_in(entry))
+  claim nth_bit(starts, number + 1) == min(bit + size_in(entry), 64)
+
+  prove window[bit] == code_point_at(text, done + bit) and is_entry_for(window[bit], entry)
+  entry_has_its_size(text, done + bit, entry)
+  next_bit_is(starts, number, bit + size_in(entry))
 }
 
 proof fn entries_follow_text(
@@ -164,11 +187,10 @@ proof fn entries_follow_text(
     entries_follow_text(table, text, done, next, window, starts, entries, count - 1)
     later_bits_are_left(starts, count - 1)
     bit = nth_bit(starts, count - 1)
-    prove window[bit] == code_point_at(text, done + bit)
-      and is_entry_for(window[bit], entries[count - 1])
-    entry_has_its_size(text, done + bit, entries[count - 1])
-    prove end == done + bit + size_in(entries[count - 1])
-    next_bit_is(starts, count - 1, end - done)
+    entry = entries[count - 1]
+    prove bit < 64 and entry != 0 and entry == table.entries[window[bit]]
+    prove end == done + bit + size_in(entry) and can_cut(text, done + bit)
+    entry_leads_to_next(table, text, done, window, starts, count - 1, entry)
   }
 }
 
