@@ -187,6 +187,74 @@ test "a search between adds agrees with a plain scan, with long names and the co
   for name in names[..2] { expect index.search(name) == scan(site, texts, name) }
 }
 
+// Whether folding the text takes no more than this many rows, one after another.
+fn folds_within(text: Str, rows: Replacements, depth: Int) -> Bool {
+  unicode.graphemes(text).all(character => {
+    if rows.get(character) is some(other) and other != character {
+      return depth > 0 and folds_within(other, rows, depth - 1)
+    }
+
+    character.char_count() == 1
+      or character.char_list().all(char => folds_within("{char}", rows, depth))
+  })
+}
+
+// Some of these join their neighbors, and some are parts of others.
+const oddities: List<Text> = [
+  "a",
+  "×",
+  "か",
+  "カ",
+  "ｶ",
+  "ﾞ",
+  "ｶﾞ",
+  "葱",
+  "𩸽",
+  "\r",
+  "\n",
+  "\r\n",
+  "♥",
+  "\u{200d}",
+  "\u{600}",
+  "🇯",
+]
+
+fn random_oddities(edit rng: random.Rng, count: Int) -> Text {
+  List.filled_by(count, _ => oddities[rng.below(oddities.size)]).join("")
+}
+
+test "any table of characters folds as in the plain scan, unless it goes round in a circle" (
+  seed: u32,
+) {
+  var rng = random.new(seed)
+  site = Tables {
+    characters: List.filled_by(rng.below(9), _ => {
+      (random_oddities(edit rng, 1), random_oddities(edit rng, 1 + rng.below(2)))
+    }),
+  }
+
+  rows = Map.of_pairs(site.characters)
+  if not rows.all((written, _) => folds_within(written, rows, rows.size)) {
+    expect Index.new(site) fails :endless_replacement(_)
+    return
+  }
+
+  // The runs of one character are long enough to be folded a window at a time.
+  recipes = List.filled_by(4, _ => {
+    run = random_oddities(edit rng, 1).repeat(rng.below(70))
+    random_oddities(edit rng, rng.below(8)) + run + random_oddities(edit rng, rng.below(8))
+  })
+
+  var index = Index.new(site)
+  for recipe in recipes { _ = index.add(recipe) }
+
+  texts = recipes.map(recipe => plain_of(recipe, rows))
+  for size in [1, 1, 1, 2] {
+    query = random_oddities(edit rng, size)
+    expect index.search(query) == scan(site, texts, query)
+  }
+}
+
 test "a search agrees with a plain scan when it's large enough to be cut into parts" {
   set_time_limit(120s)
   var rng = random.new(1)
