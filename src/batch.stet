@@ -60,7 +60,6 @@ pub simd fn Batch.find(self, word: [Code]) -> List<u32> {
     firsts = equal_to(word[0], @codes[at..])
     lasts = equal_to(word[last], @codes[at + last..])
     var likely = firsts & lasts
-    proof both_ends_match(@codes, word, at, firsts, lasts)
     spec var done = 0
     while likely != 0 {
       invariant 0 <= done <= 32 and @has_found(starts, word, at + done)
@@ -68,23 +67,15 @@ pub simd fn Batch.find(self, word: [Code]) -> List<u32> {
       invariant every k in done..32 { has_bit(likely, k) or not occurs_at(@codes, word, at + k) }
 
       start = at + first_set_bit(likely)
-      prove at + done <= start < at + 32
-      proof none_are_between(self, starts, word, at, done, start - at)
       likely = clear_first_set_bit(likely)
       @try_start(edit starts, word, start)
       spec done = start - at + 1
     }
 
-    proof zero_has_no_bits()
-    proof none_are_between(self, starts, word, at, done, 32)
     at += 32
   }
 
-  for start in at..@codes.size {
-    invariant @has_found(starts, word, start)
-
-    @try_start(edit starts, word, start)
-  }
+  for start in at..@codes.size { @try_start(edit starts, word, start) }
 
   starts
 }
@@ -103,8 +94,6 @@ inline fn Batch.try_start(self, edit starts: List<u32>, word: [Code], at: Size) 
   claim @has_found(starts, word, at + 1)
 
   is_there = @codes[at..].starts_with(word)
-  prove is_there == occurs_at(@codes, word, at)
-  proof one_more_is_found(self, starts, word, at)
   if is_there { starts.push(u32(@start + at)) }
 }
 
@@ -125,23 +114,10 @@ pub fn Batch.outside_names(self, hits: [Span], ingredients: Ingredients) -> List
   var covers = List<Span>(), done = Int(@start)
   for at, hit in hits {
     invariant done == if at == 0 { Int(@start) } else { hits[at - 1].start + 1 }
-    invariant @are_covers(covers, done, ingredients)
-    invariant every start in done - 1 - ingredients.longest..done {
-      @lists(covers, start, ingredients)
-    }
-
-    invariant every i in 0..at {
-      is_covered(hits[i], covers) or not ingredients.hides(@codes, @start, hits[i])
-    }
 
     for start in max(done, hit.start - ingredients.longest)..Int(hit.start) + 1 {
-      invariant @are_covers(covers, start, ingredients)
       invariant every earlier in hit.start - ingredients.longest..start {
         @lists(covers, earlier, ingredients)
-      }
-
-      invariant every i in 0..at {
-        is_covered(hits[i], covers) or not ingredients.hides(@codes, @start, hits[i])
       }
 
       @add_covers(edit covers, start, ingredients)
@@ -165,14 +141,12 @@ inline fn Batch.add_covers(self, edit covers: List<Span>, start: Int, ingredient
   }
 
   size = ingredients.longest_at(@codes, start - @start)
-  proof unfold ingredients.is_longest(@codes, start - @start, size, @codes.size)
   if size == 0 { return }
 
   // A name is longer than a hit in it if the hit leaves out its last character or its first.
   name = Span { start: u32(start), end: u32(start + size) }
   covers.push(Span { start: name.start, end: name.end - 1 })
   covers.push(Span { start: name.start + 1, end: name.end })
-  proof halves_cover_name(self, old covers, covers, name, ingredients)
 }
 
 // Cuts the batch into runs of whole recipes, to be shared among cores.
@@ -183,10 +157,8 @@ pub fn Batch.runs(self) -> List<Span> {
   var runs = List<Span>(), done: Size = 0
   while done < @recipes.size {
     invariant done <= @recipes.size and tile(runs, @start, end_before(@recipes, done, @start))
-    invariant every run in runs { is_between_recipes(@codes, run.end - @start) }
 
     end = min(done + recipes_per_run, @recipes.size)
-    prove every at in done..end { @recipes[done].start <= @recipes[at].end }
     runs.push(Span { start: @recipes[done].start, end: @recipes[end - 1].end })
     done = end
   }

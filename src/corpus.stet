@@ -76,11 +76,6 @@ pub fn Corpus.add(edit self, folded: Folded, written: ProofOnly<Text>) {
   claim identical(@ingredients, old @ingredients)
 
   proof recipe_has_its_cells(@layout.cells, @text, @recipes, folded, written)
-  proof cells_fit(
-    @layout.cells + cells_of(folded.sizes, folded.long_sizes),
-    @text + folded.codes + [end_mark],
-    @recipes + [written],
-  )
   @layout.add(folded.sizes, folded.long_sizes)
   @waiting.add(folded.codes)
   @count += 1
@@ -95,7 +90,6 @@ fn Corpus.index_waiting(edit self) {
   claim @recipes == old @recipes and @text == old @text and @layout.cells == old @layout.cells
   claim identical(@ingredients, old @ingredients)
 
-  prove @text[..@waiting.start] == @pairs.text
   @pairs.add(@waiting.codes, @waiting.start)
   mark_batch(edit @layout, @waiting, @ingredients, @text)
   @waiting.advance()
@@ -121,18 +115,15 @@ fn mark_batch(
   for at, run in runs {
     invariant done == end_before(runs, at, batch.start) and 0 <= done <= text.size
     invariant layout.cells == old layout.cells and is_between_recipes(text, done)
+
+    // No name crosses from one run to the next, so each run's names just follow the others.
     invariant ingredients.are_outermost(layout.names, text[..done], 0, done)
 
     prove run.start == done and batch.start <= run.start <= run.end and run.end <= text.size
-    prove batch.codes[run.start - batch.start..run.end - batch.start] == text[done..run.end]
-    prove ingredients.are_outermost(found[at], text[done..run.end], done, run.end - done)
-    prove is_between_recipes(text, run.end)
     proof outermost_names_join(ingredients, layout.names, found[at], text, done, run.end)
     layout.mark_names(found[at])
     spec done = run.end
   }
-
-  prove done == text.size and text[..done] == text
 }
 
 fn names_in_each(runs: [Span], batch: Batch, ingredients: Ingredients) -> List<List<Span>> {

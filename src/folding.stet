@@ -63,7 +63,6 @@ pub fn Folding.fold(self, text: Str) -> Folded {
   folded.sizes.reserve_exact(text.size / 2 + shortcuts.step_size)
 
   while done < text.size {
-    invariant folded.is_from(text, done)
     decreases text.size - done
 
     if @shortcuts.can_start(text[done..]) { done = @fold_standalone(text, done, edit folded) }
@@ -107,10 +106,6 @@ fn Folding.add_codes(self, character: Str, edit codes: List<Code>) {
 
   var at: Size = 0
   while at < character.size {
-    invariant can_cut(character, at)
-      and codes.size >= old codes.size + Int(at > 0)
-      and has_no_end_mark(codes)
-
     proof code_point_starts_at_cut(character, at)
     (char, size) = character.bytes.decode_char(at) else never
     if size < character.size and @replacements.get(character[at..at + size]) is some(replacement) {

@@ -75,10 +75,7 @@ pub fn Ingredients.longest_at(self, text: [Code], start: Size) -> Size {
   claim @is_longest(text, start, result, text.size)
 
   var longest: Size = 0, base = u32(root_base)
-  proof walk_begins(self, text, start)
   for at in start..text.size {
-    invariant @has_walked(text, start, at, base) and @is_longest(text, start, longest, at)
-
     proof walk_goes_on(self, text, start, at, base, longest)
     code = text[at]
     node = child(@trie.nodes, base, code)
@@ -124,7 +121,6 @@ pub simd fn Ingredients.find_in(self, text: [Code], position: u32) -> List<Span>
     first += round_size
   }
 
-  proof none_start_past_the_end(self, found, text, position, first)
   found
 }
 
@@ -183,18 +179,8 @@ inline fn Ingredients.measure_names(
 
   var count = @start_walks(text, edit walks), size = u32(1)
   while count > 0 {
-    invariant every turn in 0..count {
-      @is_walking(text, walks[turn], size, longest[walks[turn].start])
-    }
-
-    invariant every start in 0..round_size {
-      @is_longest(text, start, longest[start], text.size) or has_walk(walks, 0, count, start)
-    }
-
-    invariant starts_rise(walks, count) and size <= text.size
     decreases text.size - size
 
-    prove @is_walking(text, walks[0], size, longest[walks[0].start])
     count = @advance_walks(text, edit walks, count, size, edit longest)
     size += 1
   }
@@ -213,13 +199,8 @@ inline fn Ingredients.start_walks(self, text: [Code], edit walks: [Walk; round_s
   nodes = @trie.nodes[..]
   var count = 0
   for start in 0..min(round_size, text.size - 1) {
-    invariant 0 <= count <= start and starts_rise(walks, count)
     invariant every turn in 0..count {
       walks[turn].start < start and @is_walking(text, walks[turn], 1, 0)
-    }
-
-    invariant every done in 0..start {
-      @is_longest(text, done, 0, text.size) or has_walk(walks, 0, count, done)
     }
 
     proof first_two_steps(self, text, start)
@@ -229,7 +210,6 @@ inline fn Ingredients.start_walks(self, text: [Code], edit walks: [Walk; round_s
     count += Int((first.label / 2 == text[start]) & (second.label / 2 == text[start + 1]))
   }
 
-  prove every start in text.size - 1..round_size { @is_longest(text, start, 0, text.size) }
   count
 }
 
@@ -267,7 +247,6 @@ inline fn Ingredients.advance_walks(
   longer = size + 1
   var kept = 0
   for turn in 0..count {
-    invariant 0 <= kept <= turn and starts_rise(walks, kept)
     invariant every later in turn..count {
       walks[later] == (old walks)[later]
         and longest[walks[later].start] == (old longest)[walks[later].start]
@@ -285,18 +264,12 @@ inline fn Ingredients.advance_walks(
     }
 
     walk = walks[turn]
-    prove @is_walking(text, walk, size, longest[walk.start])
     proof walk_goes_on(self, text, walk.start, walk.start + size, walk.base, longest[walk.start])
     code = ahead[walk.start]
     node = child(nodes, walk.base, code)
     longest[walk.start] =
       max(longest[walk.start], longer * u32(Int(node.label == 2 * u32(code) + 1)))
     walks[kept] = Walk { start: walk.start, base: node.base }
-    prove if node.label / 2 == code and node.base != childless {
-      @is_walking(text, walks[kept], size + 1, longest[walk.start])
-    } else {
-      @is_longest(text, walk.start, longest[walk.start], text.size)
-    }
 
     kept += Int((node.label / 2 == code) & (node.base != childless))
   }

@@ -46,7 +46,6 @@ pub type Layout {
 pub fn Layout.new() -> Layout {
   claim result.cells == [] and result.names == []
 
-  proof new_stretch_has_no_names(0, [])
   Layout {}
 }
 
@@ -137,11 +136,11 @@ inline fn planes_of(sizes: [ShortSize]) -> [u64; 3] {
     planes[plane] = bitmask_x64(k => (row[k] & (u8(1) << plane)) != 0)
   }
 
+  // Without these steps, the proof takes a long search.
   prove every k in 0..64 { size_in(planes, k) == row[k] } by {
     prove has_bit(planes[0], k) == (row[k] & 1 != 0)
     prove has_bit(planes[1], k) == (row[k] & 2 != 0)
     prove has_bit(planes[2], k) == (row[k] & 4 != 0)
-    three_bits(row[k])
   }
 
   planes
@@ -168,19 +167,13 @@ pub fn Layout.mark_names(edit self, names: [Span]) {
   proved require every name in names { name.end <= @cells.size }
   claim @names == old @names + names and @cells == old @cells
 
-  for at, name in names {
-    invariant @names == old @names + names[..at] and @cells == old @cells
-
-    prove @names + [name] == (old @names + names)[..@names.size + 1]
-    @mark_name(name)
-  }
+  for name in names { @mark_name(name) }
 }
 
 inline fn Layout.mark_name(edit self, name: Span) {
   proved require are_staggered(@names + [name]) and name.end <= @cells.size
   claim @names == old @names + [name] and @cells == old @cells
 
-  proof last_name_is_latest(@names, name)
   mark_ends(edit @stretches, name)
   spec marked = @stretches
   count_as_open(edit @stretches, edit @more_open_names, name)
@@ -188,15 +181,10 @@ inline fn Layout.mark_name(edit self, name: Span) {
   prove every n, stretch in @stretches {
     stretch.has_names(stretch_size * n, @names + [name], more_in(@more_open_names, n))
   } by {
-    prove (old @stretches)[n].has_names(stretch_size * n, @names, more_in(old @more_open_names, n))
     marks_one_more((old @stretches)[n], marked[n], stretch_size * n, @names, name)
     same_marks(marked[n], stretch, stretch_size * n, @names + [name])
     one_more_name(@names, name, stretch_size * n)
     names_are_few(@names)
-  }
-
-  prove every n, stretch in @stretches { stretch.has_same_places((old @stretches)[n]) } by {
-    prove marked[n].has_same_places((old @stretches)[n])
   }
 
   proof names_move_no_cells(old @stretches, @stretches, @details, @cells)
@@ -233,10 +221,6 @@ inline fn count_as_open(edit stretches: [Stretch], edit more: Map<Int, Int>, nam
   }
 
   for number in Int(name.start) / stretch_size + 1..Int(name.end - 1) / stretch_size + 1 {
-    invariant every n: Int {
-      n < stretches.size or more_in(more, n) == more_in(old more, n)
-    }
-
     invariant every n, stretch in stretches {
       adds_open(
         (old stretches)[n],
@@ -264,18 +248,14 @@ pub inline fn Layout.place_row(self, hits: [Span], edit row: Row) -> u64 {
 
   own = hits.first_items(row_size)
   for k, hit in own {
-    invariant every done in 0..k { row.lane(done) == @lane_of(hits[done]) }
-
     if hits.get(k + row_size) is some(later) { @prefetch(later) }
     row.load(k, hit, @stretches[hit.start / stretch_size])
   }
 
-  spec loaded = row
   verdicts = row.place_all(own.size)
   prove every k in 0..count {
     has_bit(verdicts.hard, k) or @settles(hits[k], row.place(k), has_bit(verdicts.kept, k))
   } by {
-    prove loaded.lane(k) == @lane_of(hits[k])
     lane_is_right(self, hits[k], row.place(k))
   }
 
@@ -300,7 +280,6 @@ pub inline fn Layout.place_row(self, hits: [Span], edit row: Row) -> u64 {
     kept = with_bit(kept, k, not @is_inside_name(own[k]))
   }
 
-  proof zero_has_no_bits()
   kept
 }
 

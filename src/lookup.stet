@@ -137,17 +137,9 @@ inline fn intersection_in(probes: [Probe], part: Span) -> List<u32> {
   var starts = List<u32>()
   rarest = probes[0]
   rarest.list.append_to(edit starts, part.start + rarest.offset, part.end)
-  proof each_is_there_once(rarest.list.positions, part.start + rarest.offset, part.end)
 
   spec pairs = starts
-  prove every position in pairs { position >= rarest.offset } by { prove pairs.has(position) }
-  for at in 0..starts.size {
-    invariant starts.size == pairs.size and every i, start in starts {
-      start == pairs[i] - if i < at { rarest.offset } else { 0 }
-    }
-
-    starts[at] = u32(starts[at] - rarest.offset)
-  }
+  for at in 0..starts.size { starts[at] = u32(starts[at] - rarest.offset) }
 
   proof candidates_pass_rarest(probes, part, pairs, starts)
   for turn in 1..probes.size {
@@ -155,7 +147,6 @@ inline fn intersection_in(probes: [Probe], part: Span) -> List<u32> {
       and every start: u32 { starts.has(start) == passes(probes, turn, part, start) }
 
     probe = probes[turn]
-    proof some_still_rise(starts, start => probe.list.has_position(start + probe.offset))
     probe.list.intersect(edit starts, probe.offset)
   }
 

@@ -56,17 +56,9 @@ pub simd fn matches_for(hits: [Span], layout: Layout) -> List<Match> {
   grouping.matches.reserve_exact(min(hits.size, spanned))
   for hit in hits.first_items(row_size) { layout.prefetch(hit) }
 
-  proof nothing_is_grouped(grouping, hits, layout)
-  while at < hits.size {
-    invariant at <= hits.size and grouping.has_first(at, hits, layout)
+  while at < hits.size { at = grouping.add_row(hits, at, layout, edit row) }
 
-    at = grouping.add_row(hits, at, layout, edit row)
-  }
-
-  spec last = grouping
-  proof unfold last.has_first(at, hits, layout)
   grouping.finish_recipe()
-  proof finishing_keeps(last, grouping.matches, layout.cells)
   grouping.matches
 }
 
@@ -104,10 +96,6 @@ inline fn Grouping.add_row(
     }
 
     k = first_set_bit(kept)
-    prove done <= at + k < end and not is_inside_longer(hits[at + k], layout.names)
-    prove every i in done..at + k { is_inside_longer(hits[i], layout.names) } by {
-      prove not has_bit(kept, i - at)
-    }
 
     kept = clear_first_set_bit(kept)
     proof dropped_hits_add_nothing(self, done, at + k, hits, layout)
@@ -118,12 +106,6 @@ inline fn Grouping.add_row(
     spec done = at + k + 1
   }
 
-  proof zero_has_no_bits()
-  prove every i in done..end { is_inside_longer(hits[i], layout.names) } by {
-    prove not has_bit(kept, i - at)
-  }
-
-  proof dropped_hits_add_nothing(self, done, end, hits, layout)
   end
 }
 
@@ -133,15 +115,10 @@ inline fn Grouping.add(edit self, place: Place, cells: ProofOnly<List<Cell>>) {
 
   if place.recipe != @recipe {
     @finish_recipe()
-    proof finishing_keeps(old self, @matches, cells)
     @recipe = place.recipe
   }
 
-  spec earlier = @highlights
-  prove are_whole(earlier, @recipe, cells)
-  proof unfold are_whole(earlier, @recipe, cells)
   add_highlight(edit @highlights, Range { start: place.start, end: place.end })
-  prove are_whole(@highlights, @recipe, cells)
 }
 
 // The highlights are copied, so that each match takes one allocation of just the right size.

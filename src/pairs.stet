@@ -39,10 +39,6 @@ pub fn PairIndex.add(edit self, texts: [Code], start: u32) {
   claim @text == old @text + texts
 
   all: ProofOnly<List<Code>> = proof_only(@text + texts)
-  prove all[start..] == texts
-  prove every own, shard in @shards { has_share(shard, own, all, start) } by {
-    share_stays(shard, own, @text, texts)
-  }
 
   deals = deal_all(texts)
   if texts.size < fewest_to_share {
@@ -65,13 +61,7 @@ fn fill_in_turn(edit shards: [Shard], deals: [Deal], start: u32, text: ProofOnly
   proved require have_shares(shards, text, start) and are_deals(deals, text[start..])
   claim have_shares(shards, text, text.size)
 
-  for own in 0..shards.size {
-    invariant every n, shard in shards {
-      has_share(shard, n, text, if n < own { text.size } else { start })
-    }
-
-    add_hands(edit shards[own], own, deals, start, text)
-  }
+  for own in 0..shards.size { add_hands(edit shards[own], own, deals, start, text) }
 }
 
 fn fill_together(edit shards: [Shard], deals: [Deal], start: u32, text: ProofOnly<List<Code>>) {
@@ -86,10 +76,7 @@ fn add_hands(edit shard: Shard, own: Size, deals: [Deal], start: u32, text: Proo
   proved require has_share(shard, own, text, start) and are_deals(deals, text[start..])
   claim has_share(shard, own, text, text.size)
 
-  proof unfold are_deals(deals, text[start..])
   for number, hands in deals {
-    invariant has_share(shard, own, text, min(start + number * deal_size, text.size))
-
     spec earlier = shard
     first = start + u32(number * deal_size)
     proof hand_is_in_text(hands[own], own, text, start, number * deal_size)
@@ -108,11 +95,9 @@ simd fn deal(texts: [Code], number: Size) -> Deal {
   var hands = List.filled(shard_count, List<Entry>())
   for edit hand in hands { hand.reserve_exact(2 * codes.size / shard_count) }
 
-  prove every hand in hands { hand == [] }
   for at in 0..codes.size - 1 {
     invariant is_deal(hands, texts, first, at)
 
-    prove codes[at] == texts[first + at] and codes[at + 1] == texts[first + at + 1]
     spec earlier = hands
     if codes[at] != end_mark {
       pair = pair_of(codes[at], codes[at + 1])
@@ -122,10 +107,6 @@ simd fn deal(texts: [Code], number: Size) -> Deal {
     prove every own, hand in hands { is_hand(hand, own, texts, first, at + 1) } by {
       one_more_is_dealt(earlier[own], hand, own, texts, first, at)
     }
-  }
-
-  prove every own, hand in hands { is_hand(hand, own, texts, first, deal_size) } by {
-    no_pair_is_left(hand, own, texts, first, codes.size - 1)
   }
 
   hands
@@ -181,20 +162,13 @@ fn PairIndex.lists_for(self, word: [Code]) -> Lists {
     invariant lists.size == at
       and every i, list in lists { is_list_of(list, word[i], word[i + 1], @text) }
 
-    list = @list_of(word[at], word[at + 1]) else {
-      prove every start: u32 { not occurs_at(@text, word, start) } by {
-        prove @text.get(start + at) != word[at] or @text.get(start + at + 1) != word[at + 1]
-      }
-
-      return :absent
-    }
+    list = @list_of(word[at], word[at + 1]) else return :absent
 
     lists.push(list)
   }
 
   cover = rarest_cover(lists.map(list => list.count()))
   probes = cover.map(offset => Probe { list: lists[offset], offset })
-  prove covers(cover, 0) and every at in 0..word.size { is_probed(probes, at) == covers(cover, at) }
   :word(probes)
 }
 

@@ -63,10 +63,7 @@ pub simd fn Words.pack(
   claim @total_width <= old @total_width + 32
   claim @has_list(skips, [], all) and @extends(old self)
 
-  spec first = block_size * skips.size
-  proof tail_follows_blocks(self, skips, positions, all)
   gaps = gaps_of(positions, base_of(skips, skips.size))
-  prove every i in 0..block_size { gaps[i] == gap_at(all, first + i) }
 
   skip = Skip { last: positions[block_size - 1], start: @total_width, width: width_of(gaps) }
   skips.push(skip)
@@ -92,13 +89,8 @@ inline fn width_of(gaps: Block) -> Width {
   claim every gap in gaps { fits(gap, result) }
 
   var all_bits = u32(1)
-  for at, gap in gaps {
-    invariant all_bits != 0 and every i in 0..at { gaps[i] <= all_bits }
+  for gap in gaps { all_bits |= gap }
 
-    all_bits |= gap
-  }
-
-  prove every gap in gaps { fits(gap, u8(all_bits.bit_width())) } by { smaller_fits(gap, all_bits) }
   u8(all_bits.bit_width())
 }
 
@@ -119,10 +111,6 @@ inline fn append_block(edit words: List<u32>, gaps: Block, skip: Skip) {
   proof resuming_is_clear(old words, packed, skip)
   var bit = skip.first_bit()
   for row in 0..rows {
-    invariant bit == skip.first_bit() + row * skip.width and is_clear_from(packed, bit)
-    invariant agree_below(packed, resumed, skip.first_bit())
-    invariant has_rows(packed, skip.first_bit(), skip.width, gaps, row)
-
     spec earlier = packed
     put_row(edit packed, bit, gaps, row)
     proof one_more_row(earlier, packed, resumed, skip.first_bit(), skip.width, gaps, row, bit)
@@ -184,13 +172,11 @@ inline fn Postings.unpack(self, block: Int, edit positions: Block) {
   spec first = block_size * block
   claim first + block_size <= @positions.size and positions == @positions[first..first + block_size]
 
-  proof block_is_there(self, block)
   skip = @skips[block]
   words = @words[skip.first_word()..][..skip.word_count()]
   var carried = [base_of(@skips, block); lanes], sums = [u32(0); lanes]
   for row in 0..rows {
     invariant every k in 0..lanes { carried[k] == previous(@positions, first + row * lanes) }
-    invariant every i in 0..row * lanes { positions[i] == @positions[first + i] }
 
     read_row(words, skip.first_bit() + row * Int(skip.width), skip.width, edit sums)
     proof row_reads_back(self, block, row, sums)
@@ -222,21 +208,14 @@ inline fn add_up(edit sums: [u32; lanes], list: ProofOnly<List<u32>>, first: Pro
   proved require rise(list) and 0 <= first <= list.size - lanes and are_sums(sums, list, first, 1)
   claim every k in 0..lanes { sums[k] == list[first + k] - previous(list, first) }
 
-  spec ones = sums
   add_earlier(edit sums, 1)
   spec twos = sums
   add_earlier(edit sums, 2)
   spec fours = sums
   add_earlier(edit sums, 4)
-  spec eights = sums
   add_earlier(edit sums, 8)
 
-  proof {
-    sums_double(ones, twos, list, first, 1)
-    sums_double(twos, fours, list, first, 2)
-    sums_double(fours, eights, list, first, 4)
-    sums_double(eights, sums, list, first, 8)
-  }
+  proof { sums_double(twos, fours, list, first, 2) }
 }
 
 inline fn add_earlier(edit sums: [u32; lanes], distance: Int) {
@@ -268,7 +247,6 @@ pub simd fn Postings.append_to(self, edit out: List<u32>, from: Int, to: Int) {
 
     if block + lookahead < end { @prefetch(block + lookahead) }
     @unpack(block, edit positions)
-    proof more_are_read(@positions, block_size * block, block_size * (block + 1), from, to)
     if first < block < last {
       proof inner_block_has_all(self, first, block, last, from, to)
       out.extend(positions)
@@ -278,7 +256,6 @@ pub simd fn Postings.append_to(self, edit out: List<u32>, from: Int, to: Int) {
   }
 
   proof more_are_read(@positions, block_size * end, @positions.size, from, to)
-  proof if last < @skips.size { later_blocks_have_none(self, last, from, to) }
   if last == @skips.size { out.extend(between(@tail, from, to)) }
 }
 
@@ -309,14 +286,11 @@ pub simd fn Postings.intersect(self, edit starts: List<u32>, offset: Size) {
   visits = @visits_for(starts, offset)
   for visit in visits.first_items(lookahead) { @prefetch(visit.block) }
 
-  proof none_are_sifted(self, starts, offset)
   for turn, visit in visits {
     invariant next == end_of(visits, turn) and @has_sifted(old starts, starts, offset, next, kept)
 
     if visits.get(turn + lookahead) is some(later) { @prefetch(later.block) }
-    prove @is_visit(visit, old starts, offset, next)
     @unpack(visit.block, edit positions)
-    proof more_are_read(@positions, block_size * visit.block, block_size * (visit.block + 1), 0, 0)
     for row in 0..rows { lasts[row] = positions[row * lanes + lanes - 1] }
 
     for at in next..visit.end {
@@ -324,7 +298,6 @@ pub simd fn Postings.intersect(self, edit starts: List<u32>, offset: Size) {
 
       proof one_more_is_sifted(self, old starts, starts, offset, at, kept)
       start = starts[at]
-      proof only_its_block_has_it(self, visit.block, start + offset)
       starts[kept] = start
       kept += Int(has(positions, lasts, u32(start + offset)))
     }
@@ -366,11 +339,8 @@ inline fn Postings.sift_by_tail(
       or @positions[packed + at - 1] < all[next] + offset
     decreases starts.size - next + @tail.size - at
 
-    proof one_more_is_sifted(self, all, starts, offset, next, kept)
     start = starts[next]
     position = @tail[at]
-    prove position == @positions[packed + at]
-    proof if start + offset <= position { only_the_next_is_it(self, packed + at, start + offset) }
     starts[kept] = start
     kept += Int(start + offset == position)
     next += Int(start + offset <= position)
@@ -395,17 +365,14 @@ inline fn Postings.visits_for(self, starts: [u32], offset: Size) -> List<Visit> 
   proof skips_end_blocks(self)
   while next < starts.size {
     invariant block <= @skips.size and next == end_of(visits, visits.size)
-    invariant every turn, visit in visits { @is_visit(visit, starts, offset, end_of(visits, turn)) }
     invariant next >= starts.size or @is_past(block, starts[next] + offset)
     decreases @skips.size - block
 
     wanted = starts[next] + offset
     block = gallop(@skips, block, skip => skip.last < wanted)
-    prove every at in next..starts.size { @is_past(block, starts[at] + offset) }
     if block == @skips.size { break }
 
     visit = Visit { block, end: end_up_to(starts, next, u32(@skips[block].last - offset)) }
-    prove @is_visit(visit, starts, offset, next)
     visits.push(visit)
     next = visit.end
     block += 1
@@ -427,10 +394,7 @@ inline fn end_up_to(numbers: [u32], from: Size, limit: u32) -> Size {
 
     row = numbers[end..][..32]
     within = bitmask_x32(k => row[k] <= limit)
-    prove every k in 0..32 { has_bit(within, k) == (numbers[end + k] <= limit) }
     proof ones_come_first(within)
-    prove within.count_ones() == 0 or has_bit(within, within.count_ones() - 1)
-    prove within.count_ones() == 32 or not has_bit(within, within.count_ones())
     if within.count_ones() < 32 { return end + within.count_ones() }
     end += 32
   }
@@ -452,17 +416,14 @@ inline fn has(positions: Block, lasts: [u32; rows], wanted: u32) -> Bool {
   claim result == any position in positions { position == wanted }
 
   var passed = u32(0)
-  proof zero_has_no_bits()
   for k in 0..rows {
     invariant every row in 0..32 { has_bit(passed, row) == (row < k and lasts[row] < wanted) }
 
-    proof one_bit_is_set(passed, k)
     passed |= if lasts[k] < wanted { u32(1) << k } else { 0 }
   }
 
   proof passed_rows_come_first(positions, lasts, wanted, passed)
   row = positions[passed.count_ones() * lanes..][..lanes]
   equal = bitmask_x16(k => row[k] == wanted)
-  proof only_its_row_has_it(positions, passed.count_ones() * lanes, wanted, equal)
   equal != 0
 }

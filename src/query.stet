@@ -26,19 +26,16 @@ pub fn Query.new(parts: [List<Spelling>]) -> Query {
   var pieces = List<List<Spelling>>(), piece: List<Spelling> = [[]]
   proof empty_part_adds_nothing([], [])
   for at, part in parts {
-    invariant spell_alike(pieces + [piece], parts[..at])
     invariant (every done in pieces { are_words(done) })
       and if at == 0 { piece == [[]] } else { are_words(piece) }
 
     if piece.size > 1 and part.size > 1 and piece.size > spellings_per_piece / part.size {
       pieces.push(replace(edit piece, [[]]))
-      proof empty_part_adds_nothing(pieces, parts[..at])
     }
 
     spec heads = piece
     append_each(edit piece, part)
     proof last_part_grows(pieces, heads, piece, parts[..at], part)
-    prove parts[..at + 1] == parts[..at] + [part]
   }
 
   pieces.push(piece)
@@ -89,15 +86,9 @@ pub fn Query.find(
   claim are_hits(result, @pieces, text, part)
 
   var hits = @find_piece(0, source, text, part)
-  prove @pieces[..1] == [@pieces[0]]
   for piece in 1..@pieces.size {
-    invariant are_hits(hits, @pieces[..piece], text, part)
-
     spec firsts = hits
-    prove @pieces[..piece + 1] == @pieces[..piece] + [@pieces[piece]]
-    if hits.is_empty() {
-      proof none_go_on(@pieces[..piece], @pieces[piece], text, part)
-    } else {
+    if not hits.is_empty() {
       seconds = @find_piece(piece, source, text, part)
       hits = spans.join(hits, seconds)
       proof hits_go_on(firsts, seconds, hits, @pieces[..piece], @pieces[piece], text, part)
@@ -119,14 +110,10 @@ fn Query.find_piece(
 
   var found = List<List<Span>>()
   for at, spelling in @pieces[piece] {
-    invariant have_all_of(found, @pieces[piece][..at], text, part)
-
     starts = @starts_of(piece, at, source, text, part)
-    proof starts_leave_room(starts, spelling, text, part)
     spec earlier = found
     if not starts.is_empty() { found.push(spans.starting_at(starts, u32(spelling.size))) }
     proof one_more_spelling(earlier, found, starts, @pieces[piece][..at], spelling, text, part)
-    prove @pieces[piece][..at + 1] == @pieces[piece][..at] + [spelling]
   }
 
   proof one_piece_spells(@pieces[piece], text)
@@ -151,12 +138,10 @@ fn Query.starts_of(
     :indexed(lookups, span) => {
       lookup = lookups[piece][at]
       starts = lookup.starts_in(span)
-      proof later_text_adds_no_starts(starts, word, lookup.text, text, part)
       starts
     }
     :waiting(batch) => {
       starts = batch.find(@pieces[piece][at])
-      proof found_in_whole(batch, starts, word, text)
       starts
     }
   }

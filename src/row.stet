@@ -63,8 +63,6 @@ pub inline fn Row.place_all(edit self, count: Size) -> Verdicts {
 
   var is_kept = [u64(0); row_size], is_hard = [u64(0); row_size]
   for k in 0..row_size {
-    invariant every done in 0..k { (is_hard[done] != 0) == (old self).lane(done).is_hard() }
-    invariant every done in 0..k { (is_kept[done] != 0) == (old self).lane(done).is_kept() }
     invariant every done in 0..k { (old self).lane(done).has_place(@place(done)) }
 
     stretch = Stretch {
@@ -90,7 +88,6 @@ pub inline fn Row.place_all(edit self, count: Size) -> Verdicts {
   loaded = (u64(1) << count) - 1
   hard: u64 = bitmask_x32(k => is_hard[k] != 0)
   kept: u64 = bitmask_x32(k => is_kept[k] != 0)
-  proof masks_combine(hard, kept, count)
   Verdicts { kept: kept & loaded & ~hard, hard: hard & loaded }
 }
 

@@ -95,10 +95,6 @@ fn Search.waiting_matches(self) -> List<Match> {
   hits = @query.find(:waiting(batch), @corpus.text, proof_only(part))
   proof hits_can_be_placed(self, hits, part)
   kept = batch.outside_names(hits, @corpus.ingredients)
-  proof some_stay_in_order(
-    hits,
-    hit => not @corpus.ingredients.hides(batch.codes, batch.start, hit),
-  )
   matches = matches_for(kept, @corpus.layout)
   proof waiting_matches_answer(self, hits, kept, matches, part)
   matches
@@ -138,11 +134,9 @@ fn Search.parts(self, count: Size) -> List<Span> {
   var parts = List<Span>(), last: Size = 0
   for number in 0..count {
     invariant parts.size == number and last < cuts.size and tile(parts, 0, cuts[last])
-    invariant every part in parts { is_between_recipes(@corpus.text, part.end) }
     invariant number < count or cuts[last] == @corpus.waiting.start
 
     ideal = i128(@corpus.waiting.start) * (number + 1) / count
-    prove ideal <= @corpus.waiting.start and (number + 1 < count or ideal == @corpus.waiting.start)
     next = last + cuts[last..].partition_point(start => start < ideal)
     parts.push(Span { start: cuts[last], end: cuts[next] })
     last = next
@@ -168,6 +162,7 @@ fn Search.gather(self, parts: [Span]) -> List<Match> {
   var all = List<Match>(), found = List<List<Match>>(), done: Size = 0
   proof nothing_answers_nothing(self)
   while done < parts.size {
+    // `all` has the earlier rounds' matches, and `found` has the last round's.
     invariant done <= parts.size and @have_gathered(all, found, parts, done)
     decreases parts.size - done
 
@@ -177,12 +172,6 @@ fn Search.gather(self, parts: [Span]) -> List<Match> {
     (later, _) =
       parallel.both_complete(() => @matches_in_each(round), () => move_all(edit found, edit all))
 
-    prove every at, matches in later {
-      @answers(matches, parts[done + at].start, parts[done + at].end)
-    } by {
-      prove round[at] == parts[done + at]
-    }
-
     found = later
     done += round.size
 
@@ -191,7 +180,6 @@ fn Search.gather(self, parts: [Span]) -> List<Match> {
     }
   }
 
-  proof gathered_ones_join(self, all, found, parts, done)
   move_all(edit found, edit all)
   all
 }

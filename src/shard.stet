@@ -32,7 +32,6 @@ pub fn Shard.new() -> Shard {
   claim result.end == 0 and every pair: Pair { result.list_of(pair) == [] }
 
   words = Words.new()
-  proof empty_list_is_packed(words)
   Shard { words }
 }
 
@@ -117,7 +116,6 @@ fn pack(
   claim words.total_width <= old words.total_width + 32 and tails.pair_count == old tails.pair_count
   claim are_packed(lists, end, words, skips, tails) and tails.replaces(old tails, pair, [])
 
-  prove is_packed(pair, lists, end, words, skips, tails)
   words.pack(
     tails.at(slot, proof_only(pair)),
     edit skips.get_or_insert(pair, []),
@@ -126,7 +124,6 @@ fn pack(
   tails.clear(slot, proof_only(pair))
 
   prove every other: Pair { is_packed(other, lists, end, words, skips, tails) } by {
-    prove is_packed(other, lists, end, old words, old skips, old tails)
     lists_stay_packed(
       old words,
       words,
@@ -152,7 +149,6 @@ fn add_pair(edit tails: Tails, edit seconds: Map<Code, List<Code>>, pair: Pair) 
 pub fn Shard.postings(self, pair: Pair) -> Postings? {
   claim @list_of(pair) == if result is some(list) { list.positions } else { [] }
 
-  prove is_packed(pair, @lists, @end, @words, @skips, @tails)
   tail = @tails.at(try @tails.slot_of(pair), proof_only(pair))
   skips = @skips.get(pair) else return @words.postings([], tail, proof_only(@list_of(pair)))
   @words.postings(skips, tail, proof_only(@list_of(pair)))
@@ -161,9 +157,7 @@ pub fn Shard.postings(self, pair: Pair) -> Postings? {
 // Returns the codes that follow this one in some pair, once each.
 pub fn Shard.seconds_of(self, first: Code) -> [Code] {
   claim are_different(result)
-  claim every second: Code { result.has(second) or @list_of(pair_of(first, second)) == [] } by {
-    prove is_packed(pair_of(first, second), @lists, @end, @words, @skips, @tails)
-  }
+  claim every second: Code { result.has(second) or @list_of(pair_of(first, second)) == [] }
 
   proof unfold are_seconds(@seconds, @tails)
   seconds = @seconds.get(first) else return []

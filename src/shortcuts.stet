@@ -72,9 +72,6 @@ pub fn Shortcuts.new(replacements: Map<Text, List<Code>>) -> Shortcuts {
 
   var entries = unchanged
   for written, replacement in replacements {
-    invariant entries.size == entry_count
-      and every code, entry in entries { is_entry_for(code, entry) }
-
     [char] = written.char_list() else continue
     if not is_standalone(char) { continue }
     entries[Int(char)] = if replacement is [only] { entry_for(char, only) } else { 0 }
@@ -158,7 +155,6 @@ inline fn Shortcuts.look_up(self, window: Window, starts: u64, edit entries: Ste
   var unread = starts
   for k in 0..step_size {
     invariant unread == after_first(starts, k)
-    invariant every done in 0..k { entries[done] == @entries[window[nth_bit(starts, done)]] }
 
     entries[k] = @entries[window[first_set_bit(unread)]]
     unread = clear_first_set_bit(unread)
@@ -189,14 +185,12 @@ inline fn decode_at(text: Str, done: Size, edit window: Window) -> u64 {
   rest.prefetch(lookahead)
   if rest.size >= read_size {
     starts = decode(rest, edit window)
-    proof same_bytes_decode_alike(rest, text, done, window, starts)
     return starts
   }
 
   var padded = [u8(0); read_size]  // A zero has no shortcut, so it ends the run.
   padded[..rest.size].copy_from(rest)
   starts = decode(padded, edit window)
-  proof same_bytes_decode_alike(padded, text, done, window, starts)
   starts
 }
 

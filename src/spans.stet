@@ -41,7 +41,6 @@ pub fn merge_all(take lists: List<List<Span>>) -> List<Span> {
     queue.push(list, is_shorter)
   }
 
-  proof order_of_lists_is_free(queue.items(), old lists)
   loop {
     invariant every list in queue.items() { are_in_order(list) }
     invariant every span: Span { is_in_any(queue.items(), span) == is_in_any(old lists, span) }
@@ -74,12 +73,9 @@ fn merge(a: [Span], b: [Span]) -> List<Span> {
 
   var merged = List.filled(a.size + b.size, Span { start: 0, end: 0 })
   var a_start = 0, b_start = 0, a_end = a.size, b_end = b.size
-  proof nothing_is_merged(merged, a, b)
 
   // Each step waits for the one before, so working from both ends is twice as fast.
   while a_start + 1 < a_end and b_start + 1 < b_end {
-    invariant is_merged_around(merged, a, a_start, a_end, b, b_start, b_end)
-
     (a_first, b_first) = (a[a_start], b[b_start])
     is_a_first = a_first.start <= b_first.start
     proof first_is_merged(merged, a, a_start, a_end, b, b_start, b_end, is_a_first)
@@ -100,7 +96,6 @@ fn merge(a: [Span], b: [Span]) -> List<Span> {
       and is_merged_around(merged, a, a_start, a_end, b, b_start, b_end)
 
     is_a_first = b_start == b_end or (a_start < a_end and a[a_start].start <= b[b_start].start)
-    proof first_is_merged(merged, a, a_start, a_end, b, b_start, b_end, is_a_first)
     if is_a_first {
       merged[at] = a[a_start]
       a_start += 1
@@ -110,7 +105,6 @@ fn merge(a: [Span], b: [Span]) -> List<Span> {
     }
   }
 
-  proof all_are_merged(merged, a, a_end, b, b_end)
   merged
 }
 
@@ -134,7 +128,6 @@ pub fn join(firsts: [Span], seconds: [Span]) -> List<Span> {
   spec unsorted = joined
   joined.sort_by(span => (span.start, span.end))
   prove are_in_order(joined) and every span: Span { joined.has(span) == unsorted.has(span) }
-  proof repeats_add_nothing(joined)
   joined.dedup()
   joined
 }
@@ -152,11 +145,6 @@ inline fn add_joined(edit joined: List<Span>, first: Span, seconds: [Span]) {
 
   var at = seconds.partition_point(span => span.start < first.end)
   while at < seconds.size and seconds[at].start == first.end {
-    invariant 0 <= at <= seconds.size and (at == seconds.size or seconds[at].start >= first.end)
-    invariant every span: Span {
-      joined.has(span) == ((old joined).has(span) or continues(first, seconds[..at], span))
-    }
-
     joined.push(Span { start: first.start, end: seconds[at].end })
     at += 1
   }

@@ -65,9 +65,7 @@ pub inline fn Stretch.try_to_hold(edit self, detail: Detail) -> Bool {
   proof {
     prove @next_recipe() == next_recipe by bits
     prove @number() == detail.recipe by bits
-    prove @offset() == detail.offset by bits
     prove (@plus_two ^ twos) & bits_below(stretch_size) == 0 by bits
-    prove (@plus_three ^ fours) & bits_below(stretch_size) == 0 by bits
     usual_sizes_fit(self, detail)
   }
 

@@ -100,7 +100,6 @@ pub inline fn Tails.slot_of(self, pair: Pair) -> Size? {
   claim result == @place_of(pair)
 
   home = home_of(pair, @home_count)
-  prove home == home_for(pair, @home_count)
   if @slots[home].pair == pair { return home }
   for slot in home..home + reach {
     if @slots[slot].pair == pair { return slot }
@@ -146,9 +145,7 @@ pub fn Tails.add(edit self, pair: Pair) -> Size {
 
   if 3 * (@pair_count + 1) > 2 * @home_count { @grow(5 * (@pair_count + 1) / 2) }
   slot = @settle(Slot { pair })
-  spec settled = self
   @pair_count += 1
-  prove every other: u64 { @tail_of(other) == settled.tail_of(other) }
   slot
 }
 

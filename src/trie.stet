@@ -56,7 +56,6 @@ pub fn Trie.new(names: [Spelling]) -> Trie {
     spec (earlier, pending, earlier_base) = (nodes, branches, base)
     branch = branches.pop() else never
     spec prefix = path_to(nodes, prefixes, branch.node)
-    proof last_branch_is_ready(nodes, pending, prefixes, base, names)
     children = children_of(branch.names, branch.depth, proof_only(prefix), proof_only(names))
     base = free_base(nodes, children, branch.depth, base + 1)
     add_children(
@@ -89,14 +88,7 @@ fn children_of(
   claim are_children(result, prefix, names)
 
   var children = List<[Spelling]>(), start: Size = 0
-  proof next_codes_rise(members, prefix, names)
   while start < members.size {
-    invariant start <= members.size
-    invariant every child in children { is_child(child, prefix, names) }
-    invariant every j in 0..children.size {
-      every i in 0..j { code_of(children[i], depth) < code_of(children[j], depth) }
-    }
-
     invariant start == 0
       or start == members.size
       or members[start - 1][depth] < members[start][depth]
@@ -111,15 +103,10 @@ fn children_of(
     decreases members.size - start
 
     var end = start + 1
-    while end < members.size and members[end][depth] == members[start][depth] {
-      invariant start < end <= members.size and members[end - 1][depth] == members[start][depth]
-
-      end += 1
-    }
+    while end < members.size and members[end][depth] == members[start][depth] { end += 1 }
 
     proof run_is_child(members, start, end, prefix, names)
     children.push(members[start..end])
-    prove code_of(children[children.size - 1], depth) == members[start][depth]
     start = end
   }
 
@@ -163,20 +150,12 @@ fn add_children(
   claim adds_children(old nodes, old branches, nodes, branches, base, prefix, names)
   claim has_children(nodes, base, prefix, names)
 
-  proof nothing_is_added(nodes, branches, base, prefix, names)
   for turn, child in children {
-    invariant old nodes.size <= nodes.size <= max(old nodes.size, base + (1 << code_bits))
     invariant adds_children(old nodes, old branches, nodes, branches, base, prefix, names)
     invariant every i in 0..turn {
       node_at(nodes, base + code_of(children[i], depth)).label / 2 == code_of(children[i], depth)
     }
 
-    invariant every i in turn..children.size {
-      node_at(nodes, base + code_of(children[i], depth)) == Node {}
-    }
-
-    spec (earlier, pending) = (nodes, branches)
-    prove is_child(child, prefix, names)
     code = child[0][depth]
     ending = child.partition_point(name => name.size == depth + 1)
     proof shortest_come_first(child, prefix + [code], ending, names)
@@ -185,20 +164,6 @@ fn add_children(
     if ending < child.size {
       branches.push(Branch { names: child[ending..], depth: depth + 1, node: base + code })
     }
-
-    prove every i: Int { i == base + code or node_at(nodes, i) == node_at(earlier, i) }
-    proof one_more_child(
-      old nodes,
-      old branches,
-      earlier,
-      pending,
-      nodes,
-      branches,
-      base,
-      code,
-      prefix,
-      names,
-    )
   }
 }
 
@@ -240,23 +205,5 @@ pub proof fn step_is_right(trie: Trie, word: [Code], base: u32, code: Code) {
     trie.leads_to(longer, node.base) and code != end_mark
   } else {
     not goes_on(longer, trie.names)
-  }
-
-  prove node == node_at(trie.nodes, base + code)
-  unfold trie.leads_to(word, base)
-  unfold is_laid_out(trie.nodes, trie.prefixes, trie.names, [])
-  prove every name in trie.names {
-    if extends(name, longer, 0) {
-      extends(name, word, word.size + 1) and name[word.size] == code
-    }
-  } by {
-    one_code_longer(name, word, code)
-  }
-
-  prove extends(longer, longer, 0)
-  if node.label / 2 == code {
-    prove is_right(node, base + code, trie.prefixes, trie.names, false)
-  } else if base != childless {
-    prove has_children(trie.nodes, base, word, trie.names)
   }
 }

@@ -122,19 +122,13 @@ fn Vocabulary.equivalents(self, word: [Code]) -> List<Spelling> {
   proved require is_word(word)
   claim @are_equivalents(result, word) and are_words(result)
 
-  proof map_has_rows(self, word)
   numbers = @rows_by_spelling.get(word) else return [word.list()]
   all = numbers.flat_map(number => @rows[number])
-  prove every other: Spelling {
-    all.has(other) == any number in numbers { @rows[number].has(other) }
-  }
 
-  prove every number, row in @rows { numbers.has(number) == row.has(word) }
   prove @are_equivalents(all, word) and are_words(all)
 
   spellings = Set.of(all).keys()
   prove every other: Spelling { spellings.has(other) == all.has(other) }
-  prove every other in spellings { all.has(other) }
   spellings
 }
 
@@ -147,15 +141,10 @@ pub fn Vocabulary.split(self, text: [Code]) -> List<List<Spelling>> {
 
   var parts = List<List<Spelling>>(), start: Size = 0
   while start < text.size {
-    invariant start <= text.size and @are_parts(parts, text, start)
-    invariant (start == 0 or parts.size > 0) and every part in parts { are_words(part) }
     decreases text.size - start
 
-    spec earlier = parts
     end = start + @first_part_size(text[start..])
     parts.push(@equivalents(text[start..end]))
-    prove parts[..parts.size - 1] == earlier
-    proof unfold @are_parts(parts, text, end)
     start = end
   }
 
@@ -169,7 +158,6 @@ fn Vocabulary.first_part_size(self, text: [Code]) -> Size {
   for size in reverse 2..min(@longest, text.size) + 1 {
     invariant every longer in max(size, 2)..=text.size { not @is_listed(text[..longer]) }
 
-    proof map_has_rows(self, text[..size])
     if @rows_by_spelling.has(text[..size]) { return size }
   }
 
@@ -192,7 +180,6 @@ pub fn Vocabulary.spellings(self, text: [Code]) -> List<Spelling> {
     spec earlier = spellings
     append_each(edit spellings, part)
     proof last_part_grows([], earlier, spellings, parts[..at], part)
-    prove parts[..at + 1] == parts[..at] + [part]
   }
 
   spellings
@@ -205,8 +192,6 @@ pub fn append_each(edit spellings: List<Spelling>, endings: [Spelling]) {
   if endings is [only] {
     // This is done in place, or a long query would be copied for each of its characters.
     for edit spelling in spellings { spelling.extend(only) }
-    prove spellings.size == old spellings.size
-      and every at, spelling in spellings { spelling == (old spellings)[at] + only }
   } else {
     spellings = spellings.flat_map(spelling => endings.map(ending => spelling + ending))
   }

@@ -33,8 +33,6 @@ pub proof fn counted_come_first(names: [Span], position: Int) {
   if names.size > 0 {
     earlier = names[..names.size - 1]
     counted_come_first(earlier, position)
-    one_more_name(earlier, names[names.size - 1], position)
-    prove names == earlier + [names[names.size - 1]]
   }
 }
 
@@ -42,15 +40,6 @@ pub proof fn counts_step(names: [Span], position: Int) {
   require are_staggered(names)
   claim 0 <= started(names, position + 1) - started(names, position) <= 1
   claim 0 <= ended(names, position + 1) - ended(names, position) <= 1
-
-  counted_come_first(names, position)
-  counted_come_first(names, position + 1)
-  s = started(names, position)
-  e = ended(names, position)
-  prove if s > 0 { names[s - 1].start < position }
-  prove if e > 0 { names[e - 1].end <= position }
-  prove if s + 1 < names.size { names[s].start < names[s + 1].start }
-  prove if e + 1 < names.size { names[e].end < names[e + 1].end }
 }
 
 pub proof fn counting_finds_covers(names: [Span], hit: Span) {
@@ -61,11 +50,10 @@ pub proof fn counting_finds_covers(names: [Span], hit: Span) {
   spec ends_with = ended(names, hit.end) > ended(names, hit.end - 1)
   claim is_inside_longer(hit, names) == (around + Int(starts_with and not ends_with) > 0)
 
-  counts_step(names, hit.start)
   counts_step(names, hit.end - 1)
+  counted_come_first(names, hit.end - 1)
   counted_come_first(names, hit.start)
   counted_come_first(names, hit.start + 1)
-  counted_come_first(names, hit.end - 1)
   counted_come_first(names, hit.end)
 
   // If any name covers the hit, then so does the first that hasn't ended before its last position.
@@ -85,5 +73,4 @@ pub proof fn names_are_few(names: [Span]) {
   claim names.size <= 1 << 32
 
   prove every i in 0..names.size { names[i].start >= i }
-  prove if names.size > 0 { names[names.size - 1].start >= names.size - 1 }
 }

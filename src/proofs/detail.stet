@@ -19,7 +19,6 @@ pub proof fn bits_between(word: u64, from: Bit, to: Bit) {
   if from < to {
     upper = word & ~bits_below(from)
     bits_between(word, from, to - 1)
-    one_more_bit(word, to - 1)
     one_more_bit(upper, to - 1)
     prove has_bit(upper, to - 1) == has_bit(word, to - 1) by bits
     prove upper & bits_below(to) == word & (bits_below(to) & ~bits_below(from)) by bits
@@ -90,7 +89,6 @@ proof fn counts_pass_cell(detail: Detail, bit: Within, cell: Cell) {
   claim detail.exact_longs(bit + 1) == detail.exact_longs(bit) + Int(cell.size >= long)
 
   one_more_bit(detail.end_marks, bit)
-  one_more_bit(detail.long_ones(), bit)
   prove has_bit(detail.long_ones(), bit) == (size_in(detail.planes, bit) == long)
 }
 
@@ -100,8 +98,6 @@ pub proof fn one_more_between(word: u64, from: Bit, bit: Within) {
   claim ones_between(word, bit + 1, bit + 1) == 0
 
   bits_between(word, from, bit)
-  bits_between(word, from, bit + 1)
-  bits_between(word, bit + 1, bit + 1)
   one_more_bit(word, bit)
 }
 
@@ -117,9 +113,6 @@ proof fn offset_passes_cell(detail: Detail, bit: Within, cell: Cell, long_sizes:
   one_more_between(detail.planes[0], from, bit)
   one_more_between(detail.planes[1], from, bit)
   one_more_between(detail.planes[2], from, bit)
-  unfold detail.has_cell(bit, cell)
-  prove detail.short_offset(bit + 1)
-    == if cell.ends_recipe { 0 } else { detail.short_offset(bit) + min(cell.size, long) }
 }
 
 proof fn start_passes_cell(detail: Detail, bit: Within, cell: Cell, long_sizes: [Size]) {
@@ -151,11 +144,9 @@ pub proof fn detail_is_right(
   claim detail.exact_offset(bit, long_sizes) == offset_of(cells, origin + bit)
   claim detail.exact_start(bit, long_sizes) == start_of(cells, origin + bit - 1)
 
-  unfold detail.describes(origin, count, cells)
   if bit > 0 {
     cell = cells[origin + bit - 1]
     detail_is_right(detail, origin, count, cells, long_sizes, bit - 1)
-    prove detail.has_cell(bit - 1, cell_at(cells, origin + bit - 1))
     counts_pass_cell(detail, bit - 1, cell)
     offset_passes_cell(detail, bit - 1, cell, long_sizes)
     start_passes_cell(detail, bit - 1, cell, long_sizes)
@@ -172,11 +163,7 @@ pub proof fn detail_stays_right(
   require detail.describes(origin, count, cells)
   claim detail.describes(origin, count, cells + later)
 
-  unfold detail.describes(origin, count, cells)
   later_cells_change_nothing(cells, later, origin)
-  prove every bit in 0..count { detail.has_cell(bit, cell_at(cells + later, origin + bit)) } by {
-    prove detail.has_cell(bit, cell_at(cells, origin + bit))
-  }
 }
 
 pub spec fn Detail.adds_sizes(self, was: Detail, bit: Bit, planes: [u64; 3], count: Bit) -> Bool {
@@ -221,17 +208,6 @@ pub proof fn sizes_extend(
   spliced_bits(was.planes[1], filled, planes[1], count, 0)
   spliced_bits(was.planes[2], filled, planes[2], count, 0)
   blank_bits(was.end_marks, filled, filled + count)
-  prove every bit in 0..filled + count { now.has_cell(bit, cell_at(cells, origin + bit)) } by {
-    spliced_bits(was.planes[0], filled, planes[0], count, bit)
-    spliced_bits(was.planes[1], filled, planes[1], count, bit)
-    spliced_bits(was.planes[2], filled, planes[2], count, bit)
-    if bit < filled {
-      prove was.has_cell(bit, cell_at(cells, origin + bit))
-    } else {
-      blank_bits(was.end_marks, filled, bit)
-      prove has_size(planes, bit - filled, cell_at(cells, origin + bit))
-    }
-  }
 }
 
 proof fn blank_bits(word: u64, from: Bit, bit: Bit) {
@@ -246,14 +222,7 @@ pub proof fn end_mark_extends(was: Detail, origin: Int, filled: Within, cells: [
   spec now = Detail { ..was, end_marks: was.end_marks | (u64(1) <<% filled) }
   claim now.describes(origin, filled + 1, cells)
 
-  unfold was.describes(origin, filled, cells)
-  prove now.is_blank_from(filled + 1) by bits
-  prove size_in(now.planes, filled) == 0 and has_bit(now.end_marks, filled) by bits
-  prove now.has_cell(filled, cell_at(cells, origin + filled))
-  prove every bit in 0..filled { now.has_cell(bit, cell_at(cells, origin + bit)) } by {
-    prove was.has_cell(bit, cell_at(cells, origin + bit))
-    prove has_bit(now.end_marks, bit) == has_bit(was.end_marks, bit) by bits
-  }
+  prove every bit in 0..filled { now.has_cell(bit, cell_at(cells, origin + bit)) }
 }
 
 pub proof fn next_describes(
@@ -301,7 +270,6 @@ pub proof fn detail_can_be_read(
   claim detail.can_read(count, long_sizes)
 
   unfold detail.describes(origin, count, cells)
-  prove long_sizes.size == longs_of(cells, cells.size)
   prove every bit in 0..=count {
     detail.exact_recipe(bit) <= u32.max_value()
       and detail.exact_longs(bit) <= min(long_sizes.size, u32.max_value())

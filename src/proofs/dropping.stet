@@ -55,23 +55,10 @@ proof fn outermost_hit_is_kept(hit: Span, byte: Byte, query: [List<Spelling>], c
   prove every name: Span {
     if is_name(name, corpus) and name.covers(hit) and name != hit { is_shown }
   } by {
+    // The hit isn't dropped, so a name that covers it is a hit too, and that isn't dropped either.
     prove is_hit(name, query, corpus) and not is_dropped(name, query, corpus)
-    hit_is_in_one_recipe(name, query, corpus)
     longer_hit_touches_more(hit, name, byte, corpus)
     outermost_hit_is_kept(name, byte, query, corpus)
-  }
-}
-
-proof fn pieces_have_same_hits(pieces: [List<Spelling>], query: [List<Spelling>], corpus: Corpus) {
-  require is_query(pieces), is_query(query), spell_alike(pieces, query)
-  claim every hit: Span { is_hit(hit, pieces, corpus) == is_hit(hit, query, corpus) } by {
-    if is_hit(hit, pieces, corpus) {
-      spelled_has_no_end_mark(pieces, corpus.text, hit.start, hit.end)
-    }
-
-    if is_hit(hit, query, corpus) {
-      spelled_has_no_end_mark(query, corpus.text, hit.start, hit.end)
-    }
   }
 }
 
@@ -89,20 +76,10 @@ pub proof fn search_keeps_the_rule(search: Search, matches: [Match], query: [Lis
   }
 
   unfold search.answers(matches, 0, corpus.text.size)
-  pieces_have_same_hits(search.query.pieces, query, corpus)
   prove every hit: Span {
     if is_hit(hit, query, corpus) { is_in_one_recipe(cells, hit) }
   } by {
     hit_is_in_one_recipe(hit, query, corpus)
-  }
-
-  prove every byte: Byte {
-    is_highlighted(matches, byte)
-      == any hit: Span { is_kept(hit, query, corpus) and touches(cells, hit, byte) }
-  }
-
-  prove every hit: Span {
-    if is_kept(hit, query, corpus) { not is_dropped(hit, query, corpus) }
   }
 
   prove every byte: Byte {
@@ -137,14 +114,6 @@ pub proof fn exact_hits_are_shown(
   }
 }
 
-proof fn edge_is_a_cut(corpus: Corpus, recipe: Int, offset: Int) {
-  require is_edge(corpus.layout.cells, recipe, offset)
-  claim offset == 0 or (corpus.recipes.get(recipe) is some(text) and can_cut(text, offset))
-
-  unfold are_cells_of(corpus.layout.cells, corpus.text, corpus.recipes)
-  prove offset_of(corpus.layout.cells, corpus.text.size) == 0
-}
-
 pub proof fn tidy_matches_fit(matches: [Match], corpus: Corpus) {
   require are_tidy(matches, corpus.layout.cells)
   claim fit_recipes(matches, corpus.recipes)
@@ -158,17 +127,5 @@ pub proof fn tidy_matches_fit(matches: [Match], corpus: Corpus) {
   } by {
     prove found.highlights.size > 0
       and are_whole(found.highlights, found.recipe, corpus.layout.cells)
-    prove every range in found.highlights {
-      corpus.recipes.get(found.recipe) is some(recipe)
-        and can_cut(recipe, range.start)
-        and can_cut(recipe, range.end)
-    } by {
-      edge_is_a_cut(corpus, found.recipe, range.start)
-      edge_is_a_cut(corpus, found.recipe, range.end)
-    }
-  }
-
-  prove every found in matches {
-    found.highlights[0].end > 0 and found.recipe < corpus.recipes.size
   }
 }

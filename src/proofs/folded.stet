@@ -10,39 +10,13 @@ pub spec fn Folded.ends_character(self, was: Folded, size: Size) -> Bool {
     and @long_sizes == if size >= long { was.long_sizes + [size] } else { was.long_sizes }
 }
 
-proof fn later_sizes_change_nothing(short: Folded, longer: Folded, count: Int) {
-  require short.sizes.is_prefix_of(longer.sizes), short.long_sizes.is_prefix_of(longer.long_sizes)
-  require long_count(short.sizes) == short.long_sizes.size, 0 <= count <= short.sizes.size
-  decreases count
-  claim longer.size_of_first(count) == short.size_of_first(count)
-
-  if count > 0 {
-    later_sizes_change_nothing(short, longer, count - 1)
-    prove longer.sizes[..count - 1] == short.sizes[..count - 1]
-    prove long_count(short.sizes[..count]) <= long_count(short.sizes)
-    prove real_size(longer.sizes, longer.long_sizes, count - 1)
-      == real_size(short.sizes, short.long_sizes, count - 1)
-  }
-}
-
 pub proof fn character_is_added(was: Folded, now: Folded, text: Str, done: Int, size: Size) {
   require was.is_from(text, done), now.ends_character(was, size), has_no_end_mark(now.codes)
   require size > 0, can_cut(text, done + size)
   claim now.is_from(text, done + size)
 
-  unfold was.is_from(text, done)
   first = was.sizes.size
-  prove every count in 0..=first { now.size_of_first(count) == was.size_of_first(count) } by {
-    later_sizes_change_nothing(was, now, count)
-  }
-
-  prove real_size(now.sizes, now.long_sizes, first) == size
-  prove every count in first + 1..now.sizes.size + 1 { now.size_of_first(count) == done + size }
-  prove every count in first + 1..now.sizes.size + 1 {
-    long_count(now.sizes[..count]) == now.long_sizes.size
-  }
-
-  prove now.sizes[..now.sizes.size] == now.sizes and sizes_agree(now.sizes, now.long_sizes)
+  prove every count in 0..=first { now.size_of_first(count) == was.size_of_first(count) }
 }
 
 pub proof fn short_ones_are_added(
@@ -60,15 +34,10 @@ pub proof fn short_ones_are_added(
 
   unfold was.is_from(text, done)
   first = was.sizes.size
-  prove every count in 0..=first { now.size_of_first(count) == was.size_of_first(count) } by {
-    later_sizes_change_nothing(was, now, count)
-  }
 
   prove every count in first..now.sizes.size + 1 {
     now.size_of_first(count) == done + sizes[..count - first].sum()
   }
-
-  prove long_count(sizes) == 0 and sizes_agree(now.sizes, now.long_sizes)
 }
 
 pub proof fn last_is_taken_back(was: Folded, now: Folded, text: Str, done: Int) {
@@ -81,11 +50,7 @@ pub proof fn last_is_taken_back(was: Folded, now: Folded, text: Str, done: Int) 
 
   claim now.is_from(text, done - was.sizes[last])
 
-  unfold was.is_from(text, done)
   prove sizes_agree(now.sizes, now.long_sizes)
-  prove every count in 0..=last { now.size_of_first(count) == was.size_of_first(count) } by {
-    later_sizes_change_nothing(now, was, count)
-  }
 }
 
 pub proof fn code_point_starts_at_cut(text: Str, at: Int) {

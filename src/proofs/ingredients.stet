@@ -36,24 +36,6 @@ spec fn reach_of(found: [Span]) -> Int {
   if found.size == 0 { 0 } else { found[found.size - 1].end }
 }
 
-proof fn walk_begins(names: Ingredients, text: [Code], start: Int) {
-  require 0 <= start <= text.size
-  claim names.has_walked(text, start, start, root_base) and names.is_longest(text, start, 0, start)
-
-  walk_starts_at_root(names.trie)
-  prove text[start..start] == []
-}
-
-proof fn walk_ends(names: Ingredients, text: [Code], start: Int, end: Int, longest: Int) {
-  require 0 <= start <= end <= text.size, names.is_longest(text, start, longest, end)
-  require not goes_on(text[start..end], names.names())
-  claim names.is_longest(text, start, longest, text.size)
-
-  prove every later in end + 1..text.size + 1 { not names.is_name(text, start, later) } by {
-    prove extends(text[start..later], text[start..end], end - start + 1)
-  }
-}
-
 proof fn walk_goes_on(
   names: Ingredients,
   text: [Code],
@@ -76,16 +58,6 @@ proof fn walk_goes_on(
   claim if node.label / 2 != code or node.base == childless {
     names.is_longest(text, start, best, text.size)
   }
-
-  unfold names.has_walked(text, start, at, base)
-  unfold names.is_longest(text, start, longest, at)
-  step_is_right(names.trie, text[start..at], base, code)
-  prove text[start..at + 1] == text[start..at] + [code]
-  prove names.is_name(text, start, at + 1) == (node.label == 2 * code + 1)
-  prove names.is_longest(text, start, best, at + 1)
-  if node.label / 2 != code or node.base == childless {
-    walk_ends(names, text, start, at + 1, best)
-  }
 }
 
 proof fn first_two_steps(names: Ingredients, text: [Code], start: Int) {
@@ -99,11 +71,6 @@ proof fn first_two_steps(names: Ingredients, text: [Code], start: Int) {
   } else {
     names.is_longest(text, start, 0, text.size)
   }
-
-  walk_begins(names, text, start)
-  walk_goes_on(names, text, start, start, root_base, 0)
-  prove not names.is_longest(text, start, 1, start + 1)
-  if first.label / 2 == text[start] { walk_goes_on(names, text, start, start + 1, first.base, 0) }
 }
 
 // A part of a text has the same names as the whole does there.
@@ -118,10 +85,6 @@ pub proof fn name_in_part(
   require 0 <= from <= to <= text.size
   claim names.is_name(text[from..to], start - from, end - from)
     == (from <= start and end <= to and names.is_name(text, start, end))
-
-  prove if from <= start < end <= to {
-    text[from..to][start - from..end - from] == text[start..end]
-  }
 }
 
 proof fn longest_in_whole(names: Ingredients, text: [Code], first: Int, at: Int, size: Int) {
@@ -130,24 +93,11 @@ proof fn longest_in_whole(names: Ingredients, text: [Code], first: Int, at: Int,
     names.is_longest(text[first..], at, size, text.size - first)
   claim names.is_longest(text, first + at, size, text.size)
 
-  unfold names.is_longest(text[first..], at, size, text.size - first)
-  name_in_part(names, text, first, text.size, first + at, first + at + size)
   prove every end in first + at + size + 1..text.size + 1 {
     not names.is_name(text, first + at, end)
   } by {
     name_in_part(names, text, first, text.size, first + at, end)
   }
-}
-
-proof fn none_start_past_the_end(
-  names: Ingredients,
-  found: [Span],
-  text: [Code],
-  position: Int,
-  count: Int,
-) {
-  require names.are_outermost(found, text, position, count), count >= text.size
-  claim names.are_outermost(found, text, position, text.size)
 }
 
 proof fn none_start_between(
@@ -166,15 +116,6 @@ proof fn none_start_between(
   }
 
   claim names.are_outermost(found, text, position, first + to)
-
-  prove every name: Span {
-    if first + from <= name.start - position < first + to {
-      not names.is_name(text, name.start - position, name.end - position)
-    }
-  } by {
-    k = name.start - position - first
-    prove sizes[k] == 0 and names.is_longest(text, first + k, sizes[k], text.size)
-  }
 }
 
 proof fn one_more_starts(
@@ -200,22 +141,4 @@ proof fn one_more_starts(
     } else {
       names.are_outermost(found, text, position, at + 1)
     }
-
-  unfold names.is_longest(text, at, size, text.size)
-  unfold names.are_outermost(found, text, position, at)
-  longest = Span { start: u32(start), end: u32(start + size) }
-  all = if start + size > reach_of(found) { found + [longest] } else { found }
-  prove are_staggered(all)
-  prove every name: Span {
-    if name.start - position <= at
-        and names.is_name(text, name.start - position, name.end - position) {
-      is_covered(name, all)
-    }
-  } by {
-    if name.start == start {
-      prove all[all.size - 1].covers(name)
-    } else {
-      prove is_covered(name, found)
-    }
-  }
 }

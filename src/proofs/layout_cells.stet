@@ -17,10 +17,6 @@ spec fn maps(stretch: Stretch, details: [Detail], origin: Int, cells: [Cell]) ->
   open < number < details.size and details[number].describes(origin, stretch_size, cells)
 }
 
-proof fn three_bits(size: ShortSize) {
-  claim size == Int(size & 1 != 0) + 2 * Int(size & 2 != 0) + 4 * Int(size & 4 != 0)
-}
-
 proof fn still_hold_cells(stretches: [Stretch], details: [Detail], cells: [Cell], later: [Cell]) {
   require hold_cells(stretches, details, cells)
   claim hold_cells(stretches, details, cells + later)
@@ -28,10 +24,7 @@ proof fn still_hold_cells(stretches: [Stretch], details: [Detail], cells: [Cell]
   prove every n in 0..stretches.size - 1 {
     maps(stretches[n], details, stretch_size * n, cells + later)
   } by {
-    unfold maps(stretches[n], details, stretch_size * n, cells)
-    if stretches[n].is_usual() {
-      stretch_stays_right(stretches[n], stretch_size * n, cells, later)
-    } else {
+    if not stretches[n].is_usual() {
       detail_stays_right(
         details[Int(stretches[n].number())],
         stretch_size * n,
@@ -67,11 +60,6 @@ proof fn closing_keeps_cells(
   if now[last].is_usual() {
     holding_describes(now[last], full, stretch_size * last, cells)
   }
-
-  prove maps(now[last], details, stretch_size * last, cells)
-  prove every n in 0..last { maps(now[n], details, stretch_size * n, cells) } by {
-    unfold maps(was[n], details_were, stretch_size * n, cells)
-  }
 }
 
 proof fn open_detail_is_apart(
@@ -82,12 +70,6 @@ proof fn open_detail_is_apart(
 ) {
   require hold_cells(stretches, details, cells)
   claim hold_cells(stretches, details.with_item_at(open, detail), cells)
-
-  prove every n in 0..stretches.size - 1 {
-    maps(stretches[n], details.with_item_at(open, detail), stretch_size * n, cells)
-  } by {
-    unfold maps(stretches[n], details, stretch_size * n, cells)
-  }
 }
 
 proof fn names_move_no_cells(was: [Stretch], now: [Stretch], details: [Detail], cells: [Cell]) {
@@ -97,8 +79,6 @@ proof fn names_move_no_cells(was: [Stretch], now: [Stretch], details: [Detail], 
 
   prove every n in 0..now.size - 1 { maps(now[n], details, stretch_size * n, cells) } by {
     unfold maps(was[n], details, stretch_size * n, cells)
-    prove now[n].has_same_places(was[n])
-    if was[n].is_usual() { same_places(was[n], now[n], stretch_size * n, cells) }
   }
 }
 
@@ -123,13 +103,7 @@ proof fn position_is_right(layout: Layout, position: Int) {
   }
 
   is_open = position / stretch_size == layout.stretches.size - 1
-  prove if is_open {
-    stretch.is_unfinished() and stretch.number() == open
-  } else {
-    maps(stretch, layout.details, origin, cells)
-  }
 
-  unfold maps(stretch, layout.details, origin, cells)
   if stretch.is_usual() {
     stretch_is_right(stretch, origin, cells, bit)
     stretch_is_right(stretch, origin, cells, bit + 1)
@@ -159,8 +133,6 @@ proof fn lane_is_right(layout: Layout, hit: Span, place: Place) {
 
   number = Int(hit.start) / stretch_size
   if not lane.is_hard() {
-    stretch_counts(layout, number, 0)
-    position_is_right(layout, hit.start)
     lane_settles_hit(hit, lane.stretch, layout.names, more_in(layout.more_open_names, number))
     lane_places_hit(hit, lane.stretch, layout.cells, place)
   }

@@ -36,13 +36,6 @@ spec fn is_closing(was: [Stretch], now: [Stretch]) -> Bool {
 proof fn new_stretch_has_no_names(origin: Int, names: [Span]) {
   require every name in names { name.start < name.end <= origin }
   claim Stretch {}.has_names(origin, names, 0)
-
-  all_are_counted(names, origin)
-  prove every bit in 0..stretch_size { Stretch {}.marks(bit, origin + bit, names) } by {
-    all_are_counted(names, origin + bit)
-    all_are_counted(names, origin + bit + 1)
-    prove not has_bit(Stretch {}.name_starts, bit) and not has_bit(Stretch {}.name_ends, bit)
-  }
 }
 
 proof fn closing_keeps_names(was: [Stretch], now: [Stretch], more: Map<Int, Int>, names: [Span]) {
@@ -76,25 +69,12 @@ spec fn adds_open(was: Stretch, more_was: Int, now: Stretch, more_now: Int, is_o
     }
 }
 
-proof fn last_name_is_latest(names: [Span], name: Span) {
-  require are_staggered(names + [name])
-  claim name.start < name.end
-  claim every other in names { other.start < name.start and other.end < name.end }
-
-  all = names + [name]
-  prove all[names.size] == name
-  prove every i, other in names { other.start < name.start and other.end < name.end } by {
-    prove all[i] == other
-  }
-}
-
 proof fn marks_one_more(was: Stretch, now: Stretch, origin: Int, names: [Span], name: Span) {
   require was.marks_all(origin, names), adds_ends(was, now, origin, name)
   require every other in names { other.start < name.start and other.end < name.end }
   claim now.marks_all(origin, names + [name])
 
   prove every bit in 0..stretch_size { now.marks(bit, origin + bit, names + [name]) } by {
-    prove was.marks(bit, origin + bit, names)
     one_more_name(names, name, origin + bit)
     one_more_name(names, name, origin + bit + 1)
     all_are_counted(names, origin + bit)

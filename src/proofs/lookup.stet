@@ -8,19 +8,6 @@ spec fn passes(probes: [Probe], count: Int, part: Span, start: u32) -> Bool {
     and every turn in 0..count { probes[turn].list.has_position(start + probes[turn].offset) }
 }
 
-proof fn some_still_rise(list: [u32], keeps: fn(u32) -> Bool) {
-  require rise(list)
-  claim rise(list.filter(keeps))
-  claim every position: u32 {
-    list.filter(keeps).has(position) == (list.has(position) and keeps(position))
-  }
-}
-
-proof fn rising_ones_differ(list: [u32], position: u32) {
-  require rise(list)
-  claim list.count_of(position) == Int(list.has(position))
-}
-
 proof fn each_is_there_once(list: [u32], from: Int, to: Int) {
   require rise(list)
 
@@ -33,12 +20,6 @@ proof fn each_is_there_once(list: [u32], from: Int, to: Int) {
   claim every position: u32 {
     part.count_of(position) == Int(list.has(position) and from <= position < to)
   }
-
-  unfold those_in(list, from, to)
-  some_still_rise(list, position => from <= position < to)
-  prove every position: u32 { part.count_of(position) == Int(part.has(position)) } by {
-    rising_ones_differ(part, position)
-  }
 }
 
 proof fn sorted_ones_rise(unsorted: [u32], sorted: [u32]) {
@@ -46,14 +27,6 @@ proof fn sorted_ones_rise(unsorted: [u32], sorted: [u32]) {
   require every position: u32 { unsorted.count_of(position) <= 1 }
   claim rise(sorted)
     and every position: u32 { sorted.has(position) == (unsorted.count_of(position) > 0) }
-
-  prove every i in 1..sorted.size { sorted[i - 1] < sorted[i] } by {
-    permutation_count_of(sorted, unsorted, sorted[i])
-    prove sorted == sorted[..i] + sorted[i..]
-    count_of_concat(sorted[..i], sorted[i..], sorted[i])
-    prove sorted[..i][i - 1] == sorted[i] and sorted[i..][0] == sorted[i]
-    prove sorted[..i].count_of(sorted[i]) > 0 and sorted[i..].count_of(sorted[i]) > 0
-  }
 }
 
 proof fn candidates_pass_rarest(probes: [Probe], part: Span, pairs: [u32], starts: [u32]) {
@@ -68,14 +41,6 @@ proof fn candidates_pass_rarest(probes: [Probe], part: Span, pairs: [u32], start
   }
 
   claim rise(starts) and every start: u32 { starts.has(start) == passes(probes, 1, part, start) }
-
-  prove every i, start in starts { passes(probes, 1, part, start) } by { prove pairs.has(pairs[i]) }
-  prove every start: u32 {
-    if passes(probes, 1, part, start) { starts.has(start) }
-  } by {
-    prove rarest.list.has_position(start + rarest.offset)
-    prove pairs.has(u32(start + rarest.offset))
-  }
 }
 
 proof fn probes_find_word(probes: [Probe], word: [Code], text: [Code], part: Span) {
@@ -92,17 +57,10 @@ proof fn probes_find_word(probes: [Probe], word: [Code], text: [Code], part: Spa
           and text.get(start + probe.offset + 1) == word[probe.offset + 1])
     }
 
-    if passes(probes, probes.size, part, start) {
-      prove every at, code in word { text.get(start + at) == code } by {
-        prove is_probed(probes, at)
-      }
-
-      prove text.get(start + word.size - 1) == word[word.size - 1]
-    } else {
+    if not passes(probes, probes.size, part, start) {
       // A word has no end mark, so it can't reach the one that ends the part.
       unfold occurs_at(text, word, start)
       prove word.get(part.end - 1 - start) != end_mark
-      prove start + word.size < part.end
     }
   }
 }

@@ -52,23 +52,6 @@ spec fn Grouping.finishes_as(self, matches: [Match]) -> Bool {
   matches == @matches + [Match { recipe: @recipe, highlights: @highlights }]
 }
 
-proof fn finishing_keeps(grouping: Grouping, matches: [Match], cells: [Cell]) {
-  require grouping.is_tidy(cells), grouping.finishes_as(matches)
-  claim are_tidy(matches, cells)
-  claim matches.size == 0 or matches[matches.size - 1].recipe <= grouping.recipe
-  claim every byte: Byte { is_highlighted(matches, byte) == grouping.has_byte(byte) }
-
-  if grouping.highlights.size > 0 {
-    last = [Match { recipe: grouping.recipe, highlights: grouping.highlights }]
-    prove every byte: Byte {
-      is_highlighted(last, byte)
-        == (last[0].recipe == byte.recipe and is_lit(last[0].highlights, byte.offset))
-    }
-
-    matches_join(grouping.matches, last, cells)
-  }
-}
-
 pub proof fn matches_join(a: [Match], b: [Match], cells: [Cell]) {
   require are_tidy(a, cells), are_tidy(b, cells)
   require a.size == 0 or b.size == 0 or a[a.size - 1].recipe < b[0].recipe
@@ -76,11 +59,6 @@ pub proof fn matches_join(a: [Match], b: [Match], cells: [Cell]) {
   claim every byte: Byte {
     is_highlighted(a + b, byte) == (is_highlighted(a, byte) or is_highlighted(b, byte))
   }
-}
-
-proof fn nothing_is_grouped(grouping: Grouping, hits: [Span], layout: Layout) {
-  require grouping == Grouping {}
-  claim grouping.has_first(0, hits, layout)
 }
 
 proof fn dropped_hits_add_nothing(
@@ -120,14 +98,9 @@ proof fn one_more_is_grouped(
 
   claim grouping.has_first(at + 1, hits, layout)
 
-  unfold earlier.has_first(at, hits, layout)
   prove every i in at + 1..hits.size {
     grouping.is_up_to(recipe_of(cells, hits[i].start), start_of(cells, hits[i].start))
   } by {
     offsets_rise(cells, hits[at].start, hits[i].start)
-  }
-
-  prove every byte: Byte {
-    grouping.has_byte(byte) == (earlier.has_byte(byte) or shows(layout, hits[at], byte))
   }
 }

@@ -39,10 +39,7 @@ pub proof fn later_cells_change_nothing(cells: [Cell], later: [Cell], position: 
   claim start_of(cells + later, position - 1) == start_of(cells, position - 1)
   claim longs_of(cells + later, position) == longs_of(cells, position)
 
-  if position > 0 {
-    later_cells_change_nothing(cells, later, position - 1)
-    prove cell_at(cells + later, position - 1) == cell_at(cells, position - 1)
-  }
+  if position > 0 { later_cells_change_nothing(cells, later, position - 1) }
 }
 
 pub proof fn recipe_lists_longs(
@@ -57,22 +54,11 @@ pub proof fn recipe_lists_longs(
   claim lists_longs(earlier + long_sizes, all)
   claim every at in 0..sizes.size { is_short_for(sizes[at], cell_at(all, cells.size + at)) }
 
-  added = cells_of(sizes, long_sizes)
-  unfold lists_longs(earlier, cells)
-  later_cells_change_nothing(cells, added, cells.size)
-  prove every at in 0..sizes.size { is_short_for(sizes[at], cell_at(all, cells.size + at)) }
   counts_longs(all, cells.size, sizes, sizes.size)
-  prove longs_of(all, all.size) == earlier.size + long_sizes.size
   prove every position, cell in all {
     cell.size < long or (earlier + long_sizes).get(longs_of(all, position)) == cell.size
   } by {
-    if position < cells.size {
-      later_cells_change_nothing(cells, added, position)
-    } else {
-      counts_longs(all, cells.size, sizes, position - cells.size)
-      counts_rise(all, position + 1, all.size)
-      prove cell == added[position - cells.size]
-    }
+    if position >= cells.size { counts_longs(all, cells.size, sizes, position - cells.size) }
   }
 }
 
@@ -86,25 +72,12 @@ proof fn counts_longs(cells: [Cell], origin: Int, sizes: [ShortSize], count: Int
   decreases count
   claim longs_of(cells, origin + count) == longs_of(cells, origin) + long_count(sizes[..count])
 
-  if count > 0 {
-    counts_longs(cells, origin, sizes, count - 1)
-    prove is_short_for(sizes[count - 1], cell_at(cells, origin + count - 1))
-  }
+  if count > 0 { counts_longs(cells, origin, sizes, count - 1) }
 }
 
 pub proof fn recipes_stay_whole(cells: [Cell], sizes: [ShortSize], long_sizes: [Size]) {
   require are_whole_recipes(cells), sizes_agree(sizes, long_sizes)
   claim are_whole_recipes(cells + cells_of(sizes, long_sizes))
-
-  unfold are_whole_recipes(cells)
-  added = cells_of(sizes, long_sizes)
-  all = cells + added
-  prove added[0].ends_recipe or added[0].size > 0
-  prove every position, cell in all {
-    cell.size > 0 or cell.ends_recipe or (position > 0 and not all[position - 1].ends_recipe)
-  } by {
-    if position > cells.size { prove not added[position - 1 - cells.size].ends_recipe }
-  }
 }
 
 proof fn position_is_in_character(cells: [Cell], position: Int) {
@@ -114,10 +87,7 @@ proof fn position_is_in_character(cells: [Cell], position: Int) {
   claim start_of(cells, position) < offset_of(cells, position + 1)
   claim is_edge(cells, recipe_of(cells, position), start_of(cells, position))
 
-  if cells[position].size == 0 {
-    prove position > 0 and not cells[position - 1].ends_recipe
-    position_is_in_character(cells, position - 1)
-  }
+  if cells[position].size == 0 { position_is_in_character(cells, position - 1) }
 }
 
 pub proof fn offsets_rise(cells: [Cell], earlier: Int, later: Int) {
@@ -143,8 +113,5 @@ pub proof fn hit_has_whole_characters(cells: [Cell], hit: Span) {
   claim is_edge(cells, recipe, start_of(cells, hit.start))
   claim is_edge(cells, recipe, offset_of(cells, hit.end))
 
-  prove every position in Int(hit.start)..Int(hit.end) + 1 { recipe_of(cells, position) == recipe }
-  prove recipe_of(cells, hit.start + 1) == recipe and recipe_of(cells, hit.end) == recipe
   position_is_in_character(cells, hit.start)
-  offsets_rise(cells, hit.start + 1, hit.end)
 }

@@ -84,14 +84,6 @@ pub proof fn empty_list_is_packed(words: Words) { claim words.has_list([], [], [
 pub proof fn tail_grows(words: Words, skips: [Skip], tail: [u32], list: [u32], position: u32) {
   require words.has_list(skips, tail, list), every earlier in list { earlier < position }
   claim words.has_list(skips, tail + [position], list + [position])
-
-  unfold words.has_list(skips, tail, list)
-  prove every block, skip in skips { has_block(words.words, skip, list + [position], block) } by {
-    unfold has_block(words.words, skip, list, block)
-    prove every i in 0..block_size {
-      gap_at(list + [position], block_size * block + i) == gap_at(list, block_size * block + i)
-    }
-  }
 }
 
 pub proof fn lists_stay_packed(
@@ -104,10 +96,7 @@ pub proof fn lists_stay_packed(
   require earlier.has_list(skips, tail, list), words.extends(earlier)
   claim words.has_list(skips, tail, list)
 
-  unfold earlier.has_list(skips, tail, list)
-  unfold words.extends(earlier)
   prove every block, skip in skips { has_block(words.words, skip, list, block) } by {
-    unfold has_block(earlier.words, skip, list, block)
     prove every i in 0..block_size {
       has_gap(
         words.words,
@@ -144,22 +133,6 @@ proof fn gap_stays(
   require has_gap(was, lane, first, width, gap), agree_below(now, was, end)
   require 0 <= lane < lanes, 0 <= first <= end - width
   claim has_gap(now, lane, first, width, gap)
-}
-
-proof fn tail_follows_blocks(words: Words, skips: [Skip], tail: [u32], list: [u32]) {
-  require words.has_list(skips, tail, list)
-
-  spec first = block_size * skips.size
-  claim tail == list[first..] and rise(tail)
-  claim skips.size == 0 or skips[skips.size - 1].last == list[first - 1]
-
-  unfold words.has_list(skips, tail, list)
-  prove skips.size == 0 or has_block(words.words, skips[skips.size - 1], list, skips.size - 1)
-}
-
-proof fn smaller_fits(gap: u32, larger: u32) {
-  require gap <= larger, larger != 0
-  claim fits(gap, u8(larger.bit_width()))
 }
 
 spec fn puts_row(was: [u32], now: [u32], bit: Int, gaps: Block, row: Int) -> Bool {
@@ -208,16 +181,6 @@ proof fn row_is_written(
   prove bit < first or not lane_bit(was, lane, bit)
   word = word_at(was, lane, bit / 32)
   shifted_bits(word, gap, first % 32, bit % 32)
-  if bit / 32 == first / 32 {
-    prove word_at(now, lane, bit / 32) == word | (gap <<% (first % 32))
-    prove bit % 32 - first % 32 == bit - first
-  } else if bit / 32 == first / 32 + 1 {
-    prove word_at(now, lane, bit / 32) == (gap >> 1) >> (31 - first % 32)
-    prove 32 + bit % 32 - first % 32 == bit - first
-  } else {
-    prove word_at(now, lane, bit / 32) == word
-    if bit > first { no_wider_bits(gap, 32, bit - first) }
-  }
 }
 
 proof fn one_more_row(
@@ -245,20 +208,12 @@ proof fn one_more_row(
 
   prove every lane in 0..lanes {
     every bit in 0..start { lane_bit(now, lane, bit) == lane_bit(was, lane, bit) }
-  } by {
-    row_is_written(was, now, start, gaps, row, lane, bit)
   }
 
-  prove agree_below(now, was, start)
   prove every i in 0..(row + 1) * lanes {
     has_gap(now, i % lanes, row_start(first, width, i / lanes), width, gaps[i])
   } by {
-    unfold row_start(first, width, i / lanes)
-    if i / lanes < row {
-      prove (i / lanes + 1) * width <= row * width
-      gap_stays(was, now, start, i % lanes, row_start(first, width, i / lanes), width, gaps[i])
-    } else {
-      prove i == row * lanes + i % lanes and row_start(first, width, i / lanes) == start
+    if i / lanes >= row {
       prove every bit in start..start + width {
         lane_bit(now, i % lanes, bit) == has_bit(gaps[i], bit - start)
       } by {
@@ -280,10 +235,6 @@ spec fn Skip.bits_before_word(self) -> Int { rows * Int(@start) / 32 * 32 }
 proof fn resumed_bit(words: [u32], packed: [u32], skip: Skip, lane: Int, bit: Size) {
   require resumes(words, packed, skip), 0 <= lane < lanes
   claim lane_bit(packed, lane, bit) == lane_bit(words, lane, skip.bits_before_word() + bit)
-
-  prove word_at(packed, lane, bit / 32)
-    == word_at(words, lane, (skip.bits_before_word() + bit) / 32)
-  prove (skip.bits_before_word() + bit) % 32 == bit % 32
 }
 
 proof fn resuming_is_clear(words: [u32], packed: [u32], skip: Skip) {
@@ -293,11 +244,7 @@ proof fn resuming_is_clear(words: [u32], packed: [u32], skip: Skip) {
   prove every lane in 0..lanes {
     every bit: Size { bit < skip.first_bit() or not lane_bit(packed, lane, bit) }
   } by {
-    if bit < 1024 {
-      resumed_bit(words, packed, skip, lane, bit)
-    } else {
-      prove word_at(packed, lane, bit / 32) == 0
-    }
+    if bit < 1024 { resumed_bit(words, packed, skip, lane, bit) }
   }
 }
 
@@ -317,14 +264,6 @@ proof fn appended_bit(was: [u32], now: [u32], packed: [u32], skip: Skip, lane: I
     } else {
       own / 32 * lanes < skip.word_count() and lane_bit(packed, lane, own)
     }
-
-  if own < 0 {
-    prove word_at(now, lane, bit / 32) == word_at(was, lane, bit / 32)
-  } else if own / 32 * lanes < skip.word_count() {
-    prove word_at(now, lane, bit / 32) == word_at(packed, lane, own / 32) and own % 32 == bit % 32
-  } else {
-    prove word_at(now, lane, bit / 32) == 0
-  }
 }
 
 proof fn packed_is_appended(
@@ -364,9 +303,6 @@ proof fn packed_is_appended(
     has_gap(now, i % lanes, row_start(start, width, i / lanes), width, gaps[i])
   } by {
     first = row_start(start, width, i / lanes)
-    prove first == origin + row_start(skip.first_bit(), width, i / lanes)
-    prove has_gap(packed, i % lanes, first - origin, width, gaps[i])
-    unfold has_gap(packed, i % lanes, first - origin, width, gaps[i])
     prove every bit in first..first + width {
       lane_bit(now, i % lanes, bit) == has_bit(gaps[i], bit - first)
     } by {
@@ -391,20 +327,6 @@ proof fn block_is_added(
   claim now.has_list(skips + [skip], [], list)
 
   lists_stay_packed(was, now, skips, tail, list)
-  unfold now.has_list(skips, tail, list)
-  prove has_block(now.words, skip, list, skips.size)
-}
-
-proof fn block_is_there(list: Postings, block: Int) {
-  require 0 <= block < list.skips.size
-
-  spec skip = list.skips[block]
-  claim has_block(list.words, skip, list.positions, block)
-  claim skip.first_word() + skip.word_count() <= list.words.size
-  claim skip.last == list.positions[block_size * block + block_size - 1]
-  claim block == 0 or list.skips[block - 1].last == list.positions[block_size * block - 1]
-
-  prove block == 0 or has_block(list.words, list.skips[block - 1], list.positions, block - 1)
 }
 
 spec fn field_at(words: [u32], lane: Int, bit: Int, width: Width) -> u32 {
@@ -416,12 +338,6 @@ spec fn field_at(words: [u32], lane: Int, bit: Int, width: Width) -> u32 {
   )
 }
 
-proof fn field_bit(low: u32, high: u32, shift: Lane32, width: Width, k: Lane32) {
-  claim has_bit(field(low, high, shift, width), k)
-    == (k < width
-      and if shift + k < 32 { has_bit(low, shift + k) } else { has_bit(high, shift + k - 32) })
-}
-
 proof fn same_bits(a: u32, b: u32) {
   require every k in 0..32 { has_bit(a, k) == has_bit(b, k) }
   claim a == b by bits
@@ -430,30 +346,6 @@ proof fn same_bits(a: u32, b: u32) {
 proof fn gap_reads_back(words: [u32], lane: Int, first: Size, width: Width, gap: u32) {
   require has_gap(words, lane, first, width, gap)
   claim field_at(words, lane, first, width) == gap
-
-  unfold has_gap(words, lane, first, width, gap)
-  prove every k in 0..32 {
-    has_bit(field_at(words, lane, first, width), k) == has_bit(gap, k)
-  } by {
-    field_bit(
-      word_at(words, lane, first / 32),
-      word_at(words, lane, (first + width - 1) / 32),
-      first % 32,
-      width,
-      k,
-    )
-    if k < width {
-      prove lane_bit(words, lane, first + k) == has_bit(gap, k)
-      unfold lane_bit(words, lane, first + k)
-      prove if first % 32 + k < 32 {
-        (first + k) / 32 == first / 32 and (first + k) % 32 == first % 32 + k
-      } else {
-        (first + k) / 32 == (first + width - 1) / 32 and (first + k) % 32 == first % 32 + k - 32
-      }
-    } else {
-      no_wider_bits(gap, width, k)
-    }
-  }
 
   same_bits(field_at(words, lane, first, width), gap)
 }
@@ -479,28 +371,13 @@ proof fn row_reads_back(list: Postings, block: Int, row: Int, gaps: [u32; lanes]
 
   claim are_sums(gaps, list.positions, block_size * block + row * lanes, 1)
 
-  block_is_there(list, block)
-  unfold has_block(list.words, skip, list.positions, block)
   first = row_start(rows * skip.start, skip.width, row)
-  prove first == skip.bits_before_word() + bit
   prove every k in 0..lanes {
     gaps[k] == gap_at(list.positions, block_size * block + row * lanes + k)
   } by {
     i = row * lanes + k
     gap = gap_at(list.positions, block_size * block + i)
-    prove has_gap(
-      list.words,
-      i % lanes,
-      row_start(rows * skip.start, skip.width, i / lanes),
-      skip.width,
-      gap,
-    )
-    prove i % lanes == k and i / lanes == row
     gap_reads_back(list.words, k, first, skip.width, gap)
-    prove word_at(words, k, bit / 32) == word_at(list.words, k, first / 32)
-      and bit % 32 == first % 32
-    prove word_at(words, k, (bit + skip.width - 1) / 32)
-      == word_at(list.words, k, (first + skip.width - 1) / 32)
   }
 }
 

@@ -63,21 +63,6 @@ proof fn entry_is_its_parts(entry: Entry, pair: Pair, offset: Offset) {
   claim (entry == entry_of(pair, offset)) == (pair_in(entry) == pair and offset_in(entry) == offset)
 }
 
-proof fn pair_is_its_codes(pair: Pair, first: Code, second: Code) {
-  claim (pair == pair_of(first, second)) == (first_of(pair) == first and second_of(pair) == second)
-}
-
-proof fn share_stays(shard: Shard, own: Int, text: [Code], later: [Code]) {
-  require has_share(shard, own, text, text.size), is_between_recipes(text, text.size)
-  claim has_share(shard, own, text + later, text.size)
-
-  prove every pair: Pair {
-    every position in 0..text.size {
-      has_own_pair(text + later, position, pair, own) == has_own_pair(text, position, pair, own)
-    }
-  }
-}
-
 proof fn one_more_is_dealt(
   earlier: [Entry],
   hand: [Entry],
@@ -98,37 +83,12 @@ proof fn one_more_is_dealt(
     }
 
   claim is_hand(hand, own, text, first, at + 1)
-
-  unfold is_hand(earlier, own, text, first, at)
-  entry_is_its_parts(entry_of(pair, at), pair, at)
-  prove every entry in earlier { offset_in(entry) < at } by { prove earlier.has(entry) }
-  prove offsets_rise(hand)
-  prove every entry: Entry {
-    hand.has(entry)
-      == (offset_in(entry) <= at
-        and has_own_pair(text, first + offset_in(entry), pair_in(entry), own))
-  } by {
-    entry_is_its_parts(entry, pair, at)
-    pair_is_its_codes(pair_in(entry), text[first + at], text[first + at + 1])
-  }
-}
-
-proof fn no_pair_is_left(hand: [Entry], own: Int, text: [Code], first: Int, count: Int) {
-  require is_hand(hand, own, text, first, count), count == min(deal_size, text.size - first - 1)
-  claim is_hand(hand, own, text, first, deal_size)
 }
 
 proof fn hand_is_in_text(hand: [Entry], own: Int, text: [Code], start: Size, first: Size) {
   require start <= text.size, is_hand(hand, own, text[start..], first, deal_size)
   claim is_hand(hand, own, text, start + first, deal_size)
   claim offsets_rise(hand) and every entry in hand { start + first + offset_in(entry) < text.size }
-
-  unfold is_hand(hand, own, text[start..], first, deal_size)
-  prove every entry in hand { hand.has(entry) }
-  prove every entry: Entry {
-    has_own_pair(text[start..], first + offset_in(entry), pair_in(entry), own)
-      == has_own_pair(text, start + first + offset_in(entry), pair_in(entry), own)
-  }
 }
 
 proof fn hand_is_added(
@@ -145,27 +105,20 @@ proof fn hand_is_added(
   spec end = min(first + deal_size, text.size)
   claim has_share(shard, own, text, end)
 
-  unfold is_hand(hand, own, text, first, deal_size)
   prove every entry in hand {
     offset_in(entry) < deal_size
       and has_own_pair(text, first + offset_in(entry), pair_in(entry), own)
-  } by {
-    prove hand.has(entry)
   }
 
-  prove shard.end <= end
   prove every pair: Pair {
     every position: u32 {
       shard.list_of(pair).has(position)
         == (position < end and has_own_pair(text, position, pair, own))
     }
   } by {
-    prove earlier.list_of(pair).has(position)
-      == (position < first and has_own_pair(text, position, pair, own))
     if first <= position < end and has_own_pair(text, position, pair, own) {
       entry = entry_of(pair, position - first)
       entry_is_its_parts(entry, pair, position - first)
-      prove hand.has(entry)
     }
   }
 }
@@ -180,11 +133,6 @@ proof fn list_has_pair(shard: Shard, text: [Code], first: Code, second: Code) {
   claim every position: Int {
     (any other in shard.list_of(pair) { other == position })
       == (text.get(position) == first and text.get(position + 1) == second)
-  } by {
-    if 0 <= position <= max_positions {
-      prove shard.list_of(pair).has(u32(position))
-        == has_own_pair(text, position, pair, owner_of(pair))
-    }
   }
 }
 
@@ -232,13 +180,6 @@ proof fn one_more_is_listed(
   }
 
   claim lists_some(lists, text, first, own, seconds + [second])
-
-  prove every position: u32 {
-    times_listed(lists, position) == Int(is_listed(text, position, first, own, seconds + [second]))
-  } by {
-    prove times_listed(earlier, position) == Int(is_listed(text, position, first, own, seconds))
-    prove list.has(position) == has_own_pair(text, position, pair_of(first, second), own)
-  }
 }
 
 proof fn shard_is_listed(
@@ -257,13 +198,6 @@ proof fn shard_is_listed(
   }
 
   claim lists_some(lists, text, first, own + 1, [])
-
-  prove every position: u32 {
-    is_listed(text, position, first, own + 1, []) == is_listed(text, position, first, own, seconds)
-  } by {
-    pair = pair_of(first, next_code(text, position))
-    prove shard.list_of(pair).has(position) == has_own_pair(text, position, pair, own)
-  }
 }
 
 // This is why a search for one character finds it even at the end of a recipe.

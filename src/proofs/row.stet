@@ -39,19 +39,6 @@ pub spec fn Lane.has_place(self, place: Place) -> Bool {
       == place.start + @stretch.bytes_in(bits_below(@last_within() + 1) & ~bits_below(@first))
 }
 
-proof fn masks_combine(hard: u64, kept: u64, count: Size) {
-  require count <= row_size
-
-  spec loaded = (u64(1) <<% count) -% 1
-  claim every k in 0..64 {
-    has_bit(hard & loaded, k) == (k < count and has_bit(hard, k))
-  }
-
-  claim every k in 0..64 {
-    has_bit(kept & loaded & ~hard, k) == (k < count and has_bit(kept, k) and not has_bit(hard, k))
-  }
-}
-
 pub proof fn lane_settles_hit(hit: Span, stretch: Stretch, names: [Span], more: Int) {
   spec lane = lane_for(hit, stretch)
   spec origin = hit.start - lane.first
@@ -77,8 +64,6 @@ pub proof fn lane_places_hit(hit: Span, stretch: Stretch, cells: [Cell], place: 
 
   claim place.is_of(hit, cells)
 
-  unfold lane.has_place(place)
-  prove not cell_at(cells, hit.start).ends_recipe
   stretch_is_right(stretch, origin, cells, lane.first)
   bytes_are_right(stretch, origin, cells, lane.first, lane.last + 1)
   bytes_in_range(stretch, lane.first, lane.last + 1)

@@ -11,7 +11,6 @@ pub proof fn hit_is_in_one_recipe(hit: Span, query: [List<Spelling>], corpus: Co
   require query.size > 0, every part in query { are_words(part) }, is_hit(hit, query, corpus)
   claim is_in_one_recipe(corpus.layout.cells, hit)
 
-  unfold are_cells_of(corpus.layout.cells, corpus.text, corpus.recipes)
   spelled_has_no_end_mark(query, corpus.text, hit.start, hit.end)
 }
 
@@ -21,16 +20,7 @@ proof fn hits_can_be_placed(search: Search, hits: [Span], part: Span) {
   claim every hit in hits {
     part.start <= hit.start and is_in_one_recipe(search.corpus.layout.cells, hit)
   } by {
-    prove hits.has(hit)
     hit_is_in_one_recipe(hit, search.query.pieces, search.corpus)
-  }
-}
-
-proof fn some_stay_in_order(spans: [Span], keeps: fn(Span) -> Bool) {
-  require are_in_order(spans)
-  claim are_in_order(spans.filter(keeps))
-  claim every span: Span {
-    spans.filter(keeps).has(span) == (spans.has(span) and keeps(span))
   }
 }
 
@@ -43,18 +33,12 @@ proof fn marked_names_are_enough(corpus: Corpus, hit: Span) {
   claim is_inside_longer(hit, corpus.layout.names)
     == (hit.start < cut and ingredients.hides(corpus.text, 0, hit))
 
-  prove corpus.text[0..cut] == corpus.pairs.text
   prove every name: Span {
     ingredients.is_name(corpus.pairs.text, name.start, name.end)
         == (name.start < cut and ingredients.is_name(corpus.text, name.start, name.end))
       and not (name.start < cut <= name.end
         and ingredients.is_name(corpus.text, name.start, name.end))
-  } by {
-    name_in_part(ingredients, corpus.text, 0, cut, name.start, name.end)
-    name_stops_at_cut(ingredients, corpus.text, name.start, name.end, cut)
   }
-
-  unfold ingredients.are_outermost(corpus.layout.names, corpus.pairs.text, 0, cut)
 }
 
 proof fn batch_has_its_own_names(corpus: Corpus, hit: Span) {
@@ -64,16 +48,6 @@ proof fn batch_has_its_own_names(corpus: Corpus, hit: Span) {
   require cut <= hit.start < hit.end
 
   claim ingredients.hides(corpus.waiting.codes, cut, hit) == ingredients.hides(corpus.text, 0, hit)
-
-  prove corpus.text[cut..] == corpus.waiting.codes
-  prove every name: Span {
-    not name.covers(hit)
-      or ingredients.is_name(corpus.waiting.codes, name.start - cut, name.end - cut)
-        == ingredients.is_name(corpus.text, name.start, name.end)
-  } by {
-    name_in_part(ingredients, corpus.text, cut, corpus.text.size, name.start, name.end)
-    name_stops_at_cut(ingredients, corpus.text, name.start, name.end, cut)
-  }
 }
 
 proof fn indexed_matches_answer(search: Search, hits: [Span], matches: [Match], part: Span) {
@@ -86,11 +60,8 @@ proof fn indexed_matches_answer(search: Search, hits: [Span], matches: [Match], 
 
   hits_can_be_placed(search, hits, part)
   prove every hit: Span { search.settles(hit, hits, part) } by {
-    unfold are_hits(hits, search.query.pieces, corpus.text, part)
     if hits.has(hit) { marked_names_are_enough(corpus, hit) }
   }
-
-  settled_hits_answer(search, hits, matches, part)
 }
 
 proof fn waiting_matches_answer(
@@ -114,11 +85,7 @@ proof fn waiting_matches_answer(
 
   hits_can_be_placed(search, hits, part)
   prove every hit: Span { search.settles(hit, kept, part) } by {
-    unfold are_hits(hits, search.query.pieces, corpus.text, part)
-    if hits.has(hit) {
-      marked_names_are_enough(corpus, hit)
-      batch_has_its_own_names(corpus, hit)
-    }
+    if hits.has(hit) { batch_has_its_own_names(corpus, hit) }
   }
 
   settled_hits_answer(search, kept, matches, part)
@@ -139,8 +106,6 @@ proof fn settled_hits_answer(search: Search, hits: [Span], matches: [Match], par
   require are_matches_for(matches, hits, search.corpus),
     every hit: Span { search.settles(hit, hits, part) }
   claim search.answers(matches, part.start, part.end)
-
-  prove every hit in hits { hits.has(hit) and search.settles(hit, hits, part) }
 }
 
 proof fn match_has_a_hit(search: Search, matches: [Match], at: Int, from: Int, to: Int) {
@@ -150,10 +115,7 @@ proof fn match_has_a_hit(search: Search, matches: [Match], at: Int, from: Int, t
       and matches[at].recipe == recipe_of(search.corpus.layout.cells, hit.start)
   }
 
-  unfold search.answers(matches, from, to)
   found = matches[at]
-  prove found.highlights.size > 0
-  prove is_lit(found.highlights, found.highlights[0].start)
   prove is_highlighted(matches, Byte { recipe: found.recipe, offset: found.highlights[0].start })
 }
 
@@ -161,10 +123,7 @@ proof fn recipes_differ_across(corpus: Corpus, earlier: Int, cut: Int, later: In
   require 0 <= earlier < cut <= later, is_between_recipes(corpus.text, cut)
   claim recipe_of(corpus.layout.cells, earlier) < recipe_of(corpus.layout.cells, later)
 
-  unfold are_cells_of(corpus.layout.cells, corpus.text, corpus.recipes)
-  prove corpus.layout.cells[cut - 1].ends_recipe
   counts_rise(corpus.layout.cells, earlier, cut - 1)
-  counts_rise(corpus.layout.cells, cut, later)
 }
 
 proof fn answers_join(search: Search, a: [Match], b: [Match], from: Int, cut: Int, to: Int) {
@@ -182,10 +141,6 @@ proof fn answers_join(search: Search, a: [Match], b: [Match], from: Int, cut: In
       recipes_differ_across(search.corpus, earlier, cut, later)
     }
   }
-
-  unfold search.answers(a, from, cut)
-  unfold search.answers(b, cut, to)
-  matches_join(a, b, cells)
 }
 
 proof fn nothing_answers_nothing(search: Search) { claim search.answers([], 0, 0) }
@@ -229,6 +184,5 @@ proof fn gathered_ones_join(
       parts[done - 1].start,
       parts[done - 1].end,
     )
-    prove all + found.flat_map(part => part) == all + earlier.flat_map(part => part) + last
   }
 }

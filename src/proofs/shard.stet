@@ -56,11 +56,7 @@ proof fn position_is_pushed(
   spec longer = lists.with_entry(pair, list + [position])
   claim are_packed(longer, position + 1, words, skips, now)
 
-  prove is_packed(pair, lists, end, words, skips, was)
   tail_grows(words, skips.get(pair) else [], was.tail_of(pair) else [], list, position)
-  prove every other: Pair { is_packed(other, longer, position + 1, words, skips, now) } by {
-    prove is_packed(other, lists, end, words, skips, was)
-  }
 }
 
 proof fn same_pairs_have_same_seconds(seconds: Map<Code, List<Code>>, was: Tails, now: Tails) {
@@ -83,15 +79,6 @@ proof fn second_is_added(
   }
 
   claim are_seconds(seconds, now)
-
-  unfold are_seconds(earlier, was)
-  prove not (earlier.get(first_of(pair)) else []).has(second_of(pair))
-  prove every other: Pair {
-    (seconds.get(first_of(other)) else []).has(second_of(other)) == (now.tail_of(other) is not none)
-  } by {
-    prove (other == pair)
-      == (first_of(other) == first_of(pair) and second_of(other) == second_of(pair)) by bits
-  }
 }
 
 spec fn position_count(lists: Lists) -> Int {

@@ -58,17 +58,6 @@ spec fn follow_text(entries: Step, count: Int, text: [u8], next: Int) -> Bool {
   }
 }
 
-proof fn same_bytes_decode_alike(bytes: [u8], text: [u8], done: Size, window: Window, starts: u64) {
-  require is_decoded(bytes, 0, window, starts), bytes.size >= read_size
-  require every k in 0..read_size { bytes[k] == byte_at(text, done + k) }
-  claim is_decoded(text, done, window, starts)
-
-  prove every k in 0..window_size { code_point_at(bytes, k) == code_point_at(text, done + k) } by {
-    prove bytes[k + 1] == byte_at(text, done + k + 1)
-      and bytes[k + 2] == byte_at(text, done + k + 2)
-  }
-}
-
 proof fn none_before_lowest(mask: u32) {
   claim every k in 0..32 { k >= mask.trailing_zeros() or not has_bit(mask, k) }
 }
@@ -93,9 +82,6 @@ proof fn later_bits_are_left(mask: u64, count: Size) {
   if count > 0 {
     later_bits_are_left(mask, count - 1)
     one_less_is_set(after_first(mask, count - 1))
-    prove every k in 0..64 {
-      has_bit(left, k) == (has_bit(mask, k) and k > nth_bit(mask, count - 1))
-    }
   }
 }
 
@@ -124,12 +110,7 @@ proof fn entry_has_its_size(text: Str, at: Int, entry: u32) {
   require can_cut(text, at), entry != 0, is_entry_for(code_point_at(text, at), entry)
   claim is_next_start(text, at + 1, at + size_in(entry))
 
-  unfold code_point_at(text, at)
-  prove at < text.size
   code_point_starts_at_cut(text, at)
-  prove size_in(entry) == utf8_width(text[at]) by {
-    cases text[at] < 0x80, text[at] < 0xe0, text[at] < 0xf0
-  }
 }
 
 proof fn entry_leads_to_next(
@@ -150,7 +131,6 @@ proof fn entry_leads_to_next(
   claim is_next_start(text, done + bit + 1, done + bit + size_in(entry))
   claim nth_bit(starts, number + 1) == min(bit + size_in(entry), 64)
 
-  prove window[bit] == code_point_at(text, done + bit) and is_entry_for(window[bit], entry)
   entry_has_its_size(text, done + bit, entry)
   next_bit_is(starts, number, bit + size_in(entry))
 }
@@ -181,14 +161,12 @@ proof fn entries_follow_text(
   claim end >= next + count and starts.count_ones() > 0
 
   if count == 0 {
-    later_bits_are_left(starts, 0)
     prove has_bit(starts, next - done) and every k in 0..next - done { not has_bit(starts, k) }
   } else {
     entries_follow_text(table, text, done, next, window, starts, entries, count - 1)
     later_bits_are_left(starts, count - 1)
     bit = nth_bit(starts, count - 1)
     entry = entries[count - 1]
-    prove bit < 64 and entry != 0 and entry == table.entries[window[bit]]
     prove end == done + bit + size_in(entry) and can_cut(text, done + bit)
     entry_leads_to_next(table, text, done, window, starts, count - 1, entry)
   }
@@ -210,10 +188,6 @@ proof fn run_goes_on(
 
   sizes = entries[..count].map(entry => size_in(entry))
   prove every k in 0..count + 1 { sizes[..k].sum() == size_of_first(entries, k) }
-  prove every k in 0..=count { can_cut(text, next + sizes[..k].sum()) } by {
-    prove k == 0 or size_in(entries[k - 1]) > 0
-  }
 
-  prove sizes[..count] == sizes
   short_ones_are_added(was, now, text, next, sizes)
 }

@@ -1,12 +1,6 @@
 // Why merging and joining keep every span, in order.
 part of spans
 
-proof fn order_of_lists_is_free(a: [List<Span>], b: [List<Span>]) {
-  require is_permutation(a, b)
-  claim (every list in a { are_in_order(list) }) == every list in b { are_in_order(list) }
-  claim every span: Span { is_in_any(a, span) == is_in_any(b, span) }
-}
-
 proof fn one_list_is_apart(all: [List<Span>], others: [List<Span>], one: List<Span>) {
   require is_permutation(all, others + [one])
   claim (every list in all { are_in_order(list) })
@@ -14,10 +8,6 @@ proof fn one_list_is_apart(all: [List<Span>], others: [List<Span>], one: List<Sp
   claim every span: Span {
     is_in_any(all, span) == (one.has(span) or is_in_any(others, span))
   }
-
-  order_of_lists_is_free(all, others + [one])
-  prove (others + [one])[others.size] == one
-    and every i, list in others { (others + [one])[i] == list }
 }
 
 spec fn has_outside(spans: [Span], start: Int, end: Int, span: Span) -> Bool {
@@ -70,24 +60,6 @@ spec fn goes_between(span: Span, spans: [Span], start: Int, end: Int) -> Bool {
   }
 }
 
-proof fn nothing_is_merged(merged: [Span], a: [Span], b: [Span]) {
-  require merged.size == a.size + b.size
-  claim is_merged_around(merged, a, 0, a.size, b, 0, b.size)
-}
-
-proof fn gap_narrows(spans: [Span], start: Int, end: Int, added: Span) {
-  require 0 <= start < end <= spans.size
-  claim every span: Span {
-    has_outside(spans.with_item_at(start, added), start + 1, end, span)
-      == (span == added or has_outside(spans, start, end, span))
-  }
-
-  claim every span: Span {
-    has_outside(spans.with_item_at(end - 1, added), start, end - 1, span)
-      == (span == added or has_outside(spans, start, end, span))
-  }
-}
-
 proof fn first_is_merged(
   merged: [Span],
   a: [Span],
@@ -113,11 +85,6 @@ proof fn first_is_merged(
     b_start + Int(not is_a),
     b_end,
   )
-
-  unfold is_merged_around(merged, a, a_start, a_end, b, b_start, b_end)
-  gap_narrows(merged, a_start + b_start, a_end + b_end, first)
-  prove goes_between(first, merged, a_start + b_start, a_end + b_end)
-  cases is_a
 }
 
 proof fn last_is_merged(
@@ -146,28 +113,4 @@ proof fn last_is_merged(
     b_start,
     b_end - Int(not is_a),
   )
-
-  unfold is_merged_around(merged, a, a_start, a_end, b, b_start, b_end)
-  gap_narrows(merged, a_start + b_start, a_end + b_end, last)
-  prove goes_between(last, merged, a_start + b_start, a_end + b_end)
-  cases is_a
-}
-
-proof fn all_are_merged(merged: [Span], a: [Span], a_end: Int, b: [Span], b_end: Int) {
-  require is_merged_around(merged, a, a_end, a_end, b, b_end, b_end)
-  claim are_in_order(merged)
-    and every span: Span { merged.has(span) == (a.has(span) or b.has(span)) }
-
-  unfold is_merged_around(merged, a, a_end, a_end, b, b_end, b_end)
-  prove every span: Span { merged.has(span) == (a.has(span) or b.has(span)) } by {
-    prove merged.has(span) == has_outside(merged, a_end + b_end, a_end + b_end, span)
-    prove a.has(span) == has_outside(a, a_end, a_end, span)
-      and b.has(span) == has_outside(b, b_end, b_end, span)
-  }
-}
-
-proof fn repeats_add_nothing(spans: [Span]) {
-  require are_in_order(spans)
-  claim every span: Span { spans.deduped().has(span) == spans.has(span) }
-  claim are_in_order(spans.deduped())
 }

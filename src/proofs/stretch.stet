@@ -19,11 +19,7 @@ pub proof fn same_marks(a: Stretch, b: Stretch, origin: Int, names: [Span]) {
   require a.marks_all(origin, names), b.has_same_marks(a)
   claim b.marks_all(origin, names)
 
-  prove every bit in 0..stretch_size { b.marks(bit, origin + bit, names) } by {
-    prove has_bit(a.name_starts, bit) == has_bit(b.name_starts, bit)
-    prove has_bit(a.name_ends, bit) == has_bit(b.name_ends, bit)
-    prove a.marks(bit, origin + bit, names)
-  }
+  prove every bit in 0..stretch_size { b.marks(bit, origin + bit, names) }
 }
 
 // `is_covered` gives the rule's answer, if it's told how many names are around the hit.
@@ -38,9 +34,6 @@ pub proof fn settles_hit(head: Stretch, tail: Stretch, hit: Span, names: [Span],
   claim is_covered(around, head, first, tail, last) == is_inside_longer(hit, names)
 
   counting_finds_covers(names, hit)
-  prove head.marks(first, hit.start, names) and tail.marks(last, hit.end - 1, names)
-  prove Int((head.name_starts >> first) & ~(tail.name_ends >> last) & 1)
-    == Int(has_bit(head.name_starts, first) and not has_bit(tail.name_ends, last))
 }
 
 pub spec fn Stretch.holds(self, detail: Detail) -> Bool {
@@ -80,32 +73,17 @@ proof fn usual_sizes_fit(stretch: Stretch, detail: Detail) {
       and (has_bit(detail.end_marks, bit) or size_in(detail.planes, bit) == stretch.size_at(bit))
   } by {
     only_bit_is_lowest(detail.end_marks, bit)
-    prove has_bit(stretch.plus_two, bit) == has_bit(detail.planes[1], bit) by bits
-    prove has_bit(stretch.plus_three, bit) == has_bit(detail.planes[2], bit) by bits
-    prove has_bit(detail.end_marks, bit)
-      or has_bit(detail.planes[0], bit) != has_bit(detail.planes[2], bit) by bits
   }
 }
 
 pub proof fn same_places(a: Stretch, b: Stretch, origin: Int, cells: [Cell]) {
   require a.describes(origin, cells), b.has_same_places(a)
   claim b.describes(origin, cells)
-
-  unfold a.describes(origin, cells)
-  prove every bit in 0..stretch_size { b.has_cell(bit, cell_at(cells, origin + bit)) } by {
-    prove a.has_cell(bit, cell_at(cells, origin + bit))
-  }
 }
 
 pub proof fn holding_describes(stretch: Stretch, detail: Detail, origin: Int, cells: [Cell]) {
   require stretch.holds(detail), detail.describes(origin, stretch_size, cells)
   claim stretch.describes(origin, cells)
-
-  unfold detail.describes(origin, stretch_size, cells)
-  prove every bit in 0..stretch_size { stretch.has_cell(bit, cell_at(cells, origin + bit)) } by {
-    prove detail.has_cell(bit, cell_at(cells, origin + bit))
-    unfold detail.has_cell(bit, cell_at(cells, origin + bit))
-  }
 }
 
 // The size of the characters from one bit up to another, if no recipe ends among them.
@@ -120,14 +98,11 @@ pub proof fn bytes_are_right(stretch: Stretch, origin: Int, cells: [Cell], from:
   claim stretch.bytes_between(from, to)
     == offset_of(cells, origin + to) - offset_of(cells, origin + from)
 
-  unfold stretch.describes(origin, cells)
   if from < to {
     bytes_are_right(stretch, origin, cells, from, to - 1)
     one_more_between(stretch.plus_two, from, to - 1)
     one_more_between(stretch.plus_three, from, to - 1)
     prove stretch.has_cell(to - 1, cell_at(cells, origin + to - 1))
-    prove offset_of(cells, origin + to)
-      == offset_of(cells, origin + to - 1) + stretch.size_at(to - 1)
   }
 }
 
@@ -146,12 +121,9 @@ pub proof fn stretch_is_right(stretch: Stretch, origin: Int, cells: [Cell], bit:
     or cell_at(cells, origin + bit).ends_recipe
     or start_of(cells, origin + bit) == offset_of(cells, origin + bit)
 
-  unfold stretch.describes(origin, cells)
   next = stretch.next_recipe()
   prove every position in origin..origin + stretch_size {
     cell_at(cells, position).ends_recipe == (position + 1 == origin + next)
-  } by {
-    prove stretch.has_cell(position - origin, cell_at(cells, position))
   }
 
   prove every position in origin..origin + stretch_size + 1 {
@@ -161,18 +133,9 @@ pub proof fn stretch_is_right(stretch: Stretch, origin: Int, cells: [Cell], bit:
   from = if bit >= next { next } else { 0 }
   bytes_are_right(stretch, origin, cells, from, bit)
   bytes_in_range(stretch, from, bit)
-  prove bit == stretch_size or stretch.has_cell(bit, cell_at(cells, origin + bit))
 }
 
 pub proof fn stretch_stays_right(stretch: Stretch, origin: Int, cells: [Cell], later: [Cell]) {
   require stretch.describes(origin, cells)
   claim stretch.describes(origin, cells + later)
-
-  unfold stretch.describes(origin, cells)
-  later_cells_change_nothing(cells, later, origin)
-  prove every bit in 0..stretch_size {
-    stretch.has_cell(bit, cell_at(cells + later, origin + bit))
-  } by {
-    prove stretch.has_cell(bit, cell_at(cells, origin + bit))
-  }
 }

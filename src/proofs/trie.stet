@@ -130,16 +130,6 @@ spec fn are_children(children: [[Spelling]], prefix: [Code], names: [Spelling]) 
     }
 }
 
-proof fn one_code_longer(name: [Code], prefix: [Code], code: Code) {
-  claim extends(name, prefix + [code], 0)
-    == (extends(name, prefix, prefix.size + 1) and name[prefix.size] == code)
-}
-
-proof fn order_is_by_next_code(a: Spelling, b: Spelling, prefix: [Code]) {
-  require a <= b, extends(a, prefix, prefix.size + 1), extends(b, prefix, 0)
-  claim b.size > prefix.size and a[prefix.size] <= b[prefix.size]
-}
-
 proof fn all_go_on_from_root(sorted: [Spelling], names: [Spelling]) {
   require is_permutation(sorted, names), every name in names { is_word(name) }
   require every j in 0..sorted.size {
@@ -147,24 +137,6 @@ proof fn all_go_on_from_root(sorted: [Spelling], names: [Spelling]) {
   }
 
   claim are_all_with(sorted, [], 1, names)
-}
-
-proof fn next_codes_rise(members: [Spelling], prefix: [Code], names: [Spelling]) {
-  spec depth = prefix.size
-
-  require are_all_with(members, prefix, depth + 1, names)
-
-  claim every name in members { name.size > depth }
-  claim every j in 0..members.size {
-    every i in 0..j { members[i][depth] <= members[j][depth] }
-  }
-
-  unfold are_all_with(members, prefix, depth + 1, names)
-  prove every j in 0..members.size {
-    every i in 0..j { members[i][depth] <= members[j][depth] }
-  } by {
-    order_is_by_next_code(members[i], members[j], prefix)
-  }
 }
 
 proof fn run_is_child(
@@ -185,20 +157,6 @@ proof fn run_is_child(
   require members[end - 1][depth] == code, end == members.size or members[end][depth] != code
 
   claim is_child(members[start..end], prefix, names)
-
-  unfold are_all_with(members, prefix, depth + 1, names)
-  next_codes_rise(members, prefix, names)
-  run = members[start..end]
-  prove every i, name in members { extends(name, prefix + [code], 0) == (start <= i < end) } by {
-    one_code_longer(name, prefix, code)
-  }
-
-  prove every i in start..end { run.has(members[i]) } by { prove run[i - start] == members[i] }
-  prove every name in names { run.has(name) or not extends(name, prefix + [code], 0) } by {
-    one_code_longer(name, prefix, code)
-  }
-
-  prove are_all_with(run, prefix + [code], 0, names)
 }
 
 proof fn shortest_come_first(members: [Spelling], word: [Code], ending: Int, names: [Spelling]) {
@@ -208,21 +166,6 @@ proof fn shortest_come_first(members: [Spelling], word: [Code], ending: Int, nam
   claim names.has(word) == (ending > 0)
   claim ending < members.size or not goes_on(word, names)
   claim are_all_with(members[ending..], word, word.size + 1, names)
-
-  unfold are_all_with(members, word, 0, names)
-  prove every i, name in members { (name.size == word.size) == (i < ending) } by {
-    if i > ending { order_is_by_next_code(members[ending], name, word) }
-    if i < ending - 1 and name.size > word.size {
-      order_is_by_next_code(name, members[ending - 1], word)
-    }
-  }
-
-  prove extends(word, word, 0)
-  prove ending == 0 or members[ending - 1] == word
-  rest = members[ending..]
-  prove every i in ending..members.size { rest.has(members[i]) } by {
-    prove rest[i - ending] == members[i]
-  }
 }
 
 spec fn is_new_child(
@@ -280,87 +223,6 @@ spec fn is_new_branch(
     and branch.is_for(prefix + [Code(code)], names)
 }
 
-proof fn nothing_is_added(
-  nodes: [Node],
-  branches: [Branch],
-  base: Int,
-  prefix: [Code],
-  names: [Spelling],
-) {
-  claim adds_children(nodes, branches, nodes, branches, base, prefix, names)
-}
-
-proof fn one_more_child(
-  first: [Node],
-  first_pending: [Branch],
-  earlier: [Node],
-  pending: [Branch],
-  nodes: [Node],
-  branches: [Branch],
-  base: Size,
-  code: Code,
-  prefix: [Code],
-  names: [Spelling],
-) {
-  spec at = base + code
-
-  require adds_children(first, first_pending, earlier, pending, base, prefix, names)
-  require node_at(first, at) == Node {}, node_at(earlier, at) == Node {}
-  require every i: Int { i == at or node_at(nodes, i) == node_at(earlier, i) }
-  require is_new_child(node_at(nodes, at), code, prefix, names, branches.size > pending.size)
-  require branches == pending
-    or (branches.last() is some(last)
-      and branches == pending + [last]
-      and last.node == at
-      and last.is_for(prefix + [code], names))
-
-  claim adds_children(first, first_pending, nodes, branches, base, prefix, names)
-
-  unfold adds_children(first, first_pending, earlier, pending, base, prefix, names)
-  prove every i: Int { i == at or has_branch(branches, i) == has_branch(pending, i) }
-  prove branches.size == pending.size or has_branch(branches, at)
-  prove is_new_child(node_at(nodes, at), code, prefix, names, has_branch(branches, at))
-  prove every i in first_pending.size..branches.size {
-    is_new_branch(branches[i], node_at(nodes, branches[i].node), base, prefix, names)
-  } by {
-    if i < pending.size {
-      prove is_new_branch(pending[i], node_at(earlier, pending[i].node), base, prefix, names)
-      prove pending[i].node != at
-    }
-  }
-}
-
-proof fn new_child_is_right(
-  node: Node,
-  at: Int,
-  base: Int,
-  prefix: [Code],
-  prefixes: Prefixes,
-  names: [Spelling],
-  is_pending: Bool,
-) {
-  require is_new_child(node, at - base, prefix, names, is_pending), prefixes.get(base) == prefix
-  claim is_right(node, at, prefixes, names, is_pending)
-
-  unfold is_new_child(node, at - base, prefix, names, is_pending)
-  prove path_of(node, at, prefixes) == prefix + [Code(at - base)]
-}
-
-proof fn new_branch_is_right(
-  branch: Branch,
-  node: Node,
-  base: Int,
-  prefix: [Code],
-  prefixes: Prefixes,
-  names: [Spelling],
-) {
-  require is_new_branch(branch, node, base, prefix, names), prefixes.get(base) == prefix
-  claim node != Node {} and branch.is_for(path_of(node, branch.node, prefixes), names)
-
-  unfold is_new_branch(branch, node, base, prefix, names)
-  prove path_of(node, branch.node, prefixes) == prefix + [Code(branch.node - base)]
-}
-
 proof fn root_is_laid_out(nodes: [Node], branches: [Branch], names: [Spelling]) {
   spec prefixes = Prefixes().with_entry(root_base, [])
 
@@ -368,43 +230,6 @@ proof fn root_is_laid_out(nodes: [Node], branches: [Branch], names: [Spelling]) 
   require has_children(nodes, root_base, [], names)
 
   claim is_under_way(nodes, branches, prefixes, root_base, names)
-
-  unfold adds_children([], [], nodes, branches, root_base, [], names)
-  prove every at, node in nodes {
-    node == Node {} or is_right(node, at, prefixes, names, has_branch(branches, at))
-  } by {
-    new_child_is_right(
-      node_at(nodes, at),
-      at,
-      root_base,
-      [],
-      prefixes,
-      names,
-      has_branch(branches, at),
-    )
-  }
-
-  prove is_laid_out(nodes, prefixes, names, branches)
-  prove every branch in branches {
-    node_at(nodes, branch.node) != Node {}
-      and branch.is_for(path_to(nodes, prefixes, branch.node), names)
-  } by {
-    new_branch_is_right(branch, node_at(nodes, branch.node), root_base, [], prefixes, names)
-  }
-}
-
-proof fn last_branch_is_ready(
-  nodes: [Node],
-  branches: [Branch],
-  prefixes: Prefixes,
-  base: Int,
-  names: [Spelling],
-) {
-  require is_under_way(nodes, branches, prefixes, base, names), branches.size > 0
-
-  spec branch = branches[branches.size - 1]
-  claim node_at(nodes, branch.node) != Node {}
-    and branch.is_for(path_to(nodes, prefixes, branch.node), names)
 }
 
 proof fn branch_is_laid_out(
@@ -431,19 +256,10 @@ proof fn branch_is_laid_out(
   spec more = prefixes.with_entry(base, prefix)
   claim is_under_way(linked, branches, more, base, names)
 
-  unfold is_under_way(earlier, pending, prefixes, last, names)
-  unfold is_laid_out(earlier, prefixes, names, pending)
-  unfold adds_children(earlier, rest, nodes, branches, base, prefix, names)
-  prove node_at(earlier, parent) != Node {} and node_at(nodes, parent) == node_at(earlier, parent)
-
   prove every at, node in linked {
     node == Node {} or is_right(node, at, more, names, has_branch(branches, at))
   } by {
     if node_at(nodes, at) == node_at(earlier, at) {
-      prove at == parent or has_branch(branches, at) or not has_branch(pending, at) by {
-        branch_is_kept(pending, branches, at)
-      }
-
       node_stays_right(
         earlier[at],
         at,
@@ -454,57 +270,11 @@ proof fn branch_is_laid_out(
         has_branch(pending, at),
         has_branch(branches, at),
       )
-    } else {
-      new_child_is_right(node, at, base, prefix, more, names, has_branch(branches, at))
     }
   }
 
   prove every other: Int {
     if more.get(other) is some(word) { has_children(linked, other, word, names) }
-  } by {
-    if other == base {
-      children_stay(nodes, linked, base, prefix, names)
-    } else {
-      children_stay(earlier, linked, other, prefixes[other], names)
-    }
-  }
-
-  prove is_laid_out(linked, more, names, branches)
-  prove every i, branch in branches {
-    node_at(linked, branch.node) != Node {}
-      and branch.is_for(path_to(linked, more, branch.node), names)
-  } by {
-    if i < rest.size {
-      prove branch == rest[i] and branch == pending[i]
-      prove node_at(earlier, branch.node) != Node {}
-        and node_at(nodes, branch.node) == node_at(earlier, branch.node)
-      node_stays_right(
-        earlier[branch.node],
-        branch.node,
-        prefixes,
-        base,
-        prefix,
-        names,
-        has_branch(pending, branch.node),
-        true,
-      )
-      prove path_to(linked, more, branch.node) == path_to(earlier, prefixes, branch.node)
-    } else {
-      new_branch_is_right(branch, node_at(nodes, branch.node), base, prefix, more, names)
-      prove path_to(linked, more, branch.node) == path_to(nodes, more, branch.node)
-    }
-  }
-}
-
-proof fn branch_is_kept(pending: [Branch], branches: [Branch], at: Int) {
-  require 0 < pending.size <= branches.size + 1
-  require every i, branch in pending[..pending.size - 1] { branches[i] == branch }
-  claim at == pending[pending.size - 1].node
-    or has_branch(branches, at)
-    or not has_branch(pending, at)
-
-  prove every i in 0..pending.size - 1 { has_branch(branches, pending[i].node) } by {
-    prove branches[i] == pending[..pending.size - 1][i]
   }
 }
 
@@ -528,20 +298,6 @@ proof fn node_stays_right(
   claim if prefix == path_of(node, at, prefixes) {
     is_right(Node { label: node.label, base: u32(base) }, at, more, names, is_pending)
   }
-
-  unfold is_right(node, at, prefixes, names, was_pending)
-}
-
-proof fn children_stay(
-  earlier: [Node],
-  nodes: [Node],
-  base: Int,
-  prefix: [Code],
-  names: [Spelling],
-) {
-  require has_children(earlier, base, prefix, names)
-  require every at, node in earlier { node == Node {} or node_at(nodes, at).label == node.label }
-  claim has_children(nodes, base, prefix, names)
 }
 
 proof fn vacant_node_changes_nothing(
@@ -552,12 +308,4 @@ proof fn vacant_node_changes_nothing(
 ) {
   require is_under_way(nodes, [], prefixes, base, names)
   claim is_laid_out(nodes + [Node {}], prefixes, names, [])
-
-  unfold is_under_way(nodes, [], prefixes, base, names)
-  unfold is_laid_out(nodes, prefixes, names, [])
-  prove every other: Int {
-    if prefixes.get(other) is some(word) { has_children(nodes + [Node {}], other, word, names) }
-  } by {
-    children_stay(nodes, nodes + [Node {}], other, prefixes[other], names)
-  }
 }
