@@ -47,6 +47,7 @@ pub type Index {
 
 pub fn Index.new(site: Tables) -> Index fails BadTable {
   claim if succeeds { result.corpus.recipes == [] and result.corpus.text == [] }
+  claim if succeeds { result.max_positions == 4_294_967_295 }
   claim never panics except [too_many_names]
   claim terminates
 
