@@ -69,6 +69,10 @@ Recipes are indexed in batches, and a search scans the newest few that are still
 (src/batch.stet). Those are never more than a 64th of the text. Batches and large searches run on
 all cores, and give the same answers on any number. Inside a server's request, Stet keeps them on one.
 
+src/corpus.stet holds these parts, and claims how each stands for the recipes' text. src/search.stet
+runs a query over them. The lemmas are in src/proofs/, and `stet doc FILE --code` prints a module
+without its proofs.
+
 ## Speed
 bench/main.stet makes up a large site with 5,000 ingredients. It adds a million recipes (994 MB), and
 answers 2,000 searches, which return 357 million matches with 961 million highlights. Build it with
@@ -88,21 +92,45 @@ A search's time grows with its length as well as its hits, so a public site shou
 query can be.
 
 ## What's proved
-Three steps of a search are proved, each for the values that it's given:
-- The pairs that are chosen for a word cover every one of its characters.
-- Given some hits and the spans that hide hits, a hit is dropped exactly when one of those spans
-  covers all of it. Only the recipes that are still waiting go through this step. Dropping hits in
-  indexed recipes is only tested, against it.
-- Joining highlights keeps them in order and apart, and neither loses a byte nor adds one.
+These are claims of `Index.search` itself, for any recipes, whether they're indexed or waiting, and
+however the search is cut into parts. They're about the recipes, the query and the ingredients' names
+**as those were folded**, and src/rules.stet defines their words.
+- A search highlights every occurrence of the query, in each of its spellings, and nothing else. It
+  leaves one out when, and only when, a listed different ingredient covers that very occurrence.
+- Whatever the table of words says, what you typed is found wherever it stands outside a longer
+  ingredient's name. That includes a single character at the end of a recipe.
+- No hit runs into the next recipe.
+- Each recipe is returned once, in order, with highlights that are in order and don't overlap.
+- A highlight lies inside the text that you added, and never splits a code point, so
+  `text[range.start..range.end]` is safe. Nor does it split what folding took for one character.
 
-It's also proved that a recipe that's refused leaves the index as it was.
+It's also proved that:
+- A query is read from the left, longest listed word first, and each word's spellings are those that
+  share a row with it.
+- `add` gives a recipe the next number, and leaves the earlier ones as they were. It refuses a recipe
+  only if that doesn't fit, and then changes nothing.
+- `Index.new`, `add` and `search` always end, and never panic while there's memory. The one exception
+  is `Index.new` with ingredients whose names would take over 32 GB.
+
+The proofs assume the claims of Stet's own libraries, and that parallel work gives a plain loop's
+result. They say nothing about time or memory.
+
+`stet add` still counts 2 guards, 3 calls of `panic` and 5 loops, since it doesn't read these claims.
+One `panic` is that exception. The others are in building two fixed tables, which take no input.
+
+A program that imports the package proves part of it again, which takes about a minute the first time.
 
 ## What's only tested
-Folding, the packed lists, finding hits and ingredients, dropping hits in indexed recipes, and mapping
-hits back to whole characters of the original aren't proved. Whole searches are compared with a plain
-scan, on generated tables and recipes and on a few handwritten ones (tests/model.tests). Another test
-there searches for each character of generated texts, and checks that none is missed or split.
-test/large.stet tries large and hostile inputs.
+- **Folding.** That a character folds to what your table says, and that what folding takes for one
+  character is what a reader sees as one, such as ｶﾞ or a joined emoji.
+- **Reading your tables.** That `Index.new` accepts good tables and refuses bad ones, and that the
+  words and names which it hands to a search are your rows, folded and respelled.
+- **`common_characters()`,** and what its rows are.
+- **Highlights that only touch stay separate.** That's proved of adding one highlight, but not of a
+  whole search.
 
-The package isn't proved never to panic. The order of a recipe's hits, and the indexes and sums that aren't
-proved safe, are checked as it runs.
+tests/model.tests compares whole searches with a plain scan that shares no code with the package. It
+draws tables of characters, words and long names, uses the common table, and searches between adds.
+Another test there searches for each character of generated texts, and checks that none is missed or
+split. test/large.stet tries large and hostile inputs, and test/importer.sh proves and runs the
+example above as a program of its own.
