@@ -114,6 +114,7 @@ simd fn deal(texts: [Code], number: Size) -> Deal {
 
 pub fn PairIndex.look_up(self, word: [Code]) -> Lookup {
   from self
+  require word.size > 0
   proved require is_word(word)
   claim result.word == word and result.text == @text
 
