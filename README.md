@@ -118,7 +118,8 @@ result. They say nothing about time or memory.
 `stet add` still counts 2 guards, 3 calls of `panic` and 5 loops, since it doesn't read these claims.
 One `panic` is that exception. The others are in building two fixed tables, which take no input.
 
-A program that imports the package proves part of it again, which takes about a minute the first time.
+A program that imports the package proves part of it again. That takes a minute or two the first
+time, and is then cached.
 
 ## What's only tested
 - **Folding.** That a character folds to what your table says, and that what folding takes for one
@@ -132,5 +133,5 @@ A program that imports the package proves part of it again, which takes about a 
 tests/model.tests compares whole searches with a plain scan that shares no code with the package. It
 draws tables of characters, words and long names, uses the common table, and searches between adds.
 Another test there searches for each character of generated texts, and checks that none is missed or
-split. test/large.stet tries large and hostile inputs, and test/importer.sh proves and runs the
-example above as a program of its own.
+split. test/large.stet tries large and hostile inputs, and slow/importer.sh proves and runs the
+example above as a program of its own. `stet test` doesn't run that one.

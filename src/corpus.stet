@@ -135,6 +135,6 @@ fn names_in_each(runs: [Span], batch: Batch, ingredients: Ingredients) -> List<L
     ingredients.are_outermost(result[at], codes, run.start, codes.size)
   }
 
-  // With `parallel.map`, this proves here but not in a program that imports it (test/importer.sh).
+  // With `parallel.map`, this proves here but not in a program that imports it (slow/importer.sh).
   parallel.filled_by(runs.size, at => ingredients.find_in(batch.codes_of(runs[at]), runs[at].start))
 }

@@ -194,7 +194,7 @@ fn Search.matches_in_each(self, parts: [Span]) -> List<List<Match>> {
   claim never panics
   claim terminates
 
-  // With `parallel.map`, this proves here but not in a program that imports it (test/importer.sh).
+  // With `parallel.map`, this proves here but not in a program that imports it (slow/importer.sh).
   parallel.filled_by(parts.size, at => @matches_in(parts[at]))
 }
 
