@@ -164,6 +164,14 @@ test "the common table folds kana, widths, voicing marks, capitals and units" {
     == ["[水　１～２㎖]", "[水 1〜2ＭＬ]"]
 }
 
+test "a voiced kana is still itself when a stray mark follows it" {
+  site = Tables { characters: common_characters() }
+  recipes: List<Str> = ["ネギ\u{fe0f}", "ﾈｷﾞ\u{fe0f}", "ねき\u{3099}\u{200d}", "ﾈｷﾞﾞ"]
+  expect found(site, recipes, each("ねぎ", "ﾈｷﾞ")) == recipes.map(recipe => "[{recipe}]")
+  expect found(site, recipes, "ｷﾞ").size == recipes.size
+  expect found(site, recipes, "き") == []
+}
+
 const olive_oil = "エクストラバージンオリーブオイル"
 
 test "a long name hides a hit at either end, or in its middle" {
