@@ -255,6 +255,38 @@ test "any table of characters folds as in the plain scan, unless it goes round i
   }
 }
 
+// Each of these makes one character with its neighbor, and no table here lists it.
+const stray_before: List<Text> = ["", "\u{601}"]
+const stray_after: List<Text> = ["", "\u{fe0f}", "\u{200c}", "\u{301}\u{e0101}", "🏽"]
+
+// This doesn't use the scan, so it would catch a mistake that the scan shares with the package.
+test "marks that a table doesn't list never change which searches find a character" (seed: u32) {
+  var rng = random.new(seed)
+  rows = List.filled_by(6, n => {
+    written = if rng.chance(0.5) {
+      common[rng.below(common.size)].0
+    } else {
+      unicode.first_graphemes(random_oddities(edit rng, 3), 1)
+    }
+
+    ("{written}", "代{n}")
+  })
+
+  var index = Index.new(Tables { characters: common + rows[..rng.below(rows.size)] })
+  queries = rows.flat_map(row => [row.0, row.1] + row.0.char_list().map(char => "{char}"))
+  for (written, _) in rows {
+    before = stray_before[rng.below(stray_before.size)]
+    after = stray_after[rng.below(stray_after.size)]
+    bare = index.add(written)
+    marked = index.add("{before}{written}{after}")
+    expect index.search(written).any(found => found.recipe == marked)
+    for query in queries {
+      recipes = index.search(query).map(found => found.recipe)
+      expect recipes.has(marked) == recipes.has(bare)
+    }
+  }
+}
+
 test "a search agrees with a plain scan when it's large enough to be cut into parts" {
   set_time_limit(120s)
   var rng = random.new(1)
