@@ -21,7 +21,8 @@
 ## Other rules
 - A character is what a reader sees as one (a grapheme), so ｶﾞ, a kanji with a variation selector and
   a joined emoji are each highlighted whole, even if only part of one matched.
-- A character that has no row of its own is folded a code point at a time.
+- A character that has no row of its own is folded in pieces from the left, taking the longest listed
+  one first, or else one code point. So ｷﾞ is still ぎ when a stray mark follows it.
 - No character can be folded to nothing, since a search for it would then miss it.
 - A query is one phrase. Its spaces are characters like any other, and an empty one finds nothing.
 - Highlights that overlap are joined. Those that only touch stay separate.

@@ -1,20 +1,23 @@
 // Folds text by a site's table of characters.
 //
 // A character here is a grapheme: what a reader sees as one, such as ｶﾞ. One that the table doesn't
-// list is folded a code point at a time.
+// list is folded in pieces, so that ｶﾞ is still ｶﾞ when a stray mark follows it.
 import unicode
 import ./folded {
-  Code, Folded, can_cut, character_is_added, code_of, code_point_starts_at_cut, has_no_end_mark,
-  is_word, last_is_taken_back,
+  Code, Folded, can_cut, character_is_added, code_of, has_no_end_mark, is_word, last_is_taken_back,
 }
 import ./shortcuts { Shortcuts }
 import ./tables { BadTable }
 
-pub type Folding { replacements: Map<Text, List<Code>>, shortcuts: Shortcuts }
+pub type Folding {
+  replacements: Map<Text, List<Code>>,
+  longest: Size,  // The size of the longest character that has a row, in bytes.
+  shortcuts: Shortcuts,
+}
   claim every _, replacement in @replacements { is_word(replacement) }
 
 pub fn Folding.new(rows: [(Text, Text)]) -> Folding fails BadTable {
-  var pending = Map<Text, Text>()
+  var pending = Map<Text, Text>(), longest: Size = 0
   for (written, replacement) in rows {
     invariant every _, other in pending { other.size > 0 }
 
@@ -22,11 +25,12 @@ pub fn Folding.new(rows: [(Text, Text)]) -> Folding fails BadTable {
     if unicode.grapheme_count(written) != 1 { fail :not_one_character(written) }
     if replacement.is_empty() { fail :empty_replacement(written) }
     pending[written] = replacement
+    longest = max(longest, written.size)
   }
 
   pending.retain((written, replacement) => written != replacement)
 
-  var folding = Folding { replacements: Map(), shortcuts: Shortcuts.empty() }
+  var folding = Folding { replacements: Map(), longest, shortcuts: Shortcuts.empty() }
   while not pending.is_empty() {
     invariant every _, replacement in pending { replacement.size > 0 }
     decreases pending.size
@@ -47,10 +51,36 @@ pub fn Folding.new(rows: [(Text, Text)]) -> Folding fails BadTable {
 
 // Whether folding the text would take a row whose own replacement hasn't been folded yet.
 fn Folding.waits_for(self, text: Str, pending: Map<Text, Text>) -> Bool {
-  unicode.graphemes(text).any(character => {
-    if @replacements.has(character) { return false }
-    pending.has(character) or character.char_list().any(char => pending.has("{char}"))
-  })
+  for character in unicode.graphemes(text) {
+    var rest = character
+    while not rest.is_empty() {
+      decreases rest.size
+
+      piece = @first_piece(rest, written => @replacements.has(written) or pending.has(written))
+      if pending.has(piece) and not @replacements.has(piece) { return true }
+      rest = rest[piece.size..]
+    }
+  }
+
+  false
+}
+
+// Returns the longest start of a character that's listed, or else its first code point.
+fn Folding.first_piece(self, character: Str, is_listed: fn(Str) -> Bool) -> Str {
+  from character
+  proved require character.size > 0
+  claim 0 < result.size <= character.size and can_cut(character, result.size)
+
+  first = character.first_chars(1)
+  var piece = character.first_bytes(@longest)
+  while piece.size > first.size {
+    decreases piece.size
+
+    if is_listed(piece) { return piece }
+    piece = character.first_bytes(piece.size - 1)
+  }
+
+  first
 }
 
 pub fn Folding.fold(self, text: Str) -> Folded {
@@ -99,21 +129,21 @@ fn Folding.add_codes(self, character: Str, edit codes: List<Code>) {
   proved require character.size > 0 and has_no_end_mark(codes)
   claim codes.size > old codes.size and has_no_end_mark(codes)
 
-  if @replacements.get(character) is some(replacement) {
-    codes.extend(replacement)
-    return
-  }
+  var rest = character
+  while not rest.is_empty() {
+    invariant has_no_end_mark(codes) and codes.size >= old codes.size
+    invariant rest.size == character.size or codes.size > old codes.size
+    decreases rest.size
 
-  var at: Size = 0
-  while at < character.size {
-    proof code_point_starts_at_cut(character, at)
-    (char, size) = character.bytes.decode_char(at) else never
-    if size < character.size and @replacements.get(character[at..at + size]) is some(replacement) {
+    piece = @first_piece(rest, written => @replacements.has(written))
+    if @replacements.get(piece) is some(replacement) {
       codes.extend(replacement)
     } else {
+      // A piece that has no row is one code point.
+      (char, _) = piece.bytes.decode_char(0) else never
       codes.push(code_of(char))
     }
 
-    at += size
+    rest = rest[piece.size..]
   }
 }

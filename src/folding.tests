@@ -22,6 +22,12 @@ test "a row for a whole character comes before those for its code points" {
   expect folded_text([("ｶ", "か"), ("ｶﾞ", "が")], "ｶｶﾞｶﾟ") == "かがかﾟ"
 }
 
+test "the longest listed piece of a character comes first, in a replacement too" {
+  rows: List<(Text, Text)> = [("蛾", "ｶﾞﾟ"), ("ｶ", "か"), ("ｶﾞ", "が"), ("ﾟ", "。")]
+  expect folded_text(rows, "ｶﾞﾟ蛾ｶﾟﾞ") == "が。が。か。ﾞ"
+  expect Folding.new([("ｶﾞ", "ｶﾞﾟ")]) fails :endless_replacement("ｶﾞ")
+}
+
 test "a replacement is folded too, in whatever order the rows come" {
   expect folded_text([("葱", "ネギ"), ("ネ", "ね"), ("ギ", "ぎ")], "葱") == "ねぎ"
   expect folded_text([("ケ", "け"), ("ヶ", "ケ")], "ヶ") == "け"

@@ -16,10 +16,22 @@ data Plain { text: Text = "", sources: List<Range> = [] }
 // A table of characters, in which a later row has overridden an earlier one.
 type Replacements = Map<Text, Text>
 
+fn is_replaced(piece: Str, rows: Replacements) -> Bool {
+  rows.get(piece) is some(other) and other != piece
+}
+
+// Cuts a character into the longest pieces that have rows, and single code points between them.
+fn pieces_of(character: Str, rows: Replacements) -> List<Text> {
+  if character.is_empty() { return [] }
+  starts = List.filled_by(character.char_count(), n => "{character.first_chars(n + 1)}")
+  head = starts.last_where(start => is_replaced(start, rows)) else starts[0]
+  [head].list() + pieces_of(character[head.size..], rows)
+}
+
 fn replacement_of(character: Str, rows: Replacements) -> Text {
-  if rows.get(character) is some(other) and other != character { return folded(other, rows) }
-  if character.char_count() == 1 { return character }
-  character.char_list().map(char => replacement_of("{char}", rows)).join("")
+  pieces_of(character, rows)
+    .map(piece => if is_replaced(piece, rows) { folded(rows[piece], rows) } else { piece })
+    .join("")
 }
 
 fn plain_of(original: Str, rows: Replacements = Map.of_pairs(characters)) -> Plain {
@@ -190,12 +202,9 @@ test "a search between adds agrees with a plain scan, with long names and the co
 // Whether folding the text takes no more than this many rows, one after another.
 fn folds_within(text: Str, rows: Replacements, depth: Int) -> Bool {
   unicode.graphemes(text).all(character => {
-    if rows.get(character) is some(other) and other != character {
-      return depth > 0 and folds_within(other, rows, depth - 1)
-    }
-
-    character.char_count() == 1
-      or character.char_list().all(char => folds_within("{char}", rows, depth))
+    pieces_of(character, rows).all(piece => {
+      not is_replaced(piece, rows) or (depth > 0 and folds_within(rows[piece], rows, depth - 1))
+    })
   })
 }
 
