@@ -46,6 +46,10 @@ test "a bad row is refused" {
   expect Folding.new([("x", "y"), ("a", "aa")]) fails :endless_replacement("a")
 }
 
+test "a row that only leads into a circle isn't blamed for it" {
+  expect Folding.new([("G", "g"), ("g", "kg")]) fails :endless_replacement("g")
+}
+
 const awkward = "aカｶﾞ葱\r\n\u{3099}\u{200d}\u{600}\u{fe0f}\u{e0100}♥👩🇯🇵"
 
 test "the shortcuts change nothing" (picks: List<u8>) {
