@@ -208,6 +208,20 @@ fn folds_within(text: Str, rows: Replacements, depth: Int) -> Bool {
   })
 }
 
+// Whether folding a row's replacement comes back to that row.
+fn is_in_circle(written: Str, rows: Replacements) -> Bool {
+  var reached = Set<Text>()
+  for _ in 0..rows.size {
+    for other, replacement in rows {
+      if other != written and not reached.has(other) { continue }
+      pieces = unicode.graphemes(replacement).list().flat_map(whole => pieces_of(whole, rows))
+      reached.extend(pieces.filter(piece => is_replaced(piece, rows)))
+    }
+  }
+
+  reached.has(written)
+}
+
 // Some of these join their neighbors, and some are parts of others.
 const oddities: List<Text> = [
   "a",
@@ -245,6 +259,7 @@ test "any table of characters folds as in the plain scan, unless it goes round i
   rows = Map.of_pairs(site.characters)
   if not rows.all((written, _) => folds_within(written, rows, rows.size)) {
     expect Index.new(site) fails :endless_replacement(_)
+    _ = Index.new(site) catch :endless_replacement(blamed) { expect is_in_circle(blamed, rows) }
     return
   }
 
