@@ -35,8 +35,8 @@ pub fn Folding.new(rows: [(Text, Text)]) -> Folding fails BadTable {
     invariant every _, replacement in pending { replacement.size > 0 }
     decreases pending.size
 
-    ready = pending.filter((_, replacement) => not folding.waits_for(replacement, pending))
-    if ready.is_empty() { fail :endless_replacement(pending.key_at(0)) }
+    ready = pending.filter((_, replacement) => folding.awaited_by(replacement, pending) is none)
+    if ready.is_empty() { fail :endless_replacement(folding.row_in_circle(pending)) }
     for written, replacement in ready {
       folding.replacements[written] = folding.fold(replacement).codes
     }
@@ -49,20 +49,38 @@ pub fn Folding.new(rows: [(Text, Text)]) -> Folding fails BadTable {
   folding
 }
 
-// Whether folding the text would take a row whose own replacement hasn't been folded yet.
-fn Folding.waits_for(self, text: Str, pending: Map<Text, Text>) -> Bool {
+// When every pending row waits for another, some may only lead into a circle. Following as many
+// rows as there are leaves those behind.
+fn Folding.row_in_circle(self, pending: Map<Text, Text>) -> Text {
+  proved require pending.size > 0
+  proved require every _, replacement in pending { @awaited_by(replacement, pending) is not none }
+
+  var written: Text = pending.key_at(0)
+  for _ in 0..pending.size {
+    invariant pending.has(written)
+
+    written = @awaited_by(pending[written], pending) else never
+  }
+
+  written
+}
+
+// Returns a row that folding the text would take, and whose own replacement hasn't been folded yet.
+fn Folding.awaited_by(self, text: Str, pending: Map<Text, Text>) -> Text? {
+  claim if result is some(written) { pending.has(written) }
+
   for character in unicode.graphemes(text) {
     var rest = character
     while not rest.is_empty() {
       decreases rest.size
 
       piece = @first_piece(rest, written => @replacements.has(written) or pending.has(written))
-      if pending.has(piece) and not @replacements.has(piece) { return true }
+      if pending.has(piece) and not @replacements.has(piece) { return piece }
       rest = rest[piece.size..]
     }
   }
 
-  false
+  none
 }
 
 // Returns the longest start of a character that's listed, or else its first code point.
