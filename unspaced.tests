@@ -155,6 +155,13 @@ test "one ingredient isn't respelled inside another" {
   expect found(pantry, ["好きな酢となす"], "酢") == ["好きな[酢]となす"]
 }
 
+// A search copies a row once for each time that the row has the query.
+test "a row keeps each spelling once, however often it's listed or respelled" {
+  row: List<Text> = ["ねぎ", "ネギ", "ねぶか", "根深"]
+  index = Index.new(Tables { ..kana, words: [row], ingredients: [row] })
+  expect index.vocabulary.rows.map(kept => kept.size) == [3, 3]
+}
+
 test "the common table folds kana, widths, voicing marks, capitals and units" {
   site = Tables { characters: common_characters() }
   expect found(site, ["パン", "ﾊﾟﾝ", "ハ\u{309a}ン", "は\u{309a}ん", "ハン", "ﾊﾞﾝ"], "ぱん")
