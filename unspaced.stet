@@ -71,13 +71,13 @@ fn fold_rows(rows: [List<Text>], characters: Folding) -> List<List<Spelling>> {
 
   var folded_rows = List<List<Spelling>>()
   for row in rows {
-    var spellings = List<Spelling>()
+    var spellings = Set<Spelling>()
     for spelling in row {
       if spelling.is_empty() { fail BadTable.empty_spelling(row) }
-      spellings.push(characters.fold(spelling).codes)
+      spellings.add(characters.fold(spelling).codes)
     }
 
-    folded_rows.push(spellings)
+    folded_rows.push(spellings.keys())
   }
 
   folded_rows
@@ -90,9 +90,9 @@ fn respell(rows: [List<Spelling>], words: Vocabulary) -> List<List<Spelling>> {
 
   var respelled = List<List<Spelling>>()
   for row in rows {
-    var spellings = List<Spelling>()
-    for name in row { spellings.append(words.spellings(name)) }
-    respelled.push(spellings)
+    var spellings = Set<Spelling>()
+    for name in row { spellings.extend(words.spellings(name)) }
+    respelled.push(spellings.keys())
   }
 
   respelled

@@ -64,6 +64,13 @@ fn main() {
     index_of([name.replace("卵", "玉子")], [[name]]).search("卵").is_empty()
   })
 
+  check("a word with 1,000 spellings that are an ingredient's names too", () => {
+    row = List.filled_by(1000, n => "第{n}肉")
+    var index = Index.new(Tables { words: [row], ingredients: [row] }) catch _ { return false }
+    _ = index.add(row[999]) catch _ { return false }
+    index.search(row[0]) == whole_of(row[999])
+  })
+
   check("a name of 300 characters that starts at each of 100,000 positions", () => {
     index = index_of(["も".repeat(100_000)], [["も".repeat(300)]])
     index.search("も".repeat(299)).is_empty() and index.search("も".repeat(300)).size == 1
