@@ -96,6 +96,18 @@ test "two words that share a spelling stay different" {
   expect found(site, ["鮭と酒とさけ"], "さけ") == ["[鮭]と[酒]と[さけ]"]
 }
 
+test "two words that share a spelling stay different when they're ingredients too" {
+  site = Tables {
+    words: [["鮭", "さけ"], ["酒", "さけ"]],
+    ingredients: [["さけ", "鮭", "サーモン"], ["酒", "さけ", "日本酒"], ["塩鮭", "塩さけ"]],
+  }
+
+  recipes: List<Str> = ["鮭", "サーモン", "さけ", "酒", "日本酒", "塩酒"]
+  expect found(site, recipes, each("鮭", "サーモン")) == ["[鮭]", "[サーモン]", "[さけ]"]
+  expect found(site, recipes, each("酒", "日本酒")) == ["[さけ]", "[酒]", "[日本酒]", "塩[酒]"]
+  expect found(site, recipes, "さけ").size == recipes.size
+}
+
 test "a query with 3^60 spellings is answered" {
   recipe = "卵玉子タマゴ".repeat(20)
   expect found(eggs, [recipe, "卵".repeat(59)], "卵".repeat(60)) == ["[{recipe}]"]
