@@ -138,6 +138,46 @@ test "a search agrees with a plain scan" (seed: u32) {
   }
 }
 
+// This doesn't use the scan, so it would catch a mistake that the scan shares with the package.
+test "listing a name in more of its spellings changes no search, even if other words share them" (
+  seed: u32,
+) {
+  var rng = random.new(seed)
+  shared: List<Text> = ["さけ", "かき", "こい"]
+  words = ["鮭", "酒", "柿", "蛎", "鯉"].map(own => {
+    ["{own}"].list() + List.filled_by(rng.below(3), _ => shared[rng.below(shared.size)])
+  })
+
+  // Each name is first written in the spellings that its words don't share.
+  var exact = List<List<Text>>(), fuller = List<List<Text>>()
+  for _ in 0..=rng.below(3) {
+    var names = List<Text>(), others = List<Text>()
+    for _ in 0..=rng.below(2) {
+      parts = List.filled_by(1 + rng.below(2), _ => words[rng.below(words.size)])
+      lead = "塩".repeat(rng.below(2))
+      names.push(lead + parts.map(row => row[0]).join(""))
+      for _ in 0..rng.below(3) {
+        others.push(lead + parts.map(row => row[rng.below(row.size)]).join(""))
+      }
+    }
+
+    others.extend(names)
+    rng.shuffle(edit others)
+    exact.push(names)
+    fuller.push(others)
+  }
+
+  var plain = Index.new(Tables { words, ingredients: exact })
+  var wordy = Index.new(Tables { words, ingredients: fuller })
+  spellings = Set.of(words.flatten()).keys()
+  for first in spellings {
+    recipe = spellings.map(second => "{first}{second}、塩{first}{second}、").join("")
+    expect plain.add(recipe) == wordy.add(recipe)
+  }
+
+  for query in spellings + fuller.flatten() { expect wordy.search(query) == plain.search(query) }
+}
+
 // These are outside `letters`, so they make a name long without multiplying its spellings.
 const fillers: List<Char> = "オオおｵイいルるンーｰバﾊﾟは\u{3099}㌘Ａ1½ \r\n🍳\u{200d}".char_list()
 
