@@ -29,4 +29,6 @@
 - A query is read from the left, taking the longest listed word or name first. An ingredient's name is
   read the same way, but for words alone. Nothing is respelled inside a word.
 - Rows that share a spelling aren't merged: さけ can find both 鮭 and 酒, and 鮭 still doesn't find 酒.
+- In an ingredient's name, a shared spelling stands for each of its words, unless the row also has
+  that name in a form with only some of its spellings. So the row [鮭, さけ] doesn't take in 酒.
 - A name belongs to a different ingredient unless it's one of the query's own spellings.

@@ -7,7 +7,7 @@ must only panic explicitly
 import ./src/cells { cells_of, is_in_one_recipe }
 import ./src/common
 import ./src/corpus { Corpus }
-import ./src/folded { end_mark }
+import ./src/folded { end_mark, is_word }
 import ./src/folding { Folding }
 import ./src/highlights
 import ./src/ingredients { Ingredients }
@@ -55,7 +55,8 @@ pub fn Index.new(site: Tables) -> Index fails BadTable {
   words = fold_rows(site.words, characters)
 
   // Only words are respelled inside a name. If ingredients were, 酢 (す) would turn なす into な酢.
-  names = respell(fold_rows(site.ingredients, characters), Vocabulary.new(words))
+  just_words = Vocabulary.new(words)
+  names = fold_rows(site.ingredients, characters).map(row => respell(row, just_words))
 
   Index {
     folding: characters,
@@ -83,19 +84,34 @@ fn fold_rows(rows: [List<Text>], characters: Folding) -> List<List<Spelling>> {
   folded_rows
 }
 
-// Replaces each name with all of its spellings.
-fn respell(rows: [List<Spelling>], words: Vocabulary) -> List<List<Spelling>> {
-  proved require every row in rows { are_words(row) }
-  claim every row in result { are_words(row) }
+// Returns the spellings of one ingredient's names. さけ spells both 鮭 and 酒, so in a row that has
+// 鮭 too, it stands only for itself.
+fn respell(names: [Spelling], words: Vocabulary) -> List<Spelling> {
+  proved require are_words(names)
+  claim are_words(result) and every name in names { result.has(name) }
 
-  var respelled = List<List<Spelling>>()
-  for row in rows {
-    var spellings = Set<Spelling>()
-    for name in row { spellings.extend(words.spellings(name)) }
-    respelled.push(spellings.keys())
+  var spellings_by_name = Map<Spelling, Set<Spelling>>()
+  for name in names {
+    invariant every _, spellings in spellings_by_name {
+      every spelling in spellings { is_word(spelling) }
+    }
+
+    spellings_by_name[name] = Set.of(words.spellings(name))
   }
 
-  respelled
+  var all = Set.of(names)
+  for name, spellings in spellings_by_name {
+    invariant (every kept in all { is_word(kept) }) and every listed in names { all.has(listed) }
+
+    has_clearer_name = spellings.any(other => {
+      fewer = spellings_by_name.get(other) else return false
+      fewer.size < spellings.size and fewer.has(name) and spellings.has_all(fewer)
+    })
+
+    if not has_clearer_name { all.add_all(spellings) }
+  }
+
+  all.keys()
 }
 
 pub fn Index.recipe_count(self) -> Size {

@@ -58,6 +58,21 @@ fn spellings_of(text: Str, rows: [List<Text>], worth_trying: fn(Str) -> Bool) ->
   heads.keys().flat_map(first => tails.map(tail => first + tail))
 }
 
+// An ingredient's names in all their spellings, but for a name that's a vaguer form of another.
+fn names_of(row: [Text], words: [List<Text>]) -> List<Text> {
+  respelled = row.map(name => spellings_of(name, words, _ => true))
+  var names = row.list()
+  for at, own in respelled {
+    is_vaguer = respelled.any(other => {
+      other.has(row[at]) and other.all(one => own.has(one)) and own.any(one => not other.has(one))
+    })
+
+    if not is_vaguer { names.extend(own) }
+  }
+
+  names
+}
+
 // The first and last folded byte of each occurrence, in order.
 fn occurrences(text: [u8], words: [Text]) -> List<(Int, Int)> {
   var all = List<(Int, Int)>()
@@ -75,9 +90,7 @@ fn occurrences(text: [u8], words: [Text]) -> List<(Int, Int)> {
 fn scan(site: Tables, recipes: [Plain], query: Str) -> List<Match> {
   rows = Map.of_pairs(site.characters)
   words = site.words.map(row => row.map(word => folded(word, rows)))
-  ingredients = site.ingredients.map(
-    row => row.flat_map(name => spellings_of(folded(name, rows), words, _ => true))
-  )
+  ingredients = site.ingredients.map(row => names_of(row.map(name => folded(name, rows)), words))
   wanted = spellings_of(folded(query, rows), words + ingredients, ending => {
     recipes.any(plain => plain.text.contains(ending))
   })
