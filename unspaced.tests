@@ -1,3 +1,5 @@
+import unicode
+
 // Searches the recipes, and returns those that match, with their highlights in brackets.
 fn found(site: Tables, recipes: [Str], query: Str) -> List<Text> {
   var index = Index.new(site)
@@ -181,6 +183,28 @@ test "the common table folds kana, widths, voicing marks, capitals and units" {
   expect found(site, ["ﾊﾞﾀｰ１０㌘"], "バター10グラム") == ["[ﾊﾞﾀｰ１０㌘]"]
   expect found(site, ["水　１～２㎖", "水 1〜2ＭＬ"], "水 1~2mL")
     == ["[水　１～２㎖]", "[水 1〜2ＭＬ]"]
+}
+
+test "with the common table, each kana finds itself in every form, and no other kana" {
+  hiragana =
+    "あいうえおかきくけこさしすせそたちつてとなにぬねのはひふへほまみむめもやゆよらりるれろわをん"
+      + "ぁぃぅぇぉゃゅょっゔがぎぐげござじずぜぞだぢづでどばびぶべぼぱぴぷぺぽ"
+  half_width = "ｱｲｳｴｵｶｷｸｹｺｻｼｽｾｿﾀﾁﾂﾃﾄﾅﾆﾇﾈﾉﾊﾋﾌﾍﾎﾏﾐﾑﾒﾓﾔﾕﾖﾗﾘﾙﾚﾛﾜｦﾝ"
+    + "ｧｨｩｪｫｬｭｮｯｳﾞｶﾞｷﾞｸﾞｹﾞｺﾞｻﾞｼﾞｽﾞｾﾞｿﾞﾀﾞﾁﾞﾂﾞﾃﾞﾄﾞﾊﾞﾋﾞﾌﾞﾍﾞﾎﾞﾊﾟﾋﾟﾌﾟﾍﾟﾎﾟ"
+  katakana = unicode.nfkc(half_width)
+  forms = [hiragana, katakana, half_width, unicode.nfd(hiragana), unicode.nfd(katakana)]
+
+  var index = Index.new(Tables { characters: common_characters() })
+  for form in forms { _ = index.add(form) }
+
+  kana_of_each = forms.map(form => unicode.graphemes(form).map(one => "{one}"))
+  for at, query in kana_of_each[0] {
+    highlighted = index.search(query).flat_map(each_match => {
+      each_match.highlights.map(range => "{forms[each_match.recipe][range.start..range.end]}")
+    })
+
+    expect highlighted == kana_of_each.map(all => all[at])
+  }
 }
 
 test "a voiced kana is still itself when a stray mark follows it" {
