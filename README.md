@@ -45,14 +45,17 @@ new one.
 Nothing is folded or dropped unless your tables say so.
 
 - **`characters`** replaces single characters everywhere: in recipes, in queries and in the other
-  two tables. `common_characters()` covers katakana, half-width and full-width forms, separate
-  voicing marks, A to Z, and units such as ㌘. Add your own rows after it, such as `("醬", "醤")`. A
-  later row overrides an earlier one.
+  two tables. `common_characters()` covers katakana and its half-width forms, full-width ASCII,
+  combining voicing marks, A to Z, and units such as ㌘. Add your own rows after it, such as
+  `("醬", "醤")`, `("￥", "¥")` or one for a kanji with a variation selector. A later row overrides an
+  earlier one. キ゛, whose mark takes a space of its own, is two characters, so it goes in `words`.
 - **`words`** has a row for each word with several spellings. With `["卵", "玉子"]`, a search for 卵焼き
   finds 玉子焼き. Words count inside the names of ingredients too, which is how the example knows 玉葱.
+  So beware of short spellings: with `["酢", "す"]`, the な酢 in 好きな酢 is taken for a listed なす.
 - **`ingredients`** has a row of names for each ingredient. A search for one name finds them all, and
   any other search drops the hits that lie wholly inside one. So if ねぎ should find 長ねぎ, put the two
-  in one row, or leave 長ねぎ out.
+  in one row, or leave 長ねぎ out. If two words share a spelling, put an unshared one in the row:
+  `["鮭", "さけ"]` is salmon, but `["さけ"]` alone is both 鮭 and 酒, which then find each other.
 
 ## How it works
 The position of every pair of adjacent characters goes in that pair's list (src/pairs.stet). A list
@@ -89,24 +92,31 @@ On four cores, about 30% of the searches' time goes to freeing their results. be
 times small sites and odd text. Recipes whose lines end in CR LF take about twice as long as with LF.
 
 A search's time grows with its length as well as its hits, so a public site should limit how long a
-query can be.
+query can be. It grows with the square of that length if one spelling repeats another, as in
+`["ー", "ーー"]`, and a recipe has a long run of it.
+
+`Index.new` writes out every spelling of every name, and those multiply with each listed word in it.
+A name with 20 words of two spellings each takes 2 s and 1 GB, and each further word doubles that. So
+don't take tables from people you don't trust.
 
 ## What's proved
 These are claims of `Index.search` itself, for any recipes, whether they're indexed or waiting, and
-however the search is cut into parts. They're about the recipes, the query and the ingredients' names
-**as those were folded**, and src/rules.stet defines their words.
+however the search is cut into parts. They're about the recipes and the query **as those were
+folded**, and the ingredients' names **as those were folded and respelled**. src/rules.stet defines
+their words.
 - A search highlights every occurrence of the query, in each of its spellings, and nothing else. It
   leaves one out when, and only when, a listed different ingredient covers that very occurrence.
-- Whatever the table of words says, what you typed is found wherever it stands outside a longer
-  ingredient's name. That includes a single character at the end of a recipe.
+- However a query is split into words, what you typed is found wherever it stands outside a longer
+  ingredient's name, in any of that name's spellings. That includes a single character at the end of
+  a recipe.
 - No hit runs into the next recipe.
 - Each recipe is returned once, in order, with highlights that are in order and don't overlap.
 - A highlight lies inside the text that you added, and never splits a code point, so
   `text[range.start..range.end]` is safe. Nor does it split what folding took for one character.
 
 It's also proved that:
-- A query is read from the left, longest listed word first, and each word's spellings are those that
-  share a row with it.
+- A query is read from the left, longest listed word or name first, and each one's spellings are
+  just those that share a row with it.
 - `add` gives a recipe the next number, and leaves the earlier ones as they were. It refuses a recipe
   only if that doesn't fit, and then changes nothing.
 - `Index.new`, `add` and `search` always end, and never panic while there's memory. The one exception
@@ -115,10 +125,10 @@ It's also proved that:
 The proofs assume the claims of Stet's own libraries, and that parallel work gives a plain loop's
 result. They say nothing about time or memory.
 
-`stet add` still counts 2 guards, 3 calls of `panic` and 5 loops, since it doesn't read these claims.
+`stet add` still counts 2 guards, 3 calls of `panic` and 7 loops, since it doesn't read these claims.
 One `panic` is that exception. The others are in building two fixed tables, which take no input.
 
-A program that imports the package proves part of it again. That takes a minute or two the first
+A program that imports the package proves part of it again. That takes a few minutes the first
 time, and is then cached.
 
 ## What's only tested
@@ -132,6 +142,9 @@ time, and is then cached.
 
 tests/model.tests compares whole searches with a plain scan that shares no code with the package. It
 draws tables of characters, words and long names, uses the common table, and searches between adds.
-Another test there searches for each character of generated texts, and checks that none is missed or
-split. test/large.stet tries large and hostile inputs, and slow/importer.sh proves and runs the
-example above as a program of its own. `stet test` doesn't run that one.
+Three other tests there don't use the scan. They check that no character of a generated text is
+missed or split, that unlisted marks don't change what finds a character, and that listing a name in
+more of its spellings changes no search.
+
+test/large.stet tries large and hostile inputs, and slow/importer.sh proves and runs the example
+above as a program of its own. `stet test` doesn't run that one.

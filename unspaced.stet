@@ -28,7 +28,7 @@ pub type Match = matches.Match
 pub type Range = highlights.Range
 
 // Returns rows for `Tables.characters` that a site can start from. They fold katakana to hiragana,
-// half-width and full-width forms, separate voicing marks, A to Z, and units such as ㌘ and ㎖.
+// half-width katakana, full-width ASCII, combining voicing marks, A to Z, and units such as ㌘.
 pub fn common_characters() -> List<(Text, Text)> { common.characters() }
 
 // An index has 2^32 - 1 positions. A recipe takes one for each code point it folds to, plus one.
@@ -155,7 +155,7 @@ pub fn Index.search(self, typed: Str) -> List<Match> {
   // Each hit is found, in any spelling, unless a different ingredient covers it. Nothing else is.
   claim typed.is_empty() or show_just_the_hits(result, spellings, @corpus)
 
-  // Whatever the table of words says, I find just what I typed, even if it's a single character.
+  // However it's split into words, I find what I typed outside longer names, even one character.
   claim typed.is_empty() or show_each_exact_hit(result, codes, @corpus)
 
   // No hit runs into the next recipe.
