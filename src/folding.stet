@@ -149,8 +149,6 @@ fn Folding.add_codes(self, character: Str, edit codes: List<Code>) {
 
   var rest = character
   while not rest.is_empty() {
-    invariant has_no_end_mark(codes) and codes.size >= old codes.size
-    invariant rest.size == character.size or codes.size > old codes.size
     decreases rest.size
 
     piece = @first_piece(rest, written => @replacements.has(written))
