@@ -1,44 +1,63 @@
 # Notes
 
 ## Open questions
-- **Does "a single character misses nothing" outrank dropping?** We took it that it doesn't: 油 (oil)
-  is dropped inside a listed 醤油 (soy sauce), like any other hit. So listing 鶏肉 as an ingredient
-  also hides it from a search for 鶏. A site that doesn't want that lists it as a word.
-- **Should whole words be rewritten in the indexed text?** We decided not to. Rewriting 玉子 as 卵
-  would make a search for 玉 miss it. So only characters are folded in the text, and a query is
-  looked up in each listed spelling of its words.
-- **Should the table of words make names that the site never listed?** It does, so that 玉ねぎ covers
-  玉葱. But with the word [酢, す], なす also covers the な酢 in 好きな酢, and hides its 酢. With the words
-  [柿, かき] and [牡蠣, かき], an ingredient listed only as かき makes 柿 find 牡蠣. And a name's spellings
-  multiply without limit. The alternative is to have a site list every spelling of each name.
-- **Should a query be read in every way, and not just longest first?** It isn't, so a longer row can
-  lose hits. With the ingredient [醤油, しょうゆ], 薄口醤油 finds 薄口しょうゆ only until 薄口醤油 is listed too.
-  Reading every way would find those, but also 好きな酢 for なす, given the ingredient [酢, す].
-- **Should a search see past marks that a reader ignores?** It doesn't unless the site lists each
-  case. 葛粉 misses a 葛粉 whose 葛 has a variation selector, and ねぎ misses ネキ゛. The alternative is to
-  let a table drop a mark, or join it to the character before, and then a search for it would miss.
+None.
 
 ## Rules that must always hold
+Of the phrase search, and so of each term and kind in a line:
 1. If a recipe has what I typed, in any spelling that the site lists, I find it, and I find nothing
    else.
 2. A hit is dropped when, and only when, a listed different ingredient covers that very occurrence.
    A recipe that uses both is still found.
-3. Highlights refer to the text as it was written, and never split a character.
+3. Highlights refer to the text as it was written, and never split a character. Nor do a line's.
 4. A search for a single character misses nothing that rule 2 doesn't drop, even at the very end of a
    recipe or inside a word that has other spellings.
 5. A hit never runs from one recipe into the next.
 
+Of the search for a line:
+
+6. I get a recipe when, and only when, it has every wanted term and no unwanted one. So adding `卵` or
+   `-卵` to a line that has a wanted term splits its recipes in two, with none lost and none in both.
+   A line with no wanted term finds nothing.
+7. A term finds all that its kinds find, at any depth, and nothing through a more general ingredient.
+
 ## Other rules
+### Characters, words and names
 - A character is what a reader sees as one (a grapheme), so ｶﾞ, a kanji with a variation selector and
   a joined emoji are each highlighted whole, even if only part of one matched.
 - A character that has no row of its own is folded in pieces from the left, taking the longest listed
   one first, or else one code point. So ｷﾞ is still ぎ when a stray mark follows it.
 - No character can be folded to nothing, since a search for it would then miss it.
-- A query is one phrase. Its spaces are characters like any other, and an empty one finds nothing.
+- A search doesn't see past marks that a reader ignores, unless the site lists each case. 葛粉 misses a
+  葛粉 whose 葛 has a variation selector, and ねぎ misses ネキ゛.
+- Only characters are folded in a recipe. Whole words aren't rewritten there, so 玉 finds 玉子, and a
+  query is looked up in each listed spelling of its words.
+- The phrase search takes its query as one phrase, and ignores kinds. Its spaces are characters like
+  any other, and an empty one finds nothing.
 - Highlights that overlap are joined. Those that only touch stay separate.
-- A query is read from the left, taking the longest listed word or name first. An ingredient's name is
-  read the same way, but for words alone. Nothing is respelled inside a word.
+- A query is read from the left, taking the longest listed word or name first, and in no other way. So
+  with the ingredient [醤油, しょうゆ], 薄口醤油 finds 薄口しょうゆ only until 薄口醤油 is listed too. An
+  ingredient's name is read the same way, but for words alone. Nothing is respelled inside a word.
+- The table of words makes names that the site never listed, with no limit on how many. So 玉ねぎ covers
+  玉葱, and with the word [酢, す], なす covers the な酢 in 好きな酢.
 - Rows that share a spelling aren't merged: さけ can find both 鮭 and 酒, and 鮭 still doesn't find 酒.
 - In an ingredient's name, a shared spelling stands for each of its words, unless the row also has
   that name in a form with only some of its spellings. So [鮭, さけ] doesn't take in 酒, but [さけ] does.
 - A name belongs to a different ingredient unless it's one of the query's own spellings.
+- A single character is dropped like any other hit: 油 inside a listed 醤油, and 鶏 inside a listed 鶏肉.
+  A site that doesn't want that lists the longer one as a word.
+
+### Lines and kinds
+- A line is split into terms before any folding, at spaces, full-width spaces, tabs and line breaks.
+  The line breaks are Unicode's: LF, VT, FF, CR, U+0085, U+2028 and U+2029. No other space splits it.
+- A term that begins with `-`, `－`, `−` or `ー` is unwanted, and that one sign is taken off. A sign that's
+  alone or later in a term is an ordinary character, and so is one that only folds to a sign, like ｰ.
+- A recipe has a term, wanted or not, if the phrase search finds it for that term or any of its kinds.
+  Terms may overlap in the text. Their order, repeats and extra spaces change nothing.
+- A line gives each recipe once, in the order added, with all that the phrase search highlights for
+  the wanted terms and their kinds.
+- A row of kinds applies to a term or kind that, as a whole, is one of the spellings that the phrase
+  search looks for when given the row's first name. So さけ has the kinds of both 鮭 and 酒.
+- A table of kinds is refused if a name in it is no spelling of a listed ingredient, or if a row
+  applies to one of its own kinds, at any depth. The row named for a circle is part of it. A row may
+  have no kinds.
