@@ -11,6 +11,7 @@ import ./src/folded { end_mark, is_word }
 import ./src/folding { Folding }
 import ./src/highlights
 import ./src/ingredients { Ingredients }
+import ./src/kinds { Kinds }
 import ./src/matches { are_tidy }
 import ./src/pairs
 import ./src/proofs/dropping { exact_hits_are_shown, search_keeps_the_rule, tidy_matches_fit }
@@ -24,6 +25,8 @@ import ./src/vocabulary { Spelling, Vocabulary, are_words }
 
 pub type Tables = tables.Tables
 pub type BadTable = tables.BadTable
+pub type KindsRow = tables.KindsRow
+pub type BadKinds = tables.BadKinds
 pub type Match = matches.Match
 pub type Range = highlights.Range
 
@@ -41,6 +44,7 @@ Full is Shown {
 pub type Index {
   folding: Folding,
   vocabulary: Vocabulary,
+  kinds: Kinds = Kinds.empty(),
   corpus: Corpus,
   max_positions: u32 = pairs.max_positions,  // Only tests lower this.
 }
@@ -63,6 +67,15 @@ pub fn Index.new(site: Tables) -> Index fails BadTable {
     vocabulary: Vocabulary.new(words + names),
     corpus: Corpus.new(Ingredients.new(names)),
   }
+}
+
+// Makes an index whose `search_line` also finds each ingredient's kinds. Those aren't a field of
+// Tables, since a program that takes a Tables apart would stop building.
+pub fn Index.with_kinds(site: Tables, rows: [KindsRow]) -> Index fails BadTable | BadKinds {
+  var index = Index.new(site)
+  names = index.vocabulary.rows.last_items(site.ingredients.size)
+  index.kinds = Kinds.new(rows, Set.of(names.flatten()), index.folding, index.vocabulary)
+  index
 }
 
 fn fold_rows(rows: [List<Text>], characters: Folding) -> List<List<Spelling>> {

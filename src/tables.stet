@@ -31,3 +31,18 @@ BadTable is Shown {
     }
   }
 }
+
+// An ingredient and then its kinds, such as ("鶏肉", ["鶏もも肉", "鶏むね肉"]).
+pub type KindsRow = (Text, List<Text>)
+
+// These aren't cases of BadTable, since a program that matches on all of those would stop building.
+pub type BadKinds = unlisted_name(Text, KindsRow) | kind_of_itself(KindsRow)
+
+BadKinds is Shown {
+  fn text(self) -> Text {
+    match self {
+      :unlisted_name(name, row) => "\"{name}\" in the row {row} isn't a listed ingredient"
+      :kind_of_itself(row) => "the row {row} makes an ingredient a kind of itself"
+    }
+  }
+}
