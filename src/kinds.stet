@@ -11,6 +11,10 @@ pub type Kinds {
   // The numbers of the rows that apply to a term or a kind.
   rows_by_spelling: Map<Spelling, List<Size>> = Map(),
 }
+  claim every row in @rows { are_words(row) }
+  claim every _, numbers in @rows_by_spelling {
+    every number in numbers { number < @rows.size }
+  }
 
 pub fn Kinds.empty() -> Kinds { Kinds {} }
 
@@ -21,21 +25,39 @@ pub fn Kinds.new(
   characters: Folding,
   vocabulary: Vocabulary,
 ) -> Kinds fails BadKinds {
-  var kinds = Kinds {}
-  for number, row in rows {
-    for spelling in vocabulary.spellings(fold_name(row.0, row, listed, characters)) {
-      kinds.rows_by_spelling.get_or_insert(spelling, []).push(number)
-    }
+  proved require every name in listed { is_word(name) }
 
-    kinds.rows.push(row.1.map(name => fold_name(name, row, listed, characters)))
+  var kinds = Kinds {}
+  for row in rows {
+    general = fold_name(row.0, row, listed, characters)
+    kinds.add_row(
+      vocabulary.spellings(general),
+      row.1.map(name => fold_name(name, row, listed, characters)),
+    )
   }
 
-  if kinds.row_in_circle() is some(number) { fail :kind_of_itself(rows[number]) }
+  if kinds.row_in_circle() is some(number) {
+    fail :kind_of_itself(
+      rows.get(number) else panic("a circle has only the nodes that it was given")
+    )
+  }
+
   kinds
+}
+
+fn Kinds.add_row(edit self, spellings: [Spelling], take row: List<Spelling>) {
+  proved require are_words(row)
+  claim @rows.size == old @rows.size + 1
+
+  number = @rows.size
+  @rows.push(row)
+  for spelling in spellings { @rows_by_spelling.get_or_insert(spelling, []).push(number) }
 }
 
 fn fold_name(name: Str, row: KindsRow, listed: Set<Spelling>, characters: Folding) -> Spelling
     fails BadKinds {
+  claim if succeeds { listed.has(result) }
+
   spelling = characters.fold(name).codes
   if not listed.has(spelling) { fail :unlisted_name(name, row) }
   spelling
