@@ -22,6 +22,7 @@ import ./src/spans { Span }
 import ./src/tables
 import ./src/trie { too_many_names }
 import ./src/vocabulary { Spelling, Vocabulary, are_words }
+import ./src/finder { Finder }
 
 pub type Tables = tables.Tables
 pub type BadTable = tables.BadTable
@@ -189,7 +190,7 @@ pub fn Index.search(self, typed: Str) -> List<Match> {
   wanted = @folding.fold(typed).codes
   parts = @vocabulary.split(wanted)
   prepared = Search.new(@corpus, Query.new(parts))
-  found = prepared.matches()
+  found = Finder.phrase(prepared).matches()
 
   proof {
     search_keeps_the_rule(prepared, found, parts)

@@ -16,6 +16,7 @@ import ../vocabulary {
   Spelling, Vocabulary, are_words, spell_alike, spelled_has_no_end_mark, text_spells_itself,
 }
 import ./offsets { offsets_rise }
+import ../finder { Finder }
 
 spec fn is_query(query: [List<Spelling>]) -> Bool {
   query.size > 0 and every part in query { are_words(part) }
@@ -75,7 +76,7 @@ pub proof fn search_keeps_the_rule(search: Search, matches: [Match], query: [Lis
     if is_hit(hit, query, corpus) { is_in_one_recipe(cells, hit) }
   }
 
-  unfold search.answers(matches, 0, corpus.text.size)
+  unfold Finder.phrase(search).answers(matches, 0, corpus.text.size)
   prove every hit: Span {
     if is_hit(hit, query, corpus) { is_in_one_recipe(cells, hit) }
   } by {

@@ -2,6 +2,7 @@ import ./folded { codes_of }
 import ./folding { Folding }
 import ./highlights { Range }
 import ./ingredients { Ingredients }
+import ./query { Query }
 
 fn corpus_of(recipes: [Text]) -> Corpus {
   folding = Folding.new([])
@@ -13,7 +14,8 @@ fn corpus_of(recipes: [Text]) -> Corpus {
 test "a word is found at the very start and end of each part of a search" {
   query = each("ね", "ねぎ", "ねぎを", "をねぎ", "ねぎを切る")
   corpus = corpus_of(List.filled(100, "{query}、ねぎ、{query}"))
-  search = Search.new(corpus, Query.new([[codes_of(query)]]))
+  prepared = Search.new(corpus, Query.new([[codes_of(query)]]))
+  search = Finder.phrase(prepared)
 
   // These are the smallest parts that a search could be cut into.
   cuts = corpus.batch_starts
@@ -32,7 +34,8 @@ test "every part's matches are gathered, in order" {
   // Some parts have no matches, and the last have far more than the others led one to expect.
   recipes = List.filled_by(600, n => if n >= 100 or n % 7 == 0 { "塩" } else { "水".repeat(60) })
   corpus = corpus_of(recipes)
-  search = Search.new(corpus, Query.new([[codes_of("塩")]]))
+  prepared = Search.new(corpus, Query.new([[codes_of("塩")]]))
+  search = Finder.phrase(prepared)
   expected = List
     .filled_by(recipes.size, n => Match { recipe: n, highlights: [Range { start: 0, end: 3 }] })
     .filter(one => recipes[one.recipe] == "塩")
