@@ -12,6 +12,7 @@ import ./src/folding { Folding }
 import ./src/highlights
 import ./src/ingredients { Ingredients }
 import ./src/kinds { Kinds }
+import ./src/line { LineSearch }
 import ./src/matches { are_tidy }
 import ./src/pairs
 import ./src/proofs/dropping { exact_hits_are_shown, search_keeps_the_rule, tidy_matches_fit }
@@ -20,6 +21,7 @@ import ./src/rules { fit_recipes, is_hit, show_each_exact_hit, show_just_the_hit
 import ./src/search { Search }
 import ./src/spans { Span }
 import ./src/tables
+import ./src/terms { terms_of }
 import ./src/trie { too_many_names }
 import ./src/vocabulary { Spelling, Vocabulary, are_words }
 import ./src/finder { Finder }
@@ -199,4 +201,21 @@ pub fn Index.search(self, typed: Str) -> List<Match> {
   }
 
   found
+}
+
+// Answers the line from a search box, such as `豚肉 なす -卵`. Returns the recipes that have every
+// wanted term and no unwanted one, in the order they were added. A recipe has a term if `search`
+// finds it for that term or any of its kinds. A line with no wanted term finds none.
+pub fn Index.search_line(self, line: Str) -> List<Match> {
+  terms = terms_of(line)
+  if terms.wanted.is_empty() { return [] }
+  wanted = fold_terms(terms.wanted, @folding)
+  unwanted = fold_terms(terms.unwanted, @folding)
+  prepared = LineSearch.new(@corpus, @vocabulary, @kinds, wanted, unwanted)
+  Finder.line(prepared).matches()
+}
+
+// Returns each term once.
+fn fold_terms(terms: [Str], characters: Folding) -> List<Spelling> {
+  Set.of(terms.map(term => characters.fold(term).codes)).keys()
 }

@@ -305,3 +305,110 @@ test "a program from before kinds can still name all of Tables and BadTable" {
 
   expect is_refused
 }
+
+const dinners: List<Text> = [
+  "鶏もも肉と玉ねぎと玉子",
+  "鶏むね肉と長葱",
+  "豚肉とﾅｽと料理酒",
+  "豚肉と茄子とうずらの卵",
+  "とり肉のトマトケチャップ炒め",
+  "鮭とミニトマトとバター",
+]
+
+fn dinner_index(kinds: [KindsRow] = grocery_kinds) -> Index {
+  var index = Index.with_kinds(grocery, kinds)
+  for recipe in dinners { _ = index.add(recipe) }
+  index
+}
+
+// Returns the number of each dinner that the line finds, and then its highlights in brackets.
+fn answer(line: Str, kinds: [KindsRow] = grocery_kinds) -> List<Text> {
+  matches = dinner_index(kinds).search_line(line)
+
+  // After a long recipe, the dinners wait in a batch, where they have to be found just the same.
+  var later = Index.with_kinds(grocery, kinds)
+  _ = later.add("#".repeat(6400))
+  for recipe in dinners { _ = later.add(recipe) }
+  expect later.corpus.waiting.start == 6401
+  expect later.search_line(line) == matches.map(one => Match { ..one, recipe: one.recipe + 1 })
+
+  matches.map(one => {
+    marked = one.highlights.map(range => " [{dinners[one.recipe][range.start..range.end]}]")
+    "{one.recipe}{marked.join("")}"
+  })
+}
+
+fn bytes_of(line: Str) -> List<Text> {
+  dinner_index().search_line(line).map(one => {
+    one.highlights.map(range => "{range.start}..{range.end}").join(" ")
+  })
+}
+
+test "a line finds the recipes that have all its terms, whatever their order, repeats and spaces" {
+  line = each("豚肉 なす", "\u{3000}なす\t豚肉  ナス\n")
+  expect answer(line) == ["2 [豚肉] [ﾅｽ]", "3 [豚肉] [茄子]"]
+  expect bytes_of(line) == ["0..6 9..15", "0..6 9..15"]
+}
+
+test "a line leaves out the recipes that have an unwanted term or one of its kinds" {
+  expect answer("豚肉 なす {each("-卵", "－玉子", "−卵", "ー卵")}") == ["2 [豚肉] [ﾅｽ]"]
+  expect answer("肉 -卵 -酒 -トマトケチャップ") == ["1 [鶏むね肉]"]
+}
+
+test "a term finds its kinds, in any of its spellings and at any depth" {
+  expect answer("トリ肉") == ["0 [鶏もも肉]", "1 [鶏むね肉]", "4 [とり肉]"]
+  expect answer("トマト") == ["5 [ミニトマト]"]
+  expect bytes_of("トマト") == ["6..21"]
+
+  meat: List<Text> = ["0 [鶏もも肉]", "1 [鶏むね肉]", "2 [豚肉]", "3 [豚肉]", "4 [とり肉]"]
+  expect answer("肉") == meat
+  expect answer("肉", grocery_kinds + [("肉", ["鶏もも肉"])]) == meat
+}
+
+test "kinds work one way, and only for a whole term" {
+  expect answer("鶏もも肉") == ["0 [鶏もも肉]"]
+  expect answer("鶏肉と") == []
+}
+
+test "the phrase search ignores spaces, signs and kinds" {
+  expect dinner_index().search(each("豚肉 なす", "豚肉 -卵", "トマト", "肉")) == []
+}
+
+test "a line needs no table of kinds" {
+  var index = Index.new(grocery)
+  for recipe in dinners { _ = index.add(recipe) }
+  expect index.search_line("豚肉 -卵") == index.search("豚肉")
+  expect index.search_line("トマト") == []
+}
+
+test "an unwanted term's hits are dropped, and its kinds found, as a wanted one's are" {
+  expect answer(each("鶏肉 -ねぎ", "鶏肉 -鶏むね肉")) == ["0 [鶏もも肉]", "4 [とり肉]"]
+  expect answer("鶏むね肉 -鶏肉") == []
+}
+
+test "a shared spelling has the kinds of each of its words, which stay different" {
+  expect answer("魚") == ["5 [鮭]"]
+  expect answer("さけ") == ["2 [料理酒]", "5 [鮭]"]
+  expect answer("豚肉 -鮭") == ["2 [豚肉]", "3 [豚肉]"]
+}
+
+test "one hit can count for several terms" {
+  expect answer("肉 鶏肉 とり肉 鶏もも肉") == ["0 [鶏もも肉]"]
+}
+
+test "the highlights of a line's terms are joined if they overlap, but not if they only touch" {
+  expect answer("豚肉 肉と") == ["2 [豚肉と]", "3 [豚肉と]"]
+  expect bytes_of("豚肉 肉と") == ["0..9", "0..9"]
+  expect answer("豚肉 と -卵") == ["2 [豚肉] [と] [と]"]
+  expect bytes_of("豚肉 と -卵") == ["0..6 6..9 15..18"]
+}
+
+test "a line finds nothing if it has no wanted term, or doesn't want one that it wants" {
+  expect answer(each("", "  \u{3000}", "-卵", "卵 -卵")) == []
+}
+
+test "only the first sign of a longer term makes it unwanted" {
+  expect answer("ー") == ["5 [ー]"]
+  expect bytes_of("ー") == ["30..33"]
+  expect answer("鮭 --バター") == ["5 [鮭]"]
+}

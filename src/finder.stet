@@ -5,6 +5,7 @@ import parallel
 import ./cells { Byte, recipe_of, touches }
 import ./corpus { Corpus }
 import ./folded { is_between_recipes }
+import ./line { LineSearch }
 import ./lookup { Lookup }
 import ./matches { Match, are_tidy, is_highlighted, matches_join }
 import ./proofs/offsets { counts_rise }
@@ -13,11 +14,12 @@ import ./spans { Span, end_before, tile }
 
 // A search that can be answered for each run of whole recipes apart. This isn't a trait, since a
 // program that imports the package couldn't rely on the claims of generic code.
-pub type Finder = | phrase(read Search)
+pub type Finder = phrase(read Search) | line(read LineSearch)
 
 pub fn Finder.corpus(self) -> read Corpus {
   match self {
     :phrase(search) => search.corpus
+    :line(search) => search.corpus
   }
 }
 
@@ -25,6 +27,7 @@ pub fn Finder.corpus(self) -> read Corpus {
 pub spec fn Finder.keeps(self, hit: Span) -> Bool {
   match self {
     :phrase(search) => is_kept(hit, search.query.pieces, search.corpus)
+    :line(_) => false
   }
 }
 
@@ -68,6 +71,7 @@ fn Finder.matches_in(self, part: Span) -> List<Match> {
 
   match self {
     :phrase(search) => search.matches_in(part)
+    :line(search) => search.matches_in(part)
   }
 }
 
@@ -76,6 +80,7 @@ fn Finder.waiting_matches(self) -> List<Match> {
 
   match self {
     :phrase(search) => search.waiting_matches()
+    :line(search) => search.waiting_matches()
   }
 }
 
@@ -98,6 +103,7 @@ fn Finder.part_count(self) -> Size {
   var work = Workload {}
   match self {
     :phrase(search) => search.add_work(edit work)
+    :line(search) => search.add_work(edit work)
   }
 
   (work.candidates / work.per_part).clamp(1, @corpus().batch_starts.size)
