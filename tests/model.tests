@@ -1,7 +1,7 @@
 // Compares the package with a plain scan that has no index, on generated tables and recipes.
 import random
 import unicode
-import unspaced { Index, Match, Range, Tables }
+import unspaced { BadKinds, Index, KindsRow, Match, Range, Tables }
 
 const characters: List<(Text, Text)> = [("カ", "か"), ("ｶ", "か"), ("ｶﾞ", "が"), ("鴨", "かも")]
 
@@ -446,5 +446,241 @@ test "each character of any text is found by a search for it, and none is split"
     }
 
     start = end
+  }
+}
+
+// A site's table of kinds, with the spellings of each row's first name.
+data PlainKinds { rows: List<KindsRow>, spellings: List<List<Text>>, listed: List<Text> }
+
+fn folded_plainly(text: Str) -> Text { plain_of(text).text }
+
+fn plain_kinds(site: Tables, rows: [KindsRow]) -> PlainKinds {
+  words = site.words.map(row => row.map(folded_plainly))
+  names = site.ingredients.map(row => names_of(row.map(folded_plainly), words))
+  spellings = rows.map(row => spellings_of(folded_plainly(row.0), words + names, _ => true))
+  PlainKinds { rows, spellings, listed: names.flatten() }
+}
+
+fn PlainKinds.applies(self, row: Int, name: Str) -> Bool {
+  @spellings[row].has(folded_plainly(name))
+}
+
+fn PlainKinds.with_kinds(self, names: [Text]) -> List<Text> {
+  var all = Set.of(names)
+  for _ in @rows {
+    for number, row in @rows {
+      if all.any(name => @applies(number, name)) { all.extend(row.1) }
+    }
+  }
+
+  all.keys()
+}
+
+// Returns each fault that the table could be refused for.
+fn PlainKinds.faults(self) -> List<BadKinds> {
+  var faults = List<BadKinds>()
+  for number, row in @rows {
+    for name in row.1 + [row.0] {
+      if not @listed.has(folded_plainly(name)) { faults.push(:unlisted_name(name, row)) }
+    }
+
+    if @with_kinds(row.1).any(kind => @applies(number, kind)) { faults.push(:kind_of_itself(row)) }
+  }
+
+  faults
+}
+
+const gaps: List<Text> = [" ", "\u{3000}", "\t", "\r", "\n"]
+const signs: List<Text> = ["-", "－", "−", "ー"]
+
+fn scan_line(site: Tables, kinds: PlainKinds, recipes: [Plain], line: Str) -> List<Match> {
+  var spaced: Text = line
+  for gap in gaps { spaced = spaced.replace(gap, " ") }
+
+  var wanted = List<List<Match>>(), unwanted = List<Match>()
+  for term in spaced.split(' ').filter(term => term != "") {
+    sign = signs.first_where(sign => term.starts_with(sign) and term != sign)
+    phrases = kinds.with_kinds(["{term[sign?.size else 0..]}"])
+    matches = phrases.flat_map(phrase => scan(site, recipes, phrase))
+    if sign is none { wanted.push(matches) } else { unwanted.extend(matches) }
+  }
+
+  var answer = List<Match>()
+  for recipe in 0..recipes.size {
+    has_all = wanted.all(matches => matches.any(found => found.recipe == recipe))
+    if wanted.is_empty() or not has_all or unwanted.any(found => found.recipe == recipe) {
+      continue
+    }
+
+    ranges =
+      wanted.flatten().filter(found => found.recipe == recipe).flat_map(one => one.highlights)
+    answer.push(Match { recipe, highlights: joined(ranges) })
+  }
+
+  answer
+}
+
+// A highlight goes on past each byte that's strictly inside one of the ranges.
+fn joined(ranges: [Range]) -> List<Range> {
+  starts = ranges.map(range => range.start).filter(at => not is_inside(at, ranges))
+  Set.of(starts).keys().sorted().map(start => {
+    var end = start + 1
+    while is_inside(end, ranges) { end += 1 }
+    Range { start, end }
+  })
+}
+
+fn is_inside(at: Int, ranges: [Range]) -> Bool { ranges.any(range => range.start < at < range.end) }
+
+fn pick(edit rng: random.Rng, texts: [Text]) -> Text { texts[rng.below(texts.size)] }
+
+// A site whose names often share a spelling, or lie inside each other.
+data Drawn { site: Tables, names: List<Text>, recipes: List<Text> }
+
+fn random_site(edit rng: random.Rng) -> Drawn {
+  pieces: List<Text> = ["鮭", "酒", "さけ", "卵", "玉子", "か", "ｶ", "鴨", "も", "肉", "aー"]
+  ingredients = List.filled_by(3 + rng.below(8), _ => {
+    List.filled_by(1 + rng.below(2), _ => {
+      List.filled_by(1 + rng.below(2), _ => pick(edit rng, pieces)).join("")
+    })
+  })
+
+  words: List<List<Text>> = [["鮭", "さけ"], ["酒", "さけ"], ["卵", "玉子"]]
+  names = ingredients.flatten().map(name => {
+    row = words[rng.below(words.size)]
+    name.replace(pick(edit rng, row), pick(edit rng, row))
+  })
+
+  recipes = List.filled_by(rng.below(16), _ => {
+    List
+      .filled_by(rng.below(10), _ => pick(edit rng, names) + random_text(edit rng, rng.below(2)))
+      .join("")
+  })
+
+  Drawn { site: Tables { characters, words, ingredients }, names, recipes }
+}
+
+fn random_kinds_row(edit rng: random.Rng, names: [Text]) -> KindsRow {
+  (pick(edit rng, names), List.filled_by(rng.below(4), _ => pick(edit rng, names)))
+}
+
+// Draws rows, and keeps those that the package accepts.
+fn Drawn.random_kinds(self, edit rng: random.Rng) -> List<KindsRow> {
+  var rows = List<KindsRow>()
+  for _ in 0..rng.below(12) {
+    rows.push(random_kinds_row(edit rng, @names))
+    _ = Index.with_kinds(@site, rows) catch BadKinds(_) { rows.truncate(rows.size - 1) }
+  }
+
+  rng.shuffle(edit rows)
+  rows
+}
+
+// The longer the first recipe is, the more of the others wait in a batch. It finds no term.
+fn Drawn.index(self, edit rng: random.Rng, rows: [KindsRow]) -> Index {
+  var index = Index.with_kinds(@site, rows)
+  _ = index.add("#".repeat(rng.below(3) * rng.below(4000)))
+  for recipe in @recipes { _ = index.add(recipe) }
+  index
+}
+
+fn Drawn.random_term(self, edit rng: random.Rng) -> Text {
+  if rng.chance(0.7) { pick(edit rng, @names) } else { random_text(edit rng, 1 + rng.below(2)) }
+}
+
+fn Drawn.random_line(self, edit rng: random.Rng) -> Text {
+  var line = ""
+  for _ in 0..=rng.below(4) {
+    while rng.chance(0.25) { line.add(pick(edit rng, signs)) }
+    if rng.chance(0.95) { line.add(@random_term(edit rng)) }
+    for _ in 0..=rng.below(2) { line.add(pick(edit rng, gaps)) }
+  }
+
+  if rng.chance(0.5) { line } else { line.trim() }
+}
+
+test "a table of kinds is refused just when a plain check finds a fault, and for one of those" (
+  seed: u32,
+) {
+  var rng = random.new(seed)
+  drawn = random_site(edit rng)
+  var rows = drawn.random_kinds(edit rng)
+  expect plain_kinds(drawn.site, rows).faults() == []
+
+  for _ in 0..=rng.below(2) {
+    rows.insert(rng.below(rows.size + 1), random_kinds_row(edit rng, drawn.names))
+  }
+
+  faults = plain_kinds(drawn.site, rows).faults()
+  _ = Index.with_kinds(drawn.site, rows) catch BadKinds(fault) {
+    expect faults.has(fault)
+    return
+  }
+
+  expect faults == []
+}
+
+test "a search for a line agrees with a plain scan" (seed: u32) {
+  set_time_limit(120s)
+  var rng = random.new(seed)
+  drawn = random_site(edit rng)
+  rows = drawn.random_kinds(edit rng)
+  index = drawn.index(edit rng, rows)
+
+  kinds = plain_kinds(drawn.site, rows)
+  texts = [Plain {}].list() + drawn.recipes.map(recipe => plain_of(recipe))
+  for _ in 0..4 {
+    line = drawn.random_line(edit rng)
+    expect index.search_line(line) == scan_line(drawn.site, kinds, texts, line)
+  }
+
+  term = drawn.random_term(edit rng)
+  expect index.search(term) == scan(drawn.site, texts, term)
+}
+
+test "a search for a line agrees with a plain scan when it's large enough to be cut into parts" {
+  set_time_limit(120s)
+  var rng = random.new(1)
+  site = Tables { characters, ingredients: [["か"], ["かも", "𩸽"], ["肉肉"], ["aか"], ["が"]] }
+  rows: List<KindsRow> = [("か", ["かも", "肉肉"]), ("𩸽", ["aか"]), ("が", ["肉肉"])]
+  recipes = List.filled_by(20, _ => random_text(edit rng, rng.below(100)))
+  repeats = 150
+
+  var index = Index.with_kinds(site, rows)
+  for recipe in recipes.repeat(repeats) { _ = index.add(recipe) }
+
+  texts = recipes.map(recipe => plain_of(recipe))
+  for line in ["か", "か も -aか", "が 鴨 もも カ -aa -𩸽𩸽"] {
+    once = scan_line(site, plain_kinds(site, rows), texts, line)
+    expect 0 < once.size
+    expect index.search_line(line)
+      == List
+        .filled_by(repeats, turn => {
+          once.map(found => Match { ..found, recipe: turn * recipes.size + found.recipe })
+        })
+        .flatten()
+  }
+}
+
+fn recipes_for(index: Index, line: Str) -> List<Size> {
+  index.search_line(line).map(found => found.recipe)
+}
+
+// This doesn't use the scan, so it would catch a mistake that the scan shares with the package.
+test "a further term splits a line's recipes in two, and an ingredient finds all that its kinds do" (
+  seed: u32,
+) {
+  var rng = random.new(seed)
+  drawn = random_site(edit rng)
+  rows = drawn.random_kinds(edit rng)
+  index = drawn.index(edit rng, rows)
+
+  line = "も {drawn.random_line(edit rng)}"
+  term = drawn.random_term(edit rng)
+  halves = recipes_for(index, "{line} {term}") + recipes_for(index, "{line} -{term}")
+  expect halves.sorted() == recipes_for(index, line)
+
+  for (general, kinds) in rows {
+    for kind in kinds { expect recipes_for(index, "{kind} -{general}") == [] }
   }
 }
