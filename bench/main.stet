@@ -1,9 +1,11 @@
 // Times a large site's start-up and traffic: a million recipes, or as many as the argument says,
-// and then 2,000 searches. Two builds that print the same checksum gave the same answers.
+// then 2,000 phrase searches, and then some lines. Two builds that print the same checksum gave the
+// same answers to the phrase searches.
 import parallel
 import random
 import unix { Process }
 import unspaced { Index, Match }
+import ./lines { timed }
 import ./site { Kind, Site }
 
 const search_count = 2000
@@ -13,12 +15,6 @@ const page_size = 5000
 
 data Tally { searches: Int = 0, recipes: Int = 0, highlights: Int = 0, time: Duration = 0s }
 
-fn timed(work: fn()) -> Duration {
-  start = Clock.monotonic()
-  work()
-  Clock.monotonic() - start
-}
-
 fn peak_memory() -> Text {
   :ok(_, _, bytes) = Process.resource_usage() else return "unknown"
   "{bytes / 1_000_000} MB"
@@ -26,8 +22,9 @@ fn peak_memory() -> Text {
 
 fn start_up(site: Site, count: Size) -> Index {
   tables = site.tables()
+  kinds = lines.kinds_for(tables)
   start = Clock.monotonic()
-  var index = Index.new(tables)
+  var index = Index.with_kinds(tables, kinds)
   Console.print("tables: {Clock.monotonic() - start}")
 
   var adding = 0s, bytes = 0
@@ -98,6 +95,8 @@ fn main() -> u8 {
 
   var rng = random.new(1)
   site = Site.new(edit rng)
-  answer(start_up(site, count), List.filled_by(search_count, _ => site.query(edit rng)))
+  index = start_up(site, count)
+  answer(index, List.filled_by(search_count, _ => site.query(edit rng)))
+  lines.compare(index, site)
   0
 }

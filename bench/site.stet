@@ -149,7 +149,9 @@ fn spelling(edit rng: Rng, row: [Text]) -> Str {
   row[if rng.chance(0.5) { 0 } else { rng.below(row.size) }]
 }
 
-fn Site.ingredient(self, edit rng: Rng) -> Text { spelling(edit rng, @ingredients.draw(edit rng)) }
+pub fn Site.ingredient(self, edit rng: Rng) -> Text {
+  spelling(edit rng, @ingredients.draw(edit rng))
+}
 
 // Returns a title, a list of ingredients with amounts, and steps, in 150 to 600 characters.
 pub fn Site.recipe(self, edit rng: Rng) -> Text {
