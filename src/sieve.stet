@@ -13,20 +13,23 @@ data Sighting { phrase: Size, recipe: Size, highlights: List<Range> }
 
 // `found` has the matches of each phrase in the same run of recipes.
 pub fn Sieve.sift(self, take found: List<List<Match>>) -> List<Match> {
-  sightings = by_recipe(found)
-  var matches = List<Match>()
+  var sightings = by_recipe(found), matches = List<Match>(), start: Size = 0
+  var latest = List.filled(@wanted_count + 1, -1), scratch = List<Range>()
+  matches.reserve_exact(sightings.size)
+  while start < sightings.size {
+    recipe = sightings[start].recipe
+    end = end_of_recipe(sightings, start)
+    if @admits(sightings[start..end], recipe, edit latest) {
+      highlights = if end == start + 1 {
+        sightings[start].highlights.take()
+      } else {
+        joined_highlights(sightings[start..end], edit scratch)
+      }
 
-  // This has the latest recipe with each term, so it needn't be cleared between recipes.
-  var latest = List.filled(@wanted_count + 1, -1)
-  for run in sightings.chunks_by(sighting => sighting.recipe) {
-    recipe = run[0].recipe
-    for sighting in run {
-      for term in @terms_by_phrase[sighting.phrase] { latest[term] = recipe }
+      matches.push(Match { recipe, highlights })
     }
 
-    if latest[@wanted_count] != recipe and latest[..@wanted_count].all(other => other == recipe) {
-      matches.push(Match { recipe, highlights: joined_highlights(run) })
-    }
+    start = end
   }
 
   matches
@@ -34,6 +37,7 @@ pub fn Sieve.sift(self, take found: List<List<Match>>) -> List<Match> {
 
 fn by_recipe(take found: List<List<Match>>) -> List<Sighting> {
   var sightings = List<Sighting>()
+  sightings.reserve_exact(found.sum(matches => matches.size))
   for phrase, matches in take found {
     for one in take matches {
       sightings.push(Sighting { phrase, recipe: one.recipe, highlights: one.highlights })
@@ -44,12 +48,28 @@ fn by_recipe(take found: List<List<Match>>) -> List<Sighting> {
   sightings
 }
 
-fn joined_highlights(sightings: [Sighting]) -> List<Range> {
-  if sightings is [only] { return only.highlights }
-  var ranges = sightings.flat_map(sighting => sighting.highlights)
-  ranges.sort_by(range => range.start)
+fn end_of_recipe(sightings: [Sighting], start: Size) -> Size {
+  var end = start + 1
+  while end < sightings.size and sightings[end].recipe == sightings[start].recipe { end += 1 }
+  end
+}
+
+// `latest` has the last recipe that had each term, so it needn't be cleared between recipes.
+fn Sieve.admits(self, sightings: [Sighting], recipe: Size, edit latest: [Int]) -> Bool {
+  for sighting in sightings {
+    for term in @terms_by_phrase[sighting.phrase] { latest[term] = recipe }
+  }
+
+  latest[@wanted_count] != recipe and latest[..@wanted_count].all(other => other == recipe)
+}
+
+fn joined_highlights(sightings: [Sighting], edit scratch: List<Range>) -> List<Range> {
+  scratch.clear()
+  for sighting in sightings { scratch.extend(sighting.highlights) }
+  scratch.sort_by(range => range.start)
 
   var joined = List<Range>()
-  for range in ranges { add_highlight(edit joined, range) }
+  joined.reserve_exact(scratch.size)
+  for range in scratch { add_highlight(edit joined, range) }
   joined
 }
