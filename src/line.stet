@@ -3,6 +3,7 @@ import ./corpus { Corpus }
 import ./finder { Workload, is_indexed_run }
 import ./kinds { Kinds }
 import ./matches { Match }
+import ./phrases { phrases_for }
 import ./query { Query }
 import ./search { Search }
 import ./sieve { Sieve }
@@ -23,24 +24,14 @@ pub fn LineSearch.new(
   wanted: [Spelling],
   unwanted: [Spelling],
 ) -> LineSearch {
-  // Any one unwanted term rules a recipe out, so together they make one last term.
-  var terms_by_name = Map<Spelling, List<Size>>()
-  for term in 0..wanted.size + 1 {
-    for name in kinds.expand(if term < wanted.size { wanted[term..][..1] } else { unwanted }) {
-      terms_by_name.get_or_insert(name, []).push(term)
-    }
-  }
-
-  // Two names that are read alike, such as 卵 and 玉子, are one phrase.
-  var terms_by_phrase = Map<List<List<Spelling>>, List<Size>>()
-  for name, terms in terms_by_name {
-    terms_by_phrase.get_or_insert(vocabulary.split(name), []).extend(terms)
-  }
-
+  phrases = phrases_for(wanted.map(term => [term]) + [unwanted.list()], kinds, vocabulary)
   LineSearch {
     corpus,
-    searches: terms_by_phrase.map((phrase, _) => Search.new(corpus, Query.new(phrase))),
-    sieve: Sieve { wanted_count: wanted.size, terms_by_phrase: terms_by_phrase.values() },
+    searches: phrases.map(phrase => Search.new(corpus, Query.new(phrase.parts))),
+    sieve: Sieve {
+      wanted_count: wanted.size,
+      terms_by_phrase: phrases.map(phrase => phrase.terms),
+    },
   }
 }
 
