@@ -1,6 +1,6 @@
 // Large and hostile inputs. Any of these would take hours if its cost were quadratic.
 import random
-import unspaced { Index, Match, Range, Tables }
+import unspaced { BadKinds, Index, KindsRow, Match, Range, Tables }
 
 fn check(what: Str, holds: fn() -> Bool) {
   start = Clock.monotonic()
@@ -22,7 +22,66 @@ fn whole_of(recipe: Str) -> List<Match> {
   [Match { recipe: 0, highlights: [Range { start: 0, end: recipe.size }] }]
 }
 
+fn name_of(number: Int) -> Text { "第{number}肉" }
+
+// Each name is an ingredient and a recipe.
+fn index_with(count: Size, rows: [KindsRow]) -> Index {
+  names = List.filled_by(count, name_of)
+  var index = Index.with_kinds(Tables { ingredients: names.map(name => [name]) }, rows)
+  for name in names { _ = index.add(name) }
+  index
+}
+
+fn count_found(count: Size, rows: [KindsRow], line: Str) -> Int {
+  index_with(count, rows).search_line(line).size catch _ { panic("the tables are sound") }
+}
+
+fn check_lines() {
+  chain: List<KindsRow> = List.filled_by(50_000, n => (name_of(n), [name_of(n + 1)]))
+  check("kinds that go 50,000 deep", () => {
+    count_found(50_001, chain, "{name_of(0)} -{name_of(40_000)}") == 40_000
+  })
+
+  check("a circle of two rows, under 50,000 that lead into it", () => {
+    back: KindsRow = (name_of(50_000), [name_of(49_999)])
+    _ = index_with(50_001, chain + [back]) catch fault {
+      return fault is BadKinds(:kind_of_itself(row)) and (row == back or row == chain[49_999])
+    }
+
+    false
+  })
+
+  check("a kind that's reached in 2^1000 ways", () => {
+    rows: List<KindsRow> =
+      List.filled_by(2000, n => (name_of(n), [name_of(n / 2 * 2 + 2), name_of(n / 2 * 2 + 3)]))
+    count_found(2002, rows, name_of(0)) == 2001
+  })
+
+  check("an ingredient with 20,000 rows, which is a kind of 20,000 others", () => {
+    above: List<KindsRow> = List.filled_by(20_000, n => (name_of(n + 1), [name_of(0)]))
+    below: List<KindsRow> = List.filled_by(20_000, n => (name_of(0), [name_of(n + 20_001)]))
+    count_found(40_001, above + below, name_of(1)) == 20_002
+  })
+
+  check("a term with 1,000 kinds that's typed 500,000 times", () => {
+    count_found(1001, chain[..1000], "{name_of(0)} -{name_of(900)} ".repeat(500_000)) == 900
+  })
+
+  check("100,000 different unwanted terms", () => {
+    line = List.filled_by(100_000, n => " -{name_of(n + 10)}").join("")
+    count_found(1001, chain[..1000], name_of(0) + line) == 10
+  })
+
+  check("50,000 different wanted terms that one recipe has", () => {
+    names = List.filled_by(50_000, name_of)
+    matches = index_of([names.join("")] + names).search_line(names.join(" "))
+    matches is [only] and only.recipe == 0 and only.highlights.size == names.size
+  })
+}
+
 fn main() {
+  check_lines()
+
   check("200,000 recipes", () => {
     recipes =
       List.filled_by(200_000, n => if n % 1000 == 0 { "{n}玉ねぎとﾈｷﾞ" } else { "{n}玉ねぎ" })
