@@ -28,19 +28,16 @@ pub fn LineSearch.new(
   LineSearch {
     corpus,
     searches: phrases.map(phrase => Search.new(corpus, Query.new(phrase.parts))),
-    sieve: Sieve {
-      wanted_count: wanted.size,
-      terms_by_phrase: phrases.map(phrase => phrase.terms),
-    },
+    sieve: Sieve.new(wanted.size, phrases.map(phrase => phrase.terms)),
   }
 }
 
 pub fn LineSearch.matches_in(self, part: Span) -> List<Match> {
-  @sieve.sift(@searches.map(search => search.matches_in(part)))
+  @sieve.sift(@searches.map(search => search.matches_in(part)), @corpus.layout.cells)
 }
 
 pub fn LineSearch.waiting_matches(self) -> List<Match> {
-  @sieve.sift(@searches.map(search => search.waiting_matches()))
+  @sieve.sift(@searches.map(search => search.waiting_matches()), @corpus.layout.cells)
 }
 
 pub fn LineSearch.add_work(self, edit total: Workload) {
