@@ -207,6 +207,9 @@ pub fn Index.search(self, typed: Str) -> List<Match> {
 // wanted term and no unwanted one, in the order they were added. A recipe has a term if `search`
 // finds it for that term or any of its kinds. A line with no wanted term finds none.
 pub fn Index.search_line(self, line: Str) -> List<Match> {
+  claim never panics
+  claim terminates
+
   terms = terms_of(line)
   if terms.wanted.is_empty() { return [] }
   wanted = fold_terms(terms.wanted, @folding)
@@ -217,5 +220,11 @@ pub fn Index.search_line(self, line: Str) -> List<Match> {
 
 // Returns each term once.
 fn fold_terms(terms: [Str], characters: Folding) -> List<Spelling> {
+  proved require every term in terms { term.size > 0 }
+  claim are_words(result)
+  claim every name: Spelling {
+    result.has(name) == any term in terms { characters.fold(term).codes == name }
+  }
+
   Set.of(terms.map(term => characters.fold(term).codes)).keys()
 }

@@ -27,7 +27,7 @@ pub fn Finder.corpus(self) -> read Corpus {
 pub spec fn Finder.keeps(self, hit: Span) -> Bool {
   match self {
     :phrase(search) => is_kept(hit, search.query.pieces, search.corpus)
-    :line(_) => false
+    :line(search) => search.keeps(hit)
   }
 }
 

@@ -1,4 +1,6 @@
 // Which ingredients are kinds of which.
+part proofs/kinds
+
 import graph
 import ./folded { is_word }
 import ./folding { Folding }
@@ -88,16 +90,76 @@ fn Kinds.row_in_circle(self) -> Size? {
   panic("every other node of a circle is a row")
 }
 
+pub spec fn Kinds.is_direct_kind(self, kind: Spelling, general: Spelling) -> Bool {
+  any number in @rows_by_spelling.get(general) else [] { (@rows.get(number) else []).has(kind) }
+}
+
+// Whether the name is the term itself, or a kind of it through at most this many rows.
+pub spec fn Kinds.is_within(self, name: Spelling, term: Spelling, depth: Int) -> Bool {
+  opaque
+
+  decreases max(depth, 0)
+
+  name == term
+    or (depth > 0 and any general: Spelling {
+      @is_direct_kind(name, general) and @is_within(general, term, depth - 1)
+    })
+}
+
+pub spec data Depth { rows: Int }
+
+// Whether the name is the term itself, or a kind of it at any depth.
+pub spec fn Kinds.stands_for(self, term: Spelling, name: Spelling) -> Bool {
+  opaque
+
+  any depth: Depth { @is_within(name, term, depth.rows) }
+}
+
+pub spec fn Kinds.any_stands_for(self, terms: [Spelling], name: Spelling) -> Bool {
+  any term in terms { @stands_for(term, name) }
+}
+
 // Returns the terms and all their kinds, at any depth.
 pub fn Kinds.expand(self, terms: [Spelling]) -> Set<Spelling> {
-  var found = Set.of(terms), done: Size = 0
-  while done < found.size {
-    if @rows_by_spelling.get(found.key_at(done)) is some(numbers) {
-      for number in numbers { found.extend(@rows[number]) }
-    }
+  proved require are_words(terms)
+  claim every name in result { is_word(name) }
+  claim every name: Spelling { result.has(name) == @any_stands_for(terms, name) }
 
+  var found = Set.of(terms), done: Size = 0
+  spec all_names = terms + @rows.flat_map(row => row)
+  proof terms_stand_for_themselves(self, terms)
+  while done < found.size {
+    invariant done <= found.size and every term in terms { found.has(term) }
+    invariant every name in found { is_word(name) and @any_stands_for(terms, name) }
+    invariant every at in 0..done { @has_kinds_of(found, found.key_at(at)) }
+    invariant every name in found { all_names.has(name) }
+    decreases all_names.size - done
+
+    proof pigeonhole(found.keys(), name => name, all_names)
+    general: Spelling = found.key_at(done)
+    proof kinds_are_stood_for(self, terms, general)
+    @add_direct_kinds(edit found, general)
     done += 1
   }
 
+  proof closed_set_has_all(self, found, terms)
   found
+}
+
+fn Kinds.add_direct_kinds(self, edit found: Set<Spelling>, general: Spelling) {
+  claim (old found).keys().is_prefix_of(found.keys())
+  claim every name: Spelling {
+    found.has(name) == ((old found).has(name) or @is_direct_kind(name, general))
+  }
+
+  numbers = @rows_by_spelling.get(general) else return
+  for at, number in numbers {
+    invariant (old found).keys().is_prefix_of(found.keys())
+    invariant every name: Spelling {
+      found.has(name)
+        == ((old found).has(name) or any done in numbers[..at] { @rows[done].has(name) })
+    }
+
+    found.extend(@rows[number])
+  }
 }

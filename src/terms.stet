@@ -4,7 +4,13 @@ import unicode
 
 pub data Terms { wanted: List<Str> = [], unwanted: List<Str> = [] }
 
+pub spec fn Terms.has_no_empty(self) -> Bool {
+  (every term in @wanted { term.size > 0 }) and every term in @unwanted { term.size > 0 }
+}
+
 pub fn terms_of(line: Str) -> Terms {
+  claim result.has_no_empty()
+
   var terms = Terms {}, start: Size = 0
   for (at, char) in unicode.char_indices(line) {
     if is_separator(char) {
@@ -19,6 +25,8 @@ pub fn terms_of(line: Str) -> Terms {
 
 fn Terms.add(edit self, term: Str) {
   from term
+
+  claim if (old self).has_no_empty() { @has_no_empty() }
 
   if term.is_empty() { return }
   first = term.first_chars(1)

@@ -12,7 +12,7 @@ proof fn match_has_a_hit(search: Finder, matches: [Match], at: Int, from: Int, t
   prove is_highlighted(matches, Byte { recipe: found.recipe, offset: found.highlights[0].start })
 }
 
-proof fn recipes_differ_across(corpus: Corpus, earlier: Int, cut: Int, later: Int) {
+pub proof fn recipes_differ_across(corpus: Corpus, earlier: Int, cut: Int, later: Int) {
   require 0 <= earlier < cut <= later, is_between_recipes(corpus.text, cut)
   claim recipe_of(corpus.layout.cells, earlier) < recipe_of(corpus.layout.cells, later)
 
