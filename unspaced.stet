@@ -13,9 +13,11 @@ import ./src/highlights
 import ./src/ingredients { Ingredients }
 import ./src/kinds { Kinds }
 import ./src/line { LineSearch }
+import ./src/line_rules { Site }
 import ./src/matches { are_tidy }
 import ./src/pairs
 import ./src/proofs/dropping { exact_hits_are_shown, search_keeps_the_rule, tidy_matches_fit }
+import ./src/proofs/suiting { line_keeps_the_rules }
 import ./src/query { Query }
 import ./src/rules { fit_recipes, is_hit, show_each_exact_hit, show_just_the_hits }
 import ./src/search { Search }
@@ -75,6 +77,9 @@ pub fn Index.new(site: Tables) -> Index fails BadTable {
 // Makes an index whose `search_line` also finds each ingredient's kinds. Those aren't a field of
 // Tables, since a program that takes a Tables apart would stop building.
 pub fn Index.with_kinds(site: Tables, rows: [KindsRow]) -> Index fails BadTable | BadKinds {
+  claim if succeeds { result.corpus.recipes == [] and result.corpus.text == [] }
+  claim if succeeds { result.max_positions == 4_294_967_295 }
+
   var index = Index.new(site)
   names = index.vocabulary.rows.last_items(site.ingredients.size)
   index.kinds = Kinds.new(rows, Set.of(names.flatten()), index.folding, index.vocabulary)
@@ -207,15 +212,36 @@ pub fn Index.search(self, typed: Str) -> List<Match> {
 // wanted term and no unwanted one, in the order they were added. A recipe has a term if `search`
 // finds it for that term or any of its kinds. A line with no wanted term finds none.
 pub fn Index.search_line(self, line: Str) -> List<Match> {
+  spec site = Site { corpus: @corpus, vocabulary: @vocabulary, kinds: @kinds }
+  spec wanted_terms = fold_terms(terms_of(line).wanted, @folding)
+  spec unwanted_terms = fold_terms(terms_of(line).unwanted, @folding)
+
+  // I get a recipe when, and only when, it has every wanted term and no unwanted one.
+  claim site.are_the_recipes(result, wanted_terms, unwanted_terms)
+
+  // Its highlights are those of the phrase searches for the wanted terms and their kinds.
+  claim site.are_the_highlights(result, wanted_terms, unwanted_terms)
+
+  // These two are as for `search`.
+  claim are_tidy(result, @corpus.layout.cells)
+  claim fit_recipes(result, @corpus.recipes)
+
   claim never panics
   claim terminates
 
   terms = terms_of(line)
-  if terms.wanted.is_empty() { return [] }
   wanted = fold_terms(terms.wanted, @folding)
+  if wanted.is_empty() { return [] }
   unwanted = fold_terms(terms.unwanted, @folding)
   prepared = LineSearch.new(@corpus, @vocabulary, @kinds, wanted, unwanted)
-  Finder.line(prepared).matches()
+  found = Finder.line(prepared).matches()
+
+  proof {
+    line_keeps_the_rules(site, prepared, found, wanted, unwanted)
+    tidy_matches_fit(found, @corpus)
+  }
+
+  found
 }
 
 // Returns each term once.

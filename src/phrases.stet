@@ -38,6 +38,7 @@ pub spec fn spells_any(
   any name: Spelling {
     is_word(name)
       and kinds.any_stands_for(names, name)
+      and vocabulary.split(name) returns _
       and spells(vocabulary.split(name), text, hit.start, hit.end)
   }
 }
@@ -122,6 +123,7 @@ fn by_query(
       has_query_for(result, term, text, hit) == any name: Spelling {
         is_word(name)
           and lists(terms_by_name, name, term)
+          and vocabulary.split(name) returns _
           and spells(vocabulary.split(name), text, hit.start, hit.end)
       }
     }
@@ -136,6 +138,7 @@ fn by_query(
           is_word(done)
             and not _rest.has(done)
             and lists(terms_by_name, done, term)
+            and vocabulary.split(done) returns _
             and spells(vocabulary.split(done), text, hit.start, hit.end)
         }
       }

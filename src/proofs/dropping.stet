@@ -18,7 +18,7 @@ import ../vocabulary {
 import ./offsets { offsets_rise }
 import ../finder { Finder }
 
-spec fn is_query(query: [List<Spelling>]) -> Bool {
+pub spec fn is_query(query: [List<Spelling>]) -> Bool {
   query.size > 0 and every part in query { are_words(part) }
 }
 
@@ -40,7 +40,7 @@ proof fn longer_hit_touches_more(hit: Span, longer: Span, byte: Byte, corpus: Co
   offsets_rise(cells, hit.end, longer.end)
 }
 
-proof fn outermost_hit_is_kept(hit: Span, byte: Byte, query: [List<Spelling>], corpus: Corpus) {
+pub proof fn outermost_hit_is_kept(hit: Span, byte: Byte, query: [List<Spelling>], corpus: Corpus) {
   spec cells = corpus.layout.cells
 
   require is_query(query),

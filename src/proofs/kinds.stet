@@ -74,3 +74,37 @@ proof fn closed_set_has_all(kinds: Kinds, found: Set<Spelling>, terms: [Spelling
     closed_set_has_depth(kinds, found, term, depth.rows)
   }
 }
+
+proof fn deeper_kinds_count(
+  kinds: Kinds,
+  term: Spelling,
+  kind: Spelling,
+  name: Spelling,
+  depth: Int,
+) {
+  require kinds.stands_for(term, kind), kinds.is_within(name, kind, depth)
+  decreases max(depth, 0)
+  claim kinds.stands_for(term, name)
+
+  prove every general: Spelling {
+    if depth > 0
+        and kinds.is_direct_kind(name, general)
+        and kinds.is_within(general, kind, depth - 1) {
+      kinds.stands_for(term, name)
+    }
+  } by {
+    deeper_kinds_count(kinds, term, kind, general, depth - 1)
+    kinds_are_stood_for(kinds, [term], general)
+  }
+}
+
+pub proof fn kinds_of_kinds_count(kinds: Kinds, term: Spelling, kind: Spelling, name: Spelling) {
+  require kinds.stands_for(term, kind), kinds.stands_for(kind, name)
+  claim kinds.stands_for(term, name)
+
+  prove every depth: Depth {
+    if kinds.is_within(name, kind, depth.rows) { kinds.stands_for(term, name) }
+  } by {
+    deeper_kinds_count(kinds, term, kind, name, depth.rows)
+  }
+}
