@@ -1,5 +1,5 @@
-// Searches a few recipes for each argument, or for some sample queries if there are none.
-import unspaced { Index, Range, Tables }
+// Answers each argument as the line from a search box, or some sample lines if there are none.
+import unspaced { Index, KindsRow, Range, Tables }
 
 const recipes: List<Text> = [
   "肉じゃが：牛肉とじゃがいもと玉ねぎを醤油で煮る",
@@ -8,13 +8,24 @@ const recipes: List<Text> = [
   "味噌汁：タマネギと油揚げを煮て、仕上げに葱",
 ]
 
-const sample_queries: List<Text> = ["ねぎ", "たまねぎ", "タマゴ", "油"]
+const sample_lines: List<Text> = ["ねぎ", "ねぎ タマゴ", "肉 たまねぎ -卵", "油"]
+
+const kinds: List<KindsRow> = [("肉", ["牛肉", "鶏肉"]), ("ねぎ", ["長ねぎ"])]
 
 fn site_tables() -> Tables {
   Tables {
     characters: unspaced.common_characters() + [("醬", "醤")],
     words: [["ねぎ", "葱"], ["卵", "玉子", "たまご"]],
-    ingredients: [["玉ねぎ", "たまねぎ"], ["ねぎ", "長ねぎ"], ["醤油", "しょうゆ"], ["油揚げ"]],
+    ingredients: [
+      ["玉ねぎ", "たまねぎ"],
+      ["ねぎ"],
+      ["長ねぎ"],
+      ["醤油", "しょうゆ"],
+      ["油揚げ"],
+      ["肉"],
+      ["牛肉"],
+      ["鶏肉"],
+    ],
   }
 }
 
@@ -29,14 +40,14 @@ fn highlighted(text: Str, highlights: [Range]) -> Text {
 }
 
 fn main() {
-  var index = Index.new(site_tables())
+  var index = Index.with_kinds(site_tables(), kinds)
   for recipe in recipes { _ = index.add(recipe) }
 
   arguments = Env.args().map(argument => "{argument}")
-  queries = if arguments.is_empty() { sample_queries } else { arguments }
-  for query in queries {
-    matches = index.search(query)
-    Console.print("{query}: {matches.size.with_noun("recipe", "recipes")}")
+  lines = if arguments.is_empty() { sample_lines } else { arguments }
+  for line in lines {
+    matches = index.search_line(line)
+    Console.print("{line}: {matches.size.with_noun("recipe", "recipes")}")
     for found in matches {
       Console.print("  {highlighted(recipes[found.recipe], found.highlights)}")
     }

@@ -12,3 +12,12 @@ test "scallions are found, and onions aren't" {
     "  味噌汁：タマネギと油揚げを煮て、仕上げに【葱】",
   ]
 }
+
+test "a line finds a kind of meat with onions, and leaves out eggs" {
+  var stdout = FakeStdout.new()
+  env = FakeEnv { arguments: ["肉 たまねぎ -卵"] }
+  code = with Console = edit stdout, Log = FakeLog.new(), Env = env { main() }
+  expect code == 0
+  expect stdout.out.utf8_lossy().lines()
+    == ["肉 たまねぎ -卵: 1 recipe", "  【肉】じゃが：【牛肉】とじゃがいもと【玉ねぎ】を醤油で煮る"]
+}
