@@ -4,6 +4,9 @@ Searches Japanese recipes, which have no spaces between their words. A search fo
 finds ネギ, ﾈｷﾞ and 葱, but not the ねぎ inside 玉ねぎ (onion). A recipe that uses both is still found,
 with only its scallions highlighted.
 
+For a search box, use `search_line`. `鶏肉 ねぎ -卵` finds the recipes with any kind of chicken, and
+scallions, and no egg.
+
 Add the package with `stet add DIR kitchen/unspaced`, where DIR is this folder. It needs no
 permissions.
 
@@ -11,35 +14,49 @@ permissions.
 import kitchen/unspaced { Index, Tables }
 
 fn main() {
-  var index = Index.new(Tables {
+  tables = Tables {
     characters: unspaced.common_characters(),
-    words: [["ねぎ", "葱"]],
-    ingredients: [["玉ねぎ", "たまねぎ"]],
-  })
+    words: [["ねぎ", "葱"], ["卵", "玉子"]],
+    ingredients: [["玉ねぎ", "たまねぎ"], ["鶏肉", "とり肉"], ["鶏もも肉"]],
+  }
 
-  recipes = ["玉葱を炒める", "タマネギを煮て、ﾈｷﾞを散らす"]
+  var index = Index.with_kinds(tables, [("鶏肉", ["鶏もも肉"])])
+  recipes = ["鶏肉と玉葱を炒める", "鶏もも肉を煮て、ﾈｷﾞを散らす", "とり肉と葱を玉子でとじる"]
   for recipe in recipes { _ = index.add(recipe) }
 
-  for found in index.search("ねぎ") {
+  // This prints "1: 鶏もも肉" and "1: ﾈｷﾞ".
+  for found in index.search_line("鶏肉 ねぎ -卵") {
     for range in found.highlights {
-      Console.print("{found.recipe}: {recipes[found.recipe][range.start..range.end]}")  // 1: ﾈｷﾞ
+      Console.print("{found.recipe}: {recipes[found.recipe][range.start..range.end]}")
     }
   }
 }
 ```
 
 demo/main.stet is a longer example. Build it with `stet build demo/main.stet -o tmp/demo`, and try
-`tmp/demo ねぎ 油`.
+`tmp/demo '肉 たまねぎ -卵' 油`.
 
 | Call | What it does |
 |-|-|
 | `Index.new(tables)` | Makes an empty index, or fails with a `BadTable` that names the row at fault. |
+| `Index.with_kinds(tables, kinds)` | The same, with a table of kinds. It can also fail with a `BadKinds`, which names the row at fault. |
 | `index.add(text)` | Adds a recipe and returns its number, counting from 0. It can be found at once. Fails with `Full` at about 4 billion characters in all. |
-| `index.search(query)` | Returns a `Match` for each recipe that has the query, in the order they were added. Its `highlights` are ranges of bytes in the text that you added. |
+| `index.search_line(line)` | The search for a search box. Returns a `Match` for each recipe that has every wanted term and no unwanted one, in the order they were added. Its `highlights` are ranges of bytes in the text that you added. |
+| `index.search(query)` | The phrase search. Returns a `Match` for each recipe that has the query as one phrase. It ignores kinds, and spaces and signs are ordinary characters. |
 | `index.recipe_count()` | Returns how many recipes have been added. |
 
 The index lives in memory, and doesn't keep your texts. To remove a recipe or change a table, build a
 new one.
+
+## A line
+A line is split into terms at spaces, full-width spaces, tabs and line breaks. A term that begins with
+`-`, `－`, `−` or `ー` is unwanted, unless that sign is all there is. A recipe has a term if the phrase
+search finds it for that term or any of its kinds. The highlights are those of the wanted terms and
+their kinds, joined where they overlap. A line with no wanted term finds nothing.
+
+**Leaving out is no guarantee for an allergy.** It goes only by the text and your tables. `-卵` keeps a
+recipe that has マヨネーズ, or spells egg in a way that you haven't listed. It even keeps one with
+うずらの卵, if you list that as an ingredient but not as a kind of 卵.
 
 ## Your tables
 Nothing is folded or dropped unless your tables say so.
@@ -53,9 +70,15 @@ Nothing is folded or dropped unless your tables say so.
   finds 玉子焼き. Words count inside the names of ingredients too, which is how the example knows 玉葱.
   So beware of short spellings: with `["酢", "す"]`, the な酢 in 好きな酢 is taken for a listed なす.
 - **`ingredients`** has a row of names for each ingredient. A search for one name finds them all, and
-  any other search drops the hits that lie wholly inside one. So if ねぎ should find 長ねぎ, put the two
-  in one row, or leave 長ねぎ out. If two words share a spelling, put an unshared one in the row:
-  `["鮭", "さけ"]` is salmon, but `["さけ"]` alone is both 鮭 and 酒, which then find each other.
+  any other search drops the hits that lie wholly inside one. So if ねぎ should find 長ねぎ, make 長ねぎ
+  a kind of it, put the two in one row, or leave 長ねぎ out. If two words share a spelling, put an
+  unshared one in the row: `["鮭", "さけ"]` is salmon, but `["さけ"]` alone is both 鮭 and 酒, which
+  then find each other.
+- **The table of kinds** is optional, and only `search_line` uses it. A row is an ingredient and its
+  kinds, such as `("鶏肉", ["鶏もも肉", "鶏むね肉"])`. Kinds of kinds count, and an ingredient may have
+  several rows, or be a kind of several others. It works one way, so 鶏もも肉 doesn't find 鶏肉. A row
+  applies to each spelling of its first name, as a whole term: トリ肉 can have kinds, and 鶏肉炒め has
+  none. Each name has to be a spelling of one of your `ingredients`, and none may be a kind of itself.
 
 ## How it works
 The position of every pair of adjacent characters goes in that pair's list (src/pairs.stet). A list
@@ -73,12 +96,17 @@ Recipes are indexed in batches, and a search scans the newest few that are still
 all cores, and give the same answers on any number. Inside a server's request, Stet keeps them on one.
 
 src/corpus.stet holds these parts, and claims how each stands for the recipes' text. src/search.stet
-runs a query over them. The lemmas are in src/proofs/, and `stet doc FILE --code` prints a module
-without its proofs.
+finds a query in a run of recipes, and src/finder.stet shares the runs among cores. The lemmas are in
+src/proofs/, and `stet doc FILE --code` prints a module without its proofs.
+
+A line's terms (src/terms.stet) and their kinds (src/kinds.stet) become a list of phrases, with no
+repeats, in which the kinds that count for the same terms are one phrase (src/phrases.stet). Each run
+of recipes is searched for all of those (src/line.stet), and their matches are sifted a recipe at a
+time (src/sieve.stet).
 
 ## Speed
 bench/main.stet makes up a large site with 5,000 ingredients. It adds a million recipes (994 MB), and
-answers 2,000 searches, which return 357 million matches with 961 million highlights. Build it with
+answers 2,000 phrase searches, which return 357 million matches with 961 million highlights. Build it with
 `stet build bench/main.stet`. These times are from a shared machine, whose speed varies:
 
 | | On four cores | On one |
@@ -91,9 +119,29 @@ answers 2,000 searches, which return 357 million matches with 961 million highli
 On four cores, about 30% of the searches' time goes to freeing their results. bench/unusual.stet
 times small sites and odd text. Recipes whose lines end in CR LF take about twice as long as with LF.
 
+It then times lines on that site (bench/lines.stet). Beside each is the time of the phrase searches
+that it stands for, counting each once. Both include freeing the results.
+
+| Line | Recipes found | On four cores | Its phrases | On one | Its phrases |
+|-|-:|-:|-:|-:|-:|
+| `塩` | 704,955 | 39 ms | 34 ms | 91 ms | 88 ms |
+| `塩 砂糖` | 310,266 | 63 ms | 52 ms | 179 ms | 120 ms |
+| `豚肉 なす -卵` | 2,720 | 14 ms | 15 ms | 35 ms | 31 ms |
+| `肉`, which has 200 kinds | 479,317 | 63 ms | 66 ms | 141 ms | 91 ms |
+| `肉`, typed 1,000 times | 479,317 | 56 ms | 70 ms | 149 ms | 89 ms |
+| `なす -肉` | 23,543 | 52 ms | 70 ms | 174 ms | 89 ms |
+| A term whose kinds are the 200 most popular ingredients, and theirs | 999,907 | 407 ms | 436 ms | 1.4 s | 0.9 s |
+| 100 terms that all have those kinds | 999,907 | 480 ms | 459 ms | 1.7 s | 1.1 s |
+| 200 lines of one to four terms, in all | 14,981,920 | 4.2 s | 5.0 s | 16 s | 12 s |
+
+So a line takes about as long as its phrase searches on four cores, and up to twice as long on one,
+where merging their hits shows.
+
 A search's time grows with its length as well as its hits, so a public site should limit how long a
-query can be. It grows with the square of that length if one spelling repeats another, as in
-`["ー", "ーー"]`, and a recipe has a long run of it.
+query or a line can be. It grows with the square of that length if one spelling repeats another, as in
+`["ー", "ーー"]`, and a recipe has a long run of it. A kind that several terms reach is searched for
+once, but each of them lists it, so a thousand different terms that share a thousand kinds make a
+million entries.
 
 `Index.new` writes out every spelling of every name, and those multiply with each listed word in it.
 A name with 20 words of two spellings each takes 2 s and 1 GB, and each further word doubles that. So
@@ -114,13 +162,24 @@ their words.
 - A highlight lies inside the text that you added, and never splits a code point, so
   `text[range.start..range.end]` is safe. Nor does it split what folding took for one character.
 
+These are claims of `Index.search_line`, on the same footing. They take as given the terms **as the
+line was split**, and the rows of kinds **as those were read**, with the spellings that each applies
+to. src/line_rules.stet defines their words.
+- You get a recipe when, and only when, it has every wanted term and no unwanted one, and there's a
+  wanted term. So a further term, wanted or unwanted, splits the recipes in two.
+- A recipe has a term just when the phrase search finds it for that term, or for a kind that the rows
+  lead to from it, at any depth. So a term finds all that its kinds find.
+- The bytes that are highlighted are just those that the phrase search highlights there, for the
+  wanted terms and their kinds.
+- Recipes and highlights are in order, and whole, as in the last two points above.
+
 It's also proved that:
 - A query is read from the left, longest listed word or name first, and each one's spellings are
   just those that share a row with it.
 - `add` gives a recipe the next number, and leaves the earlier ones as they were. It refuses a recipe
   only if that doesn't fit, and then changes nothing.
-- `Index.new`, `add` and `search` always end, and never panic while there's memory. The one exception
-  is `Index.new` with ingredients whose names would take over 32 GB.
+- `Index.new`, `add`, `search` and `search_line` always end, and never panic while there's memory. The
+  one exception is `Index.new` with ingredients whose names would take over 32 GB.
 
 The proofs assume the claims of Stet's own libraries, and that parallel work gives a plain loop's
 result. They say nothing about time or memory.
@@ -136,6 +195,9 @@ time, and is then cached.
   character is what a reader sees as one, such as ｶﾞ or a joined emoji.
 - **Reading your tables.** That `Index.new` accepts good tables and refuses bad ones, and that the
   words and names which it hands to a search are your rows, folded and respelled.
+- **Reading your kinds.** Which spellings a row applies to, and that `Index.with_kinds` accepts good
+  tables, names a row at fault in bad ones, ends and doesn't panic.
+- **Splitting a line** into wanted and unwanted terms.
 - **`common_characters()`,** and what its rows are.
 - **Highlights that only touch stay separate.** That's proved of adding one highlight, but not of a
   whole search.
@@ -144,7 +206,10 @@ tests/model.tests compares whole searches with a plain scan that shares no code 
 draws tables of characters, words and long names, uses the common table, and searches between adds.
 Three other tests there don't use the scan. They check that no character of a generated text is
 missed or split, that unlisted marks don't change what finds a character, and that listing a name in
-more of its spellings changes no search.
+more of its spellings changes no search. Lines and tables of kinds are compared with the scan too, on
+drawn sites whose names share spellings. One more test, without the scan, checks that a further term
+splits a line's recipes in two, and that leaving out an ingredient leaves out its kinds.
 
 test/large.stet tries large and hostile inputs, and slow/importer.sh proves and runs the example
-above as a program of its own. `stet test` doesn't run that one.
+above as a program of its own, and then one that only uses the phrase search. `stet test` doesn't run
+that script.
