@@ -154,7 +154,6 @@ fn Kinds.add_direct_kinds(self, edit found: Set<Spelling>, general: Spelling) {
 
   numbers = @rows_by_spelling.get(general) else return
   for at, number in numbers {
-    invariant (old found).keys().is_prefix_of(found.keys())
     invariant every name: Spelling {
       found.has(name)
         == ((old found).has(name) or any done in numbers[..at] { @rows[done].has(name) })

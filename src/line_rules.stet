@@ -105,8 +105,4 @@ pub proof fn term_finds_its_kinds(site: Site, recipe: Int, term: Spelling, kind:
   } by {
     kinds.kinds_of_kinds_count(site.kinds, term, kind, name)
   }
-
-  prove every byte: Byte {
-    if site.term_shows(kind, byte) { site.term_shows(term, byte) }
-  }
 }

@@ -58,11 +58,8 @@ pub fn phrases_for(
     }
   }
 
-  pooled(
-    by_query(by_name(terms, kinds), vocabulary, proof_only(terms.size), text),
-    proof_only(terms.size),
-    text,
-  )
+  terms_by_query = by_query(by_name(terms, kinds), vocabulary, proof_only(terms.size), text)
+  pooled(terms_by_query, proof_only(terms.size), text)
 }
 
 type TermsByName = Map<Spelling, List<Size>>

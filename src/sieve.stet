@@ -68,21 +68,16 @@ pub fn Sieve.sift(
   var sightings = by_recipe(found), matches = List<Match>(), start: Size = 0
   var latest = List.filled(@wanted_count + 1, -1), scratch = List<Range>()
   spec all = sightings
-  proof sightings_are_sound(all, lists, cells)
   matches.reserve_exact(sightings.size)
   while start < sightings.size {
-    invariant start <= sightings.size and sightings.size == all.size
     invariant every at in start..all.size { sightings[at] == all[at] }
-    invariant latest.size == @wanted_count + 1
     invariant start == all.size or every other in latest { other < all[start].found.recipe }
     invariant @has_sifted(matches, all, start, lists, cells)
     decreases sightings.size - start
 
     recipe = sightings[start].found.recipe
     end = end_of_recipe(sightings, start)
-    prove sightings[start..end] == all[start..end]
     proof run_has_the_terms(self, all, start, end, lists, cells)
-    spec earlier = matches
     if @admits(sightings[start..end], recipe, edit latest) {
       highlights = if end == start + 1 {
         sightings[start].found.highlights.take()
@@ -90,10 +85,8 @@ pub fn Sieve.sift(
         joined_highlights(sightings[start..end], edit scratch, proof_only(recipe), cells)
       }
 
-      proof run_is_added(self, earlier, Match { recipe, highlights }, all, start, end, lists, cells)
+      proof run_is_added(self, matches, Match { recipe, highlights }, all, start, end, lists, cells)
       matches.push(Match { recipe, highlights })
-    } else {
-      proof run_is_skipped(self, earlier, all, start, end, lists, cells)
     }
 
     start = end
@@ -191,16 +184,11 @@ fn joined_highlights(
     scratch.extend(sighting.found.highlights)
   }
 
-  spec unsorted = scratch
   scratch.sort_by(range => range.start)
-  prove every range: Range { scratch.has(range) == unsorted.has(range) }
 
   var joined = List<Range>()
   joined.reserve_exact(scratch.size)
   for at, range in scratch {
-    invariant are_apart(joined) and have_edges(joined, recipe, cells)
-    invariant joined.size == 0
-      or (at > 0 and joined[joined.size - 1].start <= scratch[at - 1].start)
     invariant every offset: Int { is_lit(joined, offset) == is_lit(scratch[..at], offset) }
 
     add_highlight(edit joined, range)

@@ -8,9 +8,7 @@ spec fn Kinds.has_kinds_of(self, found: Set<Spelling>, general: Spelling) -> Boo
 }
 
 proof fn terms_stand_for_themselves(kinds: Kinds, terms: [Spelling]) {
-  claim every term in terms { kinds.stands_for(term, term) } by {
-    prove kinds.is_within(term, term, Depth { rows: 0 }.rows)
-  }
+  claim every term in terms { kinds.stands_for(term, term) }
 }
 
 proof fn one_row_deeper(

@@ -19,13 +19,6 @@ proof fn searches_find_the_phrases(line: LineSearch, phrases: [Phrase]) {
       line.counts(term, hit) == count_hit(phrases, term, line.corpus.text, hit)
     }
   }
-
-  prove every at, phrase in phrases {
-    every hit: Span {
-      spells(line.searches[at].query.pieces, line.corpus.text, hit.start, hit.end)
-        == spells(phrase.parts, line.corpus.text, hit.start, hit.end)
-    }
-  }
 }
 
 spec fn LineSearch.phrase_shows(self, at: Int, byte: Byte) -> Bool {
@@ -48,8 +41,6 @@ proof fn phrases_show_the_terms(line: LineSearch, byte: Byte) {
     prove every at in 0..line.searches.size {
       if line.phrase_shows(at, byte) { line.shows(line.sieve.terms_by_phrase[at][0], byte) }
     }
-
-    prove not line.shows(line.sieve.wanted_count, byte)
   }
 }
 
@@ -99,8 +90,6 @@ proof fn part_decides_its_recipes(line: LineSearch, found: [List<Match>], part: 
         terms.has(term) and line.phrase_shows(at, byte)
       }
     }
-  } by {
-    phrases_show_the_terms(line, byte)
   }
 
   prove every term: Size {

@@ -86,20 +86,12 @@ spec fn is_run(all: [Sighting], start: Int, end: Int) -> Bool {
   }
 }
 
-proof fn sightings_are_sound(all: [Sighting], found: [List<Match>], cells: [Cell]) {
-  require are_sightings(all, found), every matches in found { are_tidy(matches, cells) }
-  claim are_sound(all, found, cells)
-
-  prove every sighting in all { is_from(sighting, found) }
-}
-
 proof fn phrase_has_its_sightings(all: [Sighting], found: [List<Match>], phrase: Size, byte: Byte) {
   require are_sightings(all, found), phrase < found.size
   claim is_highlighted(found[phrase], byte)
     == any sighting in all { sighting.phrase == phrase and sighting.shows(byte) }
 
   prove every one in found[phrase] { all.has(Sighting { phrase, found: one }) }
-  prove every sighting in all { is_from(sighting, found) }
 }
 
 proof fn sightings_show_all(all: [Sighting], found: [List<Match>]) {
@@ -107,7 +99,6 @@ proof fn sightings_show_all(all: [Sighting], found: [List<Match>]) {
   claim every byte: Byte {
     any_highlights(found, byte) == any at in 0..all.size { all[at].shows(byte) }
   } by {
-    prove every sighting in all { sighting.phrase < found.size }
     prove every phrase in 0..found.size {
       is_highlighted(found[phrase], byte)
         == any sighting in all { sighting.phrase == phrase and sighting.shows(byte) }
@@ -140,11 +131,6 @@ proof fn run_has_the_terms(
         recipe,
         offset: sighting.found.highlights[0].start,
       })
-    } by {
-      phrase_has_its_sightings(all, found, sighting.phrase, Byte {
-        recipe,
-        offset: sighting.found.highlights[0].start,
-      })
     }
   }
 
@@ -157,24 +143,6 @@ proof fn run_has_the_terms(
   } by {
     phrase_has_its_sightings(all, found, phrase, byte)
   }
-
-  prove every term: Size {
-    sieve.counts_for(run, term) == sieve.has_term(found, recipe, term)
-  }
-}
-
-proof fn run_is_skipped(
-  sieve: Sieve,
-  matches: [Match],
-  all: [Sighting],
-  start: Size,
-  end: Size,
-  found: [List<Match>],
-  cells: [Cell],
-) {
-  require sieve.has_sifted(matches, all, start, found, cells), is_run(all, start, end)
-  require not sieve.passes(found, all[start].found.recipe)
-  claim sieve.has_sifted(matches, all, end, found, cells)
 }
 
 proof fn run_is_added(
@@ -197,9 +165,4 @@ proof fn run_is_added(
   claim sieve.has_sifted(matches + [added], all, end, found, cells)
 
   prove is_lit(added.highlights, all[start].found.highlights[0].start)
-
-  matches_join(matches, [added], cells)
-  prove every byte: Byte {
-    is_highlighted([added], byte) == any at in start..end { all[at].shows(byte) }
-  }
 }

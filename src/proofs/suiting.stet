@@ -31,10 +31,6 @@ proof fn query_shows_what_is_kept(site: Site, query: [List<Spelling>], byte: Byt
   } by {
     outermost_hit_is_kept(hit, byte, query, site.corpus)
   }
-
-  prove every hit: Span {
-    if is_kept(hit, query, site.corpus) { not is_dropped(hit, query, site.corpus) }
-  }
 }
 
 proof fn number_shows_its_names(
@@ -87,7 +83,6 @@ proof fn highlights_give_the_recipes(
     }
   } by {
     prove site.has_term(recipe, wanted[0])
-    prove any byte: Byte { byte.recipe == recipe and is_highlighted(matches, byte) }
   }
 }
 
@@ -130,6 +125,5 @@ pub proof fn line_keeps_the_rules(
   }
 
   answer_shows_the_terms(line, matches)
-  prove site.are_the_highlights(matches, wanted, unwanted)
   highlights_give_the_recipes(site, matches, wanted, unwanted)
 }
