@@ -184,8 +184,9 @@ It's also proved that:
 The proofs assume the claims of Stet's own libraries, and that parallel work gives a plain loop's
 result. They say nothing about time or memory.
 
-`stet add` still counts 2 guards, 3 calls of `panic` and 7 loops, since it doesn't read these claims.
-One `panic` is that exception. The others are in building two fixed tables, which take no input.
+`stet add` still counts 2 guards, 7 calls of `panic` and 8 loops, since it doesn't read these claims.
+One `panic` is that exception, and two are in building fixed tables, which take no input. The other
+four are in looking for a circle of kinds, with Stet's `graph` library.
 
 A program that imports the package proves part of it again. That takes a few minutes the first
 time, and is then cached.
