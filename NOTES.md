@@ -9,7 +9,8 @@ Of the phrase search, and so of each term and kind in a line:
    else.
 2. A hit is dropped when, and only when, a listed different ingredient covers that very occurrence.
    A recipe that uses both is still found.
-3. Highlights refer to the text as it was written, and never split a character. Nor do a line's.
+3. Highlights refer to the text as it was written, and never split a character. Nor do a line's or
+   a preview's.
 4. A search for a single character misses nothing that rule 2 doesn't drop, even at the very end of a
    recipe or inside a word that has other spellings.
 5. A hit never runs from one recipe into the next.
@@ -20,6 +21,11 @@ Of the search for a line:
    `-卵` to a line that has a wanted term splits its recipes in two, with none lost and none in both.
    A line with no wanted term finds nothing.
 7. A term finds all that its kinds find, at any depth, and nothing through a more general ingredient.
+
+Of a preview:
+
+8. It's never longer than the size that I gave.
+9. It shows all of the first highlight whenever that highlight fits in the size.
 
 ## Other rules
 ### Characters, words and names
@@ -61,3 +67,13 @@ Of the search for a line:
 - A table of kinds is refused if a name in it is no spelling of a listed ingredient, or if a row
   applies to one of its own kinds, at any depth. The row named for a circle is part of it. A row may
   have no kinds.
+
+### Previews
+- A preview begins and ends between characters, so it can fall short of its size, and what leads up to
+  the first highlight can fall short of a quarter. Both ends move inward.
+- If the character that a preview would begin with doesn't fit, the preview is empty. It then stands
+  at the first highlight's start, or at 0 if there's none.
+- A match is refused if any of its highlights reaches past the end of the text, or begins or ends
+  inside one of its characters, whatever the size. A wrong recipe that shows neither sign is accepted.
+- The highlights of a match that a site made itself are taken in the order given, and aren't sorted or
+  joined.
