@@ -1,0 +1,23 @@
+// Finds where a text can be cut without splitting a character.
+//
+// As in folding, a character is a grapheme. An edge is a place between two, or an end of the text.
+import unicode
+
+// Returns the size of as many of the text's first characters as fit in `room` bytes.
+pub fn fitting_size(text: Str, room: Size) -> Size {
+  if text.size <= room { text.size } else { unicode.grapheme_start(text, room) }
+}
+
+// Returns the first edge that isn't before `at`, or the text's end if there's none.
+pub fn edge_from(text: Str, at: Int) -> Size {
+  var edge = unicode.grapheme_start(text, at)
+  while edge < min(at, text.size) { edge += unicode.first_graphemes(text[edge..], 1).size }
+
+  edge
+}
+
+// Whether `at` is an edge. Telling can mean reading back over a whole run of flags or of letters
+// with marks, so this takes an earlier edge, and reads no further back than that.
+pub fn is_edge_after(text: Str, known: Size, at: Size) -> Bool {
+  known + fitting_size(text[known..], at - known) == at
+}
