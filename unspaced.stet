@@ -16,6 +16,7 @@ import ./src/line { LineSearch }
 import ./src/line_rules { Site }
 import ./src/matches { are_tidy }
 import ./src/pairs
+import ./src/previews { check_highlights, preview_of }
 import ./src/proofs/dropping { exact_hits_are_shown, search_keeps_the_rule, tidy_matches_fit }
 import ./src/proofs/suiting { line_keeps_the_rules }
 import ./src/query { Query }
@@ -34,6 +35,8 @@ pub type KindsRow = tables.KindsRow
 pub type BadKinds = tables.BadKinds
 pub type Match = matches.Match
 pub type Range = highlights.Range
+pub type Preview = previews.Preview
+pub type BadMatch = previews.BadMatch
 
 // Returns rows for `Tables.characters` that a site can start from. They fold katakana to hiragana,
 // half-width katakana, full-width ASCII, combining voicing marks, A to Z, and units such as ㌘.
@@ -253,4 +256,11 @@ fn fold_terms(terms: [Str], characters: Folding) -> List<Spelling> {
   }
 
   Set.of(terms.map(term => characters.fold(term).codes)).keys()
+}
+
+// Returns at most `size` bytes of a recipe, around its match's first highlight, and the highlights
+// to show there. It never splits a character. It fails if the match can't have come from this text.
+pub fn preview(text: Str, found: Match, size: Size) -> Preview fails BadMatch {
+  check_highlights(text, found.highlights)
+  preview_of(text, found.highlights, size)
 }
