@@ -1,7 +1,7 @@
 // Compares the package with a plain scan that has no index, on generated tables and recipes.
 import random
 import unicode
-import unspaced { BadKinds, Index, KindsRow, Match, Range, Tables }
+import unspaced { BadKinds, Index, KindsRow, Match, Preview, Range, Tables }
 
 const characters: List<(Text, Text)> = [("カ", "か"), ("ｶ", "か"), ("ｶﾞ", "が"), ("鴨", "かも")]
 
@@ -682,5 +682,121 @@ test "a further term splits a line's recipes in two, and an ingredient finds all
 
   for (general, kinds) in rows {
     for kind in kinds { expect recipes_for(index, "{kind} -{general}") == [] }
+  }
+}
+
+// Every place between two characters, and the text's two ends.
+fn edges_of(text: Str) -> List<Size> {
+  var edges: List<Size> = [0]
+  for character in unicode.graphemes(text) { edges.push(edges[edges.size - 1] + character.size) }
+  edges
+}
+
+// Follows a preview's rules one after another, moving its start a character at a time.
+fn plain_preview(text: Str, highlights: [Range], size: Size) -> Preview {
+  if text.size <= size { return Preview { start: 0, end: text.size, highlights } }
+
+  edges = edges_of(text)
+  var at = 0
+  if highlights.first() is some(first) {
+    while first.start - edges[at] > size / 4 { at += 1 }
+    while first.end - edges[at] > size and edges[at] < first.start { at += 1 }
+    while text.size - edges[at] < size and text.size - edges[at - 1] <= size { at -= 1 }
+  }
+
+  start = edges[at]
+  end = edges.last_where(edge => edge - start <= size) else start
+
+  var kept = List<Range>()
+  for range in highlights {
+    if range.end <= end {
+      kept.push(range)
+    } else if range.start < end {
+      kept.push(Range { start: range.start, end })
+    }
+  }
+
+  Preview { start, end, highlights: kept }
+}
+
+// Runs of these make characters whose edges depend on what came long before.
+const joiners: List<Text> = ["🇯", "🍳", "\u{200d}", "\u{301}", "क", "\u{94d}", "ᄀ", "ᅡ", "ᆨ", "가"]
+
+fn random_recipe(edit rng: random.Rng) -> Text {
+  List
+    .filled_by(1 + rng.below(8), _ => match rng.below(3) {
+      0 => random_text(edit rng, 1 + rng.below(6))
+      1 => random_oddities(edit rng, 1 + rng.below(4))
+      else => List.filled_by(1 + rng.below(4), _ => pick(edit rng, joiners)).join("")
+    })
+    .join("")
+    .repeat(1 + rng.below(2))
+}
+
+// Returns what both searches find for some pieces of the recipe, and a match with no highlights.
+fn random_matches(edit rng: random.Rng, recipe: Str) -> List<Match> {
+  var index = Index.new(Tables { characters })
+  _ = index.add(recipe)
+  terms = List.filled_by(3, _ => "{random_piece(edit rng, recipe).last_bytes(4 << rng.below(4))}")
+  index.search(terms[0])
+    + index.search_line(terms.join(" "))
+    + index.search_line(terms[1])
+    + [Match { recipe: 0, highlights: [] }]
+}
+
+test "a preview of any size agrees with a plain one" (seed: u32) {
+  set_time_limit(120s)
+  var rng = random.new(seed)
+  recipe = random_recipe(edit rng)
+  for found in random_matches(edit rng, recipe) {
+    for size in 0..=recipe.size + 1 {
+      expect unspaced.preview(recipe, found, size) == plain_preview(recipe, found.highlights, size)
+    }
+  }
+}
+
+test "a match with another text is refused just when a highlight doesn't fit its characters" (
+  seed: u32,
+) {
+  var rng = random.new(seed)
+  recipe = random_recipe(edit rng)
+  for found in random_matches(edit rng, recipe) {
+    kept = recipe.first_bytes(rng.below(2 * recipe.size))
+    other = "{kept}{random_recipe(edit rng).first_bytes(rng.below(40))}"
+    edges = edges_of(other)
+    size = rng.below(other.size + 2)
+    if found.highlights.any(range => range.end > other.size) {
+      expect unspaced.preview(other, found, size) fails :past_the_end(_)
+    } else if found.highlights.any(
+      range => not edges.has(range.start) or not edges.has(range.end)
+    ) {
+      expect unspaced.preview(other, found, size) fails :splits_a_character(_)
+    } else {
+      expect unspaced.preview(other, found, size) == plain_preview(other, found.highlights, size)
+    }
+  }
+}
+
+// This doesn't use the plain preview, so it would catch a mistake that it shares with the package.
+test "a preview of any text keeps to its size, shows the first highlight, and splits nothing" (
+  seed: u32,
+  other: Text,
+) {
+  var rng = random.new(seed)
+  recipe = other + random_recipe(edit rng)
+  edges = edges_of(recipe)
+  for found in random_matches(edit rng, recipe) {
+    size = rng.below(recipe.size + 2)
+    shown = unspaced.preview(recipe, found, size)
+    expect recipe[shown.start..shown.end].size <= size
+    expect edges.has(shown.start) and edges.has(shown.end)
+    for range in shown.highlights {
+      expect shown.start <= range.start and range.end <= shown.end
+      expect edges.has(range.start) and edges.has(range.end)
+    }
+
+    if found.highlights.first() is some(first) and first.end - first.start <= size {
+      expect shown.highlights.first() == first
+    }
   }
 }
