@@ -1,6 +1,6 @@
 // Large and hostile inputs. Any of these would take hours if its cost were quadratic.
 import random
-import unspaced { BadKinds, Index, KindsRow, Match, Range, Tables }
+import unspaced { BadKinds, Index, KindsRow, Match, Preview, Range, Tables }
 
 fn check(what: Str, holds: fn() -> Bool) {
   start = Clock.monotonic()
@@ -79,8 +79,41 @@ fn check_lines() {
   })
 }
 
+fn preview_for(line: Str, recipe: Text, size: Size) -> Preview {
+  found = index_of([recipe]).search_line(line)[0]
+  unspaced.preview(recipe, found, size) catch _ { panic("the match is the recipe's own") }
+}
+
+// In each of these runs, finding where one character starts can mean reading back over them all.
+fn check_previews() {
+  for character in ["🇯🇵", "ｶﾞ", "👩\u{200d}🍳"] {
+    step = character.size
+    run = character.repeat(500_000)
+    check("a preview with half of 500,000 highlights of {character}", () => {
+      preview_for(character, run, run.size / 2 + step - 1) == Preview {
+        start: 0,
+        end: run.size / 2,
+        highlights: List.filled_by(250_000, n => Range { start: n * step, end: (n + 1) * step }),
+      }
+    })
+
+    check("a preview that begins and ends deep in runs of {character}", () => {
+      shown = preview_for("塩", "{run}塩{run}", 400_000 * step + 4)
+      shown.start == 400_000 * step and shown.end == 800_000 * step + "塩".size
+    })
+  }
+
+  check("a preview between two characters with three million marks", () => {
+    marked = "塩" + "\u{301}".repeat(3_000_000)
+    egg = Range { start: marked.size, end: marked.size + "卵".size }
+    preview_for("卵", "{marked}卵{marked}", 4_000_000)
+      == Preview { start: egg.start, end: egg.end, highlights: [egg] }
+  })
+}
+
 fn main() {
   check_lines()
+  check_previews()
 
   check("200,000 recipes", () => {
     recipes =
