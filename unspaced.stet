@@ -261,6 +261,32 @@ fn fold_terms(terms: [Str], characters: Folding) -> List<Spelling> {
 // Returns at most `size` bytes of a recipe, around its match's first highlight, and the highlights
 // to show there. It never splits a character. It fails if the match can't have come from this text.
 pub fn preview(text: Str, found: Match, size: Size) -> Preview fails BadMatch {
+  // A match is refused if it reaches past the text, and isn't blamed for that otherwise.
+  claim (fails BadMatch.past_the_end(_)) == any range in found.highlights { range.end > text.size }
+
+  // A preview is never longer than the size that I gave.
+  claim if succeeds { result.end - result.start <= size }
+
+  // It shows all of the first highlight whenever that fits.
+  claim if succeeds
+      and found.highlights.first() is some(first)
+      and first.end - first.start <= size {
+    result.start <= first.start and first.end <= result.end and result.highlights.first() == first
+  }
+
+  // A recipe that fits is shown whole, and a match with no highlights gets the opening.
+  claim if succeeds and text.size <= size { result.start == 0 and result.end == text.size }
+  claim if found.highlights.is_empty() { succeeds and result.start == 0 }
+
+  // It has the highlights that begin in it, in order, and cut short at its end.
+  claim if succeeds { result.has_its_part_of(found.highlights) }
+
+  // A caller who cuts out the preview or a highlight is never out of range, or inside a code point.
+  claim if succeeds { result.fits(text) }
+
+  claim never panics
+  claim terminates
+
   check_highlights(text, found.highlights)
   preview_of(text, found.highlights, size)
 }

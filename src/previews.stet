@@ -1,10 +1,26 @@
 // Picks the part of a recipe to show on a page of results.
 import ./characters { edge_from, fitting_size, is_edge_after }
+import ./folded { can_cut }
 import ./highlights { Range }
 
 // `text[preview.start..preview.end]` is what to show. That can be empty, so it isn't a Range. The
 // highlights count from the start of the recipe too.
 pub data Preview { start: Size, end: Size, highlights: List<Range> } where start <= end
+
+pub spec fn Preview.has_its_part_of(self, all: [Range]) -> Bool {
+  begun = all.filter(range => @start <= range.start < @end)
+  @highlights.size == begun.size and every at, range in @highlights {
+    range.start == begun[at].start and range.end == min(begun[at].end, @end)
+  }
+}
+
+pub spec fn Preview.fits(self, text: Str) -> Bool {
+  can_cut(text, @start) and can_cut(text, @end) and can_cut_out(text, @highlights)
+}
+
+spec fn can_cut_out(text: Str, ranges: [Range]) -> Bool {
+  every range in ranges { can_cut(text, range.start) and can_cut(text, range.end) }
+}
 
 // A match that can't have come from the text that it was passed with, and a highlight at fault.
 pub type BadMatch = past_the_end(Range) | splits_a_character(Range)
@@ -19,6 +35,8 @@ BadMatch is Shown {
 }
 
 pub fn check_highlights(text: Str, highlights: [Range]) fails BadMatch {
+  claim if succeeds { can_cut_out(text, highlights) }
+
   if highlights.first_where(range => range.end > text.size) is some(range) {
     fail :past_the_end(range)
   }
@@ -37,6 +55,8 @@ pub fn check_highlights(text: Str, highlights: [Range]) fails BadMatch {
 }
 
 pub fn preview_of(text: Str, highlights: [Range], size: Size) -> Preview {
+  proved require can_cut_out(text, highlights)
+
   first = highlights.first()
     else return Preview { start: 0, end: fitting_size(text, size), highlights: [] }
 
@@ -52,11 +72,6 @@ pub fn preview_of(text: Str, highlights: [Range], size: Size) -> Preview {
 }
 
 fn highlights_within(highlights: [Range], start: Size, end: Size) -> List<Range> {
-  highlights.filter_map(range => {
-    if start <= range.start < end {
-      Range { start: range.start, end: min(range.end, end) }
-    } else {
-      none
-    }
-  })
+  begun = highlights.filter(range => start <= range.start < end)
+  begun.map(range => Range { start: range.start, end: min(range.end, end) })
 }
