@@ -44,6 +44,7 @@ demo/main.stet is a longer example. Build it with `stet build demo/main.stet -o 
 | `index.search_line(line)` | The search for a search box. Returns a `Match` for each recipe that has every wanted term and no unwanted one, in the order they were added. Its `highlights` are ranges of bytes in the text that you added. |
 | `index.search(query)` | The phrase search. Returns a `Match` for each recipe that has the query as one phrase. It ignores kinds, and spaces and signs are ordinary characters. |
 | `index.recipe_count()` | Returns how many recipes have been added. |
+| `unspaced.preview(text, found, size)` | Returns a `Preview` of at most `size` bytes of a recipe, for its match from either search. Fails with a `BadMatch` if the match can't have come from that text. |
 
 The index lives in memory, and doesn't keep your texts. To remove a recipe or change a table, build a
 new one.
@@ -57,6 +58,44 @@ their kinds, joined where they overlap. A line with no wanted term finds nothing
 **Leaving out is no guarantee for an allergy.** It goes only by the text and your tables. `-卵` keeps a
 recipe that has マヨネーズ, or spells egg in a way that you haven't listed. It even keeps one with
 うずらの卵, if you list that as an ingredient but not as a kind of 卵.
+
+## A preview
+`preview` picks the part of a recipe to show on a page of results. A `Preview` has a `start`, an `end`
+and `highlights`, which all count bytes from the start of the recipe. Nothing is added, not even "…".
+
+```stet
+import kitchen/unspaced { Index, Tables }
+
+fn main() {
+  recipes = ["豚肉を炒めて、なすとねぎを加え、味噌で味をつけて、ねぎを散らす"]
+  var index = Index.new(Tables { characters: unspaced.common_characters() })
+  for recipe in recipes { _ = index.add(recipe) }
+
+  // This prints "すと[ねぎ]を加え、".
+  for found in index.search_line("ネギ") {
+    text = recipes[found.recipe]
+    preview = unspaced.preview(text, found, 24)
+
+    var line = "", done = preview.start
+    for range in preview.highlights {
+      line.add("{text[done..range.start]}[{text[range.start..range.end]}]")
+      done = range.end
+    }
+
+    Console.print(line + text[done..preview.end])
+  }
+}
+```
+
+- A recipe that fits is shown whole, and a match with no highlights gets the recipe's opening.
+- Otherwise the preview begins up to a quarter of the size before the first highlight, and runs as far
+  as it can. It begins later to show all of that highlight, but never after its start. It begins
+  earlier if it would reach the recipe's end with room to spare.
+- A highlight that runs past the preview's end is cut short there, and later ones are left out.
+- It never splits a character, even one like ｷﾞ, so it can be shorter than the size. It's empty if the
+  character that it would begin with doesn't fit, as with a size of 0.
+- It fails if a highlight reaches past the end of the text, or splits one of its characters. That
+  doesn't catch every wrong recipe.
 
 ## Your tables
 Nothing is folded or dropped unless your tables say so.
@@ -103,6 +142,9 @@ A line's terms (src/terms.stet) and their kinds (src/kinds.stet) become a list o
 repeats, in which the kinds that count for the same terms are one phrase (src/phrases.stet). Each run
 of recipes is searched for all of those (src/line.stet), and their matches are sifted a recipe at a
 time (src/sieve.stet).
+
+A preview (src/previews.stet) doesn't use the index. It finds the edges of characters in the text that
+you pass (src/characters.stet).
 
 ## Speed
 bench/main.stet makes up a large site with 5,000 ingredients. It adds a million recipes (994 MB), and
@@ -173,18 +215,26 @@ to. src/line_rules.stet defines their words.
   wanted terms and their kinds.
 - Recipes and highlights are in order, and whole, as in the last two points above.
 
+These are claims of `preview`, for any text, match and size. All but the last are about a preview that's
+returned.
+- It's never longer than the size, and shows all of the first highlight whenever that fits.
+- A recipe that fits is shown whole, and with no highlights the preview begins at 0.
+- Its highlights are just those of the match that begin in it, in order, and cut short at its end.
+- It and its highlights lie inside the text and never split a code point, so it's safe to cut them out.
+- A match is refused as reaching past the end of the text when, and only when, it does.
+
 It's also proved that:
 - A query is read from the left, longest listed word or name first, and each one's spellings are
   just those that share a row with it.
 - `add` gives a recipe the next number, and leaves the earlier ones as they were. It refuses a recipe
   only if that doesn't fit, and then changes nothing.
-- `Index.new`, `add`, `search` and `search_line` always end, and never panic while there's memory. The
-  one exception is `Index.new` with ingredients whose names would take over 32 GB.
+- `Index.new`, `add`, `search`, `search_line` and `preview` always end, and never panic while there's
+  memory. The one exception is `Index.new` with ingredients whose names would take over 32 GB.
 
 The proofs assume the claims of Stet's own libraries, and that parallel work gives a plain loop's
 result. They say nothing about time or memory.
 
-`stet add` still counts 2 guards, 7 calls of `panic` and 8 loops, since it doesn't read these claims.
+`stet add` still counts 2 guards, 7 calls of `panic` and 9 loops, since it doesn't read these claims.
 One `panic` is that exception, and two are in building fixed tables, which take no input. The other
 four are in looking for a circle of kinds, with Stet's `graph` library.
 
@@ -199,6 +249,9 @@ time, and is then cached.
 - **Reading your kinds.** Which spellings a row applies to, and that `Index.with_kinds` accepts good
   tables, names a row at fault in bad ones, ends and doesn't panic.
 - **Splitting a line** into wanted and unwanted terms.
+- **Just where a preview begins and ends.** That covers the quarter before the first highlight, running
+  as far as it can, and not splitting what a reader sees as one character.
+- **Refusing a match that splits a character,** and that a search's own match is never refused.
 - **`common_characters()`,** and what its rows are.
 - **Highlights that only touch stay separate.** That's proved of adding one highlight, but not of a
   whole search.
@@ -209,8 +262,10 @@ Three other tests there don't use the scan. They check that no character of a ge
 missed or split, that unlisted marks don't change what finds a character, and that listing a name in
 more of its spellings changes no search. Lines and tables of kinds are compared with the scan too, on
 drawn sites whose names share spellings. One more test, without the scan, checks that a further term
-splits a line's recipes in two, and that leaving out an ingredient leaves out its kinds.
+splits a line's recipes in two, and that leaving out an ingredient leaves out its kinds. Previews of
+every size are compared with a plain version that moves a character at a time, and matches are tried
+with the wrong text.
 
-test/large.stet tries large and hostile inputs, and slow/importer.sh proves and runs the example
+test/large.stet tries large and hostile inputs, and slow/importer.sh proves and runs each example
 above as a program of its own, and then one that only uses the phrase search. `stet test` doesn't run
 that script.

@@ -1,6 +1,6 @@
 #!/bin/sh
 # A program that imports this package proves much of it again, by stricter rules than ours and
-# without our saved proofs. This checks that README.md's example can, and that it then runs.
+# without our saved proofs. This checks that README.md's examples can, and that they then run.
 set -eu
 
 package=$PWD
@@ -10,11 +10,21 @@ trap 'rm -rf "$scratch"' EXIT
 stet new "$scratch/site" tool empty
 cd "$scratch/site"
 stet add "$package" kitchen/unspaced
-sed -n '/^import kitchen/,/^}/p' "$package/README.md" > src/main.stet
 
+# Prints the example with this number, counting from 1.
+example() {
+  awk -v wanted="$1" '/^```/ { inside = !inside; count += inside; next } inside && count == wanted' \
+    "$package/README.md"
+}
+
+example 1 > src/main.stet
 stet prove --time-limit none
 test "$(stet run src/main.stet)" = "1: 鶏もも肉
 1: ﾈｷﾞ"
+
+example 2 > src/main.stet
+stet prove --time-limit none
+test "$(stet run src/main.stet)" = "すと[ねぎ]を加え、"
 
 # This was README.md's example before there were lines and kinds, and it has to work unchanged.
 cat > src/main.stet <<'END'
