@@ -27,11 +27,10 @@ pub fn edge_from(text: Str, at: Int) -> Size {
   edge
 }
 
-// Whether `at` is an edge. Telling can mean reading back over a whole run of flags or of letters
-// with marks, so this takes an earlier edge, and reads no further back than that.
-pub fn is_edge_after(text: Str, known: Size, at: Size) -> Bool {
-  proved require known <= at and can_cut(text, known)
+// Whether `at` is an edge. That can mean reading back over a whole run of flags or of letters with
+// marks, so to check many places, pass the text from the last known edge on.
+pub fn is_edge(text: Str, at: Size) -> Bool {
   claim if result { can_cut(text, at) }
 
-  known + fitting_size(text[known..], at - known) == at
+  fitting_size(text, at) == at
 }

@@ -16,5 +16,5 @@ test "a place inside a character moves on to its end" {
 
 test "an edge is told from any earlier one" {
   known = edges[each(0..edges.size)]
-  for at in known..40 { expect is_edge_after(sample, known, at) == edges.has(at) }
+  for at in known..40 { expect is_edge(sample[known..], at - known) == edges.has(at) }
 }

@@ -1,5 +1,5 @@
 // Picks the part of a recipe to show on a page of results.
-import ./characters { edge_from, fitting_size, is_edge_after }
+import ./characters { edge_from, fitting_size, is_edge }
 import ./folded { can_cut }
 import ./highlights { Range }
 
@@ -45,8 +45,8 @@ pub fn check_highlights(text: Str, highlights: [Range]) fails BadMatch {
   for range in highlights {
     // Only a match that a site made itself can be out of order.
     if range.start < known { known = 0 }
-    if not is_edge_after(text, known, range.start)
-        or not is_edge_after(text, range.start, range.end) {
+    if not is_edge(text[known..], range.start - known)
+        or not is_edge(text[range.start..], range.end - range.start) {
       fail :splits_a_character(range)
     }
 
