@@ -190,62 +190,64 @@ A name with 20 words of two spellings each takes 2 s and 1 GB, and each further 
 don't take tables from people you don't trust.
 
 ## What's proved
-These are claims of `Index.search` itself, for any recipes, whether they're indexed or waiting, and
-however the search is cut into parts. They're about the recipes and the query **as those were
-folded**, and the ingredients' names **as those were folded and respelled**. src/rules.stet defines
-their words.
-- A search highlights every occurrence of the query, in each of its spellings, and nothing else. It
-  leaves one out when, and only when, a listed different ingredient covers that very occurrence.
-- However a query is split into words, what you typed is found wherever it stands outside a longer
-  ingredient's name, in any of that name's spellings. That includes a single character at the end of
-  a recipe.
+The searches' proofs begin after some steps that are only tested: reading your tables and kinds,
+splitting a line into terms, and folding text by your table of characters. So the rules below hold as
+long as those steps are right. Where a highlight lands in the original depends on them too, since
+folding records which bytes each character came from.
+
+**The phrase search,** for any recipes and any query (src/rules.stet):
+- It highlights every occurrence of the query, in each of its spellings, and nothing else. It leaves
+  one out when, and only when, a listed different ingredient covers that very occurrence.
+- It reads a query from the left, taking the longest listed word or name first. It looks for each in
+  just the spellings that share a row with it.
+- Whatever words you list, it finds the very text that was typed, except inside a longer ingredient's
+  name. That includes a single character at the end of a recipe.
 - No hit runs into the next recipe.
+
+**The search for a line** (src/line_rules.stet):
+- You get a recipe when, and only when, it has every wanted term and no unwanted one. A line with no
+  wanted term finds nothing. So adding `卵` or `-卵` to any other line splits its recipes in two.
+- A recipe has a term just when the phrase search finds it for that term, or for one of its kinds at
+  any depth. So a term finds all that its kinds find.
+- In the recipes that you get, it highlights just what the phrase search does for the wanted terms and
+  their kinds.
+
+**Both searches:**
 - Each recipe is returned once, in order, with highlights that are in order and don't overlap.
 - A highlight lies inside the text that you added, and never splits a code point, so
-  `text[range.start..range.end]` is safe. Nor does it split what folding took for one character.
+  `text[range.start..range.end]` is safe. That it keeps a character like ｷﾞ whole depends on folding.
 
-These are claims of `Index.search_line`, on the same footing. They take as given the terms **as the
-line was split**, and the rows of kinds **as those were read**, with the spellings that each applies
-to. src/line_rules.stet defines their words.
-- You get a recipe when, and only when, it has every wanted term and no unwanted one, and there's a
-  wanted term. So a further term, wanted or unwanted, splits the recipes in two.
-- A recipe has a term just when the phrase search finds it for that term, or for a kind that the rows
-  lead to from it, at any depth. So a term finds all that its kinds find.
-- The bytes that are highlighted are just those that the phrase search highlights there, for the
-  wanted terms and their kinds.
-- Recipes and highlights are in order, and whole, as in the last two points above.
-
-These are claims of `preview`, for any text, match and size. All but the last are about a preview that's
-returned.
+**A preview,** for any text, match and size:
 - It's never longer than the size, and shows all of the first highlight whenever that fits.
 - A recipe that fits is shown whole, and with no highlights the preview begins at 0.
 - Its highlights are just those of the match that begin in it, in order, and cut short at its end.
 - It and its highlights lie inside the text and never split a code point, so it's safe to cut them out.
-- A match is refused as reaching past the end of the text when, and only when, it does.
+- The call fails with `past_the_end` when, and only when, a highlight reaches past the text. It isn't
+  proved that a good match always gets a preview, so the points above are about one that's returned.
 
-It's also proved that:
-- A query is read from the left, longest listed word or name first, and each one's spellings are
-  just those that share a row with it.
-- `add` gives a recipe the next number, and leaves the earlier ones as they were. It refuses a recipe
-  only if that doesn't fit, and then changes nothing.
-- `Index.new`, `add`, `search`, `search_line` and `preview` always end, and never panic while there's
-  memory. The one exception is `Index.new` with ingredients whose names would take over 32 GB.
+**Adding a recipe** gives it the next number, and leaves the earlier ones as they were. A recipe is
+refused only if it doesn't fit, and then nothing changes.
+
+**No crashes.** `Index.new`, `add`, `search`, `search_line` and `preview` always end, and never panic
+while there's memory. The proof leaves out one deliberate panic in `Index.new`, which is there for
+ingredients whose names would take over 32 GB. It doesn't cover `Index.with_kinds`.
 
 The proofs assume the claims of Stet's own libraries, and that parallel work gives a plain loop's
 result. They say nothing about time or memory.
 
 `stet add` still counts 2 guards, 7 calls of `panic` and 9 loops, since it doesn't read these claims.
-One `panic` is that exception, and two are in building fixed tables, which take no input. The other
-four are in looking for a circle of kinds, with Stet's `graph` library.
+One `panic` is that deliberate one, and two are in building fixed tables, which take no input. The
+other four are in looking for a circle of kinds, with Stet's `graph` library.
 
 A program that imports the package proves part of it again. That takes a few minutes the first
 time, and is then cached.
 
 ## What's only tested
-- **Folding.** That a character folds to what your table says, and that what folding takes for one
-  character is what a reader sees as one, such as ｶﾞ or a joined emoji.
-- **Reading your tables.** That `Index.new` accepts good tables and refuses bad ones, and that the
-  words and names which it hands to a search are your rows, folded and respelled.
+- **Folding.** That a character folds to what your table says, and is traced back to the right bytes
+  of the original. Also that what a reader sees as one character, such as ｶﾞ or a joined emoji, is
+  treated as one.
+- **Reading your tables.** That `Index.new` accepts good tables and refuses bad ones, and that searches
+  get just the words and ingredients that you listed, with each name in all its spellings.
 - **Reading your kinds.** Which spellings a row applies to, and that `Index.with_kinds` accepts good
   tables, names a row at fault in bad ones, ends and doesn't panic.
 - **Splitting a line** into wanted and unwanted terms.
