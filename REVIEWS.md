@@ -42,3 +42,48 @@ Each of these follows the rules as they're written, but could hurt a user. The w
 8. **Two costs that README.md warns of are large.** With the word [ー, ーー] and just ten recipes of
    1,000 ー, a query of 1,000 ー takes 34 s, and one of 100 takes 0.5 s. A name with 22 words of two
    spellings takes 9 s to index.
+
+## 2027-01-08, a second review, of 399478f
+**No bug found.**
+
+### What I tried
+I looked where the review above didn't, through callers that aren't committed.
+- **Other builds.** Sites of up to 90,000 recipes with planted hits gave the known answers in the usual
+  build, without AVX-512, with `--dev` and `--min`, as JavaScript and as Wasm. So did a copy of an index
+  that was put back and then added to. valgrind found no bad access on the smaller sites. A program that
+  imports the package can be released, and runs.
+- **A server** that shares 200,000 recipes among four cores, with four callers adding while four search.
+  No recipe was lost, and each answer was right for the recipes added by then. It kept working after a
+  search was stopped for its CPU time.
+- **Characters.** Every run of up to four from 25 code points, which stand for Unicode's classes. The 1.3
+  million matches and 5.3 million previews agreed with JavaScript's `Intl.Segmenter`.
+- **20,000 drawn tables of characters,** with chains, marks, overrides, repeats and circles. Searches and
+  refusals agreed with a recursive model.
+- **Heavy lines on the million-recipe site:** 5,000 kinds, 5,000 terms, 30 common kana and 200 pasted
+  recipes. None took much over twice as long as its phrase searches, and the slowest took 3.4 s on four
+  cores and 12 s on one. Each of 200 whole recipes, as a phrase, found itself.
+- **Ordinary Japanese** that resembles a name, and tables that a site might well write.
+
+### For the owner to decide
+These are further to the eight above. Each follows the rules as they're written. The worst come first.
+1. **An ingredient's other names don't count inside a longer one.** With the ingredients [ごま, 胡麻] and
+   [ごま油], `ごま油` misses 胡麻油, though `胡麻油` finds both. `塩 -ごま油` keeps 胡麻油と塩, and `油` finds
+   it. The site has to list [ごま, 胡麻] as a word too.
+2. **A name that's formed by accident hides a real ingredient.** With 玉ねぎ listed, `ねぎ` misses
+   温玉ねぎ丼 (soft egg and scallion), and `塩 -ねぎ` keeps 温玉ねぎ丼と塩, even if 温玉 is listed too. With
+   すいか listed, `塩 -いか` keeps 酢で蒸すいかと塩. README.md warns of this only for respelled names.
+3. **Adding a spelling to a row can lose another.** Take the words [卵, 玉子] and [卵, たまご], as two rows.
+   With the ingredient [ゆで卵], `ゆで卵` finds ゆでたまご. With [ゆで卵, ゆで玉子] it doesn't, and
+   `塩 -ゆで卵` keeps ゆでたまごと塩. NOTES.md has the rule. But README.md says a test checks "that listing a
+   name in more of its spellings changes no search", which is true only of that test's tables.
+4. **One more character in a query brings back the wrong ingredient.** With 玉ねぎ listed, `ねぎ炒め` finds
+   玉ねぎ炒め. The phrase search for ねぎ with a space after it finds `玉ねぎ 1個`.
+5. **Short names are found in everyday words.** With the common table, `ラム` finds 塩5グラム and 塩5㌘, `タラ`
+   finds 煮たら, and `塩 -パン` leaves out a recipe for using a フライパン. Listing グラム and フライパン as
+   ingredients cures those two, but README.md doesn't suggest it.
+6. **README.md's cure for キ゛ fails inside a listed word.** With the word [ぎ, キ゛], `ねぎ` finds ネキ゛, but
+   not once [ねぎ, 葱] is a word too. Nor does the common table take a dash for ー, so `塩 -バター` keeps
+   塩とバタ－ and 塩とﾊﾞﾀ-.
+7. **A short line can outlast a server's request.** A search can't be asked for just its first results. On
+   200,000 recipes that were full of those characters, `を 加 え て 中 火 で` got a 500 at the default limit of
+   250 ms. README.md advises only a limit on a line's length.
