@@ -1,7 +1,15 @@
 import unicode
 
-// Searches the recipes, and returns those that match, with their highlights in brackets.
 fn found(site: Tables, recipes: [Str], query: Str) -> List<Text> {
+  found_by(site, recipes, index => index.search(query))
+}
+
+fn found_by_line(site: Tables, recipes: [Str], line: Str) -> List<Text> {
+  found_by(site, recipes, index => index.search_line(line))
+}
+
+// Searches the recipes, and returns those that match, with their highlights in brackets.
+fn found_by(site: Tables, recipes: [Str], run_search: fn(Index) -> List<Match>) -> List<Text> {
   var index = Index.new(site)
   for recipe in recipes { _ = index.add(recipe) }
 
@@ -9,8 +17,8 @@ fn found(site: Tables, recipes: [Str], query: Str) -> List<Text> {
   var later = Index.new(site)
   _ = later.add("#".repeat(64 * min(100, recipes.sum(recipe => recipe.size + 1))))
   for recipe in recipes { _ = later.add(recipe) }
-  matches = index.search(query)
-  expect later.search(query) == matches.map(first => Match { ..first, recipe: first.recipe + 1 })
+  matches = run_search(index)
+  expect run_search(later) == matches.map(first => Match { ..first, recipe: first.recipe + 1 })
 
   matches.map(each_match => {
     text = recipes[each_match.recipe]
@@ -411,4 +419,55 @@ test "only the first sign of a longer term makes it unwanted" {
   expect answer("ー") == ["5 [ー]"]
   expect bytes_of("ー") == ["30..33"]
   expect answer("鮭 --バター") == ["5 [鮭]"]
+}
+
+fn listing(take ingredients: List<List<Text>>, take words: List<List<Text>> = []) -> Tables {
+  Tables { characters: common_characters(), words, ingredients }
+}
+
+test "an ingredient's other names count inside a longer one" {
+  site = listing([["ごま", "胡麻"], ["ごま油"]])
+  recipes: List<Str> = ["ごま油と塩", "胡麻油と塩", "胡麻と塩"]
+  name = each("ごま油", "胡麻油")
+  expect found(site, recipes, name) == ["[ごま油]と塩", "[胡麻油]と塩"]
+  expect found_by_line(site, recipes, name) == ["[ごま油]と塩", "[胡麻油]と塩"]
+  expect found_by_line(site, recipes, "ごま") == ["[胡麻]と塩"]
+  expect found_by_line(site, recipes, "油") == []
+  expect found_by_line(site, recipes, "塩 -{name}") == ["胡麻と[塩]"]
+}
+
+test "several parts of a name can be swapped at once" {
+  site = listing([["ごま", "胡麻"], ["ごま油"], ["黒ごま油"], ["油", "オイル"]])
+  expect found_by_line(site, ["黒胡麻オイル"], "黒ごま油") == ["[黒胡麻オイル]"]
+  expect found_by_line(site, ["黒胡麻オイル"], "ごま油") == []
+}
+
+test "a word counts in a name even inside a longer word, but not in what's swapped in" {
+  row: List<Text> = if each(true, false) { ["玉ねぎ"] } else { ["玉ねぎ", "玉葱"] }
+  site = listing([row], words: [["ねぎ", "葱"], ["玉ねぎ", "たまねぎ"]])
+  recipes: List<Str> = ["玉葱と塩", "たまねぎと塩", "たま葱と塩"]
+  expect found_by_line(site, recipes, each("玉ねぎ", "たまねぎ"))
+    == ["[玉葱]と塩", "[たまねぎ]と塩"]
+  expect found_by_line(site, recipes, "ねぎ") == ["たま[葱]と塩"]
+}
+
+test "a spelling that two rows share is swapped in, but not out" {
+  site = listing([["鮭", "さけ"], ["酒", "さけ"], ["塩鮭"], ["さけ缶"]])
+  recipes: List<Str> = ["塩さけ", "塩酒", "鮭缶"]
+  expect found_by_line(site, recipes, "塩鮭") == ["[塩さけ]"]
+  expect found_by_line(site, recipes, "酒") == ["塩[酒]"]
+  expect found_by_line(site, recipes, "さけ缶") == []
+}
+
+test "an ingredient doesn't gain another's name" {
+  site = listing([["かき", "牡蠣"], ["干しかき"], ["干し牡蠣"]])
+  name = each("干しかき", "干し牡蠣")
+  expect found_by_line(site, ["干しかき", "干し牡蠣"], name) == ["[{name}]"]
+}
+
+test "a gained name counts in the table of kinds" {
+  site = listing([["ごま", "胡麻"], ["ごま油"], ["油"], ["ラー油"]])
+  var index = Index.with_kinds(site, [("油", ["胡麻油"]), (each("ごま油", "胡麻油"), ["ラー油"])])
+  for recipe in ["ごま油", "胡麻油", "ラー油", "胡麻"] { _ = index.add(recipe) }
+  expect index.search_line(each("油", "ごま油", "胡麻油")).map(one => one.recipe) == [0, 1, 2]
 }
