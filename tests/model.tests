@@ -73,6 +73,41 @@ fn names_of(row: [Text], words: [List<Text>]) -> List<Text> {
   names
 }
 
+// Each spelling that's in just one row of the table, with each other spelling in that row.
+fn swaps_in(row: [Text], rows: [List<Text>]) -> List<(Text, Text)> {
+  spellings = Set.of(row).keys()
+  spellings.filter(one => rows.count(other => other.has(one)) == 1).flat_map(one => {
+    spellings.filter(other => other != one).map(other => (one, other))
+  })
+}
+
+// Every way to write the text with any of these swaps, or none.
+fn swapped(text: Str, swaps: [(Text, Text)]) -> List<Text> {
+  if text.is_empty() { return [""] }
+  first: Text = text.first_chars(1)
+  ways = swaps.filter(swap => text.starts_with(swap.0)) + [(first, first)]
+  ways.flat_map(way => swapped(text[way.0.size..], swaps).map(tail => way.1 + tail))
+}
+
+// All the names of each ingredient. The tables have been folded.
+fn all_names(ingredients: [List<Text>], words: [List<Text>]) -> List<List<Text>> {
+  respelled = ingredients.map(row => names_of(row, words))
+  taken = Set.of(respelled.flatten())
+  by_words = words.flat_map(row => swaps_in(row, words))
+
+  var names = respelled
+  for at, row in ingredients {
+    others = ingredients[..at] + ingredients[at + 1..]
+    by_names = others.flat_map(other => swaps_in(other, ingredients))
+    for name in row {
+      swaps = by_words + by_names.filter(swap => swap.0.size < name.size)
+      names[at].extend(swapped(name, swaps).filter(gained => not taken.has(gained)))
+    }
+  }
+
+  names
+}
+
 // The first and last folded byte of each occurrence, in order.
 fn occurrences(text: [u8], words: [Text]) -> List<(Int, Int)> {
   var all = List<(Int, Int)>()
@@ -90,7 +125,7 @@ fn occurrences(text: [u8], words: [Text]) -> List<(Int, Int)> {
 fn scan(site: Tables, recipes: [Plain], query: Str) -> List<Match> {
   rows = Map.of_pairs(site.characters)
   words = site.words.map(row => row.map(word => folded(word, rows)))
-  ingredients = site.ingredients.map(row => names_of(row.map(name => folded(name, rows)), words))
+  ingredients = all_names(site.ingredients.map(row => row.map(name => folded(name, rows))), words)
   wanted = spellings_of(folded(query, rows), words + ingredients, ending => {
     recipes.any(plain => plain.text.contains(ending))
   })
@@ -189,6 +224,40 @@ test "listing a name in more of its spellings changes no search, even if other w
   }
 
   for query in spellings + fuller.flatten() { expect wordy.search(query) == plain.search(query) }
+}
+
+// This doesn't use the scan, so it would catch a mistake that the scan shares with the package.
+test "a name is found, and left out, in any spelling of its parts, whatever else is listed in it" (
+  seed: u32,
+) {
+  var rng = random.new(seed)
+  var parts: List<List<Text>> = [
+    ["ごま", "胡麻"],
+    ["油", "おいる", "あぶら"],
+    ["ねぎ", "葱"],
+    ["卵", "玉子"],
+    ["鶏", "とり"],
+  ]
+  rng.shuffle(edit parts)
+  word_count = rng.below(parts.size + 1)
+  var words = parts[..word_count].list(), ingredients = parts[word_count..].list()
+
+  chosen = List.filled_by(1 + rng.below(4), _ => parts[rng.below(parts.size)])
+  name = "黒" + chosen.map(row => pick(edit rng, row)).join("")
+  written = "黒" + chosen.map(row => pick(edit rng, row)).join("")
+  ingredients.insert(rng.below(ingredients.size + 1), [name])
+
+  // These words take in parts of the name, or cut across them.
+  for number in 0..rng.below(4) {
+    other = random_piece(edit rng, name)
+    if not parts.flatten().has(other) { words.push([other, "別{number}"]) }
+  }
+
+  var index = Index.new(Tables { words, ingredients })
+  _ = index.add("{written}と塩")
+  whole = Match { recipe: 0, highlights: [Range { start: 0, end: written.size }] }
+  expect index.search(name) == [whole] and index.search_line(name) == [whole]
+  expect index.search_line("塩 -{name}") == []
 }
 
 // These are outside `letters`, so they make a name long without multiplying its spellings.
@@ -456,7 +525,7 @@ fn folded_plainly(text: Str) -> Text { plain_of(text).text }
 
 fn plain_kinds(site: Tables, rows: [KindsRow]) -> PlainKinds {
   words = site.words.map(row => row.map(folded_plainly))
-  names = site.ingredients.map(row => names_of(row.map(folded_plainly), words))
+  names = all_names(site.ingredients.map(row => row.map(folded_plainly)), words)
   spellings = rows.map(row => spellings_of(folded_plainly(row.0), words + names, _ => true))
   PlainKinds { rows, spellings, listed: names.flatten() }
 }
