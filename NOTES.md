@@ -27,6 +27,12 @@ Of a preview:
 8. It's never longer than the size that I gave.
 9. It shows all of the first highlight whenever that highlight fits in the size.
 
+Of an ingredient's names:
+
+10. Swapping parts of names takes no name from an ingredient, and gives it none that another has
+    without swaps. Rows that share a spelling aren't merged: さけ can find both 鮭 and 酒, and 鮭 still
+    doesn't find 酒.
+
 ## Other rules
 ### Characters, words and names
 - A character is what a reader sees as one (a grapheme), so ｶﾞ, a kanji with a variation selector and
@@ -42,13 +48,18 @@ Of a preview:
   any other, and an empty one finds nothing.
 - Highlights that overlap are joined. Those that only touch stay separate.
 - A query is read from the left, taking the longest listed word or name first, and in no other way. So
-  with the ingredient [醤油, しょうゆ], 薄口醤油 finds 薄口しょうゆ only until 薄口醤油 is listed too. An
-  ingredient's name is read the same way, but for words alone. Nothing is respelled inside a word.
-- The table of words makes names that the site never listed, with no limit on how many. So 玉ねぎ covers
-  玉葱, and with the word [酢, す], なす covers the な酢 in 好きな酢.
-- Rows that share a spelling aren't merged: さけ can find both 鮭 and 酒, and 鮭 still doesn't find 酒.
-- In an ingredient's name, a shared spelling stands for each of its words, unless the row also has
-  that name in a form with only some of its spellings. So [鮭, さけ] doesn't take in 酒, but [さけ] does.
+  with the ingredient [醤油, しょうゆ], 薄口醤油 finds 薄口しょうゆ only until 薄口醤油 is listed too.
+  Nothing is respelled inside a word of a query.
+- An ingredient has each spelling that comes from reading a listed name of its own in that way, but for
+  words alone. There a shared spelling stands for each of its words, unless the row also has that name
+  in a form with only some of its spellings. So [鮭, さけ] doesn't take in 酒, but [さけ] does.
+- It then gains names by swaps. In a listed name, any listed word, or any shorter name listed for
+  another ingredient, may be swapped for another spelling listed in that row. Several may be swapped at
+  once if they don't overlap, and what's swapped in isn't respelled. A gained name counts like any other.
+- A spelling that's in two rows of one table, after folding, isn't swapped out by that table, even if
+  the rows are alike. It can be swapped in, so 甘鮭 and 甘酒 can both gain 甘さけ.
+- So the tables make names that the site never listed, with no limit on how many. 玉ねぎ covers 玉葱, and
+  with [酢, す] in either table, なす covers the な酢 in 好きな酢.
 - A name belongs to a different ingredient unless it's one of the query's own spellings.
 - A single character is dropped like any other hit: 油 inside a listed 醤油, and 鶏 inside a listed 鶏肉.
   A site that doesn't want that lists the longer one as a word.

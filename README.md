@@ -113,6 +113,13 @@ Nothing is folded or dropped unless your tables say so.
   a kind of it, put the two in one row, or leave 長ねぎ out. If two words share a spelling, put an
   unshared one in the row: `["鮭", "さけ"]` is salmon, but `["さけ"]` alone is both 鮭 and 酒, which
   then find each other.
+- **Names inside names** are swapped too. With `["ごま", "胡麻"]` in either table, the ingredient ごま油
+  gains the name 胡麻油, so short spellings need the same care in both. Any listed word in a listed name,
+  or any shorter name of another ingredient, may be swapped for another in its row, and several at once
+  if they don't overlap. A spelling that's in two rows of a table isn't swapped by that table, and no
+  ingredient gains a name that another already has. **What's swapped in isn't respelled again.** With
+  the words `["ねぎ", "葱"]` and `["玉ねぎ", "たまねぎ"]`, the ingredient 玉ねぎ is also 玉葱 and たまねぎ, but
+  it's only たま葱 if you list that or たまねぎ in its row.
 - **The table of kinds** is optional, and only `search_line` uses it. A row is an ingredient and its
   kinds, such as `("鶏肉", ["鶏もも肉", "鶏むね肉"])`. Kinds of kinds count, and an ingredient may have
   several rows, or be a kind of several others. It works one way, so 鶏もも肉 doesn't find 鶏肉. A row
@@ -126,9 +133,10 @@ rarest pairs (src/cover.stet). The rarest gives the candidates, and the others n
 unpacking only the blocks that they land in. A single character is found by merging the lists of the
 pairs that it begins, and a recipe's last character is paired with an end mark.
 
-Ingredients' names are found once, when a recipe is indexed (src/ingredients.stet). One record for
-every 48 positions then tells a hit its recipe, its bytes in the original, and whether a longer name
-covers it (src/layout.stet).
+All of an ingredient's names are written out when the index is made (src/swaps.stet adds the swapped
+ones). They're found once, when a recipe is indexed (src/ingredients.stet). One record for every 48
+positions then tells a hit its recipe, its bytes in the original, and whether a longer name covers it
+(src/layout.stet).
 
 Recipes are indexed in batches, and a search scans the newest few that are still waiting
 (src/batch.stet). Those are never more than a 64th of the text. Batches and large searches run on
@@ -185,9 +193,9 @@ query or a line can be. It grows with the square of that length if one spelling 
 once, but each of them lists it, so a thousand different terms that share a thousand kinds make a
 million entries.
 
-`Index.new` writes out every spelling of every name, and those multiply with each listed word in it.
-A name with 20 words of two spellings each takes 2 s and 1 GB, and each further word doubles that. So
-don't take tables from people you don't trust.
+`Index.new` writes out every spelling of every name, and those multiply with each listed word or
+shorter name in it. A name with 20 of those, of two spellings each, takes 2 s and 1 GB, and each further
+one doubles that. So don't take tables from people you don't trust.
 
 ## What's proved
 The searches' proofs begin after some steps that are only tested: reading your tables and kinds,
@@ -225,6 +233,9 @@ folding records which bytes each character came from.
 - The call fails with `past_the_end` when, and only when, a highlight reaches past the text. It isn't
   proved that a good match always gets a preview, so the points above are about one that's returned.
 
+**Swapping parts of names** takes no name from an ingredient, and gives it none that another already
+has. Which names it does gain is only tested.
+
 **Adding a recipe** gives it the next number, and leaves the earlier ones as they were. A recipe is
 refused only if it doesn't fit, and then nothing changes.
 
@@ -260,9 +271,10 @@ time, and is then cached.
 
 tests/model.tests compares whole searches with a plain scan that shares no code with the package. It
 draws tables of characters, words and long names, uses the common table, and searches between adds.
-Three other tests there don't use the scan. They check that no character of a generated text is
-missed or split, that unlisted marks don't change what finds a character, and that listing a name in
-more of its spellings changes no search. Lines and tables of kinds are compared with the scan too, on
+Four other tests there don't use the scan. They check that no character of a generated text is
+missed or split, that unlisted marks don't change what finds a character, and that a name is found in
+any spelling of its parts. The fourth checks that listing a name in more of its spellings changes no
+search, where each word has one row and no name is swapped inside another. Lines and tables of kinds are compared with the scan too, on
 drawn sites whose names share spellings. One more test, without the scan, checks that a further term
 splits a line's recipes in two, and that leaving out an ingredient leaves out its kinds. Previews of
 every size are compared with a plain version that moves a character at a time, and matches are tried

@@ -23,6 +23,7 @@ import ./src/query { Query }
 import ./src/rules { fit_recipes, is_hit, show_each_exact_hit, show_just_the_hits }
 import ./src/search { Search }
 import ./src/spans { Span }
+import ./src/swaps { with_gained_names }
 import ./src/tables
 import ./src/terms { terms_of }
 import ./src/trie { too_many_names }
@@ -65,10 +66,10 @@ pub fn Index.new(site: Tables) -> Index fails BadTable {
 
   characters = Folding.new(site.characters)
   words = fold_rows(site.words, characters)
+  listed = fold_rows(site.ingredients, characters)
 
-  // Only words are respelled inside a name. If ingredients were, 酢 (す) would turn なす into な酢.
   just_words = Vocabulary.new(words)
-  names = fold_rows(site.ingredients, characters).map(row => respell(row, just_words))
+  names = with_gained_names(listed.map(row => respell(row, just_words)), listed, words)
 
   Index {
     folding: characters,

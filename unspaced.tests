@@ -172,9 +172,13 @@ test "a name hides every hit inside it" {
   expect found(pantry, ["バナナナッツ"], "ナ") == ["バナナ[ナ]ッツ"]
 }
 
-test "one ingredient isn't respelled inside another" {
-  expect found(pantry, ["好きな酢と茄子"], "なす") == ["好きな酢と[茄子]"]
-  expect found(pantry, ["好きな酢となす"], "酢") == ["好きな[酢]となす"]
+test "even a name of one character is swapped inside another, unless two rows have it" {
+  expect found(pantry, ["好きな酢と茄子"], "なす") == ["好き[な酢]と[茄子]"]
+  expect found(pantry, ["好きな酢となす"], "酢") == []
+
+  site = Tables { ..pantry, ingredients: pantry.ingredients + [["す"]] }
+  expect found(site, ["好きな酢と茄子"], "なす") == ["好きな酢と[茄子]"]
+  expect found(site, ["好きな酢となす"], "酢") == ["好きな[酢]となす"]
 }
 
 // A search copies a row once for each time that the row has the query.
@@ -470,4 +474,19 @@ test "a gained name counts in the table of kinds" {
   var index = Index.with_kinds(site, [("油", ["胡麻油"]), (each("ごま油", "胡麻油"), ["ラー油"])])
   for recipe in ["ごま油", "胡麻油", "ラー油", "胡麻"] { _ = index.add(recipe) }
   expect index.search_line(each("油", "ごま油", "胡麻油")).map(one => one.recipe) == [0, 1, 2]
+}
+
+test "a name isn't swapped inside another of its own ingredient's" {
+  expect found(listing([["ねぎ", "長ねぎ"]]), ["長長ねぎ"], "ねぎ") == ["長[長ねぎ]"]
+}
+
+test "a spelling that's in a row of each table is swapped by both" {
+  site = listing([["ごま", "セサミ"], ["ごま油"]], words: [["ごま", "胡麻"]])
+  expect found(site, ["胡麻油", "セサミ油"], "ごま油") == ["[胡麻油]", "[セサミ油]"]
+}
+
+test "two ingredients that gain the same name stay different" {
+  site = listing([["鮭", "さけ"], ["酒", "さけ"], ["甘鮭"], ["甘酒"]])
+  expect found(site, ["甘鮭と甘酒と甘さけ"], "甘酒") == ["甘鮭と[甘酒]と[甘さけ]"]
+  expect found(site, ["甘鮭と甘酒と甘さけ"], "甘さけ") == ["[甘鮭]と[甘酒]と[甘さけ]"]
 }

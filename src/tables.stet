@@ -11,6 +11,7 @@ pub data Tables {
 
   // Each row has the names of one ingredient, such as ["玉ねぎ", "たまねぎ", "オニオン"]. A search
   // for one finds them all, and a search for anything else drops the hits that lie inside them.
+  // They count inside the longer names of other ingredients too.
   ingredients: List<List<Text>> = [],
 }
 

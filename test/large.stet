@@ -156,6 +156,18 @@ fn main() {
     index_of([name.replace("卵", "玉子")], [[name]]).search("卵").is_empty()
   })
 
+  check("an ingredient that gains 8,191 names from another", () => {
+    name = "黒" + "ごま".repeat(13)
+    recipe = name.replace("ごま", "胡麻")
+    index_of([recipe], [["ごま", "胡麻"], [name]]).search(name) == whole_of(recipe)
+  })
+
+  check("a name of 90,000 characters that ends with another", () => {
+    lead = List.filled_by(15_000, name_of).join("").first_chars(90_000)
+    index = index_of(["{lead}胡麻"], [["ごま", "胡麻"], ["{lead}ごま"]])
+    index.search("ごま").is_empty()
+  })
+
   check("a word with 1,000 spellings that are an ingredient's names too", () => {
     row = List.filled_by(1000, n => "第{n}肉")
     var index = Index.new(Tables { words: [row], ingredients: [row] }) catch _ { return false }

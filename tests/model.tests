@@ -215,8 +215,9 @@ test "listing a name in more of its spellings changes no search, even if other w
     fuller.push(others)
   }
 
-  var plain = Index.new(Tables { words, ingredients: exact })
-  var wordy = Index.new(Tables { words, ingredients: fuller })
+  // A further spelling could be swapped into a longer name, but not if its row is listed twice.
+  var plain = Index.new(Tables { words, ingredients: exact + exact })
+  var wordy = Index.new(Tables { words, ingredients: fuller + fuller })
   spellings = Set.of(words.flatten()).keys()
   for first in spellings {
     recipe = spellings.map(second => "{first}{second}、塩{first}{second}、").join("")
@@ -277,6 +278,15 @@ fn random_piece(edit rng: random.Rng, text: Str) -> Text {
   chars[start..end].map(char => "{char}").join("")
 }
 
+// A name's spellings double with each place where another can be swapped. So a row that's often
+// inside one name is listed twice, which stops it from being swapped.
+fn with_few_swaps(ingredients: [List<Text>], rows: Replacements) -> List<List<Text>> {
+  names = ingredients.flatten().map(name => folded(name, rows))
+  ingredients + ingredients.filter(row => {
+    names.any(name => occurrences(name, row.map(part => folded(part, rows))).size > 3)
+  })
+}
+
 test "a search between adds agrees with a plain scan, with long names and the common table" (
   seed: u32,
 ) {
@@ -287,14 +297,14 @@ test "a search between adds agrees with a plain scan, with long names and the co
   }
 
   rng.shuffle(edit names)
+  rows = Map.of_pairs(common + characters)
   site = Tables {
     characters: common + characters,
     words: random_rows(edit rng, rng.below(2), 2),
-    ingredients: names.chunks(1 + rng.below(2)).map(row => row.list()),
+    ingredients: with_few_swaps(names.chunks(1 + rng.below(2)).map(row => row.list()), rows),
   }
 
   // The longer the first recipe is, the more of the later ones wait in each batch.
-  rows = Map.of_pairs(site.characters)
   var index = Index.new(site), texts: List<Plain> = [Plain {}]
   _ = index.add("#".repeat(rng.below(3) * rng.below(8000)))
 
