@@ -490,3 +490,28 @@ test "two ingredients that gain the same name stay different" {
   expect found(site, ["甘鮭と甘酒と甘さけ"], "甘酒") == ["甘鮭と[甘酒]と[甘さけ]"]
   expect found(site, ["甘鮭と甘酒と甘さけ"], "甘さけ") == ["[甘鮭]と[甘酒]と[甘さけ]"]
 }
+
+const salted: List<Str> = ["塩と卵", "塩と乳", "塩だけ"]
+
+test "a sign holds for the terms after a comma" {
+  line = each("塩 -卵、乳", "塩、-卵,-乳", "塩 -卵，，乳", "塩 -卵､乳")
+  expect found_by_line(listing([]), salted, line) == ["[塩]だけ"]
+}
+
+test "a stray comma or another kind of dash still leaves out, and a space ends that" {
+  line = each("塩 -卵、", "塩 ｰ卵", "塩 —卵", "-卵、 塩")
+  expect found_by_line(listing([]), salted + ["カレー卵と塩"], line) == ["[塩]と乳", "[塩]だけ"]
+}
+
+test "a comma splits a line, but not a phrase" {
+  expect found_by_line(listing([]), salted, "塩、卵") == ["[塩]と[卵]"]
+  expect found_by_line(listing([]), salted, each("-卵、塩", "、")) == []
+  expect found(listing([]), salted, "塩、卵") == []
+}
+
+test "other slips leave nothing out" {
+  expect found_by_line(listing([]), salted, each("塩 -卵-乳", "塩 --卵"))
+    == ["[塩]と卵", "[塩]と乳", "[塩]だけ"]
+  expect found_by_line(listing([]), salted + ["塩1-2gと卵"], each("塩 - 卵", "塩 -、卵"))
+    == ["[塩]1[-]2gと[卵]"]
+}
