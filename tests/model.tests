@@ -570,18 +570,39 @@ fn PlainKinds.faults(self) -> List<BadKinds> {
 }
 
 const gaps: List<Text> = [" ", "\u{3000}", "\t", "\r", "\n"]
-const signs: List<Text> = ["-", "－", "−", "ー"]
+const commas: List<Text> = ["、", "､", "，", ","]
+
+const signs: List<Text> =
+  "-－−ーｰ\u{2010}\u{2011}\u{2012}\u{2013}\u{2014}\u{2015}".char_list().map(char => "{char}")
+
+fn sign_of(term: Str) -> Str {
+  from term
+
+  if signs.has(term.first_chars(1)) and term.char_count() > 1 { term.first_chars(1) } else { "" }
+}
+
+// Each term of the line without its sign, and whether it's unwanted.
+fn plain_terms(line: Str) -> List<(Text, Bool)> {
+  var plain: Text = line
+  for gap in gaps { plain = plain.replace(gap, " ") }
+  for comma in commas { plain = plain.replace(comma, ",") }
+
+  var terms = List<(Text, Bool)>()
+  for group in plain.split(' ') {
+    typed = group.split(',').filter(term => term != "")
+    for at, term in typed {
+      terms.push((term[sign_of(term).size..], typed[..at + 1].any(one => sign_of(one) != "")))
+    }
+  }
+
+  terms
+}
 
 fn scan_line(site: Tables, kinds: PlainKinds, recipes: [Plain], line: Str) -> List<Match> {
-  var spaced: Text = line
-  for gap in gaps { spaced = spaced.replace(gap, " ") }
-
   var wanted = List<List<Match>>(), unwanted = List<Match>()
-  for term in spaced.split(' ').filter(term => term != "") {
-    sign = signs.first_where(sign => term.starts_with(sign) and term != sign)
-    phrases = kinds.with_kinds(["{term[sign?.size else 0..]}"])
-    matches = phrases.flat_map(phrase => scan(site, recipes, phrase))
-    if sign is none { wanted.push(matches) } else { unwanted.extend(matches) }
+  for (term, is_unwanted) in plain_terms(line) {
+    matches = kinds.with_kinds([term]).flat_map(phrase => scan(site, recipes, phrase))
+    if is_unwanted { unwanted.extend(matches) } else { wanted.push(matches) }
   }
 
   var answer = List<Match>()
@@ -667,12 +688,16 @@ fn Drawn.random_term(self, edit rng: random.Rng) -> Text {
   if rng.chance(0.7) { pick(edit rng, @names) } else { random_text(edit rng, 1 + rng.below(2)) }
 }
 
+fn random_separator(edit rng: random.Rng) -> Text {
+  if rng.chance(0.6) { pick(edit rng, gaps) } else { pick(edit rng, commas) }
+}
+
 fn Drawn.random_line(self, edit rng: random.Rng) -> Text {
   var line = ""
   for _ in 0..=rng.below(4) {
     while rng.chance(0.25) { line.add(pick(edit rng, signs)) }
     if rng.chance(0.95) { line.add(@random_term(edit rng)) }
-    for _ in 0..=rng.below(2) { line.add(pick(edit rng, gaps)) }
+    for _ in 0..=rng.below(2) { line.add(random_separator(edit rng)) }
   }
 
   if rng.chance(0.5) { line } else { line.trim() }
@@ -762,6 +787,48 @@ test "a further term splits a line's recipes in two, and an ingredient finds all
   for (general, kinds) in rows {
     for kind in kinds { expect recipes_for(index, "{kind} -{general}") == [] }
   }
+}
+
+// This doesn't use the scan, so it would catch a mistake that the scan shares with the package.
+test "a line gives just the recipes that I meant, whichever commas and signs I list terms with" (
+  seed: u32,
+) {
+  var rng = random.new(seed), foods: List<Text> = ["塩", "卵", "乳", "そば", "えび", "かに"]
+  rng.shuffle(edit foods)
+
+  // A recipe's number has a bit for each food that it has.
+  var index = Index.new(Tables { characters: common })
+  for number in 0..64 {
+    _ = index.add(List.filled_by(6, bit => foods[bit].repeat((number >> bit) & 1)).join("と"))
+  }
+
+  // Each group lists some wanted foods and then some unwanted ones, of which the first has a sign.
+  var line = "", wanted = 0, unwanted = 0, has_sign = false
+  for bit in 0..=rng.below(6) {
+    starts_group = rng.chance(0.3)
+    var gap =
+      List.filled_by(rng.below(2) + Int(bit > 0 and not starts_group), _ => pick(edit rng, commas))
+    if starts_group {
+      gap.insert(rng.below(gap.size + 1), pick(edit rng, gaps))
+      has_sign = false
+    }
+
+    line.add(gap.join(""))
+    if rng.chance(0.3) {
+      line.add(pick(edit rng, signs))
+      has_sign = true
+    }
+
+    line.add(foods[bit])
+    if has_sign { unwanted += 1 << bit } else { wanted += 1 << bit }
+  }
+
+  if rng.chance(0.5) { line.add(random_separator(edit rng)) }
+  meant = List.filled_by(64, number => number).filter(number => {
+    wanted != 0 and (number & wanted) == wanted and (number & unwanted) == 0
+  })
+
+  expect recipes_for(index, line).map(number => Int(number)) == meant
 }
 
 // Every place between two characters, and the text's two ends.
