@@ -65,12 +65,17 @@ Of an ingredient's names:
   A site that doesn't want that lists the longer one as a word.
 
 ### Lines and kinds
-- A line is split into terms before any folding, at spaces, full-width spaces, tabs and line breaks.
-  The line breaks are Unicode's: LF, VT, FF, CR, U+0085, U+2028 and U+2029. No other space splits it.
-- A term that begins with `-`, `－`, `−` or `ー` is unwanted, and that one sign is taken off. A sign that's
-  alone or later in a term is an ordinary character, and so is one that only folds to a sign, like ｰ.
+- A line is split into terms before any folding, at spaces, full-width spaces, tabs, line breaks, and
+  the commas `、`, `､`, `，` and `,`. The line breaks are Unicode's: LF, VT, FF, CR, U+0085, U+2028 and
+  U+2029. Nothing else splits it, and empty terms are ignored.
+- A term that begins with `-`, `－`, `−`, `ー`, `ｰ` or one of U+2010 to U+2015 is unwanted, and that one
+  sign is taken off. So are the terms after it, with or without signs of their own, until a space, tab
+  or line break lies between two terms.
+- A sign that's later in a term is an ordinary character, and so is one that only folds to a sign. So is
+  one that's alone, even before a comma: `-、卵` asks for `-` and 卵, as `- 卵` does.
 - A recipe has a term, wanted or not, if the phrase search finds it for that term or any of its kinds.
-  Terms may overlap in the text. Their order, repeats and extra spaces change nothing.
+  Terms may overlap in the text. Their order, repeats and extra spaces change nothing, except in how
+  far a sign holds.
 - A line gives each recipe once, in the order added, with all that the phrase search highlights for
   the wanted terms and their kinds.
 - A row of kinds applies to a term or kind that, as a whole, is one of the spellings that the phrase

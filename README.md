@@ -50,14 +50,23 @@ The index lives in memory, and doesn't keep your texts. To remove a recipe or ch
 new one.
 
 ## A line
-A line is split into terms at spaces, full-width spaces, tabs and line breaks. A term that begins with
-`-`, `－`, `−` or `ー` is unwanted, unless that sign is all there is. A recipe has a term if the phrase
-search finds it for that term or any of its kinds. The highlights are those of the wanted terms and
-their kinds, joined where they overlap. A line with no wanted term finds nothing.
+A line is split into terms at spaces, full-width spaces, tabs, line breaks, and the commas `、`, `､`, `，`
+and `,`. A term that begins with `-`, `－`, `−`, `ー`, `ｰ` or a dash from U+2010 to U+2015 is unwanted,
+unless that sign is all there is. A sign also holds for the terms after it, until a space, tab or line
+break lies between two of them. So `-卵、乳` leaves out both, and so does `-卵、-乳`.
+
+A recipe has a term if the phrase search finds it for that term or any of its kinds. The highlights are
+those of the wanted terms and their kinds, joined where they overlap. A line with no wanted term finds
+nothing.
 
 **Leaving out is no guarantee for an allergy.** It goes only by the text and your tables. `-卵` keeps a
 recipe that has マヨネーズ, or spells egg in a way that you haven't listed. It even keeps one with
 うずらの卵, if you list that as an ingredient but not as a kind of 卵.
+
+A slip in typing lets an ingredient through too, with no warning:
+- `-卵-乳` leaves out only the text 卵-乳, and `--卵` only the text -卵.
+- `- 卵` and `-、卵` ask for 卵, and for a `-`.
+- `-卵、 乳` asks for 乳, since the space ends the sign.
 
 ## A preview
 `preview` picks the part of a recipe to show on a page of results. A `Preview` has a `start`, an `end`
