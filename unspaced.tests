@@ -515,3 +515,49 @@ test "other slips leave nothing out" {
   expect found_by_line(listing([]), salted + ["塩1-2gと卵"], each("塩 - 卵", "塩 -、卵"))
     == ["[塩]1[-]2gと[卵]"]
 }
+
+fn oily(line: Str) -> List<Text> {
+  site = listing([["オリーブオイル", "オリーブ オイル"], ["塩こしょう", "塩、こしょう"]])
+  recipes: List<Str> = [
+    "オリーブ オイルと卵",
+    "オリーブオイルと卵",
+    "オイルとオリーブと卵",
+    "卵に塩、こしょう",
+  ]
+  found_by_line(site, recipes, line)
+}
+
+test "terms that spell a listed name, with just what's between them, are one term" {
+  expect oily(each("オリーブ オイル", "ｵﾘｰﾌﾞ\u{3000}ｵｲﾙ"))
+    == ["[オリーブ オイル]と卵", "[オリーブオイル]と卵"]
+  expect oily(each("オイル オリーブ", "オリーブ  オイル")) == ["[オイル]と[オリーブ]と卵"]
+  expect oily("塩、こしょう") == ["卵に[塩、こしょう]"]
+}
+
+test "a sign applies to all of such a name, and holds past the spaces in it" {
+  expect oily("卵 -オリーブ オイル") == ["オイルとオリーブと[卵]", "[卵]に塩、こしょう"]
+  expect oily("卵 -オリーブ オイル、塩、こしょう") == ["オイルとオリーブと[卵]"]
+}
+
+test "the longest such name is taken, from the left" {
+  site = listing([["olive oil"], ["olive oil spray"], ["oil spray"]])
+  recipes: List<Str> = ["olive oil spray", "olive oil and spray"]
+  expect found_by_line(site, recipes, "olive oil spray") == ["[olive oil spray]"]
+  expect found_by_line(site, recipes, "spray olive oil") == ["[olive oil] and [spray]"]
+}
+
+test "such a name can be a gained one, and have kinds" {
+  site = listing([["ごま", "胡麻"], ["ごま オイル"], ["ラー油"]])
+  var index = Index.with_kinds(site, [("ごま オイル", ["ラー油"])])
+  for recipe in ["ごま オイル", "ラー油", "胡麻とオイル"] { _ = index.add(recipe) }
+  expect index.search_line("胡麻 オイル").map(one => one.recipe) == [0, 1]
+}
+
+test "such a name can be typed even if it begins with a sign, or ends with a space" {
+  site = listing([["-196 レモン"], ["ポン 酢 "]])
+  recipes: List<Str> = ["-196 レモンと氷", "レモンと氷", "ポン 酢 少々"]
+  expect found_by_line(site, recipes, "-196 レモン") == ["[-196 レモン]と氷"]
+  expect found_by_line(site, recipes, "氷 -196 レモン") == ["[-196 レモン]と[氷]"]
+  expect found_by_line(site, recipes, "氷 --196 レモン") == ["レモンと[氷]"]
+  expect found_by_line(site, recipes, "ポン 酢 ") == ["[ポン 酢 ]少々"]
+}
