@@ -581,18 +581,46 @@ fn sign_of(term: Str) -> Str {
   if signs.has(term.first_chars(1)) and term.char_count() > 1 { term.first_chars(1) } else { "" }
 }
 
-// Each term of the line without its sign, and whether it's unwanted.
-fn plain_terms(line: Str) -> List<(Text, Bool)> {
-  var plain: Text = line
-  for gap in gaps { plain = plain.replace(gap, " ") }
-  for comma in commas { plain = plain.replace(comma, ",") }
+// Each stretch of the line that has no space or comma.
+fn stretches_of(line: Str) -> List<Range> {
+  var masked: Text = line
+  for separator in gaps + commas {
+    masked = masked.replace(separator, " ".repeat(separator.size))
+  }
 
-  var terms = List<(Text, Bool)>()
-  for group in plain.split(' ') {
-    typed = group.split(',').filter(term => term != "")
-    for at, term in typed {
-      terms.push((term[sign_of(term).size..], typed[..at + 1].any(one => sign_of(one) != "")))
+  var stretches = List<Range>(), start: Size = 0
+  for stretch in masked.split(' ') {
+    if stretch != "" { stretches.push(Range { start, end: start + stretch.size }) }
+    start += stretch.size + 1
+  }
+
+  stretches
+}
+
+// Each term of the line without its sign, and whether it's unwanted.
+fn plain_terms(line: Str, names: [Text]) -> List<(Text, Bool)> {
+  stretches = stretches_of(line)
+  if stretches.size > 1 and names.has(folded_plainly(line)) { return [(line, false)] }
+
+  var terms = List<(Text, Bool)>(), done: Size = 0, is_unwanted = false
+  for at, first in stretches {
+    if first.start < done { continue }
+    unsigned = first.start + sign_of(line[first.start..first.end]).size
+
+    // A later choice is a longer one.
+    var term = Range { start: unsigned, end: first.end }
+    for last in stretches[at + 1..] {
+      for start in [unsigned, first.start] {
+        if names.has(folded_plainly(line[start..last.end])) {
+          term = Range { start, end: last.end }
+        }
+      }
     }
+
+    if gaps.any(gap => line[done..first.start].contains(gap)) { is_unwanted = false }
+    if term.start > first.start { is_unwanted = true }
+    terms.push((line[term.start..term.end], is_unwanted))
+    done = term.end
   }
 
   terms
@@ -600,7 +628,7 @@ fn plain_terms(line: Str) -> List<(Text, Bool)> {
 
 fn scan_line(site: Tables, kinds: PlainKinds, recipes: [Plain], line: Str) -> List<Match> {
   var wanted = List<List<Match>>(), unwanted = List<Match>()
-  for (term, is_unwanted) in plain_terms(line) {
+  for (term, is_unwanted) in plain_terms(line, kinds.listed) {
     matches = kinds.with_kinds([term]).flat_map(phrase => scan(site, recipes, phrase))
     if is_unwanted { unwanted.extend(matches) } else { wanted.push(matches) }
   }
@@ -829,6 +857,71 @@ test "a line gives just the recipes that I meant, whichever commas and signs I l
   })
 
   expect recipes_for(index, line).map(number => Int(number)) == meant
+}
+
+// Some words with spaces or commas between them. There are few, so that names often overlap.
+fn random_spaced(edit rng: random.Rng, count: Int) -> Text {
+  words: List<Text> = ["か", "か", "カ", "も", "も", "鴨", "-か", "ーも", "-", "ﾞ"]
+  var text = pick(edit rng, words)
+  for _ in 1..count {
+    text.add(if rng.chance(0.7) { " " } else { random_separator(edit rng) })
+    if rng.chance(0.05) { text.add(random_separator(edit rng)) }
+    text.add(pick(edit rng, words))
+  }
+
+  text
+}
+
+fn random_spaced_site(edit rng: random.Rng) -> Drawn {
+  ingredients = List.filled_by(2 + rng.below(6), _ => {
+    List.filled_by(1 + rng.below(2), _ => random_spaced(edit rng, 1 + rng.below(3)))
+  })
+
+  names = ingredients.flatten()
+  recipes = List.filled_by(8, _ => {
+    List
+      .filled_by(rng.below(6), _ => pick(edit rng, names) + random_text(edit rng, rng.below(3)))
+      .join("")
+  })
+
+  Drawn { site: Tables { characters, ingredients }, names, recipes }
+}
+
+test "a search for a line agrees with a plain scan when names have spaces, commas and signs" (
+  seed: u32,
+) {
+  set_time_limit(120s)
+  var rng = random.new(seed)
+  drawn = random_spaced_site(edit rng)
+  rows = drawn.random_kinds(edit rng)
+  index = drawn.index(edit rng, rows)
+
+  kinds = plain_kinds(drawn.site, rows)
+  texts = [Plain {}].list() + drawn.recipes.map(recipe => plain_of(recipe))
+  for line in [drawn.random_line(edit rng), random_spaced(edit rng, 2 + rng.below(4))] {
+    expect index.search_line(line) == scan_line(drawn.site, kinds, texts, line)
+  }
+}
+
+// This doesn't use the scan, so it would catch a mistake that the scan shares with the package.
+test "any name with a space or a comma inside it finds as a line what it does as a phrase" (
+  seed: u32,
+) {
+  var rng = random.new(seed)
+  ends: List<Text> = ["", "", "", " ", "、", "-", "\u{600}"]
+  names = List.filled_by(1 + rng.below(6), _ => {
+    words = [random_spaced(edit rng, 1 + rng.below(2)), random_name(edit rng).first_chars(4) + "肉"]
+    pick(edit rng, ends) + words.join(random_separator(edit rng)) + pick(edit rng, ends)
+  })
+
+  // Pieces of the names are names too, so that a line could be read in other ways.
+  pieces = names.map(name => random_piece(edit rng, name))
+  var index =
+    Index.new(Tables { characters: common, ingredients: (names + pieces).map(name => [name]) })
+  for name in names + pieces { _ = index.add("塩と{name}と卵") }
+  for name in names {
+    expect index.search(name) != [] and index.search_line(name) == index.search(name)
+  }
 }
 
 // Every place between two characters, and the text's two ends.
