@@ -1,7 +1,11 @@
 # Notes
 
 ## Open questions
-None.
+- Should a listed name that begins with a sign, like `-196 レモン`, be read as a name? A sign is taken off
+  first, but then the name couldn't be typed, which rule 11 requires. So the sign stays, on just those
+  names that run past a space or a comma. If `196 レモン` is listed too, it can't be left out with `-`.
+- Should a name of one character be swapped inside another? It is, as the ticket says. So with the
+  ingredients [酢, す] and [なす], `なす` finds 好きな酢, and `塩 -酢` keeps 好きな酢と塩.
 
 ## Rules that must always hold
 Of the phrase search, and so of each term and kind in a line:
@@ -18,8 +22,8 @@ Of the phrase search, and so of each term and kind in a line:
 Of the search for a line:
 
 6. I get a recipe when, and only when, it has every wanted term and no unwanted one. So adding `卵` or
-   `-卵` to a line that has a wanted term splits its recipes in two, with none lost and none in both.
-   A line with no wanted term finds nothing.
+   `-卵` to a line that has a wanted term splits its recipes in two, with none lost and none in both,
+   unless that changes which name the line's last terms spell. A line with no wanted term finds nothing.
 7. A term finds all that its kinds find, at any depth, and nothing through a more general ingredient.
 
 Of a preview:
@@ -32,6 +36,8 @@ Of an ingredient's names:
 10. Swapping parts of names takes no name from an ingredient, and gives it none that another has
     without swaps. Rows that share a spelling aren't merged: さけ can find both 鮭 and 酒, and 鮭 still
     doesn't find 酒.
+11. A listed name with a space or a comma inside it, typed as a line, finds all that the phrase search
+    finds for it.
 
 ## Other rules
 ### Characters, words and names
@@ -73,9 +79,16 @@ Of an ingredient's names:
   or line break lies between two terms.
 - A sign that's later in a term is an ordinary character, and so is one that only folds to a sign. So is
   one that's alone, even before a comma: `-、卵` asks for `-` and 卵, as `- 卵` does.
+- Neighboring terms are one term if, with just what was typed between them, they fold to a name of a
+  listed ingredient. That goes from the left, and takes the longest such name. A sign before it is taken
+  off first and applies to all of it, and a space inside it doesn't end a sign.
+- A sign isn't taken off if it's the first character of such a name, unless taking it off gives a name
+  that reaches further.
+- A name can't take in the spaces or commas at its own ends, unless it's the whole line and has one
+  inside it too.
 - A recipe has a term, wanted or not, if the phrase search finds it for that term or any of its kinds.
   Terms may overlap in the text. Their order, repeats and extra spaces change nothing, except in how
-  far a sign holds.
+  far a sign holds and which terms spell a name.
 - A line gives each recipe once, in the order added, with all that the phrase search highlights for
   the wanted terms and their kinds.
 - A row of kinds applies to a term or kind that, as a whole, is one of the spellings that the phrase

@@ -55,6 +55,10 @@ and `,`. A term that begins with `-`, `－`, `−`, `ー`, `ｰ` or a dash from 
 unless that sign is all there is. A sign also holds for the terms after it, until a space, tab or line
 break lies between two of them. So `-卵、乳` leaves out both, and so does `-卵、-乳`.
 
+Neighboring terms are one term if they spell a name of a listed ingredient, with just what was typed
+between them, as in `オリーブ オイル` or `塩、こしょう`. The longest such name is taken, from the left, and a
+sign before it applies to all of it. A name's own first character, as in `-196 レモン`, isn't a sign.
+
 A recipe has a term if the phrase search finds it for that term or any of its kinds. The highlights are
 those of the wanted terms and their kinds, joined where they overlap. A line with no wanted term finds
 nothing.
@@ -200,7 +204,8 @@ A search's time grows with its length as well as its hits, so a public site shou
 query or a line can be. It grows with the square of that length if one spelling repeats another, as in
 `["ー", "ーー"]`, and a recipe has a long run of it. A kind that several terms reach is searched for
 once, but each of them lists it, so a thousand different terms that share a thousand kinds make a
-million entries.
+million entries. Each term is also read on for as long as the next ones could complete a name, so a name
+of 50 words can make a long line take six times as long to read.
 
 `Index.new` writes out every spelling of every name, and those multiply with each listed word or
 shorter name in it. A name with 20 of those, of two spellings each, takes 2 s and 1 GB, and each further
@@ -223,7 +228,8 @@ folding records which bytes each character came from.
 
 **The search for a line** (src/line_rules.stet):
 - You get a recipe when, and only when, it has every wanted term and no unwanted one. A line with no
-  wanted term finds nothing. So adding `卵` or `-卵` to any other line splits its recipes in two.
+  wanted term finds nothing. So one more term, wanted or unwanted, splits any other line's recipes in
+  two, as long as the other terms are still read the same way.
 - A recipe has a term just when the phrase search finds it for that term, or for one of its kinds at
   any depth. So a term finds all that its kinds find.
 - In the recipes that you get, it highlights just what the phrase search does for the wanted terms and
@@ -270,7 +276,8 @@ time, and is then cached.
   get just the words and ingredients that you listed, with each name in all its spellings.
 - **Reading your kinds.** Which spellings a row applies to, and that `Index.with_kinds` accepts good
   tables, names a row at fault in bad ones, ends and doesn't panic.
-- **Splitting a line** into wanted and unwanted terms.
+- **Splitting a line** into wanted and unwanted terms. That covers commas, how far a sign holds, and
+  that a name with a space or a comma in it is one term.
 - **Just where a preview begins and ends.** That covers the quarter before the first highlight, running
   as far as it can, and not splitting what a reader sees as one character.
 - **Refusing a match that splits a character,** and that a search's own match is never refused.
@@ -283,11 +290,14 @@ draws tables of characters, words and long names, uses the common table, and sea
 Four other tests there don't use the scan. They check that no character of a generated text is
 missed or split, that unlisted marks don't change what finds a character, and that a name is found in
 any spelling of its parts. The fourth checks that listing a name in more of its spellings changes no
-search, where each word has one row and no name is swapped inside another. Lines and tables of kinds are compared with the scan too, on
-drawn sites whose names share spellings. One more test, without the scan, checks that a further term
-splits a line's recipes in two, and that leaving out an ingredient leaves out its kinds. Previews of
-every size are compared with a plain version that moves a character at a time, and matches are tried
-with the wrong text.
+search, where each word has one row and no name is swapped inside another.
+
+Lines and tables of kinds are compared with the scan too, on drawn sites whose names share spellings, or
+have spaces, commas and signs. Three more tests don't use it. One checks that a further term splits a
+line's recipes in two, and that leaving out an ingredient leaves out its kinds. One checks that lists
+with any commas and signs give the recipes that were meant, and one that a name with a space or a comma
+inside it finds the same as a line and as a phrase. Previews of every size are compared with a plain
+version that moves a character at a time, and matches are tried with the wrong text.
 
 test/large.stet tries large and hostile inputs, and slow/importer.sh proves and runs each example
 above as a program of its own, and then one that only uses the phrase search. `stet test` doesn't run

@@ -217,8 +217,8 @@ pub fn Index.search(self, typed: Str) -> List<Match> {
 // finds it for that term or any of its kinds. A line with no wanted term finds none.
 pub fn Index.search_line(self, line: Str) -> List<Match> {
   spec site = Site { corpus: @corpus, vocabulary: @vocabulary, kinds: @kinds }
-  spec wanted_terms = fold_terms(terms_of(line).wanted, @folding)
-  spec unwanted_terms = fold_terms(terms_of(line).unwanted, @folding)
+  spec wanted_terms = fold_terms(terms_of(line, @folding, @corpus.ingredients).wanted, @folding)
+  spec unwanted_terms = fold_terms(terms_of(line, @folding, @corpus.ingredients).unwanted, @folding)
 
   // I get a recipe when, and only when, it has every wanted term and no unwanted one.
   claim site.are_the_recipes(result, wanted_terms, unwanted_terms)
@@ -233,7 +233,7 @@ pub fn Index.search_line(self, line: Str) -> List<Match> {
   claim never panics
   claim terminates
 
-  terms = terms_of(line)
+  terms = terms_of(line, @folding, @corpus.ingredients)
   wanted = fold_terms(terms.wanted, @folding)
   if wanted.is_empty() { return [] }
   unwanted = fold_terms(terms.unwanted, @folding)
@@ -256,7 +256,7 @@ fn fold_terms(terms: [Str], characters: Folding) -> List<Spelling> {
     result.has(name) == any term in terms { characters.fold(term).codes == name }
   }
 
-  Set.of(terms.map(term => characters.fold(term).codes)).keys()
+  Set.of(Set.of(terms).map(term => characters.fold(term).codes)).keys()
 }
 
 // Returns at most `size` bytes of a recipe, around its match's first highlight, and the highlights

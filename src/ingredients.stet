@@ -12,7 +12,7 @@ import ./trie {
 }
 import ./vocabulary { Spelling }
 
-pub type Ingredients { trie: Trie, pub readonly longest: Size }
+pub type Ingredients { pub readonly trie: Trie, pub readonly longest: Size }
   claim every name in @trie.names { is_word(name) and 1 < name.size <= @longest }
 
 pub fn Ingredients.new(rows: [List<Spelling>]) -> Ingredients {

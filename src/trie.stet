@@ -173,6 +173,21 @@ pub inline fn child(nodes: [Node], base: u32, code: Code) -> Node {
   nodes[min(Int(base) + Int(code), nodes.size - 1)]
 }
 
+pub const root = Node { label: 0, base: root_base }
+
+pub fn Node.ends_name(self) -> Bool { @label % 2 == 1 }
+
+// Returns the node that these further codes lead to, or none if no name goes on with them.
+pub fn Trie.follow(self, from: Node, codes: [Code]) -> Node? {
+  var node = from
+  for code in codes {
+    node = child(@nodes, node.base, code)
+    if node.label / 2 != code { return none }
+  }
+
+  node
+}
+
 // Whether a walk that has read this word has reached this base.
 pub spec fn Trie.leads_to(self, word: [Code], base: u32) -> Bool {
   opaque

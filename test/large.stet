@@ -77,6 +77,23 @@ fn check_lines() {
     matches = index_of([names.join("")] + names).search_line(names.join(" "))
     matches is [only] and only.recipe == 0 and only.highlights.size == names.size
   })
+
+  oils = index_of(["オリーブ オイル", "オリーブとオイル", "卵と乳"], [["オリーブ オイル"]])
+  check("a name with a space that's typed 500,000 times", () => {
+    oils.search_line("ｵﾘｰﾌﾞ ｵｲﾙ、".repeat(500_000)) == whole_of("オリーブ オイル")
+  })
+
+  check("a sign that holds past a million commas, and a million terms", () => {
+    oils.search_line("と -塩{"、".repeat(1_000_000)}{"酒,".repeat(1_000_000)}乳")
+        .map(found => found.recipe)
+      == [1]
+  })
+
+  check("500,000 terms that each begin a name of 20 words", () => {
+    name = "も ".repeat(19) + "肉"
+    matches = index_of(["{name}とも", name], [[name]]).search_line("も ".repeat(500_000) + "肉")
+    matches is [only] and only.recipe == 0 and only.highlights.size == 2
+  })
 }
 
 fn preview_for(line: Str, recipe: Text, size: Size) -> Preview {

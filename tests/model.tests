@@ -918,7 +918,7 @@ test "any name with a space or a comma inside it finds as a line what it does as
   pieces = names.map(name => random_piece(edit rng, name))
   var index =
     Index.new(Tables { characters: common, ingredients: (names + pieces).map(name => [name]) })
-  for name in names + pieces { _ = index.add("塩と{name}と卵") }
+  for name in names + pieces { _ = index.add("塩{name}卵") }
   for name in names {
     expect index.search(name) != [] and index.search_line(name) == index.search(name)
   }
