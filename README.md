@@ -67,6 +67,10 @@ nothing.
 recipe that has マヨネーズ, or spells egg in a way that you haven't listed. It even keeps one with
 うずらの卵, if you list that as an ingredient but not as a kind of 卵.
 
+A listed name can also be formed by accident, and then it hides a real ingredient. With 玉ねぎ listed,
+`塩 -ねぎ` keeps 温玉ねぎ丼と塩, a bowl of soft egg (温玉) and scallion. The text can't settle that. Swapped
+names can do it too: with なす and `["酢", "す"]` listed, `塩 -酢` keeps 好きな酢と塩.
+
 A slip in typing lets an ingredient through too, with no warning:
 - `-卵-乳` leaves out only the text 卵-乳, and `--卵` only the text -卵.
 - `- 卵` and `-、卵` ask for 卵, and for a `-`.

@@ -561,3 +561,9 @@ test "such a name can be typed even if it begins with a sign, or ends with a spa
   expect found_by_line(site, recipes, "氷 --196 レモン") == ["レモンと[氷]"]
   expect found_by_line(site, recipes, "ポン 酢 ") == ["[ポン 酢 ]少々"]
 }
+
+test "a name that's formed by accident hides an ingredient, since the text can't settle that" {
+  site = listing([["玉ねぎ"]])
+  expect found_by_line(site, ["温玉ねぎ丼と塩"], "ねぎ") == []
+  expect found_by_line(site, ["温玉ねぎ丼と塩"], "塩 -ねぎ") == ["温玉ねぎ丼と[塩]"]
+}
