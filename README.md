@@ -194,12 +194,12 @@ that it stands for, counting each once. Both include freeing the results.
 | `塩` | 704,955 | 39 ms | 34 ms | 91 ms | 88 ms |
 | `塩 砂糖` | 310,266 | 63 ms | 52 ms | 179 ms | 120 ms |
 | `豚肉 なす -卵` | 2,720 | 14 ms | 15 ms | 35 ms | 31 ms |
-| `肉`, which has 200 kinds | 479,317 | 63 ms | 66 ms | 141 ms | 91 ms |
-| `肉`, typed 1,000 times | 479,317 | 56 ms | 70 ms | 149 ms | 89 ms |
-| `なす -肉` | 23,543 | 52 ms | 70 ms | 174 ms | 89 ms |
+| `肉`, which has 200 kinds | 479,486 | 63 ms | 66 ms | 141 ms | 91 ms |
+| `肉`, typed 1,000 times | 479,486 | 56 ms | 70 ms | 149 ms | 89 ms |
+| `なす -肉` | 23,533 | 52 ms | 70 ms | 174 ms | 89 ms |
 | A term whose kinds are the 200 most popular ingredients, and theirs | 999,907 | 407 ms | 436 ms | 1.4 s | 0.9 s |
 | 100 terms that all have those kinds | 999,907 | 480 ms | 459 ms | 1.7 s | 1.1 s |
-| 200 lines of one to four terms, in all | 14,981,920 | 4.2 s | 5.0 s | 16 s | 12 s |
+| 200 lines of one to four terms, in all | 14,981,973 | 4.2 s | 5.0 s | 16 s | 12 s |
 
 So a line takes about as long as its phrase searches on four cores, and up to twice as long on one,
 where merging their hits shows.
@@ -212,7 +212,7 @@ million entries. Each term is also read on for as long as the next ones could co
 of 50 words can make a long line take six times as long to read.
 
 `Index.new` writes out every spelling of every name, and those multiply with each listed word or
-shorter name in it. A name with 20 of those, of two spellings each, takes 2 s and 1 GB, and each further
+shorter name in it. A name with 20 of those, of two spellings each, takes 4 s and 1 GB, and each further
 one doubles that. So don't take tables from people you don't trust.
 
 ## What's proved
@@ -265,7 +265,7 @@ ingredients whose names would take over 32 GB. It doesn't cover `Index.with_kind
 The proofs assume the claims of Stet's own libraries, and that parallel work gives a plain loop's
 result. They say nothing about time or memory.
 
-`stet add` still counts 2 guards, 7 calls of `panic` and 9 loops, since it doesn't read these claims.
+`stet add` still counts 2 guards, 7 calls of `panic` and 10 loops, since it doesn't read these claims.
 One `panic` is that deliberate one, and two are in building fixed tables, which take no input. The
 other four are in looking for a circle of kinds, with Stet's `graph` library.
 
