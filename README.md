@@ -57,7 +57,8 @@ break lies between two of them. So `-卵、乳` leaves out both, and so does `-�
 
 Neighboring terms are one term if they spell a name of a listed ingredient, with just what was typed
 between them, as in `オリーブ オイル` or `塩、こしょう`. The longest such name is taken, from the left, and a
-sign before it applies to all of it. A name's own first character, as in `-196 レモン`, isn't a sign.
+sign before it applies to all of it. If such a name itself begins with a sign, like `-196 レモン`, that
+sign is just part of it.
 
 A recipe has a term if the phrase search finds it for that term or any of its kinds. The highlights are
 those of the wanted terms and their kinds, joined where they overlap. A line with no wanted term finds
