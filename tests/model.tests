@@ -1,7 +1,13 @@
 // Compares the package with a plain scan that has no index, on generated tables and recipes.
 import random
 import unicode
-import unspaced { BadKinds, Index, KindsRow, Match, Preview, Range, Tables }
+import unspaced { BadKinds, Index, KindsRow, Match, Range, Tables }
+import ./plain/folding { Replacements, folded, folds_within, is_in_circle }
+import ./plain/kinds { PlainKinds }
+import ./plain/lines { scan_line }
+import ./plain/previews { plain_preview }
+import ./plain/scan { Scan, occurrences }
+import ./text { commas, edges_of, gaps, signs }
 
 const characters: List<(Text, Text)> = [("カ", "か"), ("ｶ", "か"), ("ｶﾞ", "が"), ("鴨", "かも")]
 
@@ -9,150 +15,6 @@ const common: List<(Text, Text)> = unspaced.common_characters()
 
 // There are few, and they're unevenly likely, so that words often meet and overlap.
 const letters: List<Char> = "かかかかもももも肉肉カｶﾞが鴨a𩸽\u{e0100}".char_list()
-
-// Folded text, and for each of its bytes, the character of the original that it came from.
-data Plain { text: Text = "", sources: List<Range> = [] }
-
-// A table of characters, in which a later row has overridden an earlier one.
-type Replacements = Map<Text, Text>
-
-fn is_replaced(piece: Str, rows: Replacements) -> Bool {
-  rows.get(piece) is some(other) and other != piece
-}
-
-// Cuts a character into the longest pieces that have rows, and single code points between them.
-fn pieces_of(character: Str, rows: Replacements) -> List<Text> {
-  if character.is_empty() { return [] }
-  starts = List.filled_by(character.char_count(), n => "{character.first_chars(n + 1)}")
-  head = starts.last_where(start => is_replaced(start, rows)) else starts[0]
-  [head].list() + pieces_of(character[head.size..], rows)
-}
-
-fn replacement_of(character: Str, rows: Replacements) -> Text {
-  pieces_of(character, rows)
-    .map(piece => if is_replaced(piece, rows) { folded(rows[piece], rows) } else { piece })
-    .join("")
-}
-
-fn plain_of(original: Str, rows: Replacements = Map.of_pairs(characters)) -> Plain {
-  var plain = Plain {}, start: Size = 0
-  for character in unicode.graphemes(original) {
-    plain.text.add(replacement_of(character, rows))
-    plain.sources.grow_to(plain.text.size, Range { start, end: start + character.size })
-    start += character.size
-  }
-
-  plain
-}
-
-fn folded(text: Str, rows: Replacements) -> Text { plain_of(text, rows).text }
-
-// Every way to write the text, taking the longest listed word first. There can be billions, so
-// those with an ending that isn't `worth_trying` are left out.
-fn spellings_of(text: Str, rows: [List<Text>], worth_trying: fn(Str) -> Bool) -> List<Text> {
-  if text.is_empty() { return [""] }
-  listed = rows.flatten().filter(word => text.starts_with(word))
-  head: Text = listed.max_by(word => word.size) else text.first_chars(1)
-  heads = Set.of(rows.filter(row => row.has(head)).flatten() + [head])
-  tails = spellings_of(text[head.size..], rows, worth_trying).filter(tail => worth_trying(tail))
-  heads.keys().flat_map(first => tails.map(tail => first + tail))
-}
-
-// An ingredient's names in all their spellings, but for a name that's a vaguer form of another.
-fn names_of(row: [Text], words: [List<Text>]) -> List<Text> {
-  respelled = row.map(name => spellings_of(name, words, _ => true))
-  var names = row.list()
-  for at, own in respelled {
-    is_vaguer = respelled.any(other => {
-      other.has(row[at]) and other.all(one => own.has(one)) and own.any(one => not other.has(one))
-    })
-
-    if not is_vaguer { names.extend(own) }
-  }
-
-  names
-}
-
-// Each spelling that's in just one row of the table, with each other spelling in that row.
-fn swaps_in(row: [Text], rows: [List<Text>]) -> List<(Text, Text)> {
-  spellings = Set.of(row).keys()
-  spellings.filter(one => rows.count(other => other.has(one)) == 1).flat_map(one => {
-    spellings.filter(other => other != one).map(other => (one, other))
-  })
-}
-
-// Every way to write the text with any of these swaps, or none.
-fn swapped(text: Str, swaps: [(Text, Text)]) -> List<Text> {
-  if text.is_empty() { return [""] }
-  first: Text = text.first_chars(1)
-  ways = swaps.filter(swap => text.starts_with(swap.0)) + [(first, first)]
-  ways.flat_map(way => swapped(text[way.0.size..], swaps).map(tail => way.1 + tail))
-}
-
-// All the names of each ingredient. The tables have been folded.
-fn all_names(ingredients: [List<Text>], words: [List<Text>]) -> List<List<Text>> {
-  respelled = ingredients.map(row => names_of(row, words))
-  taken = Set.of(respelled.flatten())
-  by_words = words.flat_map(row => swaps_in(row, words))
-
-  var names = respelled
-  for at, row in ingredients {
-    others = ingredients[..at] + ingredients[at + 1..]
-    by_names = others.flat_map(other => swaps_in(other, ingredients))
-    for name in row {
-      swaps = by_words + by_names.filter(swap => swap.0.size < name.size)
-      names[at].extend(swapped(name, swaps).filter(gained => not taken.has(gained)))
-    }
-  }
-
-  names
-}
-
-// The first and last folded byte of each occurrence, in order.
-fn occurrences(text: [u8], words: [Text]) -> List<(Int, Int)> {
-  var all = List<(Int, Int)>()
-  for word in words {
-    var from = 0
-    while text[from..].find_bytes(word) is some(ahead) {
-      all.push((from + ahead, from + ahead + word.size - 1))
-      from += ahead + 1
-    }
-  }
-
-  all.sorted()
-}
-
-fn scan(site: Tables, recipes: [Plain], query: Str) -> List<Match> {
-  rows = Map.of_pairs(site.characters)
-  words = site.words.map(row => row.map(word => folded(word, rows)))
-  ingredients = all_names(site.ingredients.map(row => row.map(name => folded(name, rows))), words)
-  wanted = spellings_of(folded(query, rows), words + ingredients, ending => {
-    recipes.any(plain => plain.text.contains(ending))
-  })
-
-  different = ingredients.flatten().filter(name => not wanted.has(name))
-
-  var matches = List<Match>()
-  for recipe, plain in recipes {
-    covers = occurrences(plain.text, different)
-    var highlights = List<Range>()
-    for (first, last) in occurrences(plain.text, wanted) {
-      if covers.any(cover => cover.0 <= first and last <= cover.1) { continue }
-      var start = plain.sources[first].start, end = plain.sources[last].end
-      for other in highlights.filter(range => range.start < end and start < range.end) {
-        highlights.retain(range => range != other)
-        start = min(start, other.start)
-        end = max(end, other.end)
-      }
-
-      highlights.push(Range { start, end })
-    }
-
-    if not highlights.is_empty() { matches.push(Match { recipe, highlights }) }
-  }
-
-  matches
-}
 
 fn random_text(edit rng: random.Rng, size: Int) -> Text {
   var text = ""
@@ -179,10 +41,10 @@ test "a search agrees with a plain scan" (seed: u32) {
   var index = Index.new(site)
   for recipe in recipes { _ = index.add(recipe) }
 
-  texts = recipes.map(recipe => plain_of(recipe))
+  scan = Scan.new(site, recipes)
   for size in 1..=6 {
     query = random_text(edit rng, size)
-    expect index.search(query) == scan(site, texts, query)
+    expect index.search(query) == scan.search(query)
   }
 }
 
@@ -305,7 +167,7 @@ test "a search between adds agrees with a plain scan, with long names and the co
   }
 
   // The longer the first recipe is, the more of the later ones wait in each batch.
-  var index = Index.new(site), texts: List<Plain> = [Plain {}]
+  var index = Index.new(site), scan = Scan.new(site, [""])
   _ = index.add("#".repeat(rng.below(3) * rng.below(8000)))
 
   for _ in 0..8 {
@@ -315,8 +177,8 @@ test "a search between adds agrees with a plain scan, with long names and the co
       recipe.add(random_text(edit rng, rng.below(3)))
     }
 
-    expect index.add(recipe) == texts.size
-    texts.push(plain_of(recipe, rows))
+    expect index.add(recipe) == scan.recipes.size
+    scan.add(recipe)
 
     source = if recipe.is_empty() or rng.chance(0.5) {
       names[rng.below(names.size)]
@@ -325,33 +187,10 @@ test "a search between adds agrees with a plain scan, with long names and the co
     }
 
     query: Text = random_piece(edit rng, source).last_bytes(4 << rng.below(4))
-    expect index.search(query) == scan(site, texts, query)
+    expect index.search(query) == scan.search(query)
   }
 
-  for name in names[..2] { expect index.search(name) == scan(site, texts, name) }
-}
-
-// Whether folding the text takes no more than this many rows, one after another.
-fn folds_within(text: Str, rows: Replacements, depth: Int) -> Bool {
-  unicode.graphemes(text).all(character => {
-    pieces_of(character, rows).all(piece => {
-      not is_replaced(piece, rows) or (depth > 0 and folds_within(rows[piece], rows, depth - 1))
-    })
-  })
-}
-
-// Whether folding a row's replacement comes back to that row.
-fn is_in_circle(written: Str, rows: Replacements) -> Bool {
-  var reached = Set<Text>()
-  for _ in 0..rows.size {
-    for other, replacement in rows {
-      if other != written and not reached.has(other) { continue }
-      pieces = unicode.graphemes(replacement).list().flat_map(whole => pieces_of(whole, rows))
-      reached.extend(pieces.filter(piece => is_replaced(piece, rows)))
-    }
-  }
-
-  reached.has(written)
+  for name in names[..2] { expect index.search(name) == scan.search(name) }
 }
 
 // Some of these join their neighbors, and some are parts of others.
@@ -404,10 +243,10 @@ test "any table of characters folds as in the plain scan, unless it goes round i
   var index = Index.new(site)
   for recipe in recipes { _ = index.add(recipe) }
 
-  texts = recipes.map(recipe => plain_of(recipe, rows))
+  scan = Scan.new(site, recipes)
   for size in [1, 1, 1, 2] {
     query = random_oddities(edit rng, size)
-    expect index.search(query) == scan(site, texts, query)
+    expect index.search(query) == scan.search(query)
   }
 }
 
@@ -453,9 +292,9 @@ test "a search agrees with a plain scan when it's large enough to be cut into pa
   var index = Index.new(site)
   for recipe in recipes.repeat(repeats) { _ = index.add(recipe) }
 
-  texts = recipes.map(recipe => plain_of(recipe))
+  scan = Scan.new(site, recipes)
   for query in ["か", "鴨", "肉", "かかも"] {
-    once = scan(site, texts, query)
+    once = scan.search(query)
     expect index.search(query)
       == List
         .filled_by(repeats, turn => {
@@ -492,12 +331,12 @@ test "a search for any few characters of a real recipe agrees with a plain scan"
   var index = Index.new(site)
   for recipe in real_recipes { _ = index.add(recipe) }
 
-  texts = real_recipes.map(recipe => plain_of(recipe))
+  scan = Scan.new(site, real_recipes)
   for recipe in real_recipes {
     for (at, _) in unicode.char_indices(recipe) {
       for size in [1, 2, 3, 15] {
         query = recipe[at..].first_chars(size)
-        expect index.search(query) == scan(site, texts, query)
+        expect index.search(query) == scan.search(query)
       }
     }
   }
@@ -527,138 +366,6 @@ test "each character of any text is found by a search for it, and none is split"
     start = end
   }
 }
-
-// A site's table of kinds, with the spellings of each row's first name.
-data PlainKinds { rows: List<KindsRow>, spellings: List<List<Text>>, listed: List<Text> }
-
-fn folded_plainly(text: Str) -> Text { plain_of(text).text }
-
-fn plain_kinds(site: Tables, rows: [KindsRow]) -> PlainKinds {
-  words = site.words.map(row => row.map(folded_plainly))
-  names = all_names(site.ingredients.map(row => row.map(folded_plainly)), words)
-  spellings = rows.map(row => spellings_of(folded_plainly(row.0), words + names, _ => true))
-  PlainKinds { rows, spellings, listed: names.flatten() }
-}
-
-fn PlainKinds.applies(self, row: Int, name: Str) -> Bool {
-  @spellings[row].has(folded_plainly(name))
-}
-
-fn PlainKinds.with_kinds(self, names: [Text]) -> List<Text> {
-  var all = Set.of(names)
-  for _ in @rows {
-    for number, row in @rows {
-      if all.any(name => @applies(number, name)) { all.extend(row.1) }
-    }
-  }
-
-  all.keys()
-}
-
-// Returns each fault that the table could be refused for.
-fn PlainKinds.faults(self) -> List<BadKinds> {
-  var faults = List<BadKinds>()
-  for number, row in @rows {
-    for name in row.1 + [row.0] {
-      if not @listed.has(folded_plainly(name)) { faults.push(:unlisted_name(name, row)) }
-    }
-
-    if @with_kinds(row.1).any(kind => @applies(number, kind)) { faults.push(:kind_of_itself(row)) }
-  }
-
-  faults
-}
-
-const gaps: List<Text> = [" ", "\u{3000}", "\t", "\r", "\n"]
-const commas: List<Text> = ["、", "､", "，", ","]
-
-const signs: List<Text> =
-  "-－−ーｰ\u{2010}\u{2011}\u{2012}\u{2013}\u{2014}\u{2015}".char_list().map(char => "{char}")
-
-fn sign_of(term: Str) -> Str {
-  from term
-
-  if signs.has(term.first_chars(1)) and term.char_count() > 1 { term.first_chars(1) } else { "" }
-}
-
-// Each stretch of the line that has no space or comma.
-fn stretches_of(line: Str) -> List<Range> {
-  var masked: Text = line
-  for separator in gaps + commas {
-    masked = masked.replace(separator, " ".repeat(separator.size))
-  }
-
-  var stretches = List<Range>(), start: Size = 0
-  for stretch in masked.split(' ') {
-    if stretch != "" { stretches.push(Range { start, end: start + stretch.size }) }
-    start += stretch.size + 1
-  }
-
-  stretches
-}
-
-// Each term of the line without its sign, and whether it's unwanted.
-fn plain_terms(line: Str, names: [Text]) -> List<(Text, Bool)> {
-  stretches = stretches_of(line)
-  if stretches.size > 1 and names.has(folded_plainly(line)) { return [(line, false)] }
-
-  var terms = List<(Text, Bool)>(), done: Size = 0, is_unwanted = false
-  for at, first in stretches {
-    if first.start < done { continue }
-    unsigned = first.start + sign_of(line[first.start..first.end]).size
-
-    // A later choice is a longer one.
-    var term = Range { start: unsigned, end: first.end }
-    for last in stretches[at + 1..] {
-      for start in [unsigned, first.start] {
-        if names.has(folded_plainly(line[start..last.end])) {
-          term = Range { start, end: last.end }
-        }
-      }
-    }
-
-    if gaps.any(gap => line[done..first.start].contains(gap)) { is_unwanted = false }
-    if term.start > first.start { is_unwanted = true }
-    terms.push((line[term.start..term.end], is_unwanted))
-    done = term.end
-  }
-
-  terms
-}
-
-fn scan_line(site: Tables, kinds: PlainKinds, recipes: [Plain], line: Str) -> List<Match> {
-  var wanted = List<List<Match>>(), unwanted = List<Match>()
-  for (term, is_unwanted) in plain_terms(line, kinds.listed) {
-    matches = kinds.with_kinds([term]).flat_map(phrase => scan(site, recipes, phrase))
-    if is_unwanted { unwanted.extend(matches) } else { wanted.push(matches) }
-  }
-
-  var answer = List<Match>()
-  for recipe in 0..recipes.size {
-    has_all = wanted.all(matches => matches.any(found => found.recipe == recipe))
-    if wanted.is_empty() or not has_all or unwanted.any(found => found.recipe == recipe) {
-      continue
-    }
-
-    ranges =
-      wanted.flatten().filter(found => found.recipe == recipe).flat_map(one => one.highlights)
-    answer.push(Match { recipe, highlights: joined(ranges) })
-  }
-
-  answer
-}
-
-// A highlight goes on past each byte that's strictly inside one of the ranges.
-fn joined(ranges: [Range]) -> List<Range> {
-  starts = ranges.map(range => range.start).filter(at => not is_inside(at, ranges))
-  Set.of(starts).keys().sorted().map(start => {
-    var end = start + 1
-    while is_inside(end, ranges) { end += 1 }
-    Range { start, end }
-  })
-}
-
-fn is_inside(at: Int, ranges: [Range]) -> Bool { ranges.any(range => range.start < at < range.end) }
 
 fn pick(edit rng: random.Rng, texts: [Text]) -> Text { texts[rng.below(texts.size)] }
 
@@ -737,13 +444,14 @@ test "a table of kinds is refused just when a plain check finds a fault, and for
   var rng = random.new(seed)
   drawn = random_site(edit rng)
   var rows = drawn.random_kinds(edit rng)
-  expect plain_kinds(drawn.site, rows).faults() == []
+  scan = Scan.new(drawn.site)
+  expect PlainKinds.new(scan, rows).faults() == []
 
   for _ in 0..=rng.below(2) {
     rows.insert(rng.below(rows.size + 1), random_kinds_row(edit rng, drawn.names))
   }
 
-  faults = plain_kinds(drawn.site, rows).faults()
+  faults = PlainKinds.new(scan, rows).faults()
   _ = Index.with_kinds(drawn.site, rows) catch BadKinds(fault) {
     expect faults.has(fault)
     return
@@ -759,15 +467,14 @@ test "a search for a line agrees with a plain scan" (seed: u32) {
   rows = drawn.random_kinds(edit rng)
   index = drawn.index(edit rng, rows)
 
-  kinds = plain_kinds(drawn.site, rows)
-  texts = [Plain {}].list() + drawn.recipes.map(recipe => plain_of(recipe))
+  scan = Scan.new(drawn.site, [""] + drawn.recipes)
   for _ in 0..4 {
     line = drawn.random_line(edit rng)
-    expect index.search_line(line) == scan_line(drawn.site, kinds, texts, line)
+    expect index.search_line(line) == scan_line(scan, rows, line)
   }
 
   term = drawn.random_term(edit rng)
-  expect index.search(term) == scan(drawn.site, texts, term)
+  expect index.search(term) == scan.search(term)
 }
 
 test "a search for a line agrees with a plain scan when it's large enough to be cut into parts" {
@@ -781,9 +488,9 @@ test "a search for a line agrees with a plain scan when it's large enough to be 
   var index = Index.with_kinds(site, rows)
   for recipe in recipes.repeat(repeats) { _ = index.add(recipe) }
 
-  texts = recipes.map(recipe => plain_of(recipe))
+  scan = Scan.new(site, recipes)
   for line in ["か", "か も -aか", "が 鴨 もも カ -aa -𩸽𩸽"] {
-    once = scan_line(site, plain_kinds(site, rows), texts, line)
+    once = scan_line(scan, rows, line)
     expect 0 < once.size
     expect index.search_line(line)
       == List
@@ -896,10 +603,9 @@ test "a search for a line agrees with a plain scan when names have spaces, comma
   rows = drawn.random_kinds(edit rng)
   index = drawn.index(edit rng, rows)
 
-  kinds = plain_kinds(drawn.site, rows)
-  texts = [Plain {}].list() + drawn.recipes.map(recipe => plain_of(recipe))
+  scan = Scan.new(drawn.site, [""] + drawn.recipes)
   for line in [drawn.random_line(edit rng), random_spaced(edit rng, 2 + rng.below(4))] {
-    expect index.search_line(line) == scan_line(drawn.site, kinds, texts, line)
+    expect index.search_line(line) == scan_line(scan, rows, line)
   }
 }
 
@@ -922,40 +628,6 @@ test "any name with a space or a comma inside it finds as a line what it does as
   for name in names {
     expect index.search(name) != [] and index.search_line(name) == index.search(name)
   }
-}
-
-// Every place between two characters, and the text's two ends.
-fn edges_of(text: Str) -> List<Size> {
-  var edges: List<Size> = [0]
-  for character in unicode.graphemes(text) { edges.push(edges[edges.size - 1] + character.size) }
-  edges
-}
-
-// Follows a preview's rules one after another, moving its start a character at a time.
-fn plain_preview(text: Str, highlights: [Range], size: Size) -> Preview {
-  if text.size <= size { return Preview { start: 0, end: text.size, highlights } }
-
-  edges = edges_of(text)
-  var at = 0
-  if highlights.first() is some(first) {
-    while first.start - edges[at] > size / 4 { at += 1 }
-    while first.end - edges[at] > size and edges[at] < first.start { at += 1 }
-    while text.size - edges[at] < size and text.size - edges[at - 1] <= size { at -= 1 }
-  }
-
-  start = edges[at]
-  end = edges.last_where(edge => edge - start <= size) else start
-
-  var kept = List<Range>()
-  for range in highlights {
-    if range.end <= end {
-      kept.push(range)
-    } else if range.start < end {
-      kept.push(Range { start: range.start, end })
-    }
-  }
-
-  Preview { start, end, highlights: kept }
 }
 
 // Runs of these make characters whose edges depend on what came long before.
