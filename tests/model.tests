@@ -2,31 +2,17 @@
 import random
 import unicode
 import unspaced { BadKinds, Index, KindsRow, Match, Range, Tables }
+import ./drawn/sites { random_kinds_row, random_matches, random_site, random_spaced_site }
+import ./drawn/texts {
+  characters, common, pick, random_name, random_oddities, random_piece, random_recipe, random_rows,
+  random_separator, random_spaced, random_text,
+}
 import ./plain/folding { Replacements, folded, folds_within, is_in_circle }
 import ./plain/kinds { PlainKinds }
 import ./plain/lines { scan_line }
 import ./plain/previews { plain_preview }
 import ./plain/scan { Scan, occurrences }
 import ./text { commas, edges_of, gaps, signs }
-
-const characters: List<(Text, Text)> = [("カ", "か"), ("ｶ", "か"), ("ｶﾞ", "が"), ("鴨", "かも")]
-
-const common: List<(Text, Text)> = unspaced.common_characters()
-
-// There are few, and they're unevenly likely, so that words often meet and overlap.
-const letters: List<Char> = "かかかかもももも肉肉カｶﾞが鴨a𩸽\u{e0100}".char_list()
-
-fn random_text(edit rng: random.Rng, size: Int) -> Text {
-  var text = ""
-  for _ in 0..size { text.push_char(letters[rng.below(letters.size)]) }
-  text
-}
-
-fn random_rows(edit rng: random.Rng, count: Int, longest: Int) -> List<List<Text>> {
-  List.filled_by(count, _ => {
-    List.filled_by(1 + rng.below(3), _ => random_text(edit rng, 1 + rng.below(longest)))
-  })
-}
 
 test "a search agrees with a plain scan" (seed: u32) {
   set_time_limit(120s)
@@ -55,7 +41,7 @@ test "listing a name in more of its spellings changes no search, even if other w
   var rng = random.new(seed)
   shared: List<Text> = ["さけ", "かき", "こい"]
   words = ["鮭", "酒", "柿", "蛎", "鯉"].map(own => {
-    ["{own}"].list() + List.filled_by(rng.below(3), _ => shared[rng.below(shared.size)])
+    ["{own}"].list() + List.filled_by(rng.below(3), _ => pick(edit rng, shared))
   })
 
   // Each name is first written in the spellings that its words don't share.
@@ -63,11 +49,11 @@ test "listing a name in more of its spellings changes no search, even if other w
   for _ in 0..=rng.below(3) {
     var names = List<Text>(), others = List<Text>()
     for _ in 0..=rng.below(2) {
-      parts = List.filled_by(1 + rng.below(2), _ => words[rng.below(words.size)])
+      parts = List.filled_by(1 + rng.below(2), _ => pick(edit rng, words))
       lead = "塩".repeat(rng.below(2))
       names.push(lead + parts.map(row => row[0]).join(""))
       for _ in 0..rng.below(3) {
-        others.push(lead + parts.map(row => row[rng.below(row.size)]).join(""))
+        others.push(lead + parts.map(row => pick(edit rng, row)).join(""))
       }
     }
 
@@ -105,7 +91,7 @@ test "a name is found, and left out, in any spelling of its parts, whatever else
   word_count = rng.below(parts.size + 1)
   var words = parts[..word_count].list(), ingredients = parts[word_count..].list()
 
-  chosen = List.filled_by(1 + rng.below(4), _ => parts[rng.below(parts.size)])
+  chosen = List.filled_by(1 + rng.below(4), _ => pick(edit rng, parts))
   name = "黒" + chosen.map(row => pick(edit rng, row)).join("")
   written = "黒" + chosen.map(row => pick(edit rng, row)).join("")
   ingredients.insert(rng.below(ingredients.size + 1), [name])
@@ -123,23 +109,6 @@ test "a name is found, and left out, in any spelling of its parts, whatever else
   expect index.search_line("塩 -{name}") == []
 }
 
-// These are outside `letters`, so they make a name long without multiplying its spellings.
-const fillers: List<Char> = "オオおｵイいルるンーｰバﾊﾟは\u{3099}㌘Ａ1½ \r\n🍳\u{200d}".char_list()
-
-fn random_name(edit rng: random.Rng) -> Text {
-  var name = random_text(edit rng, rng.below(2))
-  for _ in 0..=rng.below(1 << rng.below(8)) { name.push_char(fillers[rng.below(fillers.size)]) }
-  name + random_text(edit rng, rng.below(2))
-}
-
-// Returns all of a text or some of it, which often reaches one of its ends.
-fn random_piece(edit rng: random.Rng, text: Str) -> Text {
-  chars = text.char_list()
-  start = if rng.chance(0.5) { 0 } else { rng.below(chars.size) }
-  end = if rng.chance(0.5) { chars.size } else { rng.between(start + 1, chars.size) }
-  chars[start..end].map(char => "{char}").join("")
-}
-
 // A name's spellings double with each place where another can be swapped. So a row that's often
 // inside one name is listed twice, which stops it from being swapped.
 fn with_few_swaps(ingredients: [List<Text>], rows: Replacements) -> List<List<Text>> {
@@ -154,9 +123,7 @@ test "a search between adds agrees with a plain scan, with long names and the co
 ) {
   set_time_limit(120s)
   var rng = random.new(seed), names = List.filled_by(3, _ => random_name(edit rng))
-  for _ in 0..3 {
-    names.push(random_piece(edit rng, names[rng.below(names.size)]))
-  }
+  for _ in 0..3 { names.push(random_piece(edit rng, pick(edit rng, names))) }
 
   rng.shuffle(edit names)
   rows = Map.of_pairs(common + characters)
@@ -173,48 +140,20 @@ test "a search between adds agrees with a plain scan, with long names and the co
   for _ in 0..8 {
     var recipe = ""
     for _ in 0..rng.below(1 << rng.below(5)) {
-      recipe.add(random_piece(edit rng, names[rng.below(names.size)]))
+      recipe.add(random_piece(edit rng, pick(edit rng, names)))
       recipe.add(random_text(edit rng, rng.below(3)))
     }
 
     expect index.add(recipe) == scan.recipes.size
     scan.add(recipe)
 
-    source = if recipe.is_empty() or rng.chance(0.5) {
-      names[rng.below(names.size)]
-    } else {
-      recipe
-    }
+    source = if recipe.is_empty() or rng.chance(0.5) { pick(edit rng, names) } else { recipe }
 
     query: Text = random_piece(edit rng, source).last_bytes(4 << rng.below(4))
     expect index.search(query) == scan.search(query)
   }
 
   for name in names[..2] { expect index.search(name) == scan.search(name) }
-}
-
-// Some of these join their neighbors, and some are parts of others.
-const oddities: List<Text> = [
-  "a",
-  "×",
-  "か",
-  "カ",
-  "ｶ",
-  "ﾞ",
-  "ｶﾞ",
-  "葱",
-  "𩸽",
-  "\r",
-  "\n",
-  "\r\n",
-  "♥",
-  "\u{200d}",
-  "\u{600}",
-  "🇯",
-]
-
-fn random_oddities(edit rng: random.Rng, count: Int) -> Text {
-  List.filled_by(count, _ => oddities[rng.below(oddities.size)]).join("")
 }
 
 test "any table of characters folds as in the plain scan, unless it goes round in a circle" (
@@ -259,7 +198,7 @@ test "marks that a table doesn't list never change which searches find a charact
   var rng = random.new(seed)
   rows = List.filled_by(6, n => {
     written = if rng.chance(0.5) {
-      common[rng.below(common.size)].0
+      pick(edit rng, common).0
     } else {
       unicode.first_graphemes(random_oddities(edit rng, 3), 1)
     }
@@ -270,8 +209,8 @@ test "marks that a table doesn't list never change which searches find a charact
   var index = Index.new(Tables { characters: common + rows[..rng.below(rows.size)] })
   queries = rows.flat_map(row => [row.0, row.1] + row.0.char_list().map(char => "{char}"))
   for (written, _) in rows {
-    before = stray_before[rng.below(stray_before.size)]
-    after = stray_after[rng.below(stray_after.size)]
+    before = pick(edit rng, stray_before)
+    after = pick(edit rng, stray_after)
     bare = index.add(written)
     marked = index.add("{before}{written}{after}")
     expect index.search(written).any(found => found.recipe == marked)
@@ -365,77 +304,6 @@ test "each character of any text is found by a search for it, and none is split"
 
     start = end
   }
-}
-
-fn pick(edit rng: random.Rng, texts: [Text]) -> Text { texts[rng.below(texts.size)] }
-
-// A site whose names often share a spelling, or lie inside each other.
-data Drawn { site: Tables, names: List<Text>, recipes: List<Text> }
-
-fn random_site(edit rng: random.Rng) -> Drawn {
-  pieces: List<Text> = ["鮭", "酒", "さけ", "卵", "玉子", "か", "ｶ", "鴨", "も", "肉", "aー"]
-  ingredients = List.filled_by(3 + rng.below(8), _ => {
-    List.filled_by(1 + rng.below(2), _ => {
-      List.filled_by(1 + rng.below(2), _ => pick(edit rng, pieces)).join("")
-    })
-  })
-
-  words: List<List<Text>> = [["鮭", "さけ"], ["酒", "さけ"], ["卵", "玉子"]]
-  names = ingredients.flatten().map(name => {
-    row = words[rng.below(words.size)]
-    name.replace(pick(edit rng, row), pick(edit rng, row))
-  })
-
-  recipes = List.filled_by(rng.below(16), _ => {
-    List
-      .filled_by(rng.below(10), _ => pick(edit rng, names) + random_text(edit rng, rng.below(2)))
-      .join("")
-  })
-
-  Drawn { site: Tables { characters, words, ingredients }, names, recipes }
-}
-
-fn random_kinds_row(edit rng: random.Rng, names: [Text]) -> KindsRow {
-  (pick(edit rng, names), List.filled_by(rng.below(4), _ => pick(edit rng, names)))
-}
-
-// Draws rows, and keeps those that the package accepts.
-fn Drawn.random_kinds(self, edit rng: random.Rng) -> List<KindsRow> {
-  var rows = List<KindsRow>()
-  for _ in 0..rng.below(12) {
-    rows.push(random_kinds_row(edit rng, @names))
-    _ = Index.with_kinds(@site, rows) catch BadKinds(_) { rows.truncate(rows.size - 1) }
-  }
-
-  rng.shuffle(edit rows)
-  rows
-}
-
-// The longer the first recipe is, the more of the others wait in a batch. It finds no term.
-fn Drawn.index(self, edit rng: random.Rng, rows: [KindsRow]) -> Index {
-  var index = Index.with_kinds(@site, rows)
-  _ = index.add("#".repeat(rng.below(3) * rng.below(4000)))
-  for recipe in @recipes { _ = index.add(recipe) }
-  index
-}
-
-fn Drawn.random_term(self, edit rng: random.Rng) -> Text {
-  if rng.chance(0.7) { pick(edit rng, @names) } else { random_text(edit rng, 1 + rng.below(2)) }
-}
-
-fn random_separator(edit rng: random.Rng) -> Text {
-  if rng.chance(0.6) { pick(edit rng, gaps) } else { pick(edit rng, commas) }
-}
-
-fn Drawn.random_line(self, edit rng: random.Rng) -> Text {
-  var line = ""
-  for _ in 0..=rng.below(4) {
-    while rng.chance(0.25) { line.add(pick(edit rng, signs)) }
-    if rng.chance(0.95) { line.add(@random_term(edit rng)) }
-    for _ in 0..=rng.below(2) { line.add(random_separator(edit rng)) }
-  }
-
-  if rng.chance(0.5) { line } else { line.trim() }
 }
 
 test "a table of kinds is refused just when a plain check finds a fault, and for one of those" (
@@ -566,34 +434,6 @@ test "a line gives just the recipes that I meant, whichever commas and signs I l
   expect recipes_for(index, line).map(number => Int(number)) == meant
 }
 
-// Some words with spaces or commas between them. There are few, so that names often overlap.
-fn random_spaced(edit rng: random.Rng, count: Int) -> Text {
-  words: List<Text> = ["か", "か", "カ", "も", "も", "鴨", "-か", "ーも", "-", "ﾞ"]
-  var text = pick(edit rng, words)
-  for _ in 1..count {
-    text.add(if rng.chance(0.7) { " " } else { random_separator(edit rng) })
-    if rng.chance(0.05) { text.add(random_separator(edit rng)) }
-    text.add(pick(edit rng, words))
-  }
-
-  text
-}
-
-fn random_spaced_site(edit rng: random.Rng) -> Drawn {
-  ingredients = List.filled_by(2 + rng.below(6), _ => {
-    List.filled_by(1 + rng.below(2), _ => random_spaced(edit rng, 1 + rng.below(3)))
-  })
-
-  names = ingredients.flatten()
-  recipes = List.filled_by(8, _ => {
-    List
-      .filled_by(rng.below(6), _ => pick(edit rng, names) + random_text(edit rng, rng.below(3)))
-      .join("")
-  })
-
-  Drawn { site: Tables { characters, ingredients }, names, recipes }
-}
-
 test "a search for a line agrees with a plain scan when names have spaces, commas and signs" (
   seed: u32,
 ) {
@@ -628,31 +468,6 @@ test "any name with a space or a comma inside it finds as a line what it does as
   for name in names {
     expect index.search(name) != [] and index.search_line(name) == index.search(name)
   }
-}
-
-// Runs of these make characters whose edges depend on what came long before.
-const joiners: List<Text> = ["🇯", "🍳", "\u{200d}", "\u{301}", "क", "\u{94d}", "ᄀ", "ᅡ", "ᆨ", "가"]
-
-fn random_recipe(edit rng: random.Rng) -> Text {
-  List
-    .filled_by(1 + rng.below(8), _ => match rng.below(3) {
-      0 => random_text(edit rng, 1 + rng.below(6))
-      1 => random_oddities(edit rng, 1 + rng.below(4))
-      else => List.filled_by(1 + rng.below(4), _ => pick(edit rng, joiners)).join("")
-    })
-    .join("")
-    .repeat(1 + rng.below(2))
-}
-
-// Returns what both searches find for some pieces of the recipe, and a match with no highlights.
-fn random_matches(edit rng: random.Rng, recipe: Str) -> List<Match> {
-  var index = Index.new(Tables { characters })
-  _ = index.add(recipe)
-  terms = List.filled_by(3, _ => "{random_piece(edit rng, recipe).last_bytes(4 << rng.below(4))}")
-  index.search(terms[0])
-    + index.search_line(terms.join(" "))
-    + index.search_line(terms[1])
-    + [Match { recipe: 0, highlights: [] }]
 }
 
 test "a preview of any size agrees with a plain one" (seed: u32) {
