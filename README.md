@@ -290,9 +290,9 @@ time, and is then cached.
 - **Highlights that only touch stay separate.** That's proved of adding one highlight, but not of a
   whole search.
 
-tests/model.tests compares whole searches with a plain scan, in tests/plain/, that shares no code
+tests/compared/ compares whole searches with a plain scan, in tests/plain/, that shares no code
 with the package. It draws tables of characters, words and long names, uses the common table, and searches between adds.
-Four other tests there don't use the scan. They check that no character of a generated text is
+Four tests in tests/properties/ don't use the scan. They check that no character of a generated text is
 missed or split, that unlisted marks don't change what finds a character, and that a name is found in
 any spelling of its parts. The fourth checks that listing a name in more of its spellings changes no
 search, where each word has one row and no name is swapped inside another.
