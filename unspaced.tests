@@ -1,35 +1,43 @@
 import unicode
+import ./tests/helpers { long_recipe, marked }
 
-fn found(site: Tables, recipes: [Str], query: Str) -> List<Text> {
-  found_by(site, recipes, index => index.search(query))
+// A site and its recipes. Its searches return the recipes that match, with highlights in brackets.
+data Cookbook { tables: Tables, recipes: List<Text>, kinds: List<KindsRow> }
+
+fn Cookbook.new(
+  take tables: Tables,
+  take recipes: List<Text>,
+  take kinds: List<KindsRow> = [],
+) -> Cookbook {
+  Cookbook { tables, recipes, kinds }
 }
 
-fn found_by_line(site: Tables, recipes: [Str], line: Str) -> List<Text> {
-  found_by(site, recipes, index => index.search_line(line))
+fn Cookbook.search(self, query: Str) -> List<Text> { @found_by(index => index.search(query)) }
+
+fn Cookbook.search_line(self, line: Str) -> List<Text> {
+  @found_by(index => index.search_line(line))
 }
 
-// Searches the recipes, and returns those that match, with their highlights in brackets.
-fn found_by(site: Tables, recipes: [Str], run_search: fn(Index) -> List<Match>) -> List<Text> {
-  var index = Index.new(site)
-  for recipe in recipes { _ = index.add(recipe) }
-
-  // After a long recipe, short ones wait in a batch, where they have to be found just the same.
-  var later = Index.new(site)
-  _ = later.add("#".repeat(64 * min(100, recipes.sum(recipe => recipe.size + 1))))
-  for recipe in recipes { _ = later.add(recipe) }
+fn Cookbook.found_by(self, run_search: fn(Index) -> List<Match>) -> List<Text> {
+  index = @index_of(@recipes)
   matches = run_search(index)
-  expect run_search(later) == matches.map(first => Match { ..first, recipe: first.recipe + 1 })
 
-  matches.map(each_match => {
-    text = recipes[each_match.recipe]
-    var marked = "", done: Size = 0
-    for range in each_match.highlights {
-      marked.add("{text[done..range.start]}[{text[range.start..range.end]}]")
-      done = range.end
-    }
+  // After a long recipe, all of these wait in a batch, where they have to be found just the same.
+  positions = index.corpus.waiting.end()
+  later = @index_of([long_recipe(positions)] + @recipes)
+  expect later.corpus.waiting.codes.size == positions
+  expect run_search(later) == matches.map(found => Match { ..found, recipe: found.recipe + 1 })
 
-    marked + text[done..]
+  matches.map(found => {
+    text = @recipes[found.recipe]
+    marked(text, found.highlights, 0, text.size)
   })
+}
+
+fn Cookbook.index_of(self, recipes: [Text]) -> Index {
+  var index = if @kinds.is_empty() { Index.new(@tables) } else { Index.with_kinds(@tables, @kinds) }
+  for recipe in recipes { _ = index.add(recipe) }
+  index
 }
 
 const kana = Tables {
@@ -38,39 +46,39 @@ const kana = Tables {
 
 test "a word is found in any spelling, and highlighted as it was written" {
   query = each("ねぎ", "ネギ", "ﾈｷﾞ", "葱")
-  expect found(kana, ["1本のねぎ", "塩", "ﾈｷﾞとネギ", "", "青葱"], query)
+  expect Cookbook(kana, ["1本のねぎ", "塩", "ﾈｷﾞとネギ", "", "青葱"]).search(query)
     == ["1本の[ねぎ]", "[ﾈｷﾞ]と[ネギ]", "青[葱]"]
 }
 
 test "a highlight is widened to whole characters" {
-  expect found(kana, ["青葱を"], "ぎを") == ["青[葱を]"]
-  expect found(kana, ["青葱を"], "青ね") == ["[青葱]を"]
-  expect found(kana, ["本葛\u{e0100}粉"], "葛") == ["本[葛\u{e0100}]粉"]
-  expect found(kana, ["a👩\u{200d}🍳b🍳"], "🍳") == ["a[👩\u{200d}🍳]b[🍳]"]
+  expect Cookbook(kana, ["青葱を"]).search("ぎを") == ["青[葱を]"]
+  expect Cookbook(kana, ["青葱を"]).search("青ね") == ["[青葱]を"]
+  expect Cookbook(kana, ["本葛\u{e0100}粉"]).search("葛") == ["本[葛\u{e0100}]粉"]
+  expect Cookbook(kana, ["a👩\u{200d}🍳b🍳"]).search("🍳") == ["a[👩\u{200d}🍳]b[🍳]"]
 }
 
 test "a voiced kana that the table lists isn't its plain one" {
-  expect found(kana, ["ﾈｷﾞ", "ｶｷ"], "き") == ["ｶ[ｷ]"]
+  expect Cookbook(kana, ["ﾈｷﾞ", "ｶｷ"]).search("き") == ["ｶ[ｷ]"]
 }
 
 test "overlapping hits are joined, and touching ones aren't" {
-  expect found(kana, ["すももも"], "もも") == ["す[ももも]"]
-  expect found(kana, ["ねぎねぎ"], "ねぎ") == ["[ねぎ][ねぎ]"]
-  expect found(Tables { characters: [("桃", "もも")] }, ["白桃"], "も") == ["白[桃]"]
+  expect Cookbook(kana, ["すももも"]).search("もも") == ["す[ももも]"]
+  expect Cookbook(kana, ["ねぎねぎ"]).search("ねぎ") == ["[ねぎ][ねぎ]"]
+  expect Cookbook(Tables { characters: [("桃", "もも")] }, ["白桃"]).search("も") == ["白[桃]"]
 }
 
 test "a single character is found wherever it stands" {
-  expect found(kana, ["塩", "塩と塩と塩", "𩸽の塩"], "塩")
+  expect Cookbook(kana, ["塩", "塩と塩と塩", "𩸽の塩"]).search("塩")
     == ["[塩]", "[塩]と[塩]と[塩]", "𩸽の[塩]"]
 }
 
 test "a hit doesn't run into the next recipe" {
-  expect found(kana, ["きつね", "ぎんなん"], each("ねぎ", "つねぎん")) == []
+  expect Cookbook(kana, ["きつね", "ぎんなん"]).search(each("ねぎ", "つねぎん")) == []
 }
 
 test "an empty query or index finds nothing" {
-  expect found(kana, ["", "塩"], "") == []
-  expect found(kana, [], "塩") == []
+  expect Cookbook(kana, ["", "塩"]).search("") == []
+  expect Cookbook(kana, []).search("塩") == []
 }
 
 test "a recipe that doesn't fit is refused, and a shorter one can still be added" {
@@ -91,19 +99,20 @@ const eggs = Tables {
 
 test "each word of a query is found in each of its spellings" {
   query = each("卵焼き", "玉子やき", "たまご焼")
-  expect found(eggs, ["卵焼き", "甘い玉子焼", "タマゴやき器", "卵を焼く"], query)
+  expect Cookbook(eggs, ["卵焼き", "甘い玉子焼", "タマゴやき器", "卵を焼く"]).search(query)
     == ["[卵焼き]", "甘い[玉子焼]", "[タマゴやき]器"]
 }
 
 test "a word's other spellings neither hide its characters nor add any" {
-  expect found(eggs, ["玉子", "卵"], "玉") == ["[玉]子"]
-  expect found(eggs, ["またまごま", "卵まぜ"], "ごま") == ["またま[ごま]"]
+  expect Cookbook(eggs, ["玉子", "卵"]).search("玉") == ["[玉]子"]
+  expect Cookbook(eggs, ["またまごま", "卵まぜ"]).search("ごま") == ["またま[ごま]"]
 }
 
 test "two words that share a spelling stay different" {
   site = Tables { words: [["鮭", "さけ"], ["酒", "さけ"]] }
-  expect found(site, ["鮭と酒とさけ"], "鮭") == ["[鮭]と酒と[さけ]"]
-  expect found(site, ["鮭と酒とさけ"], "さけ") == ["[鮭]と[酒]と[さけ]"]
+  book = Cookbook(site, ["鮭と酒とさけ"])
+  expect book.search("鮭") == ["[鮭]と酒と[さけ]"]
+  expect book.search("さけ") == ["[鮭]と[酒]と[さけ]"]
 }
 
 test "two words that share a spelling stay different when they're ingredients too" {
@@ -112,15 +121,16 @@ test "two words that share a spelling stay different when they're ingredients to
     ingredients: [["さけ", "鮭", "サーモン"], ["酒", "さけ", "日本酒"], ["塩鮭", "塩さけ"]],
   }
 
-  recipes: List<Str> = ["鮭", "サーモン", "さけ", "酒", "日本酒", "塩酒"]
-  expect found(site, recipes, each("鮭", "サーモン")) == ["[鮭]", "[サーモン]", "[さけ]"]
-  expect found(site, recipes, each("酒", "日本酒")) == ["[さけ]", "[酒]", "[日本酒]", "塩[酒]"]
-  expect found(site, recipes, "さけ").size == recipes.size
+  recipes: List<Text> = ["鮭", "サーモン", "さけ", "酒", "日本酒", "塩酒"]
+  book = Cookbook(site, recipes)
+  expect book.search(each("鮭", "サーモン")) == ["[鮭]", "[サーモン]", "[さけ]"]
+  expect book.search(each("酒", "日本酒")) == ["[さけ]", "[酒]", "[日本酒]", "塩[酒]"]
+  expect book.search("さけ").size == recipes.size
 }
 
 test "a query with 3^60 spellings is answered" {
   recipe = "卵玉子タマゴ".repeat(20)
-  expect found(eggs, [recipe, "卵".repeat(59)], "卵".repeat(60)) == ["[{recipe}]"]
+  expect Cookbook(eggs, [recipe, "卵".repeat(59)]).search("卵".repeat(60)) == ["[{recipe}]"]
 }
 
 test "an empty spelling is refused" {
@@ -143,42 +153,44 @@ const pantry = Tables {
 }
 
 test "a hit inside a different ingredient is dropped, however either is spelled" {
-  expect found(pantry, ["玉ねぎ", "新玉葱", "たまネギを切る"], each("ねぎ", "葱")) == []
+  expect Cookbook(pantry, ["玉ねぎ", "新玉葱", "たまネギを切る"]).search(each("ねぎ", "葱")) == []
 }
 
 test "a recipe that uses both is still found" {
-  expect found(pantry, ["玉ねぎとねぎ", "ねぎ玉ねぎねぎ"], "ねぎ")
+  expect Cookbook(pantry, ["玉ねぎとねぎ", "ねぎ玉ねぎねぎ"]).search("ねぎ")
     == ["玉ねぎと[ねぎ]", "[ねぎ]玉ねぎ[ねぎ]"]
-  expect found(pantry, ["醤油", "油揚げと醤油とごま油"], "油") == ["油揚げと醤油とごま[油]"]
+  expect Cookbook(pantry, ["醤油", "油揚げと醤油とごま油"]).search("油")
+    == ["油揚げと醤油とごま[油]"]
 }
 
 test "an ingredient doesn't hide itself, under any of its names" {
-  expect found(pantry, ["長ねぎ", "長葱"], "ねぎ") == ["[長ねぎ]", "[長葱]"]
-  expect found(pantry, ["玉葱", "オニオン", "ねぎ"], "たまねぎ") == ["[玉葱]", "[オニオン]"]
+  expect Cookbook(pantry, ["長ねぎ", "長葱"]).search("ねぎ") == ["[長ねぎ]", "[長葱]"]
+  expect Cookbook(pantry, ["玉葱", "オニオン", "ねぎ"]).search("たまねぎ")
+    == ["[玉葱]", "[オニオン]"]
 }
 
 test "a name that isn't listed, or isn't all there, hides nothing" {
-  expect found(pantry, ["青ねぎ", "ごまねぎ", "白玉", "ねぎ"], "ねぎ")
+  expect Cookbook(pantry, ["青ねぎ", "ごまねぎ", "白玉", "ねぎ"]).search("ねぎ")
     == ["青[ねぎ]", "ごま[ねぎ]", "[ねぎ]"]
-  expect found(pantry, ["油揚", "げ"], "油") == ["[油]揚"]
+  expect Cookbook(pantry, ["油揚", "げ"]).search("油") == ["[油]揚"]
 }
 
 test "a hit that an ingredient only overlaps is kept" {
-  expect found(pantry, ["すももも"], "もも") == ["すも[もも]"]
-  expect found(pantry, ["玉ねぎ炒め"], "ねぎ炒め") == ["玉[ねぎ炒め]"]
+  expect Cookbook(pantry, ["すももも"]).search("もも") == ["すも[もも]"]
+  expect Cookbook(pantry, ["玉ねぎ炒め"]).search("ねぎ炒め") == ["玉[ねぎ炒め]"]
 }
 
 test "a name hides every hit inside it" {
-  expect found(pantry, ["バナナナッツ"], "ナ") == ["バナナ[ナ]ッツ"]
+  expect Cookbook(pantry, ["バナナナッツ"]).search("ナ") == ["バナナ[ナ]ッツ"]
 }
 
 test "even a name of one character is swapped inside another, unless two rows have it" {
-  expect found(pantry, ["好きな酢と茄子"], "なす") == ["好き[な酢]と[茄子]"]
-  expect found(pantry, ["好きな酢となす"], "酢") == []
+  expect Cookbook(pantry, ["好きな酢と茄子"]).search("なす") == ["好き[な酢]と[茄子]"]
+  expect Cookbook(pantry, ["好きな酢となす"]).search("酢") == []
 
   site = Tables { ..pantry, ingredients: pantry.ingredients + [["す"]] }
-  expect found(site, ["好きな酢と茄子"], "なす") == ["好きな酢と[茄子]"]
-  expect found(site, ["好きな酢となす"], "酢") == ["好きな[酢]となす"]
+  expect Cookbook(site, ["好きな酢と茄子"]).search("なす") == ["好きな酢と[茄子]"]
+  expect Cookbook(site, ["好きな酢となす"]).search("酢") == ["好きな[酢]となす"]
 }
 
 // A search copies a row once for each time that the row has the query.
@@ -190,10 +202,11 @@ test "a row keeps each spelling once, however often it's listed or respelled" {
 
 test "the common table folds kana, widths, voicing marks, capitals and units" {
   site = Tables { characters: common_characters() }
-  expect found(site, ["パン", "ﾊﾟﾝ", "ハ\u{309a}ン", "は\u{309a}ん", "ハン", "ﾊﾞﾝ"], "ぱん")
+  expect Cookbook(site, ["パン", "ﾊﾟﾝ", "ハ\u{309a}ン", "は\u{309a}ん", "ハン", "ﾊﾞﾝ"])
+      .search("ぱん")
     == ["[パン]", "[ﾊﾟﾝ]", "[ハ\u{309a}ン]", "[は\u{309a}ん]"]
-  expect found(site, ["ﾊﾞﾀｰ１０㌘"], "バター10グラム") == ["[ﾊﾞﾀｰ１０㌘]"]
-  expect found(site, ["水　１～２㎖", "水 1〜2ＭＬ"], "水 1~2mL")
+  expect Cookbook(site, ["ﾊﾞﾀｰ１０㌘"]).search("バター10グラム") == ["[ﾊﾞﾀｰ１０㌘]"]
+  expect Cookbook(site, ["水　１～２㎖", "水 1〜2ＭＬ"]).search("水 1~2mL")
     == ["[水　１～２㎖]", "[水 1〜2ＭＬ]"]
 }
 
@@ -221,10 +234,11 @@ test "with the common table, each kana finds itself in every form, and no other 
 
 test "a voiced kana is still itself when a stray mark follows it" {
   site = Tables { characters: common_characters() }
-  recipes: List<Str> = ["ネギ\u{fe0f}", "ﾈｷﾞ\u{fe0f}", "ねき\u{3099}\u{200d}", "ﾈｷﾞﾞ"]
-  expect found(site, recipes, each("ねぎ", "ﾈｷﾞ")) == recipes.map(recipe => "[{recipe}]")
-  expect found(site, recipes, "ｷﾞ").size == recipes.size
-  expect found(site, recipes, "き") == []
+  recipes: List<Text> = ["ネギ\u{fe0f}", "ﾈｷﾞ\u{fe0f}", "ねき\u{3099}\u{200d}", "ﾈｷﾞﾞ"]
+  book = Cookbook(site, recipes)
+  expect book.search(each("ねぎ", "ﾈｷﾞ")) == recipes.map(recipe => "[{recipe}]")
+  expect book.search("ｷﾞ").size == recipes.size
+  expect book.search("き") == []
 }
 
 const olive_oil = "エクストラバージンオリーブオイル"
@@ -232,18 +246,14 @@ const olive_oil = "エクストラバージンオリーブオイル"
 test "a long name hides a hit at either end, or in its middle" {
   site = Tables { ingredients: [[olive_oil], ["ごま油"]] }
   query = each("エ", "エクストラ", "ジン", "オイル", "ル")
-  expect found(site, [olive_oil, "{olive_oil}と{query}"], query) == ["{olive_oil}と[{query}]"]
+  expect Cookbook(site, [olive_oil, "{olive_oil}と{query}"]).search(query)
+    == ["{olive_oil}と[{query}]"]
 }
 
 test "a name of any size hides its last character in a recipe that's waiting" {
   size = each(2, 9, 33, 49, 65, 257, 513)
   name = "辛".repeat(size - 1) + "油"
-  var index = Index.new(Tables { ingredients: [[name]] })
-  _ = index.add("#".repeat(64 * (size + 4)))
-  _ = index.add("{name}油")
-  expect index.corpus.waiting.codes.size == size + 2
-  expect index.search("油")
-    == [Match { recipe: 1, highlights: [Range { start: name.size, end: name.size + 3 }] }]
+  expect Cookbook(Tables { ingredients: [[name]] }, ["{name}油"]).search("油") == ["{name}[油]"]
 }
 
 const grocery_names = """
@@ -318,111 +328,87 @@ test "a program from before kinds can still name all of Tables and BadTable" {
   expect is_refused
 }
 
-const dinners: List<Text> = [
-  "鶏もも肉と玉ねぎと玉子",
-  "鶏むね肉と長葱",
-  "豚肉とﾅｽと料理酒",
-  "豚肉と茄子とうずらの卵",
-  "とり肉のトマトケチャップ炒め",
-  "鮭とミニトマトとバター",
-]
-
-fn dinner_index(kinds: [KindsRow] = grocery_kinds) -> Index {
-  var index = Index.with_kinds(grocery, kinds)
-  for recipe in dinners { _ = index.add(recipe) }
-  index
-}
-
-// Returns the number of each dinner that the line finds, and then its highlights in brackets.
-fn answer(line: Str, kinds: [KindsRow] = grocery_kinds) -> List<Text> {
-  matches = dinner_index(kinds).search_line(line)
-
-  // After a long recipe, the dinners wait in a batch, where they have to be found just the same.
-  var later = Index.with_kinds(grocery, kinds)
-  _ = later.add("#".repeat(6400))
-  for recipe in dinners { _ = later.add(recipe) }
-  expect later.corpus.waiting.start == 6401
-  expect later.search_line(line) == matches.map(one => Match { ..one, recipe: one.recipe + 1 })
-
-  matches.map(one => {
-    marked = one.highlights.map(range => " [{dinners[one.recipe][range.start..range.end]}]")
-    "{one.recipe}{marked.join("")}"
-  })
-}
-
-fn bytes_of(line: Str) -> List<Text> {
-  dinner_index().search_line(line).map(one => {
-    one.highlights.map(range => "{range.start}..{range.end}").join(" ")
-  })
-}
+const dinners = Cookbook(
+  grocery,
+  [
+    "鶏もも肉と玉ねぎと玉子",
+    "鶏むね肉と長葱",
+    "豚肉とﾅｽと料理酒",
+    "豚肉と茄子とうずらの卵",
+    "とり肉のトマトケチャップ炒め",
+    "鮭とミニトマトとバター",
+  ],
+  grocery_kinds,
+)
 
 test "a line finds the recipes that have all its terms, whatever their order, repeats and spaces" {
   line = each("豚肉 なす", "\u{3000}なす\t豚肉  ナス\n")
-  expect answer(line) == ["2 [豚肉] [ﾅｽ]", "3 [豚肉] [茄子]"]
-  expect bytes_of(line) == ["0..6 9..15", "0..6 9..15"]
+  expect dinners.search_line(line) == ["[豚肉]と[ﾅｽ]と料理酒", "[豚肉]と[茄子]とうずらの卵"]
 }
 
 test "a line leaves out the recipes that have an unwanted term or one of its kinds" {
-  expect answer("豚肉 なす {each("-卵", "－玉子", "−卵", "ー卵")}") == ["2 [豚肉] [ﾅｽ]"]
-  expect answer("肉 -卵 -酒 -トマトケチャップ") == ["1 [鶏むね肉]"]
+  expect dinners.search_line("豚肉 なす {each("-卵", "－玉子", "−卵", "ー卵")}")
+    == ["[豚肉]と[ﾅｽ]と料理酒"]
+  expect dinners.search_line("肉 -卵 -酒 -トマトケチャップ") == ["[鶏むね肉]と長葱"]
 }
 
 test "a term finds its kinds, in any of its spellings and at any depth" {
-  expect answer("トリ肉") == ["0 [鶏もも肉]", "1 [鶏むね肉]", "4 [とり肉]"]
-  expect answer("トマト") == ["5 [ミニトマト]"]
-  expect bytes_of("トマト") == ["6..21"]
+  expect dinners.search_line("トリ肉")
+    == ["[鶏もも肉]と玉ねぎと玉子", "[鶏むね肉]と長葱", "[とり肉]のトマトケチャップ炒め"]
+  expect dinners.search_line("トマト") == ["鮭と[ミニトマト]とバター"]
 
-  meat: List<Text> = ["0 [鶏もも肉]", "1 [鶏むね肉]", "2 [豚肉]", "3 [豚肉]", "4 [とり肉]"]
-  expect answer("肉") == meat
-  expect answer("肉", grocery_kinds + [("肉", ["鶏もも肉"])]) == meat
+  meat: List<Text> = [
+    "[鶏もも肉]と玉ねぎと玉子", "[鶏むね肉]と長葱", "[豚肉]とﾅｽと料理酒",
+    "[豚肉]と茄子とうずらの卵", "[とり肉]のトマトケチャップ炒め",
+  ]
+  expect dinners.search_line("肉") == meat
+  expect Cookbook { ..dinners, kinds: grocery_kinds + [("肉", ["鶏もも肉"])] }.search_line("肉")
+    == meat
 }
 
 test "kinds work one way, and only for a whole term" {
-  expect answer("鶏もも肉") == ["0 [鶏もも肉]"]
-  expect answer("鶏肉と") == []
+  expect dinners.search_line("鶏もも肉") == ["[鶏もも肉]と玉ねぎと玉子"]
+  expect dinners.search_line("鶏肉と") == []
 }
 
 test "the phrase search ignores spaces, signs and kinds" {
-  expect dinner_index().search(each("豚肉 なす", "豚肉 -卵", "トマト", "肉")) == []
+  expect dinners.search(each("豚肉 なす", "豚肉 -卵", "トマト", "肉")) == []
 }
 
 test "a line needs no table of kinds" {
-  var index = Index.new(grocery)
-  for recipe in dinners { _ = index.add(recipe) }
-  expect index.search_line("豚肉 -卵") == index.search("豚肉")
-  expect index.search_line("トマト") == []
+  book = Cookbook { ..dinners, kinds: [] }
+  expect book.search_line("豚肉 -卵") == book.search("豚肉")
+  expect book.search_line("トマト") == []
 }
 
 test "an unwanted term's hits are dropped, and its kinds found, as a wanted one's are" {
-  expect answer(each("鶏肉 -ねぎ", "鶏肉 -鶏むね肉")) == ["0 [鶏もも肉]", "4 [とり肉]"]
-  expect answer("鶏むね肉 -鶏肉") == []
+  expect dinners.search_line(each("鶏肉 -ねぎ", "鶏肉 -鶏むね肉"))
+    == ["[鶏もも肉]と玉ねぎと玉子", "[とり肉]のトマトケチャップ炒め"]
+  expect dinners.search_line("鶏むね肉 -鶏肉") == []
 }
 
 test "a shared spelling has the kinds of each of its words, which stay different" {
-  expect answer("魚") == ["5 [鮭]"]
-  expect answer("さけ") == ["2 [料理酒]", "5 [鮭]"]
-  expect answer("豚肉 -鮭") == ["2 [豚肉]", "3 [豚肉]"]
+  expect dinners.search_line("魚") == ["[鮭]とミニトマトとバター"]
+  expect dinners.search_line("さけ") == ["豚肉とﾅｽと[料理酒]", "[鮭]とミニトマトとバター"]
+  expect dinners.search_line("豚肉 -鮭") == ["[豚肉]とﾅｽと料理酒", "[豚肉]と茄子とうずらの卵"]
 }
 
 test "one hit can count for several terms" {
-  expect answer("肉 鶏肉 とり肉 鶏もも肉") == ["0 [鶏もも肉]"]
+  expect dinners.search_line("肉 鶏肉 とり肉 鶏もも肉") == ["[鶏もも肉]と玉ねぎと玉子"]
 }
 
 test "the highlights of a line's terms are joined if they overlap, but not if they only touch" {
-  expect answer("豚肉 肉と") == ["2 [豚肉と]", "3 [豚肉と]"]
-  expect bytes_of("豚肉 肉と") == ["0..9", "0..9"]
-  expect answer("豚肉 と -卵") == ["2 [豚肉] [と] [と]"]
-  expect bytes_of("豚肉 と -卵") == ["0..6 6..9 15..18"]
+  expect dinners.search_line("豚肉 肉と") == ["[豚肉と]ﾅｽと料理酒", "[豚肉と]茄子とうずらの卵"]
+  expect dinners.search_line("豚肉 と -卵") == ["[豚肉][と]ﾅｽ[と]料理酒"]
 }
 
 test "a line finds nothing if it has no wanted term, or doesn't want one that it wants" {
-  expect answer(each("", "  \u{3000}", "-卵", "卵 -卵")) == []
+  expect dinners.search_line(each("", "  \u{3000}", "-卵", "卵 -卵")) == []
 }
 
 test "only the first sign of a longer term makes it unwanted" {
-  expect answer("ー") == ["5 [ー]"]
-  expect bytes_of("ー") == ["30..33"]
-  expect answer("鮭 --バター") == ["5 [鮭]"]
+  expect dinners.search_line("ー") == ["鮭とミニトマトとバタ[ー]"]
+  expect dinners.search_line("鮭 --バター") == ["[鮭]とミニトマトとバター"]
 }
 
 fn listing(take ingredients: List<List<Text>>, take words: List<List<Text>> = []) -> Tables {
@@ -431,139 +417,137 @@ fn listing(take ingredients: List<List<Text>>, take words: List<List<Text>> = []
 
 test "an ingredient's other names count inside a longer one" {
   site = listing([["ごま", "胡麻"], ["ごま油"]])
-  recipes: List<Str> = ["ごま油と塩", "胡麻油と塩", "胡麻と塩"]
+  book = Cookbook(site, ["ごま油と塩", "胡麻油と塩", "胡麻と塩"])
   name = each("ごま油", "胡麻油")
-  expect found(site, recipes, name) == ["[ごま油]と塩", "[胡麻油]と塩"]
-  expect found_by_line(site, recipes, name) == ["[ごま油]と塩", "[胡麻油]と塩"]
-  expect found_by_line(site, recipes, "ごま") == ["[胡麻]と塩"]
-  expect found_by_line(site, recipes, "油") == []
-  expect found_by_line(site, recipes, "塩 -{name}") == ["胡麻と[塩]"]
+  expect book.search(name) == ["[ごま油]と塩", "[胡麻油]と塩"]
+  expect book.search_line(name) == ["[ごま油]と塩", "[胡麻油]と塩"]
+  expect book.search_line("ごま") == ["[胡麻]と塩"]
+  expect book.search_line("油") == []
+  expect book.search_line("塩 -{name}") == ["胡麻と[塩]"]
 }
 
 test "several parts of a name can be swapped at once" {
   site = listing([["ごま", "胡麻"], ["ごま油"], ["黒ごま油"], ["油", "オイル"]])
-  expect found_by_line(site, ["黒胡麻オイル"], "黒ごま油") == ["[黒胡麻オイル]"]
-  expect found_by_line(site, ["黒胡麻オイル"], "ごま油") == []
+  book = Cookbook(site, ["黒胡麻オイル"])
+  expect book.search_line("黒ごま油") == ["[黒胡麻オイル]"]
+  expect book.search_line("ごま油") == []
 }
 
 test "a word counts in a name even inside a longer word, but not in what's swapped in" {
   row: List<Text> = if each(true, false) { ["玉ねぎ"] } else { ["玉ねぎ", "玉葱"] }
   site = listing([row], words: [["ねぎ", "葱"], ["玉ねぎ", "たまねぎ"]])
-  recipes: List<Str> = ["玉葱と塩", "たまねぎと塩", "たま葱と塩"]
-  expect found_by_line(site, recipes, each("玉ねぎ", "たまねぎ"))
-    == ["[玉葱]と塩", "[たまねぎ]と塩"]
-  expect found_by_line(site, recipes, "ねぎ") == ["たま[葱]と塩"]
+  book = Cookbook(site, ["玉葱と塩", "たまねぎと塩", "たま葱と塩"])
+  expect book.search_line(each("玉ねぎ", "たまねぎ")) == ["[玉葱]と塩", "[たまねぎ]と塩"]
+  expect book.search_line("ねぎ") == ["たま[葱]と塩"]
 }
 
 test "a spelling that two rows share is swapped in, but not out" {
   site = listing([["鮭", "さけ"], ["酒", "さけ"], ["塩鮭"], ["さけ缶"]])
-  recipes: List<Str> = ["塩さけ", "塩酒", "鮭缶"]
-  expect found_by_line(site, recipes, "塩鮭") == ["[塩さけ]"]
-  expect found_by_line(site, recipes, "酒") == ["塩[酒]"]
-  expect found_by_line(site, recipes, "さけ缶") == []
+  book = Cookbook(site, ["塩さけ", "塩酒", "鮭缶"])
+  expect book.search_line("塩鮭") == ["[塩さけ]"]
+  expect book.search_line("酒") == ["塩[酒]"]
+  expect book.search_line("さけ缶") == []
 }
 
 test "an ingredient doesn't gain another's name" {
   site = listing([["かき", "牡蠣"], ["干しかき"], ["干し牡蠣"]])
   name = each("干しかき", "干し牡蠣")
-  expect found_by_line(site, ["干しかき", "干し牡蠣"], name) == ["[{name}]"]
+  expect Cookbook(site, ["干しかき", "干し牡蠣"]).search_line(name) == ["[{name}]"]
 }
 
 test "a gained name counts in the table of kinds" {
   site = listing([["ごま", "胡麻"], ["ごま油"], ["油"], ["ラー油"]])
-  var index = Index.with_kinds(site, [("油", ["胡麻油"]), (each("ごま油", "胡麻油"), ["ラー油"])])
-  for recipe in ["ごま油", "胡麻油", "ラー油", "胡麻"] { _ = index.add(recipe) }
-  expect index.search_line(each("油", "ごま油", "胡麻油")).map(one => one.recipe) == [0, 1, 2]
+  kinds: List<KindsRow> = [("油", ["胡麻油"]), (each("ごま油", "胡麻油"), ["ラー油"])]
+  book = Cookbook(site, ["ごま油", "胡麻油", "ラー油", "胡麻"], kinds)
+  expect book.search_line(each("油", "ごま油", "胡麻油")) == ["[ごま油]", "[胡麻油]", "[ラー油]"]
 }
 
 test "a name isn't swapped inside another of its own ingredient's" {
-  expect found(listing([["ねぎ", "長ねぎ"]]), ["長長ねぎ"], "ねぎ") == ["長[長ねぎ]"]
+  expect Cookbook(listing([["ねぎ", "長ねぎ"]]), ["長長ねぎ"]).search("ねぎ") == ["長[長ねぎ]"]
 }
 
 test "a spelling that's in a row of each table is swapped by both" {
   site = listing([["ごま", "セサミ"], ["ごま油"]], words: [["ごま", "胡麻"]])
-  expect found(site, ["胡麻油", "セサミ油"], "ごま油") == ["[胡麻油]", "[セサミ油]"]
+  expect Cookbook(site, ["胡麻油", "セサミ油"]).search("ごま油") == ["[胡麻油]", "[セサミ油]"]
 }
 
 test "two ingredients that gain the same name stay different" {
   site = listing([["鮭", "さけ"], ["酒", "さけ"], ["甘鮭"], ["甘酒"]])
-  expect found(site, ["甘鮭と甘酒と甘さけ"], "甘酒") == ["甘鮭と[甘酒]と[甘さけ]"]
-  expect found(site, ["甘鮭と甘酒と甘さけ"], "甘さけ") == ["[甘鮭]と[甘酒]と[甘さけ]"]
+  book = Cookbook(site, ["甘鮭と甘酒と甘さけ"])
+  expect book.search("甘酒") == ["甘鮭と[甘酒]と[甘さけ]"]
+  expect book.search("甘さけ") == ["[甘鮭]と[甘酒]と[甘さけ]"]
 }
 
-const salted: List<Str> = ["塩と卵", "塩と乳", "塩だけ"]
+const salted: List<Text> = ["塩と卵", "塩と乳", "塩だけ"]
 
 test "a sign holds for the terms after a comma" {
   line = each("塩 -卵、乳", "塩、-卵,-乳", "塩 -卵，，乳", "塩 -卵､乳")
-  expect found_by_line(listing([]), salted, line) == ["[塩]だけ"]
+  expect Cookbook(listing([]), salted).search_line(line) == ["[塩]だけ"]
 }
 
 test "a stray comma or another kind of dash still leaves out, and a space ends that" {
   line = each("塩 -卵、", "塩 ｰ卵", "塩 —卵", "-卵、 塩")
-  expect found_by_line(listing([]), salted + ["カレー卵と塩"], line) == ["[塩]と乳", "[塩]だけ"]
+  expect Cookbook(listing([]), salted + ["カレー卵と塩"]).search_line(line)
+    == ["[塩]と乳", "[塩]だけ"]
 }
 
 test "a comma splits a line, but not a phrase" {
-  expect found_by_line(listing([]), salted, "塩、卵") == ["[塩]と[卵]"]
-  expect found_by_line(listing([]), salted, each("-卵、塩", "、")) == []
-  expect found(listing([]), salted, "塩、卵") == []
+  book = Cookbook(listing([]), salted)
+  expect book.search_line("塩、卵") == ["[塩]と[卵]"]
+  expect book.search_line(each("-卵、塩", "、")) == []
+  expect book.search("塩、卵") == []
 }
 
 test "other slips leave nothing out" {
-  expect found_by_line(listing([]), salted, each("塩 -卵-乳", "塩 --卵"))
+  expect Cookbook(listing([]), salted).search_line(each("塩 -卵-乳", "塩 --卵"))
     == ["[塩]と卵", "[塩]と乳", "[塩]だけ"]
-  expect found_by_line(listing([]), salted + ["塩1-2gと卵"], each("塩 - 卵", "塩 -、卵"))
+  expect Cookbook(listing([]), salted + ["塩1-2gと卵"]).search_line(each("塩 - 卵", "塩 -、卵"))
     == ["[塩]1[-]2gと[卵]"]
 }
 
-fn oily(line: Str) -> List<Text> {
-  site = listing([["オリーブオイル", "オリーブ オイル"], ["塩こしょう", "塩、こしょう"]])
-  recipes: List<Str> = [
-    "オリーブ オイルと卵",
-    "オリーブオイルと卵",
-    "オイルとオリーブと卵",
-    "卵に塩、こしょう",
-  ]
-  found_by_line(site, recipes, line)
-}
+const oils = Cookbook(
+  listing([["オリーブオイル", "オリーブ オイル"], ["塩こしょう", "塩、こしょう"]]),
+  ["オリーブ オイルと卵", "オリーブオイルと卵", "オイルとオリーブと卵", "卵に塩、こしょう"],
+)
 
 test "terms that spell a listed name, with just what's between them, are one term" {
-  expect oily(each("オリーブ オイル", "ｵﾘｰﾌﾞ\u{3000}ｵｲﾙ"))
+  expect oils.search_line(each("オリーブ オイル", "ｵﾘｰﾌﾞ\u{3000}ｵｲﾙ"))
     == ["[オリーブ オイル]と卵", "[オリーブオイル]と卵"]
-  expect oily(each("オイル オリーブ", "オリーブ  オイル")) == ["[オイル]と[オリーブ]と卵"]
-  expect oily("塩、こしょう") == ["卵に[塩、こしょう]"]
+  expect oils.search_line(each("オイル オリーブ", "オリーブ  オイル"))
+    == ["[オイル]と[オリーブ]と卵"]
+  expect oils.search_line("塩、こしょう") == ["卵に[塩、こしょう]"]
 }
 
 test "a sign applies to all of such a name, and holds past the spaces in it" {
-  expect oily("卵 -オリーブ オイル") == ["オイルとオリーブと[卵]", "[卵]に塩、こしょう"]
-  expect oily("卵 -オリーブ オイル、塩、こしょう") == ["オイルとオリーブと[卵]"]
+  expect oils.search_line("卵 -オリーブ オイル") == ["オイルとオリーブと[卵]", "[卵]に塩、こしょう"]
+  expect oils.search_line("卵 -オリーブ オイル、塩、こしょう") == ["オイルとオリーブと[卵]"]
 }
 
 test "the longest such name is taken, from the left" {
   site = listing([["olive oil"], ["olive oil spray"], ["oil spray"]])
-  recipes: List<Str> = ["olive oil spray", "olive oil and spray"]
-  expect found_by_line(site, recipes, "olive oil spray") == ["[olive oil spray]"]
-  expect found_by_line(site, recipes, "spray olive oil") == ["[olive oil] and [spray]"]
+  book = Cookbook(site, ["olive oil spray", "olive oil and spray"])
+  expect book.search_line("olive oil spray") == ["[olive oil spray]"]
+  expect book.search_line("spray olive oil") == ["[olive oil] and [spray]"]
 }
 
 test "such a name can be a gained one, and have kinds" {
   site = listing([["ごま", "胡麻"], ["ごま オイル"], ["ラー油"]])
-  var index = Index.with_kinds(site, [("ごま オイル", ["ラー油"])])
-  for recipe in ["ごま オイル", "ラー油", "胡麻とオイル"] { _ = index.add(recipe) }
-  expect index.search_line("胡麻 オイル").map(one => one.recipe) == [0, 1]
+  book = Cookbook(site, ["ごま オイル", "ラー油", "胡麻とオイル"], [("ごま オイル", ["ラー油"])])
+  expect book.search_line("胡麻 オイル") == ["[ごま オイル]", "[ラー油]"]
 }
 
 test "such a name can be typed even if it begins with a sign, or ends with a space" {
   site = listing([["-196 レモン"], ["ポン 酢 "]])
-  recipes: List<Str> = ["-196 レモンと氷", "レモンと氷", "ポン 酢 少々"]
-  expect found_by_line(site, recipes, "-196 レモン") == ["[-196 レモン]と氷"]
-  expect found_by_line(site, recipes, "氷 -196 レモン") == ["[-196 レモン]と[氷]"]
-  expect found_by_line(site, recipes, "氷 --196 レモン") == ["レモンと[氷]"]
-  expect found_by_line(site, recipes, "ポン 酢 ") == ["[ポン 酢 ]少々"]
+  book = Cookbook(site, ["-196 レモンと氷", "レモンと氷", "ポン 酢 少々"])
+  expect book.search_line("-196 レモン") == ["[-196 レモン]と氷"]
+  expect book.search_line("氷 -196 レモン") == ["[-196 レモン]と[氷]"]
+  expect book.search_line("氷 --196 レモン") == ["レモンと[氷]"]
+  expect book.search_line("ポン 酢 ") == ["[ポン 酢 ]少々"]
 }
 
 test "a name that's formed by accident hides an ingredient, since the text can't settle that" {
   site = listing([["玉ねぎ"]])
-  expect found_by_line(site, ["温玉ねぎ丼と塩"], "ねぎ") == []
-  expect found_by_line(site, ["温玉ねぎ丼と塩"], "塩 -ねぎ") == ["温玉ねぎ丼と[塩]"]
+  book = Cookbook(site, ["温玉ねぎ丼と塩"])
+  expect book.search_line("ねぎ") == []
+  expect book.search_line("塩 -ねぎ") == ["温玉ねぎ丼と[塩]"]
 }

@@ -1,4 +1,5 @@
 import unspaced { BadMatch, Index, Match, Preview, Range, Tables, preview }
+import ./helpers { marked }
 
 const stir_fry = "豚肉を炒めて、なすとねぎを加え、味噌で味をつけて、ねぎを散らす"
 
@@ -14,13 +15,7 @@ fn match_for(line: Str, recipe: Str = stir_fry) -> Match { index_of(recipe).sear
 
 // Returns the preview's bytes, and then its text with the highlights in brackets.
 fn described(recipe: Str, shown: Preview) -> Text {
-  var marked = "{shown.start}..{shown.end} ", done = shown.start
-  for range in shown.highlights {
-    marked.add("{recipe[done..range.start]}[{recipe[range.start..range.end]}]")
-    done = range.end
-  }
-
-  marked + recipe[done..shown.end]
+  "{shown.start}..{shown.end} {marked(recipe, shown.highlights, shown.start, shown.end)}"
 }
 
 fn previewed(line: Str, size: Size, recipe: Str = stir_fry) -> Text {

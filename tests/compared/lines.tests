@@ -1,7 +1,7 @@
 // Compares tables of kinds, and the search for a line, with their plain models.
 import random
 import unspaced { BadKinds, Index }
-import ../drawn/sites { random_kinds_row, random_site, random_spaced_site }
+import ../drawn/sites { Drawn, random_kinds_row, random_site, random_spaced_site }
 import ../drawn/texts { random_spaced }
 import ../plain/kinds { PlainKinds }
 import ../plain/lines { scan_line }
@@ -29,6 +29,9 @@ test "a table of kinds is refused just when a plain check finds a fault, and for
   expect faults == []
 }
 
+// An empty recipe stands in for the long one that the index begins with.
+fn scan_of(drawn: Drawn) -> Scan { Scan.new(drawn.site, [""] + drawn.recipes) }
+
 test "a search for a line agrees with a plain scan" (seed: u32) {
   set_time_limit(120s)
   var rng = random.new(seed)
@@ -36,7 +39,7 @@ test "a search for a line agrees with a plain scan" (seed: u32) {
   rows = drawn.random_kinds(edit rng)
   index = drawn.index(edit rng, rows)
 
-  scan = Scan.new(drawn.site, [""] + drawn.recipes)
+  scan = scan_of(drawn)
   for _ in 0..4 {
     line = drawn.random_line(edit rng)
     expect index.search_line(line) == scan_line(scan, rows, line)
@@ -55,7 +58,7 @@ test "a search for a line agrees with a plain scan when names have spaces, comma
   rows = drawn.random_kinds(edit rng)
   index = drawn.index(edit rng, rows)
 
-  scan = Scan.new(drawn.site, [""] + drawn.recipes)
+  scan = scan_of(drawn)
   for line in [drawn.random_line(edit rng), random_spaced(edit rng, 2 + rng.below(4))] {
     expect index.search_line(line) == scan_line(scan, rows, line)
   }

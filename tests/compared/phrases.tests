@@ -5,6 +5,7 @@ import unspaced { Index, Tables }
 import ../drawn/texts {
   characters, common, pick, random_name, random_oddities, random_piece, random_rows, random_text,
 }
+import ../helpers { random_long_recipe }
 import ../plain/folding { Replacements, folded, folds_within, is_in_circle }
 import ../plain/scan { Scan, occurrences }
 
@@ -52,9 +53,9 @@ test "a search between adds agrees with a plain scan, with long names and the co
     ingredients: with_few_swaps(names.chunks(1 + rng.below(2)).map(row => row.list()), rows),
   }
 
-  // The longer the first recipe is, the more of the later ones wait in each batch.
+  // Often a name or two can wait in a batch. No query is in the first recipe, so the scan skips it.
   var index = Index.new(site), scan = Scan.new(site, [""])
-  _ = index.add("#".repeat(rng.below(3) * rng.below(8000)))
+  _ = index.add(random_long_recipe(edit rng, 250))
 
   for _ in 0..8 {
     var recipe = ""

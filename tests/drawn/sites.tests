@@ -1,6 +1,7 @@
 // Draws sites, with their tables of kinds, their lines and their matches.
 import random
 import unspaced { BadKinds, Index, KindsRow, Match, Tables }
+import ../helpers { random_long_recipe }
 import ../text { signs }
 import ./texts { characters, pick, random_piece, random_separator, random_spaced, random_text }
 
@@ -61,10 +62,10 @@ pub fn Drawn.random_kinds(self, edit rng: random.Rng) -> List<KindsRow> {
   rows
 }
 
-// The longer the first recipe is, the more of the others wait in a batch. It finds no term.
+// Recipe 0 is a long one that has no term, so that a few of the others at a time wait in a batch.
 pub fn Drawn.index(self, edit rng: random.Rng, rows: [KindsRow]) -> Index {
   var index = Index.with_kinds(@site, rows)
-  _ = index.add("#".repeat(rng.below(3) * rng.below(4000)))
+  _ = index.add(random_long_recipe(edit rng, 125))
   for recipe in @recipes { _ = index.add(recipe) }
   index
 }
