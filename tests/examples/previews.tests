@@ -1,5 +1,6 @@
+// Where a preview begins and ends, and which matches are refused.
 import unspaced { BadMatch, Index, Match, Preview, Range, Tables, preview }
-import ./helpers { marked }
+import ../helpers { marked }
 
 const stir_fry = "豚肉を炒めて、なすとねぎを加え、味噌で味をつけて、ねぎを散らす"
 
