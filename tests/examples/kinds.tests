@@ -1,5 +1,5 @@
 // What a term finds through its kinds.
-import unspaced { Cookbook, KindsRow }
+import unspaced { BadKinds, Cookbook, Index, KindsRow }
 import ./sites { dinners, grocery_kinds, listing }
 
 test "a term finds its kinds, in any of its spellings and at any depth" {
@@ -38,6 +38,13 @@ test "a gained name counts in the table of kinds" {
   kinds: List<KindsRow> = [("油", ["胡麻油"]), (each("ごま油", "胡麻油"), ["ラー油"])]
   book = Cookbook(site, ["ごま油", "胡麻油", "ラー油", "胡麻"], kinds)
   expect book.search_line(each("油", "ごま油", "胡麻油")) == ["[ごま油]", "[胡麻油]", "[ラー油]"]
+}
+
+test "empty rows of ingredients hide none from the table of kinds, and let no word in" {
+  site = listing([["肉"], [], ["鶏肉"], []], words: [["卵", "玉子"]])
+  expect Cookbook(site, ["鶏肉と玉子"], [("肉", ["鶏肉"])]).search_line("肉 卵")
+    == ["[鶏肉]と[玉子]"]
+  expect Index.with_kinds(site, [("肉", ["卵"])]) fails BadKinds.unlisted_name("卵", ("肉", ["卵"]))
 }
 
 test "a line needs no table of kinds" {

@@ -89,6 +89,13 @@ test "such a name can be a gained one, and have kinds" {
   expect book.search_line("胡麻 オイル") == ["[ごま オイル]", "[ラー油]"]
 }
 
+test "such a gained name can be left out, with its kinds and the terms after a comma" {
+  site = listing([["ごま", "胡麻"], ["ごま オイル"], ["ラー油"]])
+  recipes: List<Text> = ["塩とラー油", "塩とごま オイル", "塩と胡麻", "塩と卵"]
+  book = Cookbook(site, recipes, [("ごま オイル", ["ラー油"])])
+  expect book.search_line("塩 -胡麻 オイル、卵") == ["[塩]と胡麻"]
+}
+
 test "such a name can be typed even if it begins with a sign, or ends with a space" {
   site = listing([["-196 レモン"], ["ポン 酢 "]])
   book = Cookbook(site, ["-196 レモンと氷", "レモンと氷", "ポン 酢 少々"])
@@ -96,4 +103,11 @@ test "such a name can be typed even if it begins with a sign, or ends with a spa
   expect book.search_line("氷 -196 レモン") == ["[-196 レモン]と[氷]"]
   expect book.search_line("氷 --196 レモン") == ["レモンと[氷]"]
   expect book.search_line("ポン 酢 ") == ["[ポン 酢 ]少々"]
+}
+
+test "a name that ends with a space is only read as a whole line" {
+  book = Cookbook(listing([["ポン 酢 "]]), ["ポン 酢 と塩", "酢とポンと塩"])
+  expect book.search_line("ポン 酢 ") == ["[ポン 酢 ]と塩"]
+  expect book.search_line("ポン 酢") == ["[酢]と[ポン]と塩"]
+  expect book.search_line("ポン 酢 塩") == ["[酢]と[ポン]と[塩]"]
 }

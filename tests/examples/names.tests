@@ -13,6 +13,21 @@ test "an ingredient's other names count inside a longer one" {
   expect book.search_line("塩 -{name}") == ["胡麻と[塩]"]
 }
 
+test "a longer name is respelled whether or not it's an ingredient, but not once it's a word" {
+  soy: List<Text> = ["醤油", "しょうゆ"]
+  unlisted = Cookbook(listing([soy]), ["薄口しょうゆと塩"])
+  expect unlisted.search("薄口醤油") == ["[薄口しょうゆ]と塩"]
+  expect unlisted.search("醤油") == ["薄口[しょうゆ]と塩"]
+
+  as_ingredient = Cookbook { ..unlisted, tables: listing([soy, ["薄口醤油"]]) }
+  expect as_ingredient.search("薄口醤油") == ["[薄口しょうゆ]と塩"]
+  expect as_ingredient.search("醤油") == []
+
+  as_word = Cookbook { ..unlisted, tables: listing([soy], words: [["薄口醤油"]]) }
+  expect as_word.search("薄口醤油") == []
+  expect as_word.search("醤油") == ["薄口[しょうゆ]と塩"]
+}
+
 test "several parts of a name can be swapped at once" {
   site = listing([["ごま", "胡麻"], ["ごま油"], ["黒ごま油"], ["油", "オイル"]])
   book = Cookbook(site, ["黒胡麻オイル"])
@@ -52,6 +67,12 @@ test "a spelling that two rows share is swapped in, but not out" {
   expect book.search_line("塩鮭") == ["[塩さけ]"]
   expect book.search_line("酒") == ["塩[酒]"]
   expect book.search_line("さけ缶") == []
+}
+
+test "a spelling that two rows share only after folding isn't swapped out either" {
+  book = Cookbook(listing([["ごま", "胡麻"], ["ゴマ"], ["ごま油"]]), ["胡麻油と塩"])
+  expect book.search_line("ごま油") == []
+  expect book.search_line("油") == ["胡麻[油]と塩"]
 }
 
 test "an ingredient doesn't gain another's name" {

@@ -1,13 +1,14 @@
 // Where a preview begins and ends, and which matches are refused.
-import unspaced { BadMatch, Index, Match, Preview, Range, Tables, preview }
+import unspaced { BadMatch, Index, Match, Preview, Range, preview }
 import ../helpers { marked }
+import ./sites { listing }
 
 const stir_fry = "豚肉を炒めて、なすとねぎを加え、味噌で味をつけて、ねぎを散らす"
 
 const unlit = Match { recipe: 0, highlights: [] }
 
 fn index_of(recipe: Str) -> Index {
-  var index = Index.new(Tables { characters: unspaced.common_characters() })
+  var index = Index.new(listing([]))
   _ = index.add(recipe)
   index
 }
@@ -78,6 +79,21 @@ test "a highlight is only cut between characters, and is left out if none of it 
   expect previewed("ねぎ", each(3..9), "長ﾈｷﾞ") == "3..6 [ﾈ]"
   expect previewed("塩 が", each(6..12), "塩とｶﾞ") == "0..6 [塩]と"
   expect previewed("🍳", each(0..11), "a👩\u{200d}🍳b") == "1..1 "
+}
+
+test "a name with a space is one highlight, which is shown whole or cut like any other" {
+  recipe = "フライパンにｵﾘｰﾌﾞ ｵｲﾙを熱して、卵を焼く"
+  var index = Index.new(listing([["オリーブオイル", "オリーブ オイル"]]))
+  _ = index.add(recipe)
+
+  found = Match {
+    recipe: 0,
+    highlights: [Range { start: 18, end: 43 }, Range { start: 58, end: 61 }],
+  }
+
+  expect index.search_line("卵 オリーブ オイル") == [found]
+  expect described(recipe, preview(recipe, found, 48)) == "6..52 イパンに[ｵﾘｰﾌﾞ ｵｲﾙ]を熱し"
+  expect described(recipe, preview(recipe, found, 21)) == "18..37 [ｵﾘｰﾌﾞ ｵ]"
 }
 
 test "highlights that touch stay separate" {

@@ -1,9 +1,22 @@
 // Which tables are refused, and what the refusal says.
-import unspaced { BadKinds, Index, KindsRow, Tables }
-import ./sites { grocery, grocery_kinds }
+import unspaced { BadKinds, BadTable, Index, KindsRow, Tables }
+import ./sites { grocery, grocery_kinds, listing }
 
 test "an empty spelling is refused" {
   expect Index.new(Tables { words: [["卵", ""]] }) fails :empty_spelling(["卵", ""])
+}
+
+test "a fault in the characters is named first, then in the words, the ingredients and the kinds" {
+  kinds: List<KindsRow> = [("肉", ["牛肉"])]
+  var site = listing([["塩", ""]], words: [["卵", ""]])
+  site.characters.push(("ab", "c"))
+  expect Index.with_kinds(site, kinds) fails BadTable.not_one_character("ab")
+
+  site.characters.pop()
+  expect Index.with_kinds(site, kinds) fails BadTable.empty_spelling(["卵", ""])
+
+  site.words.clear()
+  expect Index.with_kinds(site, kinds) fails BadTable.empty_spelling(["塩", ""])
 }
 
 // This stops building if Tables gains a field, BadTable a case, or Index.new a failure.
@@ -48,6 +61,12 @@ test "a circle of kinds is refused, by a row that's part of it" {
   expect fault_with(("ねぎ", ["葱"])) == :kind_of_itself(("ねぎ", ["葱"]))
   expect fault_with(("料理酒", ["さけ"])) is :kind_of_itself(("料理酒" | "酒", _))
   expect fault_with(("鶏もも肉", ["とり肉"])) is :kind_of_itself(("鶏もも肉" | "鶏肉", _))
+}
+
+test "a circle of kinds is refused even if it goes through a gained name" {
+  site = listing([["ごま", "胡麻"], ["ごま油"]])
+  row: KindsRow = ("ごま油", ["胡麻油"])
+  expect Index.with_kinds(site, [row]) fails BadKinds.kind_of_itself(("ごま油", ["胡麻油"]))
 }
 
 test "a refused table of kinds says which row is at fault" {
