@@ -151,8 +151,8 @@ rarest pairs (src/cover.stet). The rarest gives the candidates, and the others n
 unpacking only the blocks that they land in. A single character is found by merging the lists of the
 pairs that it begins, and a recipe's last character is paired with an end mark.
 
-All of an ingredient's names are written out when the index is made (src/swaps.stet adds the swapped
-ones). They're found once, when a recipe is indexed (src/ingredients.stet). One record for every 48
+All of an ingredient's names are written out when the index is made (src/lexicon.stet).
+They're found once, when a recipe is indexed (src/ingredients.stet). One record for every 48
 positions then tells a hit its recipe, its bytes in the original, and whether a longer name covers it
 (src/layout.stet).
 

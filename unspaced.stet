@@ -7,11 +7,13 @@ must only panic explicitly
 import ./src/cells { cells_of, is_in_one_recipe }
 import ./src/common
 import ./src/corpus { Corpus }
-import ./src/folded { end_mark, is_word }
+import ./src/finder { Finder }
+import ./src/folded { end_mark }
 import ./src/folding { Folding }
 import ./src/highlights
 import ./src/ingredients { Ingredients }
 import ./src/kinds { Kinds }
+import ./src/lexicon { Lexicon }
 import ./src/line { LineSearch }
 import ./src/line_rules { Site }
 import ./src/matches { are_tidy }
@@ -23,12 +25,10 @@ import ./src/query { Query }
 import ./src/rules { fit_recipes, is_hit, show_each_exact_hit, show_just_the_hits }
 import ./src/search { Search }
 import ./src/spans { Span }
-import ./src/swaps { with_gained_names }
 import ./src/tables
 import ./src/terms { terms_of }
 import ./src/trie { too_many_names }
 import ./src/vocabulary { Spelling, Vocabulary, are_words }
-import ./src/finder { Finder }
 
 pub type Tables = tables.Tables
 pub type BadTable = tables.BadTable
@@ -53,7 +53,7 @@ Full is Shown {
 pub type Index {
   folding: Folding,
   vocabulary: Vocabulary,
-  kinds: Kinds = Kinds.empty(),
+  kinds: Kinds,
   corpus: Corpus,
   max_positions: u32 = pairs.max_positions,  // Only tests lower this.
 }
@@ -64,18 +64,7 @@ pub fn Index.new(site: Tables) -> Index fails BadTable {
   claim never panics except [too_many_names]
   claim terminates
 
-  characters = Folding.new(site.characters)
-  words = fold_rows(site.words, characters)
-  listed = fold_rows(site.ingredients, characters)
-
-  just_words = Vocabulary.new(words)
-  names = with_gained_names(listed.map(row => respell(row, just_words)), listed, words)
-
-  Index {
-    folding: characters,
-    vocabulary: Vocabulary.new(words + names),
-    corpus: Corpus.new(Ingredients.new(names)),
-  }
+  empty_index(Lexicon.new(site), Kinds.empty())
 }
 
 // Makes an index whose `search_line` also finds each ingredient's kinds. Those aren't a field of
@@ -84,59 +73,18 @@ pub fn Index.with_kinds(site: Tables, rows: [KindsRow]) -> Index fails BadTable 
   claim if succeeds { result.corpus.recipes == [] and result.corpus.text == [] }
   claim if succeeds { result.max_positions == 4_294_967_295 }
 
-  var index = Index.new(site)
-  names = index.vocabulary.rows.last_items(site.ingredients.size)
-  index.kinds = Kinds.new(rows, Set.of(names.flatten()), index.folding, index.vocabulary)
-  index
+  lexicon = Lexicon.new(site)
+  kinds = Kinds.new(rows, lexicon)
+  empty_index(lexicon, kinds)
 }
 
-fn fold_rows(rows: [List<Text>], characters: Folding) -> List<List<Spelling>> {
-  claim if succeeds {
-    every row in result { are_words(row) }
-  }
+fn empty_index(take lexicon: Lexicon, take kinds: Kinds) -> Index {
+  proved require lexicon.names_are_words()
+  claim result.corpus.recipes == [] and result.corpus.text == []
+  claim result.max_positions == pairs.max_positions
 
-  var folded_rows = List<List<Spelling>>()
-  for row in rows {
-    var spellings = Set<Spelling>()
-    for spelling in row {
-      if spelling.is_empty() { fail BadTable.empty_spelling(row) }
-      spellings.add(characters.fold(spelling).codes)
-    }
-
-    folded_rows.push(spellings.keys())
-  }
-
-  folded_rows
-}
-
-// Returns the spellings of one ingredient's names. さけ spells both 鮭 and 酒, so in a row that has
-// 鮭 too, it stands only for itself.
-fn respell(names: [Spelling], words: Vocabulary) -> List<Spelling> {
-  proved require are_words(names)
-  claim are_words(result) and every name in names { result.has(name) }
-
-  var spellings_by_name = Map<Spelling, Set<Spelling>>()
-  for name in names {
-    invariant every _, spellings in spellings_by_name {
-      every spelling in spellings { is_word(spelling) }
-    }
-
-    spellings_by_name[name] = Set.of(words.spellings(name))
-  }
-
-  var all = Set.of(names)
-  for name, spellings in spellings_by_name {
-    invariant (every kept in all { is_word(kept) }) and every listed in names { all.has(listed) }
-
-    has_clearer_name = spellings.any(other => {
-      fewer = spellings_by_name.get(other) else return false
-      fewer.size < spellings.size and fewer.has(name) and spellings.has_all(fewer)
-    })
-
-    if not has_clearer_name { all.add_all(spellings) }
-  }
-
-  all.keys()
+  Lexicon { folding, names, vocabulary } = take lexicon
+  Index { folding, vocabulary, kinds, corpus: Corpus.new(Ingredients.new(names)) }
 }
 
 pub fn Index.recipe_count(self) -> Size {

@@ -4,8 +4,9 @@ part proofs/kinds
 import graph
 import ./folded { is_word }
 import ./folding { Folding }
+import ./lexicon { Lexicon }
 import ./tables { BadKinds, KindsRow }
-import ./vocabulary { Spelling, Vocabulary, are_words }
+import ./vocabulary { Spelling, are_words }
 
 pub type Kinds {
   rows: List<List<Spelling>> = [],  // The kinds in each row, folded.
@@ -20,21 +21,17 @@ pub type Kinds {
 
 pub fn Kinds.empty() -> Kinds { Kinds {} }
 
-// `listed` has every spelling of every ingredient.
-pub fn Kinds.new(
-  rows: [KindsRow],
-  listed: Set<Spelling>,
-  characters: Folding,
-  vocabulary: Vocabulary,
-) -> Kinds fails BadKinds {
-  proved require every name in listed { is_word(name) }
+pub fn Kinds.new(rows: [KindsRow], lexicon: Lexicon) -> Kinds fails BadKinds {
+  proved require lexicon.names_are_words()
+
+  names = Set.of(lexicon.names.flatten())
 
   var kinds = Kinds {}
   for row in rows {
-    general = fold_name(row.0, row, listed, characters)
+    general = fold_name(row.0, row, names, lexicon.folding)
     kinds.add_row(
-      vocabulary.spellings(general),
-      row.1.map(name => fold_name(name, row, listed, characters)),
+      lexicon.vocabulary.spellings(general),
+      row.1.map(name => fold_name(name, row, names, lexicon.folding)),
     )
   }
 
@@ -56,12 +53,12 @@ fn Kinds.add_row(edit self, spellings: [Spelling], take row: List<Spelling>) {
   for spelling in spellings { @rows_by_spelling.get_or_insert(spelling, []).push(number) }
 }
 
-fn fold_name(name: Str, row: KindsRow, listed: Set<Spelling>, characters: Folding) -> Spelling
+fn fold_name(name: Str, row: KindsRow, names: Set<Spelling>, characters: Folding) -> Spelling
     fails BadKinds {
-  claim if succeeds { listed.has(result) }
+  claim if succeeds { names.has(result) }
 
   spelling = characters.fold(name).codes
-  if not listed.has(spelling) { fail :unlisted_name(name, row) }
+  if not names.has(spelling) { fail :unlisted_name(name, row) }
   spelling
 }
 

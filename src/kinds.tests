@@ -1,9 +1,11 @@
 import ./folded { codes_of }
+import ./tables { Tables }
 
 // Each name here is one letter, and a row is an ingredient and then its kinds.
 fn expanded(rows: [Str], terms: Str) -> List<Spelling> {
   table_rows = rows.map(row => ("{row[..1]}", row[1..].char_list().map(kind => "{kind}")))
-  kinds = Kinds.new(table_rows, Set.of(letters("abcde")), Folding.new([]), Vocabulary.new([]))
+  lexicon = Lexicon.new(Tables { ingredients: [["a"], ["b"], ["c"], ["d"], ["e"]] })
+  kinds = Kinds.new(table_rows, lexicon)
   kinds.expand(letters(terms)).keys().sorted()
 }
 
