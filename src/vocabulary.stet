@@ -118,7 +118,7 @@ pub spec fn Vocabulary.are_parts(self, parts: [List<Spelling>], text: [Code], en
 }
 
 // Returns the number of the row that has this spelling, or none if no row or several have it.
-pub fn Vocabulary.only_row_with(self, spelling: [Code]) -> Size? {
+pub inline fn Vocabulary.only_row_with(self, spelling: [Code]) -> Size? {
   claim if result is some(number) { number < @rows.size }
 
   if @rows_by_spelling.get(spelling) is some([number]) { number } else { none }
