@@ -8,18 +8,19 @@ import masks { bitmask_x64, clear_first_set_bit, first_set_bit }
 import ./folded { Code, end_mark, is_between_recipes, is_word }
 import ./spans { Span, are_staggered, is_covered }
 import ./trie {
-  Trie, child, childless, extends, goes_on, root_base, step_is_right, walk_starts_at_root,
+  Node, Trie, child, childless, extends, goes_on, root, root_base, step_is_right,
+  walk_starts_at_root,
 }
 import ./vocabulary { Spelling }
 
-pub type Ingredients { pub readonly trie: Trie, pub readonly longest: Size }
+pub type Ingredients { trie: Trie, pub readonly longest: Size }
   claim every name in @trie.names { is_word(name) and 1 < name.size <= @longest }
 
 pub fn Ingredients.new(rows: [List<Spelling>]) -> Ingredients {
   proved require every name in rows.flatten() { is_word(name) }
   claim result.names() == rows.flatten().filter(name => name.size > 1)
 
-  // Nothing is shorter than a name of one character.
+  // A name of one character can't hide a hit, since none is shorter.
   names = rows.flatten().filter(name => name.size > 1)
   var longest: Size = 0
   for name in names { longest = max(longest, name.size) }
@@ -85,6 +86,19 @@ pub fn Ingredients.longest_at(self, text: [Code], start: Size) -> Size {
   }
 
   longest
+}
+
+// Some codes that a name begins with. This lets a caller read a name a part at a time.
+pub type PartialName { node: Node }
+
+pub fn PartialName.empty() -> PartialName { PartialName { node: root } }
+
+// Whether the codes are all of a name. Like the rest of this module, it overlooks a name of one.
+pub fn PartialName.is_complete(self) -> Bool { @node.ends_name() }
+
+// Adds these codes, or returns none if no name goes on with them.
+pub fn Ingredients.follow(self, name: PartialName, codes: [Code]) -> PartialName? {
+  PartialName { node: try @trie.follow(name.node, codes) }
 }
 
 // Walks down the trie start from this many positions at a time, and all take each step together.

@@ -1,10 +1,12 @@
-// Splits the line from a search box into terms. Separators and signs are found before any folding,
+// Splits the line from a search box into terms.
+//
+// A line is made of chunks, with a gap of separators between each two. A term is one chunk, or
+// several that spell a name with their gaps. Separators and signs are found before any folding,
 // which would turn other characters into them.
 import unicode
 import ./folded { Code, can_cut }
 import ./folding { Folding }
-import ./ingredients { Ingredients }
-import ./trie { Node, root }
+import ./ingredients { Ingredients, PartialName }
 
 pub data Terms { wanted: List<Str> = [], unwanted: List<Str> = [] }
 
@@ -16,103 +18,126 @@ pub fn terms_of(line: Str, characters: Folding, ingredients: Ingredients) -> Ter
   claim result.has_no_empty()
 
   var reader = Reader { characters, ingredients }
+  if reader.is_one_name(line) { Terms { wanted: [line] } } else { reader.split(line) }
+}
 
-  // This is for a name that also begins or ends with a separator, which no term could take in.
-  if unicode.trim_where(line, is_separator).chars.any(is_separator) and reader.is_name(line) {
-    return Terms { wanted: [line] }
-  }
+// Reads one line.
+//
+// `ingredients` leaves out the names of one code. That's safe, since this only asks about several
+// chunks together, and each character folds to at least one code. (Marks can make a whole line one
+// character, but even that folds to several, unless a site has a row for that very character.)
+type Reader {
+  characters: read Folding,
+  ingredients: read Ingredients,
+
+  // A chunk is read again for each earlier one that could begin a name, but it's folded only once.
+  folds: Map<Str, List<Code>> = Map(),
+}
+
+// Whether the line has several chunks, and all of it is a name. That's how to type a name that
+// begins or ends with a separator, since `split` never takes in the gaps around a term.
+fn Reader.is_one_name(edit self, line: Str) -> Bool {
+  from line
+  claim if result { line.size > 0 }
+
+  has_several_chunks = unicode.trim_where(line, is_separator).chars.any(is_separator)
+
+  // A line with more characters than the longest name has codes needn't be folded.
+  has_several_chunks
+    and unicode.first_graphemes(line, @ingredients.longest).size == line.size
+    and @follow(PartialName.empty(), line) is some(name)
+    and name.is_complete()
+}
+
+fn Reader.split(edit self, take line: Str) -> Terms {
+  claim result.has_no_empty()
 
   var terms = Terms {}, rest = line, is_unwanted = false
   loop {
     decreases rest.size
 
-    (gap, stretch) = next_stretch(rest)
-    if stretch.is_empty() { return terms }
+    (gap, chunk) = next_chunk(rest)
+    if chunk.is_empty() { return terms }
 
-    ahead = rest[gap.size..]
-    (start, end) = reader.first_term(ahead, stretch.size)
-    is_unwanted = start > 0 or (is_unwanted and gap.chars.all(is_comma))
-    term = ahead[start..end]
-    if is_unwanted { terms.unwanted.push(term) } else { terms.wanted.push(term) }
-    rest = ahead[end..]
+    term = @first_term(rest[gap.size..], chunk.size)
+
+    // A sign holds for later terms too, until a gap between two of them has a space.
+    is_unwanted = term.has_sign or (is_unwanted and gap.chars.all(is_comma))
+    if is_unwanted { terms.unwanted.push(term.text) } else { terms.wanted.push(term.text) }
+    rest = term.rest
   }
 }
 
-// Returns the separators that the text begins with, and then all that comes before the next one.
-inline fn next_stretch(text: Str) -> (Str, Str) {
+// A term without its sign, whether it had one, and the rest of the line.
+data Term { text: Str, has_sign: Bool, rest: Str }
+
+inline fn Term.new(text: Str, size: Size, has_sign: Bool) -> Term {
+  proved require can_cut(text, size)
+
+  Term { text: text[..size], has_sign, rest: text[size..] }
+}
+
+// The text begins with a chunk of this size.
+fn Reader.first_term(edit self, take text: Str, chunk_size: Size) -> Term {
+  proved require chunk_size > 0 and can_cut(text, chunk_size)
+  claim result.text.size > 0 and result.rest.size < text.size
+
+  as_typed = @longest_name(text, chunk_size)
+  sign = sign_size(text[..chunk_size])
+  if sign == 0 { return Term(text, as_typed else chunk_size, has_sign: false) }
+
+  unsigned = text[sign..]
+  size = @longest_name(unsigned, chunk_size - sign) else (chunk_size - sign)
+
+  // A name's own first character isn't a sign, unless taking it off lets a name reach further.
+  if as_typed is some(signed_size) and signed_size >= sign + size {
+    Term(text, signed_size, has_sign: false)
+  } else {
+    Term(unsigned, size, has_sign: true)
+  }
+}
+
+// Returns the size of the longest name that the text's first two or more chunks spell.
+fn Reader.longest_name(edit self, text: Str, chunk_size: Size) -> Size? {
+  from text
+  proved require can_cut(text, chunk_size)
+  claim if result is some(size) { size > chunk_size and can_cut(text, size) }
+
+  var name = try @follow(PartialName.empty(), text[..chunk_size])
+  var done = chunk_size, longest: Size? = none
+  loop {
+    decreases text.size - done
+
+    (gap, chunk) = next_chunk(text[done..])
+    if chunk.is_empty() { return longest }
+
+    end = done + gap.size + chunk.size
+    name = @follow(name, text[done..end]) else return longest
+    if name.is_complete() { longest = end }
+    done = end
+  }
+}
+
+inline fn Reader.follow(edit self, name: PartialName, text: Str) -> PartialName? {
+  from text
+
+  @ingredients.follow(name, @folds.get_or_insert_by(text, () => @characters.fold(text).codes))
+}
+
+// Returns the gap that the text begins with, and the chunk after it. Either may be empty.
+inline fn next_chunk(text: Str) -> (Str, Str) {
   claim can_cut(text, result.0.size) and can_cut(text, result.0.size + result.1.size)
 
   (gap, ahead) = unicode.split_prefix_where(text, is_separator)
   (gap, unicode.split_prefix_where(ahead, char => not is_separator(char)).0)
 }
 
-// Finds the names in a line that run past a separator.
-type Reader {
-  characters: read Folding,
-  ingredients: read Ingredients,
-
-  // A stretch is read again for each earlier one that could begin a name, but it's folded only
-  // once.
-  folds: Map<Str, List<Code>> = Map(),
-}
-
-// Returns where the text's first term starts, which is after any sign, and where it ends. The text
-// begins with a stretch of this size.
-fn Reader.first_term(edit self, text: Str, size: Size) -> (Size, Size) {
-  from text
-  proved require size > 0 and can_cut(text, size)
-  claim result.0 < result.1 and can_cut(text, result.0) and can_cut(text, result.1)
-
-  name_end = @name_end(text, 0, size)
-  start = sign_size(text[..size])
-  if start == 0 { return (0, name_end else size) }
-
-  // A name's own first character isn't a sign, unless taking it off lets a name reach further.
-  end = @name_end(text, start, size) else size
-  if name_end is some(own_end) and own_end >= end { (0, own_end) } else { (start, end) }
-}
-
-// Returns the end of the last stretch, after the first, that completes a name from `start` on.
-fn Reader.name_end(edit self, text: Str, start: Size, first_end: Size) -> Size? {
-  from text
-  proved require start <= first_end and can_cut(text, start) and can_cut(text, first_end)
-  claim if result is some(end) { end > first_end and can_cut(text, end) }
-
-  var node = try @follow(root, text[start..first_end]), done = first_end, found: Size? = none
-  loop {
-    decreases text.size - done
-
-    (gap, stretch) = next_stretch(text[done..])
-    if stretch.is_empty() { return found }
-
-    end = done + gap.size + stretch.size
-    node = @follow(node, text[done..end]) else return found
-    if node.ends_name() { found = end }
-    done = end
-  }
-}
-
-fn Reader.is_name(edit self, text: Str) -> Bool {
-  from text
-
-  // Each character folds to at least one code, so a long line needn't be folded.
-  unicode.first_graphemes(text, @ingredients.longest).size == text.size
-    and @follow(root, text) is some(node)
-    and node.ends_name()
-}
-
-fn Reader.follow(edit self, node: Node, text: Str) -> Node? {
-  from text
-
-  @ingredients.trie.follow(node, @folds.get_or_insert_by(text, () => @characters.fold(text).codes))
-}
-
 // A sign that's alone is an ordinary character.
-fn sign_size(stretch: Str) -> Size {
-  claim (result == 0 or result < stretch.size) and can_cut(stretch, result)
+fn sign_size(chunk: Str) -> Size {
+  claim (result == 0 or result < chunk.size) and can_cut(chunk, result)
 
-  first = stretch.first_chars(1)
-  if first.size < stretch.size and first.chars.all(is_sign) { first.size } else { 0 }
+  first = chunk.first_chars(1)
+  if first.size < chunk.size and first.chars.all(is_sign) { first.size } else { 0 }
 }
 
 fn is_sign(char: Char) -> Bool {
