@@ -60,7 +60,7 @@ pub spec fn touches(cells: [Cell], hit: Span, byte: Byte) -> Bool {
 }
 
 // Whether one of the recipe's characters starts or ends at this offset.
-pub spec fn is_edge(cells: [Cell], recipe: Int, offset: Int) -> Bool {
+pub spec fn is_cell_edge(cells: [Cell], recipe: Int, offset: Int) -> Bool {
   opaque
 
   any position in 0..=cells.size {

@@ -2,7 +2,11 @@
 //
 // As in folding, a character is a grapheme. An edge is a place between two, or an end of the text.
 import unicode
-import ./folded { can_cut }
+
+// Whether `at` is in the text, and not inside a code point. The claims say no more of an edge.
+pub spec fn can_cut(text: [u8], at: Int) -> Bool {
+  0 <= at <= text.size and not is_continuation_byte(text, at)
+}
 
 // Returns the size of as many of the text's first characters as fit in `room` bytes.
 pub fn fitting_size(text: Str, room: Size) -> Size {
@@ -33,4 +37,12 @@ pub fn is_edge(text: Str, at: Size) -> Bool {
   claim if result { can_cut(text, at) }
 
   fitting_size(text, at) == at
+}
+
+pub proof fn code_point_starts_at_cut(text: Str, at: Int) {
+  require can_cut(text, at), at < text.size
+  claim utf8_whole(text, at) and can_cut(text, at + utf8_width(text[at]))
+
+  utf8_chars_cut(text, at)
+  utf8_rest(text.bytes[at..])
 }

@@ -5,7 +5,8 @@ part proofs/corpus
 import parallel
 import ./batch { Batch }
 import ./cells { Cell, cells_of, fit_index, offset_of, recipe_of }
-import ./folded { Code, Folded, can_cut, end_mark, has_no_end_mark, is_between_recipes }
+import ./characters { can_cut }
+import ./folded { Code, Folded, end_mark, has_no_end_mark, is_between_recipes }
 import ./ingredients { Ingredients, name_in_part }
 import ./layout { Layout }
 import ./pairs { PairIndex, max_positions }

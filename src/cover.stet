@@ -13,14 +13,14 @@ pub fn rarest_cover(counts: [Int]) -> List<Size> {
   var rarest_first = List.filled_by(counts.size, pair => pair)
   rarest_first.sort_by(pair => counts[pair])
 
-  var is_covered = List.filled(counts.size + 1, false), chosen = List<Size>()
+  var is_in_chosen = List.filled(counts.size + 1, false), chosen = List<Size>()
   for rank, pair in rarest_first {
-    invariant every done in rarest_first[..rank] { is_covered[done] and is_covered[done + 1] }
-    invariant every at in 0..=counts.size { not is_covered[at] or covers(chosen, at) }
+    invariant every done in rarest_first[..rank] { is_in_chosen[done] and is_in_chosen[done + 1] }
+    invariant every at in 0..=counts.size { not is_in_chosen[at] or covers(chosen, at) }
 
-    if is_covered[pair] and is_covered[pair + 1] { continue }
-    is_covered[pair] = true
-    is_covered[pair + 1] = true
+    if is_in_chosen[pair] and is_in_chosen[pair + 1] { continue }
+    is_in_chosen[pair] = true
+    is_in_chosen[pair + 1] = true
     chosen.push(pair)
   }
 

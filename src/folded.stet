@@ -1,6 +1,8 @@
 // Text that has been folded.
 part proofs/folded
 
+import ./characters { can_cut }
+
 pub const code_bits = 21
 
 // A code point. It's a plain number, so that vector instructions can work on it.
@@ -111,8 +113,4 @@ pub spec fn Folded.is_from(self, text: Str, done: Int) -> Bool {
     and sizes_agree(@sizes, @long_sizes)
     and @size_of_first(@sizes.size) == done
     and every count in 0..=@sizes.size { can_cut(text, @size_of_first(count)) }
-}
-
-pub spec fn can_cut(text: [u8], at: Int) -> Bool {
-  0 <= at <= text.size and not is_continuation_byte(text, at)
 }

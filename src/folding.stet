@@ -3,8 +3,9 @@
 // A character here is a grapheme: what a reader sees as one, such as ｶﾞ. One that the table doesn't
 // list is folded in pieces, so that ｶﾞ is still ｶﾞ when a stray mark follows it.
 import unicode
+import ./characters { can_cut }
 import ./folded {
-  Code, Folded, can_cut, character_is_added, code_of, has_no_end_mark, is_word, last_is_taken_back,
+  Code, Folded, character_is_added, code_of, has_no_end_mark, is_word, last_is_taken_back,
 }
 import ./shortcuts { Shortcuts }
 import ./tables { BadTable }

@@ -16,7 +16,7 @@ import ./proofs/offsets { is_short_for, lists_longs, recipe_lists_longs, recipes
 import ./row { Lane, Place, Row, lane_for, lane_places_hit, lane_settles_hit, row_size }
 import ./spans { Span, are_staggered, is_inside_longer }
 import ./stretch {
-  Stretch, counts_names, holding_describes, is_covered, many, same_marks, same_places, settles_hit,
+  Stretch, counts_names, holding_describes, is_hidden, many, same_marks, same_places, settles_hit,
   stretch_is_right, stretch_stays_right,
 }
 
@@ -326,7 +326,7 @@ inline fn Layout.is_inside_name(self, hit: Span) -> Bool {
 
   if head.open_names() == many and @more_open_names.get(number) is some(more) { around += more }
   proof settles_hit(head, tail, hit, @names, around)
-  is_covered(around, head, first, tail, last)
+  is_hidden(around, head, first, tail, last)
 }
 
 pub inline fn Layout.place(self, hit: Span) -> Place {

@@ -3,7 +3,7 @@ part proofs/matches
 
 import masks { clear_first_set_bit, first_set_bit }
 import ./cells {
-  Byte, Cell, are_whole_recipes, is_edge, is_in_one_recipe, recipe_of, start_of, touches,
+  Byte, Cell, are_whole_recipes, is_cell_edge, is_in_one_recipe, recipe_of, start_of, touches,
 }
 import ./highlights { Range, add_highlight, are_apart, is_lit }
 import ./layout { Layout }
@@ -36,7 +36,7 @@ pub spec fn are_whole(highlights: [Range], recipe: Int, cells: [Cell]) -> Bool {
   opaque
 
   are_apart(highlights) and every range in highlights {
-    is_edge(cells, recipe, range.start) and is_edge(cells, recipe, range.end)
+    is_cell_edge(cells, recipe, range.start) and is_cell_edge(cells, recipe, range.end)
   }
 }
 

@@ -9,7 +9,7 @@ import ./cover { covers, rarest_cover }
 import ./folded { Code, end_mark, is_between_recipes, is_word, occurs_at }
 import ./lookup { Lists, Lookup, Probe, is_list_of, is_probed, times_listed }
 import ./postings { Postings }
-import ./shard { Entry, Offset, Shard, entry_of, offset_in, offsets_rise, pair_in }
+import ./shard { Entry, Offset, Shard, entries_rise, entry_of, offset_in, pair_in }
 import ./tails { Pair, first_of, pair_of, second_of, shard_count, shard_of }
 
 pub const max_positions = (1 << 32) - 1

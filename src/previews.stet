@@ -1,6 +1,5 @@
 // Picks the part of a recipe to show on a page of results.
-import ./characters { edge_from, fitting_size, is_edge }
-import ./folded { can_cut }
+import ./characters { can_cut, edge_from, fitting_size, is_edge }
 import ./highlights { Range }
 
 // `text[preview.start..preview.end]` is what to show. That can be empty, so it isn't a Range. The

@@ -7,7 +7,7 @@ import ./detail { Within, bits_below, stretch_size }
 import ./proofs/counting { names_are_few }
 import ./spans { Span, are_staggered, is_inside_longer }
 import ./stretch {
-  Stretch, bytes_are_right, bytes_in_range, counts_names, is_covered, settles_hit, stretch_is_right,
+  Stretch, bytes_are_right, bytes_in_range, counts_names, is_hidden, settles_hit, stretch_is_right,
 }
 
 // The bytes of a recipe that a hit came from, widened to whole characters.
@@ -81,7 +81,7 @@ pub inline fn Row.place_all(edit self, count: Size) -> Verdicts {
 
     // Fewer than `many` names can end within a stretch, so any more that are open don't matter.
     around = stretch.names_started(first) - stretch.names_ended(last)
-    is_kept[k] = if is_covered(around, stretch, first, stretch, last) { 0 } else { 1 }
+    is_kept[k] = if is_hidden(around, stretch, first, stretch, last) { 0 } else { 1 }
     is_hard[k] = if (@lasts[k] < stretch_size) & stretch.is_usual() { 0 } else { 1 }
   }
 

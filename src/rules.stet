@@ -2,8 +2,9 @@
 //
 // A query is given as the spellings of each of its parts in turn.
 import ./cells { Byte, touches }
+import ./characters { can_cut }
 import ./corpus { Corpus }
-import ./folded { Code, can_cut, occurs_at }
+import ./folded { Code, occurs_at }
 import ./matches { Match, is_highlighted }
 import ./spans { Span }
 import ./vocabulary { Spelling, spells }

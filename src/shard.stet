@@ -37,7 +37,7 @@ pub fn Shard.new() -> Shard {
 
 pub spec fn Shard.list_of(self, pair: Pair) -> [u32] { @lists.get(pair) else [] }
 
-pub spec fn offsets_rise(entries: [Entry]) -> Bool {
+pub spec fn entries_rise(entries: [Entry]) -> Bool {
   every j in 0..entries.size {
     every i in 0..j { offset_in(entries[i]) < offset_in(entries[j]) }
   }
@@ -48,7 +48,7 @@ const lookahead = 16
 
 // Adds entries whose offsets are from `start`.
 pub simd fn Shard.add(edit self, entries: [Entry], start: u32) {
-  proved require offsets_rise(entries)
+  proved require entries_rise(entries)
   proved require every entry in entries { @end <= start + offset_in(entry) < u32.max_value() }
   claim @adds(old self, entries, entries.size, start)
 

@@ -2,9 +2,10 @@
 part proofs/shortcuts
 
 import masks { bitmask_x32, bitmask_x64, clear_first_set_bit, first_set_bit }
+import ./characters { can_cut, code_point_starts_at_cut }
 import ./folded {
-  Code, Folded, ShortSize, can_cut, code_bits, code_point_starts_at_cut, end_mark, has_no_end_mark,
-  is_word, long, short_ones_are_added,
+  Code, Folded, ShortSize, code_bits, end_mark, has_no_end_mark, is_word, long,
+  short_ones_are_added,
 }
 
 // Between two code points from these ranges, a character always ends. They hold nearly all that a

@@ -1,7 +1,7 @@
 // Makes a line's matches out of those of its phrases.
 part proofs/sieve
 
-import ./cells { Byte, Cell, is_edge }
+import ./cells { Byte, Cell, is_cell_edge }
 import ./highlights { Range, add_highlight, are_apart, is_lit }
 import ./matches { Match, are_tidy, are_whole, is_highlighted, matches_join }
 

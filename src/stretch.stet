@@ -139,7 +139,7 @@ pub inline fn Stretch.names_ended(self, before: Bit) -> Int {
 // Names end in the order that they start. So if `around` more have started before a hit's first
 // position than have ended before its last, that many cover it, and start earlier. If that's 0, the
 // next name covers it if it starts with the hit, and doesn't end with it.
-pub inline fn is_covered(around: Int, head: Stretch, first: Bit, tail: Stretch, last: Bit) -> Bool {
+pub inline fn is_hidden(around: Int, head: Stretch, first: Bit, tail: Stretch, last: Bit) -> Bool {
   around > -Int((head.name_starts >> first) & ~(tail.name_ends >> last) & 1)
 }
 

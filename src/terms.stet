@@ -4,7 +4,8 @@
 // several that spell a name with their gaps. Separators and signs are found before any folding,
 // which would turn other characters into them.
 import unicode
-import ./folded { Code, can_cut }
+import ./characters { can_cut }
+import ./folded { Code }
 import ./folding { Folding }
 import ./ingredients { Ingredients, PartialName }
 

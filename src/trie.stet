@@ -93,11 +93,11 @@ fn children_of(
       or start == members.size
       or members[start - 1][depth] < members[start][depth]
     invariant every child in children {
-      start > 0 and code_of(child, depth) <= members[start - 1][depth]
+      start > 0 and child_code(child, depth) <= members[start - 1][depth]
     }
 
     invariant every i in 0..start {
-      any child in children { code_of(child, depth) == members[i][depth] }
+      any child in children { child_code(child, depth) == members[i][depth] }
     }
 
     decreases members.size - start
@@ -117,7 +117,7 @@ fn children_of(
 fn free_base(nodes: [Node], children: [[Spelling]], depth: Size, from: Size) -> Size {
   proved require every child in children { child.size > 0 and child[0].size > depth }
   claim from <= result <= last_base
-  claim every child in children { node_at(nodes, result + code_of(child, depth)) == Node {} }
+  claim every child in children { node_at(nodes, result + child_code(child, depth)) == Node {} }
 
   for base in from..=Int(last_base) {
     if not children.any(child => is_taken(nodes, base + child[0][depth])) { return base }
@@ -145,7 +145,10 @@ fn add_children(
   proved require prefix.size == depth
     and are_children(children, prefix, names)
     and base <= last_base
-  proved require every child in children { node_at(nodes, base + code_of(child, depth)) == Node {} }
+  proved require every child in children {
+    node_at(nodes, base + child_code(child, depth)) == Node {}
+  }
+
   claim old nodes.size <= nodes.size <= max(old nodes.size, base + (1 << code_bits))
   claim adds_children(old nodes, old branches, nodes, branches, base, prefix, names)
   claim has_children(nodes, base, prefix, names)
@@ -153,7 +156,8 @@ fn add_children(
   for turn, child in children {
     invariant adds_children(old nodes, old branches, nodes, branches, base, prefix, names)
     invariant every i in 0..turn {
-      node_at(nodes, base + code_of(children[i], depth)).label / 2 == code_of(children[i], depth)
+      node_at(nodes, base + child_code(children[i], depth)).label / 2
+        == child_code(children[i], depth)
     }
 
     code = child[0][depth]

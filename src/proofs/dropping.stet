@@ -3,12 +3,14 @@
 // A search drops each hit that lies inside a longer name, and doesn't ask whose name that is. If
 // it's one of the query's own spellings, then it's a hit too. So either its highlight takes in the
 // shorter hit's, or it lies inside a still longer name, which covers them both.
-import ../cells { Byte, is_edge, is_in_one_recipe, offset_of, recipe_of, touches }
+import ../cells { Byte, is_cell_edge, is_in_one_recipe, offset_of, recipe_of, touches }
+import ../characters { can_cut }
 import ../corpus { Corpus, are_cells_of }
-import ../folded { Code, can_cut, occurs_at }
+import ../finder { Finder }
+import ../folded { Code, occurs_at }
 import ../matches { Match, are_tidy, are_whole, is_highlighted }
 import ../rules {
-  fit_recipes, is_dropped, is_hit, is_name, show_just_the_hits, show_each_exact_hit,
+  fit_recipes, is_dropped, is_hit, is_name, show_each_exact_hit, show_just_the_hits,
 }
 import ../search { Search, hit_is_in_one_recipe, is_kept }
 import ../spans { Span }
@@ -16,7 +18,6 @@ import ../vocabulary {
   Spelling, Vocabulary, are_words, spell_alike, spelled_has_no_end_mark, text_spells_itself,
 }
 import ./offsets { offsets_rise }
-import ../finder { Finder }
 
 pub spec fn is_query(query: [List<Spelling>]) -> Bool {
   query.size > 0 and every part in query { are_words(part) }

@@ -52,11 +52,3 @@ pub proof fn last_is_taken_back(was: Folded, now: Folded, text: Str, done: Int) 
 
   prove sizes_agree(now.sizes, now.long_sizes)
 }
-
-pub proof fn code_point_starts_at_cut(text: Str, at: Int) {
-  require can_cut(text, at), at < text.size
-  claim utf8_whole(text, at) and can_cut(text, at + utf8_width(text[at]))
-
-  utf8_chars_cut(text, at)
-  utf8_rest(text.bytes[at..])
-}

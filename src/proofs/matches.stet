@@ -35,8 +35,8 @@ spec fn Grouping.can_add(self, place: Place, cells: [Cell]) -> Bool {
   @is_tidy(cells)
     and @is_up_to(place.recipe, place.start)
     and place.start < place.end
-    and is_edge(cells, place.recipe, place.start)
-    and is_edge(cells, place.recipe, place.end)
+    and is_cell_edge(cells, place.recipe, place.start)
+    and is_cell_edge(cells, place.recipe, place.end)
 }
 
 spec fn Grouping.adds(self, earlier: Grouping, place: Place, cells: [Cell]) -> Bool {

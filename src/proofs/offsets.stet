@@ -1,6 +1,6 @@
 // Facts about cells that a layout's proofs need.
 import ../cells {
-  Cell, are_whole_recipes, cell_at, cells_of, is_edge, is_in_one_recipe, offset_of, recipe_of,
+  Cell, are_whole_recipes, cell_at, cells_of, is_cell_edge, is_in_one_recipe, offset_of, recipe_of,
   start_of,
 }
 import ../folded { ShortSize, long, long_count, sizes_agree }
@@ -85,7 +85,7 @@ proof fn position_is_in_character(cells: [Cell], position: Int) {
   decreases position
   claim start_of(cells, position) <= offset_of(cells, position)
   claim start_of(cells, position) < offset_of(cells, position + 1)
-  claim is_edge(cells, recipe_of(cells, position), start_of(cells, position))
+  claim is_cell_edge(cells, recipe_of(cells, position), start_of(cells, position))
 
   if cells[position].size == 0 { position_is_in_character(cells, position - 1) }
 }
@@ -110,8 +110,8 @@ pub proof fn hit_has_whole_characters(cells: [Cell], hit: Span) {
 
   spec recipe = recipe_of(cells, hit.start)
   claim start_of(cells, hit.start) < offset_of(cells, hit.end)
-  claim is_edge(cells, recipe, start_of(cells, hit.start))
-  claim is_edge(cells, recipe, offset_of(cells, hit.end))
+  claim is_cell_edge(cells, recipe, start_of(cells, hit.start))
+  claim is_cell_edge(cells, recipe, offset_of(cells, hit.end))
 
   position_is_in_character(cells, hit.start)
 }

@@ -35,7 +35,7 @@ spec fn has_share(shard: Shard, own: Int, text: [Code], end: Int) -> Bool {
 spec fn is_hand(hand: [Entry], own: Int, text: [Code], first: Int, count: Int) -> Bool {
   opaque
 
-  offsets_rise(hand) and every entry: Entry {
+  entries_rise(hand) and every entry: Entry {
     hand.has(entry)
       == (offset_in(entry) < count
         and has_own_pair(text, first + offset_in(entry), pair_in(entry), own))
@@ -88,7 +88,7 @@ proof fn one_more_is_dealt(
 proof fn hand_is_in_text(hand: [Entry], own: Int, text: [Code], start: Size, first: Size) {
   require start <= text.size, is_hand(hand, own, text[start..], first, deal_size)
   claim is_hand(hand, own, text, start + first, deal_size)
-  claim offsets_rise(hand) and every entry in hand { start + first + offset_in(entry) < text.size }
+  claim entries_rise(hand) and every entry in hand { start + first + offset_in(entry) < text.size }
 }
 
 proof fn hand_is_added(

@@ -27,7 +27,7 @@ pub spec fn Lane.is_kept(self) -> Bool {
   opaque
 
   around = @stretch.names_started(@first) - @stretch.names_ended(@last_within())
-  not is_covered(around, @stretch, @first, @stretch, @last_within())
+  not is_hidden(around, @stretch, @first, @stretch, @last_within())
 }
 
 pub spec fn Lane.has_place(self, place: Place) -> Bool {

@@ -29,7 +29,7 @@ spec fn are_sound(all: [Sighting], found: [List<Match>], cells: [Cell]) -> Bool 
 
 spec fn have_edges(ranges: [Range], recipe: Int, cells: [Cell]) -> Bool {
   every range in ranges {
-    is_edge(cells, recipe, range.start) and is_edge(cells, recipe, range.end)
+    is_cell_edge(cells, recipe, range.start) and is_cell_edge(cells, recipe, range.end)
   }
 }
 

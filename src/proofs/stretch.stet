@@ -22,7 +22,7 @@ pub proof fn same_marks(a: Stretch, b: Stretch, origin: Int, names: [Span]) {
   prove every bit in 0..stretch_size { b.marks(bit, origin + bit, names) }
 }
 
-// `is_covered` gives the rule's answer, if it's told how many names are around the hit.
+// `is_hidden` gives the rule's answer, if it's told how many names are around the hit.
 pub proof fn settles_hit(head: Stretch, tail: Stretch, hit: Span, names: [Span], around: Int) {
   spec first = Int(hit.start) % stretch_size
   spec last = (Int(hit.end) - 1) % stretch_size
@@ -31,7 +31,7 @@ pub proof fn settles_hit(head: Stretch, tail: Stretch, hit: Span, names: [Span],
   require head.marks_all(hit.start - first, names), tail.marks_all(hit.end - 1 - last, names)
   require around == started(names, hit.start) - ended(names, hit.end - 1)
 
-  claim is_covered(around, head, first, tail, last) == is_inside_longer(hit, names)
+  claim is_hidden(around, head, first, tail, last) == is_inside_longer(hit, names)
 
   counting_finds_covers(names, hit)
 }

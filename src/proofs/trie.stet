@@ -106,26 +106,28 @@ spec fn are_all_with(members: [Spelling], prefix: [Code], size: Int, names: [Spe
     and every name in names { members.has(name) or not extends(name, prefix, size) }
 }
 
-spec fn code_of(child: [Spelling], depth: Int) -> Code {
+spec fn child_code(child: [Spelling], depth: Int) -> Code {
   if child.size > 0 and 0 <= depth < child[0].size { child[0][depth] } else { 0 }
 }
 
 spec fn is_child(child: [Spelling], prefix: [Code], names: [Spelling]) -> Bool {
   child.size > 0
     and child[0].size > prefix.size
-    and code_of(child, prefix.size) != end_mark
-    and are_all_with(child, prefix + [code_of(child, prefix.size)], 0, names)
+    and child_code(child, prefix.size) != end_mark
+    and are_all_with(child, prefix + [child_code(child, prefix.size)], 0, names)
 }
 
 spec fn are_children(children: [[Spelling]], prefix: [Code], names: [Spelling]) -> Bool {
   depth = prefix.size
   (every child in children { is_child(child, prefix, names) })
     and (every j in 0..children.size {
-      every i in 0..j { code_of(children[i], depth) < code_of(children[j], depth) }
+      every i in 0..j {
+        child_code(children[i], depth) < child_code(children[j], depth)
+      }
     })
     and every name in names {
       if extends(name, prefix, depth + 1) {
-        any child in children { code_of(child, depth) == name[depth] }
+        any child in children { child_code(child, depth) == name[depth] }
       }
     }
 }
