@@ -80,8 +80,8 @@ pub fn Ingredients.longest_at(self, text: [Code], start: Size) -> Size {
     proof walk_goes_on(self, text, start, at, base, longest)
     code = text[at]
     node = child(@trie.nodes, base, code)
-    if node.label / 2 != code { break }
-    if node.label % 2 == 1 { longest = at + 1 - start }
+    if not node.has_code(code) { break }
+    if node.ends_name() { longest = at + 1 - start }
     base = node.base
   }
 
@@ -221,7 +221,7 @@ inline fn Ingredients.start_walks(self, text: [Code], edit walks: [Walk; round_s
     first = child(nodes, root_base, text[start])
     second = child(nodes, first.base, text[start + 1])
     walks[count] = Walk { start: u32(start), base: first.base }
-    count += Int((first.label / 2 == text[start]) & (second.label / 2 == text[start + 1]))
+    count += Int(first.has_code(text[start]) & second.has_code(text[start + 1]))
   }
 
   count
@@ -281,11 +281,10 @@ inline fn Ingredients.advance_walks(
     proof walk_goes_on(self, text, walk.start, walk.start + size, walk.base, longest[walk.start])
     code = ahead[walk.start]
     node = child(nodes, walk.base, code)
-    longest[walk.start] =
-      max(longest[walk.start], longer * u32(Int(node.label == 2 * u32(code) + 1)))
+    longest[walk.start] = max(longest[walk.start], longer * u32(Int(node.ends_name_with(code))))
     walks[kept] = Walk { start: walk.start, base: node.base }
 
-    kept += Int((node.label / 2 == code) & (node.base != childless))
+    kept += Int(node.has_code(code) & (node.base != childless))
   }
 
   kept

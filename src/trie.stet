@@ -179,14 +179,19 @@ pub inline fn child(nodes: [Node], base: u32, code: Code) -> Node {
 
 pub const root = Node { label: 0, base: root_base }
 
-pub fn Node.ends_name(self) -> Bool { @label % 2 == 1 }
+pub inline fn Node.has_code(self, code: Code) -> Bool { @label / 2 == code }
+
+pub inline fn Node.ends_name(self) -> Bool { @label % 2 == 1 }
+
+// Both of those in one comparison, for the loop that finds names, which has no branches.
+pub inline fn Node.ends_name_with(self, code: Code) -> Bool { @label == 2 * u32(code) + 1 }
 
 // Returns the node that these further codes lead to, or none if no name goes on with them.
 pub fn Trie.follow(self, from: Node, codes: [Code]) -> Node? {
   var node = from
   for code in codes {
     node = child(@nodes, node.base, code)
-    if node.label / 2 != code { return none }
+    if not node.has_code(code) { return none }
   }
 
   node
@@ -219,8 +224,8 @@ pub proof fn step_is_right(trie: Trie, word: [Code], base: u32, code: Code) {
 
   spec node = child(trie.nodes, base, code)
   spec longer = word + [code]
-  claim trie.names.has(longer) == (node.label == 2 * code + 1)
-  claim if node.label / 2 == code {
+  claim trie.names.has(longer) == node.ends_name_with(code)
+  claim if node.has_code(code) {
     trie.leads_to(longer, node.base) and code != end_mark
   } else {
     not goes_on(longer, trie.names)

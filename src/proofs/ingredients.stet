@@ -49,13 +49,13 @@ proof fn walk_goes_on(
 
   spec code = text[at]
   spec node = child(names.trie.nodes, base, code)
-  spec best = if node.label == 2 * code + 1 { at + 1 - start } else { longest }
+  spec best = if node.ends_name_with(code) { at + 1 - start } else { longest }
   claim longest <= at - start and names.is_longest(text, start, best, at + 1)
-  claim if node.label / 2 == code {
+  claim if node.has_code(code) {
     code != end_mark and names.has_walked(text, start, at + 1, node.base)
   }
 
-  claim if node.label / 2 != code or node.base == childless {
+  claim if not node.has_code(code) or node.base == childless {
     names.is_longest(text, start, best, text.size)
   }
 }
@@ -65,7 +65,7 @@ proof fn first_two_steps(names: Ingredients, text: [Code], start: Int) {
 
   spec first = child(names.trie.nodes, root_base, text[start])
   spec second = child(names.trie.nodes, first.base, text[start + 1])
-  claim if first.label / 2 == text[start] and second.label / 2 == text[start + 1] {
+  claim if first.has_code(text[start]) and second.has_code(text[start + 1]) {
     names.has_walked(text, start, start + 1, first.base)
       and names.is_longest(text, start, 0, start + 1)
   } else {
