@@ -135,14 +135,7 @@ fn Query.starts_of(
   claim are_starts(result, text, word, part.start, part.end)
 
   match source {
-    :indexed(lookups, span) => {
-      lookup = lookups[piece][at]
-      starts = lookup.starts_in(span)
-      starts
-    }
-    :waiting(batch) => {
-      starts = batch.find(@pieces[piece][at])
-      starts
-    }
+    :indexed(lookups, span) => lookups[piece][at].starts_in(span)
+    :waiting(batch) => batch.find(@pieces[piece][at])
   }
 }

@@ -184,15 +184,11 @@ inline fn decode_at(text: Str, done: Size, edit window: Window) -> u64 {
 
   rest = text.bytes[done..]
   rest.prefetch(lookahead)
-  if rest.size >= read_size {
-    starts = decode(rest, edit window)
-    return starts
-  }
+  if rest.size >= read_size { return decode(rest, edit window) }
 
   var padded = [u8(0); read_size]  // A zero has no shortcut, so it ends the run.
   padded[..rest.size].copy_from(rest)
-  starts = decode(padded, edit window)
-  starts
+  decode(padded, edit window)
 }
 
 // Decodes a code point at every byte, or 0 for one of four bytes. Returns a bit for each byte at
