@@ -41,10 +41,8 @@ fn Reader.is_one_name(edit self, line: Str) -> Bool {
   from line
   claim if result { line.size > 0 }
 
-  has_several_chunks = unicode.trim_where(line, is_separator).chars.any(is_separator)
-
   // A line with more characters than the longest name has codes needn't be folded.
-  has_several_chunks
+  has_several_chunks(line)
     and unicode.first_graphemes(line, @ingredients.longest).size == line.size
     and @follow(PartialName.empty(), line) is some(name)
     and name.is_complete()
@@ -123,6 +121,12 @@ inline fn Reader.follow(edit self, name: PartialName, text: Str) -> PartialName?
   from text
 
   @ingredients.follow(name, @folds.get_or_insert_by(text, () => @characters.fold(text).codes))
+}
+
+fn has_several_chunks(text: Str) -> Bool {
+  claim if result { text.size > 0 }
+
+  unicode.trim_where(text, is_separator).chars.any(is_separator)
 }
 
 // Returns the gap that the text begins with, and the chunk after it. Either may be empty.
