@@ -115,12 +115,10 @@ fn mark_batch(
   spec var done = Int(batch.start)
   for at, run in runs {
     invariant done == end_before(runs, at, batch.start) and 0 <= done <= text.size
-    invariant layout.cells == old layout.cells and is_between_recipes(text, done)
 
     // No name crosses from one run to the next, so each run's names just follow the others.
     invariant ingredients.are_outermost(layout.names, text[..done], 0, done)
 
-    prove run.start == done and batch.start <= run.start <= run.end and run.end <= text.size
     proof outermost_names_join(ingredients, layout.names, found[at], text, done, run.end)
     layout.mark_names(found[at])
     spec done = run.end

@@ -149,7 +149,6 @@ fn Finder.gather(self, parts: [Span]) -> List<Match> {
   claim @answers(result, 0, @corpus().waiting.start)
 
   var all = List<Match>(), found = List<List<Match>>(), done: Size = 0
-  proof nothing_answers_nothing(self)
   while done < parts.size {
     // `all` has the earlier rounds' matches, and `found` has the last round's.
     invariant done <= parts.size and @have_gathered(all, found, parts, done)

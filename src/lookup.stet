@@ -138,10 +138,8 @@ inline fn intersection_in(probes: [Probe], part: Span) -> List<u32> {
   rarest = probes[0]
   rarest.list.append_to(edit starts, part.start + rarest.offset, part.end)
 
-  spec pairs = starts
   for at in 0..starts.size { starts[at] = u32(starts[at] - rarest.offset) }
 
-  proof candidates_pass_rarest(probes, part, pairs, starts)
   for turn in 1..probes.size {
     invariant rise(starts)
       and every start: u32 { starts.has(start) == passes(probes, turn, part, start) }

@@ -49,7 +49,6 @@ pub simd fn matches_for(hits: [Span], layout: Layout) -> List<Match> {
   }
 
   if hits.is_empty() { return [] }
-  proof offsets_rise(layout.cells, hits[0].start, hits[hits.size - 1].start)
   spanned = layout.place(hits[hits.size - 1]).recipe - layout.place(hits[0]).recipe + 1
 
   var grouping = Grouping {}, row = Row.new(), at: Size = 0

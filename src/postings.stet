@@ -362,7 +362,6 @@ inline fn Postings.visits_for(self, starts: [u32], offset: Size) -> List<Visit> 
   }
 
   var visits = List<Visit>(), block: Size = 0, next: Size = 0
-  proof skips_end_blocks(self)
   while next < starts.size {
     invariant block <= @skips.size and next == end_of(visits, visits.size)
     invariant next >= starts.size or @is_past(block, starts[next] + offset)
@@ -417,8 +416,6 @@ inline fn has(positions: Block, lasts: [u32; rows], wanted: u32) -> Bool {
 
   var passed = u32(0)
   for k in 0..rows {
-    invariant every row in 0..32 { has_bit(passed, row) == (row < k and lasts[row] < wanted) }
-
     passed |= if lasts[k] < wanted { u32(1) << k } else { 0 }
   }
 

@@ -159,7 +159,6 @@ pub fn Shard.seconds_of(self, first: Code) -> [Code] {
   claim are_different(result)
   claim every second: Code { result.has(second) or @list_of(pair_of(first, second)) == [] }
 
-  proof unfold are_seconds(@seconds, @tails)
   seconds = @seconds.get(first) else return []
   for second in seconds { @tails.prefetch_slot(pair_of(first, second)) }
   seconds

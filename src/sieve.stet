@@ -92,7 +92,6 @@ pub fn Sieve.sift(
     start = end
   }
 
-  proof sightings_show_all(all, lists)
   matches
 }
 

@@ -78,14 +78,12 @@ fn merge(a: [Span], b: [Span]) -> List<Span> {
   while a_start + 1 < a_end and b_start + 1 < b_end {
     (a_first, b_first) = (a[a_start], b[b_start])
     is_a_first = a_first.start <= b_first.start
-    proof first_is_merged(merged, a, a_start, a_end, b, b_start, b_end, is_a_first)
     merged[a_start + b_start] = if is_a_first { a_first } else { b_first }
     a_start += Int(is_a_first)
     b_start += Int(not is_a_first)
 
     (a_last, b_last) = (a[a_end - 1], b[b_end - 1])
     is_a_last = a_last.start > b_last.start
-    proof last_is_merged(merged, a, a_start, a_end, b, b_start, b_end, is_a_last)
     merged[a_end + b_end - 1] = if is_a_last { a_last } else { b_last }
     a_end -= Int(is_a_last)
     b_end -= Int(not is_a_last)

@@ -154,7 +154,6 @@ fn add_children(
   claim has_children(nodes, base, prefix, names)
 
   for turn, child in children {
-    invariant adds_children(old nodes, old branches, nodes, branches, base, prefix, names)
     invariant every i in 0..turn {
       node_at(nodes, base + child_code(children[i], depth)).label / 2
         == child_code(children[i], depth)

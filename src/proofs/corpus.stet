@@ -35,11 +35,7 @@ proof fn recipe_has_its_cells(
       and (recipes + [written]).get(recipe_of(all, position)) is some(recipe)
       and can_cut(recipe, offset_of(all, position))
   } by {
-    if position < cells.size {
-      later_cells_change_nothing(cells, added, position)
-    } else {
-      cells_follow_sizes(cells, folded, position - cells.size)
-    }
+    if position >= cells.size { cells_follow_sizes(cells, folded, position - cells.size) }
   }
 }
 

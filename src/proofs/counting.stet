@@ -50,14 +50,11 @@ pub proof fn counting_finds_covers(names: [Span], hit: Span) {
   spec ends_with = ended(names, hit.end) > ended(names, hit.end - 1)
   claim is_inside_longer(hit, names) == (around + Int(starts_with and not ends_with) > 0)
 
-  counts_step(names, hit.end - 1)
   counted_come_first(names, hit.end - 1)
-  counted_come_first(names, hit.start)
-  counted_come_first(names, hit.start + 1)
-  counted_come_first(names, hit.end)
+
+  next = ended(names, hit.end - 1)
 
   // If any name covers the hit, then so does the first that hasn't ended before its last position.
-  next = ended(names, hit.end - 1)
   prove if around + Int(starts_with and not ends_with) > 0 {
     names[next].covers(hit) and names[next] != hit
   }

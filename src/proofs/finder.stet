@@ -15,8 +15,6 @@ proof fn match_has_a_hit(search: Finder, matches: [Match], at: Int, from: Int, t
 pub proof fn recipes_differ_across(corpus: Corpus, earlier: Int, cut: Int, later: Int) {
   require 0 <= earlier < cut <= later, is_between_recipes(corpus.text, cut)
   claim recipe_of(corpus.layout.cells, earlier) < recipe_of(corpus.layout.cells, later)
-
-  counts_rise(corpus.layout.cells, earlier, cut - 1)
 }
 
 proof fn answers_join(search: Finder, a: [Match], b: [Match], from: Int, cut: Int, to: Int) {
@@ -35,8 +33,6 @@ proof fn answers_join(search: Finder, a: [Match], b: [Match], from: Int, cut: In
     }
   }
 }
-
-proof fn nothing_answers_nothing(search: Finder) { claim search.answers([], 0, 0) }
 
 // Whether `all`, and then each of `found`, has the matches in the first `done` parts.
 spec fn Finder.have_gathered(

@@ -29,20 +29,6 @@ proof fn sorted_ones_rise(unsorted: [u32], sorted: [u32]) {
     and every position: u32 { sorted.has(position) == (unsorted.count_of(position) > 0) }
 }
 
-proof fn candidates_pass_rarest(probes: [Probe], part: Span, pairs: [u32], starts: [u32]) {
-  require probes.size > 0, rise(pairs), starts.size == pairs.size
-
-  spec rarest = probes[0]
-
-  require every i, start in starts { start == pairs[i] - rarest.offset }
-  require every position: u32 {
-    pairs.has(position)
-      == (rarest.list.positions.has(position) and part.start + rarest.offset <= position < part.end)
-  }
-
-  claim rise(starts) and every start: u32 { starts.has(start) == passes(probes, 1, part, start) }
-}
-
 proof fn probes_find_word(probes: [Probe], word: [Code], text: [Code], part: Span) {
   require is_word(word), is_between_recipes(text, part.end), probes.size > 0
   require every probe in probes { probe.is_for(word, text) }
@@ -59,7 +45,6 @@ proof fn probes_find_word(probes: [Probe], word: [Code], text: [Code], part: Spa
 
     if not passes(probes, probes.size, part, start) {
       // A word has no end mark, so it can't reach the one that ends the part.
-      unfold occurs_at(text, word, start)
       prove word.get(part.end - 1 - start) != end_mark
     }
   }

@@ -153,16 +153,6 @@ spec fn puts_row(was: [u32], now: [u32], bit: Int, gaps: Block, row: Int) -> Boo
     }
 }
 
-proof fn shifted_bits(word: u32, gap: u32, shift: Lane32, k: Lane32) {
-  claim has_bit(word | (gap <<% shift), k) == (has_bit(word, k) or has_bit(gap, k - shift))
-  claim has_bit((gap >> 1) >> (31 - shift), k) == has_bit(gap, 32 + k - shift)
-}
-
-proof fn no_wider_bits(gap: u32, width: Width, k: Int) {
-  require fits(gap, width), k >= width
-  claim not has_bit(gap, k)
-}
-
 proof fn row_is_written(
   was: [u32],
   now: [u32],
@@ -179,8 +169,6 @@ proof fn row_is_written(
     == if bit < first { lane_bit(was, lane, bit) } else { has_bit(gap, bit - first) }
 
   prove bit < first or not lane_bit(was, lane, bit)
-  word = word_at(was, lane, bit / 32)
-  shifted_bits(word, gap, first % 32, bit % 32)
 }
 
 proof fn one_more_row(
@@ -201,9 +189,6 @@ proof fn one_more_row(
 
   prove every lane in 0..lanes {
     every bit: Size { bit < start + width or not lane_bit(now, lane, bit) }
-  } by {
-    row_is_written(was, now, start, gaps, row, lane, bit)
-    no_wider_bits(gaps[row * lanes + lane], width, bit - start)
   }
 
   prove every lane in 0..lanes {
@@ -285,7 +270,6 @@ proof fn packed_is_appended(
   claim is_clear_from(now, start + rows * width) and agree_below(now, was, start)
   claim has_rows(now, start, width, gaps, rows)
 
-  origin = skip.bits_before_word()
   prove every lane in 0..lanes {
     every bit: Size { bit < start + rows * width or not lane_bit(now, lane, bit) }
   } by {
@@ -296,7 +280,6 @@ proof fn packed_is_appended(
     every bit in 0..start { lane_bit(now, lane, bit) == lane_bit(was, lane, bit) }
   } by {
     appended_bit(was, now, packed, skip, lane, bit)
-    if bit >= origin { resumed_bit(was, resumed, skip, lane, bit - origin) }
   }
 
   prove every i in 0..block_size {

@@ -1,12 +1,6 @@
 // Why the blocks that a search skips have nothing that it wants.
 part of postings
 
-proof fn skips_end_blocks(list: Postings) {
-  claim every block, skip in list.skips {
-    skip.last == list.positions[block_size * block + block_size - 1]
-  }
-}
-
 proof fn more_are_read(list: [u32], done: Int, next: Int, from: Int, to: Int) {
   require 0 <= done <= next <= list.size, rise(list)
   claim those_in(list[..next], from, to)
@@ -22,7 +16,6 @@ proof fn those_in_are_a_run(list: [u32], start: Int, end: Int, from: Int, to: In
   claim those_in(list, from, to) == list[start..end]
 
   more_are_read(list, start, end, from, to)
-  more_are_read(list, end, list.size, from, to)
 }
 
 proof fn earlier_blocks_have_none(list: Postings, first: Int, from: Int, to: Int) {

@@ -41,15 +41,6 @@ proof fn marked_names_are_enough(corpus: Corpus, hit: Span) {
   }
 }
 
-proof fn batch_has_its_own_names(corpus: Corpus, hit: Span) {
-  spec cut = corpus.waiting.start
-  spec ingredients = corpus.ingredients
-
-  require cut <= hit.start < hit.end
-
-  claim ingredients.hides(corpus.waiting.codes, cut, hit) == ingredients.hides(corpus.text, 0, hit)
-}
-
 proof fn indexed_matches_answer(search: Search, hits: [Span], matches: [Match], part: Span) {
   spec corpus = search.corpus
 
@@ -84,9 +75,7 @@ proof fn waiting_matches_answer(
   claim search.answers(matches, part.start, part.end)
 
   hits_can_be_placed(search, hits, part)
-  prove every hit: Span { search.settles(hit, kept, part) } by {
-    if hits.has(hit) { batch_has_its_own_names(corpus, hit) }
-  }
+  prove every hit: Span { search.settles(hit, kept, part) }
 
   settled_hits_answer(search, kept, matches, part)
 }

@@ -160,14 +160,10 @@ proof fn entries_follow_text(
     and is_next_start(text, done + nth_bit(starts, count), end)
   claim end >= next + count and starts.count_ones() > 0
 
-  if count == 0 {
-    prove has_bit(starts, next - done) and every k in 0..next - done { not has_bit(starts, k) }
-  } else {
+  if count > 0 {
     entries_follow_text(table, text, done, next, window, starts, entries, count - 1)
     later_bits_are_left(starts, count - 1)
-    bit = nth_bit(starts, count - 1)
     entry = entries[count - 1]
-    prove end == done + bit + size_in(entry) and can_cut(text, done + bit)
     entry_leads_to_next(table, text, done, window, starts, count - 1, entry)
   }
 }

@@ -94,20 +94,6 @@ proof fn phrase_has_its_sightings(all: [Sighting], found: [List<Match>], phrase:
   prove every one in found[phrase] { all.has(Sighting { phrase, found: one }) }
 }
 
-proof fn sightings_show_all(all: [Sighting], found: [List<Match>]) {
-  require are_sightings(all, found), found.size <= Size.max_items()
-  claim every byte: Byte {
-    any_highlights(found, byte) == any at in 0..all.size { all[at].shows(byte) }
-  } by {
-    prove every phrase in 0..found.size {
-      is_highlighted(found[phrase], byte)
-        == any sighting in all { sighting.phrase == phrase and sighting.shows(byte) }
-    } by {
-      phrase_has_its_sightings(all, found, phrase, byte)
-    }
-  }
-}
-
 proof fn run_has_the_terms(
   sieve: Sieve,
   all: [Sighting],

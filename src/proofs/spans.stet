@@ -59,58 +59,3 @@ spec fn goes_between(span: Span, spans: [Span], start: Int, end: Int) -> Bool {
     (at >= start or other.start <= span.start) and (at < end or span.start <= other.start)
   }
 }
-
-proof fn first_is_merged(
-  merged: [Span],
-  a: [Span],
-  a_start: Int,
-  a_end: Int,
-  b: [Span],
-  b_start: Int,
-  b_end: Int,
-  is_a: Bool,
-) {
-  require is_merged_around(merged, a, a_start, a_end, b, b_start, b_end),
-    a_start + b_start < a_end + b_end
-  require are_in_order(a), are_in_order(b)
-  require is_a == (b_start == b_end or (a_start < a_end and a[a_start].start <= b[b_start].start))
-
-  spec first = if is_a { a[a_start] } else { b[b_start] }
-  claim is_merged_around(
-    merged.with_item_at(a_start + b_start, first),
-    a,
-    a_start + Int(is_a),
-    a_end,
-    b,
-    b_start + Int(not is_a),
-    b_end,
-  )
-}
-
-proof fn last_is_merged(
-  merged: [Span],
-  a: [Span],
-  a_start: Int,
-  a_end: Int,
-  b: [Span],
-  b_start: Int,
-  b_end: Int,
-  is_a: Bool,
-) {
-  require is_merged_around(merged, a, a_start, a_end, b, b_start, b_end),
-    a_start < a_end,
-    b_start < b_end
-  require are_in_order(a), are_in_order(b)
-  require is_a == (a[a_end - 1].start > b[b_end - 1].start)
-
-  spec last = if is_a { a[a_end - 1] } else { b[b_end - 1] }
-  claim is_merged_around(
-    merged.with_item_at(a_end + b_end - 1, last),
-    a,
-    a_start,
-    a_end - Int(is_a),
-    b,
-    b_start,
-    b_end - Int(not is_a),
-  )
-}

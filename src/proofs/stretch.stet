@@ -122,9 +122,6 @@ pub proof fn stretch_is_right(stretch: Stretch, origin: Int, cells: [Cell], bit:
     or start_of(cells, origin + bit) == offset_of(cells, origin + bit)
 
   next = stretch.next_recipe()
-  prove every position in origin..origin + stretch_size {
-    cell_at(cells, position).ends_recipe == (position + 1 == origin + next)
-  }
 
   prove every position in origin..origin + stretch_size + 1 {
     recipe_of(cells, position) == stretch.number() + Int(position >= origin + next)
