@@ -46,7 +46,6 @@ These are the ones that neither SPEC.md nor README.md gives.
 
 ### Words and names
 - Only characters are folded in a recipe. Whole words aren't rewritten there, so 玉 finds 玉子.
-- An empty phrase finds nothing.
 - Nothing is respelled inside a listed word or name of a query. With the ingredient [醤油, しょうゆ],
   薄口醤油 finds 薄口しょうゆ, but not once 薄口醤油 is listed as a word. Listed as an ingredient, it
   still does, since it gains that name.
@@ -73,7 +72,9 @@ These are the ones that neither SPEC.md nor README.md gives.
   off gives a name that reaches further. So if `-196 レモン` and `196 レモン` are both listed, the second
   can't be left out with `-`.
 
-### Kinds
+### Tables and kinds
+- If several tables are bad, the fault that's named is in the first of `characters`, `words`,
+  `ingredients` and the kinds. An empty row of words or ingredients is allowed, and changes nothing.
 - A row of kinds applies to each spelling that the phrase search looks for when given the row's first
   name. So さけ has the kinds of both 鮭 and 酒.
 - A row may have no kinds. It's in a circle if it applies to one of its own kinds, at any depth, and
