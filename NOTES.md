@@ -1,5 +1,10 @@
 # Notes
 
+## Open question
+- Does rule 11 cover a name that's one character with a space inside it, such as U+0600, a space and ﾞ?
+  If a row of `characters` folds just that to one code point, the phrase search finds it and a line
+  doesn't. No real name is like that, so it's left as it is.
+
 ## Rules that must always hold
 Of the phrase search, and so of each term and kind in a line:
 1. If a recipe has what I typed, in any spelling that the site lists, I find it, and I find nothing
