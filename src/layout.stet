@@ -136,8 +136,12 @@ inline fn planes_of(sizes: [ShortSize]) -> [u64; 3] {
     planes[plane] = bitmask_x64(k => (row[k] & (u8(1) << plane)) != 0)
   }
 
-  // Without this step, the proof takes a long search.
-  prove every k in 0..64 { size_in(planes, k) == row[k] }
+  // Without these steps, the proof takes a long search, so put them back if `--prune` drops them.
+  prove every k in 0..64 { size_in(planes, k) == row[k] } by {
+    prove has_bit(planes[0], k) == (row[k] & 1 != 0)
+    prove has_bit(planes[1], k) == (row[k] & 2 != 0)
+    prove has_bit(planes[2], k) == (row[k] & 4 != 0)
+  }
 
   planes
 }
